@@ -1,0 +1,80 @@
+// The two trees, side by side. Nothing here changes once they're loaded.
+import ./record { Id, Record, Role }
+
+pub type Side = first | second
+
+pub fn Side.other(self) -> Side {
+  if self == :first { :second } else { :first }
+}
+
+// One member's research, as it was read from a file.
+pub data Tree { researcher: Text, records: List<Record> }
+
+// One record from each tree.
+pub data Pair { first: Id, second: Id }
+
+pub fn Pair.on(self, side: Side) -> Id {
+  if side == :first { @first } else { @second }
+}
+
+// The first tree's records come before the second's, so an Id names one record in either.
+pub type Archive {
+  first_researcher: Text,
+  second_researcher: Text,
+  pub readonly records: List<Record>,
+  pub readonly first_size: Size,
+}
+  claim @first_size <= @records.size
+  claim every id in 0..@records.size { has_sound_links(@records, @first_size, id) }
+
+// Every link stays inside its own tree, a father is a man, and a mother is a woman.
+fn has_sound_links(records: [Record], first_size: Size, id: Id) -> Bool {
+  person = records.get(id) else return false
+  (from, to) = if id < first_size { (0, first_size) } else { (first_size, records.size) }
+  if person.father is some(father) {
+    if not (from <= father < to and records.get(father)?.sex == :male) { return false }
+  }
+
+  if person.mother is some(mother) {
+    if not (from <= mother < to and records.get(mother)?.sex == :female) { return false }
+  }
+
+  person.spouses.all(spouse => from <= spouse < to)
+}
+
+// Returns none if either tree has a link that isn't sound.
+pub fn Archive.of(first: Tree, second: Tree) -> Archive? {
+  first_size = first.records.size
+  records = first.records + second.records.map(person => moved_along(person, first_size))
+  if not (every id in 0..records.size { has_sound_links(records, first_size, id) }) { return none }
+  Archive {
+    first_researcher: first.researcher,
+    second_researcher: second.researcher,
+    records,
+    first_size,
+  }
+}
+
+fn moved_along(person: Record, by: Size) -> Record {
+  Record {
+    ..person,
+    father: person.father.map(id => id + by),
+    mother: person.mother.map(id => id + by),
+    spouses: person.spouses.map(id => id + by),
+  }
+}
+
+pub fn Archive.has(self, id: Id) -> Bool { 0 <= id < @records.size }
+
+pub fn Archive.side_of(self, id: Id) -> Side {
+  if id < @first_size { :first } else { :second }
+}
+
+// Whether the pair really has one record from each tree.
+pub fn Archive.spans(self, pair: Pair) -> Bool {
+  0 <= pair.first < @first_size <= pair.second < @records.size
+}
+
+pub fn Archive.researcher(self, side: Side) -> Str {
+  if side == :first { @first_researcher } else { @second_researcher }
+}

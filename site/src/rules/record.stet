@@ -1,0 +1,74 @@
+// What one researcher wrote down about one person.
+
+// A record's position in its tree, or in the archive that holds both trees.
+pub type Id = Int
+
+pub table Sex | they: Str | their: Str | them: Str {
+  male        | "he"      | "his"      | "him"
+  female      | "she"     | "her"      | "her"
+  unknown     | "they"    | "their"    | "them"
+}
+
+// The two birth parents.
+pub table Role | label: Str | sex: Sex {
+  father       | "Father"   | :male
+  mother       | "Mother"   | :female
+}
+
+// The kind of a fact decides how two versions of it are compared.
+pub type Kind = given_name | surname | date | phrase
+
+pub table Fact | label: Str       | kind: Kind {
+  given        | "Given name"     | :given_name
+  surname      | "Surname"        | :surname
+  born         | "Born"           | :date
+  baptized     | "Baptized"       | :date
+  birthplace   | "Birthplace"     | :phrase
+  died         | "Died"           | :date
+  deathplace   | "Place of death" | :phrase
+  occupation   | "Occupation"     | :phrase
+}
+
+// Each fact is kept in the researcher's own words, and is empty if they didn't know it.
+pub data Record {
+  given: Text = "",
+  surname: Text = "",
+  sex: Sex = :unknown,
+  born: Text = "",
+  baptized: Text = "",
+  birthplace: Text = "",
+  died: Text = "",
+  deathplace: Text = "",
+  occupation: Text = "",
+  notes: List<Text> = [],
+  father: Id? = none,
+  mother: Id? = none,
+  spouses: List<Id> = [],
+}
+
+pub fn Record.fact(self, fact: Fact) -> Str {
+  match fact {
+    :given => @given
+    :surname => @surname
+    :born => @born
+    :baptized => @baptized
+    :birthplace => @birthplace
+    :died => @died
+    :deathplace => @deathplace
+    :occupation => @occupation
+  }
+}
+
+pub fn Record.parent(self, role: Role) -> Id? {
+  match role {
+    :father => @father
+    :mother => @mother
+  }
+}
+
+pub fn Record.name(self) -> Text { full_name(@given, @surname) }
+
+pub fn full_name(given: Str, surname: Str) -> Text {
+  name = "{given} {surname}"
+  if name.is_blank() { "Name unknown" } else { name.trim() }
+}
