@@ -1,5 +1,5 @@
 // Small families for the tests of the rules.
-import ./archive { Archive, Tree }
+import ./archive { Archive, Pair, Tree }
 import ./record { Id, Record }
 
 pub fn man(given: Str, born: Str = "", father: Id? = none, mother: Id? = none) -> Record {
@@ -19,4 +19,29 @@ pub fn try_archive(first: [Record], second: [Record]) -> Archive? {
 
 pub fn archive_of(first: [Record], second: [Record]) -> Archive {
   try_archive(first, second) else panic("the test's trees aren't sound")
+}
+
+// A grandfather, his son and his grandson, all called Donald.
+pub fn three_donalds() -> List<Record> {
+  [man("Donald"), man("Donald", father: 0), man("Donald", father: 1)]
+}
+
+// Builds a tree from any numbers. Men have even ids, and parents come before their children.
+pub fn tree_from(seeds: [(u8, u8)]) -> List<Record> {
+  var records: List<Record> = [man("Donald"), woman("Mary")]
+  for (a, b) in seeds {
+    (father, mother) = (Int(a) % records.size, Int(b) % records.size)
+    records.push(Record {
+      ..records[records.size % 2],
+      father: if father % 2 == 0 { father } else { none },
+      mother: if mother % 2 == 1 { mother } else { none },
+    })
+  }
+
+  records
+}
+
+pub fn pair_from(both: Archive, a: u8, b: u8) -> Pair {
+  second_size = both.records.size - both.first_size
+  Pair { first: Int(a) % both.first_size, second: both.first_size + Int(b) % second_size }
 }

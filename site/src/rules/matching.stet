@@ -1,0 +1,123 @@
+// Which records are the same person. A match is only a link between two records, and never
+// changes either, so there's nothing to put back when it's undone.
+import ./archive { Archive, Pair }
+import ./descent { Loop, is_in_order, rank_by_descent }
+import ./record { Id, Role, Sex }
+
+// Why two records can't be joined.
+pub type Refusal =
+  | same_tree
+  | already_joined(Id)
+  | different_sexes
+  | own_ancestor(line: List<Id>)
+  | two_parents(Role)
+
+pub type Matching {
+  pub readonly archive: Archive,
+  pub readonly matches: List<Id?>,
+  ranks: ProofOnly<List<Int>>,
+}
+  claim @matches.size == @archive.records.size
+  // A person has at most one record from each tree.
+  claim every id in 0..@matches.size {
+    if @matches[id] is some(other) {
+      @archive.has(other)
+        and @matches[other] == id
+        and @archive.side_of(other) != @archive.side_of(id)
+    }
+  }
+  // A man is never joined to a woman, which would turn a father into a second mother.
+  claim every id in 0..@matches.size {
+    if @matches[id] is some(other) {
+      sexes_agree(@archive.records[id].sex, @archive.records[other].sex)
+    }
+  }
+  // Everyone can be put after their parents, from which nobody_is_their_own_ancestor follows.
+  claim every id in 0..@matches.size { is_in_order(@archive.records, @matches, @ranks, id) }
+  claim every method { identical(@archive, old @archive) }
+
+pub fn sexes_agree(a: Sex, b: Sex) -> Bool { a == b or a == :unknown or b == :unknown }
+
+pub fn Matching.new(take archive: Archive) -> Matching fails Loop {
+  claim if succeeds {
+    every other in result.matches { other is none }
+  }
+
+  matches: List<Id?> = List.filled(archive.records.size, none)
+  ranks = rank_by_descent(archive.records, matches)
+  Matching { archive, matches, ranks: proof_only(ranks) }
+}
+
+pub fn Matching.has(self, pair: Pair) -> Bool {
+  @archive.spans(pair) and @matches[pair.first] == pair.second
+}
+
+// Returns the ranks that everyone would have if the pair were joined.
+pub fn Matching.try_out(self, pair: Pair) -> List<Int> fails Refusal {
+  if not @archive.spans(pair) { fail Refusal.same_tree }
+  if @matches[pair.first] is not none { fail Refusal.already_joined(pair.first) }
+  if @matches[pair.second] is not none { fail Refusal.already_joined(pair.second) }
+  if not sexes_agree(@archive.records[pair.first].sex, @archive.records[pair.second].sex) {
+    fail Refusal.different_sexes
+  }
+
+  var matches = copy @matches
+  matches[pair.first] = pair.second
+  matches[pair.second] = pair.first
+  rank_by_descent(@archive.records, matches) catch found { fail Refusal.own_ancestor(found.line) }
+}
+
+pub fn Matching.join(edit self, pair: Pair) fails Refusal {
+  claim if fails { identical(self, old self) } else { @has(pair) }
+  claim if succeeds {
+    (old @matches)[pair.first] is none and (old @matches)[pair.second] is none
+  }
+
+  claim every id in 0..@matches.size {
+    id == pair.first or id == pair.second or @matches[id] == (old @matches)[id]
+  }
+
+  ranks = @try_out(pair)
+  @matches[pair.first] = pair.second
+  @matches[pair.second] = pair.first
+  @ranks = proof_only(ranks)
+}
+
+pub fn Matching.separate(edit self, pair: Pair) {
+  proved require @has(pair)
+  claim @matches[pair.first] is none and @matches[pair.second] is none
+  claim every id in 0..@matches.size {
+    id == pair.first or id == pair.second or @matches[id] == (old @matches)[id]
+  }
+
+  @matches[pair.first] = none
+  @matches[pair.second] = none
+}
+
+pub spec fn Matching.is_one_person(self, a: Id, b: Id) -> Bool {
+  @archive.has(a) and (a == b or @matches[a] == b)
+}
+
+// Whether the record `child` names a parent who is the same person as `parent`.
+pub spec fn Matching.is_child_of(self, child: Id, parent: Id) -> Bool {
+  @archive.has(child) and any role: Role {
+    @archive.records[child].parent(role) is some(named) and @is_one_person(named, parent)
+  }
+}
+
+// No line from child to parent comes back to its start, however often it crosses between trees.
+pub proof fn nobody_is_their_own_ancestor(matching: Matching, line: [Id]) {
+  require line.size >= 2
+  require every step in 1..line.size { matching.is_child_of(line[step - 1], line[step]) }
+  claim not matching.is_one_person(line[0], line[line.size - 1])
+
+  ancestors_come_first(matching, line, line.size - 1)
+}
+
+proof fn ancestors_come_first(matching: Matching, line: [Id], end: Int) {
+  require 1 <= end < line.size
+  require every step in 1..line.size { matching.is_child_of(line[step - 1], line[step]) }
+  claim matching.ranks[line[end]] < matching.ranks[line[0]]
+
+  if end > 1 { ancestors_come_first(matching, line, end - 1) }
+}
