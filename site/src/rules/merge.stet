@@ -1,0 +1,138 @@
+// The members' decisions about two trees. The joined tree is worked out from these, and never
+// stored.
+import ./archive { Archive, Pair, Side }
+import ./descent { Loop }
+import ./matching { Matching, Refusal }
+import ./record { Fact, Id, Record, Role }
+
+// Something that two records of one person can disagree about.
+pub type Topic = fact(Fact) | parent(Role)
+
+pub fn Topic.label(self) -> Str {
+  match self {
+    :fact(fact) => fact.label
+    :parent(role) => role.label
+  }
+}
+
+// Whose version the members chose to keep.
+pub type Choices = Map<Topic, Side>
+
+pub type Verdict = same(Choices) | different
+
+pub type Merge {
+  pub readonly matching: Matching,
+  pub readonly decisions: Map<Pair, Verdict>,  // The oldest is first.
+}
+  // Two records are joined if, and only if, the members accepted that very pair.
+  claim every pair, verdict in @decisions { (verdict is :same(_)) == @matching.has(pair) }
+  claim every first in 0..@matching.archive.first_size {
+    if @matching.matches[first] is some(second) { @decisions.has(Pair { first, second }) }
+  }
+  claim every method except [accept, undo] { @matching.matches == old @matching.matches }
+  // Nothing changes a researcher's record.
+  claim every method { identical(@matching.archive, old @matching.archive) }
+
+pub fn Merge.new(take archive: Archive) -> Merge fails Loop {
+  claim if succeeds { result.decisions.is_empty() }
+
+  Merge { matching: Matching(archive), decisions: Map() }
+}
+
+pub fn Merge.archive(self) -> read Archive { @matching.archive }
+
+pub fn Merge.record(self, id: Id) -> read Record { @matching.archive.records[id] }
+
+pub fn Merge.is_joined(self, id: Id) -> Bool { @matching.matches[id] is not none }
+
+pub fn Merge.is_rejected(self, pair: Pair) -> Bool { @decisions.get(pair) is some(:different) }
+
+// Whether the pair could still be accepted without undoing anything.
+pub fn Merge.is_open(self, pair: Pair) -> Bool {
+  not @is_joined(pair.first) and not @is_joined(pair.second) and not @is_rejected(pair)
+}
+
+// The accepted pairs, with the oldest first.
+pub fn Merge.accepted(self) -> List<Pair> { @decisions.keys().filter(pair => @matching.has(pair)) }
+
+// The two records' fathers or mothers, if both name one.
+pub fn Merge.parents_of(self, pair: Pair, role: Role) -> Pair? {
+  Pair {
+    first: try @record(pair.first).parent(role),
+    second: try @record(pair.second).parent(role),
+  }
+}
+
+// Whether earlier decisions have made the pair's fathers, or their mothers, two different people.
+pub fn Merge.has_two_parents(self, pair: Pair, role: Role) -> Bool {
+  parents = @parents_of(pair, role) else return false
+  not @matching.has(parents) and not @is_open(parents)
+}
+
+// Fails just as `accept` would, but changes nothing.
+pub fn Merge.try_out(self, pair: Pair, choices: Choices) fails Refusal {
+  _ = @matching.try_out(pair)
+  for role in [Role.mother, :father] {
+    if @has_two_parents(pair, role) and not choices.has(:parent(role)) {
+      fail Refusal.two_parents(role)
+    }
+  }
+}
+
+pub fn Merge.accept(edit self, pair: Pair, take choices: Choices) fails Refusal {
+  claim if fails { identical(self, old self) } else { @decisions.get(pair) == :same(choices) }
+  claim every other: Pair {
+    other == pair or @decisions.get(other) == (old @decisions).get(other)
+  }
+
+  claim if succeeds and (old self).has_two_parents(pair, :mother) { choices.has(:parent(:mother)) }
+
+  @try_out(pair, choices)
+  @matching.join(pair)
+  @decisions[pair] = :same(choices)
+}
+
+// Does nothing to a pair that's joined, which has to be undone first.
+pub fn Merge.reject(edit self, pair: Pair) {
+  if @archive().spans(pair) and not @matching.has(pair) { @decisions[pair] = :different }
+}
+
+// Keeps one side's version, or with none, opens the question again.
+pub fn Merge.settle(edit self, pair: Pair, topic: Topic, side: Side?) {
+  if edit @decisions.get(pair) is some(:same(choices)) {
+    if side is some(chosen) { choices[topic] = chosen } else { _ = choices.swap_remove(topic) }
+  }
+}
+
+// Forgets one decision, with whatever was settled under it, and leaves the others as they are.
+pub fn Merge.undo(edit self, pair: Pair) {
+  claim not @decisions.has(pair)
+  claim every other: Pair {
+    other == pair or @decisions.get(other) == (old @decisions).get(other)
+  }
+
+  claim if (old @matching).has(pair) { not @is_joined(pair.first) and not @is_joined(pair.second) }
+
+  if @matching.has(pair) { @matching.separate(pair) }
+  @decisions.retain((other, _) => other != pair)
+}
+
+pub fn Merge.choice(self, pair: Pair, topic: Topic) -> Side? {
+  some(:same(choices)) = @decisions.get(pair) else return none
+  choices.get(topic)
+}
+
+// Accepting a match, settling something and undoing the match leaves no trace. Only the prover
+// and the tests use this.
+pub fn undoing_leaves_no_trace(before: Merge, pair: Pair, topic: Topic, side: Side) -> Bool {
+  require not before.decisions.has(pair)
+  claim result
+
+  var after = copy before
+  after.accept(pair, Map()) catch _ { return true }
+  after.settle(pair, topic, side)
+  after.undo(pair)
+  after.archive() == before.archive()
+    and after.matching.matches == before.matching.matches
+    and after.decisions == before.decisions
+}

@@ -1,0 +1,62 @@
+import ./families { archive_of, man, woman }
+
+const mothers = Pair { first: 0, second: 3 }
+const sons = Pair { first: 2, second: 4 }
+
+// Morag gives Alexander to Mary, and Calum gives him to Jessie.
+fn two_wives() -> Merge {
+  Merge(
+    archive_of(
+      [woman("Mary"), woman("Janet"), man("Alexander", mother: 0)],
+      [woman("Jessie"), man("Sandy", mother: 0)],
+    )
+  )
+}
+
+fn keeping_mother(side: Side) -> Choices { Map.of([side], it => (Topic.parent(:mother), it)) }
+
+test "a match whose mothers were rejected needs a choice of mother" {
+  var work = two_wives()
+  work.reject(mothers)
+  expect work.accept(sons, Map()) fails Refusal.two_parents(:mother)
+  work.accept(sons, keeping_mother(:second))
+  expect work.accepted() == [sons] and work.choice(sons, :parent(:mother)) == :second
+}
+
+test "so does one whose mother has been joined to another woman" {
+  var work = two_wives()
+  work.accept(Pair { first: 1, second: 3 }, Map())
+  expect work.accept(sons, Map()) fails Refusal.two_parents(:mother)
+}
+
+test "undoing an early match keeps the later ones, and forgets its own choices" {
+  var work = two_wives()
+  work.accept(sons, keeping_mother(:first))
+  work.accept(mothers, Map())
+  work.undo(sons)
+  expect work.accepted() == [mothers] and work.is_open(sons)
+  work.accept(sons, Map())
+  expect work.choice(sons, :parent(:mother)) is none
+}
+
+test "a choice can be changed, or opened again" {
+  var work = two_wives()
+  work.accept(sons, Map())
+  for side in [some(Side.second), some(Side.first), none] {
+    work.settle(sons, :fact(:given), side)
+    expect work.choice(sons, :fact(:given)) == side
+  }
+}
+
+test "a rejection can be undone, and can't break a match" {
+  var work = two_wives()
+  work.reject(sons)
+  expect not work.is_open(sons)
+  work.undo(sons)
+  expect work.is_open(sons)
+  work.accept(sons, Map())
+  work.reject(sons)
+  expect work.accepted() == [sons]
+}
+
+expect undoing_leaves_no_trace(two_wives(), sons, :fact(:given), :second)
