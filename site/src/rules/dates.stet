@@ -1,0 +1,130 @@
+// Dates as family historians write them, such as "12 MAR 1790", "abt 1791" or "bef 1823".
+
+// Every month counts as 31 days, which keeps dates in order without a calendar.
+const days_in_month = 31
+const days_in_year = 12 * days_in_month
+
+const years_in_about = 3
+const years_in_a_life = 100
+
+const months: List<Text> = [
+  "January", "February", "March", "April", "May", "June", "July", "August", "September", "October",
+  "November", "December",
+]
+
+// The first and last days on which something may have happened.
+pub data Span { from: Int, to: Int }
+
+pub fn Span.contains(self, other: Span) -> Bool { @from <= other.from and other.to <= @to }
+
+pub fn Span.overlaps(self, other: Span) -> Bool { @from <= other.to and other.from <= @to }
+
+pub fn Span.years_wide(self) -> Int { (@to - @from) / days_in_year }
+
+pub fn Span.middle_year(self) -> Int { (@from + @to) / 2 / days_in_year }
+
+// The whole years that must lie between the two, however the doubt in each falls.
+pub fn Span.years_from(self, other: Span) -> Int {
+  max(0, max(@from - other.to, other.from - @to)) / days_in_year
+}
+
+// When something happened, if it was from `least` to `most` years after this.
+pub fn Span.later_by(self, least: Int, most: Int) -> Span {
+  Span { from: @from + least * days_in_year, to: @to + most * days_in_year }
+}
+
+// `words` is the date in full, and `brief` is short enough for the chart.
+pub data Date { span: Span, year: Int, words: Text, brief: Text }
+
+pub fn Date.read(text: Str) -> Date? {
+  spaced = space_out(text)
+  words = spaced.words().list()
+  if words.find_where(word => word is "and" | "to") is some(middle) and middle > 0 {
+    start = if words[0] is "bet" | "between" | "from" { 1 } else { 0 }
+    return between(try read_plain(words[start..middle]), try read_plain(words[middle + 1..]))
+  }
+
+  match try words.first() {
+    "abt" | "about" | "c" | "ca" | "circa" | "est" | "cal" => about(try read_plain(words[1..]))
+    "bef" | "before" => before(try read_plain(words[1..]))
+    "aft" | "after" => after(try read_plain(words[1..]))
+    else => if text.has('?') { about(try read_plain(words)) } else { read_plain(words) }
+  }
+}
+
+// A date that can't be read, such as "Martinmas term", is shown as it was written.
+pub fn in_words(text: Str) -> Text { Date.read(text)?.words else text }
+
+// Turns "C.1790" and "c1790" into "c 1790".
+fn space_out(text: Str) -> Text {
+  plain = text.lower_ascii().replace(".", " ").replace(",", " ").replace("?", " ")
+  if plain.starts_with("c1") or plain.starts_with("c2") { "c {plain[1..]}" } else { plain }
+}
+
+fn read_plain(words: [Str]) -> Date? {
+  match words {
+    [iso] if iso.has('-') => {
+      [year, month, day] = iso.split('-').list() else return none
+      on_day(try day.to_int(), try month.to_int(), try read_year(year))
+    }
+    [year] => in_year(try read_year(year))
+    [month, year] => in_month(try read_month(month), try read_year(year))
+    [day, month, year] if day.to_int() is some(number) =>
+      on_day(number, try read_month(month), try read_year(year))
+    [month, day, year] => on_day(try day.to_int(), try read_month(month), try read_year(year))
+    else => none
+  }
+}
+
+// In a double year such as 1750/51, the second is the one by today's calendar.
+fn read_year(word: Str) -> Int? {
+  (first, second) = word.cut('/')
+  year = try first.to_int()
+  if not 100 <= year <= 9999 or (second else "").has('/') { return none }
+  if second is none { year } else { year + 1 }
+}
+
+fn read_month(word: Str) -> Int? {
+  if word.size < 3 { return none }
+  (try months.find_where(month => month.lower_ascii().starts_with(word))) + 1
+}
+
+fn in_year(year: Int) -> Date {
+  from = year * days_in_year
+  Date { span: Span { from, to: from + days_in_year - 1 }, year, words: "{year}", brief: "{year}" }
+}
+
+fn in_month(month: Int, year: Int) -> Date {
+  from = year * days_in_year + (month - 1) * days_in_month
+  span = Span { from, to: from + days_in_month - 1 }
+  Date { ..in_year(year), span, words: "{months[month - 1]} {year}" }
+}
+
+fn on_day(day: Int, month: Int, year: Int) -> Date? {
+  if not (1 <= day <= days_in_month and 1 <= month <= 12) { return none }
+  whole = in_month(month, year)
+  from = whole.span.from + day - 1
+  Date { ..whole, span: Span { from, to: from }, words: "{day} {whole.words}" }
+}
+
+fn about(date: Date) -> Date {
+  span = date.span.later_by(-years_in_about, years_in_about)
+  Date { span, year: date.year, words: "about {date.words}", brief: "c.{date.year}" }
+}
+
+fn before(date: Date) -> Date {
+  span = date.span.later_by(-years_in_a_life, 0)
+  Date { span, year: date.year, words: "before {date.words}", brief: "bef. {date.year}" }
+}
+
+fn after(date: Date) -> Date {
+  span = date.span.later_by(0, years_in_a_life)
+  Date { span, year: date.year, words: "after {date.words}", brief: "aft. {date.year}" }
+}
+
+fn between(start: Date, end: Date) -> Date? {
+  if end.span.to < start.span.from { return none }
+  span = Span { from: start.span.from, to: end.span.to }
+  year = span.middle_year()
+  Date { span, year, words: "between {start.words} and {end.words}", brief: "c.{year}" }
+}
