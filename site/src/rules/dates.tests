@@ -34,6 +34,9 @@ test "a gap counts only the years that are certain" {
   expect span("AFT 1823").years_from(span("1790")) == 32
 }
 
-test "no text gives a span that runs backward" (text: Text) {
+const vocabulary: List<Text> = ["1790", "1750/51", "bet", "and", "abt", "bef", "aft", "mar", "12"]
+
+test "no jumble of words gives a span that runs backward" (picks: [u8]) {
+  text = picks.map(pick => vocabulary[Int(pick) % vocabulary.size]).join(" ")
   if Date.read(text) is some(date) { expect date.span.from <= date.span.to }
 }
