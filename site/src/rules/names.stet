@@ -1,0 +1,101 @@
+// Compares names across spellings, and across Gaelic and English.
+import text_search
+import ./name_forms
+
+// `respelled` is McLeod for MacLeod, `translated` is Iain for John, and `partial` is John Angus
+// for John.
+pub type Likeness = same | respelled | translated | partial | different | unknown
+
+pub fn Likeness.is_alike(self) -> Bool { self is not (:different | :unknown) }
+
+// A name that's ready to compare. `family` is its line in name_forms, if it has one.
+pub type Name { whole: Text, word: Text, sound: Text, family: Int? }
+
+const given_families = families(name_forms.given_names)
+const surname_families = families(name_forms.surnames)
+
+fn families(forms: Str) -> Map<Text, Int> {
+  var found = Map<Text, Int>()
+  for number, line in forms.lines() {
+    for form in line.words() { found[sound_of(form)] = number }
+  }
+
+  found
+}
+
+// Of several given names, the first is the one that's compared.
+pub fn Name.given(text: Str) -> Name { make_name(text, text.trim().cut(' ').0, given_families) }
+
+pub fn Name.surname(text: Str) -> Name { make_name(text, text, surname_families) }
+
+fn make_name(whole: Str, word: Str, known: Map<Text, Int>) -> Name {
+  is_placeholder = word.lower_ascii() is "unknown" | "nn" | "n.n."
+  sound: Text = if is_placeholder { "" } else { sound_of(word) }
+  Name { whole, word, sound, family: known.get(sound) }
+}
+
+pub fn Name.compare(self, other: Name) -> Likeness {
+  if @sound.is_empty() or other.sound.is_empty() { return :unknown }
+  if @whole == other.whole { return :same }
+  if @word == other.word { return :partial }
+  if @sound == other.sound { return :respelled }
+  if @family is not none and other.family is not none {
+    if @family != other.family { return :different }
+    if not is_slip(@sound, other.sound) { return :translated }
+  }
+
+  if is_slip(@sound, other.sound) { :respelled } else { :different }
+}
+
+// Evens out what clerks spelled as they pleased: accents, Mac and Mc, c and k, and double letters.
+// Mac becomes a capital M, so that it adds little to a name's length.
+fn sound_of(name: Str) -> Text {
+  plain = text_search.fold(name).replace("’", "'")
+  stem = plain.strip_prefix("mac") else plain.strip_prefix("mc") else plain.strip_prefix("m'")
+  evened = (stem else plain).replace("ch", "c").replace("k", "c").replace("y", "i")
+  var sound: Text = if stem is none { "" } else { "M" }, previous: Char = ' '
+  for letter in evened.chars {
+    is_letter = letter is 'a'..='z' or Int(letter) > 127
+    if is_letter and letter != previous { sound.push_char(letter) }
+    previous = letter
+  }
+
+  sound
+}
+
+// A short name allows no slip, or Jean would be Joan. Nor does the first letter, or Donald would
+// be Ronald.
+fn is_slip(a: Str, b: Str) -> Bool {
+  start = if a.starts_with("M") { 2 } else { 1 }
+  if a.first_bytes(start) != b.first_bytes(start) { return false }
+  allowed = (min(a.size, b.size) - 1) / 4
+  allowed > 0 and (a.size - b.size).abs() <= allowed and edit_distance(a, b) <= allowed
+}
+
+fn edit_distance(a: [u8], b: [u8]) -> Int {
+  var row = List.filled_by(b.size + 1, column => column)
+  for letter in a {
+    var next: List<Int> = [row[0] + 1]
+    for column, other in b {
+      replaced = row[column] + (if letter == other { 0 } else { 1 })
+      next.push(min(replaced, min(row[column + 1], next[column]) + 1))
+    }
+
+    row = next
+  }
+
+  row[b.size]
+}
+
+// The words of a place or an occupation, without their case, accents or punctuation.
+pub fn words_of(phrase: Str) -> List<Text> {
+  text_search.fold(phrase)
+    .replace(",", " ")
+    .replace(".", " ")
+    .words()
+    .list()
+    .map(word => Text(word))
+}
+
+// Whether the first says all that the second does, as "Kilmuir, Skye" does of "Kilmuir".
+pub fn covers(fuller: [Text], shorter: [Text]) -> Bool { shorter.all(word => fuller.has(word)) }

@@ -1,0 +1,42 @@
+fn given(a: Str, b: Str) -> Likeness { Name.given(a).compare(Name.given(b)) }
+
+fn surname(a: Str, b: Str) -> Likeness { Name.surname(a).compare(Name.surname(b)) }
+
+test "a surname is known in any spelling" {
+  for other in ["McLeod", "M'Leod", "M’Leod", "Macleod", "Mac Leod", "MacLeòid"] {
+    expect surname("MacLeod", other) == :respelled
+  }
+
+  expect surname("Matheson", "Mathieson") == :respelled
+  expect surname("Nicolson", "Nicholson") == :respelled
+  expect surname("Campbell", "Caimbeul") == :translated
+}
+
+test "a given name is known in its Gaelic and pet forms" {
+  expect given("John", "Iain") == :translated and given("Dòmhnall", "Daniel") == :translated
+  expect given("Margaret", "Peggy") == :translated and given("Katherine", "Catherine") == :respelled
+  expect given("John", "John Angus") == :partial and given("John", "John") == :same
+}
+
+test "names that only look alike are different" {
+  expect given("Donald", "Ronald") == :different and given("Jean", "Joan") == :different
+  expect given("Janet", "Jane") == :different and given("Mary", "Marion") == :different
+  expect surname("MacLeod", "MacLean") == :different
+  expect surname("MacDonald", "MacRonald") == :different
+}
+
+test "a missing name is no evidence, even against another" {
+  name = each("", "?", "Unknown", "NN")
+  expect given(name, name) == :unknown and surname(name, "MacLeod") == :unknown
+}
+
+test "no form belongs to two names" {
+  for number, line in name_forms.given_names.lines() {
+    for form in line.words() {
+      expect (form, Name.given(form).family) == (form, some(number))
+    }
+  }
+}
+
+expect covers(words_of("Kilmuir, Skye"), words_of("KILMUIR"))
+expect not covers(words_of("Kilmuir, Skye"), words_of("Snizort, Skye"))
