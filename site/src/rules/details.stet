@@ -1,0 +1,131 @@
+// The facts of the joined tree, each with whose research supplied it.
+import ./archive { Pair, Side }
+import ./dates { Date }
+import ./joined { Credit, pair_of, records_of }
+import ./merge { Merge }
+import ./names { Name }
+import ./record { Fact, Id, Kind, full_name }
+
+pub data Version { text: Text, credit: Credit }
+
+// A `variant` fits the other version, as "about 1791" does "12 March 1790", and a `conflict`
+// doesn't. Either is `settled` once the members have chosen.
+pub type Standing = undisputed | variant | conflict | settled
+
+pub data Detail { key fact: Fact, kept: Version, other: Version?, standing: Standing }
+
+// Makes one detail from what each researcher wrote. Until a conflict is settled, the first
+// researcher's version is the one that's shown.
+pub fn reconcile(fact: Fact, first: Str, second: Str, choice: Side?) -> Detail? {
+  claim (result is none) == (first.is_empty() and second.is_empty())
+
+  // Each researcher is credited with just what they wrote, and none of it is lost.
+  claim supplied_by(result, :first) == first and supplied_by(result, :second) == second
+  claim if result is some(detail) and detail.other is some(other) {
+    detail.kept.credit != :both and other.credit != :both and other.credit != detail.kept.credit
+  }
+
+  claim if result is some(detail) and detail.other is not none and choice is some(side) {
+    detail.kept.credit == Credit.of(side)
+  }
+
+  if first.is_empty() and second.is_empty() { return none }
+  if first == second { return undisputed(fact, first, :both) }
+  if second.is_empty() { return undisputed(fact, first, :first) }
+  if first.is_empty() { return undisputed(fact, second, :second) }
+
+  fuller = fuller_side(fact.kind, first, second)
+  standing: Standing = if choice is not none {
+    :settled
+  } else if fuller is none {
+    :conflict
+  } else {
+    :variant
+  }
+
+  (a, b) = (Version { text: first, credit: :first }, Version { text: second, credit: :second })
+  (kept, other) = if (choice else fuller else :first) == :first { (a, b) } else { (b, a) }
+  Detail { fact, kept, other, standing }
+}
+
+// What a detail credits to one researcher.
+spec fn supplied_by(found: Detail?, side: Side) -> Str {
+  detail = found else return ""
+  if detail.kept.credit.includes(side) { return detail.kept.text }
+  if detail.other is some(other) and other.credit.includes(side) { other.text } else { "" }
+}
+
+fn undisputed(fact: Fact, text: Str, credit: Credit) -> Detail {
+  Detail { fact, kept: Version { text, credit }, other: none, standing: :undisputed }
+}
+
+// Which of two versions says more, or none if they contradict each other.
+pub fn fuller_side(kind: Kind, first: Str, second: Str) -> Side? {
+  if says_as_much(kind, first, second) { return :first }
+  if says_as_much(kind, second, first) { :second } else { none }
+}
+
+fn says_as_much(kind: Kind, text: Str, other: Str) -> Bool {
+  match kind {
+    :given_name => {
+      likeness = Name.given(text).compare(Name.given(other))
+      if likeness == :partial { says_as_much_in_words(text, other) } else { likeness.is_alike() }
+    }
+    :surname => Name.surname(text).compare(Name.surname(other)).is_alike()
+    :date => Date.read(text) is some(a) and Date.read(other) is some(b) and b.span.contains(a.span)
+    :phrase => says_as_much_in_words(text, other)
+  }
+}
+
+fn says_as_much_in_words(text: Str, other: Str) -> Bool {
+  names.covers(names.words_of(text), names.words_of(other))
+}
+
+// What a fact would be if these two records were one person.
+pub fn detail_of_pair(work: Merge, pair: Pair, fact: Fact, choice: Side?) -> Detail? {
+  reconcile(fact, work.record(pair.first).fact(fact), work.record(pair.second).fact(fact), choice)
+}
+
+pub fn detail(work: Merge, id: Id, fact: Fact) -> Detail? {
+  claim supplied_by(result, work.archive().side_of(id)) == work.record(id).fact(fact)
+
+  // Someone who isn't joined, or no longer is, has nothing from the other tree.
+  claim work.is_joined(id) or supplied_by(result, work.archive().side_of(id).other()).is_empty()
+
+  if pair_of(work, id) is some(pair) {
+    return detail_of_pair(work, pair, fact, work.choice(pair, :fact(fact)))
+  }
+
+  text = work.record(id).fact(fact)
+  if text.is_empty() {
+    none
+  } else {
+    undisputed(fact, text, Credit.of(work.archive().side_of(id)))
+  }
+}
+
+pub fn details_of(work: Merge, id: Id) -> List<Detail> {
+  Fact.all.filter_map(fact => detail(work, id, fact))
+}
+
+pub fn kept_text(work: Merge, id: Id, fact: Fact) -> Text {
+  detail(work, id, fact)?.kept.text else ""
+}
+
+pub fn name_of(work: Merge, id: Id) -> Text {
+  full_name(kept_text(work, id, :given), kept_text(work, id, :surname))
+}
+
+// Notes never conflict, so a person keeps all of them.
+pub fn notes_of(work: Merge, id: Id) -> List<Version> {
+  var credits = Map<Text, Credit>()
+  for source in records_of(work, id) {
+    own = Credit.of(work.archive().side_of(source))
+    for note in work.record(source).notes {
+      edit credit = credits.get_or_insert(note, own)
+      if credit != own { credit = :both }
+    }
+  }
+
+  credits.map((text, credit) => Version { text, credit })
+}

@@ -1,0 +1,46 @@
+import ./families { archive_of, man }
+import ./record { Record }
+
+fn outcome(fact: Fact, first: Str, second: Str, choice: Side? = none) -> Text {
+  found = reconcile(fact, first, second, choice) else return "nothing"
+  "{found.kept.text} from {found.kept.credit.name}, {found.standing.name}"
+}
+
+test "of two versions that fit, the fuller is kept" {
+  expect outcome(:born, "ABT 1791", "12 MAR 1790") == "12 MAR 1790 from second, variant"
+  expect outcome(:died, "1821", "BEF 1823") == "1821 from first, variant"
+  expect outcome(:birthplace, "Skye", "Kilmuir, Skye") == "Kilmuir, Skye from second, variant"
+  expect outcome(:given, "John", "John Angus") == "John Angus from second, variant"
+  expect outcome(:given, "John", "Iain") == "John from first, variant"
+}
+
+test "versions that contradict are a conflict until one is chosen" {
+  expect outcome(:died, "1861", "1863") == "1861 from first, conflict"
+  expect outcome(:died, "1861", "1863", choice: :second) == "1863 from second, settled"
+  expect outcome(:died, "Martinmas", "1863") == "Martinmas from first, conflict"
+  expect outcome(:given, "John Neil", "John Angus") == "John Neil from first, conflict"
+}
+
+test "what both wrote is credited to both" {
+  expect outcome(:died, "1861", "1861") == "1861 from both, undisputed"
+  expect outcome(:died, "", "1861", choice: :first) == "1861 from second, undisputed"
+  expect outcome(:died, "", "") == "nothing"
+}
+
+test "undoing a match gives each record back its own facts and notes" {
+  var work = Merge(
+    archive_of(
+      [Record { ..man("John", born: "1760"), notes: ["Elder", "Piper"] }],
+      [Record { ..man("Iain"), died: "1832", notes: ["Piper", "Bard"] }],
+    )
+  )
+  before = [0, 1].map(id => (details_of(work, id), notes_of(work, id)))
+  pair = Pair { first: 0, second: 1 }
+  work.accept(pair, Map())
+  work.settle(pair, :fact(:given), :second)
+  expect name_of(work, 0) == "Iain MacLeod" and kept_text(work, 0, :died) == "1832"
+  expect notes_of(work, 0).map(note => "{note.text} {note.credit.name}")
+    == ["Elder first", "Piper both", "Bard second"]
+  work.undo(pair)
+  expect [0, 1].map(id => (details_of(work, id), notes_of(work, id))) == before
+}
