@@ -1,0 +1,58 @@
+// GEDCOM's syntax. Each line has a level, perhaps a label such as @I1@, a tag and a value, and
+// belongs to the last line that had a lower level.
+
+const max_level = 99  // The standard sets this limit.
+
+pub data Entry { label: Text = "", tag: Text, value: Text = "", parts: List<Entry> = [] }
+
+pub fn Entry.part(self, tag: Str) -> read Entry? { @parts.first_where(part => part.tag == tag) }
+
+pub fn Entry.value_of(self, tag: Str) -> Text { (@part(tag)?.value else "").trim() }
+
+// Family history programs write UTF-8, UTF-16 and Latin-1.
+pub fn decode(bytes: [u8]) -> Text {
+  match bytes.le16(0) else 0 {
+    0xFEFF => Text.from_utf16(bytes[2..].chunks(2).filter_map(unit => unit.le16(0)))
+    0xFFFE => Text.from_utf16(bytes[2..].chunks(2).filter_map(unit => unit.be16(0)))
+    else => if bytes.utf8() is some(text) {
+      text.trim_prefix("\u{FEFF}")
+    } else {
+      Text.from_latin1(bytes)
+    }
+  }
+}
+
+// Returns an entry whose parts are the file's records. Lines that make no sense are skipped.
+pub fn parse(text: Str) -> Entry {
+  var open: List<Entry> = [Entry { tag: "" }]
+  for line in text.replace("\r", "\n").lines() {
+    (level, entry) = parse_line(line) else continue
+    if level >= open.size { continue }
+    close_down_to(edit open, level)
+    match entry.tag {
+      "CONC" => open[level].value += entry.value
+      "CONT" => open[level].value += "\n{entry.value}"
+      else => open.push(entry)
+    }
+  }
+
+  close_down_to(edit open, 0)
+  open.remove(0)
+}
+
+fn close_down_to(edit open: List<Entry>, level: Int) {
+  while open.size > level + 1 {
+    finished = open.remove(open.size - 1)
+    open[open.size - 1].parts.push(finished)
+  }
+}
+
+fn parse_line(line: Str) -> (Int, Entry)? {
+  (number, some(rest)) = line.trim_start().cut(' ') else return none
+  level = try number.to_int()
+  if not 0 <= level <= max_level { return none }
+  (word, after) = rest.trim_start().cut(' ')
+  if not word.starts_with("@") { return (level, Entry { tag: word, value: after else "" }) }
+  (tag, value) = (try after).trim_start().cut(' ')
+  (level, Entry { label: word, tag, value: value else "" })
+}

@@ -1,0 +1,117 @@
+// Reads a GEDCOM file, which is what family history programs export.
+import ../rules/archive { Tree }
+import ../rules/descent
+import ../rules/record { Id, Record, Role }
+import ./entries { Entry }
+import ./people
+
+pub type Problem = nobody | own_ancestor(name: Text)
+
+// Each warning is about a link that had to be left out.
+pub data Reading { tree: Tree, warnings: List<Text> }
+
+// `researcher` is used if the file doesn't say who made it.
+pub fn read_tree(text: Str, researcher: Str) -> Reading fails Problem {
+  file = entries.parse(text)
+  var builder = Builder(file)
+  if builder.records.is_empty() { fail Problem.nobody }
+  for entry in file.parts {
+    if entry.tag == "FAM" { builder.add_family(entry) }
+  }
+
+  unmatched: List<Id?> = List.filled(builder.records.size, none)
+  _ = descent.rank_by_descent(builder.records, unmatched) catch found {
+    fail Problem.own_ancestor(builder.records[found.line[0]].name())
+  }
+
+  submitter = file.part("SUBM")?.value_of("NAME") else ""
+  tree = Tree {
+    researcher: if submitter.is_empty() { researcher } else { submitter },
+    records: builder.records,
+  }
+
+  Reading { tree, warnings: builder.warnings }
+}
+
+type Builder {
+  records: List<Record> = [],
+  ids: Map<Text, Id> = Map(),
+  // A child, and the label of a family that they weren't born to.
+  fostered: Set<(Id, Text)> = Set(),
+  warnings: List<Text> = [],
+}
+
+fn Builder.new(file: Entry) -> Builder {
+  shared = people.shared_texts(file)
+  var builder = Builder {}
+  for entry in file.parts {
+    if entry.tag != "INDI" { continue }
+    id = builder.records.size
+    builder.ids[entry.label] = id
+    builder.records.push(people.read_person(entry, shared))
+    for part in entry.parts {
+      if part.tag == "FAMC" and not is_by_birth(part.value_of("PEDI")) {
+        builder.fostered.add((id, part.value.trim()))
+      }
+    }
+  }
+
+  builder
+}
+
+fn is_by_birth(pedigree: Str) -> Bool {
+  pedigree.lower_ascii() is "" | "birth" | "natural" | "unknown"
+}
+
+fn Builder.add_family(edit self, family: Entry) {
+  (husband, wife) = (@ids.get(family.value_of("HUSB")), @ids.get(family.value_of("WIFE")))
+  if husband is some(a) and wife is some(b) and a != b {
+    @add_spouse(a, b, family)
+    @add_spouse(b, a, family)
+  }
+
+  for part in family.parts {
+    if part.tag != "CHIL" { continue }
+    child = @ids.get(part.value.trim()) else continue
+    is_fostered = @fostered.has((child, family.label))
+
+    // Some programs mark a step-parent here, with tags of their own.
+    for (role, named, tag) in [(Role.father, husband, "_FREL"), (Role.mother, wife, "_MREL")] {
+      parent = named else continue
+      if is_fostered or not is_by_birth(part.value_of(tag)) {
+        @records[child].notes.push("Brought up by {@records[parent].name()}")
+      } else {
+        @add_parent(child, role, parent)
+      }
+    }
+  }
+}
+
+fn Builder.add_spouse(edit self, id: Id, spouse: Id, family: Entry) {
+  if not @records[id].spouses.has(spouse) { @records[id].spouses.push(spouse) }
+  for (tag, verb) in [("MARR", "Married"), ("DIV", "Divorced")] {
+    event = family.part(tag) else continue
+    @records[id].notes.push(people.describe("{verb} {@records[spouse].name()}", event))
+  }
+}
+
+fn Builder.add_parent(edit self, child: Id, role: Role, parent: Id) {
+  if @records[parent].sex == :unknown { @records[parent].sex = role.sex }
+  if @records[parent].sex != role.sex {
+    @leave_out(child, role, parent, "is recorded as {@records[parent].sex.name}")
+  } else if @records[child].parent(role) is some(earlier) {
+    if earlier != parent {
+      @leave_out(child, role, parent, "{@records[earlier].name()} is listed first")
+    }
+  } else if role == :father {
+    @records[child].father = parent
+  } else {
+    @records[child].mother = parent
+  }
+}
+
+fn Builder.leave_out(edit self, child: Id, role: Role, parent: Id, reason: Str) {
+  listing = "{@records[parent].name()} is listed as birth {role.name} of {@records[child].name()}"
+  @records[child].notes.push("{listing}, but {reason}.")
+  @warnings.push("{listing}, but {reason}. That link is kept only as a note.")
+}
