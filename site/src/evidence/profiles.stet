@@ -1,0 +1,110 @@
+// Each record's names and dates, read once so that comparing them is quick.
+import ../rules/archive { Archive, Pair }
+import ../rules/dates { Date, Span }
+import ../rules/matching { sexes_agree }
+import ../rules/names { Name }
+import ../rules/record { Id, Record, Role, Sex }
+
+const years_in_a_generation = 15
+const youngest_parent = 16
+const oldest_parent = 65
+const longest_life = 105
+
+pub data Profile {
+  given: Name,
+  surname: Name,
+  sex: Sex,
+  birth: Span?,
+  death: Span?,
+  era: Span?,  // When they can have been born. With no date of their own, it comes from relatives.
+  children: List<Id> = [],
+}
+
+pub fn profiles_of(both: Archive) -> List<Profile> {
+  var profiles = both.records.map(own_profile)
+  for id, person in both.records {
+    for role in Role.all {
+      if person.parent(role) is some(parent) { profiles[parent].children.push(id) }
+    }
+  }
+
+  // Each pass carries the dates at least one generation further. Beyond three, they say little.
+  for _ in 0..3 {
+    for id, person in both.records {
+      if not is_close(profiles[id].birth) {
+        profiles[id].era = era_from_relatives(profiles, id, person)
+      }
+    }
+  }
+
+  profiles
+}
+
+fn own_profile(person: Record) -> Profile {
+  birth = if Date.read(person.born) is some(born) {
+    some(born.span)
+  } else {
+    Date.read(person.baptized).map(baptism => baptism.span.later_by(-1, 0))
+  }
+
+  Profile {
+    given: Name.given(person.given),
+    surname: Name.surname(person.surname),
+    sex: person.sex,
+    birth,
+    death: Date.read(person.died)?.span,
+    era: birth,
+  }
+}
+
+fn era_from_relatives(profiles: [Profile], id: Id, person: Record) -> Span? {
+  var era = profiles[id].era
+  narrow(edit era, profiles[id].death?.later_by(-longest_life, 0))
+  for parent in Role.all.filter_map(role => person.parent(role)) {
+    narrow(edit era, profiles[parent].era?.later_by(youngest_parent, oldest_parent))
+  }
+
+  for child in profiles[id].children {
+    narrow(edit era, profiles[child].era?.later_by(-oldest_parent, -youngest_parent))
+  }
+
+  era
+}
+
+// A limit that contradicts what's known already is ignored.
+fn narrow(edit era: Span?, limit: Span?) {
+  bound = limit else return
+  known = era else bound
+  if known.overlaps(bound) {
+    era = Span { from: max(known.from, bound.from), to: min(known.to, bound.to) }
+  }
+}
+
+// Whether a date is close enough to count as evidence, which "before 1823" isn't.
+pub fn is_close(span: Span?) -> Bool { span is some(known) and known.years_wide() <= 12 }
+
+// The fewest years that can lie between the two births.
+pub fn years_apart(profiles: [Profile], pair: Pair) -> Int {
+  first = profiles[pair.first].era else return 0
+  first.years_from(profiles[pair.second].era else return 0)
+}
+
+pub fn are_generations_apart(profiles: [Profile], pair: Pair) -> Bool {
+  years_apart(profiles, pair) >= years_in_a_generation
+}
+
+// Whether nothing in the two records themselves rules a match out.
+pub fn could_be_one(profiles: [Profile], pair: Pair) -> Bool {
+  first = profiles[pair.first]
+  second = profiles[pair.second]
+  sexes_agree(first.sex, second.sex)
+    and not are_generations_apart(profiles, pair)
+    and first.given.compare(second.given) != :different
+}
+
+pub fn share_a_name(profiles: [Profile], pair: Pair) -> Bool {
+  first = profiles[pair.first]
+  second = profiles[pair.second]
+  first.given.compare(second.given).is_alike()
+    and first.surname.compare(second.surname) != :different
+}

@@ -1,0 +1,26 @@
+import ../rules/families { archive_of, man }
+
+fn are_apart(first: [Record], second: Record) -> Bool {
+  pair = Pair { first: 0, second: first.size }
+  are_generations_apart(profiles_of(archive_of(first, [second])), pair)
+}
+
+test "fifteen certain years make another generation" {
+  expect are_apart([man("John", born: "1 JAN 1760")], man("John", born: "1 JAN 1775"))
+  expect not are_apart([man("John", born: "2 JAN 1760")], man("John", born: "1 JAN 1775"))
+  expect not are_apart([man("John", born: "ABT 1760")], man("John", born: "1777"))
+  expect not are_apart([man("John")], man("John", born: "1775"))
+}
+
+test "an undated man is placed by his descendants" {
+  line = [man("John"), man("Neil", father: 0), man("Angus", born: "1800", father: 1)]
+  expect are_apart(line, man("John", born: "1790"))
+  expect not are_apart(line, man("John", born: "1740"))
+}
+
+test "or by his father, his baptism or his death" {
+  younger = man("John", born: "1800")
+  expect are_apart([man("John", father: 1), man("Neil", born: "1802")], younger)
+  expect are_apart([Record { ..man("John"), baptized: "1770" }], younger)
+  expect are_apart([Record { ..man("John"), died: "1770" }], younger)
+}
