@@ -1,0 +1,179 @@
+// Weighs the evidence that two records are one person. In a clan a name proves little, so dates
+// and relatives count for more.
+import ../rules/archive { Pair }
+import ../rules/dates { Span, in_words }
+import ../rules/details { fuller_side }
+import ../rules/merge { Merge }
+import ../rules/names { Likeness }
+import ../rules/record { Fact, Id, Role }
+import ./profiles { Profile, are_generations_apart, could_be_one, is_close, share_a_name }
+
+const strong_score = 10
+const likely_score = 6
+const objection = -2
+const grave_objection = -4
+
+// A negative weight counts against the match.
+pub data Clue { text: Text, weight: Int }
+
+pub table Strength  | label: Str {
+  strong            | "Strong match"
+  likely            | "Likely match"
+  doubtful          | "Doubtful"
+  generations_apart | "Different generations"
+}
+
+pub data Assessment { clues: List<Clue>, score: Int, strength: Strength }
+
+pub fn assess(work: Merge, known: [Profile], pair: Pair) -> Assessment {
+  clues = own_clues(work, known, pair) + family_clues(work, known, pair)
+  score = clues.sum(clue => clue.weight)
+  worst = clues.map(clue => clue.weight).min() else 0
+
+  // A dead child and the next one to get the name agree in nearly everything, so no amount of
+  // agreement outweighs a grave objection.
+  strength: Strength = if are_generations_apart(known, pair) {
+    :generations_apart
+  } else if score < likely_score or worst <= grave_objection {
+    :doubtful
+  } else if score < strong_score or worst <= objection {
+    :likely
+  } else {
+    :strong
+  }
+
+  Assessment { clues, score, strength }
+}
+
+fn clue(weight: Int, take text: Text) -> Clue? { Clue { text, weight } }
+
+fn own_clues(work: Merge, known: [Profile], pair: Pair) -> List<Clue> {
+  a = work.record(pair.first)
+  b = work.record(pair.second)
+  first = known[pair.first]
+  second = known[pair.second]
+  found = [
+    name_clue("given name", first.given.compare(second.given), a.given, b.given, 2),
+    name_clue("surname", first.surname.compare(second.surname), a.surname, b.surname, 1),
+    if are_generations_apart(known, pair) {
+      clue(-10, "Born at least {profiles.years_apart(known, pair)} years apart")
+    } else {
+      date_clue("birth", first.birth, second.birth, 3)
+    },
+    date_clue("death", first.death, second.death, 2),
+    early_death_clue(known, first, second, a.died),
+    early_death_clue(known, second, first, b.died),
+    phrase_clue("birthplaces", a.birthplace, b.birthplace),
+    phrase_clue("occupations", a.occupation, b.occupation),
+  ]
+  found.filter_map(it => it)
+}
+
+fn name_clue(what: Str, likeness: Likeness, a: Str, b: Str, weight: Int) -> Clue? {
+  match likeness {
+    :same => clue(weight, "The same {what}")
+    :respelled => clue(weight, "{b} is a spelling of {a}")
+    :translated => clue(weight, "{b} is a form of {a}")
+    :partial => clue(weight, "The same first name")
+    :different => clue(-3 * weight, "{a} and {b} are different names")
+    :unknown => none
+  }
+}
+
+fn date_clue(event: Str, first: Span?, second: Span?, weight: Int) -> Clue? {
+  (a, b) = (try first, try second)
+  gap = a.years_from(b)
+  if gap > 3 {
+    return clue(grave_objection, "The {event}s are at least {gap} years apart")
+  }
+
+  if not (is_close(a) and is_close(b)) { return none }
+  if a == b and a.from == a.to { return clue(weight + 2, "The very same day of {event}") }
+  if a.overlaps(b) { return clue(weight, "The dates of {event} fit") }
+  clue(1, "The dates of {event} are close")
+}
+
+// A father can die a few months before his child is born, so this allows a year.
+fn early_death_clue(known: [Profile], one: Profile, other: Profile, died: Str) -> Clue? {
+  death = try one.death
+  if other.birth is some(birth) and death.to < birth.from {
+    return clue(-6, "One was dead ({in_words(died)}) before the other was born")
+  }
+
+  latest = death.later_by(0, 1).to
+  if not other.children.any(child => known[child].birth is some(born) and born.from > latest) {
+    return none
+  }
+
+  clue(-6, "One was dead ({in_words(died)}) before the other's child was born")
+}
+
+fn phrase_clue(what: Str, a: Str, b: Str) -> Clue? {
+  if a.is_empty() or b.is_empty() { return none }
+  if fuller_side(:phrase, a, b) is none {
+    clue(-1, "The {what} differ")
+  } else {
+    clue(1, "The {what} fit")
+  }
+}
+
+fn family_clues(work: Merge, known: [Profile], pair: Pair) -> List<Clue> {
+  spouses = pairings(work.record(pair.first).spouses, work.record(pair.second).spouses)
+  children = pairings(known[pair.first].children, known[pair.second].children)
+  Role.all.filter_map(role => parent_clue(work, known, pair, role))
+    + kin_clues(work, known, spouses, "spouse", "spouses")
+    + kin_clues(work, known, children, "child", "children")
+}
+
+pub fn pairings(firsts: [Id], seconds: [Id]) -> List<Pair> {
+  firsts.flat_map(first => seconds.map(second => Pair { first, second }))
+}
+
+fn parent_clue(work: Merge, known: [Profile], pair: Pair, role: Role) -> Clue? {
+  parents = try work.parents_of(pair, role)
+  name = work.record(parents.first).name()
+  if work.matching.has(parents) { return clue(3, "The same {role.name}: {name}") }
+  if look_alike(work, known, parents) { return clue(1, "A similar {role.name}: {name}") }
+  if not parents_clash(work, known, pair, role) { return none }
+  clue(objection, "Different {role.name}s: {name} and {work.record(parents.second).name()}")
+}
+
+// Whether the pair's fathers, or their mothers, seem to be two people and not one.
+pub fn parents_clash(work: Merge, known: [Profile], pair: Pair, role: Role) -> Bool {
+  parents = work.parents_of(pair, role) else return false
+  work.has_two_parents(pair, role) or (work.is_open(parents) and not could_be_one(known, parents))
+}
+
+fn kin_clues(work: Merge, known: [Profile], kin: [Pair], one: Str, many: Str) -> List<Clue> {
+  same = given_names(work, kin.filter(pair => work.matching.has(pair)))
+  similar = given_names(work, kin.filter(pair => look_alike(work, known, pair)))
+  var clues = List<Clue>()
+  if not same.is_empty() {
+    noun = if same.size == 1 { one } else { many }
+    clues.push(Clue { text: "The same {noun}: {same.join(", ")}", weight: 3 })
+  }
+
+  if not similar.is_empty() {
+    start = if similar.size == 1 { "A similar {one}" } else { "Similar {many}" }
+    clues.push(Clue { text: "{start}: {similar.join(", ")}", weight: min(similar.size, 3) })
+  }
+
+  clues
+}
+
+fn look_alike(work: Merge, known: [Profile], pair: Pair) -> Bool {
+  work.is_open(pair) and could_be_one(known, pair) and share_a_name(known, pair)
+}
+
+// Each relative counts once, even if they resemble two in the other tree.
+fn given_names(work: Merge, pairs: [Pair]) -> List<Text> {
+  var counted = List<Id>(), found = List<Text>()
+  for pair in pairs {
+    if counted.has(pair.first) or counted.has(pair.second) { continue }
+    counted.extend([pair.first, pair.second])
+    relative = work.record(pair.first)
+    found.push(if relative.given.is_empty() { relative.name() } else { relative.given })
+  }
+
+  found
+}

@@ -1,0 +1,51 @@
+import ../examples { Example }
+import ../rules/families { archive_of, man }
+import ../rules/record { Record }
+
+const millers = Pair { first: 4, second: 20 }
+
+fn weigh(work: Merge, first: Id, second: Id) -> Assessment {
+  assess(work, profiles.profiles_of(work.archive()), Pair { first, second })
+}
+
+fn lines(found: Assessment) -> List<Text> { found.clues.map(it => "{it.weight} {it.text}") }
+
+test "names, dates and relatives all count" {
+  found = weigh(Merge(Example.macleods.archive()), millers.first, millers.second)
+  expect lines(found) == [
+    "2 Dòmhnall is a form of Donald",
+    "1 McLeod is a spelling of MacLeod",
+    "3 The dates of birth fit",
+    "1 The dates of death are close",
+    "1 The birthplaces fit",
+    "1 The occupations fit",
+    "1 A similar father: John MacLeod",
+    "1 A similar mother: Catherine MacDonald",
+    "2 Similar spouses: Mary, Janet",
+    "3 Similar children: John, Alexander, Donald, Catherine",
+  ]
+  expect found.score == 16 and found.strength == :strong
+}
+
+test "a confirmed husband strengthens the case for a wife with no dates" {
+  var work = Merge(Example.macleods.archive())
+  expect weigh(work, 7, 22).strength == :doubtful
+  work.accept(millers, Map())
+  expect weigh(work, 7, 22).strength == :likely
+}
+
+test "a dead infant is doubtful, and the brother who got his name is strong" {
+  var work = Merge(Example.macleods.archive())
+  work.accept(millers, Map())
+  expect weigh(work, 9, 24).strength == :doubtful and weigh(work, 10, 24).strength == :strong
+  expect lines(weigh(work, 11, 25)).has("-2 Different mothers: Mary MacKinnon and Jessie Mathieson")
+  expect weigh(work, 0, 26).strength == :generations_apart
+}
+
+test "a boy who died can't be a man who had children" {
+  infant = Record { ..man("John", born: "1815"), died: "1816" }
+  work = Merge(
+    archive_of([infant], [man("John", born: "ABT 1816"), man("Neil", born: "1840", father: 0)])
+  )
+  expect lines(weigh(work, 0, 1)).has("-6 One was dead (1816) before the other's child was born")
+}
