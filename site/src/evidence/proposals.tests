@@ -1,0 +1,73 @@
+import ../examples { Example }
+import ../rules/families { archive_of, pair_from, three_donalds, tree_from }
+import ../rules/joined
+import ./conflicts { Conflict, open_conflicts }
+import ./lookalikes { find_lookalikes }
+
+fn proposed(work: Merge) -> List<Proposal> {
+  known = profiles.profiles_of(work.archive())
+  propose(work, known, find_lookalikes(work, known))
+}
+
+fn ids(work: Merge) -> List<(Id, Id)> { proposed(work).map(it => (it.pair.first, it.pair.second)) }
+
+test "the miller is the best place to start, and leads to his own family" {
+  var work = Merge(Example.macleods.archive())
+  expect ids(work)[0] == (4, 20)
+  work.accept(Pair { first: 4, second: 20 }, Map())
+  expect ids(work).sorted()
+    == [(2, 18), (3, 19), (7, 22), (8, 23), (9, 24), (10, 24), (11, 25), (12, 26), (13, 27)]
+
+  // His sister is reached through their father.
+  work.accept(Pair { first: 2, second: 18 }, Map())
+  expect proposed(work)
+    .any(it => it.pair == Pair { first: 6, second: 21 } and it.route == :child_of(2))
+}
+
+test "with no dates at all, each Donald is proposed for his own generation" {
+  var work = Merge(archive_of(three_donalds(), three_donalds()))
+  work.accept(Pair { first: 1, second: 4 }, Map())
+  expect ids(work).sorted() == [(0, 3), (2, 5)]
+  work.reject(Pair { first: 0, second: 3 })
+  work.reject(Pair { first: 2, second: 5 })
+  expect ids(work).is_empty()
+}
+
+test "a skipped generation is a conflict, and not a match" {
+  var work = Merge(Example.campbells.archive())
+  colins = Pair { first: 7, second: 15 }
+  work.accept(colins, Map())
+  expect not ids(work).has((4, 12))
+  expect open_conflicts(work, profiles.profiles_of(work.archive())).map(it => it.topic)
+    == [:parent(:father), :parent(:mother)]
+
+  // The innkeeper is still found, by his name and dates.
+  while proposed(work).first() is some(next) { work.accept(next.pair, Map()) }
+  expect work.matching.has(Pair { first: 2, second: 12 }) and work.accepted().size == 6
+}
+
+test "a parent who's left in doubt is always asked about" (
+  first: [(u8, u8)],
+  second: [(u8, u8)],
+  steps: [(u8, u8, Bool)],
+) {
+  var work = Merge(archive_of(tree_from(first), tree_from(second)))
+  for (a, b, accepts) in steps {
+    pair = pair_from(work.archive(), a, b)
+    if accepts {
+      work.accept(pair, Map()) catch _ { continue }
+    } else {
+      work.reject(pair)
+    }
+  }
+
+  open = open_conflicts(work, profiles.profiles_of(work.archive()))
+  for pair in work.accepted() {
+    for role in Role.all {
+      parents = work.parents_of(pair, role) else continue
+      is_asked = open.has(Conflict { pair, topic: :parent(role) })
+        or ids(work).has((parents.first, parents.second))
+      expect is_asked == (joined.parent(work, pair.first, role) is none)
+    }
+  }
+}
