@@ -18,7 +18,7 @@ pub fn shared_texts(file: Entry) -> Shared {
 
 pub fn read_person(entry: Entry, shared: Shared) -> Record {
   (given, surname) = read_name(entry.part("NAME") else Entry { tag: "NAME" })
-  baptism = entry.parts.first_where(part => part.tag is "CHR" | "BAPM")
+  baptism: read Entry? = entry.parts.first_where(part => part.tag is "CHR" | "BAPM")
   Record {
     given,
     surname,

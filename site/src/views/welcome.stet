@@ -1,0 +1,40 @@
+// The first screen, where the trees are chosen.
+import icons { Icon }
+import ../examples { Example }
+import ../state/project
+import ./tree_loader { TreeLoader }
+
+pub view Welcome() {
+  <main>
+    <header>
+      <div>
+        <p class="eyebrow">"For clans in which everyone is called Donald"</p>
+        <h1>"Two family trees, joined"</h1>
+        <p class="lead">
+          "Confirm one ancestor in common, and work outward through parents, spouses and children. "
+          "You end with one tree that remembers whose research supplied every detail."
+        </p>
+      </div>
+    </header>
+    <section>
+      <h2>"Try two invented trees"</h2>
+      <div class="examples">
+        for example in Example.all {
+          <button
+            class="plain example"
+            aria-label={example.title}
+            on.click={project.start(example.archive())}
+          >
+            <span class="cloth" data-credit="both"></span>
+            <span><strong>{example.title}</strong>{example.story}</span>
+            <Icon name={icons.arrow_right}/>
+          </button>
+        }
+      </div>
+    </section>
+    <section>
+      <h2>"Or bring your own " <small>"They never leave this browser."</small></h2>
+      <TreeLoader/>
+    </section>
+  </main>
+}

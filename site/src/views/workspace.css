@@ -1,0 +1,23 @@
+.workspace { display: grid; grid-template: auto minmax(0, 1fr) / minmax(0, 1fr); height: 100dvh }
+
+header {
+  display: flex;
+  flex-wrap: wrap;
+  gap: 0.25rem 2rem;
+  align-items: center;
+  padding: 0.6rem 1.25rem;
+  border-bottom: 1px solid var(--rule);
+  background: var(--sheet);
+}
+
+h1 { margin: 0; font-size: 1.3rem }
+.tally { display: flex; flex-wrap: wrap; gap: 0 1.25rem; margin: 0; padding: 0; font-size: 0.85rem; list-style: none }
+.tally li { display: flex; gap: 0.4rem; align-items: center; margin: 0 }
+.tools { display: flex; gap: 0.25rem; margin-inline-start: auto }
+
+@media (max-width: 860px) {
+  .workspace { display: block; height: auto }
+  header { gap: 0.25rem; padding-inline: 0.75rem }
+  h1 { font-size: 1.05rem }
+  .tally { order: 1; gap: 0 0.75rem; width: 100%; font-size: 0.72rem }
+}

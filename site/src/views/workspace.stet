@@ -1,0 +1,50 @@
+// The screen on which the trees are joined.
+import icons { Icon }
+import widgets/dialog
+import ../rules/joined { Credit }
+import ../state/project
+import ./credit { Swatch, credit_name }
+
+pub view Workspace() {
+  <div class="workspace">
+    <header>
+      <h1>"Two family trees, joined"</h1>
+      <Tally/>
+      <div class="tools">
+        <button class="ghost" aria-label="Start over" on.click={await start_over()}>
+          <Icon name={icons.house}/><span class="wide-only">"Start over"</span>
+        </button>
+      </div>
+    </header>
+  </div>
+}
+
+view Tally() {
+  <ul class="tally" aria-label="People by source">
+    for source in [Credit.first, :both, :second] {
+      <li>
+        <Swatch credit={source}/>
+        <span>
+          <strong>"{project.count_from(source).with_commas()} "</strong>
+          if source == :both { "in both" } else { "only {credit_name(source)}'s" }
+        </span>
+      </li>
+    }
+  </ul>
+}
+
+fn start_over() {
+  if not project.work.decisions.is_empty() {
+    detail = "Both trees and all your decisions will be cleared from this browser."
+    if not await dialog.confirm(
+      "Start over?",
+      detail: detail,
+      accept: "Clear them",
+      is_destructive: true,
+    ) {
+      return
+    }
+  }
+
+  project.close()
+}
