@@ -1,0 +1,110 @@
+// Chooses who is on the chart, and groups them into families that are linked.
+import ../evidence/profiles { Profile, is_close }
+import ../rules/joined { Link, person_of, records_of }
+import ../rules/merge { Merge }
+import ../rules/record { Id, Role }
+
+// A person, with those of their relatives who are on the chart.
+pub data Node { year: Int?, parents: List<Id>, spouses: List<Id>, children: List<Id> = [] }
+
+pub type Kin = Map<Id, Node>
+
+// Everyone, or if that's more than `limit`, those most closely related to the people in `around`.
+pub fn choose_people(work: Merge, known: [Profile], around: [Id], limit: Int) -> Set<Id> {
+  everyone = joined.people(work)
+  if everyone.size <= limit { return Set.of(everyone) }
+
+  var chosen = Set<Id>(), waiting = Deque<Id>()
+  for id in around { waiting.push_back(id) }
+  while chosen.size < limit and waiting.pop_front() is some(id) {
+    if not chosen.add(person_of(work, id)) { continue }
+    for source in records_of(work, id) {
+      parents = Role.all.filter_map(role => work.record(source).parent(role))
+      for next in parents + work.record(source).spouses + known[source].children {
+        waiting.push_back(next)
+      }
+    }
+  }
+
+  chosen
+}
+
+// The parent, or while that's in question, both of those who are named.
+fn drawn_parents(work: Merge, id: Id, role: Role) -> List<Link> {
+  if joined.parent(work, id, role) is some(link) {
+    [link]
+  } else {
+    joined.rival_parents(work, id, role)
+  }
+}
+
+pub fn kin_of(work: Merge, known: [Profile], chosen: Set<Id>) -> Kin {
+  var nodes = Map<Id, Node>()
+  for id in chosen {
+    births = records_of(work, id).filter_map(source => known[source].birth)
+    parents = Role.all.flat_map(role => drawn_parents(work, id, role))
+    nodes[id] = Node {
+      year: births.first_where(birth => is_close(birth))?.middle_year(),
+      parents: parents.map(link => link.person).filter(other => chosen.has(other)),
+      spouses: joined.spouses(work, id).map(link => link.person).filter(other => chosen.has(other)),
+    }
+  }
+
+  for id in chosen {
+    for parent in copy nodes[id].parents { nodes[parent].children.push(id) }
+  }
+
+  nodes
+}
+
+// Each linked family, as a map from its people to their rows. Rows count downward from any number.
+pub fn families_in_rows(nodes: Kin) -> List<Map<Id, Int>> {
+  var families = List<Map<Id, Int>>()
+  for id in nodes.keys().sorted() {
+    if families.any(rows => rows.has(id)) { continue }
+    var rows = count_generations(nodes, id)
+    lift_parents(nodes, edit rows)
+    families.push(rows)
+  }
+
+  families
+}
+
+fn count_generations(nodes: Kin, start: Id) -> Map<Id, Int> {
+  var rows = Map<Id, Int>(), waiting = Deque<(Id, Int)>()
+  waiting.push_back((start, 0))
+  while waiting.pop_front() is some((id, row)) {
+    if rows.has(id) { continue }
+    rows[id] = row
+    for spouse in nodes[id].spouses { waiting.push_front((spouse, row)) }
+    for parent in nodes[id].parents {
+      waiting.push_back((parent, row - rows_between(nodes, parent, id)))
+    }
+
+    for child in nodes[id].children {
+      waiting.push_back((child, row + rows_between(nodes, id, child)))
+    }
+  }
+
+  rows
+}
+
+// A parent who's old enough to be a grandparent is drawn as high as one, so a lost generation
+// shows.
+fn rows_between(nodes: Kin, parent: Id, child: Id) -> Int {
+  age = (nodes[child].year else return 1) - (nodes[parent].year else return 1)
+  if age >= 55 { 2 } else { 1 }
+}
+
+// Where cousins of different generations marry, counting can leave a parent too low. This ends,
+// since nobody is their own ancestor.
+fn lift_parents(nodes: Kin, edit rows: Map<Id, Int>) {
+  var waiting = rows.keys()
+  while waiting.pop() is some(id) {
+    for parent in nodes[id].parents {
+      if rows[parent] < rows[id] { continue }
+      rows[parent] = rows[id] - 1
+      waiting.push(parent)
+    }
+  }
+}
