@@ -16,7 +16,7 @@
 }
 
 body { background: var(--paper) }
-h1, h2 { font-weight: 600; letter-spacing: -0.01em }
+h1, h2, h3 { font-family: var(--font-heading); font-weight: 600; letter-spacing: -0.01em }
 
 /* One member's research is the warp, and the other's is the weft. Together they make a tartan. */
 [data-credit] {

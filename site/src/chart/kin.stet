@@ -108,3 +108,36 @@ fn lift_parents(nodes: Kin, edit rows: Map<Id, Int>) {
     }
   }
 }
+
+// Puts a spacer in each row between a parent and a child, and returns each such pair's spacers
+// from the top down. A spacer is laid out as a person is, and has a negative id.
+pub fn add_spacers(edit nodes: Kin, edit rows: Map<Id, Int>) -> Map<(Id, Id), List<Id>> {
+  var lanes = Map<(Id, Id), List<Id>>()
+  for child in rows.keys() {
+    var by_row = Map<Int, List<Id>>()
+    for parent in replace(edit nodes[child].parents, []) {
+      by_row.get_or_insert(rows[parent], []).push(parent)
+      nodes[parent].children.retain(other => other != child)
+    }
+
+    for top, parents in by_row {
+      var above = copy parents
+      for row in top + 1..rows[child] {
+        spacer = -nodes.size
+        nodes[spacer] = Node { year: nodes[child].year, parents: [], spouses: [] }
+        rows[spacer] = row
+        hang(edit nodes, spacer, replace(edit above, [spacer]))
+        for parent in parents { lanes.get_or_insert((parent, child), []).push(spacer) }
+      }
+
+      hang(edit nodes, child, above)
+    }
+  }
+
+  lanes
+}
+
+fn hang(edit nodes: Kin, child: Id, parents: [Id]) {
+  nodes[child].parents.extend(parents)
+  for parent in parents { nodes[parent].children.push(child) }
+}

@@ -10,28 +10,39 @@ const sweeps = 6
 
 pub data Place { slot: F64, row: Int }
 
+// A line that skips a row passes through the empty places in its lane, so that it never seems to
+// come from someone else. A lane is found by its parent and its child.
+pub data Layout { places: Map<Id, Place> = Map(), lanes: Map<(Id, Id), List<Place>> = Map() }
+
 // The leftmost slot and the top row are 0. Families that aren't linked stand side by side.
-pub fn lay_out(nodes: Kin) -> Map<Id, Place> {
+pub fn lay_out(take nodes: Kin) -> Layout {
   families = kin.families_in_rows(nodes)
   years = families.map(rows => year_of_top_row(nodes, rows))
   earliest = years.filter_map(year => year).min() else 0
-  var places = Map<Id, Place>(), left = 0.0
+  var laid = Layout {}, left = 0.0
   for at, rows in families {
-    slots = spread_out(nodes, rows)
-    shift = left - (slots.values().min() else 0.0)
-
     // A family that begins later begins lower, so that contemporaries are level.
-    rows_down =
-      (F64((years[at] else earliest) - earliest) / years_in_a_row).round().to_int_clamped(0, 12)
-    top = rows.values().min() else 0
-    for id, row in rows {
-      places[id] = Place { slot: slots[id] + shift, row: row - top + rows_down }
-    }
-
-    left = (slots.values().max() else 0.0) + shift + gap_between_families
+    years_later = F64((years[at] else earliest) - earliest)
+    corner = Place { slot: left, row: (years_later / years_in_a_row).round().to_int_clamped(0, 12) }
+    left += laid.add_family(edit nodes, rows, corner) + gap_between_families
   }
 
-  places
+  laid
+}
+
+// Returns the family's width.
+fn Layout.add_family(edit self, edit nodes: Kin, take rows: Map<Id, Int>, corner: Place) -> F64 {
+  people = rows.keys()
+  lanes = kin.add_spacers(edit nodes, edit rows)
+  slots = spread_out(nodes, rows)
+  (left, top) = (slots.values().min() else 0.0, rows.values().min() else 0)
+  places = Map.of(
+    rows.keys(),
+    id => (id, Place { slot: corner.slot + slots[id] - left, row: corner.row + rows[id] - top }),
+  )
+  for id in people { @places[id] = places[id] }
+  for link, spacers in lanes { @lanes[link] = spacers.map(id => places[id]) }
+  (slots.values().max() else 0.0) - left
 }
 
 fn year_of_top_row(nodes: Kin, rows: Map<Id, Int>) -> Int? {

@@ -7,7 +7,7 @@ import ../rules/record { Role }
 
 fn places_in(work: Merge, around: [Id] = [], limit: Int = 10_000) -> Map<Id, Place> {
   known = profiles_of(work.archive())
-  lay_out(kin.kin_of(work, known, kin.choose_people(work, known, around, limit)))
+  lay_out(kin.kin_of(work, known, kin.choose_people(work, known, around, limit))).places
 }
 
 test "two trees stand side by side, with contemporaries level" {

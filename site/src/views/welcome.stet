@@ -2,6 +2,7 @@
 import icons { Icon }
 import ../examples { Example }
 import ../state/project
+import ./preview { Preview }
 import ./tree_loader { TreeLoader }
 
 pub view Welcome() {
@@ -15,6 +16,7 @@ pub view Welcome() {
           "You end with one tree that remembers whose research supplied every detail."
         </p>
       </div>
+      <Preview/>
     </header>
     <section>
       <h2>"Try two invented trees"</h2>

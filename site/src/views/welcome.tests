@@ -35,3 +35,11 @@ test "a file that can't be used says why, and can be replaced" {
   load(tab, "first", "good.ged", one_man)
   expect tab.count(css(".alert")) == 0 and tab.texts(css(".loaded")) == ["good.ged: 1 person"]
 }
+
+test "the two trees on the first screen grow together" {
+  tab = open_tab("/")
+  joined = css(".person:not(.under)[data-credit=both]")
+  expect tab.count(css(".person")) == 19 and tab.count(joined) == 0
+  test_tabs.wait(12s)
+  expect tab.count(joined) == 6
+}

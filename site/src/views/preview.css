@@ -1,0 +1,5 @@
+svg { width: 100%; max-height: 26rem; pointer-events: none }
+
+@media (prefers-reduced-motion: no-preference) {
+  g { transition: translate 0.7s ease-in-out }
+}
