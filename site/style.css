@@ -35,3 +35,9 @@ h1, h2, h3 { font-family: var(--font-heading); font-weight: 600; letter-spacing:
   letter-spacing: 0.07em;
   text-transform: uppercase;
 }
+
+/* One page of the side panel. */
+.leaf { display: grid; grid-template-columns: minmax(0, 1fr); gap: 1rem; align-content: start; padding: 1rem 1.25rem; overflow-wrap: anywhere }
+.leaf :is(h2, h3, p, ul) { margin: 0 }
+.leaf h2 { font-size: 1.5rem; line-height: 1.15 }
+.leaf section { display: grid; grid-template-columns: minmax(0, 1fr); gap: 0.4rem }

@@ -13,3 +13,15 @@ pub fn load(tab: BrowserTab, side: Str, name: Str, text: Str) {
 }
 
 pub fn tally(tab: BrowserTab) -> Text { tab.texts(css(".tally li")).join(", ") }
+
+pub fn heading(tab: BrowserTab) -> Text { tab.texts(css("aside h2")).join(" ") }
+
+// Puts off each proposal until this one comes up.
+pub fn skip_to(tab: BrowserTab, wanted: Str) {
+  for _ in 0..20 {
+    if heading(tab) == wanted { return }
+    tab.click("Later")
+  }
+
+  panic("that was never proposed")
+}

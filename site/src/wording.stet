@@ -1,6 +1,8 @@
 // How people and facts are put into words.
+import ./evidence/proposals { Route }
 import ./rules/dates { Date }
 import ./rules/details { kept_text, name_of }
+import ./rules/matching { Refusal }
 import ./rules/merge { Merge }
 import ./rules/record { Fact, Id }
 
@@ -26,3 +28,26 @@ pub fn lifespan(work: Merge, id: Id) -> Text {
 
 // A name alone seldom says who's meant.
 pub fn name_and_years(work: Merge, id: Id) -> Text { "{name_of(work, id)} ({lifespan(work, id)})" }
+
+pub fn route_in_words(work: Merge, route: Route) -> Text {
+  match route {
+    :parent_of(id, role) => "{role.label} of {name_and_years(work, id)}"
+    :spouse_of(id) => "Married to {name_and_years(work, id)}"
+    :child_of(id) => "Child of {name_and_years(work, id)}"
+    :resemblance => "Found in a search of both trees"
+  }
+}
+
+pub fn refusal_in_words(work: Merge, refusal: Refusal) -> Text {
+  match refusal {
+    :same_tree => "Two people in the same tree are never joined."
+    :already_joined(id) =>
+      "{name_and_years(work, id)} is joined to someone else. Undo that match first."
+    :different_sexes => "One is recorded as a man, and the other as a woman."
+    :two_parents(role) => "Nobody can have two birth {role.name}s. Choose one above first."
+    :own_ancestor(line) => {
+      steps = (line + line[..1]).map(id => name_and_years(work, id)).join(", child of ")
+      "This would make someone their own ancestor: {steps}."
+    }
+  }
+}

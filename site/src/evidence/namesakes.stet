@@ -8,8 +8,9 @@ import ./profiles { Profile, are_generations_apart, share_a_name }
 // `instead` is the match that mistaking them would make.
 pub data Namesake { key id: Id, kinship: Text?, instead: Pair }
 
-// Those who have this pair's name but belong to another generation, with the eldest first.
-pub fn namesakes_of(work: Merge, known: [Profile], pair: Pair) -> List<Namesake> {
+// Those who have this pair's name but belong to another generation, with the eldest first. If there
+// are more than `most`, blood relatives are the ones to be listed.
+pub fn namesakes_of(work: Merge, known: [Profile], pair: Pair, most: Size) -> List<Namesake> {
   var found = List<Namesake>()
   var seen = Set.of([person_of(work, pair.first), person_of(work, pair.second)])
   for id in 0..known.size {
@@ -21,6 +22,8 @@ pub fn namesakes_of(work: Merge, known: [Profile], pair: Pair) -> List<Namesake>
     }
   }
 
+  found.sort_by(namesake => namesake.kinship is none)
+  found.truncate(most)
   found.sorted_by(namesake => known[namesake.id].era?.from else 0)
 }
 

@@ -2,7 +2,7 @@ import ../examples { Example }
 
 test "the miller's namesakes run from his grandfather to his grandsons" {
   work = Merge(Example.macleods.archive())
-  found = namesakes_of(work, profiles.profiles_of(work.archive()), Pair { first: 4, second: 20 })
+  found = namesakes_of(work, profiles.profiles_of(work.archive()), Pair { first: 4, second: 20 }, 6)
   expect found.map(it => "{it.kinship else ""} {work.record(it.id).born}")
     == ["grandfather ABT 1730", "son ABT 1826", "son 1825", "grandson 1846", "grandson 1848"]
 }

@@ -1,9 +1,10 @@
 // The two trees that are being joined. Other files change them only through the functions here.
 import ../evidence/lookalikes { find_lookalikes }
 import ../evidence/profiles { Profile }
+import ../evidence/proposals { propose }
 import ../rules/archive { Archive, Pair, Side, Tree }
 import ../rules/joined { Credit }
-import ../rules/merge { Merge }
+import ../rules/merge { Choices, Merge }
 
 pub var work = no_work()
 pub var known = List<Profile>()
@@ -12,6 +13,7 @@ var alike = List<Pair>()
 pub live is_started = not @known.is_empty()
 pub live joined_count = @work.accepted().size
 pub live people_count = @known.size - @joined_count
+pub live proposed = propose(@work, @known, @alike)
 
 fn no_work() -> Merge {
   nobody = Tree { researcher: "", records: [] }
@@ -29,6 +31,10 @@ pub fn start(both: Archive) {
 }
 
 pub fn close() { (@work, @known, @alike) = (no_work(), [], []) }
+
+pub fn accept(pair: Pair, choices: Choices) { @work.accept(pair, choices) }
+
+pub fn reject(pair: Pair) { @work.reject(pair) }
 
 pub fn researcher(side: Side) -> Text { @work.archive().researcher(side) }
 

@@ -3,7 +3,9 @@ import icons { Icon }
 import widgets/dialog
 import ../rules/joined { Credit }
 import ../state/project
+import ../state/review
 import ./credit { Swatch, credit_name }
+import ./matches { Matches }
 
 pub view Workspace() {
   <div class="workspace">
@@ -16,6 +18,10 @@ pub view Workspace() {
         </button>
       </div>
     </header>
+    <main>
+      <section class="stage"></section>
+      <aside><div id="panel" class="panel"><Matches/></div></aside>
+    </main>
   </div>
 }
 
@@ -46,5 +52,6 @@ fn start_over() {
     }
   }
 
+  review.reset()
   project.close()
 }

@@ -1,0 +1,80 @@
+// What the members are looking at, and what they've chosen but not yet confirmed.
+import widgets/dialog
+import ../evidence/profiles { are_generations_apart }
+import ../rules/archive { Pair, Side }
+import ../rules/matching { Refusal }
+import ../rules/merge { Choices, Merge, Topic }
+import ./project
+
+var picked: Pair? = none
+var put_off = List<Pair>()
+var drafts = Map<Pair, Choices>()
+
+pub live queue = project.proposed.sorted_by(it => @put_off.find(it.pair).map(at => at + 1) else 0)
+
+// The pair that's being asked about.
+pub live current: Pair? = @picked else @queue.first()?.pair
+
+pub live choices: Choices = if @current is some(pair) {
+  @drafts.get(pair) else Map()
+} else {
+  Map()
+}
+
+pub live refusal = refusal_of(project.work, @current, @choices)
+
+fn refusal_of(work: Merge, pair: Pair?, chosen: Choices) -> Refusal? {
+  work.try_out(try pair, chosen) catch reason { return reason }
+  none
+}
+
+pub fn pick(pair: Pair) { @picked = pair }
+
+pub fn choose(topic: Topic, side: Side?) {
+  pair = @current else return
+  edit draft = @drafts.get_or_insert(pair, Map())
+  if side is some(chosen) { draft[topic] = chosen } else { _ = draft.swap_remove(topic) }
+}
+
+pub action accept() {
+  skip if running
+
+  pair = @current else return
+  if @refusal is not none { return }
+  if are_generations_apart(project.known, pair) {
+    detail = "They look like namesakes. Join them only if you know that a date is wrong."
+    if not await dialog.confirm(
+      "Join two generations?",
+      detail: detail,
+      accept: "Join them anyway",
+    ) {
+      return
+    }
+
+    if @current != pair { return }
+  }
+
+  // The page already shows why a match is refused.
+  project.accept(pair, copy @choices) catch _ { return }
+  move_past(pair)
+}
+
+pub fn reject() {
+  pair = @current else return
+  project.reject(pair)
+  move_past(pair)
+}
+
+fn move_past(pair: Pair) {
+  _ = @drafts.swap_remove(pair)
+  @picked = none
+}
+
+pub fn postpone() {
+  pair = @current else return
+  @put_off.retain(other => other != pair)
+  @put_off.push(pair)
+  @picked = none
+}
+
+pub fn reset() { (@picked, @put_off, @drafts) = (none, [], Map()) }

@@ -1,0 +1,96 @@
+// Asks whether two records are one person, and lays out the evidence.
+import ../evidence/clues { Clue, Strength, assess }
+import ../evidence/comparison { rows_for }
+import ../evidence/namesakes { namesakes_of }
+import ../rules/archive { Pair, Side }
+import ../rules/joined
+import ../state/project
+import ../state/review
+import ../wording
+import ./credit { Swatch }
+import ./versions { Heads, Notes, Versions }
+
+pub view Question(pair: Pair) {
+  live weighed = assess(project.work, project.known, pair)
+  live rows = rows_for(project.work, project.known, pair)
+  live route = project.proposed.first_where(it => it.pair == pair)?.route
+
+  <header>
+    <p class="route">
+      <span class="badge strength {tone(@weighed.strength)}">{@weighed.strength.label}</span>
+      <span class="muted">
+        if @route is some(route) {
+          {wording.route_in_words(project.work, route)}
+        } else {
+          "Chosen by you"
+        }
+      </span>
+    </p>
+    <h2>"Is {whose(pair, :first)} {whose(pair, :second)}?"</h2>
+  </header>
+  <div>
+    <Heads/>
+    for row in @rows key Text(row.topic.label()) {
+      <Versions
+        row={row}
+        choice={review.choices.get(row.topic)}
+        on.choose={review.choose(row.topic, value)}
+      />
+    }
+    <Notes pair={pair}/>
+  </div>
+  <Evidence found={@weighed.clues}/>
+  <Namesakes pair={pair}/>
+}
+
+fn whose(pair: Pair, side: Side) -> Text {
+  person = project.work.record(pair.on(side))
+  "{project.researcher(side)}'s {if person.given.is_empty() { person.name() } else { person.given }}"
+}
+
+table tone(strength: Strength) -> Literal {
+  :strong            => "success"
+  :likely            => "primary"
+  :doubtful          => "warning"
+  :generations_apart => "danger"
+}
+
+// Objections come first, since they're the easiest to miss.
+view Evidence(found: [Clue]) {
+  <section>
+    <h3 class="eyebrow">"The evidence"</h3>
+    if found.is_empty() {
+      <p class="muted">"These records have nothing to compare."</p>
+    }
+    <ul class="clues">
+      for at, clue in found.sorted_by(it => (it.weight > 0, -it.weight.abs())) key at {
+        <li class.against={clue.weight < 0}>
+          <b>
+            if clue.weight < 0 { "−{-clue.weight} " } else { "+{clue.weight} " }
+          </b>
+          <span>{clue.text}</span>
+        </li>
+      }
+    </ul>
+  </section>
+}
+
+const namesakes_shown = 6
+
+view Namesakes(pair: Pair) {
+  live found = namesakes_of(project.work, project.known, pair, namesakes_shown)
+
+  if not @found.is_empty() {
+    <section>
+      <h3 class="eyebrow">"Namesakes in other generations, kept apart"</h3>
+      <div class="namesakes">
+        for namesake in @found {
+          <button class="small" on.click={review.pick(namesake.instead)}>
+            <Swatch credit={joined.credit_for(project.work, namesake.id)}/>
+            "{namesake.kinship else "namesake"}, {wording.lifespan(project.work, namesake.id)}"
+          </button>
+        }
+      </div>
+    </section>
+  }
+}
