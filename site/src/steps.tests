@@ -25,3 +25,6 @@ pub fn skip_to(tab: BrowserTab, wanted: Str) {
 
   panic("that was never proposed")
 }
+
+// The card that the chart draws for a record.
+pub fn card(id: Int) -> Text { css(".person[data-record='{id}'] .face") }

@@ -4,6 +4,7 @@ import ../evidence/profiles { are_generations_apart }
 import ../rules/archive { Pair, Side }
 import ../rules/matching { Refusal }
 import ../rules/merge { Choices, Merge, Topic }
+import ../rules/record { Id }
 import ./project
 
 var picked: Pair? = none
@@ -22,6 +23,21 @@ pub live choices: Choices = if @current is some(pair) {
 }
 
 pub live refusal = refusal_of(project.work, @current, @choices)
+
+// The people whom the chart picks out.
+pub live subjects: List<Id> = if @current is some(pair) { [pair.first, pair.second] } else { [] }
+
+// A tree that's too large to draw is shown around these people.
+pub live surroundings: List<Id> = if @subjects.is_empty() {
+  starting_points(project.work)
+} else {
+  @subjects
+}
+
+fn starting_points(work: Merge) -> List<Id> {
+  start = work.accepted().first() else Pair { first: 0, second: work.archive().first_size }
+  [start.first, start.second].filter(id => work.archive().has(id))
+}
 
 fn refusal_of(work: Merge, pair: Pair?, chosen: Choices) -> Refusal? {
   work.try_out(try pair, chosen) catch reason { return reason }

@@ -4,6 +4,7 @@ import widgets/dialog
 import ../rules/joined { Credit }
 import ../state/project
 import ../state/review
+import ./chart { Chart }
 import ./credit { Swatch, credit_name }
 import ./matches { Matches }
 
@@ -19,7 +20,7 @@ pub view Workspace() {
       </div>
     </header>
     <main>
-      <section class="stage"></section>
+      <section class="stage"><Chart/></section>
       <aside><div id="panel" class="panel"><Matches/></div></aside>
     </main>
   </div>
