@@ -28,3 +28,21 @@ pub fn skip_to(tab: BrowserTab, wanted: Str) {
 
 // The card that the chart draws for a record.
 pub fn card(id: Int) -> Text { css(".person[data-record='{id}'] .face") }
+
+pub fn open_panel(tab: BrowserTab, name: Str) { tab.click(css("[role=tab]", showing: name)) }
+
+// Answers every question about the MacLeods rightly, and settles only who Sandy's mother was.
+pub fn join_macleods() -> BrowserTab {
+  tab = open_macleods()
+  while tab.is_visible("Same person") {
+    if tab.count(css(".conflict[aria-label=Mother]")) > 0 {
+      tab.click(css(".conflict[aria-label=Mother] [data-credit=first]"))
+    }
+
+    tab.click(
+      if tab.texts(css(".strength")) == ["Doubtful"] { "Different people" } else { "Same person" }
+    )
+  }
+
+  tab
+}

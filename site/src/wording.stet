@@ -4,26 +4,30 @@ import ./rules/dates { Date }
 import ./rules/details { kept_text, name_of }
 import ./rules/matching { Refusal }
 import ./rules/merge { Merge }
-import ./rules/record { Fact, Id }
+import ./rules/record { Fact, Id, Record }
 
 pub fn fact_in_words(fact: Fact, text: Str) -> Text {
   if fact.kind == :date { dates.in_words(text) } else { text }
 }
 
-// Such as "1790–1861" or "b. c.1735".
 pub fn lifespan(work: Merge, id: Id) -> Text {
-  born = Date.read(kept_text(work, id, :born))?.brief
-  baptized = Date.read(kept_text(work, id, :baptized))?.brief
-  if Date.read(kept_text(work, id, :died)) is some(death) {
-    return if (born else baptized) is some(start) {
-      "{start}–{death.brief}"
-    } else {
-      "d. {death.brief}"
-    }
+  years(kept_text(work, id, :born), kept_text(work, id, :baptized), kept_text(work, id, :died))
+}
+
+// Such as "1790–1861" or "b. c.1735".
+fn years(born: Str, baptized: Str, died: Str) -> Text {
+  (birth, baptism) = (Date.read(born)?.brief, Date.read(baptized)?.brief)
+  if Date.read(died)?.brief is some(end) {
+    return if (birth else baptism) is some(start) { "{start}–{end}" } else { "d. {end}" }
   }
 
-  if born is some(year) { return "b. {year}" }
-  if baptized is some(year) { "bap. {year}" } else { "no dates" }
+  if birth is some(year) { return "b. {year}" }
+  if baptism is some(year) { "bap. {year}" } else { "no dates" }
+}
+
+// One record's own name and years, whoever it's joined to.
+pub fn as_recorded(person: Record) -> Text {
+  "{person.name()} ({years(person.born, person.baptized, person.died)})"
 }
 
 // A name alone seldom says who's meant.

@@ -1,10 +1,11 @@
 // The two trees that are being joined. Other files change them only through the functions here.
+import ../evidence/conflicts { open_conflicts }
 import ../evidence/lookalikes { find_lookalikes }
 import ../evidence/profiles { Profile }
 import ../evidence/proposals { propose }
 import ../rules/archive { Archive, Pair, Side, Tree }
 import ../rules/joined { Credit }
-import ../rules/merge { Choices, Merge }
+import ../rules/merge { Choices, Merge, Topic }
 
 pub var work = no_work()
 pub var known = List<Profile>()
@@ -14,6 +15,7 @@ pub live is_started = not @known.is_empty()
 pub live joined_count = @work.accepted().size
 pub live people_count = @known.size - @joined_count
 pub live proposed = propose(@work, @known, @alike)
+pub live unsettled = open_conflicts(@work, @known)
 
 fn no_work() -> Merge {
   nobody = Tree { researcher: "", records: [] }
@@ -35,6 +37,10 @@ pub fn close() { (@work, @known, @alike) = (no_work(), [], []) }
 pub fn accept(pair: Pair, choices: Choices) { @work.accept(pair, choices) }
 
 pub fn reject(pair: Pair) { @work.reject(pair) }
+
+pub fn settle(pair: Pair, topic: Topic, side: Side?) { @work.settle(pair, topic, side) }
+
+pub fn undo(pair: Pair) { @work.undo(pair) }
 
 pub fn researcher(side: Side) -> Text { @work.archive().researcher(side) }
 

@@ -7,6 +7,13 @@ import ../rules/merge { Choices, Merge, Topic }
 import ../rules/record { Id }
 import ./project
 
+pub table Panel | label: Str {
+  matches       | "Matches"
+  conflicts     | "Conflicts"
+  decisions     | "Decisions"
+}
+
+pub var panel = Panel.matches
 var picked: Pair? = none
 var put_off = List<Pair>()
 var drafts = Map<Pair, Choices>()
@@ -22,10 +29,15 @@ pub live choices: Choices = if @current is some(pair) {
   Map()
 }
 
+pub live last_decided: Pair? = project.work.decisions.keys().last()
 pub live refusal = refusal_of(project.work, @current, @choices)
 
 // The people whom the chart picks out.
-pub live subjects: List<Id> = if @current is some(pair) { [pair.first, pair.second] } else { [] }
+pub live subjects: List<Id> = match @panel {
+  :matches => if @current is some(pair) { [pair.first, pair.second] } else { [] }
+  :conflicts => if project.unsettled.first() is some(next) { [next.pair.first] } else { [] }
+  :decisions => []
+}
 
 // A tree that's too large to draw is shown around these people.
 pub live surroundings: List<Id> = if @subjects.is_empty() {
@@ -44,7 +56,12 @@ fn refusal_of(work: Merge, pair: Pair?, chosen: Choices) -> Refusal? {
   none
 }
 
-pub fn pick(pair: Pair) { @picked = pair }
+pub fn show(wanted: Panel) { @panel = wanted }
+
+pub fn pick(pair: Pair) {
+  @picked = pair
+  show(:matches)
+}
 
 pub fn choose(topic: Topic, side: Side?) {
   pair = @current else return
@@ -93,4 +110,19 @@ pub fn postpone() {
   @picked = none
 }
 
-pub fn reset() { (@picked, @put_off, @drafts) = (none, [], Map()) }
+// What was settled under a match becomes its draft, so an Undo by mistake costs only one click.
+pub fn undo(pair: Pair) {
+  if project.work.decisions.get(pair) is some(:same(settled)) { @drafts[pair] = settled }
+  project.undo(pair)
+}
+
+pub fn undo_last() {
+  pair = @last_decided else return
+  undo(pair)
+  pick(pair)
+}
+
+pub fn reset() {
+  (@picked, @put_off, @drafts) = (none, [], Map())
+  show(:matches)
+}

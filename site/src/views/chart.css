@@ -16,6 +16,5 @@ svg :global(.person) { cursor: pointer }
 @keyframes arrive { from { opacity: 0 } }
 
 @media (max-width: 860px) {
-  .frame { flex: none; height: 30dvh }
-  .caption { padding: 0.3rem 0.75rem; font-size: 0.7rem }
+  .caption { padding: 0 0.75rem; font-size: 0.7rem }
 }

@@ -85,7 +85,9 @@ pub view Chart() {
         "Showing the nearest {@drawn.middles.size} of {project.people_count.with_commas()} people. "
       </strong>
     }
-    "A line's color says whose research it is, and a dotted one is a parent still in question."
+    <span class="wide-only">
+      "A line's color says whose research it is, and a dotted one is a parent still in question."
+    </span>
   </p>
 }
 

@@ -16,15 +16,11 @@ h1 { margin: 0; font-size: 1.3rem }
 .tools { display: flex; gap: 0.25rem; margin-inline-start: auto }
 
 main { display: grid; grid-template: minmax(0, 1fr) / minmax(0, 1fr) clamp(25rem, 34vw, 32rem) }
-.stage, aside { display: flex; flex-direction: column }
-aside { border-inline-start: 1px solid var(--rule); background: var(--sheet) }
-.panel { position: relative; flex: 1; min-height: 0; overflow-y: auto }
+.stage { display: flex; flex-direction: column }
 
 @media (max-width: 860px) {
-  .workspace { display: block; height: auto }
-  main { display: block }
-  aside { border: 0; border-top: 1px solid var(--rule) }
-  .panel { overflow: visible }
+  .workspace { min-height: 40rem }
+  main { grid-template: minmax(0, 1fr) minmax(0, 2fr) / minmax(0, 1fr) }
   header { gap: 0.25rem; padding-inline: 0.75rem }
   h1 { font-size: 1.05rem }
   .tally { order: 1; gap: 0 0.75rem; width: 100%; font-size: 0.72rem }

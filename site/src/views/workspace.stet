@@ -6,7 +6,7 @@ import ../state/project
 import ../state/review
 import ./chart { Chart }
 import ./credit { Swatch, credit_name }
-import ./matches { Matches }
+import ./side_panel { SidePanel }
 
 pub view Workspace() {
   <div class="workspace">
@@ -14,6 +14,7 @@ pub view Workspace() {
       <h1>"Two family trees, joined"</h1>
       <Tally/>
       <div class="tools">
+        <UndoButton/>
         <button class="ghost" aria-label="Start over" on.click={await start_over()}>
           <Icon name={icons.house}/><span class="wide-only">"Start over"</span>
         </button>
@@ -21,9 +22,18 @@ pub view Workspace() {
     </header>
     <main>
       <section class="stage"><Chart/></section>
-      <aside><div id="panel" class="panel"><Matches/></div></aside>
+      <SidePanel/>
     </main>
   </div>
+}
+
+view UndoButton() {
+  pair = review.last_decided else return
+  label = if project.work.matching.has(pair) { "Undo last match" } else { "Undo last rejection" }
+
+  <button class="ghost" aria-label={label} on.click={review.undo_last()}>
+    <Icon name={icons.undo_2}/><span class="wide-only">{label}</span>
+  </button>
 }
 
 view Tally() {

@@ -1,0 +1,2 @@
+.dispute { padding: 0.75rem; border: 1px solid var(--rule); border-radius: 8px }
+h3 { font-size: 1.15rem }

@@ -1,0 +1,51 @@
+// The panel in which conflicting facts are settled.
+import ../evidence/comparison { rows_for }
+import ../evidence/conflicts { disputed }
+import ../rules/archive { Pair }
+import ../state/project
+import ../wording
+import ./versions { Heads, Notes, Versions }
+
+// A conflict stays in its place once it's settled, so that the choice can be changed.
+pub view ConflictList() {
+  live pairs = project.work.accepted()
+    .filter(pair => not disputed(project.work, project.known, pair).is_empty())
+
+  <div class="leaf">
+    if @pairs.is_empty() {
+      <h2>"No conflicts"</h2>
+      <p class="muted">"When the two records of a joined person disagree, you settle it here."</p>
+    } else {
+      <h2>
+        if project.unsettled.is_empty() {
+          "All settled"
+        } else {
+          "{project.unsettled.size.with_noun("conflict", "conflicts")} to settle"
+        }
+      </h2>
+      <p class="muted">
+        "Choose the version to keep. The other stays on file, under its researcher's name."
+      </p>
+    }
+    for pair in @pairs key pair.first { <Dispute pair={pair}/> }
+  </div>
+}
+
+view Dispute(pair: Pair) {
+  live rows = rows_for(project.work, project.known, pair).filter(row => row.is_conflict)
+
+  <section class="dispute">
+    <h3>{wording.name_and_years(project.work, pair.first)}</h3>
+    <div>
+      <Heads/>
+      for row in @rows key Text(row.topic.label()) {
+        <Versions
+          row={row}
+          choice={project.work.choice(pair, row.topic)}
+          on.choose={project.settle(pair, row.topic, value)}
+        />
+      }
+      <Notes pair={pair}/>
+    </div>
+  </section>
+}

@@ -1,0 +1,48 @@
+import test_tabs { css }
+import ../steps { heading, join_macleods, open_macleods, open_panel, tally }
+
+with test_tabs
+
+test "the lists begin empty" {
+  tab = open_macleods()
+  open_panel(tab, "Conflicts")
+  expect heading(tab) == "No conflicts"
+  open_panel(tab, "Decisions")
+  expect heading(tab) == "No decisions yet" and not tab.is_visible("Undo last match")
+}
+
+test "conflicts are counted, settled and opened again" {
+  tab = join_macleods()
+  expect tally(tab) == "8 only Morag's, 9 in both, 5 only Calum's"
+  expect tab.texts(css("aside [role=tab]")) == ["Matches 0", "Conflicts 2", "Decisions 10"]
+  open_panel(tab, "Conflicts")
+  expect tab.texts(css(".conflict .version"))
+    == ["Morag: 2 February 1861", "Calum: 1863", "Morag: Glasgow", "Calum: Greenock"]
+  tab.click("Calum: 1863")
+  expect tab.texts(css(".person[data-record='4'] .years")) == ["1790–1863"]
+  tab.click("Morag: Glasgow")
+  expect heading(tab) == "All settled"
+  tab.click("Calum: 1863")
+  expect heading(tab) == "1 conflict to settle"
+}
+
+test "undoing the last match puts the whole page back" {
+  tab = open_macleods()
+  before = tab.screen()
+  tab.click("Same person")
+  tab.click("Different people")
+  tab.click("Undo last rejection")
+  tab.click("Undo last match")
+  expect tab.screen() == before
+}
+
+test "the first match can be undone alone, after its facts were settled" {
+  tab = join_macleods()
+  open_panel(tab, "Conflicts")
+  tab.click("Calum: 1863")
+  open_panel(tab, "Decisions")
+  tab.double_click("Undo Donald MacLeod (1790–1861)")
+  expect tally(tab) == "9 only Morag's, 8 in both, 6 only Calum's"
+  expect tab.texts(css(".person[data-record='4'] text")) == ["Donald", "MacLeod", "1790–1861"]
+  expect tab.texts(css(".person[data-record='20'] text")) == ["Dòmhnall", "McLeod", "c.1791–1863"]
+}
