@@ -3,6 +3,7 @@ import test_tabs { BrowserTab, css, open_tab }
 
 pub fn open_macleods() -> BrowserTab {
   tab = open_tab("/")
+  tab.set_reduced_motion(true)
   tab.click("The MacLeods of Kilmuir")
   tab
 }

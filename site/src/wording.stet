@@ -1,13 +1,20 @@
 // How people and facts are put into words.
 import ./evidence/proposals { Route }
 import ./rules/dates { Date }
-import ./rules/details { kept_text, name_of }
+import ./rules/details { Standing, kept_text, name_of }
 import ./rules/matching { Refusal }
 import ./rules/merge { Merge }
 import ./rules/record { Fact, Id, Record }
 
 pub fn fact_in_words(fact: Fact, text: Str) -> Text {
   if fact.kind == :date { dates.in_words(text) } else { text }
+}
+
+// What to call the version of a fact that isn't kept.
+pub table other_version(standing: Standing) -> Str {
+  :conflict => "In conflict"
+  :settled  => "Set aside"
+  else      => "Also"
 }
 
 pub fn lifespan(work: Merge, id: Id) -> Text {

@@ -13,6 +13,9 @@ pub data Tree { researcher: Text, records: List<Record> }
 // One record from each tree.
 pub data Pair { first: Id, second: Id }
 
+// The two may be given in either order.
+pub fn Pair.of(a: Id, b: Id) -> Pair { Pair { first: min(a, b), second: max(a, b) } }
+
 pub fn Pair.on(self, side: Side) -> Id {
   if side == :first { @first } else { @second }
 }

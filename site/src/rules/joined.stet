@@ -27,10 +27,7 @@ pub fn people(work: Merge) -> List<Id> {
 }
 
 // Both of a person's records, if they have two.
-pub fn pair_of(work: Merge, id: Id) -> Pair? {
-  other = try work.matching.matches[id]
-  Pair { first: min(id, other), second: max(id, other) }
-}
+pub fn pair_of(work: Merge, id: Id) -> Pair? { Pair.of(id, try work.matching.matches[id]) }
 
 pub fn records_of(work: Merge, id: Id) -> List<Id> {
   pair = pair_of(work, id) else return [id]
@@ -70,6 +67,15 @@ pub fn rival_parents(work: Merge, id: Id, role: Role) -> List<Link> {
   kept = parent(work, id, role)?.person
   named = records_of(work, id).filter_map(record => named_parent(work, record, role))
   named.filter(link => link.person != kept)
+}
+
+pub fn children(work: Merge, id: Id) -> List<Link> {
+  people(work).flat_map(child => {
+    links = Role.all.filter_map(role => parent(work, child, role))
+    links
+      .filter(link => link.person == person_of(work, id))
+      .map(link => Link { ..link, person: child })
+  })
 }
 
 pub fn spouses(work: Merge, id: Id) -> List<Link> {

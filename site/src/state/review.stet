@@ -2,6 +2,7 @@
 import widgets/dialog
 import ../evidence/profiles { are_generations_apart }
 import ../rules/archive { Pair, Side }
+import ../rules/joined { person_of }
 import ../rules/matching { Refusal }
 import ../rules/merge { Choices, Merge, Topic }
 import ../rules/record { Id }
@@ -14,6 +15,7 @@ pub table Panel | label: Str {
 }
 
 pub var panel = Panel.matches
+var opened: Id? = none
 var picked: Pair? = none
 var put_off = List<Pair>()
 var drafts = Map<Pair, Choices>()
@@ -32,8 +34,12 @@ pub live choices: Choices = if @current is some(pair) {
 pub live last_decided: Pair? = project.work.decisions.keys().last()
 pub live refusal = refusal_of(project.work, @current, @choices)
 
+// The person whose details cover the panel.
+pub live person = @opened.map(id => person_of(project.work, id))
+
 // The people whom the chart picks out.
 pub live subjects: List<Id> = match @panel {
+  _ if @person is some(id) => [id]
   :matches => if @current is some(pair) { [pair.first, pair.second] } else { [] }
   :conflicts => if project.unsettled.first() is some(next) { [next.pair.first] } else { [] }
   :decisions => []
@@ -56,7 +62,11 @@ fn refusal_of(work: Merge, pair: Pair?, chosen: Choices) -> Refusal? {
   none
 }
 
-pub fn show(wanted: Panel) { @panel = wanted }
+pub fn show(wanted: Panel) { (@panel, @opened) = (wanted, none) }
+
+pub fn open_person(id: Id) { @opened = id }
+
+pub fn close_person() { @opened = none }
 
 pub fn pick(pair: Pair) {
   @picked = pair

@@ -5,6 +5,7 @@ import extra/zoomable/buttons
 import ../chart/camera { Area }
 import ../chart/picture { Point, card_height }
 import ../rules/joined { person_of }
+import ../rules/record { Id }
 import ../state/project
 import ../state/review
 import ./drawing { Drawing }
@@ -15,10 +16,13 @@ const largest_scale = 2.5
 pub view Chart() {
   var size = (900.0, 600.0)
   var pointers = gestures.Pointers.new()
+  var pressed: Id? = none
   var moved: Placement? = none
+  var holds_still = false
 
   live lit = review.subjects.map(id => person_of(project.work, id))
   live drawn = picture.draw(project.work, project.known, review.surroundings)
+  live is_cut_down = @drawn.middles.size < project.people_count
   live lit_points = @lit.filter_map(id => @drawn.middles.get(id))
   live whole = camera.area_around(@drawn.middles.values())
   live subject = if @lit_points.is_empty() { @whole } else { camera.area_around(@lit_points) }
@@ -33,15 +37,24 @@ pub view Chart() {
   }
 
   task follow_subject {
-    restart on review.current, @whole
+    restart on @lit, @whole
 
-    @moved = none
+    if not replace(edit @holds_still, false) { @moved = none }
   }
 
   fn move(motion: Motion?) {
     var next = @place
     next.follow(motion else return, min_scale: smallest_scale, max_scale: largest_scale)
     @moved = if motion?.scale == 0.0 { framing(@whole, @whole, @size) } else { next }
+  }
+
+  // A card that's tapped is in view already, so the chart holds still unless it has to be redrawn.
+  fn lift(pointer: PointerEvent) {
+    is_tap = @pointers.lift(pointer)
+    id = @pressed.take() else return
+    if not is_tap { return }
+    if not @is_cut_down and @lit != [id] { (@moved, @holds_still) = (@place, true) }
+    review.open_person(id)
   }
 
   <div class="frame">
@@ -52,8 +65,11 @@ pub view Chart() {
       tabindex="0"
       on.pointerdown={if event.button == 0 { @pointers.press(event) }}
       on.pointermove={move(@pointers.move(event))}
-      on.pointerup={@pointers.lift(event)}
-      on.pointercancel={@pointers.cancel(event)}
+      on.pointerup={lift(event)}
+      on.pointercancel={
+        @pointers.cancel(event)
+        @pressed = none
+      }
       on.wheel={
         event.prevent_default()
         move(gestures.wheel(event))
@@ -69,7 +85,7 @@ pub view Chart() {
         style.translate="{@place.x}px {@place.y}px"
         style.scale="{@place.scale}"
       >
-        <Drawing drawn={@drawn} lit={@lit}/>
+        <Drawing drawn={@drawn} lit={@lit} on.press={@pressed = value}/>
         if @lit_points is [a, b] { <Thread key="{a.x} {a.y} {b.x} {b.y}" a={a} b={b}/> }
       </g>
     </svg>
@@ -80,13 +96,13 @@ pub view Chart() {
     />
   </div>
   <p class="caption">
-    if @drawn.middles.size < project.people_count {
+    if @is_cut_down {
       <strong>
         "Showing the nearest {@drawn.middles.size} of {project.people_count.with_commas()} people. "
       </strong>
     }
     <span class="wide-only">
-      "A line's color says whose research it is, and a dotted one is a parent still in question."
+      "Click anyone to see their sources. A dotted line is a parent who's still in question."
     </span>
   </p>
 }

@@ -16,7 +16,6 @@ test "the chart picks out the pair in question, and joins their cards" {
 
 test "a dragged chart comes back for the next question" {
   tab = open_macleods()
-  tab.set_reduced_motion(true)
   before = tab.bounding_box(card(4))
   tab.point_at(css("#chart"), 20.0, 20.0)
   tab.pointer_down()
@@ -26,4 +25,15 @@ test "a dragged chart comes back for the next question" {
   tab.click("Same person")
   frame = tab.bounding_box(css("#chart"))
   expect tab.bounding_boxes(css(".person.lit")).map(box => box.overlaps(frame)) == [true, true]
+}
+
+test "dragging from a card doesn't open it, then or at the next click" {
+  tab = open_macleods()
+  tab.drag(card(4), card(2))
+  tab.point_at(css("#chart"), 3.0, 3.0)
+  tab.pointer_down()
+  tab.pointer_up()
+  expect not tab.is_visible("Close")
+  tab.click(card(4))
+  expect tab.is_visible("Close")
 }

@@ -15,7 +15,7 @@ pub view Matches() {
         if project.joined_count == 0 {
           <p class="begin">
             <strong>"First, confirm one ancestor in common. "</strong>
-            "The rest follows from their relatives."
+            "Here's a suggestion. To match someone else, click them in the chart."
           </p>
         }
         <Question pair={pair}/>

@@ -5,10 +5,11 @@ import ../state/review { Panel }
 import ./conflict_list { ConflictList }
 import ./decision_list { DecisionList }
 import ./matches { Matches }
+import ./person { Person }
 
 pub view SidePanel() {
   task start_at_the_top {
-    restart on review.current, review.panel
+    restart on review.current, review.panel, review.person
 
     Window.scroll("scroller", 0, 0)
   }
@@ -32,6 +33,7 @@ pub view SidePanel() {
     <div id="scroller">
       <tabs.Panel id="work" class="panel">
         match review.panel {
+          _ if review.person is some(id) => <Person key={id} id={id}/>
           :matches => <Matches/>
           :conflicts => <ConflictList/>
           :decisions => <DecisionList/>
