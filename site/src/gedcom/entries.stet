@@ -1,7 +1,9 @@
 // GEDCOM's syntax. Each line has a level, perhaps a label such as @I1@, a tag and a value, and
 // belongs to the last line that had a lower level.
 
-const max_level = 99  // The standard sets this limit.
+// The standard allows 99 levels, and 255 bytes in a whole line.
+const max_level = 99
+const max_value_bytes = 200
 
 pub data Entry { label: Text = "", tag: Text, value: Text = "", parts: List<Entry> = [] }
 
@@ -55,4 +57,34 @@ fn parse_line(line: Str) -> (Int, Entry)? {
   if not word.starts_with("@") { return (level, Entry { tag: word, value: after else "" }) }
   (tag, value) = (try after).trim_start().cut(' ')
   (level, Entry { label: word, tag, value: value else "" })
+}
+
+// Writes entries as the lines of a file.
+pub fn format(records: [Entry]) -> Text {
+  var file = ""
+  for entry in records { add_entry(edit file, entry, 0) }
+  file
+}
+
+fn add_entry(edit file: Text, entry: Entry, level: Int) {
+  var start = if entry.label.is_empty() {
+    "{level} {entry.tag}"
+  } else {
+    "{level} {entry.label} {entry.tag}"
+  }
+
+  for line in entry.value.split('\n') {
+    var rest: Str = line
+    loop {
+      piece = rest.first_bytes(max_value_bytes)
+      file += if piece.is_empty() { "{start}\n" } else { "{start} {piece}\n" }
+      rest = rest[piece.size..]
+      if rest.is_empty() { break }
+      start = "{level + 1} CONC"
+    }
+
+    start = "{level + 1} CONT"
+  }
+
+  for part in entry.parts { add_entry(edit file, part, level + 1) }
 }

@@ -1,8 +1,10 @@
 // The two trees that are being joined. Other files change them only through the functions here.
+import browser
 import ../evidence/conflicts { open_conflicts }
 import ../evidence/lookalikes { find_lookalikes }
 import ../evidence/profiles { Profile }
 import ../evidence/proposals { propose }
+import ../gedcom/writer
 import ../rules/archive { Archive, Pair, Side, Tree }
 import ../rules/joined { Credit }
 import ../rules/merge { Choices, Merge, Topic }
@@ -41,6 +43,10 @@ pub fn reject(pair: Pair) { @work.reject(pair) }
 pub fn settle(pair: Pair, topic: Topic, side: Side?) { @work.settle(pair, topic, side) }
 
 pub fn undo(pair: Pair) { @work.undo(pair) }
+
+pub fn download() {
+  Files.download(File([writer.write_tree(@work)], "joined-tree.ged"))
+}
 
 pub fn researcher(side: Side) -> Text { @work.archive().researcher(side) }
 

@@ -3,6 +3,7 @@ import ../evidence/comparison { rows_for }
 import ../evidence/conflicts { disputed }
 import ../rules/archive { Pair }
 import ../state/project
+import ../state/review
 import ../wording
 import ./versions { Heads, Notes, Versions }
 
@@ -28,6 +29,11 @@ pub view ConflictList() {
       </p>
     }
     for pair in @pairs key pair.first { <Dispute pair={pair}/> }
+    if project.unsettled.is_empty() and project.joined_count > 0 {
+      <button class="primary onward" on.click={review.show(:matches)}>
+        if review.current is none { "Finish" } else { "Back to the matches" }
+      </button>
+    }
   </div>
 }
 
@@ -35,7 +41,11 @@ view Dispute(pair: Pair) {
   live rows = rows_for(project.work, project.known, pair).filter(row => row.is_conflict)
 
   <section class="dispute">
-    <h3>{wording.name_and_years(project.work, pair.first)}</h3>
+    <h3>
+      <button class="link" on.click={review.open_person(pair.first)}>
+        {wording.name_and_years(project.work, pair.first)}
+      </button>
+    </h3>
     <div>
       <Heads/>
       for row in @rows key Text(row.topic.label()) {

@@ -4,6 +4,7 @@ import ../rules/archive { Pair }
 import ../state/project
 import ../state/review
 import ../wording
+import ./finish { Finish }
 import ./question { Question }
 
 const others_shown = 8
@@ -24,7 +25,7 @@ pub view Matches() {
       <Answers/>
     </div>
   } else {
-    <div class="leaf"><h2>"No more matches to review"</h2></div>
+    <Finish/>
   }
 }
 

@@ -15,6 +15,14 @@ pub view Workspace() {
       <Tally/>
       <div class="tools">
         <UndoButton/>
+        <button
+          class="ghost"
+          aria-label="Download"
+          disabled={project.joined_count == 0}
+          on.click={project.download()}
+        >
+          <Icon name={icons.download}/><span class="wide-only">"Download"</span>
+        </button>
         <button class="ghost" aria-label="Start over" on.click={await start_over()}>
           <Icon name={icons.house}/><span class="wide-only">"Start over"</span>
         </button>

@@ -1,0 +1,32 @@
+import test_tabs { css, open_tab }
+import ../gedcom/reader
+import ../steps { heading, join_macleods, load }
+
+with test_tabs
+
+test "the finished tree is summed up, and can be downloaded" {
+  tab = join_macleods()
+  expect tab.is_visible("The two trees still disagree about 2 things.")
+  tab.click("Settle the conflicts")
+  tab.click("Morag: 2 February 1861")
+  tab.click("Calum: Greenock")
+  tab.click("Finish")
+  expect tab.is_visible("It has 22 people. Morag gains 5 of them, and Calum gains 8.")
+
+  // Morag's file has 98 facts, of which Calum wrote 4 the same, and 1 was set aside. Calum's own
+  // five people have 29, and he adds 2 to Margaret, 3 to Alexander and 1 to Donald.
+  expect tab.texts(css(".shares li")) == ["93 Morag", "4 Both", "35 Calum"]
+  tab.click("Download the joined tree")
+  [file] = tab.downloads() else panic("one file was downloaded")
+  people = reader.read_tree(file.text(), "").tree.records
+  expect file.name == "joined-tree.ged" and people.size == 22
+  expect people[12].deathplace == "Greenock" and people[11].mother == 7
+}
+
+test "trees with nobody in common say what to try" {
+  tab = open_tab("/")
+  load(tab, "first", "a.ged", "0 @I1@ INDI\n1 NAME John /Munro/")
+  load(tab, "second", "b.ged", "0 @I1@ INDI")
+  tab.click("Compare the trees")
+  expect heading(tab) == "Who do these trees share?"
+}
