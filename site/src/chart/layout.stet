@@ -24,7 +24,7 @@ pub fn lay_out(take nodes: Kin) -> Layout {
     // A family that begins later begins lower, so that contemporaries are level.
     years_later = F64((years[at] else earliest) - earliest)
     corner = Place { slot: left, row: (years_later / years_in_a_row).round().to_int_clamped(0, 12) }
-    left += laid.add_family(edit nodes, rows, corner) + gap_between_families
+    left += laid.add_family(edit nodes, copy rows, corner) + gap_between_families
   }
 
   laid

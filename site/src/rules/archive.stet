@@ -1,4 +1,5 @@
 // The two trees, side by side. Nothing here changes once they're loaded.
+import json { Json }
 import ./record { Id, Record, Role }
 
 pub type Side = first | second
@@ -28,7 +29,10 @@ pub type Archive {
   pub readonly first_size: Size,
 }
   claim @first_size <= @records.size
+  // allow(slow-guard): The inner loop is over just one person's spouses.
   claim every id in 0..@records.size { has_sound_links(@records, @first_size, id) }
+
+pub Archive is Json
 
 // Every link stays inside its own tree, a father is a man, and a mother is a woman.
 fn has_sound_links(records: [Record], first_size: Size, id: Id) -> Bool {

@@ -48,6 +48,22 @@ pub fn Matching.new(take archive: Archive) -> Matching fails Loop {
   Matching { archive, matches, ranks: proof_only(ranks) }
 }
 
+// Takes up saved matches all at once, or returns none if they break a rule.
+pub fn Matching.resume(take archive: Archive, take matches: List<Id?>) -> Matching? {
+  if matches.size != archive.records.size { return none }
+  if not (every id in 0..matches.size { is_sound_match(archive, matches, id) }) { return none }
+  ranks = rank_by_descent(archive.records, matches) catch _ { return none }
+  Matching { archive, matches, ranks: proof_only(ranks) }
+}
+
+fn is_sound_match(both: Archive, matches: [Id?], id: Id) -> Bool {
+  other = matches[id] else return true
+  both.has(other)
+    and matches[other] == id
+    and both.side_of(other) != both.side_of(id)
+    and sexes_agree(both.records[id].sex, both.records[other].sex)
+}
+
 pub fn Matching.has(self, pair: Pair) -> Bool {
   @archive.spans(pair) and @matches[pair.first] == pair.second
 }

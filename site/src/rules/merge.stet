@@ -39,6 +39,31 @@ pub fn Merge.new(take archive: Archive) -> Merge fails Loop {
   Merge { matching: Matching(archive), decisions: Map() }
 }
 
+// Takes up saved decisions, or returns none if they break a rule.
+pub fn Merge.resume(take archive: Archive, take decisions: Map<Pair, Verdict>) -> Merge? {
+  claim if result is some(work) { identical(work.decisions, decisions) }
+
+  if not decisions.all((pair, _) => archive.spans(pair)) { return none }
+  matches = matches_in(decisions, archive.records.size)
+  resumed = try Matching.resume(archive, matches)
+  if not decisions.all((pair, verdict) => (verdict is :same(_)) == resumed.has(pair)) {
+    return none
+  }
+
+  Merge { matching: resumed, decisions }
+}
+
+fn matches_in(decisions: Map<Pair, Verdict>, size: Size) -> List<Id?> {
+  var matches: List<Id?> = List.filled(size, none)
+  for pair, verdict in decisions {
+    if verdict is :different { continue }
+    matches[pair.first] = pair.second
+    matches[pair.second] = pair.first
+  }
+
+  matches
+}
+
 pub fn Merge.archive(self) -> read Archive { @matching.archive }
 
 pub fn Merge.record(self, id: Id) -> read Record { @matching.archive.records[id] }

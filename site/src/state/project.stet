@@ -1,23 +1,36 @@
 // The two trees that are being joined. Other files change them only through the functions here.
 import browser
+import json { Json }
+import storage
 import ../evidence/conflicts { open_conflicts }
 import ../evidence/lookalikes { find_lookalikes }
-import ../evidence/profiles { Profile }
+import ../evidence/profiles { Profile, profiles_of }
 import ../evidence/proposals { propose }
 import ../gedcom/writer
 import ../rules/archive { Archive, Pair, Side, Tree }
 import ../rules/joined { Credit }
-import ../rules/merge { Choices, Merge, Topic }
+import ../rules/merge { Choices, Merge, Topic, Verdict }
+import ./review
 
-pub var work = no_work()
-pub var known = List<Profile>()
-var alike = List<Pair>()
+data Saved { trees: Archive? = none, decisions: Map<Pair, Verdict> = Map() }
+Saved is Json
+
+live store =
+  storage.slot("joined-trees", Saved {}, shows_notice: false, on.outside_change: follow_other_tab())
+
+pub var work = @store.value.resume()
+pub var known = profiles_of(@work.archive())
+var alike = lookalikes_in(@work.archive(), @known)
 
 pub live is_started = not @known.is_empty()
 pub live joined_count = @work.accepted().size
 pub live people_count = @known.size - @joined_count
 pub live proposed = propose(@work, @known, @alike)
 pub live unsettled = open_conflicts(@work, @known)
+pub live has_save_failed = @store.has_failed
+
+pub live has_damaged_save =
+  not @is_started and (@store.is_unreadable or @store.value.trees is not none)
 
 fn no_work() -> Merge {
   nobody = Tree { researcher: "", records: [] }
@@ -28,21 +41,67 @@ fn merge_of(both: Archive) -> Merge {
   Merge(both) catch _ { panic("the reader refuses a tree that has a loop") }
 }
 
-pub fn start(both: Archive) {
-  @work = merge_of(both)
-  @known = profiles.profiles_of(both)
-  @alike = find_lookalikes(@work, @known)
+fn Saved.resume(self) -> Merge {
+  Merge.resume(@trees else return no_work(), @decisions) else no_work()
 }
 
-pub fn close() { (@work, @known, @alike) = (no_work(), [], []) }
+fn follow_other_tab() { take_up(@store.value.resume()) }
 
-pub fn accept(pair: Pair, choices: Choices) { @work.accept(pair, choices) }
+fn take_up(next: Merge) {
+  are_new_trees = next.archive() != @work.archive()
+  @work = next
+  if are_new_trees {
+    @known = profiles_of(next.archive())
+    @alike = lookalikes_in(next.archive(), @known)
+  }
 
-pub fn reject(pair: Pair) { @work.reject(pair) }
+  review.reset()
+}
 
-pub fn settle(pair: Pair, topic: Topic, side: Side?) { @work.settle(pair, topic, side) }
+// The search ignores the decisions, so that it finds the same pairs after a reload.
+fn lookalikes_in(both: Archive, people: [Profile]) -> List<Pair> {
+  find_lookalikes(merge_of(both), people)
+}
 
-pub fn undo(pair: Pair) { @work.undo(pair) }
+fn save() {
+  @store.set(
+    if @known.is_empty() {
+      Saved {}
+    } else {
+      Saved { trees: @work.archive(), decisions: @work.decisions }
+    }
+  )
+}
+
+pub fn start(both: Archive) {
+  take_up(merge_of(both))
+  save()
+}
+
+pub fn close() {
+  take_up(no_work())
+  save()
+}
+
+pub fn accept(pair: Pair, choices: Choices) {
+  @work.accept(pair, choices)
+  save()
+}
+
+pub fn reject(pair: Pair) {
+  @work.reject(pair)
+  save()
+}
+
+pub fn settle(pair: Pair, topic: Topic, side: Side?) {
+  @work.settle(pair, topic, side)
+  save()
+}
+
+pub fn undo(pair: Pair) {
+  @work.undo(pair)
+  save()
+}
 
 pub fn download() {
   Files.download(File([writer.write_tree(@work)], "joined-tree.ged"))

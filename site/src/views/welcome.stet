@@ -7,6 +7,11 @@ import ./tree_loader { TreeLoader }
 
 pub view Welcome() {
   <main>
+    if project.has_damaged_save {
+      <p class="alert warning unsaved" role="alert">
+        "The work that was saved in this browser is damaged, and couldn't be opened."
+      </p>
+    }
     <header>
       <div>
         <p class="eyebrow">"For clans in which everyone is called Donald"</p>

@@ -13,6 +13,7 @@ header {
 h1 { margin: 0; font-size: 1.3rem }
 .tally { display: flex; flex-wrap: wrap; gap: 0 1.25rem; margin: 0; padding: 0; font-size: 0.85rem; list-style: none }
 .tally li { display: flex; gap: 0.4rem; align-items: center; margin: 0 }
+.unsaved { order: 2; width: 100%; max-width: none; margin: 0 }
 .tools { display: flex; gap: 0.25rem; margin-inline-start: auto }
 
 main { display: grid; grid-template: minmax(0, 1fr) / minmax(0, 1fr) clamp(25rem, 34vw, 32rem) }

@@ -27,6 +27,11 @@ pub view Workspace() {
           <Icon name={icons.house}/><span class="wide-only">"Start over"</span>
         </button>
       </div>
+      if project.has_save_failed {
+        <p class="alert warning unsaved" role="alert">
+          "This browser couldn't save your work. Download the tree before you leave."
+        </p>
+      }
     </header>
     <main>
       <section class="stage"><Chart/></section>
