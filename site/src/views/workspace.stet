@@ -1,11 +1,13 @@
 // The screen on which the trees are joined.
 import icons { Icon }
 import widgets/dialog
+import widgets/tabs
 import ../rules/joined { Credit }
 import ../state/project
 import ../state/review
 import ./chart { Chart }
 import ./credit { Swatch, credit_name }
+import ./register { Register }
 import ./side_panel { SidePanel }
 
 pub view Workspace() {
@@ -34,10 +36,35 @@ pub view Workspace() {
       }
     </header>
     <main>
-      <section class="stage"><Chart/></section>
+      <Stage/>
       <SidePanel/>
     </main>
   </div>
+}
+
+table Display | label: Str {
+  chart       | "Chart"
+  people      | "People"
+}
+
+view Stage() {
+  var display = Display.chart
+
+  <section class="stage">
+    <tabs.Tabs
+      id="display"
+      class="tabs"
+      aria-label="Show"
+      items={Display.all}
+      selected={@display}
+      on.select={@display = value}
+    >
+      view label(item) { {item.label} }
+    </tabs.Tabs>
+    <tabs.Panel id="display" class="shown">
+      if @display == :chart { <Chart/> } else { <Register/> }
+    </tabs.Panel>
+  </section>
 }
 
 view UndoButton() {
@@ -76,6 +103,5 @@ fn start_over() {
     }
   }
 
-  review.reset()
   project.close()
 }

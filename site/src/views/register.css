@@ -1,0 +1,1 @@
+.register { position: relative; padding: 1rem 1.25rem; overflow: auto }
