@@ -31,3 +31,4 @@ footer {
 footer button { min-height: 2.5rem; padding-inline: 0.5rem }
 footer button:not(.ghost) { flex: auto }
 .refusal { width: 100%; max-height: 6rem; margin: 0; overflow-y: auto; color: var(--against); font-size: 0.85rem; font-weight: 600 }
+kbd { border: 1px solid; background: none; box-shadow: none; color: inherit; font-size: 0.68rem; opacity: 0.6 }

@@ -60,17 +60,19 @@ view Answers() {
       disabled={review.refusal is not none}
       on.click={if event.click_count < 2 { review.accept() }}
     >
-      <Icon name={icons.check}/>"Same person"
+      <Icon name={icons.check}/>"Same person" <Key letter="Y"/>
     </button>
     <button on.click={if event.click_count < 2 { review.reject() }}>
-      <Icon name={icons.x}/>"Different people"
+      <Icon name={icons.x}/>"Different people" <Key letter="N"/>
     </button>
     <button
       class="ghost"
       disabled={review.queue.map(it => some(it.pair)) == [review.current]}
       on.click={review.postpone()}
     >
-      "Later"
+      "Later" <Key letter="L"/>
     </button>
   </footer>
 }
+
+view Key(letter: Str) { <kbd class="wide-only" aria-hidden="true">{letter}</kbd> }
