@@ -55,7 +55,7 @@ pub fn refusal_in_words(work: Merge, refusal: Refusal) -> Text {
     :already_joined(id) =>
       "{name_and_years(work, id)} is joined to someone else. Undo that match first."
     :different_sexes => "One is recorded as a man, and the other as a woman."
-    :two_parents(role) => "Nobody can have two birth {role.name}s. Choose one above first."
+    :two_parents(role) => "Nobody can have two birth {role.name}s. Tick the one to keep."
     :own_ancestor(line) => {
       steps = (line + line[..1]).map(id => name_and_years(work, id)).join(", child of ")
       "This would make someone their own ancestor: {steps}."

@@ -1,8 +1,9 @@
 // Decides which part of the picture is in view.
 import ./picture { Point, card_height, card_width }
 
-const margin = 36
+const margin = 34
 const readable_scale = 0.75
+const overview_scale = 0.55
 const largest_scale = 1.15
 
 pub data Area { left: F64, top: F64, width: F64, height: F64 }
@@ -22,11 +23,17 @@ pub fn area_around(middles: [Point]) -> Area {
   }
 }
 
-// Shows all of `subject`, and as much of `whole` as it can while names can still be read.
+// Shows the whole picture if its names can still be read, and otherwise closes in on `subject`.
 pub fn frame(whole: Area, subject: Area, width: F64, height: F64) -> Shot {
   fits_whole = min(width / whole.width, height / whole.height)
   fits_subject = min(width / subject.width, height / subject.height)
-  scale = min(fits_whole.clamp(readable_scale, largest_scale), fits_subject)
+  wanted = if fits_whole >= overview_scale {
+    min(fits_whole, largest_scale)
+  } else {
+    readable_scale
+  }
+
+  scale = min(wanted, fits_subject)
   left = window_start(whole.left, whole.width, subject.left + subject.width / 2.0, width / scale)
   top = window_start(whole.top, whole.height, subject.top + subject.height / 2.0, height / scale)
   Shot { x: -left * scale, y: -top * scale, scale }

@@ -12,7 +12,7 @@ import ./lines { Line }
 pub const card_width = 104
 pub const card_height = 72
 pub const slot_width = 120
-pub const row_height = 132
+pub const row_height = 156
 
 pub const most_people = 120
 

@@ -6,6 +6,7 @@ import ../rules/details { fuller_side }
 import ../rules/merge { Merge }
 import ../rules/names { Likeness }
 import ../rules/record { Fact, Id, Role }
+import ../wording
 import ./profiles { Profile, are_generations_apart, could_be_one, is_close, share_a_name }
 
 const strong_score = 10
@@ -135,7 +136,8 @@ fn parent_clue(work: Merge, known: [Profile], pair: Pair, role: Role) -> Clue? {
   if work.matching.has(parents) { return clue(3, "The same {role.name}: {name}") }
   if look_alike(work, known, parents) { return clue(1, "A similar {role.name}: {name}") }
   if not parents_clash(work, known, pair, role) { return none }
-  clue(objection, "Different {role.name}s: {name} and {work.record(parents.second).name()}")
+  both = [parents.first, parents.second].map(id => wording.as_recorded(work.record(id)))
+  clue(objection, "Different {role.name}s: {both.join(" and ")}")
 }
 
 // Whether the pair's fathers, or their mothers, seem to be two people and not one.

@@ -38,7 +38,8 @@ test "a dead infant is doubtful, and the brother who got his name is strong" {
   var work = Merge(Example.macleods.archive())
   work.accept(millers, Map())
   expect weigh(work, 9, 24).strength == :doubtful and weigh(work, 10, 24).strength == :strong
-  expect lines(weigh(work, 11, 25)).has("-2 Different mothers: Mary MacKinnon and Jessie Mathieson")
+  expect lines(weigh(work, 11, 25))
+    .has("-2 Different mothers: Mary MacKinnon (1793–1821) and Jessie Mathieson (b. c.1800)")
   expect weigh(work, 0, 26).strength == :generations_apart
 }
 

@@ -27,7 +27,7 @@ pub fn rows_for(work: Merge, known: [Profile], pair: Pair) -> List<Row> {
 fn version(work: Merge, id: Id, topic: Topic) -> Text {
   match topic {
     :fact(fact) => wording.fact_in_words(fact, work.record(id).fact(fact))
-    :parent(role) => wording.name_and_years(work, work.record(id).parent(role) else return "")
+    :parent(role) => wording.as_recorded(work.record(work.record(id).parent(role) else return ""))
   }
 }
 

@@ -14,4 +14,5 @@
   color: var(--thread);
   font-size: 0.78rem;
   font-weight: 600;
+  vertical-align: middle;
 }

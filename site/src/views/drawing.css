@@ -8,9 +8,9 @@
 .lit > .halo { opacity: 0.6 }
 .face { fill: var(--sheet); stroke: var(--thread); stroke-opacity: 0.6 }
 .person:hover > .face { stroke-opacity: 1; stroke-width: 2 }
-[data-credit="both"] > .face { fill: color-mix(in srgb, var(--both) 10%, var(--sheet)); stroke-opacity: 1; stroke-width: 1.5 }
-.warp { stroke: var(--first); stroke-dasharray: 4 4; stroke-width: 11 }
-.weft { stroke: var(--second); stroke-opacity: 0.75; stroke-width: 4 }
+[data-credit="both"] > .face { fill: color-mix(in srgb, #3fae72 16%, var(--sheet)); stroke-opacity: 1; stroke-width: 1.5 }
+.warp { stroke: var(--first); stroke-dasharray: 5 4.5; stroke-width: 13 }
+.weft { stroke: var(--second); stroke-opacity: 0.7; stroke-width: 3.5 }
 
 text { fill: var(--foreground); text-anchor: middle }
 .given { font: 600 17px var(--font-heading) }

@@ -33,12 +33,12 @@ view PersonCard(card: Card, is_lit: Bool, on.press) {
   >
     <rect class="halo" x="-5" y="-5" width={card_width + 10} height={card_height + 10} rx="8"/>
     <rect class="face" width={card_width} height={card_height} rx="4"/>
-    if card.credit.includes(:first) { <path class="warp" d="M2 7.5H{card_width - 2}"/> }
+    if card.credit.includes(:first) { <path class="warp" d="M2 8.5H{card_width - 2}"/> }
     if card.credit.includes(:second) {
-      <path class="weft" d="M2 4H{card_width - 2}M2 11H{card_width - 2}"/>
+      <path class="weft" d="M2 5H{card_width - 2}M2 12H{card_width - 2}"/>
     }
-    <text class="given" x={card_width / 2} y="33">{card.given}</text>
-    <text class="surname" x={card_width / 2} y="48">{card.surname}</text>
+    <text class="given" x={card_width / 2} y="34">{card.given}</text>
+    <text class="surname" x={card_width / 2} y="49">{card.surname}</text>
     <text class="years" x={card_width / 2} y="64">{card.years}</text>
   </g>
 }

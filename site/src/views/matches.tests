@@ -5,7 +5,7 @@ with test_tabs
 
 test "the first question sets both records side by side, with the evidence" {
   tab = open_macleods()
-  expect heading(tab) == "Is Morag's Donald Calum's Dòmhnall?"
+  expect heading(tab) == "Is Morag's Donald also Calum's Dòmhnall?"
   expect tab.texts(css("[aria-label=Born] .version"))
     == ["Morag: 12 March 1790", "Calum: about 1791"]
   expect tab.texts(css(".conflict .version")) == ["Morag: 2 February 1861", "Calum: 1863"]
@@ -18,7 +18,7 @@ test "confirming an ancestor joins only him, and proposes his relatives" {
   tab = open_macleods()
   tab.click("Same person")
   expect tally(tab) == "16 only Morag's, 1 in both, 13 only Calum's"
-  skip_to(tab, "Is Morag's John Calum's Iain?")
+  skip_to(tab, "Is Morag's John also Calum's Iain?")
   expect tab.is_visible("Father of Donald MacLeod (1790–1861)")
 }
 
@@ -40,16 +40,16 @@ test "a rejected match isn't proposed again" {
 test "two mothers stop a match until one is chosen" {
   tab = open_macleods()
   tab.click("Same person")
-  skip_to(tab, "Is Morag's Janet Calum's Jessie?")
+  skip_to(tab, "Is Morag's Janet also Calum's Jessie?")
   tab.click("Same person")
-  skip_to(tab, "Is Morag's Alexander Calum's Sandy?")
+  skip_to(tab, "Is Morag's Alexander also Calum's Sandy?")
   expect tab.is_disabled("Same person") and tab.has_text(role(:alert), "two birth mothers")
   tab.click("Morag: Mary MacKinnon (1793–1821)")
 
   // The choice stays with Alexander, and doesn't pass to the next question.
   tab.click("Later")
   expect tab.count(css("[aria-label=Mother] [aria-pressed=true]")) == 0
-  skip_to(tab, "Is Morag's Alexander Calum's Sandy?")
+  skip_to(tab, "Is Morag's Alexander also Calum's Sandy?")
   tab.click("Same person")
   expect tally(tab) == "14 only Morag's, 3 in both, 11 only Calum's"
 }
@@ -57,7 +57,7 @@ test "two mothers stop a match until one is chosen" {
 test "a match that would make a loop is refused, and the loop is spelled out" {
   tab = open_macleods()
   tab.click("Same person")
-  skip_to(tab, "Is Morag's John Calum's Iain?")
+  skip_to(tab, "Is Morag's John also Calum's Iain?")
   tab.click("grandson, c.1817–1890")
   expect tab.is_disabled("Same person")
   john = "John MacLeod (1760–1832)"

@@ -6,3 +6,5 @@ header { display: grid; gap: 0.4rem }
 .clues .against, .clues .against b { color: var(--against) }
 .namesakes { display: flex; flex-wrap: wrap; gap: 0.3rem }
 .namesakes button { font-size: 0.78rem }
+h2 span { color: var(--thread) }
+.hint { font-size: 0.78rem }

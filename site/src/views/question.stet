@@ -15,7 +15,7 @@ pub view Question(pair: Pair) {
   live rows = rows_for(project.work, project.known, pair)
   live route = project.proposed.first_where(it => it.pair == pair)?.route
 
-  <header>
+  <header aria-live="polite">
     <p class="route">
       <span class="badge strength {tone(@weighed.strength)}">{@weighed.strength.label}</span>
       <span class="muted">
@@ -26,7 +26,10 @@ pub view Question(pair: Pair) {
         }
       </span>
     </p>
-    <h2>"Is {whose(pair, :first)} {whose(pair, :second)}?"</h2>
+    <h2>
+      "Is " <span data-credit="first">{whose(pair, :first)}</span> " also "
+      <span data-credit="second">{whose(pair, :second)}</span> "?"
+    </h2>
   </header>
   <div>
     <Heads/>
@@ -38,6 +41,9 @@ pub view Question(pair: Pair) {
       />
     }
     <Notes pair={pair}/>
+    if @rows.any(row => row.is_conflict) {
+      <p class="hint muted">"Where they disagree, tick the version to keep."</p>
+    }
   </div>
   <Evidence found={@weighed.clues}/>
   <Namesakes pair={pair}/>

@@ -1,1 +1,1 @@
-.register { position: relative; padding: 1rem 1.25rem; overflow: auto }
+.register { position: relative; flex: 1; background: var(--background); padding: 1rem 1.25rem; overflow: auto }
