@@ -68,17 +68,13 @@ pub fn fuller_side(kind: Kind, first: Str, second: Str) -> Side? {
 fn says_as_much(kind: Kind, text: Str, other: Str) -> Bool {
   match kind {
     :given_name => {
-      likeness = Name.given(text).compare(Name.given(other))
-      if likeness == :partial { says_as_much_in_words(text, other) } else { likeness.is_alike() }
+      own = text.words().list().map(word => Name.given(word))
+      other.words().list().all(word => own.any(name => name.covers(Name.given(word))))
     }
-    :surname => Name.surname(text).compare(Name.surname(other)).is_alike()
+    :surname => Name.surname(text).covers(Name.surname(other))
     :date => Date.read(text) is some(a) and Date.read(other) is some(b) and b.span.contains(a.span)
-    :phrase => says_as_much_in_words(text, other)
+    :phrase => names.covers(names.words_of(text), names.words_of(other))
   }
-}
-
-fn says_as_much_in_words(text: Str, other: Str) -> Bool {
-  names.covers(names.words_of(text), names.words_of(other))
 }
 
 // What a fact would be if these two records were one person.

@@ -11,6 +11,8 @@ test "of two versions that fit, the fuller is kept" {
   expect outcome(:died, "1821", "BEF 1823") == "1821 from first, variant"
   expect outcome(:birthplace, "Skye", "Kilmuir, Skye") == "Kilmuir, Skye from second, variant"
   expect outcome(:given, "John", "John Angus") == "John Angus from second, variant"
+  expect outcome(:given, "John", "Iain Angus") == "Iain Angus from second, variant"
+  expect outcome(:surname, "Unknown", "Munro") == "Munro from second, variant"
   expect outcome(:given, "John", "Iain") == "John from first, variant"
 }
 

@@ -3,11 +3,7 @@
 // A record's position in its tree, or in the archive that holds both trees.
 pub type Id = Int
 
-pub table Sex | they: Str | their: Str | them: Str {
-  male        | "he"      | "his"      | "him"
-  female      | "she"     | "her"      | "her"
-  unknown     | "they"    | "their"    | "them"
-}
+pub type Sex = male | female | unknown
 
 // The two birth parents.
 pub table Role | label: Str | sex: Sex {
