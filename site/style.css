@@ -8,7 +8,7 @@
   --paper: light-dark(#f6f0e2, #1b1a17);
   --sheet: light-dark(#fffdf8, #262420);
   --rule: light-dark(#e0d6bf, #403c34);
-  --secondary: light-dark(#eee7d6, #37342d);
+  --secondary: light-dark(#eee7d6, #312e28);
   --first: light-dark(#2b5c8a, #82b4e4);
   --second: light-dark(#a9481f, #f09a6e);
   --both: light-dark(#24523f, #9ad0b4);

@@ -14,7 +14,11 @@ pub const card_height = 72
 pub const slot_width = 120
 pub const row_height = 156
 
-pub const most_people = 120
+const most_people = 120
+
+// In a crowd, two people who are being compared would be too far apart to see together.
+const crowd = 40
+const close_family = 24
 
 pub data Point { x: Int, y: Int }
 
@@ -36,8 +40,9 @@ pub data Picture {
   lines: List<Line> = [],
 }
 
-pub fn draw(work: Merge, known: [Profile], around: [Id]) -> Picture {
-  chosen = kin.choose_people(work, known, around, most_people)
+pub fn draw(work: Merge, known: [Profile], around: [Id], is_comparing: Bool = false) -> Picture {
+  limit = if is_comparing and joined.people(work).size > crowd { close_family } else { most_people }
+  chosen = kin.choose_people(work, known, around, limit)
   laid = layout.lay_out(kin.kin_of(work, known, chosen))
   var drawn = Picture {}
   for id, place in laid.places { drawn.middles[id] = point_at(place) }

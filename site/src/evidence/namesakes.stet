@@ -5,11 +5,14 @@ import ../rules/merge { Merge }
 import ../rules/record { Id, Role, Sex }
 import ./profiles { Profile, are_generations_apart, share_a_name }
 
+// `word` is such as "grandfather", and `steps` counts the links between the two.
+pub data Kinship { word: Text, steps: Int }
+
 // `instead` is the match that mistaking them would make.
-pub data Namesake { key id: Id, kinship: Text?, instead: Pair }
+pub data Namesake { key id: Id, kinship: Kinship?, instead: Pair }
 
 // Those who have this pair's name but belong to another generation, with the eldest first. If there
-// are more than `most`, blood relatives are the ones to be listed.
+// are more than `most`, the closest relatives are the ones to be listed.
 pub fn namesakes_of(work: Merge, known: [Profile], pair: Pair, most: Size) -> List<Namesake> {
   var found = List<Namesake>()
   var seen = Set.of([person_of(work, pair.first), person_of(work, pair.second)])
@@ -22,16 +25,18 @@ pub fn namesakes_of(work: Merge, known: [Profile], pair: Pair, most: Size) -> Li
     }
   }
 
-  found.sort_by(namesake => namesake.kinship is none)
+  found.sort_by(namesake => namesake.kinship?.steps else Int.max_value())
   found.truncate(most)
   found.sorted_by(namesake => known[namesake.id].era?.from else 0)
 }
 
-// What `other` is to `id` in their own tree, such as "grandfather".
-pub fn kinship(both: Archive, id: Id, other: Id) -> Text? {
+// What `other` is to `id` in their own tree.
+fn kinship(both: Archive, id: Id, other: Id) -> Kinship? {
   theirs = ancestors(both, other)
   for ancestor, up in ancestors(both, id) {
-    if theirs.get(ancestor) is some(down) { return kin_word(up, down, both.records[other].sex) }
+    if theirs.get(ancestor) is some(down) {
+      return Kinship { word: kin_word(up, down, both.records[other].sex), steps: up + down }
+    }
   }
 
   none

@@ -48,7 +48,9 @@ pub fn Name.compare(self, other: Name) -> Likeness {
 }
 
 // Whether the other is a form of this name, or only stands in for one, as "Unknown" does.
-pub fn Name.covers(self, other: Name) -> Bool { other.sound.is_empty() or @compare(other).is_alike() }
+pub fn Name.covers(self, other: Name) -> Bool {
+  other.sound.is_empty() or @compare(other).is_alike()
+}
 
 // Evens out what clerks spelled as they pleased: accents, Mac and Mc, c and k, and double letters.
 // Mac becomes a capital M, so that it adds little to a name's length.

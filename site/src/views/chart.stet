@@ -21,7 +21,8 @@ pub view Chart() {
   var holds_still = false
 
   live lit = review.subjects.map(id => person_of(project.work, id))
-  live drawn = picture.draw(project.work, project.known, review.surroundings)
+  live drawn =
+    picture.draw(project.work, project.known, review.surroundings, is_comparing: @lit.size == 2)
   live is_cut_down = @drawn.middles.size < project.people_count
   live lit_points = @lit.filter_map(id => @drawn.middles.get(id))
   live whole = camera.area_around(@drawn.middles.values())

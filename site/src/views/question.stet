@@ -93,7 +93,7 @@ view Namesakes(pair: Pair) {
         for namesake in @found {
           <button class="small" on.click={review.pick(namesake.instead)}>
             <Swatch credit={joined.credit_for(project.work, namesake.id)}/>
-            "{namesake.kinship else "namesake"}, {wording.lifespan(project.work, namesake.id)}"
+            "{namesake.kinship?.word else "namesake"}, {wording.lifespan(project.work, namesake.id)}"
           </button>
         }
       </div>
