@@ -48,3 +48,11 @@ test "a line that skips a row passes behind nobody" {
   expect drawn.middles.all((_, it) => it.y != gap.y or (it.x - gap.x).abs() > card_width)
   expect drawn.lines.any(line => line.to == 15 and line.path.contains(" {gap.x} {gap.y - 36}V"))
 }
+
+test "a marriage is drawn once, in the color of those who recorded it" {
+  var work = Merge(Example.macleods.archive())
+  work.accept(Pair { first: 4, second: 20 }, Map())
+  work.accept(Pair { first: 8, second: 23 }, Map())
+  expect lines_to(work, 8) == ["marriage both Donald"]
+  expect lines_to(work, 22) == ["marriage second Donald"]
+}

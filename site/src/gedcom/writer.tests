@@ -22,6 +22,8 @@ test "each version of a detail cites its researcher" {
     """
   expect file.contains(death) and file.contains("0 @S2@ SOUR\n1 TITL Research of Calum\n")
   expect file.contains("1 SOUR @S2@\n2 PAGE Mother (in question): Jessie Mathieson (b. c.1800)\n")
+  father = "2 PAGE Father: Donald MacLeod (1790–1863)\n"
+  expect file.contains("1 SOUR @S1@\n{father}1 SOUR @S2@\n{father}")
   expect read_tree(file, "").tree.records[11].mother is none
 }
 

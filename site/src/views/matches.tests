@@ -9,6 +9,7 @@ test "the first question sets both records side by side, with the evidence" {
   expect tab.texts(css("[aria-label=Born] .version"))
     == ["Morag: 12 March 1790", "Calum: about 1791"]
   expect tab.texts(css(".conflict .version")) == ["Morag: 2 February 1861", "Calum: 1863"]
+  expect tab.texts(css("[aria-label=Born] [aria-pressed=true]")) == ["Morag: 12 March 1790"]
   expect tab.texts(css(".strength")) == ["Strong match"]
   expect tab.texts(css(".clues li"))[0] == "+3 The dates of birth fit"
   expect tab.texts(css(".namesakes button"))[0] == "grandfather, c.1730–1801"

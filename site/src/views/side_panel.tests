@@ -46,3 +46,24 @@ test "the first match can be undone alone, after its facts were settled" {
   expect tab.texts(css(".person[data-record='4'] text")) == ["Donald", "MacLeod", "1790–1861"]
   expect tab.texts(css(".person[data-record='20'] text")) == ["Dòmhnall", "McLeod", "c.1791–1863"]
 }
+
+test "decisions are listed newest first, in each researcher's own words" {
+  tab = open_macleods()
+  tab.click("Same person")
+  tab.click("Different people")
+  open_panel(tab, "Decisions")
+  expect tab.texts(css(".decision .badge, .decision p")) == [
+    "Apart", "John MacLeod (1760–1832)", "Iain McLeod (c.1758–c.1830)",
+    "Joined", "Donald MacLeod (1790–1861)", "Dòmhnall McLeod (c.1791–1863)",
+  ]
+}
+
+test "a match that's undone by mistake is offered again with its choices" {
+  tab = open_macleods()
+  tab.click("Calum: 1863")
+  tab.click("Same person")
+  tab.click("Undo last match")
+  expect tab.texts(css(".person[data-record='4'] .years")) == ["1790–1861"]
+  tab.click("Same person")
+  expect tab.texts(css(".person[data-record='4'] .years")) == ["1790–1863"]
+}
