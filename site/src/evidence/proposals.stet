@@ -14,7 +14,10 @@ pub data Proposal { key pair: Pair, route: Route, score: Int, strength: Strength
 
 // The best is first. Look-alikes are offered only when there's no relative left to follow.
 pub fn propose(work: Merge, known: [Profile], lookalikes: [Pair]) -> List<Proposal> {
-  claim every found in result { work.is_open(found.pair) }
+  claim every found in result {
+    work.is_open(found.pair) and not work.decisions.has(found.pair)
+  }
+
   claim every found in result { not are_generations_apart(known, found.pair) }
 
   relatives = weigh(work, known, through_relatives(work, known))

@@ -104,6 +104,7 @@ pub proof fn nobody_has_two_mothers(work: Merge, a: Id, b: Id, role_a: Role, rol
 // A parent is credited to just those researchers whose record of the child names that parent.
 pub proof fn parents_are_credited_truly(work: Merge, id: Id, role: Role) {
   require work.archive().has(id)
+  claim work.is_joined(id) or parent(work, id, role)?.credit != :both
   claim if parent(work, id, role) is some(link) {
     link.credit.includes(work.archive().side_of(id))
       == (work.record(id).parent(role) is some(named)

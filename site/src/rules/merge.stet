@@ -90,6 +90,15 @@ pub fn Merge.parents_of(self, pair: Pair, role: Role) -> Pair? {
 
 // Whether earlier decisions have made the pair's fathers, or their mothers, two different people.
 pub fn Merge.has_two_parents(self, pair: Pair, role: Role) -> Bool {
+  claim if @record(pair.first).parent(role) is some(first)
+      and @record(pair.second).parent(role) is some(second) {
+    if @decisions.get(Pair { first, second }) == :different
+        or (@matching.matches[first] else second) != second
+        or (@matching.matches[second] else first) != first {
+      result
+    }
+  }
+
   parents = @parents_of(pair, role) else return false
   not @matching.has(parents) and not @is_open(parents)
 }
