@@ -90,14 +90,13 @@ pub fn Merge.parents_of(self, pair: Pair, role: Role) -> Pair? {
 
 // Whether earlier decisions have made the pair's fathers, or their mothers, two different people.
 pub fn Merge.has_two_parents(self, pair: Pair, role: Role) -> Bool {
-  claim if @record(pair.first).parent(role) is some(first)
-      and @record(pair.second).parent(role) is some(second) {
-    if @decisions.get(Pair { first, second }) == :different
-        or (@matching.matches[first] else second) != second
-        or (@matching.matches[second] else first) != first {
-      result
-    }
-  }
+  spec are_two = @record(pair.first).parent(role) is some(first)
+    and @record(pair.second).parent(role) is some(second)
+    and (@decisions.get(Pair { first, second }) == :different
+      or (@matching.matches[first] else second) != second
+      or (@matching.matches[second] else first) != first)
+  claim if are_two { result }
+  claim if result and @archive().spans(pair) { are_two }
 
   parents = @parents_of(pair, role) else return false
   not @matching.has(parents) and not @is_open(parents)
@@ -105,6 +104,12 @@ pub fn Merge.has_two_parents(self, pair: Pair, role: Role) -> Bool {
 
 // Fails just as `accept` would, but changes nothing.
 pub fn Merge.try_out(self, pair: Pair, choices: Choices) fails Refusal {
+  claim if succeeds {
+    every role: Role {
+      not @has_two_parents(pair, role) or choices.has(:parent(role))
+    }
+  }
+
   _ = @matching.try_out(pair)
   for role in [Role.mother, :father] {
     if @has_two_parents(pair, role) and not choices.has(:parent(role)) {
@@ -119,7 +124,11 @@ pub fn Merge.accept(edit self, pair: Pair, take choices: Choices) fails Refusal 
     other == pair or @decisions.get(other) == (old @decisions).get(other)
   }
 
-  claim if succeeds and (old self).has_two_parents(pair, :mother) { choices.has(:parent(:mother)) }
+  claim if succeeds {
+    every role: Role {
+      not (old self).has_two_parents(pair, role) or choices.has(:parent(role))
+    }
+  }
 
   @try_out(pair, choices)
   @matching.join(pair)
@@ -128,11 +137,35 @@ pub fn Merge.accept(edit self, pair: Pair, take choices: Choices) fails Refusal 
 
 // Does nothing to a pair that's joined, which has to be undone first.
 pub fn Merge.reject(edit self, pair: Pair) {
+  claim if @archive().spans(pair) and not @matching.has(pair) {
+    @decisions.get(pair) == :different
+  } else {
+    identical(self, old self)
+  }
+
+  claim every other: Pair {
+    other == pair or @decisions.get(other) == (old @decisions).get(other)
+  }
+
   if @archive().spans(pair) and not @matching.has(pair) { @decisions[pair] = :different }
 }
 
 // Keeps one side's version, or with none, opens the question again.
 pub fn Merge.settle(edit self, pair: Pair, topic: Topic, side: Side?) {
+  claim if @matching.has(pair) { @choice(pair, topic) == side } else { identical(self, old self) }
+
+  // Settling a date of death doesn't forget which mother was chosen.
+  claim every other: Topic {
+    other == topic or @choice(pair, other) == (old self).choice(pair, other)
+  }
+
+  claim every other: Pair {
+    other == pair or @decisions.get(other) == (old @decisions).get(other)
+  }
+
+  // Nor does it change which decision is the last, and so the next to be undone.
+  claim @decisions.keys() == (old @decisions).keys()
+
   if edit @decisions.get(pair) is some(:same(choices)) {
     if side is some(chosen) { choices[topic] = chosen } else { _ = choices.swap_remove(topic) }
   }
@@ -141,6 +174,7 @@ pub fn Merge.settle(edit self, pair: Pair, topic: Topic, side: Side?) {
 // Forgets one decision, with whatever was settled under it, and leaves the others as they are.
 pub fn Merge.undo(edit self, pair: Pair) {
   claim not @decisions.has(pair)
+  claim @decisions.keys() == (old @decisions).keys().filter(other => other != pair)
   claim every other: Pair {
     other == pair or @decisions.get(other) == (old @decisions).get(other)
   }
@@ -152,6 +186,12 @@ pub fn Merge.undo(edit self, pair: Pair) {
 }
 
 pub fn Merge.choice(self, pair: Pair, topic: Topic) -> Side? {
+  claim if @decisions.get(pair) is some(:same(chosen)) {
+    result == chosen.get(topic)
+  } else {
+    result is none
+  }
+
   some(:same(choices)) = @decisions.get(pair) else return none
   choices.get(topic)
 }

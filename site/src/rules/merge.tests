@@ -29,6 +29,19 @@ test "so does one whose mother has been joined to another woman" {
   expect work.accept(sons, Map()) fails Refusal.two_parents(:mother)
 }
 
+test "two fathers need a choice too, and a choice of mother won't do" {
+  var work = Merge(
+    archive_of(
+      [man("John"), man("Neil"), man("Alexander", father: 0)],
+      [man("Angus"), man("Sandy", father: 0)],
+    )
+  )
+  work.reject(Pair { first: 0, second: 3 })
+  expect work.accept(sons, keeping_mother(:first)) fails Refusal.two_parents(:father)
+  work.accept(sons, Map.of([Side.second], it => (Topic.parent(:father), it)))
+  expect work.accepted() == [sons]
+}
+
 test "undoing an early match keeps the later ones, and forgets its own choices" {
   var work = two_wives()
   work.accept(sons, keeping_mother(:first))
@@ -39,12 +52,13 @@ test "undoing an early match keeps the later ones, and forgets its own choices" 
   expect work.choice(sons, :parent(:mother)) is none
 }
 
-test "a choice can be changed, or opened again" {
+test "a choice can be changed, or opened again, and the others stay" {
   var work = two_wives()
-  work.accept(sons, Map())
+  work.accept(sons, keeping_mother(:second))
   for side in [some(Side.second), some(Side.first), none] {
     work.settle(sons, :fact(:given), side)
     expect work.choice(sons, :fact(:given)) == side
+    expect work.choice(sons, :parent(:mother)) == :second
   }
 }
 
