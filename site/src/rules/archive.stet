@@ -51,6 +51,13 @@ fn has_sound_links(records: [Record], first_size: Size, id: Id) -> Bool {
 
 // Returns none if either tree has a link that isn't sound.
 pub fn Archive.of(first: Tree, second: Tree) -> Archive? {
+  claim (result is not none) == (is_sound(first) and is_sound(second))
+  claim if result is some(both) {
+    both.records.size == first.records.size + second.records.size
+      and both.holds(first, :first, 0)
+      and both.holds(second, :second, first.records.size)
+  }
+
   first_size = first.records.size
   records = first.records + second.records.map(person => moved_along(person, first_size))
   if not (every id in 0..records.size { has_sound_links(records, first_size, id) }) { return none }
@@ -60,6 +67,36 @@ pub fn Archive.of(first: Tree, second: Tree) -> Archive? {
     records,
     first_size,
   }
+}
+
+spec fn is_sound(tree: Tree) -> Bool {
+  every person in tree.records {
+    (every role: Role {
+      if person.parent(role) is some(parent) { tree.records.get(parent)?.sex == role.sex }
+    }) and (every spouse in person.spouses { 0 <= spouse < tree.records.size })
+  }
+}
+
+// Whether the tree is on this side under its researcher's name, with its records from `start` on.
+spec fn Archive.holds(self, tree: Tree, side: Side, start: Int) -> Bool {
+  @researcher(side) == tree.researcher and every at in 0..tree.records.size {
+    @side_of(start + at) == side and is_copy(@records[start + at], tree.records[at], start)
+  }
+}
+
+// Whether `kept` says just what `written` does, and links to the same people in their new places.
+spec fn is_copy(kept: Record, written: Record, start: Int) -> Bool {
+  Record { ..kept, father: written.father, mother: written.mother, spouses: written.spouses }
+      == written
+    and (every role: Role {
+      if written.parent(role) is some(parent) {
+        kept.parent(role) is some(moved) and moved == start + parent
+      } else {
+        kept.parent(role) is none
+      }
+    })
+    and kept.spouses.size == written.spouses.size
+    and (every at in 0..kept.spouses.size { kept.spouses[at] == start + written.spouses[at] })
 }
 
 fn moved_along(person: Record, by: Size) -> Record {

@@ -39,6 +39,7 @@ pub type Matching {
 pub fn sexes_agree(a: Sex, b: Sex) -> Bool { a == b or a == :unknown or b == :unknown }
 
 pub fn Matching.new(take archive: Archive) -> Matching fails Loop {
+  claim if succeeds { identical(result.archive, archive) }
   claim if succeeds {
     every other in result.matches { other is none }
   }

@@ -34,7 +34,9 @@ pub type Merge {
   claim every method { identical(@matching.archive, old @matching.archive) }
 
 pub fn Merge.new(take archive: Archive) -> Merge fails Loop {
-  claim if succeeds { result.decisions.is_empty() }
+  claim if succeeds {
+    result.decisions.is_empty() and identical(result.matching.archive, archive)
+  }
 
   Merge { matching: Matching(archive), decisions: Map() }
 }
