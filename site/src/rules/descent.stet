@@ -26,13 +26,81 @@ fn check_order(records: [Record], matches: [Id?], ranks: [Int], id: Id) -> Bool 
   if matches.get(id) is some(some(other)) { ranks.get(other) == rank } else { true }
 }
 
+// Whether each person in `line` really is a child of the next, and the last a child of the first.
+pub spec fn is_loop(records: [Record], matches: [Id?], line: [Id]) -> Bool {
+  line.size > 0
+    and is_child(records, matches, line[line.size - 1], line[0])
+    and every step in 1..line.size { is_child(records, matches, line[step - 1], line[step]) }
+}
+
+// Whether either of the child's records names either of the parent's.
+spec fn is_child(records: [Record], matches: [Id?], child: Id, parent: Id) -> Bool {
+  0 <= child < records.size
+    and (names(records, matches, child, parent)
+      or (matches.get(child) is some(some(other)) and names(records, matches, other, parent)))
+}
+
+spec fn names(records: [Record], matches: [Id?], id: Id, parent: Id) -> Bool {
+  0 <= id < records.size and any role: Role {
+    records[id].parent(role) is some(named)
+      and (named == parent or matches.get(named) == some(some(parent)))
+  }
+}
+
+fn check_loop(records: [Record], matches: [Id?], line: [Id]) -> Bool {
+  claim if result { is_loop(records, matches, line) }
+
+  last = line.last() else return false
+  check_child(records, matches, last, line[0])
+    and every step in 1..line.size { check_child(records, matches, line[step - 1], line[step]) }
+}
+
+fn check_child(records: [Record], matches: [Id?], child: Id, parent: Id) -> Bool {
+  claim if result { is_child(records, matches, child, parent) }
+
+  [child, matches[child] else child].any(
+    id => Role.all.any(
+      role => records[id].parent(role) is some(named)
+        and (named == parent or matches[named] == parent)
+    )
+  )
+}
+
+// No order can put everyone in a loop after their parents.
+pub proof fn a_loop_has_no_order(records: [Record], matches: [Id?], ranks: [Int], line: [Id]) {
+  require every id in 0..records.size { is_in_order(records, matches, ranks, id) }
+  require matches.size == records.size
+  claim not is_loop(records, matches, line)
+
+  if is_loop(records, matches, line) {
+    ranks_fall_along(records, matches, ranks, line, line.size - 1)
+  }
+}
+
+proof fn ranks_fall_along(records: [Record], matches: [Id?], ranks: [Int], line: [Id], end: Int) {
+  require every id in 0..records.size { is_in_order(records, matches, ranks, id) }
+  require matches.size == records.size and is_loop(records, matches, line) and 0 <= end < line.size
+  claim ranks[line[end]] <= ranks[line[0]]
+
+  if end > 0 { ranks_fall_along(records, matches, ranks, line, end - 1) }
+}
+
 // Gives each record a rank. The links of both trees count, even one that's later set aside.
 pub fn rank_by_descent(records: [Record], matches: [Id?]) -> List<Int> fails Loop {
   claim if succeeds {
     every id in 0..records.size { is_in_order(records, matches, result, id) }
   }
 
-  ranks = sort_by_descent(records, matches)
+  claim if fails found { is_loop(records, matches, found.line) }
+
+  ranks = sort_by_descent(records, matches) catch found {
+    if not check_loop(records, matches, found.line) {
+      panic("the sort found a loop that isn't there")
+    }
+
+    fail found
+  }
+
   if not (every id in 0..records.size { check_order(records, matches, ranks, id) }) {
     panic("the sort put a child before a parent")
   }

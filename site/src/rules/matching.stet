@@ -1,7 +1,7 @@
 // Which records are the same person. A match is only a link between two records, and never
 // changes either, so there's nothing to put back when it's undone.
 import ./archive { Archive, Pair }
-import ./descent { Loop, is_in_order, rank_by_descent }
+import ./descent { Loop, a_loop_has_no_order, is_in_order, is_loop, rank_by_descent }
 import ./record { Id, Role, Sex }
 
 // Why two records can't be joined.
@@ -51,9 +51,29 @@ pub fn Matching.new(take archive: Archive) -> Matching fails Loop {
 
 // Takes up saved matches all at once, or returns none if they break a rule.
 pub fn Matching.resume(take archive: Archive, take matches: List<Id?>) -> Matching? {
+  claim if result is some(resumed) {
+    identical(resumed.archive, archive) and resumed.matches == matches
+  }
+
+  // Whatever some Matching could have saved is taken up.
+  claim every saved: Matching {
+    if identical(saved.archive, archive) and saved.matches == matches { result is not none }
+  }
+
   if matches.size != archive.records.size { return none }
   if not (every id in 0..matches.size { is_sound_match(archive, matches, id) }) { return none }
-  ranks = rank_by_descent(archive.records, matches) catch _ { return none }
+  ranks = rank_by_descent(archive.records, matches) catch found {
+    prove every saved: Matching {
+      if identical(saved.archive, archive) and saved.matches == matches {
+        not is_loop(archive.records, matches, found.line)
+      }
+    } by {
+      a_loop_has_no_order(archive.records, matches, saved.ranks, found.line)
+    }
+
+    return none
+  }
+
   Matching { archive, matches, ranks: proof_only(ranks) }
 }
 
@@ -71,6 +91,8 @@ pub fn Matching.has(self, pair: Pair) -> Bool {
 
 // Returns the ranks that everyone would have if the pair were joined.
 pub fn Matching.try_out(self, pair: Pair) -> List<Int> fails Refusal {
+  claim if fails reason { @rules_out(pair, reason) }
+
   if not @archive.spans(pair) { fail Refusal.same_tree }
   if @matches[pair.first] is not none { fail Refusal.already_joined(pair.first) }
   if @matches[pair.second] is not none { fail Refusal.already_joined(pair.second) }
@@ -84,7 +106,24 @@ pub fn Matching.try_out(self, pair: Pair) -> List<Int> fails Refusal {
   rank_by_descent(@archive.records, matches) catch found { fail Refusal.own_ancestor(found.line) }
 }
 
+// Whether the reason is true of this pair.
+pub spec fn Matching.rules_out(self, pair: Pair, reason: Refusal) -> Bool {
+  if not @archive.spans(pair) { return reason == :same_tree }
+  (first, second) = (@archive.records[pair.first], @archive.records[pair.second])
+  match reason {
+    :already_joined(id) => (id == pair.first or id == pair.second) and @matches[id] is not none
+    :different_sexes => (first.sex, second.sex) is (:male, :female) | (:female, :male)
+    :own_ancestor(line) => is_loop(
+      @archive.records,
+      @matches.with_item_at(pair.first, pair.second).with_item_at(pair.second, pair.first),
+      line,
+    )
+    :same_tree | :two_parents(_) => false
+  }
+}
+
 pub fn Matching.join(edit self, pair: Pair) fails Refusal {
+  claim if fails reason { (old self).rules_out(pair, reason) }
   claim if fails { identical(self, old self) } else { @has(pair) }
   claim if succeeds {
     (old @matches)[pair.first] is none and (old @matches)[pair.second] is none

@@ -29,6 +29,7 @@ pub type Merge {
   claim every first in 0..@matching.archive.first_size {
     if @matching.matches[first] is some(second) { @decisions.has(Pair { first, second }) }
   }
+  claim every pair, _ in @decisions { @matching.archive.spans(pair) }
   claim every method except [accept, undo] { @matching.matches == old @matching.matches }
   // Nothing changes a researcher's record.
   claim every method { identical(@matching.archive, old @matching.archive) }
@@ -43,10 +44,27 @@ pub fn Merge.new(take archive: Archive) -> Merge fails Loop {
 
 // Takes up saved decisions, or returns none if they break a rule.
 pub fn Merge.resume(take archive: Archive, take decisions: Map<Pair, Verdict>) -> Merge? {
-  claim if result is some(work) { identical(work.decisions, decisions) }
+  claim if result is some(work) {
+    identical(work.decisions, decisions) and identical(work.matching.archive, archive)
+  }
+
+  // Whatever was saved from any work is taken up, with the same people joined.
+  claim every saved: Merge {
+    if identical(saved.matching.archive, archive) and identical(saved.decisions, decisions) {
+      result is some(work) and work.matching.matches == saved.matching.matches
+    }
+  }
 
   if not decisions.all((pair, _) => archive.spans(pair)) { return none }
   matches = matches_in(decisions, archive.records.size)
+  prove every saved: Merge {
+    if identical(saved.matching.archive, archive) and identical(saved.decisions, decisions) {
+      saved.matching.matches == matches
+    }
+  } by {
+    prove every id in 0..matches.size { saved.matching.matches[id] == matches[id] }
+  }
+
   resumed = try Matching.resume(archive, matches)
   if not decisions.all((pair, verdict) => (verdict is :same(_)) == resumed.has(pair)) {
     return none
@@ -56,6 +74,21 @@ pub fn Merge.resume(take archive: Archive, take decisions: Map<Pair, Verdict>) -
 }
 
 fn matches_in(decisions: Map<Pair, Verdict>, size: Size) -> List<Id?> {
+  proved require every pair, _ in decisions { 0 <= pair.first < pair.second < size }
+  claim result.size == size
+  claim every id in 0..size {
+    if result[id] is some(other) {
+      decisions.get(Pair { first: id, second: other }) is some(:same(_))
+        or decisions.get(Pair { first: other, second: id }) is some(:same(_))
+    }
+  }
+
+  claim every pair, verdict in decisions {
+    if verdict is :same(_) {
+      result[pair.first] is not none and result[pair.second] is not none
+    }
+  }
+
   var matches: List<Id?> = List.filled(size, none)
   for pair, verdict in decisions {
     if verdict is :different { continue }
@@ -104,8 +137,18 @@ pub fn Merge.has_two_parents(self, pair: Pair, role: Role) -> Bool {
   not @matching.has(parents) and not @is_open(parents)
 }
 
+// Whether the reason is true of this pair, with these choices.
+pub spec fn Merge.rules_out(self, pair: Pair, choices: Choices, reason: Refusal) -> Bool {
+  if reason is :two_parents(role) {
+    @archive().spans(pair) and @has_two_parents(pair, role) and not choices.has(:parent(role))
+  } else {
+    @matching.rules_out(pair, reason)
+  }
+}
+
 // Fails just as `accept` would, but changes nothing.
 pub fn Merge.try_out(self, pair: Pair, choices: Choices) fails Refusal {
+  claim if fails reason { @rules_out(pair, choices, reason) }
   claim if succeeds {
     every role: Role {
       not @has_two_parents(pair, role) or choices.has(:parent(role))
@@ -121,6 +164,7 @@ pub fn Merge.try_out(self, pair: Pair, choices: Choices) fails Refusal {
 }
 
 pub fn Merge.accept(edit self, pair: Pair, take choices: Choices) fails Refusal {
+  claim if fails reason { (old self).rules_out(pair, choices, reason) }
   claim if fails { identical(self, old self) } else { @decisions.get(pair) == :same(choices) }
   claim every other: Pair {
     other == pair or @decisions.get(other) == (old @decisions).get(other)

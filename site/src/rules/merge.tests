@@ -1,4 +1,4 @@
-import ./families { archive_of, man, woman }
+import ./families { archive_of, man, three_donalds, woman }
 
 const mothers = Pair { first: 0, second: 3 }
 const sons = Pair { first: 2, second: 4 }
@@ -71,6 +71,21 @@ test "a rejection can be undone, and can't break a match" {
   work.accept(sons, Map())
   work.reject(sons)
   expect work.accepted() == [sons]
+}
+
+fn resumed(both: Archive, accepted: [(Id, Id)]) -> Merge? {
+  Merge.resume(
+    both,
+    Map.of(accepted, ((first, second)) => (Pair { first, second }, Verdict.same(Map()))),
+  )
+}
+
+test "saved decisions are refused if they make a loop, or join one record to two" {
+  both = archive_of(three_donalds(), three_donalds())
+  expect resumed(both, [(0, 3), (2, 5)])?.matching.matches == [3, none, 5, 0, none, 2]
+  expect resumed(both, [(0, 5), (2, 3)]) is none
+  expect resumed(both, [(0, 3), (0, 4)]) is none
+  expect resumed(both, [(0, 3), (1, 3)]) is none
 }
 
 expect undoing_leaves_no_trace(two_wives(), sons, :fact(:given), :second)
