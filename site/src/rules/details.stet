@@ -1,7 +1,7 @@
 // The facts of the joined tree, each with whose research supplied it.
 import ./archive { Pair, Side }
 import ./dates { Date }
-import ./joined { Credit, pair_of, records_of }
+import ./joined { Credit, credit_each, pair_of, record_on }
 import ./merge { Merge }
 import ./names { Name }
 import ./record { Fact, Id, Kind, full_name }
@@ -18,6 +18,7 @@ pub data Detail { key fact: Fact, kept: Version, other: Version?, standing: Stan
 // researcher's version is the one that's shown.
 pub fn reconcile(fact: Fact, first: Str, second: Str, choice: Side?) -> Detail? {
   claim (result is none) == (first.is_empty() and second.is_empty())
+  claim if result is some(detail) { detail.fact == fact }
 
   // Each researcher is credited with just what they wrote, and none of it is lost.
   claim supplied_by(result, :first) == first and supplied_by(result, :second) == second
@@ -88,6 +89,15 @@ pub fn detail(work: Merge, id: Id, fact: Fact) -> Detail? {
   // Someone who isn't joined, or no longer is, has nothing from the other tree.
   claim work.is_joined(id) or supplied_by(result, work.archive().side_of(id).other()).is_empty()
 
+  // Someone who is has the other record's version too, and the one that was chosen is kept.
+  claim if work.matching.matches[id] is some(other) {
+    supplied_by(result, work.archive().side_of(other)) == work.record(other).fact(fact)
+      and if work.choice(Pair.of(id, other), :fact(fact)) is some(side)
+          and result?.other is not none {
+            result?.kept.credit == Credit.of(side)
+          }
+  }
+
   if pair_of(work, id) is some(pair) {
     return detail_of_pair(work, pair, fact, work.choice(pair, :fact(fact)))
   }
@@ -101,6 +111,12 @@ pub fn detail(work: Merge, id: Id, fact: Fact) -> Detail? {
 }
 
 pub fn details_of(work: Merge, id: Id) -> List<Detail> {
+  claim every fact: Fact {
+    if detail(work, id, fact) is some(found) { result.has(found) }
+  }
+
+  claim every found in result { detail(work, id, found.fact) == found }
+
   Fact.all.filter_map(fact => detail(work, id, fact))
 }
 
@@ -112,16 +128,29 @@ pub fn name_of(work: Merge, id: Id) -> Text {
   full_name(kept_text(work, id, :given), kept_text(work, id, :surname))
 }
 
+// Whether this researcher's record of someone has that note.
+pub spec fn says_note(work: Merge, side: Side, id: Id, text: Text) -> Bool {
+  record_on(work, id, side) is some(own) and work.record(own).notes.has(text)
+}
+
 // Notes never conflict, so a person keeps all of them.
 pub fn notes_of(work: Merge, id: Id) -> List<Version> {
-  var credits = Map<Text, Credit>()
-  for source in records_of(work, id) {
-    own = Credit.of(work.archive().side_of(source))
-    for note in work.record(source).notes {
-      edit credit = credits.get_or_insert(note, own)
-      if credit != own { credit = :both }
+  claim every note in result {
+    every side: Side {
+      note.credit.includes(side) == says_note(work, side, id, note.text)
     }
   }
 
+  claim every side: Side, text: Text {
+    if says_note(work, side, id, text) {
+      any note in result { note.text == text }
+    }
+  }
+
+  credits = credit_each(own_notes(work, id, :first), own_notes(work, id, :second))
   credits.map((text, credit) => Version { text, credit })
+}
+
+fn own_notes(work: Merge, id: Id, side: Side) -> [Text] {
+  work.record(record_on(work, id, side) else return []).notes
 }

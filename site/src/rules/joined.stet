@@ -13,10 +13,34 @@ pub fn Credit.of(side: Side) -> Credit {
 
 pub fn Credit.includes(self, side: Side) -> Bool { self == :both or self == Credit.of(side) }
 
+// Everything that either researcher lists, once each, with who listed it.
+pub fn credit_each<T: Key + Copy + Owned>(first: [T], second: [T]) -> Map<T, Credit> {
+  claim every item, credit in result {
+    credit.includes(:first) == first.has(item) and credit.includes(:second) == second.has(item)
+  }
+
+  claim every item in first + second { result.has(item) }
+
+  var credits = Map<T, Credit>()
+  for item in first { credits[item] = :first }
+  for item in second {
+    edit credit = credits.get_or_insert(item, :second)
+    if credit == :first { credit = :both }
+  }
+
+  credits
+}
+
 pub fn person_of(work: Merge, id: Id) -> Id { min(id, work.matching.matches[id] else id) }
 
 pub fn people(work: Merge) -> List<Id> {
   claim every id in 0..work.matching.matches.size { result.has(person_of(work, id)) }
+
+  // Nobody is listed twice, under one record or under both.
+  claim every id in result { work.archive().has(id) and person_of(work, id) == id }
+  claim every later in 0..result.size {
+    every earlier in 0..later { result[earlier] < result[later] }
+  }
 
   var found = List<Id>()
   for id in 0..work.matching.matches.size {
@@ -34,7 +58,23 @@ pub fn records_of(work: Merge, id: Id) -> List<Id> {
   [pair.first, pair.second]
 }
 
+// The record that one researcher has of this person, if any.
+pub fn record_on(work: Merge, id: Id, side: Side) -> Id? {
+  claim if work.archive().has(id) {
+    every own: Id {
+      (result == own)
+        == (work.matching.is_one_person(id, own) and work.archive().side_of(own) == side)
+    }
+  }
+
+  if work.archive().side_of(id) == side { id } else { work.matching.matches[id] }
+}
+
 pub fn credit_for(work: Merge, id: Id) -> Credit {
+  claim every side: Side {
+    result.includes(side) == (record_on(work, id, side) is not none)
+  }
+
   if work.is_joined(id) { :both } else { Credit.of(work.archive().side_of(id)) }
 }
 
@@ -45,6 +85,19 @@ pub fn sex_of(work: Merge, id: Id) -> Sex {
 
 // A relative, and whose research says so.
 pub data Link { person: Id, credit: Credit }
+
+// Whether this researcher's record of someone gives them that parent.
+pub spec fn says_parent(work: Merge, side: Side, id: Id, role: Role, person: Id) -> Bool {
+  record_on(work, id, side) is some(own)
+    and work.record(own).parent(role) is some(named)
+    and person_of(work, named) == person
+}
+
+// Whether this researcher's record of someone gives them that spouse.
+pub spec fn says_spouse(work: Merge, side: Side, id: Id, person: Id) -> Bool {
+  record_on(work, id, side) is some(own)
+    and any named in work.record(own).spouses { person_of(work, named) == person }
+}
 
 fn named_parent(work: Merge, id: Id, role: Role) -> Link? {
   named = try work.record(id).parent(role)
@@ -64,12 +117,31 @@ pub fn parent(work: Merge, id: Id, role: Role) -> Link? {
 
 // Those whom a record names as this parent, but who aren't the parent in the joined tree.
 pub fn rival_parents(work: Merge, id: Id, role: Role) -> List<Link> {
+  claim every link in result {
+    every side: Side {
+      link.credit.includes(side) == says_parent(work, side, id, role, link.person)
+    }
+  }
+
+  // A parent whom either researcher names is never lost.
+  claim every side: Side, person: Id {
+    if says_parent(work, side, id, role, person) {
+      (parent(work, id, role)?.person == person) != any link in result { link.person == person }
+    }
+  }
+
   kept = parent(work, id, role)?.person
   named = records_of(work, id).filter_map(record => named_parent(work, record, role))
   named.filter(link => link.person != kept)
 }
 
 pub fn children(work: Merge, id: Id) -> List<Link> {
+  claim every link in result {
+    any role: Role {
+      parent(work, link.person, role) == Link { ..link, person: person_of(work, id) }
+    }
+  }
+
   people(work).flat_map(child => {
     links = Role.all.filter_map(role => parent(work, child, role))
     links
@@ -79,16 +151,27 @@ pub fn children(work: Merge, id: Id) -> List<Link> {
 }
 
 pub fn spouses(work: Merge, id: Id) -> List<Link> {
-  var credits = Map<Id, Credit>()
-  for record in records_of(work, id) {
-    own = Credit.of(work.archive().side_of(record))
-    for spouse in work.record(record).spouses {
-      edit credit = credits.get_or_insert(person_of(work, spouse), own)
-      if credit != own { credit = :both }
+  claim every link in result {
+    every side: Side {
+      link.credit.includes(side) == says_spouse(work, side, id, link.person)
     }
   }
 
+  claim every side: Side, person: Id {
+    if says_spouse(work, side, id, person) {
+      any link in result { link.person == person }
+    }
+  }
+
+  credits = credit_each(named_spouses(work, id, :first), named_spouses(work, id, :second))
   credits.map((person, credit) => Link { person, credit })
+}
+
+fn named_spouses(work: Merge, id: Id, side: Side) -> List<Id> {
+  claim every person: Id { result.has(person) == says_spouse(work, side, id, person) }
+
+  own = record_on(work, id, side) else return []
+  work.record(own).spouses.map(named => person_of(work, named))
 }
 
 // Whichever of a person's records is asked, and about either parent, only one woman is found.
@@ -110,6 +193,31 @@ pub proof fn parents_are_credited_truly(work: Merge, id: Id, role: Role) {
       == (work.record(id).parent(role) is some(named)
         and work.matching.is_one_person(named, link.person))
   }
+}
+
+// Of two parents, a person has the one who was chosen, and neither until then.
+pub proof fn the_chosen_parent_is_kept(work: Merge, pair: Pair, role: Role, asked: Side) {
+  require work.matching.has(pair)
+  claim if work.record(pair.first).parent(role) is some(first)
+      and work.record(pair.second).parent(role) is some(second) {
+    parent(work, pair.on(asked), role)?.person == match work.choice(pair, :parent(role)) {
+      _ if work.matching.is_one_person(first, second) => some(first)
+      some(:first) => some(person_of(work, first))
+      some(:second) => some(person_of(work, second))
+      none => none
+    }
+  }
+}
+
+// A parent whom one researcher names, and the other doesn't dispute, is the parent.
+pub proof fn an_undisputed_parent_is_kept(work: Merge, id: Id, role: Role, side: Side, person: Id) {
+  require work.archive().has(id) and says_parent(work, side, id, role, person)
+  require if record_on(work, id, side.other()) is some(other)
+      and work.record(other).parent(role) is some(named) {
+    person_of(work, named) == person
+  }
+
+  claim parent(work, id, role)?.person == person
 }
 
 // Someone who isn't joined, or no longer is, has just the parents that their own record names.
