@@ -1,6 +1,8 @@
 import ../examples { Example }
 import ../rules/archive { Pair }
 import ../rules/families { archive_of, man, pair_from, tree_from }
+import ../rules/histories { History }
+import ../rules/merge { Choices, Topic }
 import ../rules/record { Record }
 import ./reader { read_tree }
 
@@ -50,7 +52,7 @@ test "any joined tree reads back with the same parents" (
 ) {
   var work = Merge(archive_of(tree_from(first), tree_from(second)))
   for (a, b, side) in tries {
-    choices = Map.of([side], it => (merge.Topic.parent(:mother), it))
+    choices = Map.of([side], it => (Topic.parent(:mother), it))
     work.accept(pair_from(work.archive(), a, b), choices) catch _ { continue }
   }
 
@@ -61,4 +63,125 @@ test "any joined tree reads back with the same parents" (
       expect person.parent(role).map(it => ids[it]) == joined.parent(work, ids[at], role)?.person
     }
   }
+}
+
+// Each of a person's records, with its researcher.
+fn sources(work: Merge, id: Id) -> List<(Text, Record)> {
+  ids = [some(id), work.matching.matches[id]].filter_map(it => it)
+  ids.map(
+    it => (Text(if it < work.archive().first_size { "Morag" } else { "Calum" }), work.record(it))
+  )
+}
+
+// What the file should say of a person, going only by what each researcher wrote.
+fn owed(work: Merge, id: Id) -> List<Text> {
+  var lines = Set<Text>()
+  for (who, own) in sources(work, id) {
+    facts = [
+      ("NAME", "Given name", own.given),
+      ("NAME", "Surname", own.surname),
+      ("BIRT", "Born", own.born),
+      ("BIRT", "Birthplace", own.birthplace),
+      ("CHR", "Baptized", own.baptized),
+      ("DEAT", "Died", own.died),
+      ("DEAT", "Place of death", own.deathplace),
+      ("OCCU", "Occupation", own.occupation),
+    ]
+    for (tag, label, text) in facts {
+      if not text.is_empty() { lines.add("{who}, {tag}, {label}: {text}") }
+    }
+
+    for note in own.notes { lines.add("{who}, NOTE, {note}") }
+    spouses = own.spouses.map(spouse => ("Spouse", some(spouse)))
+    for (label, named) in spouses + [("Father", own.father), ("Mother", own.mother)] {
+      relative = named else continue
+      person = min(relative, work.matching.matches[relative] else relative)
+      lines.add("{who}, INDI, {label}: {wording.name_and_years(work, person)}")
+    }
+  }
+
+  lines.map(it => it).sorted()
+}
+
+// What the file does say, read as another program would: by the title of each source that's cited.
+fn credited(file: Entry, person: Entry) -> List<Text> {
+  var lines = List<Text>()
+  for holder in [person] + person.parts {
+    for citation in holder.parts.filter(it => it.tag == "SOUR") {
+      title =
+        file.parts.first_where(it => it.label == citation.value)?.value_of("TITL") else "nobody"
+      (label, text) = citation.value_of("PAGE").cut(':')
+      lines.push(
+        "{title.trim_prefix("Research of ")}, {holder.tag}, {label.cut_text(" (").0}:{text else ""}"
+      )
+    }
+  }
+
+  for note in person.parts.filter(it => it.tag == "NOTE") {
+    (authors, text) = note.value.cut_text(": ")
+    for who in authors.split_text(" and ") { lines.push("{who}, NOTE, {text else ""}") }
+  }
+
+  lines
+}
+
+// Two relatives can have the same name and years, so this leaves out repeats.
+test "the download credits every detail to those who recorded it, and nobody else" (
+  history: History,
+) {
+  work = history.play()
+  file = entries.parse(write_tree(work))
+  written = file.parts.filter(it => it.tag == "INDI")
+  ids = List
+    .filled_by(work.matching.matches.size, id => id)
+    .filter(id => (work.matching.matches[id] else id) >= id)
+  expect written.map(it => it.label) == ids.map(id => "@I{id + 1}@")
+  for at, id in ids {
+    expect Set.of(credited(file, written[at])).map(it => it).sorted() == owed(work, id)
+  }
+}
+
+test "the download reads back with the facts, parents and spouses that were kept" (
+  history: History,
+) {
+  work = history.play()
+  (ids, reading) = (joined.people(work), read_tree(write_tree(work), ""))
+  expect reading.warnings.is_empty() and reading.tree.records.size == ids.size
+  for at, person in reading.tree.records {
+    id = ids[at]
+    sexes = sources(work, id).map(it => it.1.sex)
+    expect person.sex == (sexes.first_where(sex => sex != :unknown) else :unknown)
+    for fact in Fact.all { expect person.fact(fact) == kept_text(work, id, fact) }
+    for role in Role.all {
+      expect person.parent(role).map(it => ids[it]) == joined.parent(work, id, role)?.person
+    }
+
+    // GEDCOM has no way to name two parents but as a couple.
+    partners = reading.tree.records.filter_map(child => if child.father == at {
+      child.mother
+    } else if child.mother == at {
+      child.father
+    } else {
+      none
+    })
+
+    expect Set.of(person.spouses.map(it => ids[it]))
+      == Set.of(joined.spouses(work, id).map(link => link.person) + partners.map(it => ids[it]))
+  }
+}
+
+test "undoing a match gives the very same download as before it" (
+  history: History,
+  a: u8,
+  b: u8,
+  choices: Choices,
+) {
+  var work = history.play()
+  pair = pair_from(work.archive(), a, b)
+  work.undo(pair)
+  before = write_tree(work)
+  work.accept(pair, choices) catch _ { return }
+  expect write_tree(work) != before
+  work.undo(pair)
+  expect write_tree(work) == before
 }

@@ -1,0 +1,101 @@
+// Any two trees, and any run of decisions about them, for tests that take generated input.
+import ./archive { Pair, Side }
+import ./families { archive_of, pair_from }
+import ./merge { Choices, Merge, Topic }
+import ./record { Id, Kind, Record, Sex }
+
+// With so few words, two records often agree, and often nearly do.
+pub type Word = blank | plain | fitting | clashing
+
+table text_for(kind: Kind, word: Word) -> Str {
+  _           | :blank    => ""
+  :given_name | :plain    => "John"
+  :given_name | :fitting  => "Iain Angus"
+  :given_name | :clashing => "Neil"
+  :surname    | :plain    => "MacLeod"
+  :surname    | :fitting  => "McLeod"
+  :surname    | :clashing => "Munro"
+  :date       | :plain    => "1790"
+  :date       | :fitting  => "ABT 1791"
+  :date       | :clashing => "1820"
+  :phrase     | :plain    => "Skye"
+  :phrase     | :fitting  => "Kilmuir, Skye"
+  :phrase     | :clashing => "Glasgow"
+}
+
+// Each number picks a relative from those who fit.
+pub data Sketch {
+  sex: Sex,
+  words: (Word, Word, Word, Word, Word, Word, Word, Word),
+  notes: (Word, Word),
+  father: u8,
+  mother: u8,
+  spouse: u8?,
+}
+
+pub type Sketches = List<Sketch> where it.size <= 8
+
+pub type Step =
+  | accept(first: u8, second: u8, choices: Choices)
+  | reject(first: u8, second: u8)
+  | settle(decision: u8, topic: Topic, side: Side?)
+  | undo(decision: u8)
+
+pub data History { first: Sketches, second: Sketches, steps: List<Step> }
+
+// Every tree starts with a couple and their son, so that even a small one has parents to dispute.
+fn tree_of(sketches: [Sketch]) -> List<Record> {
+  var records: List<Record> = [
+    Record { given: "Donald", sex: :male, spouses: [1] },
+    Record { given: "Mary", sex: :female, spouses: [0] },
+    Record { given: "John", sex: :male, father: 0, mother: 1 },
+  ]
+  for sketch in sketches {
+    (given, surname, born, baptized, birthplace, died, deathplace, occupation) = sketch.words
+    notes = [sketch.notes.0, sketch.notes.1].filter(word => word != :blank)
+    spouses: List<Id> = if sketch.spouse is some(pick) { [Int(pick) % records.size] } else { [] }
+    for spouse in spouses { records[spouse].spouses.push(records.size) }
+    records.push(Record {
+      given: text_for(:given_name, given),
+      surname: text_for(:surname, surname),
+      sex: sketch.sex,
+      born: text_for(:date, born),
+      baptized: text_for(:date, baptized),
+      birthplace: text_for(:phrase, birthplace),
+      died: text_for(:date, died),
+      deathplace: text_for(:phrase, deathplace),
+      occupation: text_for(:phrase, occupation),
+      notes: notes.map(word => "Seen at {text_for(:phrase, word)}"),
+      father: one_of(records, :male, sketch.father),
+      mother: one_of(records, :female, sketch.mother),
+      spouses,
+    })
+  }
+
+  records
+}
+
+fn one_of(records: [Record], sex: Sex, pick: u8) -> Id? {
+  ids = List.filled_by(records.size, id => id).filter(id => records[id].sex == sex)
+  ids.get(Int(pick) % (ids.size + 1))
+}
+
+// The work as it stands after every step. A match that's refused is skipped.
+pub fn History.play(self) -> Merge {
+  var work = Merge(archive_of(tree_of(@first), tree_of(@second)))
+  for step in @steps {
+    match step {
+      :accept(a, b, choices) =>
+        work.accept(pair_from(work.archive(), a, b), choices) catch _ { continue }
+      :reject(a, b) => work.reject(pair_from(work.archive(), a, b))
+      :settle(at, topic, side) => work.settle(decided(work, at) else continue, topic, side)
+      :undo(at) => work.undo(decided(work, at) else continue)
+    }
+  }
+
+  work
+}
+
+fn decided(work: Merge, pick: u8) -> Pair? {
+  work.decisions.keys().get(Int(pick) % (work.decisions.size + 1))
+}
