@@ -1,33 +1,65 @@
 // Writes the joined tree as GEDCOM 5.5.1. Each researcher is a source, and every version of a
 // detail cites the one who supplied it, so that other programs keep the credit too.
 import ../rules/archive { Side }
-import ../rules/details { detail, kept_text, notes_of }
-import ../rules/joined { Credit, Link }
+import ../rules/details { detail, kept_text, notes_of, says_fact }
+import ../rules/joined { Credit, Link, person_of }
 import ../rules/merge { Merge }
 import ../rules/record { Fact, Id, Role }
-import ../wording
+import ../wording { name_and_years }
+import ./credit {
+  Item, cites, cites_fact, cover_together, covers, credits, is_entry_of, is_source_of, is_true_of,
+}
 import ./entries { Entry }
 
-pub fn write_tree(work: Merge) -> Text {
-  var people = Map.of(joined.people(work), id => (id, person_entry(work, id)))
-  var families = List<Entry>()
+// A family that someone belongs to, as a child or as a parent or spouse.
+data Membership { family: Text, is_child: Bool }
+
+pub fn write_tree(work: Merge) -> Text { entries.format(file_entries(work)) }
+
+fn file_entries(work: Merge) -> List<Entry> {
+  claim every id in 0..work.matching.matches.size {
+    any entry in result { is_entry_of(entry, work, person_of(work, id)) }
+  }
+
+  claim every entry in result {
+    if entry.tag == "INDI" {
+      any id in joined.people(work) { is_entry_of(entry, work, id) }
+    }
+  }
+
+  claim every side: Side {
+    any entry in result { entry.tag == "SOUR" and is_source_of(entry, work, side) }
+  }
+
+  claim every entry in result {
+    if entry.tag == "SOUR" {
+      any side: Side { is_source_of(entry, work, side) }
+    }
+  }
+
+  (families, memberships) = family_entries(work)
+  people = joined.people(work).map(id => person_entry(work, id, memberships.get(id) else []))
+  front_matter(work) + people + families + [line("TRLR", "")]
+}
+
+fn family_entries(work: Merge) -> (List<Entry>, Map<Id, List<Membership>>) {
+  claim every family in result.0 { family.tag == "FAM" }
+
+  var families = List<Entry>(), memberships = Map<Id, List<Membership>>()
   for (husband, wife), children in families_of(work) {
     var family = Entry { label: "@F{families.size + 1}@", tag: "FAM" }
-    for (tag, spouse) in [("HUSB", husband), ("WIFE", wife)] {
-      id = spouse else continue
+    members = [("HUSB", husband), ("WIFE", wife)] + children.map(id => ("CHIL", some(id)))
+    for (tag, member) in members {
+      id = member else continue
       family.parts.push(line(tag, person_label(id)))
-      people[id].parts.push(line("FAMS", family.label))
-    }
-
-    for id in children {
-      family.parts.push(line("CHIL", person_label(id)))
-      people[id].parts.push(line("FAMC", family.label))
+      memberships.get_or_insert(id, [])
+        .push(Membership { family: family.label, is_child: tag == "CHIL" })
     }
 
     families.push(family)
   }
 
-  entries.format(front_matter(work) + people.values() + families + [line("TRLR", "")])
+  (families, memberships)
 }
 
 fn line(tag: Str, value: Str, parts: [Entry] = []) -> Entry { Entry { tag, value, parts } }
@@ -37,6 +69,9 @@ fn person_label(id: Id) -> Text { "@I{id + 1}@" }
 fn source_label(side: Side) -> Text { "@S{Int(side) + 1}@" }
 
 fn front_matter(work: Merge) -> List<Entry> {
+  claim result.map(entry => entry.tag) == ["HEAD", "SUBM", "SOUR", "SOUR"]
+  claim is_source_of(result[2], work, :first) and is_source_of(result[3], work, :second)
+
   head = line("HEAD", "", parts: [
     line("SOUR", "TWO_FAMILY_TREES"),
     line("SUBM", "@U1@"),
@@ -44,16 +79,25 @@ fn front_matter(work: Merge) -> List<Entry> {
     line("CHAR", "UTF-8"),
   ])
   submitter = Entry { label: "@U1@", tag: "SUBM", parts: [line("NAME", researchers(work, :both))] }
-  [head, submitter] + Side.all.map(side => {
-    title = line("TITL", "Research of {work.archive().researcher(side)}")
-    Entry { label: source_label(side), tag: "SOUR", parts: [title] }
-  })
+  [head, submitter, source_entry(work, :first), source_entry(work, :second)]
+}
+
+fn source_entry(work: Merge, side: Side) -> Entry {
+  claim result.tag == "SOUR" and is_source_of(result, work, side)
+
+  title = line("TITL", "Research of {work.archive().researcher(side)}")
+  Entry { label: source_label(side), tag: "SOUR", parts: [title] }
 }
 
 fn sides_of(credit: Credit) -> List<Side> { Side.all.filter(side => credit.includes(side)) }
 
 fn researchers(work: Merge, credit: Credit) -> Text {
-  sides_of(credit).map(side => Text(work.archive().researcher(side))).join(" and ")
+  (first, second) = (work.archive().researcher(:first), work.archive().researcher(:second))
+  match credit {
+    :first => first
+    :second => second
+    :both => "{first} and {second}"
+  }
 }
 
 // The children of each couple or single parent. A child is in just one family.
@@ -77,7 +121,24 @@ fn families_of(work: Merge) -> Map<(Id?, Id?), List<Id>> {
   families
 }
 
-fn person_entry(work: Merge, id: Id) -> Entry {
+fn person_entry(work: Merge, id: Id, memberships: [Membership]) -> Entry {
+  proved require work.archive().has(id)
+  claim is_entry_of(result, work, id)
+
+  families = memberships.map(it => line(if it.is_child { "FAMC" } else { "FAMS" }, it.family))
+  prove every part in families { is_true_of(part, work, id) }
+  (facts, notes, spouses) = (fact_lines(work, id), signed_notes(work, id), cite_spouses(work, id))
+  (fathers, mothers) = (cite_parents(work, id, :father), cite_parents(work, id, :mother))
+  proof cover_together(facts, notes, spouses, fathers, mothers, families, work, id)
+  parts = facts + notes + spouses + fathers + mothers + families
+  prove every part in parts { is_true_of(part, work, id) }
+  Entry { label: person_label(id), tag: "INDI", parts }
+}
+
+fn fact_lines(work: Merge, id: Id) -> List<Entry> {
+  claim every part in result { is_true_of(part, work, id) }
+  claim every side: Side, fact: Fact { covers(result, work, side, id, :fact(fact)) }
+
   name = "{kept_text(work, id, :given)} /{kept_text(work, id, :surname)}/"
   facts = [
     line("NAME", name.trim(), parts: cite_fact(work, id, :given) + cite_fact(work, id, :surname)),
@@ -87,13 +148,23 @@ fn person_entry(work: Merge, id: Id) -> Entry {
     event(work, id, "DEAT", [:died, :deathplace]),
     line("OCCU", kept_text(work, id, :occupation), parts: cite_fact(work, id, :occupation)),
   ]
-  known = facts.filter(it => not (it.value.is_empty() and it.parts.is_empty()))
-  notes =
-    notes_of(work, id).map(note => line("NOTE", "{researchers(work, note.credit)}: {note.text}"))
-  Entry { label: person_label(id), tag: "INDI", parts: known + notes + cite_relatives(work, id) }
+  facts.filter(it => not (it.value.is_empty() and it.parts.is_empty()))
 }
 
 fn event(work: Merge, id: Id, tag: Str, facts: [Fact]) -> Entry {
+  claim result.tag == tag
+  claim every entry in result.parts {
+    entry.tag is "DATE" | "PLAC"
+      or any side: Side, fact: Fact { cites_fact(entry, work, side, id, fact) }
+  }
+
+  claim every fact in facts {
+    every side: Side {
+      says_fact(work, side, id, fact).is_empty()
+        or any entry in result.parts { cites_fact(entry, work, side, id, fact) }
+    }
+  }
+
   kept = facts.filter_map(fact => {
     found = try detail(work, id, fact)
     line(if fact.kind == :date { "DATE" } else { "PLAC" }, found.kept.text)
@@ -102,34 +173,108 @@ fn event(work: Merge, id: Id, tag: Str, facts: [Fact]) -> Entry {
   line(tag, "", parts: kept + facts.flat_map(fact => cite_fact(work, id, fact)))
 }
 
-fn cite(credit: Credit, what: Str) -> List<Entry> {
-  sides_of(credit).map(side => line("SOUR", source_label(side), parts: [line("PAGE", what)]))
+// `aside` says why a version isn't the one that's kept.
+fn cite(credit: Credit, label: Str, text: Str, aside: Str? = none) -> List<Entry> {
+  claim every entry in result {
+    any side: Side { credit.includes(side) and cites(entry, side, label, text) }
+  }
+
+  claim every side: Side {
+    if credit.includes(side) {
+      any entry in result { cites(entry, side, label, text) }
+    }
+  }
+
+  page = if aside is some(why) { "{label} ({why}): {text}" } else { "{label}: {text}" }
+  sides_of(credit).map(side => line("SOUR", source_label(side), parts: [line("PAGE", page)]))
 }
 
 fn cite_fact(work: Merge, id: Id, fact: Fact) -> List<Entry> {
+  claim every entry in result {
+    any side: Side { cites_fact(entry, work, side, id, fact) }
+  }
+
+  claim every side: Side {
+    says_fact(work, side, id, fact).is_empty()
+      or any entry in result { cites_fact(entry, work, side, id, fact) }
+  }
+
   found = detail(work, id, fact) else return []
-  kept = cite(found.kept.credit, "{fact.label}: {found.kept.text}")
+  kept = cite(found.kept.credit, fact.label, found.kept.text)
   other = found.other else return kept
   kept + cite(
     other.credit,
-    "{fact.label} ({wording.other_version(found.standing).lower_ascii()}): {other.text}",
+    fact.label,
+    other.text,
+    aside: wording.other_version(found.standing).lower_ascii(),
   )
 }
 
-fn cite_relatives(work: Merge, id: Id) -> List<Entry> {
-  var cited = joined.spouses(work, id).flat_map(link => cite_link(work, "Spouse", link))
-  for role in Role.all {
-    kept = joined.parent(work, id, role)
-    if kept is some(link) { cited += cite_link(work, role.label, link) }
-    standing = if kept is none { "in question" } else { "set aside" }
-    for rival in joined.rival_parents(work, id, role) {
-      cited += cite_link(work, "{role.label} ({standing})", rival)
+fn signed_notes(work: Merge, id: Id) -> List<Entry> {
+  claim every part in result { is_true_of(part, work, id) }
+  claim every side: Side, text: Text { covers(result, work, side, id, :note(text)) }
+
+  signed =
+    notes_of(work, id).map(note => line("NOTE", "{researchers(work, note.credit)}: {note.text}"))
+  prove every part in signed {
+    part.tag == "NOTE"
+      and any note in notes_of(work, id) { credits(part, work, :first, id, :note(note.text)) }
+  }
+
+  signed
+}
+
+fn cite_spouses(work: Merge, id: Id) -> List<Entry> {
+  claim every part in result { is_true_of(part, work, id) }
+  claim every side: Side, person: Id { covers(result, work, side, id, :spouse(person)) }
+
+  cited = cite_links(work, "Spouse", joined.spouses(work, id))
+  prove every part in cited {
+    part.tag == "SOUR"
+      and any side: Side, person: Id { credits(part, work, side, id, :spouse(person)) }
+  }
+
+  cited
+}
+
+fn cite_parents(work: Merge, id: Id, role: Role) -> List<Entry> {
+  claim every part in result { is_true_of(part, work, id) }
+  claim every side: Side, person: Id { covers(result, work, side, id, :parent(role, person)) }
+
+  kept: List<Link> = if joined.parent(work, id, role) is some(link) { [link] } else { [] }
+  aside = if kept.is_empty() { "in question" } else { "set aside" }
+  cited = cite_links(work, role.label, kept)
+    + cite_links(work, role.label, joined.rival_parents(work, id, role), aside: aside)
+  prove every part in cited {
+    part.tag == "SOUR"
+      and any side: Side, person: Id { credits(part, work, side, id, :parent(role, person)) }
+  }
+
+  prove every side: Side, person: Id {
+    if joined.says_parent(work, side, id, role, person) {
+      any part in cited { credits(part, work, side, id, :parent(role, person)) }
     }
   }
 
   cited
 }
 
-fn cite_link(work: Merge, label: Str, link: Link) -> List<Entry> {
-  cite(link.credit, "{label}: {wording.name_and_years(work, link.person)}")
+fn cite_links(work: Merge, label: Str, links: [Link], aside: Str? = none) -> List<Entry> {
+  claim every entry in result {
+    entry.tag == "SOUR" and any link in links {
+      any side: Side {
+        link.credit.includes(side) and cites(entry, side, label, name_and_years(work, link.person))
+      }
+    }
+  }
+
+  claim every link in links {
+    every side: Side {
+      if link.credit.includes(side) {
+        any entry in result { cites(entry, side, label, name_and_years(work, link.person)) }
+      }
+    }
+  }
+
+  links.flat_map(link => cite(link.credit, label, name_and_years(work, link.person), aside: aside))
 }

@@ -22,9 +22,7 @@ pub fn reconcile(fact: Fact, first: Str, second: Str, choice: Side?) -> Detail? 
 
   // Each researcher is credited with just what they wrote, and none of it is lost.
   claim supplied_by(result, :first) == first and supplied_by(result, :second) == second
-  claim if result is some(detail) and detail.other is some(other) {
-    detail.kept.credit != :both and other.credit != :both and other.credit != detail.kept.credit
-  }
+  claim if result is some(detail) { is_well_formed(detail) }
 
   claim if result is some(detail) and detail.other is not none and choice is some(side) {
     detail.kept.credit == Credit.of(side)
@@ -56,6 +54,17 @@ spec fn supplied_by(found: Detail?, side: Side) -> Str {
   if detail.other is some(other) and other.credit.includes(side) { other.text } else { "" }
 }
 
+// No version is blank, and if there are two, each is from a different researcher.
+pub spec fn is_well_formed(detail: Detail) -> Bool {
+  not detail.kept.text.is_empty()
+    and if detail.other is some(other) {
+      not other.text.is_empty()
+        and detail.kept.credit != :both
+        and other.credit != :both
+        and other.credit != detail.kept.credit
+    }
+}
+
 fn undisputed(fact: Fact, text: Str, credit: Credit) -> Detail {
   Detail { fact, kept: Version { text, credit }, other: none, standing: :undisputed }
 }
@@ -83,6 +92,12 @@ pub fn detail_of_pair(work: Merge, pair: Pair, fact: Fact, choice: Side?) -> Det
   reconcile(fact, work.record(pair.first).fact(fact), work.record(pair.second).fact(fact), choice)
 }
 
+// What this researcher wrote of someone, which is empty if they wrote nothing.
+pub spec fn says_fact(work: Merge, side: Side, id: Id, fact: Fact) -> Str {
+  own = record_on(work, id, side) else return ""
+  work.record(own).fact(fact)
+}
+
 pub fn detail(work: Merge, id: Id, fact: Fact) -> Detail? {
   claim supplied_by(result, work.archive().side_of(id)) == work.record(id).fact(fact)
 
@@ -97,6 +112,9 @@ pub fn detail(work: Merge, id: Id, fact: Fact) -> Detail? {
             result?.kept.credit == Credit.of(side)
           }
   }
+
+  claim every side: Side { supplied_by(result, side) == says_fact(work, side, id, fact) }
+  claim if result is some(found) { is_well_formed(found) }
 
   if pair_of(work, id) is some(pair) {
     return detail_of_pair(work, pair, fact, work.choice(pair, :fact(fact)))

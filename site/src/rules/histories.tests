@@ -85,8 +85,9 @@ pub fn History.play(self) -> Merge {
   var work = Merge(archive_of(tree_of(@first), tree_of(@second)))
   for step in @steps {
     match step {
-      :accept(a, b, choices) =>
-        work.accept(pair_from(work.archive(), a, b), choices) catch _ { continue }
+      :accept(a, b, choices) => work.accept(pair_from(work.archive(), a, b), choices) catch _ {
+        continue
+      }
       :reject(a, b) => work.reject(pair_from(work.archive(), a, b))
       :settle(at, topic, side) => work.settle(decided(work, at) else continue, topic, side)
       :undo(at) => work.undo(decided(work, at) else continue)

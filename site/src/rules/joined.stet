@@ -11,7 +11,11 @@ pub fn Credit.of(side: Side) -> Credit {
   if side == :first { :first } else { :second }
 }
 
-pub fn Credit.includes(self, side: Side) -> Bool { self == :both or self == Credit.of(side) }
+pub fn Credit.includes(self, side: Side) -> Bool {
+  claim result == ((self, side) is (:both, _) | (:first, :first) | (:second, :second))
+
+  self == :both or self == Credit.of(side)
+}
 
 // Everything that either researcher lists, once each, with who listed it.
 pub fn credit_each<T: Key + Copy + Owned>(first: [T], second: [T]) -> Map<T, Credit> {
@@ -107,6 +111,12 @@ fn named_parent(work: Merge, id: Id, role: Role) -> Link? {
 // A person's one birth father or mother. If their records name two different people, the page
 // doesn't guess, and they have neither until the members choose.
 pub fn parent(work: Merge, id: Id, role: Role) -> Link? {
+  claim if result is some(link) {
+    every side: Side {
+      link.credit.includes(side) == says_parent(work, side, id, role, link.person)
+    }
+  }
+
   pair = pair_of(work, id) else return named_parent(work, id, role)
   first = named_parent(work, pair.first, role) else return named_parent(work, pair.second, role)
   second = named_parent(work, pair.second, role) else return first

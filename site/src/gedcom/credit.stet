@@ -1,0 +1,141 @@
+// What it means for the downloaded file to credit each researcher truly. The writer is proved
+// against this, so nothing here calls the writer.
+import ../rules/archive { Side }
+import ../rules/details { says_fact, says_note }
+import ../rules/joined { record_on, says_parent, says_spouse }
+import ../rules/merge { Merge }
+import ../rules/record { Fact, Id, Role }
+import ../wording { name_and_years }
+import ./entries { Entry }
+
+pub spec fn label_of(side: Side) -> Str {
+  if side == :first { "@S1@" } else { "@S2@" }
+}
+
+// Whether the entry cites this researcher for a line such as "Died: 1863", or for one such as
+// "Died (set aside): 1863".
+pub spec fn cites(entry: Entry, side: Side, label: Str, text: Str) -> Bool {
+  opaque
+  [page] = entry.parts else return false
+  entry.tag == "SOUR"
+    and entry.value == label_of(side)
+    and page.tag == "PAGE"
+    and (page.value == "{label}: {text}"
+      or (page.value.starts_with("{label} (") and page.value.ends_with("): {text}")))
+}
+
+pub spec fn cites_fact(entry: Entry, work: Merge, side: Side, id: Id, fact: Fact) -> Bool {
+  text = says_fact(work, side, id, fact)
+  not text.is_empty() and cites(entry, side, fact.label, text)
+}
+
+// Whether the entry is this note, under the names of just those who wrote it.
+pub spec fn signs_note(entry: Entry, work: Merge, id: Id, text: Text) -> Bool {
+  (first, second) = (work.archive().researcher(:first), work.archive().researcher(:second))
+  entry.tag == "NOTE"
+    and entry.parts.is_empty()
+    and match (says_note(work, :first, id, text), says_note(work, :second, id, text)) {
+      (true, true) => entry.value == "{first} and {second}: {text}"
+      (true, false) => entry.value == "{first}: {text}"
+      (false, true) => entry.value == "{second}: {text}"
+      (false, false) => false
+    }
+}
+
+// The line of a person's entry under which each fact is cited.
+pub spec fn tag_of(fact: Fact) -> Str {
+  match fact {
+    :given | :surname => "NAME"
+    :born | :birthplace => "BIRT"
+    :baptized => "CHR"
+    :died | :deathplace => "DEAT"
+    :occupation => "OCCU"
+  }
+}
+
+// Whether a line of a person's entry credits nobody with what they didn't record.
+pub spec fn is_true_of(part: Entry, work: Merge, id: Id) -> Bool {
+  opaque
+  if part.tag is "SOUR" | "NOTE" {
+    return any side: Side, item: Item { credits(part, work, side, id, item) }
+  }
+
+  every entry in part.parts {
+    entry.tag is "DATE" | "PLAC"
+      or any side: Side, fact: Fact { cites_fact(entry, work, side, id, fact) }
+  }
+}
+
+// Something that a researcher may have recorded of a person.
+pub type Item = fact(Fact) | note(Text) | spouse(Id) | parent(Role, Id)
+
+spec fn is_recorded(work: Merge, side: Side, id: Id, item: Item) -> Bool {
+  opaque
+  match item {
+    :fact(fact) => not says_fact(work, side, id, fact).is_empty()
+    :note(text) => says_note(work, side, id, text)
+    :spouse(person) => says_spouse(work, side, id, person)
+    :parent(role, person) => says_parent(work, side, id, role, person)
+  }
+}
+
+pub spec fn credits(part: Entry, work: Merge, side: Side, id: Id, item: Item) -> Bool {
+  opaque
+  match item {
+    :fact(fact) => part.tag == tag_of(fact)
+      and any entry in part.parts { cites_fact(entry, work, side, id, fact) }
+    :note(text) => signs_note(part, work, id, text)
+    :spouse(person) => says_spouse(work, side, id, person)
+      and cites(part, side, "Spouse", name_and_years(work, person))
+    :parent(role, person) => says_parent(work, side, id, role, person)
+      and cites(part, side, role.label, name_and_years(work, person))
+  }
+}
+
+// Whether one of these lines credits the researcher with the item, if they recorded it.
+pub spec fn covers(parts: [Entry], work: Merge, side: Side, id: Id, item: Item) -> Bool {
+  if is_recorded(work, side, id, item) {
+    any part in parts { credits(part, work, side, id, item) }
+  }
+}
+
+// Lines for each kind of item, put together, cover every item.
+pub proof fn cover_together(
+  facts: [Entry],
+  notes: [Entry],
+  spouses: [Entry],
+  fathers: [Entry],
+  mothers: [Entry],
+  rest: [Entry],
+  work: Merge,
+  id: Id,
+) {
+  require every side: Side, fact: Fact { covers(facts, work, side, id, :fact(fact)) }
+  require every side: Side, text: Text { covers(notes, work, side, id, :note(text)) }
+  require every side: Side, person: Id {
+    covers(spouses, work, side, id, :spouse(person))
+      and covers(fathers, work, side, id, :parent(:father, person))
+      and covers(mothers, work, side, id, :parent(:mother, person))
+  }
+
+  claim every side: Side, item: Item {
+    covers(facts + notes + spouses + fathers + mothers + rest, work, side, id, item)
+  }
+}
+
+// Whether the entry is this person's, and tells the whole truth about who supplied what.
+pub spec fn is_entry_of(entry: Entry, work: Merge, id: Id) -> Bool {
+  opaque
+  entry.tag == "INDI"
+    and entry.label == "@I{id + 1}@"
+    and (every part in entry.parts { is_true_of(part, work, id) })
+    and every side: Side, item: Item { covers(entry.parts, work, side, id, item) }
+}
+
+// Whether the entry is the source that stands for this researcher.
+pub spec fn is_source_of(entry: Entry, work: Merge, side: Side) -> Bool {
+  [title] = entry.parts else return false
+  entry.label == label_of(side)
+    and title.tag == "TITL"
+    and title.value == "Research of {work.archive().researcher(side)}"
+}
