@@ -34,6 +34,7 @@ pub fn read_tree(text: Str, researcher: Str) -> Reading fails Problem {
 }
 
 type Builder {
+  shared: people.Shared,
   records: List<Record> = [],
   ids: Map<Text, Id> = Map(),
   // A child, and the label of a family that they weren't born to.
@@ -42,13 +43,12 @@ type Builder {
 }
 
 fn Builder.new(file: Entry) -> Builder {
-  shared = people.shared_texts(file)
-  var builder = Builder {}
+  var builder = Builder { shared: people.shared_texts(file) }
   for entry in file.parts {
     if entry.tag != "INDI" { continue }
     id = builder.records.size
     builder.ids[entry.label] = id
-    builder.records.push(people.read_person(entry, shared))
+    builder.records.push(people.read_person(entry, builder.shared))
     for part in entry.parts {
       if part.tag == "FAMC" and not is_by_birth(part.value_of("PEDI")) {
         builder.fostered.add((id, part.value.trim()))
@@ -65,14 +65,18 @@ fn is_by_birth(pedigree: Str) -> Bool {
 
 fn Builder.add_family(edit self, family: Entry) {
   (husband, wife) = (@ids.get(family.value_of("HUSB")), @ids.get(family.value_of("WIFE")))
-  if husband is some(a) and wife is some(b) and a != b {
-    @add_spouse(a, b, family)
-    @add_spouse(b, a, family)
-  }
+  if husband is some(id) { @add_partner(id, wife, family) }
+  if wife is some(id) and wife != husband { @add_partner(id, husband, family) }
 
   for part in family.parts {
     if part.tag != "CHIL" { continue }
     child = @ids.get(part.value.trim()) else continue
+    @records[child].notes += people.remarks_in(part, @shared)
+    if husband is none and wife is none {
+      @records[child].notes += people.family_notes(family, none, @shared)
+        .map(note => "Of the parents: {note}")
+    }
+
     is_fostered = @fostered.has((child, family.label))
 
     // Some programs mark a step-parent here, with tags of their own.
@@ -87,12 +91,14 @@ fn Builder.add_family(edit self, family: Entry) {
   }
 }
 
-fn Builder.add_spouse(edit self, id: Id, spouse: Id, family: Entry) {
-  if not @records[id].spouses.has(spouse) { @records[id].spouses.push(spouse) }
-  for (tag, verb) in [("MARR", "Married"), ("DIV", "Divorced")] {
-    event = family.part(tag) else continue
-    @records[id].notes.push(people.describe("{verb} {@records[spouse].name()}", event))
+fn Builder.add_partner(edit self, id: Id, partner: Id?, family: Entry) {
+  spouse: Id? = if partner == id { none } else { partner }
+  if spouse is some(other) and not @records[id].spouses.has(other) {
+    @records[id].spouses.push(other)
   }
+
+  notes = people.family_notes(family, spouse.map(other => @records[other].name()), @shared)
+  @records[id].notes += notes
 }
 
 fn Builder.add_parent(edit self, child: Id, role: Role, parent: Id) {

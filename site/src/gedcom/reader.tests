@@ -96,3 +96,111 @@ test "whatever is read can be put in an archive" (picks: [u8]) {
   reading = read_tree(household + jumble, "") catch _ { return }
   expect archive.Archive.of(reading.tree, reading.tree) is not none
 }
+
+// Every kind of line that can be written of Donald, or of his family with Mary.
+const own_lines: List<Text> = [
+  "NAME", "SEX", "BIRT", "CHR", "BAPM", "DEAT", "BURI", "CREM", "OCCU", "RESI", "CENS", "EMIG",
+  "IMMI", "NATU", "EDUC", "RELI", "TITL", "WILL", "PROB", "ADOP", "EVEN", "FACT", "FAMS", "NOTE",
+  "SOUR", "_OWN",
+]
+
+const family_lines: List<Text> = [
+  "MARR", "DIV", "ENGA", "MARB", "MARC", "MARL", "ANUL", "RESI", "CENS", "EVEN", "NOTE", "SOUR",
+  "_OWN",
+]
+
+// The ways in which a file can write a note or cite a source.
+type Form = note | shared_note | source | titled_source | untitled_source | page | transcript
+
+// The lines for a remark that says `words`, and any record that they point to.
+fn remark(form: Form, level: Int, words: Str) -> (Text, Text) {
+  pointer = "{level} SOUR @{words.size}{words.replace(" ", "")}@\n"
+  label = "0 @{words.size}{words.replace(" ", "")}@"
+  match form {
+    :note => ("{level} NOTE {words}\n", "")
+    :shared_note => (pointer.replace("SOUR", "NOTE"), "{label} NOTE {words}\n")
+    :source => ("{level} SOUR {words}\n", "")
+    :titled_source => (pointer, "{label} SOUR\n1 TITL {words}\n")
+    :untitled_source => (pointer, "{label} SOUR\n1 ABBR {words}\n")
+    :page => ("{level} SOUR Register\n{level + 1} PAGE {words}\n", "")
+    :transcript => ("{level} SOUR Register\n{level + 1} DATA\n{level + 2} TEXT {words}\n", "")
+  }
+}
+
+type Depth = Int where 1 <= it <= 3
+
+test "every note and source reaches just the people it's about" (
+  placed: [(Bool, u8, Depth, Form)],
+  has_wife: Bool,
+) {
+  var own = "", joint = "", shared = ""
+  for at, (is_own, pick, depth, form) in placed {
+    tags = if is_own { own_lines } else { family_lines }
+    above = ["1 {tags[Int(pick) % tags.size]}\n", "2 PLAC Skye\n"][..depth - 1].join("")
+    (text, pointed_to) = remark(form, depth, "remark {at} here")
+    if is_own { own += above + text } else { joint += above + text }
+    shared += pointed_to
+  }
+
+  couple = family("F", "D", if has_wife { "M" } else { "X" }, "J") + joint
+  file =
+    person("D", "Donald", rest: own) + person("M", "Mary") + person("J", "Janet") + couple + shared
+  people_read = read_tree(file, "").tree.records
+  for at, (is_own, _, _, _) in placed {
+    counts = people_read.map(it => it.notes.count(note => note.contains("remark {at} here")))
+    expect counts == [1, if has_wife and not is_own { 1 } else { 0 }, 0]
+  }
+}
+
+fn notes_in(file: Str) -> List<List<Text>> { read_tree(file, "").tree.records.map(it => it.notes) }
+
+test "every event arrives with its date and place, however often it happened" {
+  (is_own, wife) = (each(true, false), each("M", "X"))
+  tags = if is_own { own_lines } else { family_lines }
+  for tag in tags.filter(it => it is not ("NAME" | "SEX" | "FAMS" | "NOTE" | "SOUR" | "_OWN")) {
+    twice = "1 {tag}\n2 DATE 1801\n2 PLAC Uig\n1 {tag}\n2 DATE 1802\n2 PLAC Oban\n"
+    (own, joint) = if is_own { (twice, "") } else { ("", twice) }
+    file = person("D", "Donald", rest: own) + person("M", "Mary") + family("F", "D", wife, "X")
+    donald = read_tree(file + joint, "").tree.records[0]
+    known =
+      donald.notes + ["{donald.born}, {donald.birthplace}", "{donald.died}, {donald.deathplace}"]
+    expect known.count(it => it.ends_with("1801, Uig")) == 1
+    expect known.count(it => it.ends_with("1802, Oban")) == 1
+  }
+}
+
+test "a family's notes say which marriage they're about" {
+  rest =
+    "1 MARB\n2 DATE 1813\n1 MARR\n2 DATE 1814\n2 SOUR Parish register\n1 NOTE They were cousins."
+  expect notes_in(household + family("F", "D", "M", "J") + rest)[0] == [
+    "Banns with Mary: 1813",
+    "Married Mary: 1814",
+    "Source: Parish register (married Mary)",
+    "They were cousins. (family with Mary)",
+  ]
+  expect notes_in(household + family("F", "X", "M", "J") + rest)[1] == [
+    "Banns: 1813",
+    "Married: 1814",
+    "Source: Parish register (married)",
+    "They were cousins. (family)",
+  ]
+}
+
+test "a note on a child's line is the child's, as are those of a family with no parents" {
+  expect notes_in(household + family("F", "D", "M", "J") + "2 NOTE The eldest")
+    == [[], [], ["The eldest"]]
+  expect notes_in(household + family("F", "X", "X", "J") + "1 NOTE Orphans")
+    == [[], [], ["Of the parents: Orphans (family)"]]
+}
+
+test "what an event was, and what caused it, are kept" {
+  rest = each(
+    ("1 EVEN\n2 TYPE Enlisted\n2 DATE 1803", "Event: Enlisted, 1803"),
+    ("1 DEAT\n2 DATE 1830\n2 CAUS Drowned", "Death: 1830, Drowned"),
+    ("1 DEAT In childbed", "Death: In childbed"),
+    ("1 DEAT Y", "Death"),
+    ("1 NAME\n2 GIVN Sandy\n2 SURN Og", "Name: Sandy Og"),
+  )
+  expect notes_in(person("D", "Donald", rest: rest.0)) == [[rest.1]]
+  expect notes_in(person("D", "Donald", rest: "1 BIRT\n1 DEAT Y\n2 DATE 1830")) == [[]]
+}
