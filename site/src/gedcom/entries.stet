@@ -73,7 +73,9 @@ fn add_entry(edit file: Text, entry: Entry, level: Int) {
     "{level} {entry.label} {entry.tag}"
   }
 
-  for line in entry.value.split('\n') {
+  // A reader takes a carriage return for the end of a line too.
+  value = entry.value.replace("\r\n", "\n").replace("\r", "\n")
+  for line in value.split('\n') {
     var rest: Str = line
     loop {
       piece = rest.first_bytes(max_value_bytes)

@@ -9,6 +9,7 @@ pub type Shared = Map<Text, Text>
 pub fn shared_texts(file: Entry) -> Shared {
   var texts = Map<Text, Text>()
   for entry in file.parts {
+    if entry.label.is_empty() { continue }
     if entry.tag is "NOTE" | "SNOTE" { texts[entry.label] = entry.value }
     if entry.tag == "SOUR" { texts[entry.label] = source_title(entry) }
   }
@@ -43,11 +44,13 @@ pub fn read_person(entry: Entry, shared: Shared) -> Record {
   }
 }
 
-// The surname is between slashes, as in "Donald /MacLeod/ Og".
+// The surname is between slashes, as in "Donald /MacLeod/ Og" or "John/Iain /MacLeod/".
 fn read_name(name: Entry) -> (Text, Text) {
   if name.value.is_blank() { return (name.value_of("GIVN"), name.value_of("SURN")) }
-  (before, rest) = name.value.cut('/')
-  (surname, after) = (rest else "").cut('/')
+  spaced = " {name.value}"
+  opens_a_word = (spaced.cut_text(" /").1 else "").has('/')
+  (before, rest) = if opens_a_word { spaced.cut_text(" /") } else { spaced.cut('/') }
+  (surname, after) = (rest else "").cut_last('/')
   given = "{before} {after else ""}"
   (given.words().list().join(" "), surname.trim())
 }

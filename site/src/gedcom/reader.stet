@@ -37,8 +37,8 @@ type Builder {
   shared: people.Shared,
   records: List<Record> = [],
   ids: Map<Text, Id> = Map(),
-  // A child, and the label of a family that they weren't born to.
-  fostered: Set<(Id, Text)> = Set(),
+  // A child, the label of a family, and a parent in it whom they weren't born to.
+  fostered: Set<(Id, Text, Role)> = Set(),
   warnings: List<Text> = [],
 }
 
@@ -47,16 +47,31 @@ fn Builder.new(file: Entry) -> Builder {
   for entry in file.parts {
     if entry.tag != "INDI" { continue }
     id = builder.records.size
-    builder.ids[entry.label] = id
+    if not entry.label.is_empty() { builder.ids[entry.label] = id }
     builder.records.push(people.read_person(entry, builder.shared))
     for part in entry.parts {
-      if part.tag == "FAMC" and not is_by_birth(part.value_of("PEDI")) {
-        builder.fostered.add((id, part.value.trim()))
-      }
+      for (family, role) in foster_parents(part) { builder.fostered.add((id, family, role)) }
     }
   }
 
   builder
+}
+
+// The parents who, by this line of a child's record, aren't birth parents.
+fn foster_parents(part: Entry) -> List<(Text, Role)> {
+  if part.tag == "FAMC" and not is_by_birth(part.value_of("PEDI")) {
+    return Role.all.map(role => (Text(part.value.trim()), role))
+  }
+
+  if part.tag != "ADOP" { return [] }
+  family = part.part("FAMC") else return []
+  adopters: List<Role> = match family.value_of("ADOP") {
+    "HUSB" => [:father]
+    "WIFE" => [:mother]
+    else => [:father, :mother]
+  }
+
+  adopters.map(role => (Text(family.value.trim()), role))
 }
 
 fn is_by_birth(pedigree: Str) -> Bool {
@@ -77,12 +92,10 @@ fn Builder.add_family(edit self, family: Entry) {
         .map(note => "Of the parents: {note}")
     }
 
-    is_fostered = @fostered.has((child, family.label))
-
     // Some programs mark a step-parent here, with tags of their own.
     for (role, named, tag) in [(Role.father, husband, "_FREL"), (Role.mother, wife, "_MREL")] {
       parent = named else continue
-      if is_fostered or not is_by_birth(part.value_of(tag)) {
+      if @fostered.has((child, family.label, role)) or not is_by_birth(part.value_of(tag)) {
         @records[child].notes.push("Brought up by {@records[parent].name()}")
       } else {
         @add_parent(child, role, parent)

@@ -75,6 +75,46 @@ test "a foster mother isn't a birth mother" {
   expect reading.tree.records[3].notes == ["Brought up by Mary"]
 }
 
+test "nor is an adoptive one, though her husband may be the birth father" {
+  (who, father, mother) =
+    each(("", none, none), ("3 ADOP WIFE", some(0), none), ("3 ADOP HUSB", none, some(1)))
+  sandy = person("A", "Sandy", rest: "1 FAMC @F@\n1 ADOP\n2 FAMC @F@\n{who}")
+  child = read_tree(household + sandy + family("F", "D", "M", "A"), "").tree.records[3]
+  expect child.father == father and child.mother == mother
+}
+
+test "nor is a step-mother" {
+  child = read_tree(
+    household + family("F", "D", "M", "J") + "2 _FREL Natural\n2 _MREL Step",
+    "",
+  ).tree.records[2]
+  expect child.father == 0 and child.mother is none and child.notes == ["Brought up by Mary"]
+}
+
+test "a man who's listed as a wife isn't made a mother" {
+  reading =
+    read_tree(person("N", "Neil", rest: "1 SEX M") + household + family("F", "X", "N", "J"), "")
+  expect reading.tree.records[3].mother is none and reading.warnings.size == 1
+}
+
+test "a record with no label isn't taken for a parent or a note that's missing" {
+  strays = "0 INDI\n1 NAME Stray\n0 NOTE Stray\n"
+  file = strays + household + "1 NOTE\n0 @F@ FAM\n1 WIFE @M@\n1 CHIL @J@"
+  expect read_tree(file, "").tree.records[3] == Record { given: "Janet", mother: 2 }
+}
+
+test "a name can have a slash of its own" {
+  (written, given, surname) = each(
+    ("John/Iain /MacLeod/", "John/Iain", "MacLeod"),
+    ("John /MacLeod/McLeod/ Og", "John Og", "MacLeod/McLeod"),
+    ("John/Iain //", "John/Iain", ""),
+    ("John/MacLeod/", "John", "MacLeod"),
+    ("John/MacLeod /", "John", "MacLeod"),
+    ("/MacLeod", "", "MacLeod"),
+  )
+  expect read_tree(person("J", written), "").tree.records == [Record { given, surname }]
+}
+
 test "a file with a loop, or with nobody in it, is refused" {
   expect read_tree(household + family("F", "D", "M", "D"), "") fails Problem.own_ancestor("Donald")
   expect read_tree("name,born\nDonald,1790", "") fails Problem.nobody

@@ -37,6 +37,13 @@ test "a long note is folded, and can't pass for lines of the file" {
   expect john.notes.has("Morag: {note}")
 }
 
+test "no text of a researcher's can pass for lines of the file" (pieces: [(Text, u8)]) {
+  breaks = ["", " ", "\n", "\r", "\r\n", "\n0 @X@ INDI", "\r0 @X@ INDI"]
+  text = pieces.map(((words, pick)) => words + breaks[Int(pick) % breaks.size]).join("")
+  [entry] = entries.parse(entries.format([line("NOTE", text)])).parts else panic("one was written")
+  expect entry == line("NOTE", text.replace("\r\n", "\n").replace("\r", "\n"))
+}
+
 test "with nobody joined, every record reads back as it was" {
   both = Example.macleods.archive()
   again = read_tree(write_tree(Merge(both)), "").tree.records
