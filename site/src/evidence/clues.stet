@@ -127,6 +127,10 @@ fn family_clues(work: Merge, known: [Profile], pair: Pair) -> List<Clue> {
 }
 
 pub fn pairings(firsts: [Id], seconds: [Id]) -> List<Pair> {
+  claim every pair: Pair {
+    result.has(pair) == (firsts.has(pair.first) and seconds.has(pair.second))
+  }
+
   firsts.flat_map(first => seconds.map(second => Pair { first, second }))
 }
 

@@ -21,16 +21,36 @@ pub data Profile {
 }
 
 pub fn profiles_of(both: Archive) -> List<Profile> {
+  claim result.size == both.records.size
+  claim every id in 0..result.size {
+    every child in 0..result.size {
+      result[id].children.has(child)
+        == (both.records[child].father == id or both.records[child].mother == id)
+    }
+  }
+
   var profiles = both.records.map(own_profile)
   for id, person in both.records {
+    invariant every at in 0..profiles.size {
+      every child in 0..profiles.size {
+        profiles[at].children.has(child)
+          == (child < id and (both.records[child].father == at or both.records[child].mother == at))
+      }
+    }
+
     for role in Role.all {
       if person.parent(role) is some(parent) { profiles[parent].children.push(id) }
     }
   }
 
   // Each pass carries the dates at least one generation further. Beyond three, they say little.
+  spec linked = profiles
   for _ in 0..3 {
+    invariant every at in 0..profiles.size { profiles[at].children == linked[at].children }
+
     for id, person in both.records {
+      invariant every at in 0..profiles.size { profiles[at].children == linked[at].children }
+
       if not is_close(profiles[id].birth) {
         profiles[id].era = era_from_relatives(profiles, id, person)
       }
@@ -41,6 +61,8 @@ pub fn profiles_of(both: Archive) -> List<Profile> {
 }
 
 fn own_profile(person: Record) -> Profile {
+  claim result.children.is_empty()
+
   birth = if Date.read(person.born) is some(born) {
     some(born.span)
   } else {

@@ -20,6 +20,16 @@ pub fn propose(work: Merge, known: [Profile], lookalikes: [Pair]) -> List<Propos
 
   claim every found in result { not are_generations_apart(known, found.pair) }
 
+  // Every parent, spouse and child of a match is proposed, unless something rules the pair out.
+  claim every from: Pair, pair: Pair {
+    if work.matching.has(from)
+        and are_relatives(work, known, from, pair)
+        and work.is_open(pair)
+        and could_be_one(known, pair) returns true {
+      any found in result { found.pair == pair }
+    }
+  }
+
   relatives = weigh(work, known, through_relatives(work, known))
   if relatives.is_empty() {
     weigh(work, known, by_resemblance(work, known, lookalikes))
@@ -28,7 +38,32 @@ pub fn propose(work: Merge, known: [Profile], lookalikes: [Pair]) -> List<Propos
   }
 }
 
+// Whether the two in `pair` are both fathers, mothers, spouses or children of the two in `from`.
+spec fn are_relatives(work: Merge, known: [Profile], from: Pair, pair: Pair) -> Bool {
+  (first, second) = (work.record(from.first), work.record(from.second))
+  (first.father == pair.first and second.father == pair.second)
+    or (first.mother == pair.first and second.mother == pair.second)
+    or (first.spouses.has(pair.first) and second.spouses.has(pair.second))
+    or (has_child(known, from.first, pair.first) and has_child(known, from.second, pair.second))
+}
+
+spec fn has_child(known: [Profile], id: Id, child: Id) -> Bool {
+  known.get(id) is some(profile) and profile.children.has(child)
+}
+
 fn weigh(work: Merge, known: [Profile], routes: Map<Pair, Route>) -> List<Proposal> {
+  claim every found in result {
+    work.is_open(found.pair)
+      and could_be_one(known, found.pair)
+      and routes.get(found.pair) == found.route
+  }
+
+  claim every pair, _ in routes {
+    if work.is_open(pair) and could_be_one(known, pair) {
+      any found in result { found.pair == pair }
+    }
+  }
+
   var found = List<Proposal>()
   for pair, route in routes {
     if not (work.is_open(pair) and could_be_one(known, pair)) { continue }
@@ -41,22 +76,55 @@ fn weigh(work: Merge, known: [Profile], routes: Map<Pair, Route>) -> List<Propos
 }
 
 fn through_relatives(work: Merge, known: [Profile]) -> Map<Pair, Route> {
+  claim every from: Pair, pair: Pair {
+    if work.matching.has(from) and are_relatives(work, known, from, pair) { result.has(pair) }
+  }
+
   var routes = Map<Pair, Route>()
-  for from in work.accepted() {
-    for role in Role.all {
-      if work.parents_of(from, role) is some(pair) { routes[pair] = :parent_of(from.first, role) }
+  accepted = work.accepted()
+  for at, from in accepted {
+    invariant every done in accepted[..at] {
+      every pair: Pair {
+        if are_relatives(work, known, done, pair) { routes.has(pair) }
+      }
     }
 
-    for pair in pairings(work.record(from.first).spouses, work.record(from.second).spouses) {
-      if not routes.has(pair) { routes[pair] = :spouse_of(from.first) }
-    }
-
-    for pair in pairings(known[from.first].children, known[from.second].children) {
-      if not routes.has(pair) { routes[pair] = :child_of(from.first) }
-    }
+    add_relatives(edit routes, work, known, from)
   }
 
   routes
+}
+
+fn add_relatives(edit routes: Map<Pair, Route>, work: Merge, known: [Profile], from: Pair) {
+  proved require work.matching.has(from)
+  claim every pair: Pair {
+    routes.has(pair) == ((old routes).has(pair) or are_relatives(work, known, from, pair))
+  }
+
+  for role in Role.all {
+    if work.parents_of(from, role) is some(pair) { routes[pair] = :parent_of(from.first, role) }
+  }
+
+  add_new(
+    edit routes,
+    pairings(work.record(from.first).spouses, work.record(from.second).spouses),
+    :spouse_of(from.first),
+  )
+  add_new(
+    edit routes,
+    pairings(known[from.first].children, known[from.second].children),
+    :child_of(from.first),
+  )
+}
+
+fn add_new(edit routes: Map<Pair, Route>, pairs: [Pair], route: Route) {
+  claim every pair: Pair {
+    routes.has(pair) == ((old routes).has(pair) or pairs.has(pair))
+  }
+
+  for pair in pairs {
+    if not routes.has(pair) { routes[pair] = route }
+  }
 }
 
 // After the first match, a look-alike needs dates of birth, since with no relative to go by

@@ -1,6 +1,8 @@
 import ../examples { Example }
 import ../rules/families { archive_of, pair_from, three_donalds, tree_from }
+import ../rules/histories { History }
 import ../rules/joined
+import ../rules/record { Record }
 import ./conflicts { Conflict, open_conflicts }
 import ./lookalikes { find_lookalikes }
 
@@ -70,4 +72,69 @@ test "a parent who's left in doubt is always asked about" (
       expect is_asked == (joined.parent(work, pair.first, role) is none)
     }
   }
+}
+
+// Whether `relative` is to `id` what the route says.
+fn is_related(work: Merge, route: Route, id: Id, relative: Id) -> Bool {
+  match route {
+    :parent_of(_, role) => work.record(id).parent(role) == relative
+    :spouse_of(_) => work.record(id).spouses.has(relative)
+    :child_of(_) => work.record(relative).father == id or work.record(relative).mother == id
+    :resemblance => false
+  }
+}
+
+test "a proposal has one record from each tree, and was reached as it says" (history: History) {
+  work = history.play()
+  found = proposed(work)
+  expect found.map(it => Int(it.strength)) == found.map(it => Int(it.strength)).sorted()
+  for it in found {
+    expect it.pair.first < work.archive().first_size <= it.pair.second
+    match it.route {
+      :parent_of(id, _) | :spouse_of(id) | :child_of(id) => {
+        other = work.matching.matches[id] else panic("it was reached from someone who isn't joined")
+        expect is_related(work, it.route, id, it.pair.first)
+          and is_related(work, it.route, other, it.pair.second)
+      }
+      :resemblance =>
+        expect it.strength is :strong | :likely and found.all(next => next.route == :resemblance)
+    }
+  }
+}
+
+// Everyone who can be reached from `start` through parents, spouses and children.
+fn family_of(records: [Record], start: Id) -> List<Id> {
+  var found = Set.of([start])
+  for _ in records {
+    for id, person in records {
+      for other in person.spouses + [person.father, person.mother].filter_map(it => it) {
+        if found.has(id) or found.has(other) {
+          found.add(id)
+          found.add(other)
+        }
+      }
+    }
+  }
+
+  found.map(it => it).sorted()
+}
+
+test "from any one ancestor, the proposals join two copies of a whole family" (
+  history: History,
+  pick: u8,
+) {
+  both = history.play().archive()
+  (records, size) = (both.records[..both.first_size], both.first_size)
+  var work = Merge(archive_of(records, records))
+  start = Int(pick) % size
+  work.accept(Pair { first: start, second: start + size }, Map())
+  while proposed(work).first_where(it => it.route != :resemblance) is some(next) {
+    if next.pair.second == next.pair.first + size {
+      work.accept(next.pair, Map())
+    } else {
+      work.reject(next.pair)
+    }
+  }
+
+  expect work.accepted().map(pair => pair.first).sorted() == family_of(records, start)
 }

@@ -109,11 +109,20 @@ pub fn Merge.is_rejected(self, pair: Pair) -> Bool { @decisions.get(pair) is som
 
 // Whether the pair could still be accepted without undoing anything.
 pub fn Merge.is_open(self, pair: Pair) -> Bool {
+  claim result
+    == (@matching.matches[pair.first] is none
+      and @matching.matches[pair.second] is none
+      and not @decisions.has(pair))
+
   not @is_joined(pair.first) and not @is_joined(pair.second) and not @is_rejected(pair)
 }
 
 // The accepted pairs, with the oldest first.
-pub fn Merge.accepted(self) -> List<Pair> { @decisions.keys().filter(pair => @matching.has(pair)) }
+pub fn Merge.accepted(self) -> List<Pair> {
+  claim every pair: Pair { result.has(pair) == @matching.has(pair) }
+
+  @decisions.keys().filter(pair => @matching.has(pair))
+}
 
 // The two records' fathers or mothers, if both name one.
 pub fn Merge.parents_of(self, pair: Pair, role: Role) -> Pair? {
