@@ -1,9 +1,26 @@
 // Joins two family trees outward from a shared ancestor. README.md has a map of the code.
 import widgets/dialog
+import ./evidence/profiles
+import ./rules/merge
 import ./state/keys
 import ./state/project
+import ./state/review
+import ./views/matches
+import ./views/preview
 import ./views/welcome { Welcome }
 import ./views/workspace { Workspace }
+
+// Only the members join two records: by the Same person button, by the Y key, or by opening work
+// that they saved. The first screen's picture joins two invented trees of its own.
+claim never uses merge.Merge.accept except [project.accept, preview.stages]
+claim never uses project.accept except [review.accept]
+claim never uses review.accept except [matches.AcceptButton, keys.press]
+claim never uses merge.Merge.resume except [project.Saved.resume]
+
+// Namesakes of different generations are joined only after a warning.
+claim before project.accept(pair, _) {
+  profiles.are_generations_apart(pair: pair) returned false or dialog.confirm returned true
+}
 
 view Page() {
   <div on.keydown={keys.press(event)}>

@@ -1,4 +1,4 @@
-import test_tabs
+import test_tabs { css }
 import ../steps { card, heading, open_macleods, open_panel, tally }
 
 with test_tabs
@@ -25,4 +25,23 @@ test "keys don't answer a question that's out of sight" {
   tab.click(card(4))
   tab.press("y")
   expect tally(tab).contains(" 0 in both")
+}
+
+test "nor one that's behind a dialog, where Y might mean yes" {
+  tab = open_macleods()
+  tab.click("Same person")
+  tab.click("Start over")
+  tab.press(each("y", "n", "u"))
+  tab.click("Cancel")
+  expect tab.texts(css("aside [role=tab]"))[2] == "Decisions 1"
+    and tally(tab).contains(" 1 in both")
+}
+
+test "typing in a search decides nothing" {
+  tab = open_macleods()
+  tab.click("Same person")
+  tab.click("People")
+  tab.press_in("Search", each("y", "n", "u"))
+  expect tab.texts(css("aside [role=tab]"))[2] == "Decisions 1"
+    and tally(tab).contains(" 1 in both")
 }

@@ -1,5 +1,7 @@
-import test_tabs { css, open_tab, role }
-import ../steps { join_macleods, open_macleods, open_panel, tally }
+import random
+import test_tabs { BrowserTab, css, open_tab, role }
+import ../rules/histories { History }
+import ../steps { join_macleods, load, open_macleods, open_panel, tally }
 
 with test_tabs
 
@@ -63,4 +65,85 @@ test "saved work that breaks a rule isn't opened" {
   tab.reload()
   expect tab.has_text(css(".unsaved"), "couldn't be opened")
     and tab.is_visible("Try two invented trees")
+}
+
+test "a yes to the warning doesn't join people in trees that another tab has since opened" {
+  old_and_young =
+    ["1700", "1800"].map(year => "0 @I1@ INDI\n1 NAME John /Munro/\n1 BIRT\n2 DATE {year}")
+  one = open_tab("/")
+  load(one, "first", "a.ged", old_and_young[0])
+  load(one, "second", "b.ged", old_and_young[1])
+  one.click("Compare the trees")
+  one.click(steps.card(0))
+  one.type("Search b's tree", "john")
+  one.click(role(:option))
+  one.click("Same person")
+
+  // In the new trees, the first question is about the records that are in the same two places.
+  other = open_tab("/")
+  other.click("Start over")
+  load(other, "first", "c.ged", old_and_young[0])
+  load(other, "second", "d.ged", old_and_young[0])
+  other.click("Compare the trees")
+  one.click("Join them anyway")
+  expect tally(other) == "1 only c's, 0 in both, 1 only d's"
+}
+
+type Deed = accept | reject | postpone | undo | reload | look_around | wait
+
+fn saved_decisions(tab: BrowserTab) -> List<(Pair, Bool)> {
+  saved = json.decode<Saved>(tab.stored(:local, "joined-trees") else "")
+  saved.decisions.map((pair, verdict) => (pair, verdict is :same(_)))
+}
+
+// The pair that the chart picks out, if the panel is asking about one.
+fn pair_in_question(tab: BrowserTab) -> Pair? {
+  lit = List
+    .filled_by(19, id => id)
+    .filter(id => tab.count(css(".person.lit[data-record='{id}']")) > 0)
+  [first, second] = lit else return none
+  Pair { first, second }
+}
+
+// This runs in Chromium, so it takes a few long sessions and not hundreds of short ones.
+test "whatever is done in two tabs, the decisions are just the answers that were given" {
+  set_time_limit(120s)
+  one = open_tab("/")
+  one.click("Too many Duncans")
+  other = open_tab("/")
+  var answers = List<(Pair, Bool)>()
+  var deeds = Deed.all[..] + Deed.all[..] + [Deed.accept, :accept, :accept, :reject]
+  var rng = random.new(each(1, 2, 3))
+  rng.shuffle(edit deeds)
+  for deed in deeds {
+    tab = if rng.below(2) == 0 { one } else { other }
+    asked = pair_in_question(tab)
+    if asked is some(pair)
+        and (deed == :reject or (deed == :accept and not tab.is_disabled("Same person"))) {
+      answers.push((pair, deed == :accept))
+    }
+
+    if deed == :undo { _ = answers.pop() }
+    match deed {
+      :accept => tab.press("y")
+      :reject => tab.press("n")
+      :postpone => tab.press("l")
+      :undo => tab.press("u")
+      :reload => tab.reload()
+      :look_around => for name in ["Conflicts", "Decisions", "Matches"] { open_panel(tab, name) }
+      :wait => test_tabs.wait(1m)
+    }
+
+    expect saved_decisions(tab) == answers
+    expect tally(one).contains(" {answers.count(it => it.1)} in both")
+      and tally(other) == tally(one)
+  }
+}
+
+test "any work comes back from its saved text as it was" (history: History) {
+  before = history.play()
+  text = json.encode(Saved { trees: before.archive(), decisions: before.decisions })
+  after = json.decode<Saved>(text).resume()
+  expect after.archive() == before.archive() and after.matching.matches == before.matching.matches
+  expect after.decisions == before.decisions and after.decisions.keys() == before.decisions.keys()
 }

@@ -20,6 +20,9 @@ var picked: Pair? = none
 var put_off = List<Pair>()
 var drafts = Map<Pair, Choices>()
 
+// Another tab can replace the trees while a dialog is open, and the same ids are then other people.
+var resets = 0
+
 pub live queue = project.proposed.sorted_by(it => @put_off.find(it.pair).map(at => at + 1) else 0)
 
 // The pair that's being asked about.
@@ -85,6 +88,7 @@ pub action accept() {
   pair = @current else return
   if @refusal is not none { return }
   if are_generations_apart(project.known, pair) {
+    resets_before = @resets
     detail = "They look like namesakes. Join them only if you know that a date is wrong."
     if not await dialog.confirm(
       "Join two generations?",
@@ -94,7 +98,7 @@ pub action accept() {
       return
     }
 
-    if @current != pair { return }
+    if @current != pair or @resets != resets_before { return }
   }
 
   // The page already shows why a match is refused.
@@ -134,5 +138,6 @@ pub fn undo_last() {
 
 pub fn reset() {
   (@picked, @put_off, @drafts) = (none, [], Map())
+  @resets += 1
   show(:matches)
 }

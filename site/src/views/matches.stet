@@ -55,13 +55,7 @@ view Answers() {
     if review.refusal is some(reason) {
       <p class="refusal" role="alert">{wording.refusal_in_words(project.work, reason)}</p>
     }
-    <button
-      class="primary"
-      disabled={review.refusal is not none}
-      on.click={if event.click_count < 2 { review.accept() }}
-    >
-      <Icon name={icons.check}/>"Same person" <Key letter="Y"/>
-    </button>
+    <AcceptButton/>
     <button on.click={if event.click_count < 2 { review.reject() }}>
       <Icon name={icons.x}/>"Different people" <Key letter="N"/>
     </button>
@@ -73,6 +67,17 @@ view Answers() {
       "Later" <Key letter="L"/>
     </button>
   </footer>
+}
+
+// This is a view of its own so that app.stet's claim can name it, and no other button.
+view AcceptButton() {
+  <button
+    class="primary"
+    disabled={review.refusal is not none}
+    on.click={if event.click_count < 2 { review.accept() }}
+  >
+    <Icon name={icons.check}/>"Same person" <Key letter="Y"/>
+  </button>
 }
 
 view Key(letter: Str) { <kbd class="wide-only" aria-hidden="true">{letter}</kbd> }
