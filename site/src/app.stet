@@ -22,6 +22,9 @@ claim before project.accept(pair, _) {
   profiles.are_generations_apart(pair: pair) returned false or dialog.confirm returned true
 }
 
+// The trees never leave the browser, but as a file that the members download.
+claim never uses network
+
 view Page() {
   <div on.keydown={keys.press(event)}>
     if project.is_started { <Workspace/> } else { <Welcome/> }
