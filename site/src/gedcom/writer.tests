@@ -192,3 +192,35 @@ test "undoing a match gives the very same download as before it" (
   work.undo(pair)
   expect write_tree(work) == before
 }
+
+// Other programs go by either end of a link.
+test "each person and each of their families point to each other" (history: History) {
+  file = entries.parse(write_tree(history.play()))
+  var from_people = List<Text>(), from_families = List<Text>()
+  for entry in file.parts {
+    for part in entry.parts {
+      match part.tag {
+        "FAMS" | "FAMC" => from_people.push("{entry.label} {part.tag} {part.value}")
+        "HUSB" | "WIFE" => from_families.push("{part.value} FAMS {entry.label}")
+        "CHIL" => from_families.push("{part.value} FAMC {entry.label}")
+        else => {}
+      }
+    }
+  }
+
+  expect not from_people.is_empty() and from_people.sorted() == from_families.sorted()
+}
+
+test "the download says which of two mothers was set aside" {
+  var work = Merge(Example.macleods.archive())
+  sons = Pair { first: 11, second: 25 }
+  (side, mary, jessie) = each((Side.first, "", " (set aside)"), (Side.second, " (set aside)", ""))
+  work.accept(sons, Map.of([side], it => (Topic.parent(:mother), it)))
+  [alexander] = entries.parse(write_tree(work)).parts.filter(it => it.label == "@I12@")
+    else panic("he's listed once")
+  pages = alexander.parts.map(it => it.value_of("PAGE")).filter(it => it.starts_with("Mother"))
+  expect Set.of(pages) == Set.of([
+    "Mother{mary}: Mary MacKinnon (1793–1821)",
+    "Mother{jessie}: Jessie Mathieson (b. c.1800)",
+  ])
+}
