@@ -44,13 +44,8 @@ pub fn profiles_of(both: Archive) -> List<Profile> {
   }
 
   // Each pass carries the dates at least one generation further. Beyond three, they say little.
-  spec linked = profiles
   for _ in 0..3 {
-    invariant every at in 0..profiles.size { profiles[at].children == linked[at].children }
-
     for id, person in both.records {
-      invariant every at in 0..profiles.size { profiles[at].children == linked[at].children }
-
       if not is_close(profiles[id].birth) {
         profiles[id].era = era_from_relatives(profiles, id, person)
       }

@@ -69,7 +69,12 @@ pub spec fn is_true_of(part: Entry, work: Merge, id: Id) -> Bool {
 // Something that a researcher may have recorded of a person.
 pub type Item = fact(Fact) | note(Text) | spouse(Id) | parent(Role, Id)
 
-spec fn is_recorded(work: Merge, side: Side, id: Id, item: Item) -> Bool {
+// A parent in this role, or with no role, a spouse.
+pub spec fn relative(role: Role?, person: Id) -> Item {
+  if role is some(parent) { :parent(parent, person) } else { :spouse(person) }
+}
+
+pub spec fn is_recorded(work: Merge, side: Side, id: Id, item: Item) -> Bool {
   opaque
   match item {
     :fact(fact) => not says_fact(work, side, id, fact).is_empty()

@@ -7,7 +7,8 @@ import ../rules/merge { Merge }
 import ../rules/record { Fact, Id, Role }
 import ../wording { name_and_years }
 import ./credit {
-  Item, cites, cites_fact, cover_together, covers, credits, is_entry_of, is_source_of, is_true_of,
+  Item, cites, cites_fact, cover_together, covers, credits, is_entry_of, is_recorded, relative,
+  is_source_of, is_true_of,
 }
 import ./entries { Entry }
 
@@ -148,6 +149,16 @@ fn fact_lines(work: Merge, id: Id) -> List<Entry> {
     event(work, id, "DEAT", [:died, :deathplace]),
     line("OCCU", kept_text(work, id, :occupation), parts: cite_fact(work, id, :occupation)),
   ]
+
+  // Each fact is cited under its own line, which the filter therefore keeps.
+  prove every side: Side, fact: Fact {
+    says_fact(work, side, id, fact).is_empty() or any part in facts {
+      not part.parts.is_empty() and credits(part, work, side, id, :fact(fact))
+    }
+  } by {
+    cases fact
+  }
+
   facts.filter(it => not (it.value.is_empty() and it.parts.is_empty()))
 }
 
@@ -228,53 +239,47 @@ fn cite_spouses(work: Merge, id: Id) -> List<Entry> {
   claim every part in result { is_true_of(part, work, id) }
   claim every side: Side, person: Id { covers(result, work, side, id, :spouse(person)) }
 
-  cited = cite_links(work, "Spouse", joined.spouses(work, id))
-  prove every part in cited {
-    part.tag == "SOUR"
-      and any side: Side, person: Id { credits(part, work, side, id, :spouse(person)) }
-  }
-
-  cited
+  cite_links(work, id, none, joined.spouses(work, id))
 }
 
 fn cite_parents(work: Merge, id: Id, role: Role) -> List<Entry> {
   claim every part in result { is_true_of(part, work, id) }
   claim every side: Side, person: Id { covers(result, work, side, id, :parent(role, person)) }
 
-  kept: List<Link> = if joined.parent(work, id, role) is some(link) { [link] } else { [] }
-  aside = if kept.is_empty() { "in question" } else { "set aside" }
-  cited = cite_links(work, role.label, kept)
-    + cite_links(work, role.label, joined.rival_parents(work, id, role), aside: aside)
-  prove every part in cited {
-    part.tag == "SOUR"
-      and any side: Side, person: Id { credits(part, work, side, id, :parent(role, person)) }
+  rivals = joined.rival_parents(work, id, role)
+  kept = joined.parent(work, id, role)
+    else return cite_links(work, id, role, rivals, aside: "in question")
+  cite_link(work, id, role, kept) + cite_links(work, id, role, rivals, aside: "set aside")
+}
+
+fn cite_links(work: Merge, id: Id, role: Role?, links: [Link], aside: Str? = none) -> List<Entry> {
+  proved require every link in links { has_true_credit(link, work, id, role) }
+  claim every part in result { is_true_of(part, work, id) }
+  claim every link in links {
+    every side: Side { covers(result, work, side, id, relative(role, link.person)) }
   }
 
-  prove every side: Side, person: Id {
-    if joined.says_parent(work, side, id, role, person) {
-      any part in cited { credits(part, work, side, id, :parent(role, person)) }
-    }
+  links.flat_map(link => cite_link(work, id, role, link, aside: aside))
+}
+
+// With no role, the link is to a spouse.
+fn cite_link(work: Merge, id: Id, role: Role?, link: Link, aside: Str? = none) -> List<Entry> {
+  proved require has_true_credit(link, work, id, role)
+  claim every part in result { is_true_of(part, work, id) }
+  claim every side: Side { covers(result, work, side, id, relative(role, link.person)) }
+
+  cited =
+    cite(link.credit, role?.label else "Spouse", name_and_years(work, link.person), aside: aside)
+  prove every part in cited {
+    part.tag == "SOUR"
+      and any side: Side { credits(part, work, side, id, relative(role, link.person)) }
   }
 
   cited
 }
 
-fn cite_links(work: Merge, label: Str, links: [Link], aside: Str? = none) -> List<Entry> {
-  claim every entry in result {
-    entry.tag == "SOUR" and any link in links {
-      any side: Side {
-        link.credit.includes(side) and cites(entry, side, label, name_and_years(work, link.person))
-      }
-    }
+spec fn has_true_credit(link: Link, work: Merge, id: Id, role: Role?) -> Bool {
+  every side: Side {
+    link.credit.includes(side) == is_recorded(work, side, id, relative(role, link.person))
   }
-
-  claim every link in links {
-    every side: Side {
-      if link.credit.includes(side) {
-        any entry in result { cites(entry, side, label, name_and_years(work, link.person)) }
-      }
-    }
-  }
-
-  links.flat_map(link => cite(link.credit, label, name_and_years(work, link.person), aside: aside))
 }

@@ -71,18 +71,6 @@ pub proof fn a_loop_has_no_order(records: [Record], matches: [Id?], ranks: [Int]
   require every id in 0..records.size { is_in_order(records, matches, ranks, id) }
   require matches.size == records.size
   claim not is_loop(records, matches, line)
-
-  if is_loop(records, matches, line) {
-    ranks_fall_along(records, matches, ranks, line, line.size - 1)
-  }
-}
-
-proof fn ranks_fall_along(records: [Record], matches: [Id?], ranks: [Int], line: [Id], end: Int) {
-  require every id in 0..records.size { is_in_order(records, matches, ranks, id) }
-  require matches.size == records.size and is_loop(records, matches, line) and 0 <= end < line.size
-  claim ranks[line[end]] <= ranks[line[0]]
-
-  if end > 0 { ranks_fall_along(records, matches, ranks, line, end - 1) }
 }
 
 // Gives each record a rank. The links of both trees count, even one that's later set aside.

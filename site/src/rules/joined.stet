@@ -27,7 +27,12 @@ pub fn credit_each<T: Key + Copy + Owned>(first: [T], second: [T]) -> Map<T, Cre
 
   var credits = Map<T, Credit>()
   for item in first { credits[item] = :first }
-  for item in second {
+  for at, item in second {
+    // Each item is credited as far as the second list has been read.
+    invariant every listed, credit in credits {
+      (credit != :second) == first.has(listed) and (credit != :first) == second[..at].has(listed)
+    }
+
     edit credit = credits.get_or_insert(item, :second)
     if credit == :first { credit = :both }
   }

@@ -57,14 +57,6 @@ pub fn Merge.resume(take archive: Archive, take decisions: Map<Pair, Verdict>) -
 
   if not decisions.all((pair, _) => archive.spans(pair)) { return none }
   matches = matches_in(decisions, archive.records.size)
-  prove every saved: Merge {
-    if identical(saved.matching.archive, archive) and identical(saved.decisions, decisions) {
-      saved.matching.matches == matches
-    }
-  } by {
-    prove every id in 0..matches.size { saved.matching.matches[id] == matches[id] }
-  }
-
   resumed = try Matching.resume(archive, matches)
   if not decisions.all((pair, verdict) => (verdict is :same(_)) == resumed.has(pair)) {
     return none
