@@ -23,16 +23,25 @@ A match is only a link between two records. The joined tree is worked out from t
 
 These are proved for any trees and any decisions, in every call that returns:
 
-- **Nobody has two birth mothers** in the joined tree. If earlier decisions have made the two records' mothers different women, the match is refused until one is chosen.
+- **Nobody has two birth mothers** in the joined tree. If earlier decisions have made the two records' mothers different women, the match is refused until one is chosen, and the chosen one is then the mother. The same goes for fathers.
 - **Two people in the same tree are never joined,** even through a third.
-- **Two records are joined only if that very pair was accepted.** Accepting one pair decides no other.
-- **Undoing a match restores both records.** No decision changes a record. Undoing forgets that one match, with what was settled under it, and each record again has just its own facts and parents.
-- **Names, dates, places, occupations and parents are credited to those who recorded them,** and neither researcher's version of a fact is lost. Credit for spouses and notes is only tested.
-- **A pair that's judged to be a generation apart is never proposed,** and nor is one that was rejected. The judging is only tested: it takes births that must be at least 15 years apart, going by relatives where there are no dates. You can still join such a pair by hand, after a warning.
+- **Two records are joined only if that very pair was accepted.** Accepting, rejecting or undoing one pair changes no other, and settling one thing forgets no other choice.
+- **Only the members accept a pair.** Nothing can join their records but the Same person button, the keyboard's handler and opening saved work. Which key accepts, and that it's the pair on the screen, are only tested.
+- **Undoing a match restores both records.** No decision changes a record. Undoing forgets that one match, with what was settled under it, and each record again has just its own facts, notes, spouses and parents.
+- **Each tree arrives whole,** with its records and links on its own side and under its researcher's name. That begins once the file has been read.
+- **Names, dates, places, occupations, notes, spouses and parents are credited to just those who recorded them,** and none is lost, even if it's set aside.
+- **The download credits all of those truly too.** That's proved of the file's entries. Turning them into lines of text is only tested, and so are the words that name a relative, which version is shown as kept, and the family records. A person's sex carries no credit.
+- **Every parent, spouse and child of a match is proposed** if the pair is still open and could be one person. A pair that's judged to be a generation apart is never proposed, and nor is one that was rejected. You can join such namesakes by hand, but only after saying yes to a dialog. The judging is only tested: it takes sexes, given names, and births that must be at least 15 years apart, going by relatives where there are no dates.
+- **A conflict is listed until it's settled.** Whether two versions of a fact contradict each other is only tested.
+- **The page sends nothing over the network.**
 
 **Nobody is their own ancestor.** This is checked at every match and every reload, by putting everyone after their parents. It's proved that no match can skip the check, that passing it rules out a loop of any length, and that undoing or settling can't bring one about.
 
-These are only tested: that a match is refused only with reason, how dates and names are read and weighed, which matches are proposed and which facts conflict, reading and writing GEDCOM, saving, the chart, and all that the page shows and its controls do. The largest trees tested have 3,000 people each.
+**A match is refused only for a reason that's true, and saved decisions are always taken up again,** with the same people joined. These are proved too, but for a loop they rest on a check at every call: the page follows a loop through the records before it reports one. That the two checks never stop the page is only tested, as is turning the work into saved text and back.
+
+The claims about the button, the dialog and the network are in app.stet, and assume that Stet's runtime behaves as it says.
+
+These are only tested: reading GEDCOM, including that every note, source and event listed below arrives; how dates and names are read and weighed; the search for a first ancestor and the order of proposals; sharing work between tabs; the chart; and all that the page shows. The download, the proposals and saving are tested on generated trees and decisions. The largest trees tested have 3,000 people each.
 
 ## Decisions where the brief is silent
 
@@ -41,7 +50,9 @@ These are only tested: that a match is refused only with reason, how dates and n
 - A parent who was set aside still counts when looking for a loop, so that the choice can always be changed.
 - Until a conflicting fact is settled, the first tree's version is shown and downloaded, with the other marked as in conflict. Of two spellings, the first tree's is kept unless you tick the other.
 - "About" means three years each way.
-- Marriages, burials, other common events and sources become notes, and so do foster parents. Pictures and other tags are left out. Files may be UTF-8, UTF-16 or Latin-1, and accents in ANSEL will be garbled.
+- Marriages, banns, burials and the other events in gedcom/people.stet become notes, and so do foster and adoptive parents. So does every note and source under a person or a family. A family's go to both partners, or to the children if it names neither.
+- Of a source, only its title, page and transcript are kept. Pictures and other tags are left out. Files may be UTF-8, UTF-16 or Latin-1, and accents in ANSEL will be garbled.
+- GEDCOM names a child's two parents as a couple, so the download does too, even where neither tree says that they married.
 - A large tree's chart shows the nearest relatives of whoever you're looking at. People lists everyone.
 
 ## The code
@@ -50,7 +61,7 @@ These are only tested: that a match is refused only with reason, how dates and n
 |-|-|
 | rules/ | Records, matches, decisions and the joined tree, with their claims. Start at merge.stet. |
 | evidence/ | Weighs and proposes matches, and finds conflicts and namesakes. |
-| gedcom/ | Reads and writes files. |
+| gedcom/ | Reads and writes files. credit.stet says what the download has to credit. |
 | chart/ | Lays out the cards and lines. |
 | state/, views/ | The page's vars, and what it draws. |
 
