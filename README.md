@@ -32,7 +32,7 @@ These are proved for any trees and any decisions, in every call that returns:
 - **Names, dates, places, occupations, notes, spouses and parents are credited to just those who recorded them,** and none is lost, even if it's set aside.
 - **The download credits all of those truly too.** That's proved of the file's entries. Turning them into lines of text is only tested, and so are the words that name a relative, which version is shown as kept, and the family records. A person's sex carries no credit.
 - **Every parent, spouse and child of a match is proposed** if the pair is still open and could be one person. A pair that's judged to be a generation apart is never proposed, and nor is one that was rejected. You can join such namesakes by hand, but only after saying yes to a dialog. The judging is only tested: it takes sexes, given names, and births that must be at least 15 years apart, going by relatives where there are no dates.
-- **A conflict is listed until it's settled.** Whether two versions of a fact contradict each other is only tested.
+- **A conflict is listed until it's settled.** Whether two versions of a fact contradict each other, or two undecided parents look like different people, is only tested.
 - **The page sends nothing over the network.**
 
 **Nobody is their own ancestor.** This is checked at every match and every reload, by putting everyone after their parents. It's proved that no match can skip the check, that passing it rules out a loop of any length, and that undoing or settling can't bring one about.
