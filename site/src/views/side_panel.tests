@@ -67,3 +67,18 @@ test "a match that's undone by mistake is offered again with its choices" {
   tab.click("Same person")
   expect tab.texts(css(".person[data-record='4'] .years")) == ["1790–1863"]
 }
+
+test "Undo takes back the last answer, even if that changed an earlier one" {
+  tab = open_macleods()
+  tab.click("Different people")
+  tab.click("Same person")
+  before = tally(tab)
+
+  // The millers were rejected first, and are now joined by hand.
+  tab.click(steps.card(4))
+  tab.type("Search Calum's tree", "1791")
+  tab.click(test_tabs.role(:option))
+  tab.click("Same person")
+  tab.click("Undo last match")
+  expect heading(tab) == "Is Morag's Donald also Calum's Dòmhnall?" and tally(tab) == before
+}
