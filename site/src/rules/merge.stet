@@ -164,9 +164,18 @@ pub fn Merge.try_out(self, pair: Pair, choices: Choices) fails Refusal {
   }
 }
 
+// The answer that was just given is the next to be undone, even if it replaces an earlier one.
+spec fn with_newest(order: [Pair], pair: Pair) -> [Pair] {
+  order.filter(other => other != pair) + [pair]
+}
+
 pub fn Merge.accept(edit self, pair: Pair, take choices: Choices) fails Refusal {
   claim if fails reason { (old self).rules_out(pair, choices, reason) }
   claim if fails { identical(self, old self) } else { @decisions.get(pair) == :same(choices) }
+  claim if succeeds {
+    @decisions.keys() == with_newest((old @decisions).keys(), pair)
+  }
+
   claim every other: Pair {
     other == pair or @decisions.get(other) == (old @decisions).get(other)
   }
@@ -186,6 +195,7 @@ pub fn Merge.accept(edit self, pair: Pair, take choices: Choices) fails Refusal 
 pub fn Merge.reject(edit self, pair: Pair) {
   claim if @archive().spans(pair) and not @matching.has(pair) {
     @decisions.get(pair) == :different
+      and @decisions.keys() == with_newest((old @decisions).keys(), pair)
   } else {
     identical(self, old self)
   }
