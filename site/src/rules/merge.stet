@@ -169,6 +169,20 @@ spec fn with_newest(order: [Pair], pair: Pair) -> [Pair] {
   order.filter(other => other != pair) + [pair]
 }
 
+// A Map leaves a key that it already has in its old place.
+fn put_last(edit decisions: Map<Pair, Verdict>, pair: Pair, take verdict: Verdict) {
+  claim decisions.keys() == with_newest((old decisions).keys(), pair)
+  claim decisions.get(pair) == verdict
+  claim every other: Pair {
+    other == pair or decisions.get(other) == (old decisions).get(other)
+  }
+
+  decisions.retain((other, _) => other != pair)
+  prove decisions.keys() == (old decisions).keys().filter(other => other != pair)
+  prove not decisions.has(pair)
+  decisions[pair] = verdict
+}
+
 pub fn Merge.accept(edit self, pair: Pair, take choices: Choices) fails Refusal {
   claim if fails reason { (old self).rules_out(pair, choices, reason) }
   claim if fails { identical(self, old self) } else { @decisions.get(pair) == :same(choices) }
@@ -188,7 +202,7 @@ pub fn Merge.accept(edit self, pair: Pair, take choices: Choices) fails Refusal 
 
   @try_out(pair, choices)
   @matching.join(pair)
-  @decisions[pair] = :same(choices)
+  put_last(edit @decisions, pair, :same(choices))
 }
 
 // Does nothing to a pair that's joined, which has to be undone first.
@@ -204,7 +218,9 @@ pub fn Merge.reject(edit self, pair: Pair) {
     other == pair or @decisions.get(other) == (old @decisions).get(other)
   }
 
-  if @archive().spans(pair) and not @matching.has(pair) { @decisions[pair] = :different }
+  if @archive().spans(pair) and not @matching.has(pair) {
+    put_last(edit @decisions, pair, :different)
+  }
 }
 
 // Keeps one side's version, or with none, opens the question again.
