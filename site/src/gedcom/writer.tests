@@ -224,3 +224,11 @@ test "the download says which of two mothers was set aside" {
     "Mother{jessie}: Jessie Mathieson (b. c.1800)",
   ])
 }
+
+test "a sex that only one researcher knew is credited to them" {
+  var work = Merge(archive_of([Record { given: "Nicol" }], [man("Nicol")]))
+  work.accept(Pair { first: 0, second: 1 }, Map())
+  file = write_tree(work)
+  expect file.contains("1 SEX M\n") and file.contains("1 SOUR @S2@\n2 PAGE Sex: Male\n")
+  expect not file.contains("1 SOUR @S1@\n2 PAGE Sex")
+}
