@@ -68,3 +68,11 @@ pub fn full_name(given: Str, surname: Str) -> Text {
   name = "{given} {surname}"
   if name.is_blank() { "Name unknown" } else { name.trim() }
 }
+
+// Facts, notes and links are what the joined tree credits, and a record holds nothing else.
+pub proof fn every_detail_can_be_credited(a: Record, b: Record) {
+  require every fact: Fact { a.fact(fact) == b.fact(fact) }
+  require every role: Role { a.parent(role) == b.parent(role) }
+  require a.notes == b.notes and a.spouses == b.spouses
+  claim a == b
+}
