@@ -13,7 +13,7 @@ A web page on which two members of a clan society join their family trees, outwa
 2. Confirm one ancestor in common. The page suggests some. To match anyone else, click them and search the other tree.
 3. Accept (Y), reject (N) or put off (L) each parent, spouse and child that it proposes. Each comes with its evidence, and with the namesakes whom it kept apart.
 4. Settle the facts that conflict. Where two versions only differ, as "about 1791" and "12 March 1790" do, the fuller is kept unless you tick the other.
-5. Download the joined tree as GEDCOM, in which names, dates, places, occupations, notes and links each carry their researcher.
+5. Download the joined tree as GEDCOM, in which every fact, note and link carries its researcher.
 
 Any decision can be undone under Decisions, and U undoes the last. The work is saved in the browser as you go.
 
@@ -29,8 +29,8 @@ These are proved for any trees and any decisions, in every call that returns:
 - **Only the members accept a pair.** Nothing can join their records but the Same person button, the keyboard's handler and opening saved work. Which key accepts, and that it's the pair on the screen, are only tested.
 - **Undoing a match restores both records.** No decision changes a record. Undoing forgets that one match, with what was settled under it, and each record again has just its own facts, notes, spouses and parents.
 - **Each tree arrives whole,** with its records and links on its own side and under its researcher's name. That begins once the file has been read.
-- **Names, dates, places, occupations, notes, spouses and parents are credited to just those who recorded them,** and none is lost, even if it's set aside.
-- **The download credits all of those truly too.** That's proved of the file's entries. Turning them into lines of text is only tested, and so are the words that name a relative, which version is shown as kept, and the family records. A person's sex carries no credit.
+- **Names, sexes, dates, places, occupations, notes, spouses and parents are credited to just those who recorded them,** and none is lost, even if it's set aside. A record holds nothing else.
+- **The download credits all of those truly too.** That's proved of the file's entries. Turning them into lines of text is only tested, and so are the words that name a relative, which version is shown as kept, and the family records.
 - **Every parent, spouse and child of a match is proposed** if the pair is still open and could be one person. A pair that's judged to be a generation apart is never proposed, and nor is one that was rejected. You can join such namesakes by hand, but only after saying yes to a dialog. The judging is only tested: it takes sexes, given names, and births that must be at least 15 years apart, going by relatives where there are no dates.
 - **A conflict is listed until it's settled.** Whether two versions of a fact contradict each other, or two undecided parents look like different people, is only tested.
 - **The page sends nothing over the network.**

@@ -42,10 +42,12 @@ pub spec fn signs_note(entry: Entry, work: Merge, id: Id, text: Text) -> Bool {
     }
 }
 
-// The line of a person's entry under which each fact is cited.
-pub spec fn tag_of(fact: Fact) -> Str {
+// The line of a person's entry under which each fact is cited. GEDCOM allows nothing under SEX,
+// so that's cited under the person.
+pub spec fn tag_of(fact: Fact) -> Str? {
   match fact {
     :given | :surname => "NAME"
+    :sex => none
     :born | :birthplace => "BIRT"
     :baptized => "CHR"
     :died | :deathplace => "DEAT"
@@ -87,8 +89,11 @@ pub spec fn is_recorded(work: Merge, side: Side, id: Id, item: Item) -> Bool {
 pub spec fn credits(part: Entry, work: Merge, side: Side, id: Id, item: Item) -> Bool {
   opaque
   match item {
-    :fact(fact) => part.tag == tag_of(fact)
-      and any entry in part.parts { cites_fact(entry, work, side, id, fact) }
+    :fact(fact) => if tag_of(fact) is some(tag) {
+      part.tag == tag and any entry in part.parts { cites_fact(entry, work, side, id, fact) }
+    } else {
+      cites_fact(part, work, side, id, fact)
+    }
     :note(text) => signs_note(part, work, id, text)
     :spouse(person) => says_spouse(work, side, id, person)
       and cites(part, side, "Spouse", name_and_years(work, person))

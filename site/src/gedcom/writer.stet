@@ -140,10 +140,28 @@ fn fact_lines(work: Merge, id: Id) -> List<Entry> {
   claim every part in result { is_true_of(part, work, id) }
   claim every side: Side, fact: Fact { covers(result, work, side, id, :fact(fact)) }
 
+  name_and_events(work, id) + sex_lines(work, id)
+}
+
+fn sex_lines(work: Merge, id: Id) -> List<Entry> {
+  claim every part in result { is_true_of(part, work, id) }
+  claim every side: Side { covers(result, work, side, id, :fact(:sex)) }
+
+  cited = cite_fact(work, id, :sex)
+  prove every part in cited {
+    part.tag == "SOUR" and any side: Side { credits(part, work, side, id, :fact(:sex)) }
+  }
+
+  [line("SEX", joined.sex_of(work, id).name[..1].upper_ascii())] + cited
+}
+
+fn name_and_events(work: Merge, id: Id) -> List<Entry> {
+  claim every part in result { is_true_of(part, work, id) }
+  claim every side: Side, fact: Fact { fact == :sex or covers(result, work, side, id, :fact(fact)) }
+
   name = "{kept_text(work, id, :given)} /{kept_text(work, id, :surname)}/"
   facts = [
     line("NAME", name.trim(), parts: cite_fact(work, id, :given) + cite_fact(work, id, :surname)),
-    line("SEX", joined.sex_of(work, id).name[..1].upper_ascii()),
     event(work, id, "BIRT", [:born, :birthplace]),
     event(work, id, "CHR", [:baptized]),
     event(work, id, "DEAT", [:died, :deathplace]),
@@ -152,7 +170,7 @@ fn fact_lines(work: Merge, id: Id) -> List<Entry> {
 
   // Each fact is cited under its own line, which the filter therefore keeps.
   prove every side: Side, fact: Fact {
-    says_fact(work, side, id, fact).is_empty() or any part in facts {
+    fact == :sex or says_fact(work, side, id, fact).is_empty() or any part in facts {
       not part.parts.is_empty() and credits(part, work, side, id, :fact(fact))
     }
   } by {

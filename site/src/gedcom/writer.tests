@@ -98,6 +98,8 @@ fn owed(work: Merge, id: Id) -> List<Text> {
       if not text.is_empty() { lines.add("{who}, {tag}, {label}: {text}") }
     }
 
+    if own.sex == :male { lines.add("{who}, INDI, Sex: Male") }
+    if own.sex == :female { lines.add("{who}, INDI, Sex: Female") }
     for note in own.notes { lines.add("{who}, NOTE, {note}") }
     spouses = own.spouses.map(spouse => ("Spouse", some(spouse)))
     for (label, named) in spouses + [("Father", own.father), ("Mother", own.mother)] {

@@ -17,6 +17,7 @@ pub type Kind = given_name | surname | date | phrase
 pub table Fact | label: Str       | kind: Kind {
   given        | "Given name"     | :given_name
   surname      | "Surname"        | :surname
+  sex          | "Sex"            | :phrase
   born         | "Born"           | :date
   baptized     | "Baptized"       | :date
   birthplace   | "Birthplace"     | :phrase
@@ -46,6 +47,7 @@ pub fn Record.fact(self, fact: Fact) -> Str {
   match fact {
     :given => @given
     :surname => @surname
+    :sex => sex_in_words(@sex)
     :born => @born
     :baptized => @baptized
     :birthplace => @birthplace
@@ -53,6 +55,12 @@ pub fn Record.fact(self, fact: Fact) -> Str {
     :deathplace => @deathplace
     :occupation => @occupation
   }
+}
+
+table sex_in_words(sex: Sex) -> Str {
+  :male    => "Male"
+  :female  => "Female"
+  :unknown => ""
 }
 
 pub fn Record.parent(self, role: Role) -> Id? {

@@ -13,9 +13,9 @@ test "the finished tree is summed up, and can be downloaded" {
   tab.click("Finish")
   expect tab.is_visible("It has 22 people. Morag gains 5 of them, and Calum gains 8.")
 
-  // Morag's file has 98 facts, of which Calum wrote 4 the same, and 1 was set aside. Calum's own
-  // five people have 29, and he adds 2 to Margaret, 3 to Alexander and 1 to Donald.
-  expect tab.texts(css(".shares li")) == ["93 Morag", "4 Both", "35 Calum"]
+  // Morag's file has 115 facts, of which Calum wrote 13 the same, and 1 was set aside. Calum's own
+  // five people have 34, and he adds 2 to Margaret, 3 to Alexander and 1 to Donald.
+  expect tab.texts(css(".shares li")) == ["101 Morag", "13 Both", "40 Calum"]
   tab.click("Download the joined tree")
   [file] = tab.downloads() else panic("one file was downloaded")
   people = reader.read_tree(file.text(), "").tree.records

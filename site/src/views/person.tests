@@ -6,11 +6,12 @@ with test_tabs
 test "every detail of a joined person says whose research it is" {
   tab = join_macleods()
   tab.click(card(11))
-  expect tab.texts(css(".facts li"))[..11] == [
+  expect tab.texts(css(".facts li"))[..12] == [
     "Given name Alexander Morag",
     "Also Sandy Calum",
     "Surname MacLeod Morag",
     "Also McLeod Calum",
+    "Sex Male Both",
     "Born 16 April 1821 Morag",
     "Also about 1822 Calum",
     "Birthplace Kilmuir, Skye Morag",
