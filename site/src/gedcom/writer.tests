@@ -234,3 +234,21 @@ test "a sex that only one researcher knew is credited to them" {
   expect file.contains("1 SEX M\n") and file.contains("1 SOUR @S2@\n2 PAGE Sex: Male\n")
   expect not file.contains("1 SOUR @S1@\n2 PAGE Sex")
 }
+
+test "a father from one tree and a mother from the other don't pass for a couple" {
+  var work = Merge(
+    archive_of(
+      [man("Donald"), man("John", father: 0)],
+      [families.woman("Mary"), man("John", mother: 0)],
+    )
+  )
+  work.accept(Pair { first: 1, second: 3 }, Map())
+  family = """
+    0 @F1@ FAM
+    1 HUSB @I1@
+    1 WIFE @I3@
+    1 CHIL @I2@
+    1 NOTE Neither researcher records these two as a couple.
+    """
+  expect write_tree(work).contains(family)
+}
