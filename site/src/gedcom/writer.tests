@@ -252,3 +252,18 @@ test "a father from one tree and a mother from the other don't pass for a couple
     """
   expect write_tree(work).contains(family)
 }
+
+test "each couple in the download was recorded by a researcher, or else says that it wasn't" (
+  history: History,
+) {
+  work = history.play()
+  for family in entries.parse(write_tree(work)).parts.filter(it => it.tag == "FAM") {
+    partners = ["HUSB", "WIFE"].filter_map(
+      tag => family.value_of(tag).replace("@", "").trim_prefix("I").to_int()
+    )
+    is_made_up = partners is [one, other]
+      and not sources(work, one - 1)
+        .any(it => it.1.spouses.any(spouse => person_of(work, spouse) == other - 1))
+    expect family.value_of("NOTE").starts_with("Neither researcher") == is_made_up
+  }
+}
