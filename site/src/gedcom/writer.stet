@@ -57,6 +57,12 @@ fn family_entries(work: Merge) -> (List<Entry>, Map<Id, List<Membership>>) {
         .push(Membership { family: family.label, is_child: tag == "CHIL" })
     }
 
+    // GEDCOM names a child's two parents as husband and wife, whether or not they were.
+    if (husband, wife) is (some(him), some(her))
+        and not joined.spouses(work, him).any(link => link.person == her) {
+      family.parts.push(line("NOTE", "Neither researcher records these two as a couple."))
+    }
+
     families.push(family)
   }
 
