@@ -267,3 +267,8 @@ test "each couple in the download was recorded by a researcher, or else says tha
     expect family.value_of("NOTE").starts_with("Neither researcher") == is_made_up
   }
 }
+
+test "a long note isn't folded at a space" {
+  note = "{"x".repeat(199)} piper"
+  expect entries.format([line("NOTE", note)]) == "0 NOTE {"x".repeat(198)}\n1 CONC x piper\n"
+}
