@@ -272,3 +272,10 @@ test "a long note isn't folded at a space" {
   note = "{"x".repeat(199)} piper"
   expect entries.format([line("NOTE", note)]) == "0 NOTE {"x".repeat(198)}\n1 CONC x piper\n"
 }
+
+test "any words come through a program that trims each line" (lengths: [u8]) {
+  text = lengths.map(it => "{"ò".repeat(Int(it) % 9)}ab").join(" ").repeat(20)
+  lines = entries.format([line("NOTE", text)]).lines()
+  expect lines.all(it => it.size <= 255)
+  expect lines.map(it => it.trim_prefix("0 NOTE").trim_prefix("1 CONC").trim()).join("") == text
+}
