@@ -78,7 +78,7 @@ fn add_entry(edit file: Text, entry: Entry, level: Int) {
   for line in value.split('\n') {
     var rest: Str = line
     loop {
-      piece = rest.first_bytes(max_value_bytes)
+      piece = first_piece(rest)
       file += if piece.is_empty() { "{start}\n" } else { "{start} {piece}\n" }
       rest = rest[piece.size..]
       if rest.is_empty() { break }
@@ -89,4 +89,15 @@ fn add_entry(edit file: Text, entry: Entry, level: Int) {
   }
 
   for part in entry.parts { add_entry(edit file, part, level + 1) }
+}
+
+// Many programs trim each line, so a long one is folded inside a word if it can be.
+fn first_piece(text: Str) -> Str {
+  if text.size <= max_value_bytes { return text }
+  for limit in reverse max_value_bytes / 2..=max_value_bytes {
+    piece = text.first_bytes(limit)
+    if not piece.ends_with(" ") and not text[piece.size..].starts_with(" ") { return piece }
+  }
+
+  text.first_bytes(max_value_bytes)
 }
