@@ -91,6 +91,28 @@ test "nor is a step-mother" {
   expect child.father == 0 and child.mother is none and child.notes == ["Brought up by Mary"]
 }
 
+test "nor is one who's been disproven" {
+  sandy = person("A", "Sandy", rest: "1 FAMC @F@\n2 STAT disproven")
+  reading =
+    read_tree(household + sandy + family("F", "X", "M", "A") + family("G", "D", "J", "A"), "")
+  expect reading.tree.records[3].mother == 2 and reading.warnings.is_empty()
+  expect reading.tree.records[3].notes == ["Not the child of Mary, which was disproven"]
+}
+
+test "a biological mother is a birth mother" {
+  file = household + family("F", "D", "M", "J") + "2 _MREL Biological"
+  expect read_tree(file, "").tree.records[2] == Record { given: "Janet", father: 0, mother: 1 }
+}
+
+test "a link is kept even if only the person's own record has it" {
+  file = person("D", "Donald", rest: "1 SEX M\n1 FAMS @F@")
+    + person("M", "Mary")
+    + person("J", "Janet", rest: "1 FAMC @F@")
+    + "0 @F@ FAM\n1 WIFE @M@"
+  [donald, _, janet] = read_tree(file, "").tree.records else panic("three people were listed")
+  expect janet.father == 0 and janet.mother == 1 and donald.spouses == [1]
+}
+
 test "a man who's listed as a wife isn't made a mother" {
   reading =
     read_tree(person("N", "Neil", rest: "1 SEX M") + household + family("F", "X", "N", "J"), "")
