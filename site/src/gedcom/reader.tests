@@ -113,6 +113,49 @@ test "a link is kept even if only the person's own record has it" {
   expect janet.father == 0 and janet.mother == 1 and donald.spouses == [1]
 }
 
+// What a file can say of a child's link to a family, in the child's record or in the family's.
+table Tie          | in_child: Str       | in_family: Str       | is_birth: Bool {
+  plain            | ""                  | ""                   | true
+  birth            | "2 PEDI Birth"      | ""                   | true
+  biological       | "2 PEDI biological" | ""                   | true
+  natural          | ""                  | "2 _MREL Natural"    | true
+  by_blood         | ""                  | "2 _MREL Biological" | true
+  proven           | "2 STAT proven"     | ""                   | true
+  disproven        | "2 STAT DISPROVEN"  | ""                   | false
+  foster           | "2 PEDI foster"     | ""                   | false
+  foster_in_family | ""                  | "2 PEDI foster"      | false
+  step             | ""                  | "2 _MREL Step"       | false
+}
+
+type Ends = both | person | family
+
+test "the mother is the first who bore the child, however that's written, and no other is lost" (
+  links: [(Tie, Ends, Ends)],
+) {
+  var child = person("C", "Sandy"), others = ""
+  for at, (tie, childs, mothers) in links {
+    if childs != :family or not tie.in_child.is_empty() {
+      child += "1 FAMC @F{at}@\n{tie.in_child}\n"
+    }
+
+    others += person("M{at}", "Woman{at}.", rest: "1 SEX F")
+    if mothers != :family { others += "1 FAMS @F{at}@\n" }
+    others += "0 @F{at}@ FAM\n"
+    if mothers != :person { others += "1 WIFE @M{at}@\n" }
+    if childs != :person or not tie.in_family.is_empty() {
+      others += "1 CHIL @C@\n{tie.in_family}\n"
+    }
+  }
+
+  sandy = read_tree(child + others, "").tree.records[0]
+  bore = links.find_where(link => link.0.is_birth)
+  expect sandy.father is none and sandy.mother == bore.map(at => at + 1)
+  for at in 0..links.size {
+    expect sandy.notes.count(note => note.cut_text(", but").0.contains("Woman{at}."))
+      == if bore == at { 0 } else { 1 }
+  }
+}
+
 test "a man who's listed as a wife isn't made a mother" {
   reading =
     read_tree(person("N", "Neil", rest: "1 SEX M") + household + family("F", "X", "N", "J"), "")
