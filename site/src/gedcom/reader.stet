@@ -37,10 +37,15 @@ type Builder {
   shared: people.Shared,
   records: List<Record> = [],
   ids: Map<Text, Id> = Map(),
+  // Those whose own records name each family, by its label, as a child or as a partner in it.
+  children: Map<Text, List<Id>> = Map(),
+  partners: Map<Text, List<Id>> = Map(),
   // A child, the label of a family, and a parent in it whom they weren't born to.
-  fostered: Set<(Id, Text, Role)> = Set(),
+  not_by_birth: Map<(Id, Text, Role), Tie> = Map(),
   warnings: List<Text> = [],
 }
+
+type Tie = birth | upbringing | disproven
 
 fn Builder.new(file: Entry) -> Builder {
   var builder = Builder { shared: people.shared_texts(file) }
@@ -49,44 +54,59 @@ fn Builder.new(file: Entry) -> Builder {
     id = builder.records.size
     if not entry.label.is_empty() { builder.ids[entry.label] = id }
     builder.records.push(people.read_person(entry, builder.shared))
-    for part in entry.parts {
-      for (family, role) in foster_parents(part) { builder.fostered.add((id, family, role)) }
-    }
+    for part in entry.parts { builder.note_family(id, part) }
   }
 
   builder
 }
 
-// The parents who, by this line of a child's record, aren't birth parents.
-fn foster_parents(part: Entry) -> List<(Text, Role)> {
-  if part.tag == "FAMC" and not is_by_birth(part.value_of("PEDI")) {
-    return Role.all.map(role => (Text(part.value.trim()), role))
-  }
+// Remembers what one line of a person's record says about a family.
+fn Builder.note_family(edit self, id: Id, part: Entry) {
+  label = Text(part.value.trim())
+  match part.tag {
+    "FAMS" if not label.is_empty() => @partners.get_or_insert(label, []).push(id)
+    "FAMC" if not label.is_empty() => {
+      @children.get_or_insert(label, []).push(id)
+      tie = tie_of(part)
+      if tie == :birth { return }
+      for role in Role.all { @not_by_birth[(id, label, role)] = tie }
+    }
+    "ADOP" => {
+      family = part.part("FAMC") else return
+      adopters: List<Role> = match family.value_of("ADOP") {
+        "HUSB" => [:father]
+        "WIFE" => [:mother]
+        else => [:father, :mother]
+      }
 
-  if part.tag != "ADOP" { return [] }
-  family = part.part("FAMC") else return []
-  adopters: List<Role> = match family.value_of("ADOP") {
-    "HUSB" => [:father]
-    "WIFE" => [:mother]
-    else => [:father, :mother]
+      for role in adopters {
+        @not_by_birth[(id, Text(family.value.trim()), role)] = :upbringing
+      }
+    }
+    else => {}
   }
-
-  adopters.map(role => (Text(family.value.trim()), role))
 }
 
-fn is_by_birth(pedigree: Str) -> Bool {
-  pedigree.lower_ascii() is "" | "birth" | "natural" | "unknown"
+// `link` is the line that joins a child to a family, from either end.
+fn tie_of(link: Entry) -> Tie {
+  if link.value_of("STAT").lower_ascii() == "disproven" { return :disproven }
+  tie_named(link.value_of("PEDI"))
+}
+
+fn tie_named(pedigree: Str) -> Tie {
+  match pedigree.lower_ascii() {
+    "" | "birth" | "natural" | "biological" | "unknown" => :birth
+    else => :upbringing
+  }
 }
 
 fn Builder.add_family(edit self, family: Entry) {
-  (husband, wife) = (@ids.get(family.value_of("HUSB")), @ids.get(family.value_of("WIFE")))
+  (husband, wife) = @couple_in(family)
   if husband is some(id) { @add_partner(id, wife, family) }
   if wife is some(id) and wife != husband { @add_partner(id, husband, family) }
 
-  for part in family.parts {
-    if part.tag != "CHIL" { continue }
-    child = @ids.get(part.value.trim()) else continue
-    @records[child].notes += people.remarks_in(part, @shared)
+  for (child, link) in @children_in(family) {
+    @records[child].notes += people.remarks_in(link, @shared)
     if husband is none and wife is none {
       @records[child].notes += people.family_notes(family, none, @shared)
         .map(note => "Of the parents: {note}")
@@ -95,13 +115,43 @@ fn Builder.add_family(edit self, family: Entry) {
     // Some programs mark a step-parent here, with tags of their own.
     for (role, named, tag) in [(Role.father, husband, "_FREL"), (Role.mother, wife, "_MREL")] {
       parent = named else continue
-      if @fostered.has((child, family.label, role)) or not is_by_birth(part.value_of(tag)) {
-        @records[child].notes.push("Brought up by {@records[parent].name()}")
-      } else {
-        @add_parent(child, role, parent)
+      ties = [
+        @not_by_birth.get((child, family.label, role)) else Tie.birth,
+        tie_of(link),
+        tie_named(link.value_of(tag)),
+      ]
+      name = @records[parent].name()
+      tie = ties.first_where(it => it != :birth) else Tie.birth
+      match tie {
+        :birth => @add_parent(child, role, parent)
+        :upbringing => @records[child].notes.push("Brought up by {name}")
+        :disproven => @records[child].notes.push("Not the child of {name}, which was disproven")
       }
     }
   }
+}
+
+// A partner whom the family leaves out may still name it in their own record.
+fn Builder.couple_in(self, family: Entry) -> (Id?, Id?) {
+  (husband, wife) = (@ids.get(family.value_of("HUSB")), @ids.get(family.value_of("WIFE")))
+  claimants = @partners.get(family.label) else return (husband, wife)
+  others = claimants.filter(id => id != husband and id != wife)
+  (
+    husband else others.first_where(id => @records[id].sex == :male),
+    wife else others.first_where(id => @records[id].sex == :female),
+  )
+}
+
+// Each child, with the family's line about them, which is blank if it leaves them out.
+fn Builder.children_in(self, family: Entry) -> List<(Id, Entry)> {
+  lines = family.parts.filter(part => part.tag == "CHIL")
+  var found = lines.filter_map(line => @ids.get(line.value.trim()).map(id => (id, line)))
+  claimants = @children.get(family.label) else return found
+  for id in claimants {
+    if not found.any(it => it.0 == id) { found.push((id, Entry { tag: "CHIL" })) }
+  }
+
+  found
 }
 
 fn Builder.add_partner(edit self, id: Id, partner: Id?, family: Entry) {

@@ -114,7 +114,7 @@ test "a link is kept even if only the person's own record has it" {
 }
 
 // What a file can say of a child's link to a family, in the child's record or in the family's.
-table Tie          | in_child: Str       | in_family: Str       | is_birth: Bool {
+table Marking      | in_child: Str       | in_family: Str       | is_birth: Bool {
   plain            | ""                  | ""                   | true
   birth            | "2 PEDI Birth"      | ""                   | true
   biological       | "2 PEDI biological" | ""                   | true
@@ -130,20 +130,20 @@ table Tie          | in_child: Str       | in_family: Str       | is_birth: Bool
 type Ends = both | person | family
 
 test "the mother is the first who bore the child, however that's written, and no other is lost" (
-  links: [(Tie, Ends, Ends)],
+  links: [(Marking, Ends, Ends)],
 ) {
   var child = person("C", "Sandy"), others = ""
-  for at, (tie, childs, mothers) in links {
-    if childs != :family or not tie.in_child.is_empty() {
-      child += "1 FAMC @F{at}@\n{tie.in_child}\n"
+  for at, (marking, childs, mothers) in links {
+    if childs != :family or not marking.in_child.is_empty() {
+      child += "1 FAMC @F{at}@\n{marking.in_child}\n"
     }
 
     others += person("M{at}", "Woman{at}.", rest: "1 SEX F")
     if mothers != :family { others += "1 FAMS @F{at}@\n" }
     others += "0 @F{at}@ FAM\n"
     if mothers != :person { others += "1 WIFE @M{at}@\n" }
-    if childs != :person or not tie.in_family.is_empty() {
-      others += "1 CHIL @C@\n{tie.in_family}\n"
+    if childs != :person or not marking.in_family.is_empty() {
+      others += "1 CHIL @C@\n{marking.in_family}\n"
     }
   }
 
