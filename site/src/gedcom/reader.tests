@@ -309,3 +309,22 @@ test "what an event was, and what caused it, are kept" {
   expect notes_in(person("D", "Donald", rest: rest.0)) == [[rest.1]]
   expect notes_in(person("D", "Donald", rest: "1 BIRT\n1 DEAT Y\n2 DATE 1830")) == [[]]
 }
+
+test "a by-name, an age, an address and a regiment are kept" {
+  (rest, note) = each(
+    ("2 NICK Dòmhnall Bàn", "Name: Donald, known as Dòmhnall Bàn"),
+    ("1 DEAT\n2 DATE 1861\n2 AGE 71", "Death: 1861, aged 71"),
+    ("1 RESI\n2 ADDR 3 Bornesketaig", "Residence: 3 Bornesketaig"),
+    ("1 _MILT 42nd Foot\n2 DATE 1815", "Military service: 42nd Foot, 1815"),
+    ("1 GRAD\n2 PLAC Aberdeen", "Graduation: Aberdeen"),
+    ("1 ASSO @M@\n2 RELA godmother", "Associate: Mary, godmother"),
+    ("1 _CLAN Siol Tormoid", "CLAN: Siol Tormoid"),
+  )
+  expect notes_in(person("D", "Donald", rest: rest) + person("M", "Mary"))[0] == [note]
+}
+
+test "a sex is read however it's spelled" {
+  (written, sex) =
+    each(("f", record.Sex.female), ("Male", record.Sex.male), ("U", record.Sex.unknown))
+  expect read_tree(person("D", "Nicol", rest: "1 SEX {written}"), "").tree.records[0].sex == sex
+}
