@@ -328,3 +328,53 @@ test "a sex is read however it's spelled" {
     each(("f", record.Sex.female), ("Male", record.Sex.male), ("U", record.Sex.unknown))
   expect read_tree(person("D", "Nicol", rest: "1 SEX {written}"), "").tree.records[0].sex == sex
 }
+
+// Tags from the standard, and some that no program has used yet.
+const any_events: List<Text> = [
+  "BIRT", "CHR", "DEAT", "OCCU", "NAME", "MARR", "CONF", "DSCR", "PROP", "_NEW", "NEW",
+]
+
+const any_details: List<Text> = [
+  "TYPE", "DATE", "PLAC", "AGE", "ADDR", "CITY", "NICK", "NSFX", "AGNC", "_NEW",
+]
+
+test "whatever is written of a person or a family arrives, under any tag" (
+  events: [(Bool, u8, List<(u8, Bool)>)],
+) {
+  var own = "", joint = "", written = List<Text>()
+  for (is_own, pick, details) in events {
+    var event = "1 {any_events[Int(pick) % any_events.size]} <{written.size}>\n"
+    written.push("<{written.size}>")
+    for at, (detail, is_deeper) in details {
+      level = if is_deeper and at > 0 { 3 } else { 2 }
+      event += "{level} {any_details[Int(detail) % any_details.size]} <{written.size}>\n"
+      written.push("<{written.size}>")
+    }
+
+    if is_own { own += event } else { joint += event }
+  }
+
+  file = "0 @D@ INDI\n{own}" + person("M", "Mary") + family("F", "D", "M", "X") + joint
+  donald = read_tree(file, "").tree.records[0]
+  known = (donald.notes + record.Fact.all.map(fact => Text(donald.fact(fact)))).join(" ")
+  expect written.filter(words => not known.contains(words)) == []
+}
+
+test "a program's own bookkeeping isn't taken for research" {
+  rest = """
+    2 GIVN Donald
+    2 SURN MacLeod
+    1 BIRT
+    2 PLAC Uig
+    3 MAP
+    4 LATI N57.6
+    2 _PRIM Y
+    1 _UID 5C2F
+    1 RIN 12
+    1 OBJE
+    2 FILE donald.jpg
+    1 CHAN
+    2 DATE 1 JAN 2020
+    """
+  expect notes_in(person("D", "Donald /MacLeod/", rest: rest)) == [[]]
+}
