@@ -3,7 +3,7 @@ import ../rules/dates
 import ../rules/record { Record }
 import ./entries { Entry }
 
-// The text of each shared note and the title of each source, by its label.
+// The text of each shared note, the title of each source and the name of each person, by its label.
 pub type Shared = Map<Text, Text>
 
 pub fn shared_texts(file: Entry) -> Shared {
@@ -12,6 +12,7 @@ pub fn shared_texts(file: Entry) -> Shared {
     if entry.label.is_empty() { continue }
     if entry.tag is "NOTE" | "SNOTE" { texts[entry.label] = entry.value }
     if entry.tag == "SOUR" { texts[entry.label] = source_title(entry) }
+    if entry.tag == "INDI" and entry.part("NAME") is some(name) { texts[entry.label] = whole_name(name) }
   }
 
   texts
@@ -29,9 +30,9 @@ pub fn read_person(entry: Entry, shared: Shared) -> Record {
   Record {
     given,
     surname,
-    sex: match entry.value_of("SEX") {
-      "M" => :male
-      "F" => :female
+    sex: match entry.value_of("SEX").upper_ascii() {
+      "M" | "MALE" => :male
+      "F" | "FEMALE" => :female
       else => :unknown
     },
     born: entry.part("BIRT")?.value_of("DATE") else "",
@@ -55,17 +56,22 @@ fn read_name(name: Entry) -> (Text, Text) {
   (given.words().list().join(" "), surname.trim())
 }
 
+fn whole_name(name: Entry) -> Text {
+  (given, surname) = read_name(name)
+  "{given} {surname}".trim()
+}
+
 // Whatever has no field of its own becomes a note, so that it reaches the joined tree too.
 fn read_notes(entry: Entry, shared: Shared) -> List<Text> {
   var notes = List<Text>(), seen = Set<Text>()
   for part in entry.parts {
-    title = event_title(part.tag) else {
+    title = event_title(part.tag) else unknown_title(part, shared) else {
       notes += remarks_in(part, shared)
       continue
     }
 
     is_first = seen.add(title)
-    if not (is_first and fits_a_field(part)) { notes.push(describe(title, part)) }
+    if not (is_first and fits_a_field(part, shared)) { notes.push(describe(title, part, shared)) }
     notes += remarks_about(title.lower_ascii(), part, shared)
   }
 
@@ -77,25 +83,32 @@ pub fn family_notes(family: Entry, spouse: Text?, shared: Shared) -> List<Text> 
   var notes = List<Text>()
   for part in family.parts {
     if part.tag == "CHIL" { continue }
-    title = family_event_title(part.tag)
+    is_link = part.tag is "HUSB" | "WIFE"
+    title: Str? = if is_link { none } else { family_event_title(part.tag) else unknown_title(part, shared) }
     link = if part.tag is "MARR" | "DIV" { " " } else { " with " }
     whom = spouse.map(name => link + name) else ""
-    if title is some(event) { notes.push(describe(event + whom, part)) }
+    if title is some(event) { notes.push(describe(event + whom, part, shared)) }
     notes += remarks_about((title else "family").lower_ascii() + whom, part, shared)
   }
 
   notes
 }
 
-fn fits_a_field(event: Entry) -> Bool {
-  (is_dated, is_placed) = (event.part("DATE") is not none, event.part("PLAC") is not none)
-  says_no_more = event.part("CAUS") is none
-    and (event.value.is_blank() or (event.value == "Y" and (is_dated or is_placed)))
+// A tag that has no title here goes by its own name, unless it says nothing.
+fn unknown_title(event: Entry, shared: Shared) -> Str? {
+  if not is_detail(event.tag) or (value_in(event, shared).is_empty() and details_in(event, shared).is_empty()) { return none }
+  event.tag.trim_prefix("_")
+}
+
+// Whether the record's fields hold all that this line says, if it's the first of its kind.
+fn fits_a_field(event: Entry, shared: Shared) -> Bool {
+  (date, place) = (dates.in_words(event.value_of("DATE")), event.value_of("PLAC"))
+  details = details_in(event, shared)
+  is_bare = event.value.is_blank() or (event.value == "Y" and not details.is_empty())
   match event.tag {
-    "NAME" => true
-    "BIRT" | "DEAT" => says_no_more
-    "CHR" | "BAPM" => says_no_more and not is_placed
-    "OCCU" => not is_dated and not is_placed
+    "NAME" | "OCCU" => details.is_empty()
+    "BIRT" | "DEAT" => is_bare and details.all(it => it == date or it == place)
+    "CHR" | "BAPM" => is_bare and details.all(it => it == date)
     else => false
   }
 }
@@ -120,21 +133,47 @@ fn read_remark(entry: Entry, shared: Shared) -> Text? {
   if entry.tag == "SOUR" { "Source: {text}" } else { text }
 }
 
-// Gives a line such as "Burial: 3 May 1861, Kilmuir". A value of Y only says that it happened.
-fn describe(title: Str, event: Entry) -> Text {
-  value: Text = match event.tag {
-    "NAME" => {
-      (given, surname) = read_name(event)
-      "{given} {surname}".trim()
-    }
-    _ if event.value == "Y" => ""
-    else => event.value
-  }
-
-  kind: Text = if event.tag is "EVEN" | "FACT" { event.value_of("TYPE") } else { "" }
-  date = dates.in_words(event.value_of("DATE"))
-  text = join_known([kind, value, date, event.value_of("PLAC"), event.value_of("CAUS")])
+// Gives a line such as "Burial: 3 May 1861, Kilmuir".
+fn describe(title: Str, event: Entry, shared: Shared) -> Text {
+  text = join_known([value_in(event, shared)] + details_in(event, shared))
   if text.is_empty() { title } else { "{title}: {text}" }
+}
+
+// What's written under a line, at any depth, apart from notes and sources.
+fn details_in(event: Entry, shared: Shared) -> List<Text> {
+  found = event.parts.filter(part => is_detail(part.tag)).flat_map(part => [value_in(part, shared)] + details_in(part, shared))
+
+  // The pieces of a name are often listed again under it.
+  name: Text = if event.tag == "NAME" { whole_name(event) } else { "" }
+  found.filter(text => not text.is_empty() and not name.contains(text))
+}
+
+// A value of Y only says that something happened.
+fn value_in(line: Entry, shared: Shared) -> Text {
+  value = line.value.trim()
+  match line.tag {
+    "NAME" => whole_name(line)
+    "HUSB" => "husband"
+    "WIFE" => "wife"
+    _ if value is "" | "Y" => ""
+    "DATE" => dates.in_words(value)
+    "AGE" => "aged {value}"
+    "NICK" | "_AKA" => "known as {value}"
+    _ if value.starts_with("@") and value.ends_with("@") => shared.get(value) else ""
+    else => value
+  }
+}
+
+// This lists what's left out, so that a tag nobody thought of is kept.
+table is_detail(tag: Str) -> Bool {
+  // These are read in other ways.
+  "NOTE" or "SNOTE" or "SOUR" or "SEX" or "FAMC" or "FAMS" => false
+  // Pictures, and the bookkeeping of the program that wrote the file.
+  "OBJE" or "_PHOTO" or "MAP" or "FORM" or "SUBM" or "ANCI" or "DESI" => false
+  "CHAN" or "CREA" or "_CREA" or "_CRE" or "_UPD" or "SDATE" or "_SDATE" => false
+  "UID" or "_UID" or "_GUID" or "RIN" or "RFN" or "EXID" or "_APID" or "_FSFTID" => false
+  "_COLOR" or "_SENT" or "_PRIM" or "_PREF" => false
+  else => true
 }
 
 fn join_known(parts: [Text]) -> Text { parts.filter(part => not part.is_blank()).join(", ") }
@@ -157,6 +196,16 @@ table event_title(tag: Str) -> Str? {
   "RELI"           => "Religion"
   "TITL"           => "Title"
   "WILL" or "PROB" => "Will"
+  "CONF" => "Confirmation"
+  "GRAD" => "Graduation"
+  "ORDN" => "Ordination"
+  "RETI" => "Retirement"
+  "PROP" => "Property"
+  "DSCR" => "Description"
+  "NCHI" => "Children"
+  "ALIA" => "Alias"
+  "ASSO" => "Associate"
+  "_MILT" or "_MILI" => "Military service"
   "EVEN" or "FACT" => "Event"
   else             => none
 }

@@ -67,6 +67,10 @@ fn Builder.note_family(edit self, id: Id, part: Entry) {
     "FAMS" if not label.is_empty() => @partners.get_or_insert(label, []).push(id)
     "FAMC" if not label.is_empty() => {
       @children.get_or_insert(label, []).push(id)
+      if part.value_of("STAT").lower_ascii() == "challenged" {
+        @records[id].notes.push("Parentage challenged")
+      }
+
       tie = tie_of(part)
       if tie == :birth { return }
       for role in Role.all { @not_by_birth[(id, label, role)] = tie }

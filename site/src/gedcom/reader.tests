@@ -318,6 +318,7 @@ test "a by-name, an age, an address and a regiment are kept" {
     ("1 _MILT 42nd Foot\n2 DATE 1815", "Military service: 42nd Foot, 1815"),
     ("1 GRAD\n2 PLAC Aberdeen", "Graduation: Aberdeen"),
     ("1 ASSO @M@\n2 RELA godmother", "Associate: Mary, godmother"),
+    ("1 FAMC @F@\n2 STAT challenged", "Parentage challenged"),
     ("1 _CLAN Siol Tormoid", "CLAN: Siol Tormoid"),
   )
   expect notes_in(person("D", "Donald", rest: rest) + person("M", "Mary"))[0] == [note]
