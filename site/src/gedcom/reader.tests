@@ -379,3 +379,8 @@ test "a program's own bookkeeping isn't taken for research" {
     """
   expect notes_in(person("D", "Donald /MacLeod/", rest: rest)) == [[]]
 }
+
+test "the researcher is the submitter whom the header names" {
+  submitters = "0 @A@ SUBM\n1 NAME A cousin\n0 @B@ SUBM\n1 NAME Morag\n"
+  expect read_tree("0 HEAD\n1 SUBM @B@\n" + submitters + household, "").tree.researcher == "Morag"
+}
