@@ -24,13 +24,23 @@ pub fn read_tree(text: Str, researcher: Str) -> Reading fails Problem {
     fail Problem.own_ancestor(builder.records[found.line[0]].name())
   }
 
-  submitter = file.part("SUBM")?.value_of("NAME") else ""
+  submitter = submitter_of(file)
   tree = Tree {
     researcher: if submitter.is_empty() { researcher } else { submitter },
     records: builder.records,
   }
 
   Reading { tree, warnings: builder.warnings }
+}
+
+// A file that has taken in other people's trees lists them too, and its header says whose it is.
+fn submitter_of(file: Entry) -> Text {
+  label = file.part("HEAD")?.value_of("SUBM") else ""
+  if file.parts.first_where(it => it.tag == "SUBM" and it.label == label) is some(own) {
+    return own.value_of("NAME")
+  }
+
+  file.part("SUBM")?.value_of("NAME") else ""
 }
 
 type Builder {
