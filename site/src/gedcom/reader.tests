@@ -384,3 +384,20 @@ test "the researcher is the submitter whom the header names" {
   submitters = "0 @A@ SUBM\n1 NAME A cousin\n0 @B@ SUBM\n1 NAME Morag\n"
   expect read_tree("0 HEAD\n1 SUBM @B@\n" + submitters + household, "").tree.researcher == "Morag"
 }
+
+fn name_in(charset: Str, name: [u8], rest: [u8] = []) -> Text {
+  bytes = concat(["0 HEAD\n1 CHAR {charset}\n0 @I@ INDI\n1 NAME ", name, "\n", rest])
+  read_tree(entries.decode(bytes), "").tree.records[0].given
+}
+
+test "a Gaelic name arrives in the encoding that the file declares" {
+  expect name_in("ANSEL", concat(["D", [0xE1], "omhnall"])) == "Dòmhnall"
+  expect name_in("ANSI", concat(["M", [0x92], "Le", [0xF2], "id"])) == "M’Leòid"
+  expect name_in("MACINTOSH", concat(["M", [0x88], "iri"])) == "Màiri"
+  expect name_in("IBMPC", concat(["M", [0x85], "iri"])) == "Màiri"
+}
+
+test "a note that's folded inside a letter doesn't garble the whole file" {
+  expect name_in("UTF-8", "Dòmhnall", rest: concat(["1 NOTE ", [0xC3], "\n2 CONC ", [0xB2]]))
+    == "Dòmhnall"
+}
