@@ -401,3 +401,38 @@ test "a note that's folded inside a letter doesn't garble the whole file" {
   expect name_in("UTF-8", "Dòmhnall", rest: concat(["1 NOTE ", [0xC3], "\n2 CONC ", [0xB2]]))
     == "Dòmhnall"
 }
+
+type Letter = a | a_grave | e_acute | o_grave
+
+// The bytes are from each encoding's own table.
+table bytes_for(charset: Str, letter: Letter) -> List<u8> {
+  _           | :a       => [0x61]
+  "ANSEL"     | :a_grave => [0xE1, 0x61]
+  "ANSEL"     | :e_acute => [0xE2, 0x65]
+  "ANSEL"     | :o_grave => [0xE1, 0x6F]
+  "MACINTOSH" | :a_grave => [0x88]
+  "MACINTOSH" | :e_acute => [0x8E]
+  "MACINTOSH" | :o_grave => [0x98]
+  "IBMPC"     | :a_grave => [0x85]
+  "IBMPC"     | :e_acute => [0x82]
+  "IBMPC"     | :o_grave => [0x95]
+  "UTF-8"     | :a_grave => [0xC3, 0xA0]
+  "UTF-8"     | :e_acute => [0xC3, 0xA9]
+  "UTF-8"     | :o_grave => [0xC3, 0xB2]
+  _           | :a_grave => [0xE0]
+  _           | :e_acute => [0xE9]
+  _           | :o_grave => [0xF2]
+}
+
+test "any name arrives as it was written, in any encoding, wherever it's folded" (
+  letters: [Letter],
+  fold: u8,
+) {
+  (charset, newline) =
+    (each("UTF-8", "ANSEL", "ANSI", "MACINTOSH", "IBMPC"), each("\n", "\r\n", "\r"))
+  name = letters.flat_map(letter => bytes_for(charset, letter))
+  at = Int(fold) % (name.size + 1)
+  folded = concat([name[..at], "{newline}2 CONC ", name[at..]])
+  expect name_in(charset, folded)
+    == letters.map(letter => ["a", "à", "é", "ò"][Int(letter)]).join("")
+}
