@@ -51,7 +51,8 @@ These are only tested: reading GEDCOM, including that every note, source and eve
 - Until a conflicting fact is settled, the first tree's version is shown and downloaded, with the other marked as in conflict. Of two spellings, the first tree's is kept unless you tick the other.
 - "About" means three years each way.
 - Marriages, burials, by-names, ages and whatever else has no field become notes, under any tag, and so do foster, adoptive and disproven parents. So does every note and source under a person or a family. A family's go to both partners, or to the children if it names neither.
-- Of a source, only its title, page and transcript are kept. Pictures are left out, and so is a program's own bookkeeping, which gedcom/people.stet lists. Files may be UTF-8, UTF-16 or Latin-1, and accents in ANSEL will be garbled.
+- Of a source, only its title, page and transcript are kept. Pictures are left out, and so is a program's own bookkeeping, which gedcom/people.stet lists.
+- A file may be in UTF-8 or UTF-16, or in ANSEL, MACINTOSH or IBMPC if its header says so. Anything else is read as Windows-1252.
 - GEDCOM names a child's two parents as a couple, so the download does too. Where neither tree has them as one, a note on the family says so.
 - A large tree's chart shows the nearest relatives of whoever you're looking at. People lists everyone.
 

@@ -11,19 +11,6 @@ pub fn Entry.part(self, tag: Str) -> read Entry? { @parts.first_where(part => pa
 
 pub fn Entry.value_of(self, tag: Str) -> Text { (@part(tag)?.value else "").trim() }
 
-// Family history programs write UTF-8, UTF-16 and Latin-1.
-pub fn decode(bytes: [u8]) -> Text {
-  match bytes.le16(0) else 0 {
-    0xFEFF => Text.from_utf16(bytes[2..].chunks(2).filter_map(unit => unit.le16(0)))
-    0xFFFE => Text.from_utf16(bytes[2..].chunks(2).filter_map(unit => unit.be16(0)))
-    else => if bytes.utf8() is some(text) {
-      text.trim_prefix("\u{FEFF}")
-    } else {
-      Text.from_latin1(bytes)
-    }
-  }
-}
-
 // Returns an entry whose parts are the file's records. Lines that make no sense are skipped.
 pub fn parse(text: Str) -> Entry {
   var open: List<Entry> = [Entry { tag: "" }]

@@ -1,3 +1,5 @@
+import ./encodings
+
 fn person(label: Str, name: Str, rest: Str = "") -> Text {
   "0 @{label}@ INDI\n1 NAME {name}\n{rest}\n"
 }
@@ -186,9 +188,9 @@ test "a file with a loop, or with nobody in it, is refused" {
 }
 
 test "each usual encoding is read" {
-  expect entries.decode([0xEF, 0xBB, 0xBF, 0xC3, 0xB2]) == "ò" and entries.decode([0xF2]) == "ò"
-  expect entries.decode([0xFF, 0xFE, 0xF2, 0]) == "ò"
-    and entries.decode([0xFE, 0xFF, 0, 0xF2]) == "ò"
+  expect encodings.decode([0xEF, 0xBB, 0xBF, 0xC3, 0xB2]) == "ò" and encodings.decode([0xF2]) == "ò"
+  expect encodings.decode([0xFF, 0xFE, 0xF2, 0]) == "ò"
+    and encodings.decode([0xFE, 0xFF, 0, 0xF2]) == "ò"
 }
 
 const lines: List<Text> = [
@@ -387,7 +389,7 @@ test "the researcher is the submitter whom the header names" {
 
 fn name_in(charset: Str, name: [u8], rest: [u8] = []) -> Text {
   bytes = concat(["0 HEAD\n1 CHAR {charset}\n0 @I@ INDI\n1 NAME ", name, "\n", rest])
-  read_tree(entries.decode(bytes), "").tree.records[0].given
+  read_tree(encodings.decode(bytes), "").tree.records[0].given
 }
 
 test "a Gaelic name arrives in the encoding that the file declares" {

@@ -1,7 +1,7 @@
 // The form in which two members load their own files.
 import icons { Icon }
 import uploads
-import ../gedcom/entries
+import ../gedcom/encodings
 import ../gedcom/reader { Problem, Reading }
 import ../rules/archive { Archive, Side, Tree }
 import ../rules/joined { Credit }
@@ -62,7 +62,7 @@ view Slot(side: Side, edit upload: Upload) {
 
     file = files.first() else return
     name = Files.name(file)
-    text = entries.decode((await Files.read_bytes(file)) else [])
+    text = encodings.decode((await Files.read_bytes(file)) else [])
     @upload.reading = reader.read_tree(text, name.cut_last('.').0) catch refusal {
       (@problem, @upload.reading) = (explain(name, refusal), none)
       return
