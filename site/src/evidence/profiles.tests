@@ -24,3 +24,18 @@ test "or by his father, his baptism or his death" {
   expect are_apart([Record { ..man("John"), baptized: "1770" }], younger)
   expect are_apart([Record { ..man("John"), died: "1770" }], younger)
 }
+
+test "a year with its last digit missing doesn't put a man in another century" {
+  expect not are_apart([man("John", born: each("179?", "12 MAR 179?"))], man("John", born: "1792"))
+}
+
+test "namesakes are kept apart however GEDCOM writes their dates" {
+  born = each(
+    "INT 1730 (aged 71)",
+    "@#DJULIAN@ 12 MAR 1730",
+    "ABT @#DGREGORIAN@ 1730",
+    "1728-1732",
+    "12th March 1730",
+  )
+  expect are_apart([man("John", born: born)], man("John", born: "1790"))
+}

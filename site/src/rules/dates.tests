@@ -40,3 +40,8 @@ test "no jumble of words gives a span that runs backward" (picks: [u8]) {
   text = picks.map(pick => vocabulary[Int(pick) % vocabulary.size]).join(" ")
   if Date.read(text) is some(date) { expect date.span.from <= date.span.to }
 }
+
+test "a date isn't shown as something that the researcher didn't write" {
+  expect in_words("1790/95") == "1790/95"
+  expect in_words("FROM 1841 TO 1861") == "from 1841 to 1861"
+}
