@@ -45,3 +45,45 @@ test "a date isn't shown as something that the researcher didn't write" {
   expect in_words("1790/95") == "1790/95"
   expect in_words("FROM 1841 TO 1861") == "from 1841 to 1861"
 }
+
+type Year = Int where 1000 <= it <= 2020
+type Slack = Int where 2 <= it <= 9
+
+test "however a day is written, what's read holds that day" (year: Year, slack: Slack) {
+  truth = span("12 MAR {year}")
+  (earlier, short) = (year - slack, (year % 100).zero_pad(2))
+  readable = [
+    "{year}",
+    "12th March {year}",
+    "12 MAR {year - 1}/{short}",
+    "12 MAR {year - 1}/{year}",
+    "ABT {year + 2}",
+    "{year - 1}?",
+    "BEF {year + slack}",
+    "AFT {earlier}",
+    "BET {earlier} AND {year}",
+    "FROM {earlier} TO {year}",
+    "{earlier}-{year}",
+    "INT {year + 1} (from his age)",
+    "@#DGREGORIAN@ 12 MAR {year}",
+    "ABT @#DJULIAN@ {year}",
+    "JULIAN MAR {year}",
+  ]
+  for text in readable {
+    expect (text, Date.read(text)?.span.contains(truth)) == (text, some(true))
+  }
+
+  // These needn't be read, but mustn't be read wrongly.
+  for text in [
+    "{year / 10}?",
+    "ABT {year / 10}?",
+    "{year / 100}??",
+    "{earlier}/{short}",
+    "{year}/x",
+    "12/3/{year}",
+    "{earlier}-{short}",
+    "{year}-03",
+  ] {
+    expect (text, Date.read(text)?.span.contains(truth) else true) == (text, true)
+  }
+}
