@@ -4,6 +4,9 @@
 const days_in_month = 31
 const days_in_year = 12 * days_in_month
 
+// A smaller number is a later year with a digit missing, as in "179?".
+const earliest_year = 300
+
 const years_in_about = 3
 const years_in_a_life = 100
 
@@ -38,17 +41,36 @@ pub data Date { span: Span, year: Int, words: Text, brief: Text }
 
 pub fn Date.read(text: Str) -> Date? {
   spaced = space_out(text)
+
+  // An interpreted date ends with what it was worked out from, which is kept as it was written.
+  if spaced.strip_prefix("int ") is some(rest) {
+    return Date { ..about(try read_plain(rest.cut('(').0.words().list())), words: text }
+  }
+
+  // The two calendars are only days apart, which matters for the words and not for the span.
   words = spaced.words().list()
+  rest = words.filter(word => word is not ("@#djulian@" | "@#dgregorian@" | "julian" | "gregorian"))
+  date = try read_qualified(rest, text.has('?'))
+  if rest.size == words.size { date } else { Date { ..date, words: text } }
+}
+
+fn read_qualified(words: [Str], is_doubted: Bool) -> Date? {
   if words.find_where(word => word is "and" | "to") is some(middle) and middle > 0 {
     start = if words[0] is "bet" | "between" | "from" { 1 } else { 0 }
-    return between(try read_plain(words[start..middle]), try read_plain(words[middle + 1..]))
+    (first, last) = (try read_plain(words[start..middle]), try read_plain(words[middle + 1..]))
+    range = try between(first, last)
+    return if words[0] == "from" {
+      Date { ..range, words: "from {first.words} to {last.words}" }
+    } else {
+      range
+    }
   }
 
   match try words.first() {
     "abt" | "about" | "c" | "ca" | "circa" | "est" | "cal" => about(try read_plain(words[1..]))
     "bef" | "before" => before(try read_plain(words[1..]))
     "aft" | "after" => after(try read_plain(words[1..]))
-    else => if text.has('?') { about(try read_plain(words)) } else { read_plain(words) }
+    else => if is_doubted { about(try read_plain(words)) } else { read_plain(words) }
   }
 }
 
@@ -63,15 +85,16 @@ fn space_out(text: Str) -> Text {
 
 fn read_plain(words: [Str]) -> Date? {
   match words {
-    [iso] if iso.has('-') => {
-      [year, month, day] = iso.split('-').list() else return none
-      on_day(try day.to_int(), try month.to_int(), try read_year(year))
+    [dashed] if dashed.has('-') => match dashed.split('-').list() {
+      [first, last] => between(in_year(try read_year(first)), in_year(try read_year(last)))
+      [year, month, day] => on_day(try day.to_int(), try month.to_int(), try read_year(year))
+      else => none
     }
     [year] => in_year(try read_year(year))
     [month, year] => in_month(try read_month(month), try read_year(year))
-    [day, month, year] if day.to_int() is some(number) =>
+    [day, month, year] if read_day(day) is some(number) =>
       on_day(number, try read_month(month), try read_year(year))
-    [month, day, year] => on_day(try day.to_int(), try read_month(month), try read_year(year))
+    [month, day, year] => on_day(try read_day(day), try read_month(month), try read_year(year))
     else => none
   }
 }
@@ -80,8 +103,14 @@ fn read_plain(words: [Str]) -> Date? {
 fn read_year(word: Str) -> Int? {
   (first, second) = word.cut('/')
   year = try first.to_int()
-  if not 100 <= year <= 9999 or (second else "").has('/') { return none }
-  if second is none { year } else { year + 1 }
+  if not earliest_year <= year <= 9999 { return none }
+  ending = second else return year
+  if not ending.is_empty() and "{year + 1}".ends_with(ending) { year + 1 } else { none }
+}
+
+fn read_day(word: Str) -> Int? {
+  (["st", "nd", "rd", "th"].filter_map(ending => word.strip_suffix(ending)).first()
+    else word).to_int()
 }
 
 fn read_month(word: Str) -> Int? {
