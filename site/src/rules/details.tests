@@ -46,3 +46,10 @@ test "undoing a match gives each record back its own facts and notes" {
   work.undo(pair)
   expect [0, 1].map(id => (details_of(work, id), notes_of(work, id))) == before
 }
+
+test "two places, or two clans, are a conflict even if their names are alike" {
+  expect outcome(:deathplace, "Glasgow", "New Glasgow, Nova Scotia")
+    == "Glasgow from first, conflict"
+  expect outcome(:birthplace, "Port Glasgow", "Glasgow") == "Port Glasgow from first, conflict"
+  expect outcome(:surname, "MacLean", "MacLennan") == "MacLean from first, conflict"
+}
