@@ -53,3 +53,28 @@ test "two places, or two clans, are a conflict even if their names are alike" {
   expect outcome(:birthplace, "Port Glasgow", "Glasgow") == "Port Glasgow from first, conflict"
   expect outcome(:surname, "MacLean", "MacLennan") == "MacLean from first, conflict"
 }
+
+// Each line has one place, from its barest name to its fullest.
+const places: List<List<Text>> = [
+  ["Glasgow", "GLASGOW, Lanarkshire", "Glasgow, County of Lanarkshire, Scotland"],
+  ["New Glasgow", "New Glasgow, Nova Scotia"],
+  ["Port Glasgow", "Port Glasgow, Renfrewshire"],
+  ["Skye", "Kilmuir, Isle of Skye", "Kilmuir Parish, Skye, , Scotland"],
+  ["Skye Glen", "Skye Glen, Cape Breton"],
+  ["Berwick"],
+  ["North Berwick"],
+  ["North Uist"],
+  ["South Uist, North Lochboisdale"],
+]
+
+test "a place fits its own fuller names, and is in conflict with every other" {
+  fact = each(Fact.birthplace, Fact.deathplace)
+  for at, spellings in places {
+    for other_at, others in places {
+      for (one, other) in spellings.flat_map(one => others.map(other => (one, other))) {
+        is_conflict = reconcile(fact, one, other, none)?.standing == :conflict
+        expect (one, other, is_conflict) == (one, other, at != other_at)
+      }
+    }
+  }
+}

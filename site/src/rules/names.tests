@@ -40,3 +40,23 @@ test "no form belongs to two names" {
 
 expect covers(words_of("Kilmuir, Skye"), words_of("KILMUIR"))
 expect not covers(words_of("Kilmuir, Skye"), words_of("Snizort, Skye"))
+
+const clans = """
+  Beaton Buchan Buchanan Cameron Campbell Chisholm Davidson Farquharson Ferguson Forbes Fraser
+  Gillies Gordon Graham Grant Gunn Henderson Lamont MacAlister MacAlpine MacArthur MacAskill
+  MacAulay MacBain MacBeth MacCallum MacColl MacCrimmon MacCuish MacDonald MacDougall MacDuff
+  MacEachern MacEwan MacFadyen MacFarlane MacGillivray MacGregor MacInnes MacIntosh MacIntyre
+  MacIsaac MacIver MacKay MacKellar MacKenna MacKenzie MacKinlay MacKinnon MacLachlan MacLaren
+  MacLean MacLellan MacLennan MacLeod MacMillan MacMullin MacNab MacNair MacNaughton MacNeil
+  MacPhail MacPhee MacPherson MacQuarrie MacQueen MacRae MacRaild MacSween MacTavish Martin
+  Matheson Menzies Morrison Munro Murchison Murray Nicolson Robertson Robinson Ross Stewart
+  """
+
+test "no clan's name is taken for another's" {
+  all = clans.words().list()
+  expect all.flat_map(
+    one => all
+      .filter(other => one < other and surname(one, other).is_alike())
+      .map(other => "{one} {other}")
+  ) == []
+}
