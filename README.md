@@ -50,6 +50,7 @@ These are only tested: reading GEDCOM, including that every note, source and eve
 - A parent who was set aside still counts when looking for a loop, so that the choice can always be changed.
 - Until a conflicting fact is settled, the first tree's version is shown and downloaded, with the other marked as in conflict. Of two spellings, the first tree's is kept unless you tick the other.
 - "About" means three years each way.
+- Places are compared between their commas, so "Kilmuir, Skye" fits "Skye" and "New Glasgow" conflicts with "Glasgow". The page has no map, so "Inverness, Cape Breton" fits "Inverness".
 - Marriages, burials, by-names, ages and whatever else has no field become notes, under any tag, and so do foster, adoptive and disproven parents. So does every note and source under a person or a family. A family's go to both partners, or to the children if it names neither.
 - Of a source, only its title, page and transcript are kept. Pictures are left out, and so is a program's own bookkeeping, which gedcom/people.stet lists.
 - A file may be in UTF-8 or UTF-16, or in ANSEL, MACINTOSH or IBMPC if its header says so. Anything else is read as Windows-1252.

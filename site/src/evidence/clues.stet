@@ -5,7 +5,7 @@ import ../rules/dates { Span, in_words }
 import ../rules/details { fuller_side }
 import ../rules/merge { Merge }
 import ../rules/names { Likeness }
-import ../rules/record { Fact, Id, Role }
+import ../rules/record { Fact, Id, Kind, Role }
 import ../wording
 import ./profiles { Profile, are_generations_apart, could_be_one, is_close, share_a_name }
 
@@ -64,8 +64,8 @@ fn own_clues(work: Merge, known: [Profile], pair: Pair) -> List<Clue> {
     date_clue("death", first.death, second.death, 2),
     early_death_clue(known, first, second, a.died),
     early_death_clue(known, second, first, b.died),
-    phrase_clue("birthplaces", a.birthplace, b.birthplace),
-    phrase_clue("occupations", a.occupation, b.occupation),
+    phrase_clue("birthplaces", :place, a.birthplace, b.birthplace),
+    phrase_clue("occupations", :phrase, a.occupation, b.occupation),
   ]
   found.filter_map(it => it)
 }
@@ -109,9 +109,9 @@ fn early_death_clue(known: [Profile], one: Profile, other: Profile, died: Str) -
   clue(-6, "One was dead ({in_words(died)}) before the other's child was born")
 }
 
-fn phrase_clue(what: Str, a: Str, b: Str) -> Clue? {
+fn phrase_clue(what: Str, kind: Kind, a: Str, b: Str) -> Clue? {
   if a.is_empty() or b.is_empty() { return none }
-  if fuller_side(:phrase, a, b) is none {
+  if fuller_side(kind, a, b) is none {
     clue(-1, "The {what} differ")
   } else {
     clue(1, "The {what} fit")

@@ -83,6 +83,7 @@ fn says_as_much(kind: Kind, text: Str, other: Str) -> Bool {
     }
     :surname => Name.surname(text).covers(Name.surname(other))
     :date => Date.read(text) is some(a) and Date.read(other) is some(b) and b.span.contains(a.span)
+    :place => names.covers_place(text, other)
     :phrase => names.covers(names.words_of(text), names.words_of(other))
   }
 }

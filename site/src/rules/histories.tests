@@ -18,9 +18,9 @@ table text_for(kind: Kind, word: Word) -> Str {
   :date       | :plain    => "1790"
   :date       | :fitting  => "ABT 1791"
   :date       | :clashing => "1820"
-  :phrase     | :plain    => "Skye"
-  :phrase     | :fitting  => "Kilmuir, Skye"
-  :phrase     | :clashing => "Glasgow"
+  _           | :plain    => "Skye"
+  _           | :fitting  => "Kilmuir, Skye"
+  _           | :clashing => "Glasgow"
 }
 
 // Each number picks a relative from those who fit.

@@ -50,6 +50,7 @@ pub const given_names = """
   Rachel Raonaid
   """
 
+// Two surnames that are only a slip apart, as MacLean and MacLennan are, each need a line.
 pub const surnames = """
   Beaton Bethune Peutan
   Cameron Camshron
@@ -61,6 +62,8 @@ pub const surnames = """
   MacKenzie MacCoinnich
   MacKinnon MacFhionghain
   MacLean MacGillEain MacLaine MacLane
+  MacLellan MacLelland MacClellan
+  MacLennan MacClennan
   MacLeod MacLeoid MacCloud MacLoud
   MacNeil MacNeill MacNeal MacNiel
   MacRae MacRath MacCrae

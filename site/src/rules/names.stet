@@ -102,5 +102,21 @@ pub fn words_of(phrase: Str) -> List<Text> {
     .map(word => Text(word))
 }
 
-// Whether the first says all that the second does, as "Kilmuir, Skye" does of "Kilmuir".
+// Whether the first says all that the second does, as "Tenant farmer" does of "Farmer".
 pub fn covers(fuller: [Text], shorter: [Text]) -> Bool { shorter.all(word => fuller.has(word)) }
+
+// Places are compared a whole part at a time, since "Kilmuir, Skye" is in Skye but "New Glasgow"
+// isn't in Glasgow.
+pub fn covers_place(fuller: Str, shorter: Str) -> Bool {
+  own = parts_of(fuller)
+  parts_of(shorter).all(part => own.has(part)) or words_of(fuller) == words_of(shorter)
+}
+
+fn parts_of(place: Str) -> List<List<Text>> {
+  parts = place.split(',').list().map(part => words_of(part).filter(word => not is_filler(word)))
+  parts.filter(words => not words.is_empty())
+}
+
+fn is_filler(word: Str) -> Bool {
+  word is "the" | "of" | "isle" | "island" | "parish" | "county"
+}

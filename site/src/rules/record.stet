@@ -12,7 +12,7 @@ pub table Role | label: Str | sex: Sex {
 }
 
 // The kind of a fact decides how two versions of it are compared.
-pub type Kind = given_name | surname | date | phrase
+pub type Kind = given_name | surname | date | place | phrase
 
 pub table Fact | label: Str       | kind: Kind {
   given        | "Given name"     | :given_name
@@ -20,9 +20,9 @@ pub table Fact | label: Str       | kind: Kind {
   sex          | "Sex"            | :phrase
   born         | "Born"           | :date
   baptized     | "Baptized"       | :date
-  birthplace   | "Birthplace"     | :phrase
+  birthplace   | "Birthplace"     | :place
   died         | "Died"           | :date
-  deathplace   | "Place of death" | :phrase
+  deathplace   | "Place of death" | :place
   occupation   | "Occupation"     | :phrase
 }
 
