@@ -138,3 +138,11 @@ test "from any one ancestor, the proposals join two copies of a whole family" (
 
   expect work.accepted().map(pair => pair.first).sorted() == family_of(records, start)
 }
+
+test "a father is proposed though one tree gives him a title, or only an initial" {
+  written = each("Rev. John", "Sir John", "J.")
+  son = families.man("Neil", father: 0)
+  var work = Merge(archive_of([families.man("John"), son], [families.man(written), son]))
+  work.accept(Pair { first: 1, second: 3 }, Map())
+  expect ids(work) == [(0, 2)]
+}
