@@ -60,3 +60,16 @@ test "no clan's name is taken for another's" {
       .map(other => "{one} {other}")
   ) == []
 }
+
+test "a title changes nothing about which names are alike, and an initial proves nothing" {
+  title = each("Rev.", "Rev. Dr", "Sir", "Capt.", "Col", "Lady", "Mrs")
+  firsts = name_forms.given_names.lines().map(line => Text(line.cut(' ').0))
+  for one in firsts {
+    for other in firsts {
+      expect given("{title} {one}", other).is_alike() == (one == other)
+      expect given("{title} {one}", "{title} {other}").is_alike() == (one == other)
+    }
+
+    expect given("{one[..1]}.", one) == :unknown and given("Z.", one) == :different
+  }
+}
