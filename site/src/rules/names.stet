@@ -23,8 +23,17 @@ fn families(forms: Str) -> Map<Text, Int> {
   found
 }
 
-// Of several given names, the first is the one that's compared.
-pub fn Name.given(text: Str) -> Name { make_name(text, text.trim().cut(' ').0, given_families) }
+// Of several given names, the first is the one that's compared. A title isn't one, unless it's all
+// that there is.
+pub fn Name.given(text: Str) -> Name {
+  words = text.words().list()
+  make_name(text, words.first_where(word => not is_title(word)) else text.trim(), given_families)
+}
+
+fn is_title(word: Str) -> Bool {
+  bare = word.trim_suffix(".").lower_ascii()
+  name_forms.titles.words().list().has(bare)
+}
 
 pub fn Name.surname(text: Str) -> Name { make_name(text, text, surname_families) }
 
@@ -39,12 +48,17 @@ pub fn Name.compare(self, other: Name) -> Likeness {
   if @whole == other.whole { return :same }
   if @word == other.word { return :partial }
   if @sound == other.sound { return :respelled }
+  if @is_initial_of(other) or other.is_initial_of(self) { return :unknown }
   if @family is not none and other.family is not none {
     if @family != other.family { return :different }
     if not is_slip(@sound, other.sound) { return :translated }
   }
 
   if is_slip(@sound, other.sound) { :respelled } else { :different }
+}
+
+fn Name.is_initial_of(self, other: Name) -> Bool {
+  @sound.size == 1 and other.word.starts_with(@word.trim_suffix("."))
 }
 
 // Whether the other is a form of this name, or only stands in for one, as "Unknown" does.
