@@ -11,9 +11,9 @@ const rivals_weighed = 3
 // The pairs that are at least likely, with the best first.
 pub fn find_lookalikes(work: Merge, known: [Profile]) -> List<Pair> {
   first_size = work.archive().first_size
-  second_groups = by_first_name(work, first_size, known.size)
+  second_groups = by_first_name(known, first_size, known.size)
   var scored = List<(Int, Pair)>()
-  for group in by_first_name(work, 0, first_size) {
+  for group in by_first_name(known, 0, first_size) {
     name = known[group[0]].given
     rivals =
       second_groups.filter(ids => name.compare(known[ids[0]].given).is_alike()).flat_map(ids => ids)
@@ -26,10 +26,10 @@ pub fn find_lookalikes(work: Merge, known: [Profile]) -> List<Pair> {
   scored.sorted_by(it => -it.0).map(it => it.1)
 }
 
-fn by_first_name(work: Merge, from: Id, to: Id) -> List<List<Id>> {
+fn by_first_name(known: [Profile], from: Id, to: Id) -> List<List<Id>> {
   var groups = Map<Text, List<Id>>()
   for id in from..to {
-    groups.get_or_insert(work.record(id).given.cut(' ').0, []).push(id)
+    groups.get_or_insert(known[id].given.word, []).push(id)
   }
 
   groups.values()

@@ -140,9 +140,15 @@ test "from any one ancestor, the proposals join two copies of a whole family" (
 }
 
 test "a father is proposed though one tree gives him a title, or only an initial" {
-  written = each("Rev. John", "Sir John", "J.")
+  written = each("Rev. John", "Sir John", "J.", "Mr")
   son = families.man("Neil", father: 0)
   var work = Merge(archive_of([families.man("John"), son], [families.man(written), son]))
   work.accept(Pair { first: 1, second: 3 }, Map())
   expect ids(work) == [(0, 2)]
+}
+
+test "the search for a first ancestor finds each of two ministers" {
+  ministers = [families.man("Rev. John", born: "1760"), families.man("Rev. Neil", born: "1762")]
+  expect ids(Merge(archive_of(ministers, ministers))).sorted() == [(0, 2), (1, 3)]
+  expect ids(Merge(archive_of(ministers, [families.man("Neil", born: "1762")]))) == [(1, 2)]
 }

@@ -9,7 +9,7 @@ pub type Likeness = same | respelled | translated | partial | different | unknow
 pub fn Likeness.is_alike(self) -> Bool { self is not (:different | :unknown) }
 
 // A name that's ready to compare. `family` is its line in name_forms, if it has one.
-pub type Name { whole: Text, word: Text, sound: Text, family: Int? }
+pub type Name { whole: Text, pub readonly word: Text, sound: Text, family: Int?, is_title: Bool }
 
 const given_families = families(name_forms.given_names)
 const surname_families = families(name_forms.surnames)
@@ -27,20 +27,17 @@ fn families(forms: Str) -> Map<Text, Int> {
 // that there is.
 pub fn Name.given(text: Str) -> Name {
   words = text.words().list()
-  make_name(text, words.first_where(word => not is_title(word)) else text.trim(), given_families)
+  make_name(text, words.first_where(word => not is_a_title(word)) else text.trim(), given_families)
 }
 
-fn is_title(word: Str) -> Bool {
-  bare = word.trim_suffix(".").lower_ascii()
-  name_forms.titles.words().list().has(bare)
-}
+fn is_a_title(word: Str) -> Bool { name_forms.titles.has(word.trim_suffix(".").lower_ascii()) }
 
 pub fn Name.surname(text: Str) -> Name { make_name(text, text, surname_families) }
 
 fn make_name(whole: Str, word: Str, known: Map<Text, Int>) -> Name {
   is_placeholder = word.lower_ascii() is "unknown" | "nn" | "n.n."
   sound: Text = if is_placeholder { "" } else { sound_of(word) }
-  Name { whole, word, sound, family: known.get(sound) }
+  Name { whole, word, sound, family: known.get(sound), is_title: is_a_title(word) }
 }
 
 pub fn Name.compare(self, other: Name) -> Likeness {
@@ -48,6 +45,7 @@ pub fn Name.compare(self, other: Name) -> Likeness {
   if @whole == other.whole { return :same }
   if @word == other.word { return :partial }
   if @sound == other.sound { return :respelled }
+  if @is_title or other.is_title { return :unknown }
   if @is_initial_of(other) or other.is_initial_of(self) { return :unknown }
   if @family is not none and other.family is not none {
     if @family != other.family { return :different }
