@@ -34,6 +34,16 @@ test "two tabs work on one tree" {
   expect tally(other) == "11 only Ishbel's, 0 in both, 8 only Hamish's"
 }
 
+test "a tick isn't lost when another tab answers a different question" {
+  one = open_macleods()
+  one.click("Calum: 1863")
+  other = open_tab("/")
+  other.click("Later")
+  other.click("Different people")
+  one.click("Same person")
+  expect one.texts(css(".person[data-record='4'] .years")) == ["1790–1863"]
+}
+
 test "starting over asks first, and then lasts" {
   tab = open_macleods()
   tab.click("Same person")
