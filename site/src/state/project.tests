@@ -44,6 +44,23 @@ test "a tick isn't lost when another tab answers a different question" {
   expect one.texts(css(".person[data-record='4'] .years")) == ["1790–1863"]
 }
 
+test "whatever is under way in one tab is still there when another has been and gone" {
+  one = open_macleods()
+  match each("tick", "later", "pick", "person", "panel") {
+    "tick" => one.click("Calum: 1863")
+    "later" => one.click("Later")
+    "pick" => one.click("grandfather, c.1730–1801")
+    "person" => one.click(steps.card(4))
+    else => open_panel(one, "Decisions")
+  }
+
+  before = (one.texts(css("aside")), one.texts(css("[aria-pressed=true]")))
+  other = open_tab("/")
+  other.click("Same person")
+  other.click("Undo last match")
+  expect (one.texts(css("aside")), one.texts(css("[aria-pressed=true]"))) == before
+}
+
 test "starting over asks first, and then lasts" {
   tab = open_macleods()
   tab.click("Same person")
