@@ -53,9 +53,10 @@ fn take_up(next: Merge) {
   if are_new_trees {
     @known = profiles_of(next.archive())
     @alike = lookalikes_in(next.archive(), @known)
+    review.reset()
+  } else {
+    review.drop_answered_pick()
   }
-
-  review.reset()
 }
 
 // The search ignores the decisions, so that it finds the same pairs after a reload.

@@ -136,6 +136,11 @@ pub fn undo_last() {
   pick(pair)
 }
 
+// Another tab may have answered the question that was picked in this one.
+pub fn drop_answered_pick() {
+  if @picked is some(pair) and project.work.decisions.has(pair) { @picked = none }
+}
+
 pub fn reset() {
   (@picked, @put_off, @drafts) = (none, [], Map())
   @resets += 1
