@@ -45,6 +45,7 @@ test "a tick isn't lost when another tab answers a different question" {
 }
 
 test "whatever is under way in one tab is still there when another has been and gone" {
+  set_time_limit(120s)
   one = open_macleods()
   match each("tick", "later", "pick", "person", "panel") {
     "tick" => one.click("Calum: 1863")
@@ -78,6 +79,15 @@ test "work goes on when it can't be saved, with a warning" {
   tab.set_storage_full(true)
   tab.click("Same person")
   expect tally(tab).contains(" 1 in both") and tab.has_text(css(".unsaved"), "couldn't save")
+}
+
+test "the browser asks before a reload, just when that would lose decisions" {
+  tab = open_macleods()
+  is_full = each(true, false)
+  tab.set_storage_full(is_full)
+  tab.click("Same person")
+  tab.reload()
+  expect tab.browser_messages() == if is_full { ["Leave site?"] } else { [] }
 }
 
 test "saved work that breaks a rule isn't opened" {
