@@ -15,7 +15,7 @@ A web page on which two members of a clan society join their family trees, outwa
 4. Settle the facts that conflict. Where two versions only differ, as "about 1791" and "12 March 1790" do, the fuller is kept unless you tick the other.
 5. Download the joined tree as GEDCOM, in which every fact, note and link carries its researcher.
 
-Any decision can be undone under Decisions, and U undoes the last. The work is saved in the browser as you go.
+Any decision can be undone under Decisions, and U undoes the last. The work is saved in the browser as you go. A browser has about 5 MB for that, which thousands of people with long notes can fill. The page then says so, and asks before you leave.
 
 ## The rules, and what's proved
 

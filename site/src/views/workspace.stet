@@ -1,5 +1,6 @@
 // The screen on which the trees are joined.
 import icons { Icon }
+import router
 import widgets/dialog
 import widgets/tabs
 import ../rules/joined { Credit }
@@ -11,6 +12,12 @@ import ./register { Register }
 import ./side_panel { SidePanel }
 
 pub view Workspace() {
+  task guard_unsaved_work {
+    run while project.has_save_failed
+
+    await router.ask_before_leaving("This browser couldn't save your work. Leave anyway?")
+  }
+
   <div class="workspace">
     <header>
       <h1>"Two family trees, joined"</h1>
