@@ -28,9 +28,7 @@ pub fn find_lookalikes(work: Merge, known: [Profile]) -> List<Pair> {
 
 fn by_first_name(known: [Profile], from: Id, to: Id) -> List<List<Id>> {
   var groups = Map<Text, List<Id>>()
-  for id in from..to {
-    groups.get_or_insert(known[id].given.word, []).push(id)
-  }
+  for id in from..to { groups.get_or_insert(known[id].given.word, []).push(id) }
 
   groups.values()
 }

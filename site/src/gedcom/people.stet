@@ -12,7 +12,9 @@ pub fn shared_texts(file: Entry) -> Shared {
     if entry.label.is_empty() { continue }
     if entry.tag is "NOTE" | "SNOTE" { texts[entry.label] = entry.value }
     if entry.tag == "SOUR" { texts[entry.label] = source_title(entry) }
-    if entry.tag == "INDI" and entry.part("NAME") is some(name) { texts[entry.label] = whole_name(name) }
+    if entry.tag == "INDI" and entry.part("NAME") is some(name) {
+      texts[entry.label] = whole_name(name)
+    }
   }
 
   texts
@@ -84,7 +86,12 @@ pub fn family_notes(family: Entry, spouse: Text?, shared: Shared) -> List<Text> 
   for part in family.parts {
     if part.tag == "CHIL" { continue }
     is_link = part.tag is "HUSB" | "WIFE"
-    title: Str? = if is_link { none } else { family_event_title(part.tag) else unknown_title(part, shared) }
+    title: Str? = if is_link {
+      none
+    } else {
+      family_event_title(part.tag) else unknown_title(part, shared)
+    }
+
     link = if part.tag is "MARR" | "DIV" { " " } else { " with " }
     whom = spouse.map(name => link + name) else ""
     if title is some(event) { notes.push(describe(event + whom, part, shared)) }
@@ -96,7 +103,11 @@ pub fn family_notes(family: Entry, spouse: Text?, shared: Shared) -> List<Text> 
 
 // A tag that has no title here goes by its own name, unless it says nothing.
 fn unknown_title(event: Entry, shared: Shared) -> Str? {
-  if not is_detail(event.tag) or (value_in(event, shared).is_empty() and details_in(event, shared).is_empty()) { return none }
+  if not is_detail(event.tag)
+      or (value_in(event, shared).is_empty() and details_in(event, shared).is_empty()) {
+    return none
+  }
+
   event.tag.trim_prefix("_")
 }
 
@@ -141,7 +152,9 @@ fn describe(title: Str, event: Entry, shared: Shared) -> Text {
 
 // What's written under a line, at any depth, apart from notes and sources.
 fn details_in(event: Entry, shared: Shared) -> List<Text> {
-  found = event.parts.filter(part => is_detail(part.tag)).flat_map(part => [value_in(part, shared)] + details_in(part, shared))
+  found = event.parts
+    .filter(part => is_detail(part.tag))
+    .flat_map(part => [value_in(part, shared)] + details_in(part, shared))
 
   // The pieces of a name are often listed again under it.
   name: Text = if event.tag == "NAME" { whole_name(event) } else { "" }
@@ -173,41 +186,41 @@ table is_detail(tag: Str) -> Bool {
   "CHAN" or "CREA" or "_CREA" or "_CRE" or "_UPD" or "SDATE" or "_SDATE" => false
   "UID" or "_UID" or "_GUID" or "RIN" or "RFN" or "EXID" or "_APID" or "_FSFTID" => false
   "_COLOR" or "_SENT" or "_PRIM" or "_PREF" => false
-  else => true
+  else                                      => true
 }
 
 fn join_known(parts: [Text]) -> Text { parts.filter(part => not part.is_blank()).join(", ") }
 
 table event_title(tag: Str) -> Str? {
-  "NAME"           => "Name"
-  "BIRT"           => "Birth"
-  "CHR" or "BAPM"  => "Baptism"
-  "DEAT"           => "Death"
-  "BURI"           => "Burial"
-  "CREM"           => "Cremation"
-  "ADOP"           => "Adoption"
-  "OCCU"           => "Occupation"
-  "RESI"           => "Residence"
-  "CENS"           => "Census"
-  "EMIG"           => "Emigration"
-  "IMMI"           => "Immigration"
-  "NATU"           => "Naturalization"
-  "EDUC"           => "Education"
-  "RELI"           => "Religion"
-  "TITL"           => "Title"
-  "WILL" or "PROB" => "Will"
-  "CONF" => "Confirmation"
-  "GRAD" => "Graduation"
-  "ORDN" => "Ordination"
-  "RETI" => "Retirement"
-  "PROP" => "Property"
-  "DSCR" => "Description"
-  "NCHI" => "Children"
-  "ALIA" => "Alias"
-  "ASSO" => "Associate"
+  "NAME"             => "Name"
+  "BIRT"             => "Birth"
+  "CHR" or "BAPM"    => "Baptism"
+  "DEAT"             => "Death"
+  "BURI"             => "Burial"
+  "CREM"             => "Cremation"
+  "ADOP"             => "Adoption"
+  "OCCU"             => "Occupation"
+  "RESI"             => "Residence"
+  "CENS"             => "Census"
+  "EMIG"             => "Emigration"
+  "IMMI"             => "Immigration"
+  "NATU"             => "Naturalization"
+  "EDUC"             => "Education"
+  "RELI"             => "Religion"
+  "TITL"             => "Title"
+  "WILL" or "PROB"   => "Will"
+  "CONF"             => "Confirmation"
+  "GRAD"             => "Graduation"
+  "ORDN"             => "Ordination"
+  "RETI"             => "Retirement"
+  "PROP"             => "Property"
+  "DSCR"             => "Description"
+  "NCHI"             => "Children"
+  "ALIA"             => "Alias"
+  "ASSO"             => "Associate"
   "_MILT" or "_MILI" => "Military service"
-  "EVEN" or "FACT" => "Event"
-  else             => none
+  "EVEN" or "FACT"   => "Event"
+  else               => none
 }
 
 table family_event_title(tag: Str) -> Str? {

@@ -50,7 +50,10 @@ pub const given_names = """
   Rachel Raonaid
   """
 
-pub const titles: List<Text> = ["rev", "revd", "reverend", "dr", "sir", "lady", "mr", "mrs", "miss", "capt", "captain", "col", "colonel", "lt"]
+pub const titles: List<Text> = [
+  "rev", "revd", "reverend", "dr", "sir", "lady", "mr", "mrs", "miss", "capt", "captain", "col",
+  "colonel", "lt",
+]
 
 // Two surnames that are only a slip apart, as MacLean and MacLennan are, each need a line.
 pub const surnames = """
