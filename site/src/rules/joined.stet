@@ -157,12 +157,30 @@ pub fn children(work: Merge, id: Id) -> List<Link> {
     }
   }
 
-  people(work).flat_map(child => {
-    links = Role.all.filter_map(role => parent(work, child, role))
-    links
-      .filter(link => link.person == person_of(work, id))
-      .map(link => Link { ..link, person: child })
-  })
+  claim every child in people(work) {
+    every role: Role {
+      if parent(work, child, role) is some(link) and link.person == person_of(work, id) {
+        result.has(Link { ..link, person: child })
+      }
+    }
+  }
+
+  people(work).flat_map(child => links_down(work, person_of(work, id), child))
+}
+
+fn links_down(work: Merge, person: Id, child: Id) -> List<Link> {
+  claim every link in result {
+    link.person == child and any role: Role { parent(work, child, role) == Link { ..link, person } }
+  }
+
+  claim every role: Role {
+    if parent(work, child, role) is some(link) and link.person == person {
+      result.has(Link { ..link, person: child })
+    }
+  }
+
+  links = Role.all.filter_map(role => parent(work, child, role))
+  links.filter(link => link.person == person).map(link => Link { ..link, person: child })
 }
 
 pub fn spouses(work: Merge, id: Id) -> List<Link> {
@@ -187,6 +205,15 @@ fn named_spouses(work: Merge, id: Id, side: Side) -> List<Id> {
 
   own = record_on(work, id, side) else return []
   work.record(own).spouses.map(named => person_of(work, named))
+}
+
+// Two records are one person in the joined tree just when the members accepted that pair.
+pub proof fn only_an_accepted_pair_is_one_person(work: Merge, a: Id, b: Id) {
+  require work.archive().has(a) and work.archive().has(b) and a < b
+  claim (person_of(work, a) == person_of(work, b))
+    == (work.decisions.get(Pair { first: a, second: b }) is some(:same(_)))
+  claim person_of(work, a) != person_of(work, b)
+    or work.archive().side_of(a) != work.archive().side_of(b)
 }
 
 // Whichever of a person's records is asked, and about either parent, only one woman is found.
