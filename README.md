@@ -7,6 +7,13 @@ A web page on which two members of a clan society join their family trees, outwa
     stet prove          # proves the claims
     stet release        # writes the site to site/dist
 
+## Questions for the owner
+
+- **Should larger trees be saved?** Work is kept in about 5 MB of the browser's storage, which holds two trees of 3,000 people only if their notes are short. Larger work has to be finished in one sitting, since the download doesn't hold the decisions. The browser's database would lift the limit.
+- **Should a marriage be a fact to settle?** It's a note, so if the trees give it two dates, both are kept and no conflict is listed. The same goes for burials.
+- **Should sources be kept whole?** Their authors, publishers and pictures are left out, since they'd be copied into every citation.
+- **May "Angus" be "John Angus"?** Only first names are compared, so that pair has to be matched by hand. Comparing every name would also propose more brothers.
+
 ## Using it
 
 1. Load two GEDCOM files, or try a pair of invented trees.
@@ -25,7 +32,7 @@ These are proved for any trees and any decisions, in every call that returns:
 
 - **Nobody has two birth mothers** in the joined tree. If earlier decisions have made the two records' mothers different women, the match is refused until one is chosen, and the chosen one is then the mother. The same goes for fathers.
 - **Two people in the same tree are never joined,** even through a third.
-- **Two records are joined only if that very pair was accepted.** Accepting, rejecting or undoing one pair changes no other, and settling one thing forgets no other choice.
+- **Two records are joined only if that very pair was accepted.** Accepting, rejecting or undoing one pair changes no other, and settling one thing forgets no other choice. The answer that was just given is the next to be undone.
 - **Only the members accept a pair.** Nothing can join their records but the Same person button, the keyboard's handler and opening saved work. Which key accepts, and that it's the pair on the screen, are only tested.
 - **Undoing a match restores both records.** No decision changes a record. Undoing forgets that one match, with what was settled under it, and each record again has just its own facts, notes, spouses and parents.
 - **Each tree arrives whole,** with its records and links on its own side and under its researcher's name. That begins once the file has been read.
@@ -41,10 +48,13 @@ These are proved for any trees and any decisions, in every call that returns:
 
 The claims about the button, the dialog and the network are in app.stet, and assume that Stet's runtime behaves as it says.
 
-These are only tested: reading GEDCOM, including that every note, source and event listed below arrives; how dates and names are read and weighed; the search for a first ancestor and the order of proposals; sharing work between tabs; the chart; and all that the page shows. The download, the proposals and saving are tested on generated trees and decisions. The largest trees tested have 3,000 people each.
+These are only tested: reading GEDCOM, including its encodings and that every note, source and event arrives; how dates, names and places are read and weighed; the search for a first ancestor and the order of proposals; sharing work between tabs; the chart; and all that the page shows. The download, the proposals and saving are tested on generated trees and decisions. The largest trees tested have 3,000 people each. No file has been tried with another family history program, in either direction.
 
 ## Decisions where the brief is silent
 
+- A pair has one decision. Joining a pair that was rejected replaces the rejection, so undoing that match leaves the pair open.
+- Ticks on a pair that isn't yet joined, and the order that Later gives, last until a reload.
+- Saved work keeps its trees as they were read when they were loaded. To have them read afresh, start over.
 - Duplicates within one tree can't be merged by hand either. Mend those in the program that the tree came from.
 - While a joined person's two records name mothers who haven't been matched or chosen between, that person has neither, and both are drawn dotted. Fathers are treated the same way.
 - A parent who was set aside still counts when looking for a loop, so that the choice can always be changed.
