@@ -179,7 +179,6 @@ fn put_last(edit decisions: Map<Pair, Verdict>, pair: Pair, take verdict: Verdic
 
   decisions.retain((other, _) => other != pair)
   prove decisions.keys() == (old decisions).keys().filter(other => other != pair)
-  prove not decisions.has(pair)
   decisions[pair] = verdict
 }
 
