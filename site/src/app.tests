@@ -3,8 +3,8 @@ import ./steps { load, open_macleods, tally }
 
 with test_tabs
 
-// Each man has three sons, and everyone has one of three names.
-fn clan(size: Int, surname: Str) -> Text {
+// Each man has three sons, and everyone has one of three names. No two notes are the same.
+fn clan(size: Int, surname: Str, has_notes: Bool = false) -> Text {
   var file = "", years: List<Int> = [1600]
   for id in 0..size {
     father = (id - 1) / 3
@@ -15,6 +15,9 @@ fn clan(size: Int, surname: Str) -> Text {
 
     given = ["Donald", "John", "Alexander"][id % 3]
     file += "0 @I{id}@ INDI\n1 NAME {given} /{surname}/\n1 SEX M\n1 BIRT\n2 DATE {years[id]}\n"
+    if has_notes {
+      file += "1 NOTE {"{surname} {id} ".repeat(100).first_bytes(799)}.\n"
+    }
   }
 
   file
@@ -32,6 +35,34 @@ test "two large trees full of namesakes can be joined" {
   expect tab.count(css(".person.lit")) == 2
   steps.open_panel(tab, "Decisions")
   expect tab.has_text(css(".caption"), "Showing the nearest 120 of 5,995 people.")
+}
+
+test "work on two trees of 10,000 people with long notes survives a reload" {
+  set_time_limit(300s)
+  tab = open_tab("/")
+  tab.set_reduced_motion(true)
+  load(tab, "first", "Ann.ged", clan(10000, "MacLeod", has_notes: true))
+  load(tab, "second", "Neil.ged", clan(10000, "McLeod", has_notes: true))
+  tab.click("Compare the trees")
+  for answer in ["y", "y", "y", "n"] { tab.press(answer) }
+  expect tab.count(css(".unsaved")) == 0
+  tab.click("Download")
+  tab.reload()
+  expect tab.count(css(".unsaved")) == 0 and tab.browser_messages() == []
+  expect tally(tab) == "9,997 only Ann's, 3 in both, 9,997 only Neil's"
+  expect tab.is_visible("Decisions 4")
+  tab.click("Download")
+  [before, after] = tab.downloads() else panic("there were two downloads")
+  is_same = before.body == after.body
+  expect is_same and after.body.size > 20000 * 800
+
+  expect tab.is_visible("Undo last rejection")
+  tab.press("u")
+  expect tab.is_visible("Decisions 3") and tally(tab).contains(" 3 in both")
+  tab.click("Start over")
+  tab.click("Clear them")
+  tab.reload()
+  expect tab.is_visible("Try two invented trees")
 }
 
 test "the page fits a phone" {
