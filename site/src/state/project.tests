@@ -177,6 +177,42 @@ test "whatever is done in two tabs, the decisions are just the answers that were
   }
 }
 
+const morag: Str = embed "../../public/examples/morag.ged"
+const calum: Str = embed "../../public/examples/calum.ged"
+
+// What the members would see of their work: its tally, its decisions in order, and its conflicts.
+fn work_shown(tab: BrowserTab) -> List<Text> {
+  open_panel(tab, "Decisions")
+  decisions = tab.texts(css(".decision"))
+  open_panel(tab, "Matches")
+  [tally(tab)] + decisions + tab.texts(css("aside [role=tab]"))
+}
+
+test "work of any size outlasts its tab, whichever answer was the last" {
+  set_time_limit(180s)
+  notes = "1 NOTE {"ò".repeat(1000)}\n".repeat(each(0, 6000))
+  var tab = open_tab("/")
+  load(tab, "first", "Morag.ged", "{morag}\n0 @X@ INDI\n{notes}")
+  load(tab, "second", "Calum.ged", calum)
+  tab.click("Compare the trees")
+  for answer in ["none", "y", "n", "y", "settle", "u"] {
+    earlier = work_shown(tab)
+    if answer == "settle" {
+      open_panel(tab, "Conflicts")
+      tab.click("Calum: 1863")
+    } else if answer != "none" {
+      tab.press(answer)
+    }
+
+    before = work_shown(tab)
+    expect (before == earlier) == (answer == "none")
+    expect tab.count(css(".unsaved")) == 0
+    tab.close()
+    tab = open_tab("/")
+    expect work_shown(tab) == before
+  }
+}
+
 test "any work comes back from its saved text as it was" (history: History) {
   before = history.play()
   text = json.encode(Saved { trees: before.archive(), decisions: before.decisions })
