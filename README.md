@@ -9,8 +9,6 @@ A web page on which two members of a clan society join their family trees, outwa
 
 ## Questions for the owner
 
-- **Should larger trees be saved?** Work is kept in about 5 MB of the browser's storage, which holds two trees of 3,000 people only if their notes are short. Larger work has to be finished in one sitting, since the download doesn't hold the decisions. The browser's database would lift the limit.
-- **Should a marriage be a fact to settle?** It's a note, so if the trees give it two dates, both are kept and no conflict is listed. The same goes for burials.
 - **Should sources be kept whole?** Their authors, publishers and pictures are left out, since they'd be copied into every citation.
 - **May "Angus" be "John Angus"?** Only first names are compared, so that pair has to be matched by hand. Comparing every name would also propose more brothers.
 
@@ -22,7 +20,7 @@ A web page on which two members of a clan society join their family trees, outwa
 4. Settle the facts that conflict. Where two versions only differ, as "about 1791" and "12 March 1790" do, the fuller is kept unless you tick the other.
 5. Download the joined tree as GEDCOM, in which every fact, note and link carries its researcher.
 
-Any decision can be undone under Decisions, and U undoes the last. The work is saved in the browser as you go. A browser has about 5 MB for that, which thousands of people with long notes can fill. The page then says so, and asks before you leave.
+Any decision can be undone under Decisions, and U undoes the last. The work is saved in the browser's database as you go, and a second tab follows the first. If the browser refuses to save, the page says so. It asks before you leave whenever an answer isn't yet on the disk.
 
 ## The rules, and what's proved
 
@@ -48,12 +46,14 @@ These are proved for any trees and any decisions, in every call that returns:
 
 The claims about the button, the dialog and the network are in app.stet, and assume that Stet's runtime behaves as it says.
 
-These are only tested: reading GEDCOM, including its encodings and that every note, source and event arrives; how dates, names and places are read and weighed; the search for a first ancestor and the order of proposals; sharing work between tabs; the chart; and all that the page shows. The download, the proposals and saving are tested on generated trees and decisions. The largest trees tested have 3,000 people each. No file has been tried with another family history program, in either direction.
+These are only tested: reading GEDCOM, including its encodings and that every note, source and event arrives; how dates, names and places are read and weighed; the search for a first ancestor and the order of proposals; saving, and sharing work between tabs; the chart; and all that the page shows. The download, the proposals and saving are tested on generated trees and decisions. The largest trees tested have 10,000 people each, with 800 letters of notes apiece. No file has been tried with another family history program, in either direction.
 
 ## Decisions where the brief is silent
 
 - A pair has one decision. Joining a pair that was rejected replaces the rejection, so undoing that match leaves the pair open.
 - Ticks on a pair that isn't yet joined, and the order that Later gives, last until a reload.
+- If two tabs answer before either has heard of the other, the work that has gone further is kept, or either if they're level. Every tab then warns, even after a reload, until that's dismissed.
+- Work that an earlier version of the page saved moves into the database at the next answer, and its old copy is removed once the new one is on the disk.
 - Saved work keeps its trees as they were read when they were loaded. To have them read afresh, start over.
 - Duplicates within one tree can't be merged by hand either. Mend those in the program that the tree came from.
 - While a joined person's two records name mothers who haven't been matched or chosen between, that person has neither, and both are drawn dotted. Fathers are treated the same way.
@@ -75,7 +75,7 @@ These are only tested: reading GEDCOM, including its encodings and that every no
 | evidence/ | Weighs and proposes matches, and finds conflicts and namesakes. |
 | gedcom/ | Reads and writes files. credit.stet says what the download has to credit. |
 | chart/ | Lays out the cards and lines. |
-| state/, views/ | The page's vars, and what it draws. |
+| state/, views/ | The page's vars, and what it draws. saving.stet keeps the work in the browser. |
 
 The page uses Stet's look, data table, tabs, dialog, combobox, shortcuts, uploads, icons, gestures and zoom buttons. It leaves these parts:
 

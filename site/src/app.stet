@@ -7,7 +7,7 @@ import ./state/project
 import ./state/review
 import ./views/matches
 import ./views/preview
-import ./views/welcome { Welcome }
+import ./views/welcome { Opening, Welcome }
 import ./views/workspace { Workspace }
 
 // Only the members join two records: by the Same person button, by the Y key, or by opening work
@@ -27,7 +27,13 @@ claim never uses network
 
 view Page() {
   <div on.keydown={keys.press(event)}>
-    if project.is_started { <Workspace/> } else { <Welcome/> }
+    if project.is_opening {
+      <Opening/>
+    } else if project.is_started {
+      <Workspace/>
+    } else {
+      <Welcome/>
+    }
     <dialog.ConfirmDialog/>
   </div>
 }

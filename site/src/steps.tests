@@ -32,6 +32,14 @@ pub fn card(id: Int) -> Text { css(".person[data-record='{id}'] .face") }
 
 pub fn open_panel(tab: BrowserTab, name: Str) { tab.click(css("[role=tab]", showing: name)) }
 
+// The decisions, with the oldest first. This goes back to the Matches panel afterward.
+pub fn decisions_shown(tab: BrowserTab) -> List<Text> {
+  open_panel(tab, "Decisions")
+  rows = tab.texts(css(".decision"))
+  open_panel(tab, "Matches")
+  rows.map(row => Text(row.trim_suffix(" Undo"))).reversed()
+}
+
 // Answers every question about the MacLeods rightly, and settles only who Sandy's mother was.
 pub fn join_macleods() -> BrowserTab {
   tab = open_macleods()

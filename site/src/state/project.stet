@@ -1,7 +1,6 @@
 // The two trees that are being joined. Other files change them only through the functions here.
 import browser
 import json { Json }
-import storage
 import ../evidence/conflicts { open_conflicts }
 import ../evidence/lookalikes { find_lookalikes }
 import ../evidence/profiles { Profile, profiles_of }
@@ -11,14 +10,13 @@ import ../rules/archive { Archive, Pair, Side, Tree }
 import ../rules/joined { Credit }
 import ../rules/merge { Choices, Merge, Topic, Verdict }
 import ./review
+import ./saving
 
-data Saved { trees: Archive? = none, decisions: Map<Pair, Verdict> = Map() }
+pub data Saved { trees: Archive? = none, decisions: Map<Pair, Verdict> = Map() }
 Saved is Json
 
-live store =
-  storage.slot("joined-trees", Saved {}, shows_notice: false, on.outside_change: follow_other_tab())
-
-pub var work = @store.value.resume()
+pub var is_opening = true
+pub var work = no_work()
 pub var known = profiles_of(@work.archive())
 var alike = lookalikes_in(@work.archive(), @known)
 
@@ -27,10 +25,13 @@ pub live joined_count = @work.accepted().size
 pub live people_count = @known.size - @joined_count
 pub live proposed = propose(@work, @known, @alike)
 pub live unsettled = open_conflicts(@work, @known)
-pub live has_save_failed = @store.has_failed
+pub live has_damaged_save = not @is_started and saving.holds_anything
 
-pub live has_damaged_save =
-  not @is_started and (@store.is_unreadable or @store.value.trees is not none)
+task open_saved_work {
+  await until not saving.is_loading
+  @is_opening = false
+  follow_saved_work()
+}
 
 fn no_work() -> Merge {
   nobody = Tree { researcher: "", records: [] }
@@ -45,7 +46,9 @@ fn Saved.resume(self) -> Merge {
   Merge.resume(@trees else return no_work(), @decisions) else no_work()
 }
 
-fn follow_other_tab() { take_up(@store.value.resume()) }
+pub fn follow_saved_work() {
+  if not @is_opening { take_up(saving.load().resume()) }
+}
 
 fn take_up(next: Merge) {
   are_new_trees = next.archive() != @work.archive()
@@ -64,25 +67,18 @@ fn lookalikes_in(both: Archive, people: [Profile]) -> List<Pair> {
   find_lookalikes(merge_of(both), people)
 }
 
-fn save() {
-  @store.set(
-    if @known.is_empty() {
-      Saved {}
-    } else {
-      Saved { trees: @work.archive(), decisions: @work.decisions }
-    }
-  )
-}
-
 pub fn start(both: Archive) {
   take_up(merge_of(both))
+  saving.clear()
   save()
 }
 
 pub fn close() {
   take_up(no_work())
-  save()
+  saving.clear()
 }
+
+fn save() { saving.save(@work) }
 
 pub fn accept(pair: Pair, choices: Choices) {
   @work.accept(pair, choices)

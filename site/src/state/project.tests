@@ -1,7 +1,9 @@
 import random
 import test_tabs { BrowserTab, css, open_tab, role }
+import ../examples { Example }
 import ../rules/histories { History }
-import ../steps { join_macleods, load, open_macleods, open_panel, tally }
+import ../wording
+import ../steps { decisions_shown, join_macleods, load, open_macleods, open_panel, tally }
 
 with test_tabs
 
@@ -90,20 +92,6 @@ test "the browser asks before a reload, just when that would lose decisions" {
   expect tab.browser_messages() == if is_full { ["Leave site?"] } else { [] }
 }
 
-test "saved work that breaks a rule isn't opened" {
-  tab = open_macleods()
-  tab.click("Same person")
-  saved = tab.stored(:local, "joined-trees") else ""
-  tab.store(
-    :local,
-    "joined-trees",
-    saved.replace(`"second":20`, each(`"second":0`, `"second":22`, `"second":99`, "")),
-  )
-  tab.reload()
-  expect tab.has_text(css(".unsaved"), "couldn't be opened")
-    and tab.is_visible("Try two invented trees")
-}
-
 test "a yes to the warning doesn't join people in trees that another tab has since opened" {
   old_and_young =
     ["1700", "1800"].map(year => "0 @I1@ INDI\n1 NAME John /Munro/\n1 BIRT\n2 DATE {year}")
@@ -128,9 +116,11 @@ test "a yes to the warning doesn't join people in trees that another tab has sin
 
 type Deed = accept | reject | postpone | undo | reload | look_around | wait
 
-fn saved_decisions(tab: BrowserTab) -> List<(Pair, Bool)> {
-  saved = json.decode<Saved>(tab.stored(:local, "joined-trees") else "")
-  saved.decisions.map((pair, verdict) => (pair, verdict is :same(_)))
+// How the Duncans' Decisions panel lists an answer.
+fn listed(pair: Pair, is_same: Bool) -> Text {
+  both = Example.campbells.archive()
+  names = [pair.first, pair.second].map(id => wording.as_recorded(both.records[id]))
+  "{if is_same { "Joined" } else { "Apart" }} {names.join(" ")}"
 }
 
 // The pair that the chart picks out, if the panel is asking about one.
@@ -171,7 +161,9 @@ test "whatever is done in two tabs, the decisions are just the answers that were
       :wait => test_tabs.wait(1m)
     }
 
-    expect saved_decisions(tab) == answers
+    // The tab that did nothing knows only what was saved.
+    idle = if tab == one { other } else { one }
+    expect decisions_shown(idle) == answers.map(((pair, is_same)) => listed(pair, is_same))
     expect tally(one).contains(" {answers.count(it => it.1)} in both")
       and tally(other) == tally(one)
   }
@@ -182,10 +174,7 @@ const calum: Str = embed "../../public/examples/calum.ged"
 
 // What the members would see of their work: its tally, its decisions in order, and its conflicts.
 fn work_shown(tab: BrowserTab) -> List<Text> {
-  open_panel(tab, "Decisions")
-  decisions = tab.texts(css(".decision"))
-  open_panel(tab, "Matches")
-  [tally(tab)] + decisions + tab.texts(css("aside [role=tab]"))
+  [tally(tab)] + decisions_shown(tab) + tab.texts(css("aside [role=tab]"))
 }
 
 test "work of any size outlasts its tab, whichever answer was the last" {

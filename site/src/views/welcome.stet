@@ -2,14 +2,24 @@
 import icons { Icon }
 import ../examples { Example }
 import ../state/project
+import ../state/saving
 import ./preview { Preview }
 import ./tree_loader { TreeLoader }
+
+// Nothing can be started from here, so nothing can take the saved work's place.
+pub view Opening() {
+  <main><p class="muted" role="status">"Opening any saved work…"</p></main>
+}
 
 pub view Welcome() {
   <main>
     if project.has_damaged_save {
       <p class="alert warning unsaved" role="alert">
         "The work that was saved in this browser is damaged, and couldn't be opened."
+      </p>
+    } else if saving.is_unavailable {
+      <p class="alert warning unsaved" role="alert">
+        "This browser wouldn't open its storage. If you have work saved here, reload to try again."
       </p>
     }
     <header>

@@ -6,6 +6,7 @@ import widgets/tabs
 import ../rules/joined { Credit }
 import ../state/project
 import ../state/review
+import ../state/saving
 import ./chart { Chart }
 import ./credit { Swatch, credit_name }
 import ./register { Register }
@@ -13,7 +14,7 @@ import ./side_panel { SidePanel }
 
 pub view Workspace() {
   task guard_unsaved_work {
-    run while project.has_save_failed
+    run while saving.has_failed
 
     await router.ask_before_leaving("This browser couldn't save your work. Leave anyway?")
   }
@@ -36,17 +37,25 @@ pub view Workspace() {
           <Icon name={icons.house}/><span class="wide-only">"Start over"</span>
         </button>
       </div>
-      if project.has_save_failed {
+      if saving.has_failed {
         <p class="alert warning unsaved" role="alert">
           "This browser couldn't save your work. Download the tree before you leave."
         </p>
       }
+      if saving.have_tabs_clashed { <ClashWarning/> }
     </header>
     <main>
       <Stage/>
       <SidePanel/>
     </main>
   </div>
+}
+
+view ClashWarning() {
+  <p class="alert warning unsaved" role="alert">
+    "Two tabs saved at the same moment, and only one's answers were kept. Check the latest under Decisions. "
+    <button class="small" on.click={saving.forget_clash()}>"Dismiss"</button>
+  </p>
 }
 
 table Display | label: Str {
