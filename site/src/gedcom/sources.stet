@@ -1,0 +1,1 @@
+// Reads what a GEDCOM file says of its sources.
