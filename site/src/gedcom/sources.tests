@@ -1,5 +1,10 @@
 import test_tabs { BrowserTab, css, open_tab }
+import ../rules/archive { Archive, Pair }
+import ../rules/merge { Merge }
 import ../steps { card, load }
+import ./reader { read_tree }
+import ./writer
+import ./entries
 
 // Donald's record ends with `cited`, as does each of his two sons' if he has them.
 fn macleods(cited: Str, has_sons: Bool = false) -> Text {
@@ -80,4 +85,110 @@ test "a book that's cited three times is described once, even after a reload" wi
   expect notes_downloaded(tab) == expected
   tab.reload()
   expect notes_downloaded(tab) == expected
+}
+
+// Every note in the download, wherever it is, once the two Donalds are joined.
+fn notes_from(anns: Str, neils: Str) -> List<Text> {
+  both = Archive.of(read_tree(anns, "Ann").tree, read_tree(neils, "Neil").tree)
+    else panic("the reader makes only sound links")
+  var work = Merge(both)
+  work.accept(Pair { first: 0, second: work.archive().first_size }, Map())
+  records = entries.parse(writer.write_tree(work)).parts
+  lines = records + records.filter(it => it.tag == "INDI").flat_map(it => it.parts)
+  lines.filter(it => it.tag == "NOTE").map(it => it.value)
+}
+
+// With so few words, two sources often share some of their details, and one often repeats itself.
+table Word | text: Str {
+  blank    | ""
+  kilmuir  | "Kilmuir"
+  portree  | "Portree"
+}
+
+data Citation { page: Word, transcript: Word }
+type Citations = List<Citation> where it.size <= 3
+
+data Book {
+  title: Word,
+  author: Word,
+  publisher: Word,
+  transcript: Word,
+  note: Word,
+  repository: Word,
+  call_number: Word,
+  citations: Citations,
+}
+
+type Books = List<Book> where it.size <= 4
+
+// Both researchers' programs number their sources from 0.
+fn file_citing(books: [Book]) -> Text {
+  var cited = "", records = ""
+  for at, book in books {
+    for it in book.citations {
+      cited += "1 SOUR @S{at}@\n2 DATA\n3 TEXT {it.transcript.text}\n2 PAGE {it.page.text}\n"
+    }
+
+    records += "0 @S{at}@ SOUR\n1 PUBL {book.publisher.text}\n1 AUTH {book.author.text}\n"
+      + "1 TITL {book.title.text}\n1 ABBR Register\n1 TEXT {book.transcript.text}\n"
+      + "1 NOTE @N{at}@\n1 REPO @R{at}@\n2 CALN {book.call_number.text}\n"
+      + "0 @N{at}@ NOTE {book.note.text}\n0 @R{at}@ REPO\n1 NAME {book.repository.text}\n"
+  }
+
+  macleods(cited) + records
+}
+
+fn listing(parts: [Str]) -> Text {
+  var kept = List<Str>()
+  for part in parts {
+    if part != "" and not kept.has(part) { kept.push(part) }
+  }
+
+  kept.join(", ")
+}
+
+// What the download owes to a researcher for one book, which is nothing unless they cited it.
+fn owed_for(book: Book) -> List<Text> {
+  title = if book.title == :blank { "Register" } else { book.title.text }
+  names: List<Str> = [title, book.author.text, book.publisher.text]
+  var owed =
+    book.citations.map(it => "Source: {listing(names + [it.page.text, it.transcript.text])}")
+  if owed.is_empty() { return owed }
+  name = listing(names)
+  if book.transcript != :blank { owed.push("Transcript of {name}: {book.transcript.text}") }
+  if book.note != :blank { owed.push("Note on {name}: {book.note.text}") }
+  shelf: Text = if book.call_number == :blank { "" } else { "call number {book.call_number.text}" }
+  place = listing([book.repository.text, shelf])
+  if place != "" { owed.push("Repository of {name}: {place}") }
+  owed
+}
+
+test "each citation, and each detail of a source, is downloaded once for just those who gave it" (
+  anns: Books,
+  neils: Books,
+) {
+  (by_ann, by_neil) = (anns.flat_map(owed_for), neils.flat_map(owed_for))
+  expected = Set.of(by_ann + by_neil).map(text => match (by_ann.has(text), by_neil.has(text)) {
+    (true, true) => "Ann and Neil: {text}"
+    (true, false) => "Ann: {text}"
+    else => "Neil: {text}"
+  })
+
+  expect notes_from(file_citing(anns), file_citing(neils)).sorted() == expected.sorted()
+}
+
+test "sources with no name aren't one source because their programs gave them one label" {
+  record = each("", "0 @S1@ SOUR\n", "0 @S1@ SOUR\n1 NOTE A loose leaf\n")
+  anns = macleods("1 SOUR @S1@\n2 PAGE p. 2\n") + record
+  notes = notes_from(anns, anns.replace("12 MAR 1790", "1790"))
+  expect notes.filter(it => it.contains(": Source: ")).map(it => it.cut(':').0) == ["Ann", "Neil"]
+}
+
+test "a source that has only a transcript doesn't repeat it in every citation" {
+  anns = macleods("1 SOUR @S1@\n", has_sons: true) + "0 @S1@ SOUR\n1 TEXT Here lies Donald"
+  [citation, same, same_again, transcript] =
+    notes_from(anns, macleods("")) else panic("there are three citations and a transcript")
+  name = citation.trim_prefix("Ann: Source: ")
+  expect name.starts_with("Untitled source S1") and same == citation and same_again == citation
+  expect transcript == "Ann: Transcript of {name}: Here lies Donald"
 }
