@@ -9,7 +9,6 @@ A web page on which two members of a clan society join their family trees, outwa
 
 ## Questions for the owner
 
-- **Should sources be kept whole?** Their authors, publishers and pictures are left out, since they'd be copied into every citation.
 - **May "Angus" be "John Angus"?** Only first names are compared, so that pair has to be matched by hand. Comparing every name would also propose more brothers.
 
 ## Using it
@@ -33,9 +32,10 @@ These are proved for any trees and any decisions, in every call that returns:
 - **Two records are joined only if that very pair was accepted.** Accepting, rejecting or undoing one pair changes no other, and settling one thing forgets no other choice. The answer that was just given is the next to be undone.
 - **Only the members accept a pair.** Nothing can join their records but the Same person button, the keyboard's handler and opening saved work. Which key accepts, and that it's the pair on the screen, are only tested.
 - **Undoing a match restores both records.** No decision changes a record. Undoing forgets that one match, with what was settled under it, and each record again has just its own facts, notes, spouses and parents.
-- **Each tree arrives whole,** with its records and links on its own side and under its researcher's name. That begins once the file has been read.
+- **Each tree arrives whole,** with its records, links and notes on sources on its own side and under its researcher's name. That begins once the file has been read.
 - **Names, sexes, dates, places, occupations, notes, spouses and parents are credited to just those who recorded them,** and none is lost, even if it's set aside. A record holds nothing else.
 - **The download credits all of those truly too.** That's proved of the file's entries. Turning them into lines of text is only tested, and so are the words that name a relative, which version is shown as kept, and the family records.
+- **Each note on a source is downloaded once,** under the names of just those who supplied it. That too is proved of the file's entries. Finding those notes in a file, and telling one source from another, are only tested.
 - **Every parent, spouse and child of a match is proposed** if the pair is still open and could be one person. A pair that's judged to be a generation apart is never proposed, and nor is one that was rejected. You can join such namesakes by hand, but only after saying yes to a dialog. The judging is only tested: it takes sexes, given names, and births that must be at least 15 years apart, going by relatives where there are no dates.
 - **A conflict is listed until it's settled.** Whether two versions of a fact contradict each other, or two undecided parents look like different people, is only tested.
 - **The page sends nothing over the network.**
@@ -62,7 +62,9 @@ These are only tested: reading GEDCOM, including its encodings and that every no
 - "About" means three years each way.
 - Places are compared between their commas, so "Kilmuir, Skye" fits "Skye" and "New Glasgow" conflicts with "Glasgow". The page has no map, so "Inverness, Cape Breton" fits "Inverness".
 - Marriages, burials, by-names, ages and whatever else has no field become notes, under any tag, and so do foster, adoptive and disproven parents. So does every note and source under a person or a family. A family's go to both partners, or to the children if it names neither.
-- Of a source, only its title, page and transcript are kept. Pictures are left out, and so is a program's own bookkeeping, which gedcom/people.stet lists.
+- A citation gives its source's title, author and publisher, and then its own page and transcript, with no part twice. Two that read the same are one citation. A source with none of those three names goes by its label and a checksum of its file, so that it isn't taken for the other researcher's.
+- A source's own transcripts, notes, repositories and call numbers are in the download once, as notes that name the source and who supplied them. The page doesn't show them. A source that nothing cites is left out, and of a repository only the name is kept.
+- Pictures are left out, and so is a program's own bookkeeping, which gedcom/people.stet lists.
 - A file may be in UTF-8 or UTF-16, or in ANSEL, MACINTOSH or IBMPC if its header says so. Anything else is read as Windows-1252.
 - GEDCOM names a child's two parents as a couple, so the download does too. Where neither tree has them as one, a note on the family says so.
 - A large tree's chart shows the nearest relatives of whoever you're looking at. People lists everyone.

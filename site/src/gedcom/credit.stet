@@ -1,7 +1,7 @@
 // What it means for the downloaded file to credit each researcher truly. The writer is proved
 // against this, so nothing here calls the writer.
 import ../rules/archive { Side }
-import ../rules/details { says_fact, says_note }
+import ../rules/details { Version, says_fact, says_note, source_notes }
 import ../rules/joined { record_on, says_parent, says_spouse }
 import ../rules/merge { Merge }
 import ../rules/record { Fact, Id, Role }
@@ -31,10 +31,14 @@ pub spec fn cites_fact(entry: Entry, work: Merge, side: Side, id: Id, fact: Fact
 
 // Whether the entry is this note, under the names of just those who wrote it.
 pub spec fn signs_note(entry: Entry, work: Merge, id: Id, text: Text) -> Bool {
+  is_signed(entry, work, text, says_note(work, :first, id, text), says_note(work, :second, id, text))
+}
+
+spec fn is_signed(entry: Entry, work: Merge, text: Text, by_first: Bool, by_second: Bool) -> Bool {
   (first, second) = (work.archive().researcher(:first), work.archive().researcher(:second))
   entry.tag == "NOTE"
     and entry.parts.is_empty()
-    and match (says_note(work, :first, id, text), says_note(work, :second, id, text)) {
+    and match (by_first, by_second) {
       (true, true) => entry.value == "{first} and {second}: {text}"
       (true, false) => entry.value == "{first}: {text}"
       (false, true) => entry.value == "{second}: {text}"
@@ -142,10 +146,37 @@ pub spec fn is_entry_of(entry: Entry, work: Merge, id: Id) -> Bool {
     and every side: Side, item: Item { covers(entry.parts, work, side, id, item) }
 }
 
-// Whether the entry is the source that stands for this researcher.
+// Whether the entry is the source that stands for this researcher, and points only to their notes.
 pub spec fn is_source_of(entry: Entry, work: Merge, side: Side) -> Bool {
-  [title] = entry.parts else return false
+  title = entry.parts.first() else return false
   entry.label == label_of(side)
     and title.tag == "TITL"
     and title.value == "Research of {work.archive().researcher(side)}"
+    and every part in entry.parts[1..] { points_to_note(part, source_notes(work), side) }
+}
+
+pub spec fn points_to_note(part: Entry, notes: [Version], side: Side) -> Bool {
+  opaque
+  part.tag == "NOTE" and part.parts.is_empty() and any at in 0..notes.size {
+    part.value == "@N{at + 1}@" and notes[at].credit.includes(side)
+  }
+}
+
+// Whether the entries are the notes on sources, each under the names of just those who supplied it.
+pub spec fn are_source_notes(written: [Entry], work: Merge) -> Bool {
+  notes = source_notes(work)
+  written.size == notes.size
+    and every at in 0..notes.size { is_source_note(written[at], work, at, notes[at].text) }
+}
+
+spec fn is_source_note(entry: Entry, work: Merge, at: Int, text: Text) -> Bool {
+  opaque
+  both = work.archive()
+  entry.label == "@N{at + 1}@" and is_signed(
+    entry,
+    work,
+    text,
+    both.source_notes(:first).has(text),
+    both.source_notes(:second).has(text),
+  )
 }

@@ -11,6 +11,17 @@ pub fn Entry.part(self, tag: Str) -> read Entry? { @parts.first_where(part => pa
 
 pub fn Entry.value_of(self, tag: Str) -> Text { (@part(tag)?.value else "").trim() }
 
+// The values of all the lines that have this tag, but for those that are blank.
+pub fn Entry.values_of(self, tag: Str) -> List<Text> {
+  @parts.filter(it => it.tag == tag and not it.value.is_blank()).map(it => Text(it.value.trim()))
+}
+
+// The label that this line points to, if its value is one.
+pub fn Entry.pointer(self) -> Text? {
+  value = @value.trim()
+  if value.starts_with("@") and value.ends_with("@") and not value.starts_with("@@") { value } else { none }
+}
+
 // Returns an entry whose parts are the file's records. Lines that make no sense are skipped.
 pub fn parse(text: Str) -> Entry {
   var open: List<Entry> = [Entry { tag: "" }]

@@ -2,29 +2,28 @@
 import ../rules/dates
 import ../rules/record { Record }
 import ./entries { Entry }
+import ./sources
 
-// The text of each shared note, the title of each source and the name of each person, by its label.
-pub type Shared = Map<Text, Text>
+// The text of each shared note, and the name of each person, repository and source that's cited, by
+// its label. A source's name has several parts.
+pub type Shared = Map<Text, List<Text>>
 
-pub fn shared_texts(file: Entry) -> Shared {
-  var texts = Map<Text, Text>()
+// `text` is what the file was parsed from.
+pub fn shared_texts(file: Entry, text: Str) -> Shared {
+  var texts = sources.cited_sources(file, text)
   for entry in file.parts {
     if entry.label.is_empty() { continue }
-    if entry.tag is "NOTE" | "SNOTE" { texts[entry.label] = entry.value }
-    if entry.tag == "SOUR" { texts[entry.label] = source_title(entry) }
+    if entry.tag is "NOTE" | "SNOTE" { texts[entry.label] = [entry.value] }
+    if entry.tag == "REPO" { texts[entry.label] = [entry.value, entry.value_of("NAME")] }
     if entry.tag == "INDI" and entry.part("NAME") is some(name) {
-      texts[entry.label] = whole_name(name)
+      texts[entry.label] = [whole_name(name)]
     }
   }
 
   texts
 }
 
-// A source needn't have a title, so it may have to go by something else.
-fn source_title(source: Entry) -> Text {
-  names = ["TITL", "ABBR", "AUTH", "PUBL", "TEXT"].map(tag => source.value_of(tag)) + [source.value]
-  names.first_where(name => not name.is_blank()) else source.label
-}
+pub fn shared_text(shared: Shared, label: Str) -> Text? { join_once(try shared.get(label)) }
 
 pub fn read_person(entry: Entry, shared: Shared) -> Record {
   (given, surname) = read_name(entry.part("NAME") else Entry { tag: "NAME" })
@@ -137,9 +136,9 @@ fn remarks_about(subject: Str, entry: Entry, shared: Shared) -> List<Text> {
 fn read_remark(entry: Entry, shared: Shared) -> Text? {
   if entry.tag is not ("NOTE" | "SNOTE" | "SOUR") { return none }
   own = entry.value.trim()
-  transcript = (entry.part("DATA") else entry).value_of("TEXT")
-  text =
-    join_known([(shared.get(own) else own).replace("@@", "@"), entry.value_of("PAGE"), transcript])
+  name = shared.get(own) else ([Text(own)] + sources.name_parts(entry))
+  transcripts = (entry.part("DATA")?.values_of("TEXT") else []) + entry.values_of("TEXT")
+  text = join_once(name.map(it => it.replace("@@", "@")) + [entry.value_of("PAGE")] + transcripts)
   if text.is_empty() { return none }
   if entry.tag == "SOUR" { "Source: {text}" } else { text }
 }
@@ -172,7 +171,7 @@ fn value_in(line: Entry, shared: Shared) -> Text {
     "DATE" => dates.in_words(value)
     "AGE" => "aged {value}"
     "NICK" | "_AKA" => "known as {value}"
-    _ if value.starts_with("@") and value.ends_with("@") => shared.get(value) else ""
+    _ if line.pointer() is some(label) => shared_text(shared, label) else ""
     else => value
   }
 }
@@ -189,7 +188,9 @@ table is_detail(tag: Str) -> Bool {
   else                                      => true
 }
 
-fn join_known(parts: [Text]) -> Text { parts.filter(part => not part.is_blank()).join(", ") }
+pub fn join_known(parts: [Text]) -> Text { parts.filter(part => not part.is_blank()).join(", ") }
+
+fn join_once(parts: [Text]) -> Text { join_known(Set.of(parts).map(it => it)) }
 
 table event_title(tag: Str) -> Str? {
   "NAME"             => "Name"

@@ -4,6 +4,7 @@ import ../rules/descent
 import ../rules/record { Id, Record, Role }
 import ./entries { Entry }
 import ./people
+import ./sources
 
 pub type Problem = nobody | own_ancestor(name: Text)
 
@@ -13,7 +14,7 @@ pub data Reading { tree: Tree, warnings: List<Text> }
 // `researcher` is used if the file doesn't say who made it.
 pub fn read_tree(text: Str, researcher: Str) -> Reading fails Problem {
   file = entries.parse(text)
-  var builder = Builder(file)
+  var builder = Builder(file, text)
   if builder.records.is_empty() { fail Problem.nobody }
   for entry in file.parts {
     if entry.tag == "FAM" { builder.add_family(entry) }
@@ -28,6 +29,7 @@ pub fn read_tree(text: Str, researcher: Str) -> Reading fails Problem {
   tree = Tree {
     researcher: if submitter.is_empty() { researcher } else { submitter },
     records: builder.records,
+    source_notes: sources.source_notes(file, builder.shared),
   }
 
   Reading { tree, warnings: builder.warnings }
@@ -57,8 +59,8 @@ type Builder {
 
 type Tie = birth | upbringing | disproven
 
-fn Builder.new(file: Entry) -> Builder {
-  var builder = Builder { shared: people.shared_texts(file) }
+fn Builder.new(file: Entry, text: Str) -> Builder {
+  var builder = Builder { shared: people.shared_texts(file, text) }
   for entry in file.parts {
     if entry.tag != "INDI" { continue }
     id = builder.records.size

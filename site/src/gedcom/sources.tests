@@ -4,7 +4,7 @@ import ../rules/merge { Merge }
 import ../steps { card, load }
 import ./reader { read_tree }
 import ./writer
-import ./entries
+import ./entries { Entry }
 
 // Donald's record ends with `cited`, as does each of his two sons' if he has them.
 fn macleods(cited: Str, has_sons: Bool = false) -> Text {
@@ -32,7 +32,8 @@ fn notes_shown(tab: BrowserTab, id: Int) -> List<Text> {
 fn notes_downloaded(tab: BrowserTab) -> List<Text> {
   tab.click("Download")
   file = tab.downloads().last() else panic("it was just downloaded")
-  file.text().lines().filter_map(line => line.cut_text(" NOTE ").1.map(note => Text(note)))
+  notes = file.text().lines().filter_map(line => line.cut_text(" NOTE ").1.map(note => Text(note)))
+  notes.filter(note => not note.starts_with("@"))
 }
 
 test "two parishes' registers are two sources" with test_tabs {
@@ -87,14 +88,19 @@ test "a book that's cited three times is described once, even after a reload" wi
   expect notes_downloaded(tab) == expected
 }
 
-// Every note in the download, wherever it is, once the two Donalds are joined.
-fn notes_from(anns: Str, neils: Str) -> List<Text> {
+// The download's records, once the two Donalds are joined.
+fn download_of(anns: Str, neils: Str) -> List<Entry> {
   both = Archive.of(read_tree(anns, "Ann").tree, read_tree(neils, "Neil").tree)
     else panic("the reader makes only sound links")
   var work = Merge(both)
   work.accept(Pair { first: 0, second: work.archive().first_size }, Map())
-  records = entries.parse(writer.write_tree(work)).parts
-  lines = records + records.filter(it => it.tag == "INDI").flat_map(it => it.parts)
+  entries.parse(writer.write_tree(work)).parts
+}
+
+// The people's notes, and then the file's own.
+fn notes_from(anns: Str, neils: Str) -> List<Text> {
+  records = download_of(anns, neils)
+  lines = records.filter(it => it.tag == "INDI").flat_map(it => it.parts) + records
   lines.filter(it => it.tag == "NOTE").map(it => it.value)
 }
 
@@ -191,4 +197,40 @@ test "a source that has only a transcript doesn't repeat it in every citation" {
   name = citation.trim_prefix("Ann: Source: ")
   expect name.starts_with("Untitled source S1") and same == citation and same_again == citation
   expect transcript == "Ann: Transcript of {name}: Here lies Donald"
+}
+
+test "each researcher's entry in the download points to just their own notes on sources" (
+  anns: Books,
+  neils: Books,
+) {
+  records = download_of(file_citing(anns), file_citing(neils))
+  for who in ["Ann", "Neil"] {
+    [own] =
+      records.filter(it => it.value_of("TITL") == "Research of {who}") else panic("there's one")
+    signed = records.filter(it => it.tag == "NOTE" and it.value.cut(':').0.contains(who))
+    expect own.values_of("NOTE") == signed.map(it => it.label)
+  }
+}
+
+test "a source's details are found wherever a program puts them" {
+  (written, note) = each(
+    ("1 DATA\n2 TEXT Born at Uig", "Transcript of Register: Born at Uig"),
+    ("1 DATA\n2 NOTE Gaps in 1800", "Note on Register: Gaps in 1800"),
+    ("1 NOTE Ask ann@@example.org\n2 CONT first", "Note on Register: Ask ann@example.org\nfirst"),
+    ("1 REPO The manse", "Repository of Register: The manse"),
+    ("1 REPO\n2 NOTE In private hands", "Note on Register: In private hands"),
+    (
+      "1 REPO\n2 NAME Uig\n2 CALN 1\n2 CALN 2",
+      "Repository of Register: Uig, call number 1, call number 2",
+    ),
+    ("1 CALN 7", "Call number of Register: 7"),
+  )
+  file = macleods("1 DEAT\n2 SOUR @S@\n") + "0 @S@ SOUR\n1 TITL Register\n{written}"
+  expect read_tree(file, "").tree.source_notes == [note]
+}
+
+test "a source that's written out where it's cited keeps its author and every transcript" {
+  cited = "1 SOUR Register\n2 AUTH Uig\n2 PAGE 4\n2 DATA\n3 TEXT Born\n3 TEXT Baptized\n"
+  expect read_tree(macleods(cited), "").tree.records[0].notes
+    == ["Source: Register, Uig, 4, Born, Baptized"]
 }

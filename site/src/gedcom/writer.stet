@@ -1,14 +1,14 @@
 // Writes the joined tree as GEDCOM 5.5.1. Each researcher is a source, and every version of a
 // detail cites the one who supplied it, so that other programs keep the credit too.
 import ../rules/archive { Side }
-import ../rules/details { detail, kept_text, notes_of, says_fact }
+import ../rules/details { Version, detail, kept_text, notes_of, says_fact, source_notes }
 import ../rules/joined { Credit, Link, person_of }
 import ../rules/merge { Merge }
 import ../rules/record { Fact, Id, Role }
 import ../wording { name_and_years }
 import ./credit {
   Item, cites, cites_fact, cover_together, covers, credits, is_entry_of, is_recorded, relative,
-  is_source_of, is_true_of,
+  are_source_notes, is_source_of, is_true_of, points_to_note,
 }
 import ./entries { Entry }
 
@@ -38,9 +38,12 @@ fn file_entries(work: Merge) -> List<Entry> {
     }
   }
 
+  // The file's own notes are just those on sources, once each.
+  claim are_source_notes(result.filter(entry => entry.tag == "NOTE"), work)
+
   (families, memberships) = family_entries(work)
   people = joined.people(work).map(id => person_entry(work, id, memberships.get(id) else []))
-  front_matter(work) + people + families + [line("TRLR", "")]
+  front_matter(work) + people + families + source_note_entries(work) + [line("TRLR", "")]
 }
 
 fn family_entries(work: Merge) -> (List<Entry>, Map<Id, List<Membership>>) {
@@ -75,6 +78,8 @@ fn person_label(id: Id) -> Text { "@I{id + 1}@" }
 
 fn source_label(side: Side) -> Text { "@S{Int(side) + 1}@" }
 
+fn note_label(at: Int) -> Text { "@N{at + 1}@" }
+
 fn front_matter(work: Merge) -> List<Entry> {
   claim result.map(entry => entry.tag) == ["HEAD", "SUBM", "SOUR", "SOUR"]
   claim is_source_of(result[2], work, :first) and is_source_of(result[3], work, :second)
@@ -93,7 +98,35 @@ fn source_entry(work: Merge, side: Side) -> Entry {
   claim result.tag == "SOUR" and is_source_of(result, work, side)
 
   title = line("TITL", "Research of {work.archive().researcher(side)}")
-  Entry { label: source_label(side), tag: "SOUR", parts: [title] }
+  Entry {
+    label: source_label(side),
+    tag: "SOUR",
+    parts: [title] + note_pointers(source_notes(work), side),
+  }
+}
+
+// Other programs drop a note that nothing points to.
+fn note_pointers(notes: [Version], side: Side) -> List<Entry> {
+  claim every part in result { points_to_note(part, notes, side) }
+
+  var pointers = List<Entry>()
+  for at, note in notes {
+    if note.credit.includes(side) { pointers.push(line("NOTE", note_label(at))) }
+  }
+
+  pointers
+}
+
+fn source_note_entries(work: Merge) -> List<Entry> {
+  claim are_source_notes(result, work)
+  claim every entry in result { entry.tag == "NOTE" }
+
+  notes = source_notes(work)
+  List.filled_by(notes.size, at => Entry { ..signed_note(work, notes[at]), label: note_label(at) })
+}
+
+fn signed_note(work: Merge, note: Version) -> Entry {
+  line("NOTE", "{researchers(work, note.credit)}: {note.text}")
 }
 
 fn sides_of(credit: Credit) -> List<Side> { Side.all.filter(side => credit.includes(side)) }
@@ -249,8 +282,7 @@ fn signed_notes(work: Merge, id: Id) -> List<Entry> {
   claim every part in result { is_true_of(part, work, id) }
   claim every side: Side, text: Text { covers(result, work, side, id, :note(text)) }
 
-  signed =
-    notes_of(work, id).map(note => line("NOTE", "{researchers(work, note.credit)}: {note.text}"))
+  signed = notes_of(work, id).map(note => signed_note(work, note))
   prove every part in signed {
     part.tag == "NOTE"
       and any note in notes_of(work, id) { credits(part, work, :first, id, :note(note.text)) }

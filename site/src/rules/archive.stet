@@ -8,8 +8,9 @@ pub fn Side.other(self) -> Side {
   if self == :first { :second } else { :first }
 }
 
-// One member's research, as it was read from a file.
-pub data Tree { researcher: Text, records: List<Record> }
+// One member's research, as it was read from a file. `source_notes` are about the sources that it
+// cites, and not about any one person.
+pub data Tree { researcher: Text, records: List<Record>, source_notes: List<Text> = [] }
 
 // One record from each tree.
 pub data Pair { first: Id, second: Id }
@@ -25,6 +26,8 @@ pub fn Pair.on(self, side: Side) -> Id {
 pub type Archive {
   first_researcher: Text,
   second_researcher: Text,
+  first_source_notes: List<Text> = [],
+  second_source_notes: List<Text> = [],
   pub readonly records: List<Record>,
   pub readonly first_size: Size,
 }
@@ -64,6 +67,8 @@ pub fn Archive.of(first: Tree, second: Tree) -> Archive? {
   Archive {
     first_researcher: first.researcher,
     second_researcher: second.researcher,
+    first_source_notes: first.source_notes,
+    second_source_notes: second.source_notes,
     records,
     first_size,
   }
@@ -79,9 +84,11 @@ spec fn is_sound(tree: Tree) -> Bool {
 
 // Whether the tree is on this side under its researcher's name, with its records from `start` on.
 spec fn Archive.holds(self, tree: Tree, side: Side, start: Int) -> Bool {
-  @researcher(side) == tree.researcher and every at in 0..tree.records.size {
-    @side_of(start + at) == side and is_copy(@records[start + at], tree.records[at], start)
-  }
+  @researcher(side) == tree.researcher
+    and @source_notes(side) == tree.source_notes
+    and every at in 0..tree.records.size {
+      @side_of(start + at) == side and is_copy(@records[start + at], tree.records[at], start)
+    }
 }
 
 // Whether `kept` says just what `written` does, and links to the same people in their new places.
@@ -121,4 +128,8 @@ pub fn Archive.spans(self, pair: Pair) -> Bool {
 
 pub fn Archive.researcher(self, side: Side) -> Str {
   if side == :first { @first_researcher } else { @second_researcher }
+}
+
+pub fn Archive.source_notes(self, side: Side) -> [Text] {
+  if side == :first { @first_source_notes } else { @second_source_notes }
 }

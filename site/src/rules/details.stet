@@ -173,3 +173,25 @@ pub fn notes_of(work: Merge, id: Id) -> List<Version> {
 fn own_notes(work: Merge, id: Id, side: Side) -> [Text] {
   work.record(record_on(work, id, side) else return []).notes
 }
+
+// What the researchers noted of their sources, each thing once, with who noted it.
+pub fn source_notes(work: Merge) -> List<Version> {
+  claim every note in result {
+    every side: Side {
+      note.credit.includes(side) == work.archive().source_notes(side).has(note.text)
+    }
+  }
+
+  claim every side: Side {
+    every text in work.archive().source_notes(side) {
+      any note in result { note.text == text }
+    }
+  }
+
+  claim every later in 0..result.size {
+    every earlier in 0..later { result[earlier].text != result[later].text }
+  }
+
+  credits = credit_each(work.archive().source_notes(:first), work.archive().source_notes(:second))
+  credits.map((text, credit) => Version { text, credit })
+}

@@ -15,9 +15,7 @@ fn Upload.name(self) -> Text {
   if @researcher.is_blank() { @reading?.tree.researcher else "" } else { @researcher.trim() }
 }
 
-fn Upload.tree(self) -> Tree? {
-  Tree { researcher: @name(), records: (try @reading).tree.records }
-}
+fn Upload.tree(self) -> Tree? { Tree { ..(try @reading).tree, researcher: @name() } }
 
 pub view TreeLoader() {
   var first = Upload {}
