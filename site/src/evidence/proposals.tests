@@ -1,4 +1,5 @@
 import ../examples { Example }
+import ../rules/details
 import ../rules/families { archive_of, pair_from, three_donalds, tree_from }
 import ../rules/histories { History }
 import ../rules/joined
@@ -151,4 +152,55 @@ test "the search for a first ancestor finds each of two ministers" {
   ministers = [families.man("Rev. John", born: "1760"), families.man("Rev. Neil", born: "1762")]
   expect ids(Merge(archive_of(ministers, ministers))).sorted() == [(0, 2), (1, 3)]
   expect ids(Merge(archive_of(ministers, [families.man("Neil", born: "1762")]))) == [(1, 2)]
+}
+
+const may_1820 = "3 MAY 1820"
+
+// Each Donald has these sons, and the members have joined him.
+fn with_sons(anns: [(Str, Str)], neils: [(Str, Str)]) -> Merge {
+  trees = [anns, neils].map(
+    sons => [families.man("Donald", born: "12 MAR 1790")]
+      + sons.map(((given, born)) => families.man(given, born: born, father: 0))
+  )
+  var work = Merge(archive_of(trees[0], trees[1]))
+  work.accept(Pair { first: 0, second: trees[0].size }, Map()) catch _ {
+    panic("nothing's against it")
+  }
+
+  work
+}
+
+test "a son who's known by his second name is a likely match, and keeps both names" {
+  (anns, neils, kept) = each(
+    ("John Angus", "Angus", "John Angus"),
+    ("John Angus", "Aonghas", "John Angus"),
+    ("John Angus", "Angus John", "John Angus"),
+    ("Angus", "John Angus", "John Angus"),
+    ("Aonghas", "John Angus", "John Angus"),
+    ("Angus John", "John Angus", "Angus John"),
+  )
+  var work = with_sons([(anns, may_1820)], [(neils, may_1820)])
+  expect proposed(work).map(it => (it.pair.first, it.pair.second, it.strength)) == [(1, 3, :likely)]
+  work.accept(Pair { first: 1, second: 3 }, Map())
+  expect joined.people(work).size == 2 and details.kept_text(work, 1, :given) == kept
+  expect open_conflicts(work, profiles.profiles_of(work.archive())).is_empty()
+}
+
+test "a second name isn't enough if it's second in both, an initial, or a generation away" {
+  (anns, neils, born) = each(
+    ("John Angus", "Donald Angus", may_1820),
+    ("John Angus", "Angus", "3 MAY 1840"),
+    ("John A.", "Angus", may_1820),
+    ("John A.", "A.", may_1820),
+    ("John W.M.", "William", may_1820),
+    ("John Angus", "A.", may_1820),
+  )
+  expect ids(with_sons([(anns, may_1820)], [(neils, born)])).is_empty()
+}
+
+test "of two brothers, the one who has the name first is proposed first" {
+  var work = with_sons([("John Angus", ""), ("Angus", "")], [("Angus", "")])
+  expect ids(work) == [(2, 4), (1, 4)]
+  work.accept(Pair { first: 2, second: 4 }, Map())
+  expect ids(work).is_empty() and joined.people(work).size == 3
 }
