@@ -204,3 +204,49 @@ test "of two brothers, the one who has the name first is proposed first" {
   work.accept(Pair { first: 2, second: 4 }, Map())
   expect ids(work).is_empty() and joined.people(work).size == 3
 }
+
+table Forename | english: Str | gaelic: Str | respelled: Str {
+  john         | "John"       | "Iain"      | "JOHN"
+  angus        | "Angus"      | "Aonghas"   | "Anguss"
+  donald       | "Donald"     | "Dòmhnall"  | "Donnald"
+  neil         | "Neil"       | "Niall"     | "Neill"
+}
+
+type Spelling = english | gaelic | respelled
+type LaterNames = List<(Forename, Spelling?)> where it.size <= 3
+
+// A later name that has no spelling is written as an initial.
+data GivenNames { has_title: Bool, first: (Forename, Spelling), later: LaterNames }
+
+fn spelled(name: Forename, spelling: Spelling?) -> Text {
+  match spelling else return "{name.english[..1]}." {
+    :english => name.english
+    :gaelic => name.gaelic
+    :respelled => name.respelled
+  }
+}
+
+fn GivenNames.text(self) -> Text {
+  words = [spelled(@first.0, @first.1)] + @later.map(it => spelled(it.0, it.1))
+  (if @has_title { "Rev. " } else { "" }) + words.join(" ")
+}
+
+fn GivenNames.has_later(self, name: Forename) -> Bool {
+  @later.any(it => it.0 == name and it.1 is not none)
+}
+
+test "two sons born on one day are proposed just if either's first name is among the other's" (
+  anns: GivenNames,
+  neils: GivenNames,
+) {
+  work = with_sons([(anns.text(), may_1820)], [(neils.text(), may_1820)])
+  expected: List<Strength> = if anns.first.0 == neils.first.0 {
+    [:strong]
+  } else if anns.has_later(neils.first.0) or neils.has_later(anns.first.0) {
+    [:likely]
+  } else {
+    []
+  }
+
+  expect proposed(work).map(it => it.strength) == expected
+}
