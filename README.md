@@ -7,10 +7,6 @@ A web page on which two members of a clan society join their family trees, outwa
     stet prove          # proves the claims
     stet release        # writes the site to site/dist
 
-## Questions for the owner
-
-- **May "Angus" be "John Angus"?** Only first names are compared, so that pair has to be matched by hand. Comparing every name would also propose more brothers.
-
 ## Using it
 
 1. Load two GEDCOM files, or try a pair of invented trees.
@@ -37,6 +33,7 @@ These are proved for any trees and any decisions, in every call that returns:
 - **The download credits all of those truly too.** That's proved of the file's entries. Turning them into lines of text is only tested, and so are the words that name a relative, which version is shown as kept, and the family records.
 - **Each note on a source is downloaded once,** under the names of just those who supplied it. That too is proved of the file's entries. Finding those notes in a file, and telling one source from another, are only tested.
 - **Every parent, spouse and child of a match is proposed** if the pair is still open and could be one person. A pair that's judged to be a generation apart is never proposed, and nor is one that was rejected. You can join such namesakes by hand, but only after saying yes to a dialog. The judging is only tested: it takes sexes, given names, and births that must be at least 15 years apart, going by relatives where there are no dates.
+- **A pair that's found to share only a later name is never a Strong match,** since they may be brothers. Finding the name is only tested.
 - **A conflict is listed until it's settled.** Whether two versions of a fact contradict each other, or two undecided parents look like different people, is only tested.
 - **The page sends nothing over the network.**
 
@@ -59,6 +56,7 @@ These are only tested: reading GEDCOM, including its encodings and that every no
 - While a joined person's two records name mothers who haven't been matched or chosen between, that person has neither, and both are drawn dotted. Fathers are treated the same way.
 - A parent who was set aside still counts when looking for a loop, so that the choice can always be changed.
 - Until a conflicting fact is settled, the first tree's version is shown and downloaded, with the other marked as in conflict. Of two spellings, the first tree's is kept unless you tick the other.
+- Two records share a given name if the first of either is among the other's, in any form, so "Angus" is proposed for "John Angus". Titles and initials aren't later names. A later name weighs 1 where a first name weighs 2, and counts for relatives and namesakes too. The search for a first ancestor pairs people by first names alone.
 - "About" means three years each way.
 - Places are compared between their commas, so "Kilmuir, Skye" fits "Skye" and "New Glasgow" conflicts with "Glasgow". The page has no map, so "Inverness, Cape Breton" fits "Inverness".
 - Marriages, burials, by-names, ages and whatever else has no field become notes, under any tag, and so do foster, adoptive and disproven parents. So does every note and source under a person or a family. A family's go to both partners, or to the children if it names neither.

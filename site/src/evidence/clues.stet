@@ -7,7 +7,9 @@ import ../rules/merge { Merge }
 import ../rules/names { Likeness }
 import ../rules/record { Fact, Id, Kind, Role }
 import ../wording
-import ./profiles { Profile, are_generations_apart, could_be_one, is_close, share_a_name }
+import ./profiles {
+  Profile, are_generations_apart, could_be_one, is_close, share_a_name, shared_later_name,
+}
 
 const strong_score = 10
 const likely_score = 6
@@ -27,6 +29,8 @@ pub table Strength  | label: Str {
 pub data Assessment { clues: List<Clue>, score: Int, strength: Strength }
 
 pub fn assess(work: Merge, known: [Profile], pair: Pair) -> Assessment {
+  claim if may_be_brothers(known, pair) { result.strength != :strong }
+
   clues = own_clues(work, known, pair) + family_clues(work, known, pair)
   score = clues.sum(clue => clue.weight)
   worst = clues.map(clue => clue.weight).min() else 0
@@ -37,13 +41,17 @@ pub fn assess(work: Merge, known: [Profile], pair: Pair) -> Assessment {
     :generations_apart
   } else if score < likely_score or worst <= grave_objection {
     :doubtful
-  } else if score < strong_score or worst <= objection {
+  } else if score < strong_score or worst <= objection or may_be_brothers(known, pair) {
     :likely
   } else {
     :strong
   }
 
   Assessment { clues, score, strength }
+}
+
+fn may_be_brothers(known: [Profile], pair: Pair) -> Bool {
+  shared_later_name(known[pair.first], known[pair.second]) is not none
 }
 
 fn clue(weight: Int, take text: Text) -> Clue? { Clue { text, weight } }
@@ -54,7 +62,8 @@ fn own_clues(work: Merge, known: [Profile], pair: Pair) -> List<Clue> {
   first = known[pair.first]
   second = known[pair.second]
   found = [
-    name_clue("given name", first.given.compare(second.given), a.given, b.given, 2),
+    later_name_clue(first, second)
+      else name_clue("given name", first.given.compare(second.given), a.given, b.given, 2),
     name_clue("surname", first.surname.compare(second.surname), a.surname, b.surname, 1),
     if are_generations_apart(known, pair) {
       clue(-10, "Born at least {profiles.years_apart(known, pair)} years apart")
@@ -79,6 +88,12 @@ fn name_clue(what: Str, likeness: Likeness, a: Str, b: Str, weight: Int) -> Clue
     :different => clue(-3 * weight, "{a} and {b} are different names")
     :unknown => none
   }
+}
+
+fn later_name_clue(first: Profile, second: Profile) -> Clue? {
+  (a, b) = try shared_later_name(first, second)
+  name = if a == b { a } else { "{a} or {b}" }
+  clue(1, "Both are called {name}, but only one as a first name")
 }
 
 fn date_clue(event: Str, first: Span?, second: Span?, weight: Int) -> Clue? {
@@ -152,7 +167,10 @@ pub fn parents_clash(work: Merge, known: [Profile], pair: Pair, role: Role) -> B
 
 fn kin_clues(work: Merge, known: [Profile], kin: [Pair], one: Str, many: Str) -> List<Clue> {
   same = given_names(work, kin.filter(pair => work.matching.has(pair)))
-  similar = given_names(work, kin.filter(pair => look_alike(work, known, pair)))
+
+  // A pair that shares only a later name mustn't use up someone who has a better likeness.
+  alike = kin.filter(pair => look_alike(work, known, pair))
+  similar = given_names(work, alike.sorted_by(pair => may_be_brothers(known, pair)))
   var clues = List<Clue>()
   if not same.is_empty() {
     noun = if same.size == 1 { one } else { many }

@@ -50,3 +50,25 @@ test "a boy who died can't be a man who had children" {
   )
   expect lines(weigh(work, 0, 1)).has("-6 One was dead (1816) before the other's child was born")
 }
+
+test "a later name is named in the evidence, and weighs less than a first name" {
+  (anns, neils, line) = each(
+    ("John Angus", "Angus", "1 Both are called Angus, but only one as a first name"),
+    (
+      "Aonghas",
+      "Rev. John Angus",
+      "1 Both are called Aonghas or Angus, but only one as a first name",
+    ),
+    ("J. Angus", "Angus", "1 Both are called Angus, but only one as a first name"),
+    ("John Angus", "Iain John", "2 Iain John is a form of John Angus"),
+  )
+  work = Merge(archive_of([man(anns)], [man(neils)]))
+  expect lines(weigh(work, 0, 1)) == [line, "1 The same surname"]
+}
+
+test "a second name doesn't make two similar sons count as one" {
+  anns = [man("Donald"), man("John Angus", father: 0), man("Angus", father: 0)]
+  neils = [man("Donald"), man("Angus", father: 0), man("John", father: 0)]
+  expect lines(weigh(Merge(archive_of(anns, neils)), 0, 3))
+    .has("2 Similar children: John Angus, Angus")
+}

@@ -12,6 +12,7 @@ const longest_life = 105
 
 pub data Profile {
   given: Name,
+  later_names: List<Name>,
   surname: Name,
   sex: Sex,
   birth: Span?,
@@ -66,6 +67,7 @@ fn own_profile(person: Record) -> Profile {
 
   Profile {
     given: Name.given(person.given),
+    later_names: Name.later_given(person.given),
     surname: Name.surname(person.surname),
     sex: person.sex,
     birth,
@@ -116,12 +118,29 @@ pub fn could_be_one(profiles: [Profile], pair: Pair) -> Bool {
   second = profiles[pair.second]
   sexes_agree(first.sex, second.sex)
     and not are_generations_apart(profiles, pair)
-    and first.given.compare(second.given) != :different
+    and (first.given.compare(second.given) != :different
+      or shared_later_name(first, second) is not none)
 }
 
 pub fn share_a_name(profiles: [Profile], pair: Pair) -> Bool {
   first = profiles[pair.first]
   second = profiles[pair.second]
-  first.given.compare(second.given).is_alike()
+  (first.given.compare(second.given).is_alike() or shared_later_name(first, second) is not none)
     and first.surname.compare(second.surname) != :different
+}
+
+// A name that one record has first and the other has later, as each of them writes it. It's none if
+// their first names are alike, which says more.
+pub fn shared_later_name(a: Profile, b: Profile) -> (Text, Text)? {
+  shared: (Text, Text) = if later_form(a, b.given) is some(word) {
+    (word, b.given.word)
+  } else {
+    (a.given.word, try later_form(b, a.given))
+  }
+
+  if a.given.compare(b.given).is_alike() { none } else { shared }
+}
+
+fn later_form(person: Profile, name: Name) -> Text? {
+  person.later_names.first_where(later => later.compare(name).is_alike())?.word
 }

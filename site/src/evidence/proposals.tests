@@ -250,3 +250,24 @@ test "two sons born on one day are proposed just if either's first name is among
 
   expect proposed(work).map(it => it.strength) == expected
 }
+
+test "a father or a wife who's known by a second name is proposed too, and isn't a conflict" {
+  trees = [("John Angus", "Ann"), ("Angus", "Mary Ann")].map(((father, wife)) => [
+    Record { ..families.man("Donald", father: 1), spouses: [2] },
+    families.man(father),
+    Record { ..families.woman(wife), spouses: [0] },
+  ])
+  var work = Merge(archive_of(trees[0], trees[1]))
+  work.accept(Pair { first: 0, second: 3 }, Map())
+  expect ids(work).sorted() == [(1, 4), (2, 5)] and work.accepted().size == 1
+  expect open_conflicts(work, profiles.profiles_of(work.archive())).is_empty()
+}
+
+test "a son isn't proposed for a daughter who has his name second" {
+  trees = [families.man("Christian", father: 0), families.woman("Mary Christian", father: 0)].map(
+    child => [families.man("Donald"), child]
+  )
+  var work = Merge(archive_of(trees[0], trees[1]))
+  work.accept(Pair { first: 0, second: 2 }, Map())
+  expect ids(work).is_empty()
+}

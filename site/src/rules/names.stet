@@ -30,6 +30,17 @@ pub fn Name.given(text: Str) -> Name {
   make_name(text, words.first_where(word => not is_a_title(word)) else text.trim(), given_families)
 }
 
+// The given names after the first, apart from initials.
+pub fn Name.later_given(text: Str) -> List<Name> {
+  words = text.words().list().filter(word => not is_a_title(word))
+  words[min(1, words.size)..].filter(word => not are_initials(word)).map(word => Name.given(word))
+}
+
+// "W.M." is two initials, though "Wm." is William.
+fn are_initials(word: Str) -> Bool {
+  word.split('.').list().all(piece => text_search.fold(piece).char_count() <= 1)
+}
+
 fn is_a_title(word: Str) -> Bool { name_forms.titles.has(word.trim_suffix(".").lower_ascii()) }
 
 pub fn Name.surname(text: Str) -> Name { make_name(text, text, surname_families) }

@@ -78,3 +78,24 @@ test "namesakes are joined only after a warning" {
   tab.click("Join them anyway")
   expect tally(tab).contains(" 1 in both")
 }
+
+test "a man who's known by his second name is asked about, and joined only on a yes" {
+  file = "0 @D@ INDI\n1 NAME Donald /MacLeod/\n1 BIRT\n2 DATE 12 MAR 1790\n"
+    + "0 @F@ FAM\n1 HUSB @D@\n1 CHIL @S@\n0 @S@ INDI\n1 BIRT\n2 DATE 3 MAY 1820\n"
+  tab = test_tabs.open_tab("/")
+  steps.load(tab, "first", "Ann.ged", "{file}1 NAME John Angus /MacLeod/")
+  steps.load(tab, "second", "Neil.ged", "{file}1 NAME Angus /MacLeod/")
+  tab.click("Compare the trees")
+  tab.click("Same person")
+  expect heading(tab) == "Is Ann's John Angus also Neil's Angus?"
+  expect tally(tab) == "1 only Ann's, 1 in both, 1 only Neil's"
+  expect tab.texts(css(".strength")) == ["Likely match"]
+  expect tab.texts(css(".clues li")) == [
+    "+5 The very same day of birth",
+    "+3 The same father: Donald MacLeod",
+    "+1 Both are called Angus, but only one as a first name",
+    "+1 The same surname",
+  ]
+  tab.click("Same person")
+  expect heading(tab) == "Two trees are now one" and tab.has_text(css("aside"), "It has 2 people.")
+}
