@@ -399,6 +399,25 @@ test "a Gaelic name arrives in the encoding that the file declares" {
   expect name_in("IBMPC", concat(["M", [0x85], "iri"])) == "Màiri"
 }
 
+test "a name in ANSEL arrives with its own letters" {
+  (written, name) = each(
+    (concat(["M", [0xE8], "uller"]), "Müller"),
+    (concat(["Fran", [0xF0], "coise"]), "Françoise"),
+    (concat(["C", [0xE3], "ot", [0xE2], "e"]), "Côté"),
+    (concat(["Mu", [0xE4], "noz"]), "Muñoz"),
+    (concat(["S", [0xB2], "ren"]), "Søren"),
+    (concat(["Dvo", [0xE9], "r", [0xE2], "ak"]), "Dvořák"),
+    (concat([[0xEA], "Asa"]), "Åsa"),
+    (concat(["B", [0xE5], "erzi", [0xF0], "n", [0xE9], "s"]), "Bērziņš"),
+    (concat(["Erdo", [0xE6], "gan"]), "Erdoğan"),
+    (concat([[0xE7], "Zaneta"]), "Żaneta"),
+    (concat(["Erd", [0xEE], "os"]), "Erdős"),
+    (concat(["Wa", [0xB1], [0xF1], "esa"]), "Wałęsa"),
+    (concat(["Nguy", [0xE3], [0xE4], "en Th", [0xF2], "i H", [0xE0], "ai"]), "Nguyễn Thị Hải"),
+  )
+  expect name_in("ANSEL", written) == name
+}
+
 test "a note that's folded inside a letter doesn't garble the whole file" {
   expect name_in("UTF-8", "Dòmhnall", rest: concat(["1 NOTE ", [0xC3], "\n2 CONC ", [0xB2]]))
     == "Dòmhnall"
