@@ -31,19 +31,23 @@ pub spec fn cites_fact(entry: Entry, work: Merge, side: Side, id: Id, fact: Fact
 
 // Whether the entry is this note, under the names of just those who wrote it.
 pub spec fn signs_note(entry: Entry, work: Merge, id: Id, text: Text) -> Bool {
-  is_signed(entry, work, text, says_note(work, :first, id, text), says_note(work, :second, id, text))
+  is_signed(
+    entry,
+    work,
+    text,
+    says_note(work, :first, id, text),
+    says_note(work, :second, id, text),
+  )
 }
 
 spec fn is_signed(entry: Entry, work: Merge, text: Text, by_first: Bool, by_second: Bool) -> Bool {
   (first, second) = (work.archive().researcher(:first), work.archive().researcher(:second))
-  entry.tag == "NOTE"
-    and entry.parts.is_empty()
-    and match (by_first, by_second) {
-      (true, true) => entry.value == "{first} and {second}: {text}"
-      (true, false) => entry.value == "{first}: {text}"
-      (false, true) => entry.value == "{second}: {text}"
-      (false, false) => false
-    }
+  entry.tag == "NOTE" and entry.parts.is_empty() and match (by_first, by_second) {
+    (true, true) => entry.value == "{first} and {second}: {text}"
+    (true, false) => entry.value == "{first}: {text}"
+    (false, true) => entry.value == "{second}: {text}"
+    (false, false) => false
+  }
 }
 
 // The line of a person's entry under which each fact is cited. GEDCOM allows nothing under SEX,
@@ -148,6 +152,7 @@ pub spec fn is_entry_of(entry: Entry, work: Merge, id: Id) -> Bool {
 
 // Whether the entry is the source that stands for this researcher, and points only to their notes.
 pub spec fn is_source_of(entry: Entry, work: Merge, side: Side) -> Bool {
+  opaque
   title = entry.parts.first() else return false
   entry.label == label_of(side)
     and title.tag == "TITL"
@@ -164,6 +169,7 @@ pub spec fn points_to_note(part: Entry, notes: [Version], side: Side) -> Bool {
 
 // Whether the entries are the notes on sources, each under the names of just those who supplied it.
 pub spec fn are_source_notes(written: [Entry], work: Merge) -> Bool {
+  opaque
   notes = source_notes(work)
   written.size == notes.size
     and every at in 0..notes.size { is_source_note(written[at], work, at, notes[at].text) }
@@ -172,11 +178,12 @@ pub spec fn are_source_notes(written: [Entry], work: Merge) -> Bool {
 spec fn is_source_note(entry: Entry, work: Merge, at: Int, text: Text) -> Bool {
   opaque
   both = work.archive()
-  entry.label == "@N{at + 1}@" and is_signed(
-    entry,
-    work,
-    text,
-    both.source_notes(:first).has(text),
-    both.source_notes(:second).has(text),
-  )
+  entry.label == "@N{at + 1}@"
+    and is_signed(
+      entry,
+      work,
+      text,
+      both.source_notes(:first).has(text),
+      both.source_notes(:second).has(text),
+    )
 }

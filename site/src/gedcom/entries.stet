@@ -19,7 +19,11 @@ pub fn Entry.values_of(self, tag: Str) -> List<Text> {
 // The label that this line points to, if its value is one.
 pub fn Entry.pointer(self) -> Text? {
   value = @value.trim()
-  if value.starts_with("@") and value.ends_with("@") and not value.starts_with("@@") { value } else { none }
+  if value.starts_with("@") and value.ends_with("@") and not value.starts_with("@@") {
+    value
+  } else {
+    none
+  }
 }
 
 // Returns an entry whose parts are the file's records. Lines that make no sense are skipped.

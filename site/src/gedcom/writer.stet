@@ -42,8 +42,32 @@ fn file_entries(work: Merge) -> List<Entry> {
   claim are_source_notes(result.filter(entry => entry.tag == "NOTE"), work)
 
   (families, memberships) = family_entries(work)
-  people = joined.people(work).map(id => person_entry(work, id, memberships.get(id) else []))
-  front_matter(work) + people + families + source_note_entries(work) + [line("TRLR", "")]
+  with_source_notes(front_matter(work) + person_entries(work, memberships) + families, work)
+}
+
+fn person_entries(work: Merge, memberships: Map<Id, List<Membership>>) -> List<Entry> {
+  claim every id in 0..work.matching.matches.size {
+    any entry in result { is_entry_of(entry, work, person_of(work, id)) }
+  }
+
+  claim every entry in result {
+    entry.tag == "INDI" and any id in joined.people(work) { is_entry_of(entry, work, id) }
+  }
+
+  joined.people(work).map(id => person_entry(work, id, memberships.get(id) else []))
+}
+
+// Ends the file.
+fn with_source_notes(records: [Entry], work: Merge) -> List<Entry> {
+  proved require every entry in records { entry.tag != "NOTE" }
+  claim every entry in records { result.has(entry) }
+  claim every entry in result { entry.tag is "NOTE" | "TRLR" or records.has(entry) }
+  claim are_source_notes(result.filter(entry => entry.tag == "NOTE"), work)
+
+  notes = source_note_entries(work)
+  prove records.filter(entry => entry.tag == "NOTE").is_empty()
+  prove notes.filter(entry => entry.tag == "NOTE") == notes
+  records + notes + [line("TRLR", "")]
 }
 
 fn family_entries(work: Merge) -> (List<Entry>, Map<Id, List<Membership>>) {
@@ -83,6 +107,10 @@ fn note_label(at: Int) -> Text { "@N{at + 1}@" }
 fn front_matter(work: Merge) -> List<Entry> {
   claim result.map(entry => entry.tag) == ["HEAD", "SUBM", "SOUR", "SOUR"]
   claim is_source_of(result[2], work, :first) and is_source_of(result[3], work, :second)
+  claim every entry in result {
+    entry.tag is "HEAD" | "SUBM"
+      or (entry.tag == "SOUR" and any side: Side { is_source_of(entry, work, side) })
+  }
 
   head = line("HEAD", "", parts: [
     line("SOUR", "TWO_FAMILY_TREES"),
