@@ -57,17 +57,14 @@ fn person_entries(work: Merge, memberships: Map<Id, List<Membership>>) -> List<E
   joined.people(work).map(id => person_entry(work, id, memberships.get(id) else []))
 }
 
-// Ends the file.
+// Adds what ends the file.
 fn with_source_notes(records: [Entry], work: Merge) -> List<Entry> {
   proved require every entry in records { entry.tag != "NOTE" }
   claim every entry in records { result.has(entry) }
   claim every entry in result { entry.tag is "NOTE" | "TRLR" or records.has(entry) }
   claim are_source_notes(result.filter(entry => entry.tag == "NOTE"), work)
 
-  notes = source_note_entries(work)
-  prove records.filter(entry => entry.tag == "NOTE").is_empty()
-  prove notes.filter(entry => entry.tag == "NOTE") == notes
-  records + notes + [line("TRLR", "")]
+  records + source_note_entries(work) + [line("TRLR", "")]
 }
 
 fn family_entries(work: Merge) -> (List<Entry>, Map<Id, List<Membership>>) {
