@@ -48,7 +48,8 @@ pub fn source_notes(file: Entry, shared: Shared) -> List<Text> {
 fn details_in(entry: Entry, name: Str, shared: Shared) -> List<Text> {
   var notes = List<Text>()
   for part in entry.parts {
-    if part.tag is "OBJE" | "CHAN" { continue }
+    // What's under these is about a picture, the file's bookkeeping or another source.
+    if part.tag is "OBJE" | "CHAN" | "SOUR" { continue }
     own = part.value.trim()
     said = shared_text(shared, own) else own
     (heading, text) = match part.tag {

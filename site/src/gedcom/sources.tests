@@ -223,6 +223,7 @@ test "a source's details are found wherever a program puts them" {
       "1 REPO\n2 NAME Uig\n2 CALN 1\n2 CALN 2",
       "Repository of Register: Uig, call number 1, call number 2",
     ),
+    ("1 NOTE A copy\n2 SOUR Letter\n3 TEXT Dear Ann", "Note on Register: A copy"),
     ("1 CALN 7", "Call number of Register: 7"),
   )
   file = macleods("1 DEAT\n2 SOUR @S@\n") + "0 @S@ SOUR\n1 TITL Register\n{written}"
