@@ -41,9 +41,11 @@ These are proved for any trees and any decisions, in every call that returns:
 
 **A match is refused only for a reason that's true, and saved decisions are always taken up again,** with the same people joined. These are proved too, but for a loop they rest on a check at every call: the page follows a loop through the records before it reports one. That the two checks never stop the page is only tested, as is turning the work into saved text and back.
 
+**Nothing is saved or cleared while saved work is being opened.** This is checked on every call. A page test can't catch the page in the middle of opening or saving, so the screen that's shown meanwhile, and the question before leaving in the middle of a save, have been tried only by hand.
+
 The claims about the button, the dialog and the network are in app.stet, and assume that Stet's runtime behaves as it says.
 
-These are only tested: reading GEDCOM, including its encodings and that every note, source and event arrives; how dates, names and places are read and weighed; the search for a first ancestor and the order of proposals; saving, and sharing work between tabs; the chart; and all that the page shows. The download, the proposals and saving are tested on generated trees and decisions. The largest trees tested have 10,000 people each, with 800 letters of notes apiece. No file has been tried with another family history program, in either direction.
+These are only tested: reading GEDCOM, including its encodings and that every note, source and event arrives; how dates, names and places are read and weighed; the search for a first ancestor and the order of proposals; the rest of saving, and sharing work between tabs; the chart; and all that the page shows. The download, the proposals and saving are tested on generated trees and decisions. The largest trees tested have 10,000 people each, with 800 letters of notes apiece. No file has been tried with another family history program, in either direction.
 
 ## Decisions where the brief is silent
 

@@ -55,7 +55,14 @@ pub fn load() -> Saved {
   Saved { trees: both, decisions: last.decisions }
 }
 
+fn check_opened() {
+  if project.is_opening {
+    panic("there's nothing to press while saved work is being opened")
+  }
+}
+
 pub fn save(work: Merge) {
+  check_opened()
   if @saves.last() is some((key, last)) {
     @store.remove(key)
     _ = add(:save(Save { trees: last.trees, number: last.number + 1, decisions: work.decisions }))
@@ -89,6 +96,7 @@ fn clear_old_store() {
 }
 
 pub fn clear() {
+  check_opened()
   remove_all_but([])
   clear_old_store()
 }

@@ -124,15 +124,6 @@ test "Start over leaves nothing in the database" {
   expect ["t", "s", "x"].all(key => tab.stored_file("joined-trees/{key}") is none)
 }
 
-test "while saved work is being opened, there's nothing to press that could replace it" {
-  tab = open_millers()
-  always(() => not tab.is_visible("Too many Duncans"), () => tab.reload())
-  expect tally(tab).contains(" 1 in both")
-  tab.click("Start over")
-  tab.click("Clear them")
-  expect tab.is_visible("Too many Duncans")
-}
-
 test "once there's room again, the next answer saves all that couldn't be saved" {
   tab = open_tab("/")
   tab.set_storage_full(true)
