@@ -17,6 +17,18 @@ A web page on which two members of a clan society join their family trees, outwa
 
 Any decision can be undone under Decisions, and U undoes the last. The work is saved in the browser's database as you go, and a second tab follows the first. If the browser refuses to save, the page says so. It asks before you leave whenever an answer isn't yet on the disk.
 
+## Marriages and burials
+
+A person's burial and place of baptism, and a couple's marriage, are facts that are credited, compared, settled and downloaded like a birth. Only the first burial or marriage in the file that has a date or a place counts. The others are notes, as are cremations, banns, divorces, and a marriage with only one partner.
+
+- **A marriage belongs to just the couple that its researcher recorded,** and both partners show the same version. Two trees' marriages become one only when both partners are joined, so the question about the second partner shows them side by side.
+- **A conflict about a marriage is listed once,** under both names, and each marriage is settled separately. Undoing either partner's match forgets what was chosen about the marriage, even as ticks, and none of the other partner's other choices.
+- **A burial stands in for a date of death** that's missing or can't be read, in a person's years and in the evidence, where it means the month up to the burial. It's never shown or downloaded as Died.
+- **Marriage dates are evidence** where the spouses are joined or similar. The best marriage counts in favor, as dates of death do. If the spouses are joined and any two marriages are over three whole years apart, that weighs −2, and the match is at best Likely.
+- **Being dead before the other record's marriage** weighs −6, as being dead before its child's birth does, and the two don't add up.
+- **Someone with no close date of birth** is taken to have been 14 to 80 at each marriage.
+- The places of a baptism, a burial and a marriage aren't evidence.
+
 ## The rules, and what's proved
 
 A match is only a link between two records. The joined tree is worked out from the records and the decisions, and is never stored.
@@ -53,15 +65,15 @@ These are only tested: reading GEDCOM, including its encodings and that every no
 - Ticks on a pair that isn't yet joined, and the order that Later gives, last until a reload.
 - If two tabs answer before either has heard of the other, the work that has gone further is kept, or either if they're level. Every tab then warns, even after a reload, until that's dismissed.
 - Work that an earlier version of the page saved moves into the database at the next answer, and its old copy is removed once the new one is on the disk.
-- Saved work keeps its trees as they were read when they were loaded. To have them read afresh, start over.
+- Saved work keeps its trees as they were read when they were loaded. So in work from before marriages and burials were facts, they're still notes. To have the trees read afresh, start over.
 - Duplicates within one tree can't be merged by hand either. Mend those in the program that the tree came from.
 - While a joined person's two records name mothers who haven't been matched or chosen between, that person has neither, and both are drawn dotted. Fathers are treated the same way.
 - A parent who was set aside still counts when looking for a loop, so that the choice can always be changed.
 - Until a conflicting fact is settled, the first tree's version is shown and downloaded, with the other marked as in conflict. Of two spellings, the first tree's is kept unless you tick the other.
 - Two records share a given name if the first of either is among the other's, in any form, so "Angus" is proposed for "John Angus". Titles and initials aren't later names. A later name weighs 1 where a first name weighs 2, and counts for relatives and namesakes too. The search for a first ancestor pairs people by first names alone.
-- "About" means three years each way.
+- "About" means three years each way, and an estimated, calculated or doubted date is an "about" date too. Two that overlap fit. One is fuller only if it lies within the other, and otherwise the first tree's is kept unless you tick the other.
 - Places are compared between their commas, so "Kilmuir, Skye" fits "Skye" and "New Glasgow" conflicts with "Glasgow". The page has no map, so "Inverness, Cape Breton" fits "Inverness".
-- Marriages, burials, by-names, ages and whatever else has no field become notes, under any tag, and so do foster, adoptive and disproven parents. So does every note and source under a person or a family. A family's go to both partners, or to the children if it names neither.
+- By-names, ages and whatever else has no field become notes, under any tag, and so do foster, adoptive and disproven parents. So does every note and source under a person or a family. A family's go to both partners, or to the children if it names neither.
 - A citation gives its source's title, author and publisher, and then its own page and transcript, with no part twice. Two that read the same are one citation. A source with none of those three names goes by its label and a checksum of its file, so that it isn't taken for the other researcher's.
 - A source's own transcripts, notes, repositories and call numbers are in the download once, as notes that name the source and who supplied them. The page doesn't show them. A source that nothing cites is left out, and of a repository only the name is kept.
 - Pictures are left out, and so is a program's own bookkeeping, which gedcom/people.stet lists.
