@@ -37,7 +37,7 @@ pub fn Span.later_by(self, least: Int, most: Int) -> Span {
 }
 
 // `words` is the date in full, and `brief` is short enough for the chart.
-pub data Date { span: Span, year: Int, words: Text, brief: Text }
+pub data Date { span: Span, year: Int, words: Text, brief: Text, is_about: Bool = false }
 
 pub fn Date.read(text: Str) -> Date? {
   spaced = space_out(text)
@@ -138,7 +138,7 @@ fn on_day(day: Int, month: Int, year: Int) -> Date? {
 
 fn about(date: Date) -> Date {
   span = date.span.later_by(-years_in_about, years_in_about)
-  Date { span, year: date.year, words: "about {date.words}", brief: "c.{date.year}" }
+  Date { span, year: date.year, words: "about {date.words}", brief: "c.{date.year}", is_about: true }
 }
 
 fn before(date: Date) -> Date {

@@ -69,10 +69,17 @@ fn undisputed(fact: Fact, text: Str, credit: Credit) -> Detail {
   Detail { fact, kept: Version { text, credit }, other: none, standing: :undisputed }
 }
 
-// Which of two versions says more, or none if they contradict each other.
+// Which of two versions says more, or none if they contradict each other. If they fit and neither
+// says more, it's the first.
 pub fn fuller_side(kind: Kind, first: Str, second: Str) -> Side? {
   if says_as_much(kind, first, second) { return :first }
-  if says_as_much(kind, second, first) { :second } else { none }
+  if says_as_much(kind, second, first) { return :second }
+  if kind == :date and are_about_one_time(first, second) { :first } else { none }
+}
+
+fn are_about_one_time(first: Str, second: Str) -> Bool {
+  (a, b) = (Date.read(first) else return false, Date.read(second) else return false)
+  a.is_about and b.is_about and a.span.overlaps(b.span)
 }
 
 fn says_as_much(kind: Kind, text: Str, other: Str) -> Bool {

@@ -23,6 +23,22 @@ test "versions that contradict are a conflict until one is chosen" {
   expect outcome(:given, "John Neil", "John Angus") == "John Neil from first, conflict"
 }
 
+test "two about dates that overlap fit, and the first is kept unless the other is fuller or ticked" {
+  for fact in Fact.all.filter(it => it.kind == :date) {
+    expect outcome(fact, "ABT 1846", "ABT 1850") == "ABT 1846 from first, variant"
+    expect outcome(fact, "ABT 1852", "c.1846") == "ABT 1852 from first, variant"
+    expect outcome(fact, "EST 1846", "1850?") == "EST 1846 from first, variant"
+    expect outcome(fact, "ABT 1846", "ABT MAY 1846") == "ABT MAY 1846 from second, variant"
+    expect outcome(fact, "ABT 1846", "ABT 1850", choice: :second) == "ABT 1850 from second, settled"
+  }
+}
+
+test "about dates that don't overlap are a conflict, as are other dates that only overlap" {
+  other = each("ABT 1853", "ABT 1839", "BET 1848 AND 1852", "AFT 1848", "BEF 1845")
+  expect outcome(:died, "ABT 1846", other) == "ABT 1846 from first, conflict"
+  expect outcome(:died, other, "ABT 1846") == "{other} from first, conflict"
+}
+
 test "what both wrote is credited to both" {
   expect outcome(:died, "1861", "1861") == "1861 from both, undisputed"
   expect outcome(:died, "", "1861", choice: :first) == "1861 from second, undisputed"

@@ -92,6 +92,44 @@ fn open_millers() -> BrowserTab {
   tab
 }
 
+// The page wrote these while marriages and burials were notes. Both couples are joined, and Neil's
+// date of death was chosen.
+const trees_with_notes = """
+  \{"trees":\{"first_researcher":"Ann","second_researcher":"Neil","first_source_notes":[],
+  "second_source_notes":[],"records":[
+  \{"given":"Donald","surname":"MacLeod","sex":"male","born":"","baptized":"","birthplace":"","died":"ABT 1846",
+  "deathplace":"","occupation":"","notes":["Burial: Kilmuir","Married Mary MacKinnon: 1814"],"spouses":[1]},
+  \{"given":"Mary","surname":"MacKinnon","sex":"female","born":"","baptized":"","birthplace":"","died":"",
+  "deathplace":"","occupation":"","notes":["Married Donald MacLeod: 1814"],"spouses":[0]},
+  \{"given":"Donald","surname":"MacLeod","sex":"male","born":"","baptized":"","birthplace":"","died":"ABT 1850",
+  "deathplace":"","occupation":"","notes":["Burial: Kilmuir","Married Mary MacKinnon: 1822"],"spouses":[3]},
+  \{"given":"Mary","surname":"MacKinnon","sex":"female","born":"","baptized":"","birthplace":"","died":"",
+  "deathplace":"","occupation":"","notes":["Married Donald MacLeod: 1822"],"spouses":[2]}
+  ],"first_size":2}}
+  """
+
+const decisions_with_notes = """
+  \{"save":\{"trees":"t","number":3,"decisions":[
+  [\{"first":0,"second":2},\{"same":[[\{"fact":"died"},"second"]]}],
+  [\{"first":1,"second":3},\{"same":[]}]]}}
+  """
+
+test "work from when marriages and burials were notes opens with its choices and those notes" {
+  tab = open_tab("/")
+  put(tab, "t", trees_with_notes)
+  put(tab, "s", decisions_with_notes)
+  tab.reload()
+  expect tab.texts(css("aside [role=tab]")) == ["Matches 0", "Conflicts 0", "Decisions 2"]
+  tab.click(steps.card(0))
+  expect tab.texts(css(".facts li"))[3..] == [
+    "Died about 1850 Neil",
+    "Set aside about 1846 Ann",
+    "Note Burial: Kilmuir Both",
+    "Note Married Mary MacKinnon: 1814 Ann",
+    "Note Married Mary MacKinnon: 1822 Neil",
+  ]
+}
+
 test "saved work that breaks a rule isn't opened, and new work can take its place" {
   set_time_limit(120s)
   wrong = each(`"second":0`, `"second":22`, `"second":99`, "")
