@@ -18,23 +18,28 @@ pub table other_version(standing: Standing) -> Str {
 }
 
 pub fn lifespan(work: Merge, id: Id) -> Text {
-  years(kept_text(work, id, :born), kept_text(work, id, :baptized), kept_text(work, id, :died))
+  years(
+    kept_text(work, id, :born),
+    kept_text(work, id, :baptized),
+    kept_text(work, id, :died),
+    kept_text(work, id, :buried),
+  )
 }
 
 // Such as "1790–1861" or "b. c.1735".
-fn years(born: Str, baptized: Str, died: Str) -> Text {
+fn years(born: Str, baptized: Str, died: Str, buried: Str) -> Text {
   (birth, baptism) = (Date.read(born)?.brief, Date.read(baptized)?.brief)
-  if Date.read(died)?.brief is some(end) {
-    return if (birth else baptism) is some(start) { "{start}–{end}" } else { "d. {end}" }
-  }
-
+  (death, burial) = (Date.read(died)?.brief, Date.read(buried)?.brief)
+  if (birth else baptism, death else burial) is (some(start), some(end)) { return "{start}–{end}" }
+  if death is some(year) { return "d. {year}" }
+  if burial is some(year) { return "bur. {year}" }
   if birth is some(year) { return "b. {year}" }
   if baptism is some(year) { "bap. {year}" } else { "no dates" }
 }
 
 // One record's own name and years, whoever it's joined to.
 pub fn as_recorded(person: Record) -> Text {
-  "{person.name()} ({years(person.born, person.baptized, person.died)})"
+  "{person.name()} ({years(person.born, person.baptized, person.died, person.buried)})"
 }
 
 // A name alone seldom says who's meant.

@@ -57,8 +57,9 @@ pub spec fn tag_of(fact: Fact) -> Str? {
     :given | :surname => "NAME"
     :sex => none
     :born | :birthplace => "BIRT"
-    :baptized => "CHR"
+    :baptized | :baptism_place => "CHR"
     :died | :deathplace => "DEAT"
+    :buried | :burial_place => "BURI"
     :occupation => "OCCU"
   }
 }

@@ -28,6 +28,7 @@ pub fn shared_text(shared: Shared, label: Str) -> Text? { join_once(try shared.g
 pub fn read_person(entry: Entry, shared: Shared) -> Record {
   (given, surname) = read_name(entry.part("NAME") else Entry { tag: "NAME" })
   baptism: read Entry? = entry.parts.first_where(part => part.tag is "CHR" | "BAPM")
+  burial: read Entry? = entry.parts.first_where(it => it.tag == "BURI" and has_date_or_place(it))
   Record {
     given,
     surname,
@@ -39,11 +40,18 @@ pub fn read_person(entry: Entry, shared: Shared) -> Record {
     born: entry.part("BIRT")?.value_of("DATE") else "",
     baptized: baptism?.value_of("DATE") else "",
     birthplace: entry.part("BIRT")?.value_of("PLAC") else "",
+    baptism_place: baptism?.value_of("PLAC") else "",
     died: entry.part("DEAT")?.value_of("DATE") else "",
     deathplace: entry.part("DEAT")?.value_of("PLAC") else "",
+    buried: burial?.value_of("DATE") else "",
+    burial_place: burial?.value_of("PLAC") else "",
     occupation: entry.value_of("OCCU"),
     notes: read_notes(entry, shared),
   }
+}
+
+fn has_date_or_place(event: Entry) -> Bool {
+  not event.value_of("DATE").is_empty() or not event.value_of("PLAC").is_empty()
 }
 
 // The surname is between slashes, as in "Donald /MacLeod/ Og" or "John/Iain /MacLeod/".
@@ -71,7 +79,7 @@ fn read_notes(entry: Entry, shared: Shared) -> List<Text> {
       continue
     }
 
-    is_first = seen.add(title)
+    is_first = (part.tag != "BURI" or has_date_or_place(part)) and seen.add(title)
     if not (is_first and fits_a_field(part, shared)) { notes.push(describe(title, part, shared)) }
     notes += remarks_about(title.lower_ascii(), part, shared)
   }
@@ -117,8 +125,7 @@ fn fits_a_field(event: Entry, shared: Shared) -> Bool {
   is_bare = event.value.is_blank() or (event.value == "Y" and not details.is_empty())
   match event.tag {
     "NAME" | "OCCU" => details.is_empty()
-    "BIRT" | "DEAT" => is_bare and details.all(it => it == date or it == place)
-    "CHR" | "BAPM" => is_bare and details.all(it => it == date)
+    "BIRT" | "CHR" | "BAPM" | "DEAT" | "BURI" => is_bare and details.all(it => it == date or it == place)
     else => false
   }
 }
@@ -143,7 +150,7 @@ fn read_remark(entry: Entry, shared: Shared) -> Text? {
   if entry.tag == "SOUR" { "Source: {text}" } else { text }
 }
 
-// Gives a line such as "Burial: 3 May 1861, Kilmuir".
+// Gives a line such as "Cremation: 3 May 1961, Glasgow".
 fn describe(title: Str, event: Entry, shared: Shared) -> Text {
   text = join_known([value_in(event, shared)] + details_in(event, shared))
   if text.is_empty() { title } else { "{title}: {text}" }

@@ -36,7 +36,6 @@ test "a person's facts are read, and the rest becomes notes" {
   notes: List<Text> = [
     "Name: Dòmhnall MacLeòid",
     "Source: Parish register, folio 12 (birth)",
-    "Burial: 3 May 1861",
     "A piper\nand a bard",
   ]
   expect tree.researcher == "Morag"
@@ -47,6 +46,7 @@ test "a person's facts are read, and the rest becomes notes" {
       sex: :male,
       born: "ABT 1790",
       birthplace: "Kilmuir",
+      buried: "3 MAY 1861",
       notes,
     },
   ]
@@ -269,11 +269,36 @@ test "every event arrives with its date and place, however often it happened" {
     (own, joint) = if is_own { (twice, "") } else { ("", twice) }
     file = person("D", "Donald", rest: own) + person("M", "Mary") + family("F", "D", wife, "X")
     donald = read_tree(file + joint, "").tree.records[0]
-    known =
-      donald.notes + ["{donald.born}, {donald.birthplace}", "{donald.died}, {donald.deathplace}"]
+    known = donald.notes + [
+      "{donald.born}, {donald.birthplace}",
+      "{donald.baptized}, {donald.baptism_place}",
+      "{donald.died}, {donald.deathplace}",
+      "{donald.buried}, {donald.burial_place}",
+    ]
     expect known.count(it => it.ends_with("1801, Uig")) == 1
     expect known.count(it => it.ends_with("1802, Oban")) == 1
   }
+}
+
+test "the first burial that has a date or a place is the fact, and the rest are notes" {
+  rest = "1 CREM\n2 DATE 1860\n1 BURI Y\n1 BURI\n2 PLAC Uig\n1 BURI\n2 DATE 1870\n2 PLAC Oban"
+  expect read_tree(person("D", "Donald", rest: rest), "").tree.records == [
+    Record {
+      given: "Donald",
+      burial_place: "Uig",
+      notes: ["Cremation: 1860", "Burial", "Burial: 1870, Oban"],
+    },
+  ]
+}
+
+test "a burial or a baptism is a note as well only if it says more than its date and place" {
+  (tag, title) = each(("BURI", "Burial"), ("CHR", "Baptism"), ("BAPM", "Baptism"))
+  bare = "1 {tag}\n2 DATE 1861\n2 PLAC Uig\n"
+  expect notes_in(person("D", "Donald", rest: bare)) == [[]]
+  expect notes_in(person("D", "Donald", rest: bare + "2 AGE 71"))
+    == [["{title}: 1861, Uig, aged 71"]]
+  expect notes_in(person("D", "Donald", rest: bare + "2 SOUR Register"))
+    == [["Source: Register ({title.lower_ascii()})"]]
 }
 
 test "a family's notes say which marriage they're about" {
@@ -334,7 +359,7 @@ test "a sex is read however it's spelled" {
 
 // Tags from the standard, and some that no program has used yet.
 const any_events: List<Text> = [
-  "BIRT", "CHR", "DEAT", "OCCU", "NAME", "MARR", "CONF", "DSCR", "PROP", "_NEW", "NEW",
+  "BIRT", "CHR", "DEAT", "BURI", "OCCU", "NAME", "MARR", "CONF", "DSCR", "PROP", "_NEW", "NEW",
 ]
 
 const any_details: List<Text> = [

@@ -227,8 +227,9 @@ fn name_and_events(work: Merge, id: Id) -> List<Entry> {
   facts = [
     line("NAME", name.trim(), parts: cite_fact(work, id, :given) + cite_fact(work, id, :surname)),
     event(work, id, "BIRT", [:born, :birthplace]),
-    event(work, id, "CHR", [:baptized]),
+    event(work, id, "CHR", [:baptized, :baptism_place]),
     event(work, id, "DEAT", [:died, :deathplace]),
+    event(work, id, "BURI", [:buried, :burial_place]),
     line("OCCU", kept_text(work, id, :occupation), parts: cite_fact(work, id, :occupation)),
   ]
 

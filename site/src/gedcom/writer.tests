@@ -90,8 +90,11 @@ fn owed(work: Merge, id: Id) -> List<Text> {
       ("BIRT", "Born", own.born),
       ("BIRT", "Birthplace", own.birthplace),
       ("CHR", "Baptized", own.baptized),
+      ("CHR", "Place of baptism", own.baptism_place),
       ("DEAT", "Died", own.died),
       ("DEAT", "Place of death", own.deathplace),
+      ("BURI", "Buried", own.buried),
+      ("BURI", "Place of burial", own.burial_place),
       ("OCCU", "Occupation", own.occupation),
     ]
     for (tag, label, text) in facts {

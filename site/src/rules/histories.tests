@@ -27,6 +27,7 @@ table text_for(kind: Kind, word: Word) -> Str {
 pub data Sketch {
   sex: Sex,
   words: (Word, Word, Word, Word, Word, Word, Word, Word),
+  church_words: (Word, Word, Word),
   notes: (Word, Word),
   father: u8,
   mother: u8,
@@ -52,6 +53,7 @@ fn tree_of(sketches: [Sketch]) -> List<Record> {
   ]
   for sketch in sketches {
     (given, surname, born, baptized, birthplace, died, deathplace, occupation) = sketch.words
+    (baptism_place, buried, burial_place) = sketch.church_words
     notes = [sketch.notes.0, sketch.notes.1].filter(word => word != :blank)
     spouses: List<Id> = if sketch.spouse is some(pick) { [Int(pick) % records.size] } else { [] }
     for spouse in spouses { records[spouse].spouses.push(records.size) }
@@ -62,8 +64,11 @@ fn tree_of(sketches: [Sketch]) -> List<Record> {
       born: text_for(:date, born),
       baptized: text_for(:date, baptized),
       birthplace: text_for(:phrase, birthplace),
+      baptism_place: text_for(:place, baptism_place),
       died: text_for(:date, died),
       deathplace: text_for(:phrase, deathplace),
+      buried: text_for(:date, buried),
+      burial_place: text_for(:place, burial_place),
       occupation: text_for(:phrase, occupation),
       notes: notes.map(word => "Seen at {text_for(:phrase, word)}"),
       father: one_of(records, :male, sketch.father),

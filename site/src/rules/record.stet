@@ -21,8 +21,11 @@ pub table Fact | label: Str       | kind: Kind {
   born         | "Born"           | :date
   baptized     | "Baptized"       | :date
   birthplace   | "Birthplace"     | :place
+  baptism_place | "Place of baptism" | :place
   died         | "Died"           | :date
   deathplace   | "Place of death" | :place
+  buried | "Buried" | :date
+  burial_place | "Place of burial" | :place
   occupation   | "Occupation"     | :phrase
 }
 
@@ -34,8 +37,11 @@ pub data Record {
   born: Text = "",
   baptized: Text = "",
   birthplace: Text = "",
+  baptism_place: Text = "",
   died: Text = "",
   deathplace: Text = "",
+  buried: Text = "",
+  burial_place: Text = "",
   occupation: Text = "",
   notes: List<Text> = [],
   father: Id? = none,
@@ -51,8 +57,11 @@ pub fn Record.fact(self, fact: Fact) -> Str {
     :born => @born
     :baptized => @baptized
     :birthplace => @birthplace
+    :baptism_place => @baptism_place
     :died => @died
     :deathplace => @deathplace
+    :buried => @buried
+    :burial_place => @burial_place
     :occupation => @occupation
   }
 }
