@@ -1,11 +1,11 @@
 // Weighs the evidence that two records are one person. In a clan a name proves little, so dates
 // and relatives count for more.
 import ../rules/archive { Pair }
-import ../rules/dates { Span, in_words }
+import ../rules/dates { Date, Span, in_words }
 import ../rules/details { fuller_side }
 import ../rules/merge { Merge }
 import ../rules/names { Likeness }
-import ../rules/record { Fact, Id, Kind, Role }
+import ../rules/record { Fact, Id, Kind, Record, Role }
 import ../wording
 import ./profiles {
   Profile, are_generations_apart, could_be_one, is_close, share_a_name, shared_later_name,
@@ -71,8 +71,8 @@ fn own_clues(work: Merge, known: [Profile], pair: Pair) -> List<Clue> {
       date_clue("birth", first.birth, second.birth, 3)
     },
     date_clue("death", first.death, second.death, 2),
-    early_death_clue(known, first, second, a.died),
-    early_death_clue(known, second, first, b.died),
+    early_death_clue(known, first, second, a),
+    early_death_clue(known, second, first, b),
     phrase_clue("birthplaces", :place, a.birthplace, b.birthplace),
     phrase_clue("occupations", :phrase, a.occupation, b.occupation),
   ]
@@ -110,10 +110,10 @@ fn date_clue(event: Str, first: Span?, second: Span?, weight: Int) -> Clue? {
 }
 
 // A father can die a few months before his child is born, so this allows a year.
-fn early_death_clue(known: [Profile], one: Profile, other: Profile, died: Str) -> Clue? {
+fn early_death_clue(known: [Profile], one: Profile, other: Profile, dead: Record) -> Clue? {
   death = try one.death
   if other.birth is some(birth) and death.to < birth.from {
-    return clue(-6, "One was dead ({in_words(died)}) before the other was born")
+    return clue(-6, "One was dead ({end_of(dead)}) before the other was born")
   }
 
   latest = death.later_by(0, 1).to
@@ -121,7 +121,11 @@ fn early_death_clue(known: [Profile], one: Profile, other: Profile, died: Str) -
     return none
   }
 
-  clue(-6, "One was dead ({in_words(died)}) before the other's child was born")
+  clue(-6, "One was dead ({end_of(dead)}) before the other's child was born")
+}
+
+fn end_of(dead: Record) -> Text {
+  Date.read(dead.died)?.words else "buried {in_words(dead.buried)}"
 }
 
 fn phrase_clue(what: Str, kind: Kind, a: Str, b: Str) -> Clue? {

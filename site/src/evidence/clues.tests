@@ -72,3 +72,30 @@ test "a second name doesn't make two similar sons count as one" {
   expect lines(weigh(Merge(archive_of(anns, neils)), 0, 3))
     .has("2 Similar children: John Angus, Angus")
 }
+
+// What the evidence says of two Johns, apart from their names.
+fn beyond_names(anns: Record, neils: Record) -> List<Text> {
+  lines(weigh(Merge(archive_of([anns], [neils])), 0, 1))[2..]
+}
+
+test "someone with no readable date of death died in the month up to their burial" {
+  buried = Record { ..man("John"), died: each("", "of fever"), buried: "5 MAY 1861" }
+  (died, line) = each(
+    ("5 MAY 1861", "2 The dates of death fit"),
+    ("5 APR 1861", "2 The dates of death fit"),
+    ("4 APR 1861", "1 The dates of death are close"),
+    ("6 MAY 1861", "1 The dates of death are close"),
+    ("1870", "-4 The deaths are at least 8 years apart"),
+  )
+  expect beyond_names(buried, Record { ..man("John"), died }) == [line]
+  expect beyond_names(buried, buried) == ["2 The dates of death fit"]
+  expect beyond_names(buried, man("John", born: "1862"))
+    == ["-6 One was dead (buried 5 May 1861) before the other was born"]
+}
+
+test "a date of death outranks a burial, and the places of a baptism and a burial say nothing" {
+  anns = Record { ..man("John"), died: "3 MAY 1861", baptism_place: "Uig", burial_place: "Uig" }
+  place = each("Uig", "Oban")
+  neils = Record { ..anns, buried: "1890", baptism_place: place, burial_place: place }
+  expect beyond_names(anns, neils) == ["4 The very same day of death"]
+}

@@ -16,7 +16,7 @@ pub data Profile {
   surname: Name,
   sex: Sex,
   birth: Span?,
-  death: Span?,
+  death: Span?,  // With no date of death, it comes from the burial.
   era: Span?,  // When they can have been born. With no date of their own, it comes from relatives.
   children: List<Id> = [],
 }
@@ -71,7 +71,7 @@ fn own_profile(person: Record) -> Profile {
     surname: Name.surname(person.surname),
     sex: person.sex,
     birth,
-    death: Date.read(person.died)?.span,
+    death: Date.read(person.died)?.span else Date.read(person.buried)?.span.month_up_to(),
     era: birth,
   }
 }

@@ -18,11 +18,12 @@ test "an undated man is placed by his descendants" {
   expect not are_apart(line, man("John", born: "1740"))
 }
 
-test "or by his father, his baptism or his death" {
+test "or by his father, his baptism, his death or his burial" {
   younger = man("John", born: "1800")
   expect are_apart([man("John", father: 1), man("Neil", born: "1802")], younger)
   expect are_apart([Record { ..man("John"), baptized: "1770" }], younger)
   expect are_apart([Record { ..man("John"), died: "1770" }], younger)
+  expect are_apart([Record { ..man("John"), buried: "1770" }], younger)
 }
 
 test "a year with its last digit missing doesn't put a man in another century" {

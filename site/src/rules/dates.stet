@@ -36,6 +36,9 @@ pub fn Span.later_by(self, least: Int, most: Int) -> Span {
   Span { from: @from + least * days_in_year, to: @to + most * days_in_year }
 }
 
+// When something happened, if it was in the month up to this.
+pub fn Span.month_up_to(self) -> Span { Span { from: @from - days_in_month, to: @to } }
+
 // `words` is the date in full, and `brief` is short enough for the chart.
 pub data Date { span: Span, year: Int, words: Text, brief: Text, is_about: Bool = false }
 
