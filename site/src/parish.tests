@@ -108,3 +108,38 @@ test "of two about dates that overlap, the first is kept unless the other is tic
   tab.click("Same person")
   expect conflicts(tab) == "Conflicts {count}" and facts_of(tab, 0) == shown.map(it => Text(it))
 }
+
+// Each of someone's marriages, on a line.
+fn marriages_of(tab: BrowserTab, id: Int) -> List<Text> {
+  tab.click(card(id))
+  shown = tab.texts(css(".marriage"))
+  tab.click("Close")
+  shown
+}
+
+const at_kilmuir = event("MARR", "3 FEB 1814", place: "Kilmuir, Skye")
+const at_portree = event("MARR", "1822", place: "Portree")
+
+const to_mary = "Marriage to Mary MacKinnon (b. 1793)"
+const to_donald = "Marriage to Donald MacLeod (b. 1790)"
+const anns_version = "Married 3 February 1814 Ann Place of marriage Kilmuir, Skye Ann"
+const neils_version = "Married 1822 Neil Place of marriage Portree Neil"
+
+test "until both partners are joined, each marriage stays with its own couple" {
+  tab = compare(macleods(family: at_kilmuir), macleods(family: at_portree))
+  expect clues(tab, "marriage") == []
+  tab.click("Same person")
+  expect conflicts(tab) == "Conflicts 0"
+  expect marriages_of(tab, 0) == ["{to_mary} {anns_version}", "{to_mary} {neils_version}"]
+  expect marriages_of(tab, 1) == ["{to_donald} {anns_version}"]
+  expect marriages_of(tab, 3) == ["{to_donald} {neils_version}"]
+}
+
+test "a marriage that both recorded is counted once among the facts that were kept" {
+  tab = compare(macleods(family: at_kilmuir), macleods(family: event("MARR", "3 FEB 1814")))
+  tab.click("Same person")
+  tab.click("Same person")
+
+  // Each partner has two names, a sex and a date of birth.
+  expect tab.texts(css(".shares li")) == ["1 Ann", "9 Both", "0 Neil"]
+}

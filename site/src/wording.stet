@@ -45,6 +45,8 @@ pub fn as_recorded(person: Record) -> Text {
 // A name alone seldom says who's meant.
 pub fn name_and_years(work: Merge, id: Id) -> Text { "{name_of(work, id)} ({lifespan(work, id)})" }
 
+pub fn marriage_to(work: Merge, spouse: Id) -> Text { "Marriage to {name_and_years(work, spouse)}" }
+
 pub fn route_in_words(work: Merge, route: Route) -> Text {
   match route {
     :parent_of(id, role) => "{role.label} of {name_and_years(work, id)}"

@@ -61,6 +61,7 @@ pub spec fn tag_of(fact: Fact) -> Str? {
     :died | :deathplace => "DEAT"
     :buried | :burial_place => "BURI"
     :occupation => "OCCU"
+    :married | :marriage_place => "MARR"
   }
 }
 

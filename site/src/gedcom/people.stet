@@ -1,6 +1,6 @@
 // Reads what a GEDCOM file says of one person, apart from their relatives.
 import ../rules/dates
-import ../rules/record { Record }
+import ../rules/record { Marriage, Record }
 import ./entries { Entry }
 import ./sources
 
@@ -87,10 +87,17 @@ fn read_notes(entry: Entry, shared: Shared) -> List<Text> {
   notes
 }
 
-// A family's events, notes and sources, as one of the couple's notes.
-pub fn family_notes(family: Entry, spouse: Text?, shared: Shared) -> List<Text> {
+// A family's first marriage that has a date or a place, and which of its lines that is.
+pub fn read_marriage(family: Entry) -> (Int, Marriage)? {
+  at = try family.parts.find_where(it => it.tag == "MARR" and has_date_or_place(it))
+  (at, Marriage { date: family.parts[at].value_of("DATE"), place: family.parts[at].value_of("PLAC") })
+}
+
+// A family's events, notes and sources, as one of the couple's notes. `marriage_at` is the line
+// that was taken as their marriage, if one was.
+pub fn family_notes(family: Entry, spouse: Text?, shared: Shared, marriage_at: Int? = none) -> List<Text> {
   var notes = List<Text>()
-  for part in family.parts {
+  for at, part in family.parts {
     if part.tag == "CHIL" { continue }
     is_link = part.tag is "HUSB" | "WIFE"
     title: Str? = if is_link {
@@ -101,7 +108,8 @@ pub fn family_notes(family: Entry, spouse: Text?, shared: Shared) -> List<Text> 
 
     link = if part.tag is "MARR" | "DIV" { " " } else { " with " }
     whom = spouse.map(name => link + name) else ""
-    if title is some(event) { notes.push(describe(event + whom, part, shared)) }
+    is_a_fact = at == marriage_at and fits_a_field(part, shared)
+    if title is some(event) and not is_a_fact { notes.push(describe(event + whom, part, shared)) }
     notes += remarks_about((title else "family").lower_ascii() + whom, part, shared)
   }
 
@@ -125,7 +133,7 @@ fn fits_a_field(event: Entry, shared: Shared) -> Bool {
   is_bare = event.value.is_blank() or (event.value == "Y" and not details.is_empty())
   match event.tag {
     "NAME" | "OCCU" => details.is_empty()
-    "BIRT" | "CHR" | "BAPM" | "DEAT" | "BURI" => is_bare and details.all(it => it == date or it == place)
+    "BIRT" | "CHR" | "BAPM" | "DEAT" | "BURI" | "MARR" => is_bare and details.all(it => it == date or it == place)
     else => false
   }
 }

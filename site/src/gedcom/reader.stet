@@ -1,7 +1,7 @@
 // Reads a GEDCOM file, which is what family history programs export.
 import ../rules/archive { Tree }
 import ../rules/descent
-import ../rules/record { Id, Record, Role }
+import ../rules/record { Couple, Id, Marriage, Record, Role }
 import ./entries { Entry }
 import ./people
 import ./sources
@@ -29,6 +29,7 @@ pub fn read_tree(text: Str, researcher: Str) -> Reading fails Problem {
   tree = Tree {
     researcher: if submitter.is_empty() { researcher } else { submitter },
     records: builder.records,
+    marriages: builder.marriages,
     source_notes: sources.source_notes(file, builder.shared),
   }
 
@@ -48,6 +49,7 @@ fn submitter_of(file: Entry) -> Text {
 type Builder {
   shared: people.Shared,
   records: List<Record> = [],
+  marriages: Map<Couple, Marriage> = Map(),
   ids: Map<Text, Id> = Map(),
   // Those whose own records name each family, by its label, as a child or as a partner in it.
   children: Map<Text, List<Id>> = Map(),
@@ -118,8 +120,9 @@ fn tie_named(pedigree: Str) -> Tie {
 
 fn Builder.add_family(edit self, family: Entry) {
   (husband, wife) = @couple_in(family)
-  if husband is some(id) { @add_partner(id, wife, family) }
-  if wife is some(id) and wife != husband { @add_partner(id, husband, family) }
+  marriage_at = @add_marriage(husband, wife, family)
+  if husband is some(id) { @add_partner(id, wife, family, marriage_at) }
+  if wife is some(id) and wife != husband { @add_partner(id, husband, family, marriage_at) }
 
   for (child, link) in @children_in(family) {
     @records[child].notes += people.remarks_in(link, @shared)
@@ -170,14 +173,23 @@ fn Builder.children_in(self, family: Entry) -> List<(Id, Entry)> {
   found
 }
 
-fn Builder.add_partner(edit self, id: Id, partner: Id?, family: Entry) {
+// Returns which of the family's lines it took. A file may give one couple several families.
+fn Builder.add_marriage(edit self, husband: Id?, wife: Id?, family: Entry) -> Int? {
+  couple = Couple.of(try husband, try wife)
+  if husband == wife or @marriages.has(couple) { return none }
+  (at, marriage) = try people.read_marriage(family)
+  @marriages[couple] = marriage
+  at
+}
+
+fn Builder.add_partner(edit self, id: Id, partner: Id?, family: Entry, marriage_at: Int?) {
   spouse: Id? = if partner == id { none } else { partner }
   if spouse is some(other) and not @records[id].spouses.has(other) {
     @records[id].spouses.push(other)
   }
 
-  notes = people.family_notes(family, spouse.map(other => @records[other].name()), @shared)
-  @records[id].notes += notes
+  name = spouse.map(other => @records[other].name())
+  @records[id].notes += people.family_notes(family, name, @shared, marriage_at: marriage_at)
 }
 
 fn Builder.add_parent(edit self, child: Id, role: Role, parent: Id) {

@@ -56,7 +56,8 @@ test "a family links its members, and implies the parents' sexes" {
   reading = read_tree(household + family("F", "D", "M", "J") + "1 MARR\n2 DATE 1814", "Calum")
   [donald, mary, janet] = reading.tree.records else panic("three people were listed")
   expect janet.father == 0 and janet.mother == 1 and donald.spouses == [1] and mary.spouses == [0]
-  expect mary.sex == :female and mary.notes == ["Married Donald: 1814"]
+  expect mary.sex == :female and mary.notes == []
+  expect reading.tree.marriages.into_list() == [(Couple.of(0, 1), Marriage { date: "1814" })]
   expect reading.tree.researcher == "Calum" and reading.warnings.is_empty()
 }
 
@@ -196,6 +197,7 @@ test "each usual encoding is read" {
 const lines: List<Text> = [
   "0 @A@ INDI", "0 @B@ INDI", "0 @F@ FAM", "1 SEX F", "1 SEX M", "1 HUSB @A@", "1 WIFE @A@",
   "1 WIFE @B@", "1 CHIL @B@", "1 CHIL @D@", "1 NAME /", "3 CONC x", "0 CONT", "1 @", "-1 X",
+  "1 MARR\n2 DATE 1814", "1 FAMS @F@",
 ]
 
 test "whatever is read can be put in an archive" (picks: [u8]) {
@@ -268,8 +270,9 @@ test "every event arrives with its date and place, however often it happened" {
     twice = "1 {tag}\n2 DATE 1801\n2 PLAC Uig\n1 {tag}\n2 DATE 1802\n2 PLAC Oban\n"
     (own, joint) = if is_own { (twice, "") } else { ("", twice) }
     file = person("D", "Donald", rest: own) + person("M", "Mary") + family("F", "D", wife, "X")
-    donald = read_tree(file + joint, "").tree.records[0]
-    known = donald.notes + [
+    tree = read_tree(file + joint, "").tree
+    donald = tree.records[0]
+    known = donald.notes + tree.marriages.map((_, it) => "{it.date}, {it.place}") + [
       "{donald.born}, {donald.birthplace}",
       "{donald.baptized}, {donald.baptism_place}",
       "{donald.died}, {donald.deathplace}",
@@ -301,12 +304,32 @@ test "a burial or a baptism is a note as well only if it says more than its date
     == [["Source: Register ({title.lower_ascii()})"]]
 }
 
+test "a couple's first marriage that has a date or a place is the fact, in whichever family" {
+  file = household
+    + "0 @E@ FAM\n1 HUSB @D@\n1 WIFE @M@\n1 MARR Y\n1 DIV\n2 DATE 1820\n"
+    + "0 @F@ FAM\n1 HUSB @D@\n1 WIFE @M@\n1 MARR\n1 MARR\n2 PLAC Uig\n1 MARR\n2 DATE 1815\n"
+    + "0 @G@ FAM\n1 HUSB @M@\n1 WIFE @D@\n1 MARR\n2 DATE 1816\n"
+    + "0 @H@ FAM\n1 HUSB @D@\n1 WIFE @J@\n1 MARR\n2 DATE 1830\n2 TYPE Irregular\n"
+  tree = read_tree(file, "").tree
+  expect tree.marriages.into_list()
+    == [(Couple.of(0, 1), Marriage { place: "Uig" }), (Couple.of(0, 2), Marriage { date: "1830" })]
+  expect tree.records[0].notes == [
+    "Married Mary", "Divorced Mary: 1820", "Married Mary", "Married Mary: 1815",
+    "Married Mary: 1816", "Married Janet: 1830, Irregular",
+  ]
+}
+
+test "a marriage with only one partner is a note" {
+  tree =
+    read_tree(household + family("F", "D", each("X", "D"), "X") + "1 MARR\n2 DATE 1814", "").tree
+  expect tree.marriages.is_empty() and tree.records[0].notes == ["Married: 1814"]
+}
+
 test "a family's notes say which marriage they're about" {
   rest =
     "1 MARB\n2 DATE 1813\n1 MARR\n2 DATE 1814\n2 SOUR Parish register\n1 NOTE They were cousins."
   expect notes_in(household + family("F", "D", "M", "J") + rest)[0] == [
     "Banns with Mary: 1813",
-    "Married Mary: 1814",
     "Source: Parish register (married Mary)",
     "They were cousins. (family with Mary)",
   ]
@@ -383,8 +406,11 @@ test "whatever is written of a person or a family arrives, under any tag" (
   }
 
   file = "0 @D@ INDI\n{own}" + person("M", "Mary") + family("F", "D", "M", "X") + joint
-  donald = read_tree(file, "").tree.records[0]
-  known = (donald.notes + record.Fact.all.map(fact => Text(donald.fact(fact)))).join(" ")
+  tree = read_tree(file, "").tree
+  donald = tree.records[0]
+  marriages = tree.marriages.map((_, it) => "{it.date} {it.place}")
+  known =
+    (donald.notes + marriages + record.Fact.all.map(fact => Text(donald.fact(fact)))).join(" ")
   expect written.filter(words => not known.contains(words)) == []
 }
 

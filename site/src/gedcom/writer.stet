@@ -1,8 +1,9 @@
 // Writes the joined tree as GEDCOM 5.5.1. Each researcher is a source, and every version of a
 // detail cites the one who supplied it, so that other programs keep the credit too.
 import ../rules/archive { Side }
-import ../rules/details { Version, detail, kept_text, notes_of, says_fact, source_notes }
+import ../rules/details { Detail, Version, detail, kept_text, notes_of, says_fact, source_notes }
 import ../rules/joined { Credit, Link, person_of }
+import ../rules/marriages { marriage_details }
 import ../rules/merge { Merge }
 import ../rules/record { Fact, Id, Role }
 import ../wording { name_and_years }
@@ -81,16 +82,21 @@ fn family_entries(work: Merge) -> (List<Entry>, Map<Id, List<Membership>>) {
         .push(Membership { family: family.label, is_child: tag == "CHIL" })
     }
 
-    // GEDCOM names a child's two parents as husband and wife, whether or not they were.
-    if (husband, wife) is (some(him), some(her))
-        and not joined.spouses(work, him).any(link => link.person == her) {
-      family.parts.push(line("NOTE", "Neither researcher records these two as a couple."))
-    }
-
+    if (husband, wife) is (some(him), some(her)) { family.parts += couple_lines(work, him, her) }
     families.push(family)
   }
 
   (families, memberships)
+}
+
+fn couple_lines(work: Merge, husband: Id, wife: Id) -> List<Entry> {
+  // GEDCOM names a child's two parents as husband and wife, whether or not they were.
+  if not joined.spouses(work, husband).any(link => link.person == wife) {
+    return [line("NOTE", "Neither researcher records these two as a couple.")]
+  }
+
+  found = marriage_details(work, husband, wife)
+  if found.is_empty() { [] } else { [event_of("MARR", found)] }
 }
 
 fn line(tag: Str, value: Str, parts: [Entry] = []) -> Entry { Entry { tag, value, parts } }
@@ -259,12 +265,12 @@ fn event(work: Merge, id: Id, tag: Str, facts: [Fact]) -> Entry {
     }
   }
 
-  kept = facts.filter_map(fact => {
-    found = try detail(work, id, fact)
-    line(if fact.kind == :date { "DATE" } else { "PLAC" }, found.kept.text)
-  })
+  event_of(tag, facts.filter_map(fact => detail(work, id, fact)))
+}
 
-  line(tag, "", parts: kept + facts.flat_map(fact => cite_fact(work, id, fact)))
+fn event_of(tag: Str, found: [Detail]) -> Entry {
+  kept = found.map(it => line(if it.fact.kind == :date { "DATE" } else { "PLAC" }, it.kept.text))
+  line(tag, "", parts: kept + found.flat_map(it => cite_detail(it)))
 }
 
 // `aside` says why a version isn't the one that's kept.
@@ -293,12 +299,15 @@ fn cite_fact(work: Merge, id: Id, fact: Fact) -> List<Entry> {
       or any entry in result { cites_fact(entry, work, side, id, fact) }
   }
 
-  found = detail(work, id, fact) else return []
-  kept = cite(found.kept.credit, fact.label, found.kept.text)
+  cite_detail(detail(work, id, fact) else return [])
+}
+
+fn cite_detail(found: Detail) -> List<Entry> {
+  kept = cite(found.kept.credit, found.fact.label, found.kept.text)
   other = found.other else return kept
   kept + cite(
     other.credit,
-    fact.label,
+    found.fact.label,
     other.text,
     aside: wording.other_version(found.standing).lower_ascii(),
   )

@@ -3,7 +3,7 @@ import ../rules/archive { Pair }
 import ../rules/families { archive_of, man, pair_from, tree_from }
 import ../rules/histories { History }
 import ../rules/merge { Choices, Topic }
-import ../rules/record { Record }
+import ../rules/record { Couple, Marriage, Record }
 import ./reader { read_tree }
 
 test "each version of a detail cites its researcher" {
@@ -179,6 +179,56 @@ test "the download reads back with the facts, parents and spouses that were kept
 
     expect Set.of(person.spouses.map(it => ids[it]))
       == Set.of(joined.spouses(work, id).map(link => link.person) + partners.map(it => ids[it]))
+  }
+}
+
+// The labels of two people, in the same order whichever is the husband.
+fn both_labels(a: Str, b: Str) -> Text { [a, b].sorted().join(" ") }
+
+test "each marriage is downloaded once, in its couple's family, for just those who recorded it" (
+  history: History,
+) {
+  work = history.play()
+  var expected = List<Text>(), couples = Set<Text>()
+  for couple, marriage in work.archive().marriages {
+    who = if couple.one < work.archive().first_size { "@S1@" } else { "@S2@" }
+    [one, other] = [couple.one, couple.other].map(
+      id => "@I{min(id, work.matching.matches[id] else id) + 1}@"
+    ) else panic("there are two")
+    whose = both_labels(one, other)
+    couples.add(whose)
+    if marriage.date != "" { expected.push("{whose} {who} Married: {marriage.date}") }
+    if marriage.place != "" {
+      expected.push("{whose} {who} Place of marriage: {marriage.place}")
+    }
+  }
+
+  var written = List<Text>(), events = List<Text>()
+  for family in entries.parse(write_tree(work)).parts {
+    whose = both_labels(family.value_of("HUSB"), family.value_of("WIFE"))
+    for marriage in family.parts.filter(it => it.tag == "MARR") {
+      events.push(whose)
+      for citation in marriage.parts.filter(it => it.tag == "SOUR") {
+        (label, text) = citation.value_of("PAGE").cut(':')
+        written.push("{whose} {citation.value} {label.cut_text(" (").0}:{text else ""}")
+      }
+    }
+  }
+
+  expect written.sorted() == expected.sorted() and events.sorted() == couples.map(it => it).sorted()
+}
+
+test "the download reads back with the marriages that were kept" (history: History) {
+  work = history.play()
+  (ids, again) = (joined.people(work), read_tree(write_tree(work), "").tree)
+  for at, id in ids {
+    for other_at, other in ids {
+      marriage = again.marriages.get(Couple.of(at, other_at)) else Marriage {}
+      for fact in Fact.all {
+        expect marriage.fact(fact)
+          == (marriages.marriage_detail(work, id, other, fact)?.kept.text else "")
+      }
+    }
   }
 }
 

@@ -1,6 +1,6 @@
 // The two trees, side by side. Nothing here changes once they're loaded.
 import json { Json }
-import ./record { Id, Record, Role }
+import ./record { Couple, Fact, Id, Marriage, Record, Role }
 
 pub type Side = first | second
 
@@ -10,7 +10,12 @@ pub fn Side.other(self) -> Side {
 
 // One member's research, as it was read from a file. `source_notes` are about the sources that it
 // cites, and not about any one person.
-pub data Tree { researcher: Text, records: List<Record>, source_notes: List<Text> = [] }
+pub data Tree {
+  researcher: Text,
+  records: List<Record>,
+  marriages: Map<Couple, Marriage> = Map(),
+  source_notes: List<Text> = [],
+}
 
 // One record from each tree.
 pub data Pair { first: Id, second: Id }
@@ -29,11 +34,13 @@ pub type Archive {
   first_source_notes: List<Text> = [],
   second_source_notes: List<Text> = [],
   pub readonly records: List<Record>,
+  pub readonly marriages: Map<Couple, Marriage> = Map(),
   pub readonly first_size: Size,
 }
   claim @first_size <= @records.size
   // allow(slow-guard): The inner loop is over just one person's spouses.
   claim every id in 0..@records.size { has_sound_links(@records, @first_size, id) }
+  claim every couple, _ in @marriages { are_spouses(@records, couple) }
 
 pub Archive is Json
 
@@ -52,7 +59,14 @@ fn has_sound_links(records: [Record], first_size: Size, id: Id) -> Bool {
   person.spouses.all(spouse => from <= spouse < to)
 }
 
-// Returns none if either tree has a link that isn't sound.
+// A marriage is between two people, each of whom has the other as a spouse.
+fn are_spouses(records: [Record], couple: Couple) -> Bool {
+  0 <= couple.one < couple.other < records.size
+    and records[couple.one].spouses.has(couple.other)
+    and records[couple.other].spouses.has(couple.one)
+}
+
+// Returns none if either tree has a link or a marriage that isn't sound.
 pub fn Archive.of(first: Tree, second: Tree) -> Archive? {
   claim (result is not none) == (is_sound(first) and is_sound(second))
   claim if result is some(both) {
@@ -64,28 +78,52 @@ pub fn Archive.of(first: Tree, second: Tree) -> Archive? {
   first_size = first.records.size
   records = first.records + second.records.map(person => moved_along(person, first_size))
   if not (every id in 0..records.size { has_sound_links(records, first_size, id) }) { return none }
+  if not (has_sound_marriages(first) and has_sound_marriages(second)) { return none }
   Archive {
     first_researcher: first.researcher,
     second_researcher: second.researcher,
     first_source_notes: first.source_notes,
     second_source_notes: second.source_notes,
     records,
+    marriages: marriages_in(first, second),
     first_size,
   }
 }
 
-spec fn is_sound(tree: Tree) -> Bool {
-  every person in tree.records {
-    (every role: Role {
-      if person.parent(role) is some(parent) { tree.records.get(parent)?.sex == role.sex }
-    }) and (every spouse in person.spouses { 0 <= spouse < tree.records.size })
-  }
+fn has_sound_marriages(tree: Tree) -> Bool {
+  tree.marriages.all((couple, _) => are_spouses(tree.records, couple))
 }
 
-// Whether the tree is on this side under its researcher's name, with its records from `start` on.
+fn marriages_in(first: Tree, second: Tree) -> Map<Couple, Marriage> {
+  by = first.records.size
+  var marriages = copy first.marriages
+  for couple, marriage in second.marriages {
+    marriages[Couple { one: couple.one + by, other: couple.other + by }] = marriage
+  }
+
+  marriages
+}
+
+spec fn is_sound(tree: Tree) -> Bool {
+  (every couple, _ in tree.marriages { are_spouses(tree.records, couple) })
+    and every person in tree.records {
+      (every role: Role {
+        if person.parent(role) is some(parent) { tree.records.get(parent)?.sex == role.sex }
+      }) and (every spouse in person.spouses { 0 <= spouse < tree.records.size })
+    }
+}
+
+// Whether the tree is on this side under its researcher's name, with its records from `start` on,
+// and with each marriage between just the couple that it gives.
 spec fn Archive.holds(self, tree: Tree, side: Side, start: Int) -> Bool {
   @researcher(side) == tree.researcher
     and @source_notes(side) == tree.source_notes
+    and (every one in 0..tree.records.size {
+      every other in 0..tree.records.size {
+        @marriages.get(Couple { one: start + one, other: start + other })
+          == tree.marriages.get(Couple { one, other })
+      }
+    })
     and every at in 0..tree.records.size {
       @side_of(start + at) == side and is_copy(@records[start + at], tree.records[at], start)
     }
@@ -124,6 +162,11 @@ pub fn Archive.side_of(self, id: Id) -> Side {
 // Whether the pair really has one record from each tree.
 pub fn Archive.spans(self, pair: Pair) -> Bool {
   0 <= pair.first < @first_size <= pair.second < @records.size
+}
+
+// What was written of the marriage of these two records, which is empty if nothing was.
+pub fn Archive.marriage_fact(self, a: Id, b: Id, fact: Fact) -> Str {
+  (@marriages.get(Couple.of(a, b)) else return "").fact(fact)
 }
 
 pub fn Archive.researcher(self, side: Side) -> Str {

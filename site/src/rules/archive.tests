@@ -22,3 +22,17 @@ test "a mother has to be a woman, and a father a man" {
   expect try_archive([man("John"), man("Donald", mother: 0)], []) is none
   expect try_archive([woman("Mary"), man("Donald", father: 0)], []) is none
 }
+
+test "a marriage follows its couple into the archive, and has to be between two spouses" {
+  people = [man("Donald"), woman("Mary"), woman("Flora")]
+  (first, second) = (
+    families.with_marriages("Ann", people, [(0, 1, Marriage { date: "1814" })]),
+    families.with_marriages("Neil", people, [(2, 0, Marriage { date: "1830" })]),
+  )
+  both = families.archive_of_trees(first, second)
+  expect [(0, 1), (1, 0), (0, 2), (3, 4), (3, 5), (0, 5)].map(
+    ((a, b)) => Text(both.marriage_fact(a, b, :married))
+  ) == ["1814", "1814", "", "", "1830", ""]
+  unsound = Tree { ..first, marriages: second.marriages }
+  expect Archive.of(unsound, second) is none and Archive.of(first, unsound) is none
+}

@@ -48,7 +48,7 @@ pub fn reconcile(fact: Fact, first: Str, second: Str, choice: Side?) -> Detail? 
 }
 
 // What a detail credits to one researcher.
-spec fn supplied_by(found: Detail?, side: Side) -> Str {
+pub spec fn supplied_by(found: Detail?, side: Side) -> Str {
   detail = found else return ""
   if detail.kept.credit.includes(side) { return detail.kept.text }
   if detail.other is some(other) and other.credit.includes(side) { other.text } else { "" }

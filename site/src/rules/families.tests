@@ -1,6 +1,6 @@
 // Small families for the tests of the rules.
 import ./archive { Archive, Pair, Tree }
-import ./record { Id, Record }
+import ./record { Couple, Id, Marriage, Record }
 
 pub fn man(given: Str, born: Str = "", father: Id? = none, mother: Id? = none) -> Record {
   Record { given, surname: "MacLeod", sex: :male, born, father, mother }
@@ -19,6 +19,22 @@ pub fn try_archive(first: [Record], second: [Record]) -> Archive? {
 
 pub fn archive_of(first: [Record], second: [Record]) -> Archive {
   try_archive(first, second) else panic("the test's trees aren't sound")
+}
+
+// Makes each couple spouses, and gives them their marriage.
+pub fn with_marriages(researcher: Str, people: [Record], marriages: [(Id, Id, Marriage)]) -> Tree {
+  var tree = Tree { researcher, records: people }
+  for (a, b, marriage) in marriages {
+    if not tree.records[a].spouses.has(b) { tree.records[a].spouses.push(b) }
+    if not tree.records[b].spouses.has(a) { tree.records[b].spouses.push(a) }
+    if marriage != Marriage {} { tree.marriages[Couple.of(a, b)] = marriage }
+  }
+
+  tree
+}
+
+pub fn archive_of_trees(first: Tree, second: Tree) -> Archive {
+  Archive.of(first, second) else panic("the test's trees aren't sound")
 }
 
 // A grandfather, his son and his grandson, all called Donald.

@@ -1,8 +1,8 @@
 // Any two trees, and any run of decisions about them, for tests that take generated input.
-import ./archive { Pair, Side }
-import ./families { archive_of, pair_from }
+import ./archive { Pair, Side, Tree }
+import ./families { archive_of_trees, pair_from, with_marriages }
 import ./merge { Choices, Merge, Topic }
-import ./record { Id, Kind, Record, Sex }
+import ./record { Id, Kind, Marriage, Record, Sex }
 
 // With so few words, two records often agree, and often nearly do.
 pub type Word = blank | plain | fitting | clashing
@@ -32,6 +32,7 @@ pub data Sketch {
   father: u8,
   mother: u8,
   spouse: u8?,
+  marriage: (Word, Word),
 }
 
 pub type Sketches = List<Sketch> where it.size <= 8
@@ -42,21 +43,29 @@ pub type Step =
   | settle(decision: u8, topic: Topic, side: Side?)
   | undo(decision: u8)
 
-pub data History { first: Sketches, second: Sketches, steps: List<Step> }
+// `marriages` are those of the couple with whom each tree starts.
+pub data History { first: Sketches, second: Sketches, marriages: ((Word, Word), (Word, Word)), steps: List<Step> }
+
+fn marriage_of(words: (Word, Word)) -> Marriage {
+  Marriage { date: text_for(:date, words.0), place: text_for(:place, words.1) }
+}
 
 // Every tree starts with a couple and their son, so that even a small one has parents to dispute.
-fn tree_of(sketches: [Sketch]) -> List<Record> {
+fn tree_of(researcher: Str, sketches: [Sketch], marriage: (Word, Word)) -> Tree {
+  var marriages: List<(Id, Id, Marriage)> = [(0, 1, marriage_of(marriage))]
   var records: List<Record> = [
-    Record { given: "Donald", sex: :male, spouses: [1] },
-    Record { given: "Mary", sex: :female, spouses: [0] },
+    Record { given: "Donald", sex: :male },
+    Record { given: "Mary", sex: :female },
     Record { given: "John", sex: :male, father: 0, mother: 1 },
   ]
   for sketch in sketches {
     (given, surname, born, baptized, birthplace, died, deathplace, occupation) = sketch.words
     (baptism_place, buried, burial_place) = sketch.church_words
     notes = [sketch.notes.0, sketch.notes.1].filter(word => word != :blank)
-    spouses: List<Id> = if sketch.spouse is some(pick) { [Int(pick) % records.size] } else { [] }
-    for spouse in spouses { records[spouse].spouses.push(records.size) }
+    if sketch.spouse is some(pick) {
+      marriages.push((records.size, Int(pick) % records.size, marriage_of(sketch.marriage)))
+    }
+
     records.push(Record {
       given: text_for(:given_name, given),
       surname: text_for(:surname, surname),
@@ -73,11 +82,10 @@ fn tree_of(sketches: [Sketch]) -> List<Record> {
       notes: notes.map(word => "Seen at {text_for(:phrase, word)}"),
       father: one_of(records, :male, sketch.father),
       mother: one_of(records, :female, sketch.mother),
-      spouses,
     })
   }
 
-  records
+  with_marriages(researcher, records, marriages)
 }
 
 fn one_of(records: [Record], sex: Sex, pick: u8) -> Id? {
@@ -87,7 +95,7 @@ fn one_of(records: [Record], sex: Sex, pick: u8) -> Id? {
 
 // The work as it stands after every step. A match that's refused is skipped.
 pub fn History.play(self) -> Merge {
-  var work = Merge(archive_of(tree_of(@first), tree_of(@second)))
+  var work = Merge(archive_of_trees(tree_of("Morag", @first, @marriages.0), tree_of("Calum", @second, @marriages.1)))
   for step in @steps {
     match step {
       :accept(a, b, choices) => work.accept(pair_from(work.archive(), a, b), choices) catch _ {

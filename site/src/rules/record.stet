@@ -1,4 +1,4 @@
-// What one researcher wrote down about one person.
+// What one researcher wrote down about one person, or about one marriage.
 
 // A record's position in its tree, or in the archive that holds both trees.
 pub type Id = Int
@@ -27,7 +27,12 @@ pub table Fact | label: Str       | kind: Kind {
   buried | "Buried" | :date
   burial_place | "Place of burial" | :place
   occupation   | "Occupation"     | :phrase
+  married | "Married" | :date
+  marriage_place | "Place of marriage" | :place
 }
+
+// These are a couple's, and the other facts are a person's.
+pub const marriage_facts: List<Fact> = [:married, :marriage_place]
 
 // Each fact is kept in the researcher's own words, and is empty if they didn't know it.
 pub data Record {
@@ -63,6 +68,7 @@ pub fn Record.fact(self, fact: Fact) -> Str {
     :buried => @buried
     :burial_place => @burial_place
     :occupation => @occupation
+    :married | :marriage_place => ""
   }
 }
 
@@ -91,5 +97,27 @@ pub proof fn every_detail_can_be_credited(a: Record, b: Record) {
   require every fact: Fact { a.fact(fact) == b.fact(fact) }
   require every role: Role { a.parent(role) == b.parent(role) }
   require a.notes == b.notes and a.spouses == b.spouses
+  claim a == b
+}
+
+// Two records from the same tree.
+pub data Couple { one: Id, other: Id }
+
+// The two may be given in either order.
+pub fn Couple.of(a: Id, b: Id) -> Couple { Couple { one: min(a, b), other: max(a, b) } }
+
+// It's kept once, under its couple, so that the two partners can't have different versions.
+pub data Marriage { date: Text = "", place: Text = "" }
+
+pub fn Marriage.fact(self, fact: Fact) -> Str {
+  match fact {
+    :married => @date
+    :marriage_place => @place
+    else => ""
+  }
+}
+
+pub proof fn all_of_a_marriage_can_be_credited(a: Marriage, b: Marriage) {
+  require every fact in marriage_facts { a.fact(fact) == b.fact(fact) }
   claim a == b
 }

@@ -2,6 +2,7 @@
 import icons { Icon }
 import ../rules/details { details_of }
 import ../rules/joined { Credit }
+import ../rules/marriages { details_of_marriages_under }
 import ../state/project
 import ../state/review
 import ./credit { Source }
@@ -38,7 +39,7 @@ pub view Finish() {
 
 view Contributions() {
   live credits = joined.people(project.work)
-    .flat_map(id => details_of(project.work, id).map(it => it.kept.credit))
+    .flat_map(id => (details_of(project.work, id) + details_of_marriages_under(project.work, id)).map(it => it.kept.credit))
 
   <section>
     <h3 class="eyebrow">"Who supplied the facts that were kept"</h3>

@@ -2,8 +2,9 @@
 import icons { Icon }
 import ../evidence/comparison { rows_for }
 import ../rules/archive { Pair }
-import ../rules/details { details_of, name_of, notes_of }
+import ../rules/details { Detail, details_of, name_of, notes_of }
 import ../rules/joined { Credit, Link }
+import ../rules/marriages { marriage_details }
 import ../rules/record { Id, Role }
 import ../state/project
 import ../state/review
@@ -21,6 +22,7 @@ pub view Person(id: Id) {
       </button>
     </header>
     <Facts id={id}/>
+    for link in joined.spouses(project.work, id) key link.person { <Marriage id={id} spouse={link.person}/> }
     <Family id={id}/>
     if joined.pair_of(project.work, id) is some(pair) {
       <BothRecords pair={pair}/>
@@ -40,25 +42,40 @@ view Facts(id: Id) {
   <section>
     <h3 class="eyebrow">"What's known, and from whom"</h3>
     <ul class="facts">
-      for detail in details_of(project.work, id) {
-        <Entry label={detail.fact.label} source={detail.kept.credit}>
-          {wording.fact_in_words(detail.fact, detail.kept.text)}
-        </Entry>
-        if detail.other is some(other) {
-          <Entry
-            label={wording.other_version(detail.standing)}
-            source={other.credit}
-            is_aside={true}
-          >
-            {wording.fact_in_words(detail.fact, other.text)}
-          </Entry>
-        }
-      }
+      <Details found={details_of(project.work, id)}/>
       for note in notes_of(project.work, id) key note.text {
         <Entry label="Note" source={note.credit}>{note.text}</Entry>
       }
     </ul>
   </section>
+}
+
+view Details(found: [Detail]) {
+  for detail in found {
+    <Entry label={detail.fact.label} source={detail.kept.credit}>
+      {wording.fact_in_words(detail.fact, detail.kept.text)}
+    </Entry>
+    if detail.other is some(other) {
+      <Entry
+        label={wording.other_version(detail.standing)}
+        source={other.credit}
+        is_aside={true}
+      >
+        {wording.fact_in_words(detail.fact, other.text)}
+      </Entry>
+    }
+  }
+}
+
+view Marriage(id: Id, spouse: Id) {
+  live found = marriage_details(project.work, id, spouse)
+
+  if not @found.is_empty() {
+    <section class="marriage">
+      <h3 class="eyebrow">{wording.marriage_to(project.work, spouse)}</h3>
+      <ul class="facts"><Details found={@found}/></ul>
+    </section>
+  }
 }
 
 view Family(id: Id) {

@@ -1,0 +1,44 @@
+// The marriages of the joined tree. Each is worked out from the records that one researcher has of
+// both partners, so two trees' marriages are one just while both partners are joined.
+import ./archive { Side }
+import ./details { Detail, is_well_formed, reconcile, supplied_by }
+import ./joined { record_on }
+import ./merge { Merge }
+import ./record { Fact, Id, marriage_facts }
+
+// What this researcher wrote of the marriage of these two, which is empty if they wrote nothing.
+pub spec fn says_of_marriage(work: Merge, side: Side, id: Id, spouse: Id, fact: Fact) -> Str {
+  one = record_on(work, id, side) else return ""
+  other = record_on(work, spouse, side) else return ""
+  work.archive().marriage_fact(one, other, fact)
+}
+
+fn version_on(work: Merge, side: Side, id: Id, spouse: Id, fact: Fact) -> Str {
+  (one, other) = (record_on(work, id, side), record_on(work, spouse, side))
+  work.archive().marriage_fact(one else return "", other else return "", fact)
+}
+
+pub fn marriage_detail(work: Merge, id: Id, spouse: Id, fact: Fact) -> Detail? {
+  claim every side: Side { supplied_by(result, side) == says_of_marriage(work, side, id, spouse, fact) }
+  claim if result is some(found) { found.fact == fact and is_well_formed(found) }
+
+  reconcile(fact, version_on(work, :first, id, spouse, fact), version_on(work, :second, id, spouse, fact), none)
+}
+
+// It's empty if neither researcher gives these two a marriage.
+pub fn marriage_details(work: Merge, id: Id, spouse: Id) -> List<Detail> {
+  claim every fact: Fact {
+    if marriage_detail(work, id, spouse, fact) is some(found) { result.has(found) }
+  }
+
+  claim every found in result { marriage_detail(work, id, spouse, found.fact) == found }
+
+  marriage_facts.filter_map(fact => marriage_detail(work, id, spouse, fact))
+}
+
+// The details of each of this person's marriages to someone who comes later in the joined tree, so
+// that going through everyone meets each marriage once.
+pub fn details_of_marriages_under(work: Merge, id: Id) -> List<Detail> {
+  later = joined.spouses(work, id).filter(link => link.person > joined.person_of(work, id))
+  later.flat_map(link => marriage_details(work, id, link.person))
+}
