@@ -2,7 +2,7 @@
 import test_tabs { BrowserTab, css, open_tab }
 import ./gedcom/entries { Entry }
 import ./gedcom/reader
-import ./steps { card, heading, load }
+import ./steps { card, heading, load, open_panel, skip_to, tally }
 
 with test_tabs
 
@@ -17,14 +17,14 @@ fn macleods(donald: Str = "", mary: Str = "", family: Str = "") -> Text {
     + "0 @F@ FAM\n1 HUSB @D@\n1 WIFE @M@\n{family}"
 }
 
-// The first question is about Donald.
+// The members begin with Donald.
 fn compare(anns: Str, neils: Str) -> BrowserTab {
   tab = open_tab("/")
   tab.set_reduced_motion(true)
   load(tab, "first", "Ann.ged", anns)
   load(tab, "second", "Neil.ged", neils)
   tab.click("Compare the trees")
-  expect heading(tab) == "Is Ann's Donald also Neil's Donald?"
+  skip_to(tab, "Is Ann's Donald also Neil's Donald?")
   tab
 }
 
@@ -142,4 +142,125 @@ test "a marriage that both recorded is counted once among the facts that were ke
 
   // Each partner has two names, a sex and a date of birth.
   expect tab.texts(css(".shares li")) == ["1 Ann", "9 Both", "0 Neil"]
+}
+
+// Joins Donald and Mary without ticks, and then chooses Neil's date and Ann's place.
+fn join_and_settle(tab: BrowserTab, count: Int) {
+  tab.click("Same person")
+  tab.click("Same person")
+  expect conflicts(tab) == "Conflicts {count}"
+  open_panel(tab, "Conflicts")
+  tab.click("Neil: 1822")
+  tab.click("Ann: Kilmuir, Skye")
+}
+
+const settled_version = "Married 1822 Neil Set aside 3 February 1814 Ann"
+  + " Place of marriage Kilmuir, Skye Ann Set aside Portree Neil"
+
+test "a marriage is listed and settled once for both partners, and downloaded once" {
+  tab = compare(macleods(family: at_kilmuir), macleods(family: at_portree))
+  join_and_settle(tab, 2)
+  expect heading(tab) == "All settled"
+  expect tab.texts(css(".dispute h3")) == ["Donald MacLeod (b. 1790) and Mary MacKinnon (b. 1793)"]
+  for _ in 0..2 {
+    expect marriages_of(tab, 0) == ["{to_mary} {settled_version}"]
+    expect marriages_of(tab, 1) == ["{to_donald} {settled_version}"]
+    tab.reload()
+  }
+
+  file = download(tab)
+  expect events_in(file, "MARR") == [
+    "@F1@ | @I1@ | @I2@ | 1822 | Kilmuir, Skye"
+      + " | @S2@ Married: 1822 | @S1@ Married (set aside): 3 FEB 1814"
+      + " | @S1@ Place of marriage: Kilmuir, Skye | @S2@ Place of marriage (set aside): Portree",
+  ]
+  expect not file.contains("NOTE")
+}
+
+test "the question about the second partner has both versions to tick" {
+  tab = compare(macleods(family: at_kilmuir), macleods(family: at_portree))
+  expect tab.count(css("[aria-label=Married]")) == 0
+  tab.click("Same person")
+  expect tab.texts(css(".whom, .conflict .version"))
+    == [to_donald, "Ann: 3 February 1814", "Neil: 1822", "Ann: Kilmuir, Skye", "Neil: Portree"]
+  tab.click("Neil: 1822")
+  tab.click("Same person")
+  expect conflicts(tab) == "Conflicts 1"
+
+  // The tick was made on her question, and the other choice is made on his page.
+  tab.click(card(0))
+  tab.click("Choose between the two records")
+  tab.click("Ann: Kilmuir, Skye")
+  expect tab.texts(css(".marriage")) == ["{to_mary} {settled_version}"]
+}
+
+test "undoing either partner's match parts the marriages, and forgets only the choices between them" {
+  tab = compare(
+    macleods(mary: event("DEAT", "1870"), family: at_kilmuir),
+    macleods(mary: event("DEAT", "1872"), family: at_portree),
+  )
+  join_and_settle(tab, 3)
+  tab.click("Neil: 1872")
+  open_panel(tab, "Decisions")
+  if each(true, false) {
+    tab.click("Undo Donald MacLeod (b. 1790)")
+    expect tally(tab) == "1 only Ann's, 1 in both, 1 only Neil's"
+    expect facts_of(tab, 1)[..2] == ["Died 1872 Neil", "Set aside 1870 Ann"]
+    expect marriages_of(tab, 1) == ["{to_donald} {anns_version}", "{to_donald} {neils_version}"]
+    expect events_in(download(tab), "MARR") == [
+      "@F1@ | @I1@ | @I2@ | 3 FEB 1814 | Kilmuir, Skye"
+        + " | @S1@ Married: 3 FEB 1814 | @S1@ Place of marriage: Kilmuir, Skye",
+      "@F2@ | @I3@ | @I2@ | 1822 | Portree | @S2@ Married: 1822 | @S2@ Place of marriage: Portree",
+    ]
+  } else {
+    tab.click("Undo Mary MacKinnon (1793–1870)")
+  }
+
+  open_panel(tab, "Matches")
+  tab.click("Same person")
+  expect tally(tab).contains(" 2 in both") and conflicts(tab) == "Conflicts 2"
+}
+
+test "a tick about a marriage doesn't outlast the other partner's match" {
+  tab = compare(macleods(family: at_kilmuir), macleods(family: at_portree))
+  tab.click("Same person")
+  tab.click("Neil: 1822")
+  tab.click("Undo last match")
+  tab.click("Same person")
+  tab.click("Same person")
+  expect conflicts(tab) == "Conflicts 2"
+}
+
+// Flora is the third record.
+fn with_flora(to_mary_in: Str, to_flora_in: Str) -> Text {
+  macleods(family: event("MARR", to_mary_in))
+    + "0 @N@ INDI\n1 NAME Flora /Nicolson/\n1 SEX F\n{event("BIRT", "1800")}"
+    + "0 @G@ FAM\n1 HUSB @D@\n1 WIFE @N@\n{event("MARR", to_flora_in)}"
+}
+
+test "each of a man's marriages is settled separately" {
+  tab = compare(with_flora("1814", "1830"), with_flora("1815", "1832"))
+  for _ in 0..3 { tab.click("Same person") }
+  expect conflicts(tab) == "Conflicts 2"
+  open_panel(tab, "Conflicts")
+  tab.click("Neil: 1832")
+  expect conflicts(tab) == "Conflicts 1"
+  expect marriages_of(tab, 0) == [
+    "{to_mary} Married 1814 Ann In conflict 1815 Neil",
+    "Marriage to Flora Nicolson (b. 1800) Married 1832 Neil Set aside 1830 Ann",
+  ]
+}
+
+test "two wives who are kept apart keep their own marriages" {
+  tab = compare(with_flora("1814", "1830"), with_flora("1815", "1832"))
+  tab.click("Same person")
+  skip_to(tab, "Is Ann's Mary also Neil's Mary?")
+  tab.click("Different people")
+  tab.click("Same person")
+  expect conflicts(tab) == "Conflicts 1"
+  expect events_in(download(tab), "MARR") == [
+    "@F1@ | @I1@ | @I2@ | 1814 | @S1@ Married: 1814",
+    "@F2@ | @I1@ | @I3@ | 1830 | @S1@ Married: 1830 | @S2@ Married (in conflict): 1832",
+    "@F3@ | @I1@ | @I5@ | 1815 | @S2@ Married: 1815",
+  ]
 }

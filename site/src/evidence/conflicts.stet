@@ -1,6 +1,7 @@
 // The disagreements about joined people that the members have yet to settle.
 import ../rules/archive { Pair }
-import ../rules/details { detail_of_pair }
+import ../rules/details { detail_of_pair, reconcile }
+import ../rules/marriages { marriage_text, marriage_topics }
 import ../rules/merge { Merge, Topic }
 import ../rules/record { Fact, Role }
 import ./clues { parents_clash }
@@ -13,11 +14,17 @@ pub fn open_conflicts(work: Merge, known: [Profile]) -> List<Conflict> {
     work.matching.has(found.pair) and work.choice(found.pair, found.topic) is none
   }
 
-  // No conflict is passed over before the members have chosen.
+  // No conflict is passed over before the members have chosen, and one about a marriage is listed
+  // under just one of the partners.
   claim every pair in work.accepted() {
     every topic: Topic {
       if is_in_conflict(work, pair, topic) and work.choice(pair, topic) is none {
-        result.has(Conflict { pair, topic })
+        if topic is :marriage(spouses, fact) {
+          result.has(Conflict { pair, topic })
+            != result.has(Conflict { pair: spouses, topic: :marriage(pair, fact) })
+        } else {
+          result.has(Conflict { pair, topic })
+        }
       }
     }
   }
@@ -31,21 +38,39 @@ spec fn is_in_conflict(work: Merge, pair: Pair, topic: Topic) -> Bool {
   match topic {
     :fact(fact) => detail_of_pair(work, pair, fact, none)?.standing == :conflict
     :parent(role) => work.has_two_parents(pair, role)
+    :marriage(spouses, _) => work.matching.has(spouses) and do_marriages_clash(work, pair, topic)
   }
+}
+
+fn do_marriages_clash(work: Merge, pair: Pair, topic: Topic) -> Bool {
+  :marriage(spouses, fact) = topic else return false
+  first = marriage_text(work, :first, pair, spouses, fact)
+  reconcile(fact, first, marriage_text(work, :second, pair, spouses, fact), none)?.standing
+    == :conflict
+}
+
+// A marriage is listed under the partner who comes first.
+pub fn is_listed_under(pair: Pair, topic: Topic) -> Bool {
+  pair.first <= (topic.spouses() else pair).first
 }
 
 fn open_conflicts_of(work: Merge, known: [Profile], pair: Pair) -> List<Conflict> {
   claim every found in result {
-    found.pair == pair and work.choice(pair, found.topic) is none
+    found.pair == pair
+      and is_listed_under(pair, found.topic)
+      and work.choice(pair, found.topic) is none
   }
 
   claim every topic: Topic {
-    if is_in_conflict(work, pair, topic) and work.choice(pair, topic) is none {
+    if is_in_conflict(work, pair, topic)
+        and is_listed_under(pair, topic)
+        and work.choice(pair, topic) is none {
       result.has(Conflict { pair, topic })
     }
   }
 
-  open = disputed(work, known, pair).filter(topic => work.choice(pair, topic) is none)
+  open = disputed(work, known, pair)
+    .filter(topic => is_listed_under(pair, topic) and work.choice(pair, topic) is none)
   open.map(topic => Conflict { pair, topic })
 }
 
@@ -57,5 +82,17 @@ pub fn disputed(work: Merge, known: [Profile], pair: Pair) -> List<Topic> {
 
   roles = Role.all.filter(role => parents_clash(work, known, pair, role))
   facts = Fact.all.filter(fact => detail_of_pair(work, pair, fact, none)?.standing == :conflict)
-  roles.map(role => Topic.parent(role)) + facts.map(fact => Topic.fact(fact))
+  weddings = marriage_topics(work, pair).filter(topic => do_marriages_clash(work, pair, topic))
+  roles.map(role => Topic.parent(role)) + facts.map(fact => Topic.fact(fact)) + weddings
+}
+
+// Someone whose own records are in conflict, or with `spouses`, one of their marriages that is.
+pub data Dispute { pair: Pair, spouses: Pair? }
+
+// Each is listed once, whether or not it's been settled.
+pub fn disputes(work: Merge, known: [Profile]) -> List<Dispute> {
+  work.accepted().flat_map(pair => {
+    topics = disputed(work, known, pair).filter(topic => is_listed_under(pair, topic))
+    Set.of(topics.map(topic => topic.spouses())).map(spouses => Dispute { pair, spouses })
+  })
 }

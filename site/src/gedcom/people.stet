@@ -90,12 +90,20 @@ fn read_notes(entry: Entry, shared: Shared) -> List<Text> {
 // A family's first marriage that has a date or a place, and which of its lines that is.
 pub fn read_marriage(family: Entry) -> (Int, Marriage)? {
   at = try family.parts.find_where(it => it.tag == "MARR" and has_date_or_place(it))
-  (at, Marriage { date: family.parts[at].value_of("DATE"), place: family.parts[at].value_of("PLAC") })
+  (
+    at,
+    Marriage { date: family.parts[at].value_of("DATE"), place: family.parts[at].value_of("PLAC") },
+  )
 }
 
 // A family's events, notes and sources, as one of the couple's notes. `marriage_at` is the line
 // that was taken as their marriage, if one was.
-pub fn family_notes(family: Entry, spouse: Text?, shared: Shared, marriage_at: Int? = none) -> List<Text> {
+pub fn family_notes(
+  family: Entry,
+  spouse: Text?,
+  shared: Shared,
+  marriage_at: Int? = none,
+) -> List<Text> {
   var notes = List<Text>()
   for at, part in family.parts {
     if part.tag == "CHIL" { continue }
@@ -133,7 +141,8 @@ fn fits_a_field(event: Entry, shared: Shared) -> Bool {
   is_bare = event.value.is_blank() or (event.value == "Y" and not details.is_empty())
   match event.tag {
     "NAME" | "OCCU" => details.is_empty()
-    "BIRT" | "CHR" | "BAPM" | "DEAT" | "BURI" | "MARR" => is_bare and details.all(it => it == date or it == place)
+    "BIRT" | "CHR" | "BAPM" | "DEAT" | "BURI" | "MARR" =>
+      is_bare and details.all(it => it == date or it == place)
     else => false
   }
 }

@@ -141,7 +141,13 @@ fn on_day(day: Int, month: Int, year: Int) -> Date? {
 
 fn about(date: Date) -> Date {
   span = date.span.later_by(-years_in_about, years_in_about)
-  Date { span, year: date.year, words: "about {date.words}", brief: "c.{date.year}", is_about: true }
+  Date {
+    span,
+    year: date.year,
+    words: "about {date.words}",
+    brief: "c.{date.year}",
+    is_about: true,
+  }
 }
 
 fn before(date: Date) -> Date {

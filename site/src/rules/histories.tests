@@ -41,10 +41,16 @@ pub type Step =
   | accept(first: u8, second: u8, choices: Choices)
   | reject(first: u8, second: u8)
   | settle(decision: u8, topic: Topic, side: Side?)
+  | join_couple(first: u8, second: u8, is_date: Bool, tick: Side?)
   | undo(decision: u8)
 
 // `marriages` are those of the couple with whom each tree starts.
-pub data History { first: Sketches, second: Sketches, marriages: ((Word, Word), (Word, Word)), steps: List<Step> }
+pub data History {
+  first: Sketches,
+  second: Sketches,
+  marriages: ((Word, Word), (Word, Word)),
+  steps: List<Step>,
+}
 
 fn marriage_of(words: (Word, Word)) -> Marriage {
   Marriage { date: text_for(:date, words.0), place: text_for(:place, words.1) }
@@ -95,7 +101,12 @@ fn one_of(records: [Record], sex: Sex, pick: u8) -> Id? {
 
 // The work as it stands after every step. A match that's refused is skipped.
 pub fn History.play(self) -> Merge {
-  var work = Merge(archive_of_trees(tree_of("Morag", @first, @marriages.0), tree_of("Calum", @second, @marriages.1)))
+  var work = Merge(
+    archive_of_trees(
+      tree_of("Morag", @first, @marriages.0),
+      tree_of("Calum", @second, @marriages.1),
+    )
+  )
   for step in @steps {
     match step {
       :accept(a, b, choices) => work.accept(pair_from(work.archive(), a, b), choices) catch _ {
@@ -103,11 +114,33 @@ pub fn History.play(self) -> Merge {
       }
       :reject(a, b) => work.reject(pair_from(work.archive(), a, b))
       :settle(at, topic, side) => work.settle(decided(work, at) else continue, topic, side)
+      :join_couple(a, b, is_date, tick) => join_couple(edit work, a, b, is_date, tick) catch _ {
+        continue
+      }
       :undo(at) => work.undo(decided(work, at) else continue)
     }
   }
 
   work
+}
+
+// Joins a marriage from each tree, which accepting pairs at random seldom does.
+fn join_couple(edit work: Merge, a: u8, b: u8, is_date: Bool, tick: Side?) {
+  (couples, first_size) = (work.archive().marriages.keys(), work.archive().first_size)
+  (firsts, seconds) =
+    (couples.filter(it => it.one < first_size), couples.filter(it => it.one >= first_size))
+  if firsts.is_empty() or seconds.is_empty() { return }
+  (first, second) = (firsts[Int(a) % firsts.size], seconds[Int(b) % seconds.size])
+  partners = [Pair.of(first.one, second.one), Pair.of(first.other, second.other)]
+  for pair in partners {
+    if not work.matching.has(pair) { work.accept(pair, Map()) }
+  }
+
+  work.settle(
+    partners[1],
+    :marriage(partners[0], if is_date { :married } else { :marriage_place }),
+    tick,
+  )
 }
 
 fn decided(work: Merge, pick: u8) -> Pair? {

@@ -3,16 +3,21 @@
 import ./archive { Archive, Pair, Side }
 import ./descent { Loop }
 import ./matching { Matching, Refusal }
-import ./record { Fact, Id, Record, Role }
+import ./record { Couple, Fact, Id, Record, Role }
 
-// Something that two records of one person can disagree about.
-pub type Topic = fact(Fact) | parent(Role)
+// Something that two records of one person can disagree about. A marriage goes by the two records
+// of the person whom it was to.
+pub type Topic = fact(Fact) | parent(Role) | marriage(spouses: Pair, fact: Fact)
 
 pub fn Topic.label(self) -> Str {
   match self {
-    :fact(fact) => fact.label
+    :fact(fact) | :marriage(_, fact) => fact.label
     :parent(role) => role.label
   }
+}
+
+pub fn Topic.spouses(self) -> Pair? {
+  if self is :marriage(spouses, _) { spouses } else { none }
 }
 
 // Whose version the members chose to keep.
@@ -20,9 +25,14 @@ pub type Choices = Map<Topic, Side>
 
 pub type Verdict = same(Choices) | different
 
+// A choice about a marriage is as much one partner's as the other's, so it's under neither's match.
+// Each couple goes by its records in the first tree.
+pub type MarriageChoices = Map<(Couple, Fact), Side>
+
 pub type Merge {
   pub readonly matching: Matching,
   pub readonly decisions: Map<Pair, Verdict>,  // The oldest is first.
+  pub readonly marriage_choices: MarriageChoices,
 }
   // Two records are joined if, and only if, the members accepted that very pair.
   claim every pair, verdict in @decisions { (verdict is :same(_)) == @matching.has(pair) }
@@ -30,27 +40,43 @@ pub type Merge {
     if @matching.matches[first] is some(second) { @decisions.has(Pair { first, second }) }
   }
   claim every pair, _ in @decisions { @matching.archive.spans(pair) }
+  // No choice about a marriage outlasts either partner's match.
+  claim every about, _ in @marriage_choices { are_both_joined(@matching, about.0) }
   claim every method except [accept, undo] { @matching.matches == old @matching.matches }
   // Nothing changes a researcher's record.
   claim every method { identical(@matching.archive, old @matching.archive) }
+
+fn are_both_joined(matching: Matching, couple: Couple) -> Bool {
+  0 <= couple.one <= couple.other < matching.archive.first_size
+    and matching.matches[couple.one] is not none
+    and matching.matches[couple.other] is not none
+}
 
 pub fn Merge.new(take archive: Archive) -> Merge fails Loop {
   claim if succeeds {
     result.decisions.is_empty() and identical(result.matching.archive, archive)
   }
 
-  Merge { matching: Matching(archive), decisions: Map() }
+  Merge { matching: Matching(archive), decisions: Map(), marriage_choices: Map() }
 }
 
 // Takes up saved decisions, or returns none if they break a rule.
-pub fn Merge.resume(take archive: Archive, take decisions: Map<Pair, Verdict>) -> Merge? {
+pub fn Merge.resume(
+  take archive: Archive,
+  take decisions: Map<Pair, Verdict>,
+  take marriage_choices: MarriageChoices,
+) -> Merge? {
   claim if result is some(work) {
-    identical(work.decisions, decisions) and identical(work.matching.archive, archive)
+    identical(work.decisions, decisions)
+      and identical(work.marriage_choices, marriage_choices)
+      and identical(work.matching.archive, archive)
   }
 
   // Whatever was saved from any work is taken up, with the same people joined.
   claim every saved: Merge {
-    if identical(saved.matching.archive, archive) and identical(saved.decisions, decisions) {
+    if identical(saved.matching.archive, archive)
+        and identical(saved.decisions, decisions)
+        and identical(saved.marriage_choices, marriage_choices) {
       result is some(work) and work.matching.matches == saved.matching.matches
     }
   }
@@ -62,7 +88,8 @@ pub fn Merge.resume(take archive: Archive, take decisions: Map<Pair, Verdict>) -
     return none
   }
 
-  Merge { matching: resumed, decisions }
+  if not marriage_choices.all((about, _) => are_both_joined(resumed, about.0)) { return none }
+  Merge { matching: resumed, decisions, marriage_choices }
 }
 
 fn matches_in(decisions: Map<Pair, Verdict>, size: Size) -> List<Id?> {
@@ -182,9 +209,20 @@ fn put_last(edit decisions: Map<Pair, Verdict>, pair: Pair, take verdict: Verdic
   decisions[pair] = verdict
 }
 
-pub fn Merge.accept(edit self, pair: Pair, take choices: Choices) fails Refusal {
+// A tick about a marriage is dropped if the other partner's match has been undone since.
+pub fn Merge.accept(edit self, pair: Pair, choices: Choices) fails Refusal {
   claim if fails reason { (old self).rules_out(pair, choices, reason) }
-  claim if fails { identical(self, old self) } else { @decisions.get(pair) == :same(choices) }
+  claim if fails { identical(self, old self) } else { @matching.has(pair) }
+  claim if succeeds {
+    every topic: Topic {
+      @choice(pair, topic) == if @can_settle(pair, topic) { choices.get(topic) } else { none }
+    }
+  }
+
+  claim every about: (Couple, Fact) {
+    about.0.has(pair.first) or @marriage_choices.get(about) == (old @marriage_choices).get(about)
+  }
+
   claim if succeeds {
     @decisions.keys() == with_newest((old @decisions).keys(), pair)
   }
@@ -201,7 +239,8 @@ pub fn Merge.accept(edit self, pair: Pair, take choices: Choices) fails Refusal 
 
   @try_out(pair, choices)
   @matching.join(pair)
-  put_last(edit @decisions, pair, :same(choices))
+  put_last(edit @decisions, pair, :same(Map()))
+  for topic, side in choices { @settle(pair, topic, side) }
 }
 
 // Does nothing to a pair that's joined, which has to be undone first.
@@ -217,14 +256,25 @@ pub fn Merge.reject(edit self, pair: Pair) {
     other == pair or @decisions.get(other) == (old @decisions).get(other)
   }
 
+  claim identical(@marriage_choices, old @marriage_choices)
+
   if @archive().spans(pair) and not @matching.has(pair) {
     put_last(edit @decisions, pair, :different)
   }
 }
 
+// There's nothing to choose between two marriages until both partners are joined.
+pub fn Merge.can_settle(self, pair: Pair, topic: Topic) -> Bool {
+  @matching.has(pair) and @matching.has(topic.spouses() else pair)
+}
+
 // Keeps one side's version, or with none, opens the question again.
 pub fn Merge.settle(edit self, pair: Pair, topic: Topic, side: Side?) {
-  claim if @matching.has(pair) { @choice(pair, topic) == side } else { identical(self, old self) }
+  claim if @can_settle(pair, topic) {
+    @choice(pair, topic) == side
+  } else {
+    identical(self, old self)
+  }
 
   // Settling a date of death doesn't forget which mother was chosen.
   claim every other: Topic {
@@ -235,15 +285,30 @@ pub fn Merge.settle(edit self, pair: Pair, topic: Topic, side: Side?) {
     other == pair or @decisions.get(other) == (old @decisions).get(other)
   }
 
+  // Each marriage is settled separately.
+  claim every about: (Couple, Fact) {
+    (topic is :marriage(spouses, fact) and about == (Couple.of(pair.first, spouses.first), fact))
+      or @marriage_choices.get(about) == (old @marriage_choices).get(about)
+  }
+
   // Nor does it change which decision is the last, and so the next to be undone.
   claim @decisions.keys() == (old @decisions).keys()
 
-  if edit @decisions.get(pair) is some(:same(choices)) {
+  if not @can_settle(pair, topic) { return }
+  if topic is :marriage(spouses, fact) {
+    about = (Couple.of(pair.first, spouses.first), fact)
+    if side is some(chosen) {
+      @marriage_choices[about] = chosen
+    } else {
+      _ = @marriage_choices.swap_remove(about)
+    }
+  } else if edit @decisions.get(pair) is some(:same(choices)) {
     if side is some(chosen) { choices[topic] = chosen } else { _ = choices.swap_remove(topic) }
   }
 }
 
-// Forgets one decision, with whatever was settled under it, and leaves the others as they are.
+// Forgets one decision, with whatever was settled under it or about that person's marriages, and
+// leaves the others as they are.
 pub fn Merge.undo(edit self, pair: Pair) {
   claim not @decisions.has(pair)
   claim @decisions.keys() == (old @decisions).keys().filter(other => other != pair)
@@ -253,15 +318,36 @@ pub fn Merge.undo(edit self, pair: Pair) {
 
   claim if (old @matching).has(pair) { not @is_joined(pair.first) and not @is_joined(pair.second) }
 
-  if @matching.has(pair) { @matching.separate(pair) }
+  // The other partner keeps every choice but those about this marriage.
+  claim every other: Pair, topic: Topic {
+    @choice(other, topic)
+      == if other == pair or topic.spouses() == pair {
+        none
+      } else {
+        (old self).choice(other, topic)
+      }
+  }
+
+  if @matching.has(pair) {
+    @matching.separate(pair)
+    @marriage_choices.retain((about, _) => not about.0.has(pair.first))
+  }
+
   @decisions.retain((other, _) => other != pair)
 }
 
 pub fn Merge.choice(self, pair: Pair, topic: Topic) -> Side? {
-  claim if @decisions.get(pair) is some(:same(chosen)) {
-    result == chosen.get(topic)
-  } else {
+  claim if not @can_settle(pair, topic) {
     result is none
+  } else if topic is :marriage(spouses, fact) {
+    result == @marriage_choices.get((Couple.of(pair.first, spouses.first), fact))
+  } else {
+    @decisions.get(pair) is some(:same(chosen)) and result == chosen.get(topic)
+  }
+
+  if topic is :marriage(spouses, fact) {
+    if not @can_settle(pair, topic) { return none }
+    return @marriage_choices.get((Couple.of(pair.first, spouses.first), fact))
   }
 
   some(:same(choices)) = @decisions.get(pair) else return none
@@ -281,4 +367,5 @@ pub fn undoing_leaves_no_trace(before: Merge, pair: Pair, topic: Topic, side: Si
   after.archive() == before.archive()
     and after.matching.matches == before.matching.matches
     and after.decisions == before.decisions
+    and after.marriage_choices == before.marriage_choices
 }

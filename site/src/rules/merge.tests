@@ -77,6 +77,7 @@ fn resumed(both: Archive, accepted: [(Id, Id)]) -> Merge? {
   Merge.resume(
     both,
     Map.of(accepted, ((first, second)) => (Pair { first, second }, Verdict.same(Map()))),
+    Map(),
   )
 }
 

@@ -14,20 +14,20 @@ pub table Role | label: Str | sex: Sex {
 // The kind of a fact decides how two versions of it are compared.
 pub type Kind = given_name | surname | date | place | phrase
 
-pub table Fact | label: Str       | kind: Kind {
-  given        | "Given name"     | :given_name
-  surname      | "Surname"        | :surname
-  sex          | "Sex"            | :phrase
-  born         | "Born"           | :date
-  baptized     | "Baptized"       | :date
-  birthplace   | "Birthplace"     | :place
-  baptism_place | "Place of baptism" | :place
-  died         | "Died"           | :date
-  deathplace   | "Place of death" | :place
-  buried | "Buried" | :date
-  burial_place | "Place of burial" | :place
-  occupation   | "Occupation"     | :phrase
-  married | "Married" | :date
+pub table Fact   | label: Str          | kind: Kind {
+  given          | "Given name"        | :given_name
+  surname        | "Surname"           | :surname
+  sex            | "Sex"               | :phrase
+  born           | "Born"              | :date
+  baptized       | "Baptized"          | :date
+  birthplace     | "Birthplace"        | :place
+  baptism_place  | "Place of baptism"  | :place
+  died           | "Died"              | :date
+  deathplace     | "Place of death"    | :place
+  buried         | "Buried"            | :date
+  burial_place   | "Place of burial"   | :place
+  occupation     | "Occupation"        | :phrase
+  married        | "Married"           | :date
   marriage_place | "Place of marriage" | :place
 }
 
@@ -105,6 +105,8 @@ pub data Couple { one: Id, other: Id }
 
 // The two may be given in either order.
 pub fn Couple.of(a: Id, b: Id) -> Couple { Couple { one: min(a, b), other: max(a, b) } }
+
+pub fn Couple.has(self, id: Id) -> Bool { id == @one or id == @other }
 
 // It's kept once, under its couple, so that the two partners can't have different versions.
 pub data Marriage { date: Text = "", place: Text = "" }

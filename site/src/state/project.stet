@@ -8,11 +8,16 @@ import ../evidence/proposals { propose }
 import ../gedcom/writer
 import ../rules/archive { Archive, Pair, Side, Tree }
 import ../rules/joined { Credit }
-import ../rules/merge { Choices, Merge, Topic, Verdict }
+import ../rules/merge { Choices, MarriageChoices, Merge, Topic, Verdict }
 import ./review
 import ./saving
 
-pub data Saved { trees: Archive? = none, decisions: Map<Pair, Verdict> = Map() }
+pub data Saved {
+  trees: Archive? = none,
+  decisions: Map<Pair, Verdict> = Map(),
+  marriage_choices: MarriageChoices = Map(),
+}
+
 Saved is Json
 
 pub var is_opening = true
@@ -43,7 +48,7 @@ fn merge_of(both: Archive) -> Merge {
 }
 
 fn Saved.resume(self) -> Merge {
-  Merge.resume(@trees else return no_work(), @decisions) else no_work()
+  Merge.resume(@trees else return no_work(), @decisions, @marriage_choices) else no_work()
 }
 
 pub fn follow_saved_work() {

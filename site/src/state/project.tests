@@ -204,8 +204,14 @@ test "work of any size outlasts its tab, whichever answer was the last" {
 
 test "any work comes back from its saved text as it was" (history: History) {
   before = history.play()
-  text = json.encode(Saved { trees: before.archive(), decisions: before.decisions })
+  text = json.encode(Saved {
+    trees: before.archive(),
+    decisions: before.decisions,
+    marriage_choices: before.marriage_choices,
+  })
+
   after = json.decode<Saved>(text).resume()
   expect after.archive() == before.archive() and after.matching.matches == before.matching.matches
   expect after.decisions == before.decisions and after.decisions.keys() == before.decisions.keys()
+  expect after.marriage_choices == before.marriage_choices
 }

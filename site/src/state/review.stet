@@ -125,8 +125,10 @@ pub fn postpone() {
 }
 
 // What was settled under a match becomes its draft, so an Undo by mistake costs only one click.
+// But its marriages are parted, so no tick between them is kept, even on a question that's open.
 pub fn undo(pair: Pair) {
   if project.work.decisions.get(pair) is some(:same(settled)) { @drafts[pair] = settled }
+  for _, edit draft in @drafts { draft.retain((topic, _) => topic.spouses() != pair) }
   project.undo(pair)
 }
 

@@ -7,11 +7,16 @@ import json { Json }
 import page
 import storage
 import ../rules/archive { Archive, Pair }
-import ../rules/merge { Merge, Verdict }
+import ../rules/merge { MarriageChoices, Merge, Verdict }
 import ./project { Saved }
 
 // `trees` is the key of the trees that were decided on, and `number` counts the saves before this.
-data Save { trees: Text, number: Int, decisions: Map<Pair, Verdict> }
+data Save {
+  trees: Text,
+  number: Int,
+  decisions: Map<Pair, Verdict>,
+  marriage_choices: MarriageChoices = Map(),
+}
 
 type Piece = trees(Archive) | save(Save)
 Piece is Json
@@ -52,7 +57,7 @@ fn saves_in(pieces: Map<Text, Piece>) -> List<(Text, Save)> {
 pub fn load() -> Saved {
   (_, last) = @saves.last() else return @old_store.value
   some(:trees(both)) = @store.all.get(last.trees) else return Saved {}
-  Saved { trees: both, decisions: last.decisions }
+  Saved { trees: both, decisions: last.decisions, marriage_choices: last.marriage_choices }
 }
 
 fn check_opened() {
@@ -65,12 +70,20 @@ pub fn save(work: Merge) {
   check_opened()
   if @saves.last() is some((key, last)) {
     @store.remove(key)
-    _ = add(:save(Save { trees: last.trees, number: last.number + 1, decisions: work.decisions }))
+    add_save(work, last.trees, last.number + 1)
   } else {
-    trees = add(:trees(work.archive()))
-    _ = add(:save(Save { trees, number: 0, decisions: work.decisions }))
+    add_save(work, add(:trees(work.archive())), 0)
     retire_old_store()
   }
+}
+
+fn add_save(work: Merge, trees: Text, number: Int) {
+  _ = add(:save(Save {
+    trees,
+    number,
+    decisions: work.decisions,
+    marriage_choices: work.marriage_choices,
+  }))
 }
 
 // Returns the piece's key.

@@ -1,7 +1,8 @@
 // The panel in which conflicting facts are settled.
 import ../evidence/comparison { rows_for }
-import ../evidence/conflicts { disputed }
+import ../evidence/conflicts { disputes }
 import ../rules/archive { Pair }
+import ../rules/record { Id }
 import ../state/project
 import ../state/review
 import ../wording
@@ -9,11 +10,10 @@ import ./versions { Heads, Notes, Versions }
 
 // A conflict stays in its place once it's settled, so that the choice can be changed.
 pub view ConflictList() {
-  live pairs = project.work.accepted()
-    .filter(pair => not disputed(project.work, project.known, pair).is_empty())
+  live listed = disputes(project.work, project.known)
 
   <div class="leaf">
-    if @pairs.is_empty() {
+    if @listed.is_empty() {
       <h2>"No conflicts"</h2>
       <p class="muted">"When the two records of a joined person disagree, you settle it here."</p>
     } else {
@@ -28,7 +28,9 @@ pub view ConflictList() {
         "Choose the version to keep. The other stays on file, under its researcher's name."
       </p>
     }
-    for pair in @pairs key pair.first { <Dispute pair={pair}/> }
+    for dispute in @listed key dispute {
+      <DisputeCard pair={dispute.pair} spouses={dispute.spouses}/>
+    }
     if project.unsettled.is_empty() and project.joined_count > 0 {
       <button class="primary onward" on.click={review.show(:matches)}>
         if review.current is none { "Finish" } else { "Back to the matches" }
@@ -37,18 +39,18 @@ pub view ConflictList() {
   </div>
 }
 
-view Dispute(pair: Pair) {
-  live rows = rows_for(project.work, project.known, pair).filter(row => row.is_conflict)
+view DisputeCard(pair: Pair, spouses: Pair?) {
+  live rows = rows_for(project.work, project.known, pair)
+    .filter(row => row.is_conflict and row.topic.spouses() == spouses)
 
   <section class="dispute">
     <h3>
-      <button class="link" on.click={review.open_person(pair.first)}>
-        {wording.name_and_years(project.work, pair.first)}
-      </button>
+      <PersonLink id={pair.first}/>
+      if spouses is some(other) { " and " <PersonLink id={other.first}/> }
     </h3>
     <div>
       <Heads/>
-      for row in @rows key Text(row.topic.label()) {
+      for row in @rows {
         <Versions
           row={row}
           choice={project.work.choice(pair, row.topic)}
@@ -58,4 +60,10 @@ view Dispute(pair: Pair) {
       <Notes pair={pair}/>
     </div>
   </section>
+}
+
+view PersonLink(id: Id) {
+  <button class="link" on.click={review.open_person(id)}>
+    {wording.name_and_years(project.work, id)}
+  </button>
 }

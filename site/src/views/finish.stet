@@ -38,8 +38,11 @@ pub view Finish() {
 }
 
 view Contributions() {
-  live credits = joined.people(project.work)
-    .flat_map(id => (details_of(project.work, id) + details_of_marriages_under(project.work, id)).map(it => it.kept.credit))
+  live credits = joined.people(project.work).flat_map(
+    id => (details_of(project.work, id) + details_of_marriages_under(project.work, id)).map(
+      it => it.kept.credit
+    )
+  )
 
   <section>
     <h3 class="eyebrow">"Who supplied the facts that were kept"</h3>

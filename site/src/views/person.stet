@@ -11,7 +11,7 @@ import ../state/review
 import ../wording
 import ./credit { Source }
 import ./match_finder { MatchFinder }
-import ./versions { Heads, Versions }
+import ./versions { Heads, MarriageHeading, Versions }
 
 pub view Person(id: Id) {
   <article class="leaf">
@@ -22,7 +22,9 @@ pub view Person(id: Id) {
       </button>
     </header>
     <Facts id={id}/>
-    for link in joined.spouses(project.work, id) key link.person { <Marriage id={id} spouse={link.person}/> }
+    for link in joined.spouses(project.work, id) key link.person {
+      <Marriage id={id} spouse={link.person}/>
+    }
     <Family id={id}/>
     if joined.pair_of(project.work, id) is some(pair) {
       <BothRecords pair={pair}/>
@@ -56,11 +58,7 @@ view Details(found: [Detail]) {
       {wording.fact_in_words(detail.fact, detail.kept.text)}
     </Entry>
     if detail.other is some(other) {
-      <Entry
-        label={wording.other_version(detail.standing)}
-        source={other.credit}
-        is_aside={true}
-      >
+      <Entry label={wording.other_version(detail.standing)} source={other.credit} is_aside={true}>
         {wording.fact_in_words(detail.fact, other.text)}
       </Entry>
     }
@@ -112,11 +110,14 @@ view Relative(label: Str, link: Link, is_aside: Bool = false) {
 }
 
 view BothRecords(pair: Pair) {
+  live rows = rows_for(project.work, project.known, pair)
+
   <details>
     <summary>"Choose between the two records"</summary>
     <div>
       <Heads/>
-      for row in rows_for(project.work, project.known, pair) key Text(row.topic.label()) {
+      for row in @rows {
+        <MarriageHeading rows={@rows} row={row}/>
         <Versions
           row={row}
           choice={project.work.choice(pair, row.topic)}

@@ -8,7 +8,7 @@ import ../state/project
 import ../state/review
 import ../wording
 import ./credit { Swatch }
-import ./versions { Heads, Notes, Versions }
+import ./versions { Heads, MarriageHeading, Notes, Versions }
 
 pub view Question(pair: Pair) {
   live weighed = assess(project.work, project.known, pair)
@@ -33,7 +33,8 @@ pub view Question(pair: Pair) {
   </header>
   <div>
     <Heads/>
-    for row in @rows key Text(row.topic.label()) {
+    for row in @rows {
+      <MarriageHeading rows={@rows} row={row}/>
       <Versions
         row={row}
         choice={review.choices.get(row.topic)}

@@ -10,6 +10,7 @@
 
 .heads { padding-bottom: 0.35rem; border-color: var(--rule) }
 .heads :global(.source) { padding-inline: 0.45rem }
+.whom { padding-top: 0.45rem; font-size: 0.78rem; font-weight: 600 }
 .topic { align-self: center; color: var(--muted-foreground); font-size: 0.75rem }
 .conflict .topic { color: var(--against); font-weight: 700 }
 

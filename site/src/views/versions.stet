@@ -3,10 +3,19 @@ import icons { Icon }
 import ../evidence/comparison { Row }
 import ../rules/archive { Pair, Side }
 import ../state/project
+import ../wording
 import ./credit { Source }
 
 pub view Heads() {
   <div class="versions heads"><span></span><Source credit={:first}/><Source credit={:second}/></div>
+}
+
+// Names the spouse above the first row about each marriage.
+pub view MarriageHeading(rows: [Row], row: Row) {
+  if row.topic.spouses() is some(spouses)
+      and rows.first_where(it => it.topic.spouses() == spouses) == row {
+    <p class="whom">{wording.marriage_to(project.work, spouses.first)}</p>
+  }
 }
 
 // Pressing the version that was chosen takes the choice back.
