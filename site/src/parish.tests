@@ -183,6 +183,8 @@ test "the question about the second partner has both versions to tick" {
   tab.click("Same person")
   expect tab.texts(css(".whom, .conflict .version"))
     == [to_donald, "Ann: 3 February 1814", "Neil: 1822", "Ann: Kilmuir, Skye", "Neil: Portree"]
+  expect clues(tab, "marriage") == ["−2 The marriages are at least 7 years apart"]
+  expect tab.texts(css(".strength")) == ["Likely match"]
   tab.click("Neil: 1822")
   tab.click("Same person")
   expect conflicts(tab) == "Conflicts 1"
@@ -263,4 +265,54 @@ test "two wives who are kept apart keep their own marriages" {
     "@F2@ | @I1@ | @I3@ | 1830 | @S1@ Married: 1830 | @S2@ Married (in conflict): 1832",
     "@F3@ | @I1@ | @I5@ | 1815 | @S2@ Married: 1815",
   ]
+}
+
+test "marriages that agree count for both partners, and aren't a conflict" {
+  (neils, clue, shown) = each(
+    ("3 FEB 1814", "+4 The very same day of marriage", "Married 3 February 1814 Both"),
+    ("1814", "+2 The dates of marriage fit", "Married 3 February 1814 Ann Also 1814 Neil"),
+  )
+  tab = compare(
+    macleods(family: event("MARR", "3 FEB 1814")),
+    macleods(family: event("MARR", neils)),
+  )
+  for _ in 0..2 {
+    expect clues(tab, "marriage") == [clue]
+    tab.click("Same person")
+  }
+
+  expect conflicts(tab) == "Conflicts 0" and marriages_of(tab, 0) == ["{to_mary} {shown}"]
+}
+
+// John is the third record.
+fn with_john(john: Str, married: Str? = none) -> Text {
+  file = macleods(family: "1 CHIL @J@\n") + "0 @J@ INDI\n1 NAME John /MacLeod/\n1 SEX M\n{john}"
+  date = married else return file
+  file + "0 @K@ INDI\n1 NAME Kate /Ross/\n0 @G@ FAM\n1 HUSB @J@\n1 WIFE @K@\n{event("MARR", date)}"
+}
+
+test "a boy who was buried isn't the man who married" {
+  tab = compare(
+    with_john(event("BIRT", "1816") + event("BURI", "3 JAN 1817")),
+    with_john(event("BIRT", "ABT 1818"), married: "1843"),
+  )
+  tab.click("Same person")
+  skip_to(tab, "Is Ann's John also Neil's John?")
+  expect tab.texts(css(".strength")) == ["Doubtful"]
+  expect clues(tab, "dead")
+    == ["−6 One was dead (buried 3 January 1817) before the other's marriage"]
+  tab.click("Different people")
+  expect tab.texts(css(".person[data-record='2'] .years")) == ["1816–1817"]
+  expect facts_of(tab, 2) == ["Buried 3 January 1817 Ann"]
+  file = download(tab)
+  expect events_in(file, "BURI") == ["@I3@ | 3 JAN 1817 | @S1@ Buried: 3 JAN 1817"]
+  expect events_in(file, "DEAT") == []
+}
+
+test "a man with no dates of his own isn't proposed for one who was born after his marriage" {
+  (married, others) = each(("1835", ""), ("1860", "John MacLeod (no dates) Likely match"))
+  tab = compare(with_john("", married: married), with_john(event("BIRT", "1838")))
+  tab.click("Same person")
+  expect heading(tab) == "Is Ann's Mary also Neil's Mary?"
+  expect tab.texts(css(".other")).join(", ") == others
 }

@@ -13,8 +13,12 @@ import ./profiles {
 
 const strong_score = 10
 const likely_score = 6
+const death_weight = 2  // A marriage weighs the same.
 const objection = -2
 const grave_objection = -4
+
+// Two dates that are more whole years apart than this can't be of one event.
+const most_years_of_error = 3
 
 // A negative weight counts against the match.
 pub data Clue { text: Text, weight: Int }
@@ -70,7 +74,7 @@ fn own_clues(work: Merge, known: [Profile], pair: Pair) -> List<Clue> {
     } else {
       date_clue("birth", first.birth, second.birth, 3)
     },
-    date_clue("death", first.death, second.death, 2),
+    date_clue("death", first.death, second.death, death_weight),
     early_death_clue(known, first, second, a),
     early_death_clue(known, second, first, b),
     phrase_clue("birthplaces", :place, a.birthplace, b.birthplace),
@@ -99,7 +103,7 @@ fn later_name_clue(first: Profile, second: Profile) -> Clue? {
 fn date_clue(event: Str, first: Span?, second: Span?, weight: Int) -> Clue? {
   (a, b) = (try first, try second)
   gap = a.years_from(b)
-  if gap > 3 {
+  if gap > most_years_of_error {
     return clue(grave_objection, "The {event}s are at least {gap} years apart")
   }
 
@@ -109,7 +113,7 @@ fn date_clue(event: Str, first: Span?, second: Span?, weight: Int) -> Clue? {
   clue(1, "The dates of {event} are close")
 }
 
-// A father can die a few months before his child is born, so this allows a year.
+// A father can die a few months before his child is born, so that's allowed a year.
 fn early_death_clue(known: [Profile], one: Profile, other: Profile, dead: Record) -> Clue? {
   death = try one.death
   if other.birth is some(birth) and death.to < birth.from {
@@ -117,11 +121,12 @@ fn early_death_clue(known: [Profile], one: Profile, other: Profile, dead: Record
   }
 
   latest = death.later_by(0, 1).to
-  if not other.children.any(child => known[child].birth is some(born) and born.from > latest) {
-    return none
+  if other.children.any(child => known[child].birth is some(born) and born.from > latest) {
+    return clue(-6, "One was dead ({end_of(dead)}) before the other's child was born")
   }
 
-  clue(-6, "One was dead ({end_of(dead)}) before the other's child was born")
+  if not other.weddings.any(wedding => death.to < wedding.span.from) { return none }
+  clue(-6, "One was dead ({end_of(dead)}) before the other's marriage")
 }
 
 fn end_of(dead: Record) -> Text {
@@ -142,7 +147,33 @@ fn family_clues(work: Merge, known: [Profile], pair: Pair) -> List<Clue> {
   children = pairings(known[pair.first].children, known[pair.second].children)
   Role.all.filter_map(role => parent_clue(work, known, pair, role))
     + kin_clues(work, known, spouses, "spouse", "spouses")
+    + marriage_clues(work, known, pair)
     + kin_clues(work, known, children, "child", "children")
+}
+
+// A man may marry two Marys, so marriages that are far apart object only if the wives are joined.
+fn marriage_clues(work: Merge, known: [Profile], pair: Pair) -> List<Clue> {
+  var in_favor = List<Clue>(), widest_gap = 0
+  for a in known[pair.first].weddings {
+    for b in known[pair.second].weddings {
+      spouses = Pair { first: a.spouse, second: b.spouse }
+      (are_joined, gap) = (work.matching.has(spouses), a.span.years_from(b.span))
+      if are_joined { widest_gap = max(widest_gap, gap) }
+      if gap > most_years_of_error or not (are_joined or look_alike(work, known, spouses)) {
+        continue
+      }
+
+      if date_clue("marriage", a.span, b.span, death_weight) is some(found) { in_favor.push(found) }
+    }
+  }
+
+  against = if widest_gap > most_years_of_error {
+    clue(objection, "The marriages are at least {widest_gap} years apart")
+  } else {
+    none
+  }
+
+  [in_favor.max_by(it => it.weight), against].filter_map(it => it)
 }
 
 pub fn pairings(firsts: [Id], seconds: [Id]) -> List<Pair> {

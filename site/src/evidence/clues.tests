@@ -1,6 +1,6 @@
 import ../examples { Example }
-import ../rules/families { archive_of, man }
-import ../rules/record { Record }
+import ../rules/families { archive_of, archive_of_trees, man, with_marriages, woman }
+import ../rules/record { Marriage, Record }
 
 const millers = Pair { first: 4, second: 20 }
 
@@ -98,4 +98,78 @@ test "a date of death outranks a burial, and the places of a baptism and a buria
   place = each("Uig", "Oban")
   neils = Record { ..anns, buried: "1890", baptism_place: place, burial_place: place }
   expect beyond_names(anns, neils) == ["4 The very same day of death"]
+}
+
+// In each tree, Donald is the first record, and has these wives with these dates of marriage.
+fn with_wives(anns: [(Str, Str)], neils: [(Str, Str)]) -> Merge {
+  trees = [anns, neils].map(
+    wives => with_marriages(
+      "",
+      [man("Donald", born: "12 MAR 1790")] + wives.map(it => woman(it.0)),
+      List.filled_by(wives.size, at => (0, at + 1, Marriage { date: wives[at].1, place: "Uig" })),
+    )
+  )
+  Merge(archive_of_trees(trees[0], trees[1]))
+}
+
+fn on_marriage(found: Assessment) -> List<Text> {
+  lines(found).filter(it => it.contains("marriage"))
+}
+
+test "a marriage to a joined or similar spouse counts in favor as a death does" {
+  (date, line) = each(
+    ("3 FEB 1814", "4 The very same day of marriage"),
+    ("1814", "2 The dates of marriage fit"),
+    ("ABT 1816", "2 The dates of marriage fit"),
+    ("2 FEB 1818", "1 The dates of marriage are close"),
+    ("BEF 1820", ""),
+    ("Martinmas", ""),
+    ("", ""),
+  )
+  var work = with_wives([("Mary", "3 FEB 1814")], [("Màiri", date)])
+  if each(true, false) { work.accept(Pair { first: 1, second: 3 }, Map()) }
+  expect on_marriage(weigh(work, 0, 2)).join(", ") == line
+}
+
+test "a marriage says nothing if the spouses are different, or were rejected" {
+  wife = each("Flora", "Mary")
+  var work = with_wives([("Mary", "1814")], [(wife, "1814")])
+  if wife == "Mary" { work.reject(Pair { first: 1, second: 3 }) }
+  expect on_marriage(weigh(work, 0, 2)) == []
+}
+
+test "marriages over three whole years apart object only once the spouses are joined" {
+  var work = with_wives([("Mary", "3 FEB 1814")], [("Mary", "3 FEB 1818")])
+  expect on_marriage(weigh(work, 0, 2)) == []
+  work.accept(Pair { first: 1, second: 3 }, Map())
+  expect on_marriage(weigh(work, 0, 2)) == ["-2 The marriages are at least 4 years apart"]
+  expect weigh(work, 0, 2).strength == :likely
+}
+
+test "only the best marriage counts in favor, and it can't outweigh one that's far apart" {
+  var work = with_wives(
+    [("Ann", "1812"), ("Mary", "3 FEB 1814"), ("Flora", "1830")],
+    [("Ann", "1812"), ("Mary", "3 FEB 1814"), ("Flora", "1840")],
+  )
+  expect on_marriage(weigh(work, 0, 4)) == ["4 The very same day of marriage"]
+  expect weigh(work, 0, 4).strength == :strong
+  work.accept(Pair { first: 3, second: 7 }, Map())
+  found = weigh(work, 0, 4)
+  expect on_marriage(found)
+    == ["4 The very same day of marriage", "-2 The marriages are at least 9 years apart"]
+  expect found.score >= strong_score and found.strength == :likely
+}
+
+test "someone who was dead before the other's marriage can't be them, by even a day" {
+  (died, is_too_early) = each(("2 FEB 1843", true), ("3 FEB 1843", false), ("1843", false))
+  dead = with_marriages("", [Record { ..man("John"), died }], [])
+  wed = with_marriages("", [man("John"), woman("Kate")], [(0, 1, Marriage { date: "3 FEB 1843" })])
+  expected: List<Text> = if is_too_early {
+    ["-6 One was dead (2 February 1843) before the other's marriage"]
+  } else {
+    []
+  }
+
+  expect on_marriage(weigh(Merge(archive_of_trees(dead, wed)), 0, 1)) == expected
+  expect on_marriage(weigh(Merge(archive_of_trees(wed, dead)), 0, 2)) == expected
 }

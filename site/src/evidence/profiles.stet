@@ -8,7 +8,12 @@ import ../rules/record { Id, Record, Role, Sex }
 const years_in_a_generation = 15
 const youngest_parent = 16
 const oldest_parent = 65
+const youngest_to_marry = 14
+const oldest_to_marry = 80
 const longest_life = 105
+
+// A marriage whose date can be read.
+pub data Wedding { spouse: Id, span: Span }
 
 pub data Profile {
   given: Name,
@@ -19,6 +24,7 @@ pub data Profile {
   death: Span?,  // With no date of death, it comes from the burial.
   era: Span?,  // When they can have been born. With no date of their own, it comes from relatives.
   children: List<Id> = [],
+  weddings: List<Wedding>,
 }
 
 pub fn profiles_of(both: Archive) -> List<Profile> {
@@ -30,7 +36,8 @@ pub fn profiles_of(both: Archive) -> List<Profile> {
     }
   }
 
-  var profiles = both.records.map(own_profile)
+  var profiles =
+    List.filled_by(both.records.size, id => own_profile(both.records[id], weddings_of(both, id)))
   for id, person in both.records {
     invariant every at in 0..profiles.size {
       every child in 0..profiles.size {
@@ -56,7 +63,14 @@ pub fn profiles_of(both: Archive) -> List<Profile> {
   profiles
 }
 
-fn own_profile(person: Record) -> Profile {
+fn weddings_of(both: Archive, id: Id) -> List<Wedding> {
+  both.records[id].spouses.filter_map(spouse => {
+    date = try Date.read(both.marriage_fact(id, spouse, :married))
+    Wedding { spouse, span: date.span }
+  })
+}
+
+fn own_profile(person: Record, take weddings: List<Wedding>) -> Profile {
   claim result.children.is_empty()
 
   birth = if Date.read(person.born) is some(born) {
@@ -73,12 +87,17 @@ fn own_profile(person: Record) -> Profile {
     birth,
     death: Date.read(person.died)?.span else Date.read(person.buried)?.span.month_up_to(),
     era: birth,
+    weddings,
   }
 }
 
 fn era_from_relatives(profiles: [Profile], id: Id, person: Record) -> Span? {
   var era = profiles[id].era
   narrow(edit era, profiles[id].death?.later_by(-longest_life, 0))
+  for wedding in profiles[id].weddings {
+    narrow(edit era, wedding.span.later_by(-oldest_to_marry, -youngest_to_marry))
+  }
+
   for parent in Role.all.filter_map(role => person.parent(role)) {
     narrow(edit era, profiles[parent].era?.later_by(youngest_parent, oldest_parent))
   }

@@ -1,4 +1,5 @@
-import ../rules/families { archive_of, man }
+import ../rules/families { archive_of, archive_of_trees, man, with_marriages, woman }
+import ../rules/record { Marriage }
 
 fn are_apart(first: [Record], second: Record) -> Bool {
   pair = Pair { first: 0, second: first.size }
@@ -39,4 +40,20 @@ test "namesakes are kept apart however GEDCOM writes their dates" {
     "12th March 1730",
   )
   expect are_apart([man("John", born: born)], man("John", born: "1790"))
+}
+
+fn era_of_groom(born: Str, dates: [Str]) -> Span? {
+  tree = with_marriages(
+    "",
+    [man("John", born: born)] + dates.map(_ => woman("Kate")),
+    List.filled_by(dates.size, at => (at + 1, 0, Marriage { date: dates[at] })),
+  )
+  profiles_of(archive_of_trees(tree, tree))[0].era
+}
+
+test "someone with no close date of birth was 14 to 80 at each marriage" {
+  expect era_of_groom("", ["1835"]) == Date.read("BET 1755 AND 1821")?.span
+  expect era_of_groom("", ["1835", "1860"]) == Date.read("BET 1780 AND 1821")?.span
+  expect era_of_groom("AFT 1800", ["1835"]) == Date.read("BET 1800 AND 1821")?.span
+  expect era_of_groom("ABT 1822", ["1835"]) == Date.read("ABT 1822")?.span
 }
