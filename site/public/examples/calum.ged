@@ -41,6 +41,8 @@
 1 DEAT
 2 DATE 1863
 2 PLAC Skye
+1 BURI
+2 PLAC Kilmuir
 1 OCCU Miller
 1 NOTE Dates from the family Bible, written up in Cape Breton years later.
 1 FAMC @F2@
@@ -88,6 +90,9 @@
 2 PLAC Skye
 1 DEAT
 2 DATE 30 AUG 1904
+2 PLAC Whycocomagh, Cape Breton
+1 BURI
+2 DATE 1 SEP 1904
 2 PLAC Whycocomagh, Cape Breton
 1 OCCU Farmer
 1 NOTE Sailed in 1841. His letters home call Jessie "mother".
@@ -151,6 +156,8 @@
 0 @F2@ FAM
 1 HUSB @I2@
 1 WIFE @I3@
+1 MARR
+2 DATE ABT 1786
 1 CHIL @I4@
 1 CHIL @I5@
 0 @F3@ FAM
@@ -160,12 +167,18 @@
 0 @F4@ FAM
 1 HUSB @I4@
 1 WIFE @I7@
+1 MARR
+2 DATE 1821
+2 PLAC Skye
 1 CHIL @I9@
 1 CHIL @I10@
 1 CHIL @I11@
 0 @F5@ FAM
 1 HUSB @I9@
 1 WIFE @I12@
+1 MARR
+2 DATE 1847
+2 PLAC Whycocomagh, Cape Breton
 1 CHIL @I13@
 1 CHIL @I14@
 0 TRLR

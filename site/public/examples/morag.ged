@@ -23,6 +23,9 @@
 1 SEX F
 1 BIRT
 2 DATE ABT 1735
+1 BURI
+2 DATE 12 DEC 1809
+2 PLAC Kilmuir, Skye
 1 FAMS @F1@
 0 @I3@ INDI
 1 NAME John /MacLeod/
@@ -55,6 +58,9 @@
 1 DEAT
 2 DATE 2 FEB 1861
 2 PLAC Kilmuir, Skye
+1 BURI
+2 DATE 6 FEB 1861
+2 PLAC Kilmuir, Skye
 1 OCCU Miller
 1 NOTE His stone in Kilmuir graveyard gives 1861.
 1 FAMC @F2@
@@ -86,6 +92,9 @@
 2 PLAC Strath, Skye
 1 DEAT
 2 DATE 20 APR 1821
+2 PLAC Kilmuir, Skye
+1 BURI
+2 DATE 23 APR 1821
 2 PLAC Kilmuir, Skye
 1 NOTE The register says that she died in childbed.
 1 FAMS @F3@
@@ -187,23 +196,35 @@
 0 @F2@ FAM
 1 HUSB @I3@
 1 WIFE @I4@
+1 MARR
+2 DATE 16 JAN 1787
+2 PLAC Snizort, Skye
 1 CHIL @I5@
 1 CHIL @I6@
 1 CHIL @I7@
 0 @F3@ FAM
 1 HUSB @I5@
 1 WIFE @I8@
+1 MARR
+2 DATE 3 FEB 1814
+2 PLAC Strath, Skye
 1 CHIL @I10@
 1 CHIL @I11@
 1 CHIL @I12@
 0 @F4@ FAM
 1 HUSB @I5@
 1 WIFE @I9@
+1 MARR
+2 DATE 25 NOV 1823
+2 PLAC Portree, Skye
 1 CHIL @I13@
 1 CHIL @I14@
 0 @F5@ FAM
 1 HUSB @I11@
 1 WIFE @I15@
+1 MARR
+2 DATE 9 JAN 1844
+2 PLAC Uig, Skye
 1 CHIL @I16@
 1 CHIL @I17@
 0 TRLR

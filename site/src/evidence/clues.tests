@@ -22,9 +22,10 @@ test "names, dates and relatives all count" {
     "1 A similar father: John MacLeod",
     "1 A similar mother: Catherine MacDonald",
     "2 Similar spouses: Mary, Janet",
+    "1 The dates of marriage are close",
     "3 Similar children: John, Alexander, Donald, Catherine",
   ]
-  expect found.score == 16 and found.strength == :strong
+  expect found.score == 17 and found.strength == :strong
 }
 
 test "a confirmed husband strengthens the case for a wife with no dates" {

@@ -40,7 +40,10 @@ test "a tick isn't lost when another tab answers a different question" {
   one = open_macleods()
   one.click("Calum: 1863")
   other = open_tab("/")
-  other.click("Later")
+
+  // Rejecting his father would weaken Donald's case, and the first tab would ask about someone
+  // else.
+  steps.skip_to(other, "Is Morag's Donald also Calum's Daniel?")
   other.click("Different people")
   one.click("Same person")
   expect one.texts(css(".person[data-record='4'] .years")) == ["1790–1863"]

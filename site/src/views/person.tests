@@ -6,7 +6,7 @@ with test_tabs
 test "every detail of a joined person says whose research it is" {
   tab = join_macleods()
   tab.click(card(11))
-  expect tab.texts(css(".facts li"))[..12] == [
+  expect tab.texts(css(".facts li"))[..14] == [
     "Given name Alexander Morag",
     "Also Sandy Calum",
     "Surname MacLeod Morag",
@@ -18,7 +18,12 @@ test "every detail of a joined person says whose research it is" {
     "Also Skye Calum",
     "Died 30 August 1904 Calum",
     "Place of death Whycocomagh, Cape Breton Calum",
+    "Buried 1 September 1904 Calum",
+    "Place of burial Whycocomagh, Cape Breton Calum",
     "Occupation Farmer Calum",
+  ]
+  expect tab.texts(css(".marriage")) == [
+    "Marriage to Effie Morrison (1826–1910) Married 1847 Calum Place of marriage Whycocomagh, Cape Breton Calum",
   ]
   expect tab.texts(css(".family li")) == [
     "Father Donald MacLeod (1790–1861) Both",

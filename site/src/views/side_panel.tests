@@ -14,13 +14,20 @@ test "the lists begin empty" {
 test "conflicts are counted, settled and opened again" {
   tab = join_macleods()
   expect tally(tab) == "8 only Morag's, 9 in both, 5 only Calum's"
-  expect tab.texts(css("aside [role=tab]")) == ["Matches 0", "Conflicts 2", "Decisions 10"]
+  expect tab.texts(css("aside [role=tab]")) == ["Matches 0", "Conflicts 3", "Decisions 10"]
   open_panel(tab, "Conflicts")
-  expect tab.texts(css(".conflict .version"))
-    == ["Morag: 2 February 1861", "Calum: 1863", "Morag: Glasgow", "Calum: Greenock"]
+  expect tab.texts(css(".conflict .version")) == [
+    "Morag: 2 February 1861",
+    "Calum: 1863",
+    "Morag: 25 November 1823",
+    "Calum: 1821",
+    "Morag: Glasgow",
+    "Calum: Greenock",
+  ]
   tab.click("Calum: 1863")
   expect tab.texts(css(".person[data-record='4'] .years")) == ["1790–1863"]
   tab.click("Morag: Glasgow")
+  tab.click("Morag: 25 November 1823")
   expect heading(tab) == "All settled"
   tab.click("Calum: 1863")
   expect heading(tab) == "1 conflict to settle"
