@@ -65,6 +65,43 @@ test "work on two trees of 10,000 people with long notes survives a reload" {
   expect tab.is_visible("Try two invented trees")
 }
 
+// Each couple has three sons, who all marry. Both are buried at seventy.
+fn married_clan(couples: Int, wedding_month: Str) -> Text {
+  var file = "", years: List<Int> = [1500]
+  for id in 0..couples {
+    if id > 0 { years.push(years[(id - 1) / 3] + 22 + id * 7 % 19) }
+    life = "1 BIRT\n2 DATE {years[id]}\n1 BURI\n2 DATE {years[id] + 70}\n2 PLAC Kilmuir\n"
+    file += "0 @H{id}@ INDI\n1 NAME {["Donald", "John", "Alexander"][id % 3]} /MacLeod/\n{life}"
+    if id > 0 { file += "1 FAMC @F{(id - 1) / 3}@\n" }
+    file += "0 @W{id}@ INDI\n1 NAME {["Mary", "Flora", "Ann", "Kate"][id % 4]} /Ross/\n{life}"
+    file += "0 @F{id}@ FAM\n1 HUSB @H{id}@\n1 WIFE @W{id}@\n"
+    file += "1 MARR\n2 DATE {wedding_month} {years[id] + 21}\n2 PLAC Portree\n"
+  }
+
+  file
+}
+
+test "two trees of 10,000 married people are joined, saved and downloaded with every marriage" {
+  set_time_limit(300s)
+  tab = open_tab("/")
+  tab.set_reduced_motion(true)
+  load(tab, "first", "Ann.ged", married_clan(5000, "MAY"))
+  load(tab, "second", "Neil.ged", married_clan(5000, "JUN"))
+  tab.click("Compare the trees")
+  tab.press("y")
+  while tab.count(css(".conflict[aria-label=Married]")) == 0 { tab.press("l") }
+  tab.click(css(".conflict [data-credit=second]"))
+  tab.press("y")
+  tab.reload()
+  expect tally(tab) == "9,998 only Ann's, 2 in both, 9,998 only Neil's"
+  expect tab.is_visible("Conflicts 0")
+  tab.click("Download")
+  [file] = tab.downloads() else panic("there was one download")
+  lines = file.text().lines()
+  expect lines.count(it => it == "1 MARR") == 9999 and lines.count(it => it == "1 BURI") == 19998
+  expect lines.count(it => it.starts_with("3 PAGE Married (set aside): MAY")) == 1
+}
+
 test "the page fits a phone" {
   tab = open_tab("/")
   tab.resize(360, 740)

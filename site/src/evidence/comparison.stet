@@ -5,7 +5,7 @@ import ../rules/marriages { marriage_text, marriage_topics }
 import ../rules/merge { Merge, Topic }
 import ../rules/record { Fact, Role }
 import ../wording
-import ./conflicts { disputed }
+import ./conflicts { disputed, do_marriages_clash }
 import ./profiles { Profile }
 
 // `fuller` is the version that's kept if nobody chooses, where the two differ but fit.
@@ -20,7 +20,7 @@ pub fn rows_for(work: Merge, known: [Profile], pair: Pair) -> List<Row> {
     first: version(work, :first, pair, topic),
     second: version(work, :second, pair, topic),
     topic,
-    is_conflict: disputes.has(topic),
+    is_conflict: disputes.has(topic) or do_marriages_clash(work, pair, topic),
     fuller: fuller_of(work, pair, topic),
   })
 

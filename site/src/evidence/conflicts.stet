@@ -42,15 +42,15 @@ spec fn is_in_conflict(work: Merge, pair: Pair, topic: Topic) -> Bool {
   }
 }
 
-fn do_marriages_clash(work: Merge, pair: Pair, topic: Topic) -> Bool {
+pub fn do_marriages_clash(work: Merge, pair: Pair, topic: Topic) -> Bool {
   :marriage(spouses, fact) = topic else return false
   first = marriage_text(work, :first, pair, spouses, fact)
-  reconcile(fact, first, marriage_text(work, :second, pair, spouses, fact), none)?.standing
-    == :conflict
+  second = marriage_text(work, :second, pair, spouses, fact)
+  reconcile(fact, first, second, none)?.standing == :conflict
 }
 
 // A marriage is listed under the partner who comes first.
-pub fn is_listed_under(pair: Pair, topic: Topic) -> Bool {
+fn is_listed_under(pair: Pair, topic: Topic) -> Bool {
   pair.first <= (topic.spouses() else pair).first
 }
 
@@ -69,21 +69,25 @@ fn open_conflicts_of(work: Merge, known: [Profile], pair: Pair) -> List<Conflict
     }
   }
 
-  open = disputed(work, known, pair)
-    .filter(topic => is_listed_under(pair, topic) and work.choice(pair, topic) is none)
+  open = listed_under(work, known, pair).filter(topic => work.choice(pair, topic) is none)
   open.map(topic => Conflict { pair, topic })
 }
 
-// Two parents who may be one person aren't in dispute, since they're proposed as a match.
+fn listed_under(work: Merge, known: [Profile], pair: Pair) -> List<Topic> {
+  disputed(work, known, pair) + marriage_topics(work, pair)
+    .filter(topic => is_listed_under(pair, topic) and do_marriages_clash(work, pair, topic))
+}
+
+// What the pair's own records disagree about. Two parents who may be one person aren't in dispute,
+// since they're proposed as a match.
 pub fn disputed(work: Merge, known: [Profile], pair: Pair) -> List<Topic> {
   claim every topic: Topic {
-    if is_in_conflict(work, pair, topic) { result.has(topic) }
+    if topic is not :marriage(_, _) and is_in_conflict(work, pair, topic) { result.has(topic) }
   }
 
   roles = Role.all.filter(role => parents_clash(work, known, pair, role))
   facts = Fact.all.filter(fact => detail_of_pair(work, pair, fact, none)?.standing == :conflict)
-  weddings = marriage_topics(work, pair).filter(topic => do_marriages_clash(work, pair, topic))
-  roles.map(role => Topic.parent(role)) + facts.map(fact => Topic.fact(fact)) + weddings
+  roles.map(role => Topic.parent(role)) + facts.map(fact => Topic.fact(fact))
 }
 
 // Someone whose own records are in conflict, or with `spouses`, one of their marriages that is.
@@ -92,7 +96,7 @@ pub data Dispute { pair: Pair, spouses: Pair? }
 // Each is listed once, whether or not it's been settled.
 pub fn disputes(work: Merge, known: [Profile]) -> List<Dispute> {
   work.accepted().flat_map(pair => {
-    topics = disputed(work, known, pair).filter(topic => is_listed_under(pair, topic))
-    Set.of(topics.map(topic => topic.spouses())).map(spouses => Dispute { pair, spouses })
+    whom = listed_under(work, known, pair).map(topic => topic.spouses())
+    Set.of(whom).map(spouses => Dispute { pair, spouses })
   })
 }
