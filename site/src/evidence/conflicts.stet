@@ -29,7 +29,43 @@ pub fn open_conflicts(work: Merge, known: [Profile]) -> List<Conflict> {
     }
   }
 
-  work.accepted().flat_map(pair => open_conflicts_of(work, known, pair))
+  prove every pair: Pair, spouses: Pair, fact: Fact {
+    if work.matching.has(pair) and is_in_conflict(work, pair, :marriage(spouses, fact)) {
+      work.matching.has(spouses)
+        and pair.first != spouses.first
+        and is_in_conflict(work, spouses, :marriage(pair, fact))
+    }
+  } by {
+    a_marriage_is_in_conflict_for_both(work, pair, spouses, fact)
+  }
+
+  prove every pair: Pair, spouses: Pair, fact: Fact {
+    work.choice(pair, :marriage(spouses, fact)) == work.choice(spouses, :marriage(pair, fact))
+  } by {
+    marriages.one_choice_holds_for_both_partners(work, pair, spouses, fact)
+  }
+
+  open = work.accepted().flat_map(pair => open_conflicts_of(work, known, pair))
+  prove every found in open { is_listed_under(found.pair, found.topic) }
+  prove every pair in work.accepted() {
+    every topic: Topic {
+      if is_in_conflict(work, pair, topic)
+          and is_listed_under(pair, topic)
+          and work.choice(pair, topic) is none {
+        open.has(Conflict { pair, topic })
+      }
+    }
+  }
+
+  open
+}
+
+proof fn a_marriage_is_in_conflict_for_both(work: Merge, pair: Pair, spouses: Pair, fact: Fact) {
+  claim if work.matching.has(pair) and is_in_conflict(work, pair, :marriage(spouses, fact)) {
+    work.matching.has(spouses)
+      and pair.first != spouses.first
+      and is_in_conflict(work, spouses, :marriage(pair, fact))
+  }
 }
 
 // Whether the two versions contradict each other, or the two parents can't be one person.
@@ -55,6 +91,7 @@ fn is_listed_under(pair: Pair, topic: Topic) -> Bool {
 }
 
 fn open_conflicts_of(work: Merge, known: [Profile], pair: Pair) -> List<Conflict> {
+  proved require work.matching.has(pair)
   claim every found in result {
     found.pair == pair
       and is_listed_under(pair, found.topic)
@@ -74,6 +111,12 @@ fn open_conflicts_of(work: Merge, known: [Profile], pair: Pair) -> List<Conflict
 }
 
 fn listed_under(work: Merge, known: [Profile], pair: Pair) -> List<Topic> {
+  proved require work.matching.has(pair)
+  claim every topic in result { is_listed_under(pair, topic) }
+  claim every topic: Topic {
+    if is_in_conflict(work, pair, topic) and is_listed_under(pair, topic) { result.has(topic) }
+  }
+
   disputed(work, known, pair) + marriage_topics(work, pair)
     .filter(topic => is_listed_under(pair, topic) and do_marriages_clash(work, pair, topic))
 }
@@ -81,13 +124,29 @@ fn listed_under(work: Merge, known: [Profile], pair: Pair) -> List<Topic> {
 // What the pair's own records disagree about. Two parents who may be one person aren't in dispute,
 // since they're proposed as a match.
 pub fn disputed(work: Merge, known: [Profile], pair: Pair) -> List<Topic> {
+  claim every topic in result { topic is not :marriage(_, _) }
   claim every topic: Topic {
     if topic is not :marriage(_, _) and is_in_conflict(work, pair, topic) { result.has(topic) }
   }
 
   roles = Role.all.filter(role => parents_clash(work, known, pair, role))
   facts = Fact.all.filter(fact => detail_of_pair(work, pair, fact, none)?.standing == :conflict)
-  roles.map(role => Topic.parent(role)) + facts.map(fact => Topic.fact(fact))
+  topics = roles.map(role => Topic.parent(role)) + facts.map(fact => Topic.fact(fact))
+  prove every role: Role {
+    if is_in_conflict(work, pair, :parent(role)) { topics.has(:parent(role)) }
+  }
+
+  prove every fact: Fact {
+    if is_in_conflict(work, pair, :fact(fact)) { topics.has(:fact(fact)) }
+  }
+
+  prove every topic: Topic {
+    if topic is not :marriage(_, _) and is_in_conflict(work, pair, topic) { topics.has(topic) }
+  } by {
+    cases topic
+  }
+
+  topics
 }
 
 // Someone whose own records are in conflict, or with `spouses`, one of their marriages that is.

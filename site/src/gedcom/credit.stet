@@ -2,9 +2,10 @@
 // against this, so nothing here calls the writer.
 import ../rules/archive { Side }
 import ../rules/details { Version, says_fact, says_note, source_notes }
-import ../rules/joined { record_on, says_parent, says_spouse }
+import ../rules/joined { person_of, record_on, says_parent, says_spouse }
+import ../rules/marriages { says_of_marriage }
 import ../rules/merge { Merge }
-import ../rules/record { Fact, Id, Role }
+import ../rules/record { Couple, Fact, Id, Role }
 import ../wording { name_and_years }
 import ./entries { Entry }
 
@@ -150,6 +151,63 @@ pub spec fn is_entry_of(entry: Entry, work: Merge, id: Id) -> Bool {
     and entry.label == "@I{id + 1}@"
     and (every part in entry.parts { is_true_of(part, work, id) })
     and every side: Side, item: Item { covers(entry.parts, work, side, id, item) }
+}
+
+pub spec fn cites_marriage(
+  entry: Entry,
+  work: Merge,
+  side: Side,
+  id: Id,
+  spouse: Id,
+  fact: Fact,
+) -> Bool {
+  text = says_of_marriage(work, side, id, spouse, fact)
+  not text.is_empty() and cites(entry, side, fact.label, text)
+}
+
+// Whether these are a couple's MARR lines: one that tells the whole truth about who supplied what,
+// or none if nobody supplied anything.
+pub spec fn are_marriage_lines(events: [Entry], work: Merge, id: Id, spouse: Id) -> Bool {
+  opaque
+  events.size <= 1
+    and (every event in events {
+      every entry in event.parts {
+        entry.tag is "DATE" | "PLAC"
+          or any side: Side, fact: Fact { cites_marriage(entry, work, side, id, spouse, fact) }
+      }
+    })
+    and every side: Side, fact: Fact {
+      says_of_marriage(work, side, id, spouse, fact).is_empty() or any event in events {
+        any entry in event.parts { cites_marriage(entry, work, side, id, spouse, fact) }
+      }
+    }
+}
+
+// Whether the entry is the family of these two, and credits their marriage truly.
+pub spec fn is_family_of(entry: Entry, work: Merge, husband: Id, wife: Id) -> Bool {
+  opaque
+  [him, her, ..] = entry.parts else return false
+  entry.tag == "FAM"
+    and him.tag == "HUSB"
+    and him.value == "@I{husband + 1}@"
+    and her.tag == "WIFE"
+    and her.value == "@I{wife + 1}@"
+    and are_marriage_lines(entry.parts.filter(part => part.tag == "MARR"), work, husband, wife)
+}
+
+// Whether the entry is the family of the two people whom these records have become.
+pub spec fn holds_marriage(entry: Entry, work: Merge, couple: Couple) -> Bool {
+  (one, other) = (person_of(work, couple.one), person_of(work, couple.other))
+  entry.tag == "FAM"
+    and (is_family_of(entry, work, one, other) or is_family_of(entry, work, other, one))
+}
+
+pub spec fn invents_no_marriage(family: Entry, work: Merge) -> Bool {
+  opaque
+  size = work.archive().records.size
+  (every part in family.parts { part.tag != "MARR" }) or any husband in 0..size {
+    any wife in 0..size { is_family_of(family, work, husband, wife) }
+  }
 }
 
 // Whether the entry is the source that stands for this researcher, and points only to their notes.

@@ -1,15 +1,19 @@
 // Writes the joined tree as GEDCOM 5.5.1. Each researcher is a source, and every version of a
 // detail cites the one who supplied it, so that other programs keep the credit too.
 import ../rules/archive { Side }
-import ../rules/details { Detail, Version, detail, kept_text, notes_of, says_fact, source_notes }
-import ../rules/joined { Credit, Link, person_of }
+import ../rules/details {
+  Detail, Version, detail, is_well_formed, supplied_by, kept_text, notes_of, says_fact,
+  source_notes,
+}
+import ../rules/joined { Credit, Link, person_of, says_spouse }
 import ../rules/marriages { marriage_details }
 import ../rules/merge { Merge }
 import ../rules/record { Fact, Id, Role }
 import ../wording { name_and_years }
 import ./credit {
   Item, cites, cites_fact, cover_together, covers, credits, is_entry_of, is_recorded, relative,
-  are_source_notes, is_source_of, is_true_of, points_to_note,
+  are_source_notes, is_source_of, is_true_of, points_to_note, are_marriage_lines, holds_marriage,
+  invents_no_marriage, is_family_of,
 }
 import ./entries { Entry }
 
@@ -38,6 +42,13 @@ fn file_entries(work: Merge) -> List<Entry> {
       any side: Side { is_source_of(entry, work, side) }
     }
   }
+
+  // Each marriage is in its own couple's family, and in no other.
+  claim every couple, _ in work.archive().marriages {
+    any entry in result { holds_marriage(entry, work, couple) }
+  }
+
+  claim every entry in result { entry.tag != "FAM" or invents_no_marriage(entry, work) }
 
   // The file's own notes are just those on sources, once each.
   claim are_source_notes(result.filter(entry => entry.tag == "NOTE"), work)
@@ -69,31 +80,80 @@ fn with_source_notes(records: [Entry], work: Merge) -> List<Entry> {
 }
 
 fn family_entries(work: Merge) -> (List<Entry>, Map<Id, List<Membership>>) {
-  claim every family in result.0 { family.tag == "FAM" }
-
-  var families = List<Entry>(), memberships = Map<Id, List<Membership>>()
-  for (husband, wife), children in families_of(work) {
-    var family = Entry { label: "@F{families.size + 1}@", tag: "FAM" }
-    members = [("HUSB", husband), ("WIFE", wife)] + children.map(id => ("CHIL", some(id)))
-    for (tag, member) in members {
-      id = member else continue
-      family.parts.push(line(tag, person_label(id)))
-      memberships.get_or_insert(id, [])
-        .push(Membership { family: family.label, is_child: tag == "CHIL" })
-    }
-
-    if (husband, wife) is (some(him), some(her)) { family.parts += couple_lines(work, him, her) }
-    families.push(family)
+  claim every family in result.0 { family.tag == "FAM" and invents_no_marriage(family, work) }
+  claim every couple, _ in work.archive().marriages {
+    any family in result.0 { holds_marriage(family, work, couple) }
   }
 
-  (families, memberships)
+  all = families_of(work)
+  families = List.filled_by(
+    all.size,
+    at => family_entry(
+      work,
+      family_label(at),
+      all.key_at(at).0,
+      all.key_at(at).1,
+      all.value_at(at),
+    ),
+  )
+  prove every him: Id, her: Id {
+    if all.position((some(him), some(her))) is some(at) {
+      is_family_of(families[at], work, him, her)
+    }
+  }
+
+  prove every him: Id, her: Id {
+    if all.has((some(him), some(her))) {
+      any family in families { is_family_of(family, work, him, her) }
+    }
+  }
+
+  (families, memberships_in(all))
 }
 
-fn couple_lines(work: Merge, husband: Id, wife: Id) -> List<Entry> {
-  // GEDCOM names a child's two parents as husband and wife, whether or not they were.
-  if not joined.spouses(work, husband).any(link => link.person == wife) {
-    return [line("NOTE", "Neither researcher records these two as a couple.")]
+fn memberships_in(families: Map<(Id?, Id?), List<Id>>) -> Map<Id, List<Membership>> {
+  var memberships = Map<Id, List<Membership>>()
+  for at, (husband, wife) in families.keys() {
+    partners = [husband, wife].filter_map(it => it).map(id => (id, false))
+    for (id, is_child) in partners + families.value_at(at).map(id => (id, true)) {
+      memberships.get_or_insert(id, []).push(Membership { family: family_label(at), is_child })
+    }
   }
+
+  memberships
+}
+
+fn family_entry(work: Merge, label: Str, husband: Id?, wife: Id?, children: [Id]) -> Entry {
+  claim result.tag == "FAM" and invents_no_marriage(result, work)
+  claim if (husband, wife) is (some(him), some(her)) { is_family_of(result, work, him, her) }
+
+  members = partner_line("HUSB", husband)
+    + partner_line("WIFE", wife)
+    + children.map(id => line("CHIL", person_label(id)))
+  (some(him), some(her)) = (husband, wife) else return Entry { label, tag: "FAM", parts: members }
+
+  // GEDCOM names a child's two parents as husband and wife, whether or not they were.
+  notes: List<Entry> = if joined.spouses(work, him).any(link => link.person == her) {
+    []
+  } else {
+    [line("NOTE", "Neither researcher records these two as a couple.")]
+  }
+
+  parts = members + marriage_lines(work, him, her) + notes
+  prove parts.filter(part => part.tag == "MARR") == marriage_lines(work, him, her)
+  family = Entry { label, tag: "FAM", parts }
+  prove is_family_of(family, work, him, her)
+  family
+}
+
+fn partner_line(tag: Str, partner: Id?) -> List<Entry> {
+  [line(tag, person_label(partner else return []))]
+}
+
+fn marriage_lines(work: Merge, husband: Id, wife: Id) -> List<Entry> {
+  claim every entry in result { entry.tag == "MARR" }
+  claim are_marriage_lines(result, work, husband, wife)
+  claim result.is_empty() or (work.archive().has(husband) and work.archive().has(wife))
 
   found = marriage_details(work, husband, wife)
   if found.is_empty() { [] } else { [event_of("MARR", found)] }
@@ -102,6 +162,8 @@ fn couple_lines(work: Merge, husband: Id, wife: Id) -> List<Entry> {
 fn line(tag: Str, value: Str, parts: [Entry] = []) -> Entry { Entry { tag, value, parts } }
 
 fn person_label(id: Id) -> Text { "@I{id + 1}@" }
+
+fn family_label(at: Int) -> Text { "@F{at + 1}@" }
 
 fn source_label(side: Side) -> Text { "@S{Int(side) + 1}@" }
 
@@ -173,23 +235,52 @@ fn researchers(work: Merge, credit: Credit) -> Text {
 
 // The children of each couple or single parent. A child is in just one family.
 fn families_of(work: Merge) -> Map<(Id?, Id?), List<Id>> {
+  claim every couple, _ in work.archive().marriages {
+    has_couple(result, person_of(work, couple.one), person_of(work, couple.other))
+  }
+
   var families = Map<(Id?, Id?), List<Id>>()
-  for id in joined.people(work) {
+  everyone = joined.people(work)
+  for at, id in everyone {
+    invariant every done in everyone[..at] {
+      every side: Side, spouse: Id {
+        if says_spouse(work, side, done, spouse) { has_couple(families, done, spouse) }
+      }
+    }
+
     (father, mother) =
       (joined.parent(work, id, :father)?.person, joined.parent(work, id, :mother)?.person)
     if father is not none or mother is not none {
       families.get_or_insert((father, mother), []).push(id)
     }
 
-    for link in joined.spouses(work, id) {
-      couple = [id, link.person].sorted_by(
-        it => (joined.sex_of(work, it) != :male, joined.sex_of(work, it) == :female, it)
-      )
-      _ = families.get_or_insert((some(couple[0]), some(couple[1])), [])
-    }
+    add_couples(edit families, work, id, joined.spouses(work, id))
+  }
+
+  prove every couple, _ in work.archive().marriages {
+    has_couple(families, person_of(work, couple.one), person_of(work, couple.other))
+  } by {
+    marriages.no_marriage_is_lost(work, couple, :married)
+    prove everyone.has(person_of(work, couple.one))
   }
 
   families
+}
+
+spec fn has_couple(families: Map<(Id?, Id?), List<Id>>, a: Id, b: Id) -> Bool {
+  families.has((some(a), some(b))) or families.has((some(b), some(a)))
+}
+
+fn add_couples(edit families: Map<(Id?, Id?), List<Id>>, work: Merge, id: Id, spouses: [Link]) {
+  claim every link in spouses { has_couple(families, id, link.person) }
+  claim every partners, _ in old families { families.has(partners) }
+
+  for link in spouses {
+    couple = [id, link.person].sorted_by(
+      it => (joined.sex_of(work, it) != :male, joined.sex_of(work, it) == :female, it)
+    )
+    _ = families.get_or_insert((some(couple[0]), some(couple[1])), [])
+  }
 }
 
 fn person_entry(work: Merge, id: Id, memberships: [Membership]) -> Entry {
@@ -269,6 +360,21 @@ fn event(work: Merge, id: Id, tag: Str, facts: [Fact]) -> Entry {
 }
 
 fn event_of(tag: Str, found: [Detail]) -> Entry {
+  proved require every it in found { is_well_formed(it) }
+  claim result.tag == tag
+  claim every entry in result.parts {
+    entry.tag is "DATE" | "PLAC" or any it in found {
+      any side: Side { cites_version(entry, side, it) }
+    }
+  }
+
+  claim every it in found {
+    every side: Side {
+      supplied_by(it, side).is_empty()
+        or any entry in result.parts { cites_version(entry, side, it) }
+    }
+  }
+
   kept = found.map(it => line(if it.fact.kind == :date { "DATE" } else { "PLAC" }, it.kept.text))
   line(tag, "", parts: kept + found.flat_map(it => cite_detail(it)))
 }
@@ -302,7 +408,21 @@ fn cite_fact(work: Merge, id: Id, fact: Fact) -> List<Entry> {
   cite_detail(detail(work, id, fact) else return [])
 }
 
+spec fn cites_version(entry: Entry, side: Side, found: Detail) -> Bool {
+  text = supplied_by(found, side)
+  not text.is_empty() and cites(entry, side, found.fact.label, text)
+}
+
 fn cite_detail(found: Detail) -> List<Entry> {
+  proved require is_well_formed(found)
+  claim every entry in result {
+    any side: Side { cites_version(entry, side, found) }
+  }
+
+  claim every side: Side {
+    supplied_by(found, side).is_empty() or any entry in result { cites_version(entry, side, found) }
+  }
+
   kept = cite(found.kept.credit, found.fact.label, found.kept.text)
   other = found.other else return kept
   kept + cite(

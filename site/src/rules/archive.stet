@@ -95,9 +95,34 @@ fn has_sound_marriages(tree: Tree) -> Bool {
 }
 
 fn marriages_in(first: Tree, second: Tree) -> Map<Couple, Marriage> {
+  proved require has_sound_marriages(first) and has_sound_marriages(second)
+  spec start = first.records.size
+  claim every couple: Couple {
+    result.get(couple)
+      == if couple.one < start {
+        first.marriages.get(couple)
+      } else if couple.other < start {
+        none
+      } else {
+        second.marriages.get(Couple { one: couple.one - start, other: couple.other - start })
+      }
+  }
+
   by = first.records.size
   var marriages = copy first.marriages
   for couple, marriage in second.marriages {
+    invariant every moved: Couple {
+      marriages.get(moved)
+        == if moved.one < by {
+          first.marriages.get(moved)
+        } else if moved.other < by
+            or _rest.has(Couple { one: moved.one - by, other: moved.other - by }) {
+              none
+            } else {
+              second.marriages.get(Couple { one: moved.one - by, other: moved.other - by })
+            }
+    }
+
     marriages[Couple { one: couple.one + by, other: couple.other + by }] = marriage
   }
 

@@ -122,7 +122,7 @@ pub fn detail(work: Merge, id: Id, fact: Fact) -> Detail? {
   }
 
   claim every side: Side { supplied_by(result, side) == says_fact(work, side, id, fact) }
-  claim if result is some(found) { is_well_formed(found) }
+  claim if result is some(found) { found.fact == fact and is_well_formed(found) }
 
   if pair_of(work, id) is some(pair) {
     return detail_of_pair(work, pair, fact, work.choice(pair, :fact(fact)))
