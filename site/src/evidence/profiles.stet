@@ -36,8 +36,7 @@ pub fn profiles_of(both: Archive) -> List<Profile> {
     }
   }
 
-  var profiles =
-    List.filled_by(both.records.size, id => own_profile(both.records[id], weddings_of(both, id)))
+  var profiles = own_profiles(both)
   for id, person in both.records {
     invariant every at in 0..profiles.size {
       every child in 0..profiles.size {
@@ -61,6 +60,13 @@ pub fn profiles_of(both: Archive) -> List<Profile> {
   }
 
   profiles
+}
+
+fn own_profiles(both: Archive) -> List<Profile> {
+  claim result.size == both.records.size
+  claim every profile in result { profile.children.is_empty() }
+
+  List.filled_by(both.records.size, id => own_profile(both.records[id], weddings_of(both, id)))
 }
 
 fn weddings_of(both: Archive, id: Id) -> List<Wedding> {

@@ -82,13 +82,6 @@ pub fn marriage_topics(work: Merge, pair: Pair) -> List<Topic> {
     every fact in marriage_facts { topics.has(:marriage(spouses, fact)) }
   }
 
-  prove every spouses: Pair, fact: Fact, side: Side {
-    if work.archive().spans(pair)
-        and not marriage_text(work, side, pair, spouses, fact).is_empty() {
-      marriage_facts.has(fact) and work.record(pair.on(side)).spouses.has(spouses.on(side))
-    }
-  }
-
   topics
 }
 
