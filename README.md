@@ -37,16 +37,18 @@ These are proved for any trees and any decisions, in every call that returns:
 
 - **Nobody has two birth mothers** in the joined tree. If earlier decisions have made the two records' mothers different women, the match is refused until one is chosen, and the chosen one is then the mother. The same goes for fathers.
 - **Two people in the same tree are never joined,** even through a third.
-- **Two records are joined only if that very pair was accepted.** Accepting, rejecting or undoing one pair changes no other, and settling one thing forgets no other choice. The answer that was just given is the next to be undone.
+- **Two records are joined only if that very pair was accepted.** Accepting, rejecting or undoing one pair changes no other, except that undoing a match forgets the choices about that person's marriages. Settling one thing forgets no other choice. The answer that was just given is the next to be undone.
 - **Only the members accept a pair.** Nothing can join their records but the Same person button, the keyboard's handler and opening saved work. Which key accepts, and that it's the pair on the screen, are only tested.
 - **Undoing a match restores both records.** No decision changes a record. Undoing forgets that one match, with what was settled under it, and each record again has just its own facts, notes, spouses and parents.
-- **Each tree arrives whole,** with its records, links and notes on sources on its own side and under its researcher's name. That begins once the file has been read.
-- **Names, sexes, dates, places, occupations, notes, spouses and parents are credited to just those who recorded them,** and none is lost, even if it's set aside. A record holds nothing else.
-- **The download credits all of those truly too.** That's proved of the file's entries. Turning them into lines of text is only tested, and so are the words that name a relative, which version is shown as kept, and the family records.
+- **Each tree arrives whole,** with its records, links, marriages and notes on sources on its own side and under its researcher's name. That begins once the file has been read.
+- **Names, sexes, dates, places, occupations, notes, spouses and parents are credited to just those who recorded them,** and none is lost, even if it's set aside. That includes baptisms and burials. A record holds nothing else.
+- **A marriage belongs to just the couple that its researcher recorded,** whatever is joined or undone. Each version of its date and place is credited to just those who recorded it, and none is lost. Both partners have the same version, and it's the one that was chosen. Two trees' marriages are one only while both partners are joined.
+- **One choice about a marriage holds for both partners,** and changes no other marriage. Undoing either partner's match forgets it, and leaves the other partner every other choice. That the page forgets ticks that weren't yet confirmed is only tested.
+- **The download credits all of those facts, notes and links truly too.** Each marriage is in a family of its own couple, and in nobody else's. That's proved of the file's entries. Turning them into lines of text is only tested, and so are the words that name a relative, which version is shown as kept, that a couple has just one family, and the rest of the family records.
 - **Each note on a source is downloaded once,** under the names of just those who supplied it. That too is proved of the file's entries. Finding those notes in a file, and telling one source from another, are only tested.
-- **Every parent, spouse and child of a match is proposed** if the pair is still open and could be one person. A pair that's judged to be a generation apart is never proposed, and nor is one that was rejected. You can join such namesakes by hand, but only after saying yes to a dialog. The judging is only tested: it takes sexes, given names, and births that must be at least 15 years apart, going by relatives where there are no dates.
+- **Every parent, spouse and child of a match is proposed** if the pair is still open and could be one person. A pair that's judged to be a generation apart is never proposed, and nor is one that was rejected. You can join such namesakes by hand, but only after saying yes to a dialog. The judging is only tested: it takes sexes, given names, and births that must be at least 15 years apart, going by deaths, burials, marriages and relatives where there's no close date of birth.
 - **A pair that's found to share only a later name is never a Strong match,** since they may be brothers. Finding the name is only tested.
-- **A conflict is listed until it's settled.** Whether two versions of a fact contradict each other, or two undecided parents look like different people, is only tested.
+- **A conflict is counted until it's settled,** and one about a marriage under just one of the partners. Whether two versions of a fact contradict each other, or two undecided parents look like different people, is only tested, and so is the list that the Conflicts panel draws.
 - **The page sends nothing over the network.**
 
 **Nobody is their own ancestor.** This is checked at every match and every reload, by putting everyone after their parents. It's proved that no match can skip the check, that passing it rules out a loop of any length, and that undoing or settling can't bring one about.
@@ -57,10 +59,11 @@ These are proved for any trees and any decisions, in every call that returns:
 
 The claims about the button, the dialog and the network are in app.stet, and assume that Stet's runtime behaves as it says.
 
-These are only tested: reading GEDCOM, including its encodings and that every note, source and event arrives; how dates, names and places are read and weighed; the search for a first ancestor and the order of proposals; the rest of saving, and sharing work between tabs; the chart; and all that the page shows. The download, the proposals and saving are tested on generated trees and decisions. The largest trees tested have 10,000 people each, with 800 letters of notes apiece. No file has been tried with another family history program, in either direction.
+These are only tested: reading GEDCOM, including its encodings, which burial and marriage count, and that every note, source and event arrives; how dates, names, places, burials and marriages are read and weighed; the search for a first ancestor and the order of proposals; the rest of saving, and sharing work between tabs; the chart; and all that the page shows. The download, the proposals and saving are tested on generated trees and decisions. The largest trees tested have 10,000 people each, either with 800 letters of notes apiece or all married and buried. No file has been tried with another family history program, in either direction.
 
 ## Decisions where the brief is silent
 
+- The question about a couple's first partner doesn't show their marriages, since there's nothing yet to choose between. Their own details do.
 - A pair has one decision. Joining a pair that was rejected replaces the rejection, so undoing that match leaves the pair open.
 - Ticks on a pair that isn't yet joined, and the order that Later gives, last until a reload.
 - If two tabs answer before either has heard of the other, the work that has gone further is kept, or either if they're level. Every tab then warns, even after a reload, until that's dismissed.
@@ -85,7 +88,7 @@ These are only tested: reading GEDCOM, including its encodings and that every no
 
 | In site/src | |
 |-|-|
-| rules/ | Records, matches, decisions and the joined tree, with their claims. Start at merge.stet. |
+| rules/ | Records, matches, decisions and the joined tree, with their claims. Start at merge.stet. marriages.stet has the rules for couples. |
 | evidence/ | Weighs and proposes matches, and finds conflicts and namesakes. |
 | gedcom/ | Reads and writes files. credit.stet says what the download has to credit. |
 | chart/ | Lays out the cards and lines. |
