@@ -11,11 +11,20 @@ A web page on which two members of a clan society join their family trees, outwa
 
 1. Load two GEDCOM files, or try a pair of invented trees.
 2. Confirm one ancestor in common. The page suggests some. To match anyone else, click them and search the other tree.
-3. Accept (Y), reject (N) or put off (L) each parent, spouse and child that it proposes. Each comes with its evidence, and with the namesakes whom it kept apart.
+3. Accept (Y), reject (N) or put off (L) each parent, spouse and child that it proposes. Each comes with its evidence, and with the namesakes whom it kept apart. One button joins all the Strong matches.
 4. Settle the facts that conflict. Where two versions only differ, as "about 1791" and "12 March 1790" do, the fuller is kept unless you tick the other.
 5. Download the joined tree as GEDCOM, in which every fact, note and link carries its researcher.
 
 Any decision can be undone under Decisions, and U undoes the last. The work is saved in the browser's database as you go, and a second tab follows the first. If the browser refuses to save, the page says so. It asks before you leave whenever an answer isn't yet on the disk.
+
+## Joining the Strong matches
+
+Once an ancestor is confirmed, and two or more Strong matches are proposed, the Matches panel has a button that joins them all. It has no key, and asks nothing first. Each pair is joined as if by Same person, in the order proposed and with its ticks, and is a decision of its own. Whatever they bring up, or make Strong, waits for the next press.
+
+- **A pair that was put off with Later is left out,** and isn't counted. That lasts until a reload, even if it was put off as a first ancestor, or has since been answered and undone.
+- **A pair that Same person would refuse is passed over,** and keeps its ticks, and the rest are still joined. So of two Strong matches for one record, only the first is joined, and the page may join fewer than the button said.
+- **The page says how many it joined,** in every panel, until the next Same person, Different people, Later or undo, or a decision in another tab. A tick or a settled conflict leaves that showing.
+- A question that you picked stays on the screen, unless the button has joined either of its records.
 
 ## Marriages and burials
 
