@@ -1,0 +1,116 @@
+import ../rules/archive { Side }
+import ../rules/families { archive_of, man, woman }
+import ../rules/histories { History }
+import ../rules/merge { Topic }
+import ../rules/record { Record, Role }
+import ./lookalikes { find_lookalikes }
+import ./profiles { profiles_of }
+
+// Each tree begins with Donald, and the two Donalds are joined.
+fn with_donald(first: [Record], second: [Record]) -> Merge {
+  donald = [man("Donald", born: "1790")]
+  var work = Merge(archive_of(donald + first, donald + second))
+  work.accept(Pair { first: 0, second: first.size + 1 }, Map())
+  work
+}
+
+fn offered(work: Merge) -> List<(Int, Int)> {
+  ids(strong_pairs(propose(work, profiles_of(work.archive()), []), []))
+}
+
+fn press(edit work: Merge, ticks: Map<Pair, Choices> = Map()) -> List<(Int, Int)> {
+  known = profiles_of(work.archive())
+  ids(join_strong(edit work, known, [], [], ticks))
+}
+
+fn ids(pairs: [Pair]) -> List<(Int, Int)> { pairs.map(it => (it.first, it.second)) }
+
+const john = man("John", born: "3 MAY 1816", father: 0)
+const flora = woman("Flora", born: "9 JUN 1818", father: 0)
+
+test "of two Strong matches for one record, only the first is joined, and the rest go on" {
+  var work = with_donald([john, john, flora], [john, flora])
+  expect offered(work) == [(1, 5), (2, 5), (3, 6)]
+  expect press(edit work) == [(1, 5), (3, 6)]
+  expect not work.is_joined(2) and work.decisions.size == 3
+}
+
+test "a pair that's made Strong by the others waits for the next press" {
+  mary = Record { ..woman("Mary", born: "9 JUN 1793"), spouses: [0] }
+  trees = ["1820", "1822"].map(born => [
+    Record { ..man("Donald", born: "1790"), spouses: [1] },
+    mary,
+    man("Angus", born: born, father: 0, mother: 1),
+  ])
+  var work = Merge(archive_of(trees[0], trees[1]))
+  work.accept(Pair { first: 0, second: 3 }, Map())
+  expect press(edit work) == [(1, 4)]
+  expect press(edit work) == [(2, 5)]
+}
+
+// Morag has Donald marrying two Marys, and John is the second one's son. Calum has just one.
+test "a pair that an earlier one gives two mothers is passed over, unless one was ticked" {
+  mary = Record { ..woman("Mary", born: "9 JUN 1793"), spouses: [0], died: "1 MAY 1870" }
+  donald = man("Donald", born: "1790")
+  var work = Merge(
+    archive_of(
+      [
+        Record { ..donald, spouses: [1, 2] },
+        mary,
+        Record { ..mary, born: "", died: "" },
+        Record { ..john, mother: 2 },
+      ],
+      [Record { ..donald, spouses: [1] }, mary, Record { ..john, mother: 1 }],
+    )
+  )
+  work.accept(Pair { first: 0, second: 4 }, Map())
+  expect offered(work) == [(1, 5), (3, 6)]
+
+  johns = Pair { first: 3, second: 6 }
+  var ticks = Map<Pair, Choices>()
+  is_ticked = each(false, true)
+  if is_ticked {
+    ticks.get_or_insert(johns, Map())[:parent(:mother)] = :second
+  }
+
+  expect press(edit work, ticks: ticks).size == if is_ticked { 2 } else { 1 }
+  expect work.is_open(johns) != is_ticked
+}
+
+// Morag has John as Neil's father, and Calum has Neil as John's.
+test "a pair that an earlier one would make their own ancestor is passed over" {
+  iain = Record { ..john, father: none, died: "1 MAY 1870" }
+  neil = Record { ..iain, given: "Neil" }
+  var work =
+    Merge(archive_of([iain, Record { ..neil, father: 0 }], [Record { ..iain, father: 1 }, neil]))
+  known = profiles_of(work.archive())
+  alike = [Pair { first: 0, second: 2 }, Pair { first: 1, second: 3 }]
+  expect strong_pairs(propose(work, known, alike), []) == alike
+  expect join_strong(edit work, known, alike, [], Map()) == alike[..1]
+}
+
+test "a press is Same person on each Strong proposal that wasn't put off" (
+  history: History,
+  later: u8,
+  side: Side,
+) {
+  before = history.play()
+  known = profiles_of(before.archive())
+  alike = find_lookalikes(Merge(before.archive()), known)
+  proposed = propose(before, known, alike)
+  put_off = proposed.get(Int(later) % 4)?.pair
+  ticked = Map.of([Topic.fact(:born), :parent(:mother)], topic => (topic, side))
+
+  var by_hand = copy before
+  for it in proposed {
+    if it.strength != :strong or it.pair == put_off { continue }
+    by_hand.accept(it.pair, ticked) catch _ { continue }
+  }
+
+  var work = copy before
+  ticks = Map.of(proposed, it => (it.pair, ticked))
+  joined = join_strong(edit work, known, alike, [put_off].filter_map(it => it), ticks)
+  expect work.decisions == by_hand.decisions and work.marriage_choices == before.marriage_choices
+  expect work.decisions.keys() == by_hand.decisions.keys()
+  expect work.decisions.keys() == before.decisions.keys() + joined
+}
