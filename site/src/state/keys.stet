@@ -6,9 +6,6 @@ type Shortcut = accept | reject | postpone | undo
 
 var listener = shortcuts.Listener()
 
-// A key can answer only a question that's on the screen.
-live is_asking = review.panel == :matches and review.person is none and review.current is not none
-
 const answers: List<Command<Shortcut>> = [
   Command { id: :accept, label: "Same person", keys: "y" },
   Command { id: :reject, label: "Different people", keys: "n" },
@@ -19,7 +16,9 @@ const always: List<Command<Shortcut>> = [Command { id: :undo, label: "Undo", key
 
 pub fn press(key: KeyEvent) {
   if key.repeat { return }
-  commands = if @is_asking { answers + always } else { always }
+
+  // A key can answer only a question that's on the screen.
+  commands = if review.is_asking { answers + always } else { always }
   match @listener.press(key, commands) else return {
     :accept => review.accept()
     :reject => review.reject()

@@ -5,6 +5,7 @@ import ../evidence/conflicts { open_conflicts }
 import ../evidence/lookalikes { find_lookalikes }
 import ../evidence/profiles { Profile, profiles_of }
 import ../evidence/proposals { propose }
+import ../evidence/strong_matches
 import ../gedcom/writer
 import ../rules/archive { Archive, Pair, Side, Tree }
 import ../rules/joined { Credit }
@@ -57,6 +58,7 @@ pub fn follow_saved_work() {
 
 fn take_up(next: Merge) {
   are_new_trees = next.archive() != @work.archive()
+  if next.decisions.keys() != @work.decisions.keys() { review.forget_just_joined() }
   @work = next
   if are_new_trees {
     @known = profiles_of(next.archive())
@@ -88,6 +90,13 @@ fn save() { saving.save(@work) }
 pub fn accept(pair: Pair, choices: Choices) {
   @work.accept(pair, choices)
   save()
+}
+
+// Returns the pairs that were joined.
+pub fn join_strong(put_off: [Pair], ticks: Map<Pair, Choices>) -> List<Pair> {
+  joined = strong_matches.join_strong(edit @work, @known, @alike, put_off, ticks)
+  save()
+  joined
 }
 
 pub fn reject(pair: Pair) {

@@ -1,6 +1,7 @@
 // What the members are looking at, and what they've chosen but not yet confirmed.
 import widgets/dialog
 import ../evidence/profiles { are_generations_apart }
+import ../evidence/strong_matches { strong_pairs }
 import ../rules/archive { Pair, Side }
 import ../rules/joined { person_of }
 import ../rules/matching { Refusal }
@@ -20,10 +21,15 @@ var picked: Pair? = none
 var put_off = List<Pair>()
 var drafts = Map<Pair, Choices>()
 
+// How many Strong matches the button joined, until the next answer or undo.
+pub var just_joined: Int? = none
+
 // Another tab can replace the trees while a dialog is open, and the same ids are then other people.
 var resets = 0
 
 pub live queue = project.proposed.sorted_by(it => @put_off.find(it.pair).map(at => at + 1) else 0)
+
+pub live strong_count = strong_pairs(project.proposed, @put_off).size
 
 // The pair that's being asked about.
 pub live current: Pair? = @picked else @queue.first()?.pair
@@ -39,6 +45,9 @@ pub live refusal = refusal_of(project.work, @current, @choices)
 
 // The person whose details cover the panel.
 pub live person = @opened.map(id => person_of(project.work, id))
+
+// Whether a question is on the screen.
+pub live is_asking = @panel == :matches and @person is none and @current is not none
 
 // The people whom the chart picks out.
 pub live subjects: List<Id> = match @panel {
@@ -106,6 +115,18 @@ pub action accept() {
   move_past(pair)
 }
 
+pub fn join_strong() {
+  joined = project.join_strong(@put_off, @drafts)
+  for pair in joined { _ = @drafts.swap_remove(pair) }
+  if @picked is some(pair) and joined.any(it => it.first == pair.first or it.second == pair.second) {
+    @picked = none
+  }
+
+  @just_joined = joined.size
+}
+
+pub fn forget_just_joined() { @just_joined = none }
+
 pub fn reject() {
   pair = @current else return
   project.reject(pair)
@@ -114,14 +135,14 @@ pub fn reject() {
 
 fn move_past(pair: Pair) {
   _ = @drafts.swap_remove(pair)
-  @picked = none
+  (@picked, @just_joined) = (none, none)
 }
 
 pub fn postpone() {
   pair = @current else return
   @put_off.retain(other => other != pair)
   @put_off.push(pair)
-  @picked = none
+  (@picked, @just_joined) = (none, none)
 }
 
 // What was settled under a match becomes its draft, so an Undo by mistake costs only one click.
@@ -130,6 +151,7 @@ pub fn undo(pair: Pair) {
   if project.work.decisions.get(pair) is some(:same(settled)) { @drafts[pair] = settled }
   for _, edit draft in @drafts { draft.retain((topic, _) => topic.spouses() != pair) }
   project.undo(pair)
+  @just_joined = none
 }
 
 pub fn undo_last() {
@@ -144,7 +166,7 @@ pub fn drop_answered_pick() {
 }
 
 pub fn reset() {
-  (@picked, @put_off, @drafts) = (none, [], Map())
+  (@picked, @put_off, @drafts, @just_joined) = (none, [], Map(), none)
   @resets += 1
   show(:matches)
 }

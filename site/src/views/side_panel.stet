@@ -6,6 +6,7 @@ import ./conflict_list { ConflictList }
 import ./decision_list { DecisionList }
 import ./matches { Matches }
 import ./person { Person }
+import ./strong_bar { StrongBar }
 
 pub view SidePanel() {
   task start_at_the_top {
@@ -32,6 +33,7 @@ pub view SidePanel() {
     </tabs.Tabs>
     <div id="scroller">
       <tabs.Panel id="work" class="panel">
+        <StrongBar/>
         match review.panel {
           _ if review.person is some(id) => <Person key={id} id={id}/>
           :matches => <Matches/>

@@ -1,0 +1,238 @@
+import test_tabs { BrowserTab, css, open_tab, role }
+import ../steps { card, decisions_shown, heading, load, open_panel, skip_to, tally }
+
+with test_tabs
+
+fn event(tag: Str, date: Str) -> Text {
+  if date.is_empty() { "" } else { "1 {tag}\n2 DATE {date}\n" }
+}
+
+fn person(given: Str, surname: Str, sex: Str, born: Str, died: Str = "") -> Text {
+  "0 @{given}@ INDI\n1 NAME {given} /{surname}/\n1 SEX {sex}\n{event("BIRT", born)}{event("DEAT", died)}"
+}
+
+fn couple(children: [Str], mary_died: Str = "", married: Str = "") -> Text {
+  person("Donald", "MacLeod", "M", "12 MAR 1790")
+    + person("Mary", "MacKinnon", "F", "9 JUN 1793", died: mary_died)
+    + "0 @F1@ FAM\n1 HUSB @Donald@\n1 WIFE @Mary@\n{event("MARR", married)}"
+    + children.map(child => "1 CHIL @{child}@\n").join("")
+}
+
+fn family(angus_born: Str, mary_died: Str = "", john_died: Str = "", married: Str = "") -> Text {
+  couple(["John", "Flora", "Angus"], mary_died: mary_died, married: married)
+    + person("John", "MacLeod", "M", "1816", died: john_died)
+    + person("Flora", "MacLeod", "F", "1818")
+    + person("Angus", "MacLeod", "M", angus_born)
+    + person("Kate", "Ross", "F", "1819")
+    + person("Malcolm", "MacLeod", "M", "1845")
+    + "0 @F2@ FAM\n1 HUSB @John@\n1 WIFE @Kate@\n1 CHIL @Malcolm@\n"
+}
+
+fn compare(anns: Str = family("1820"), neils: Str = family("")) -> BrowserTab {
+  tab = open_tab("/")
+  tab.set_reduced_motion(true)
+  load(tab, "first", "Ann.ged", anns)
+  load(tab, "second", "Neil.ged", neils)
+  tab.click("Compare the trees")
+  tab
+}
+
+fn question(given: Str) -> Text { "Is Ann's {given} also Neil's {given}?" }
+
+// This brings up a question without putting any other off.
+fn ask_about(tab: BrowserTab, given: Str) {
+  if heading(tab) != question(given) { tab.click(css(".other", showing: given)) }
+}
+
+fn join_by_hand(tab: BrowserTab, given: Str) {
+  ask_about(tab, given)
+  tab.click("Same person")
+}
+
+fn with_donald(anns: Str = family("1820"), neils: Str = family("")) -> BrowserTab {
+  tab = compare(anns: anns, neils: neils)
+  join_by_hand(tab, "Donald")
+  tab
+}
+
+fn offer(tab: BrowserTab) -> Text { tab.texts(css(".bar button")).join("") }
+
+fn message(tab: BrowserTab) -> Text { tab.texts(css("aside [role=status]")).join("") }
+
+// Such as "Joined Donald, Apart Flora", with the oldest first.
+fn decided(tab: BrowserTab) -> Text {
+  decisions_shown(tab).map(row => row.words().list()[..2].join(" ")).join(", ")
+}
+
+const first_four = "Joined Donald, Joined Mary, Joined John, Joined Flora"
+
+test "there's no button until an ancestor is confirmed" {
+  tab = compare()
+  expect heading(tab) == question("Donald") and tab.texts(css(".strength")) == ["Strong match"]
+  expect tab.texts(css(".other"))[..2]
+    == ["Mary MacKinnon (b. 1793) Strong match", "John MacLeod (b. 1816) Strong match"]
+  expect offer(tab) == ""
+  tab.click("Same person")
+  expect offer(tab) == "Join 3 strong matches" and message(tab) == ""
+}
+
+test "a press joins what's proposed, and what that brings up waits, even after a reload" {
+  tab = with_donald()
+  tab.click("Join 3 strong matches")
+  expect message(tab) == "Joined 3 matches." and tab.is_visible("Decisions 4")
+  expect decided(tab) == first_four and offer(tab) == "Join 2 strong matches"
+  tab.reload()
+  expect message(tab) == "" and tab.is_visible("Decisions 4")
+  expect decided(tab) == first_four and offer(tab) == "Join 2 strong matches"
+}
+
+test "two presses give the same download as joining those six by hand" {
+  tab = with_donald()
+  tab.click("Join 3 strong matches")
+  tab.click("Join 2 strong matches")
+  expect tab.is_visible("Decisions 6") and offer(tab) == "" and message(tab) == "Joined 2 matches."
+  expect heading(tab) == question("Angus") and tab.texts(css(".strength")) == ["Likely match"]
+  tab.click("Download")
+
+  for _ in 0..6 { tab.press("u") }
+  for given in ["Donald", "Mary", "John", "Flora", "Kate", "Malcolm"] { join_by_hand(tab, given) }
+  tab.click("Download")
+  [at_once, by_hand] = tab.downloads() else panic("there were two downloads")
+  expect at_once.text() == by_hand.text() and tab.is_visible("Decisions 6")
+}
+
+test "a double click is one press" {
+  tab = with_donald()
+  tab.double_click("Join 3 strong matches")
+  expect decided(tab) == first_four and message(tab) == "Joined 3 matches."
+}
+
+test "so is holding Enter down" {
+  tab = with_donald()
+  tab.focus("Join 3 strong matches")
+  tab.key_down("enter")
+  tab.key_repeat("enter")
+  tab.key_up("enter")
+  expect decided(tab) == first_four
+}
+
+test "Undo takes back one match at a time" {
+  tab = with_donald()
+  tab.click("Join 3 strong matches")
+  open_panel(tab, "Decisions")
+  expect tab.texts(css(".decision [data-credit=first]")).map(it => Text(it.cut(' ').0))
+    == ["Flora", "John", "Mary", "Donald"]
+  expect message(tab) == "Joined 3 matches." and offer(tab) == ""
+  tab.press("u")
+  expect message(tab) == "" and decided(tab) == "Joined Donald, Joined Mary, Joined John"
+  tab.click("Join 3 strong matches")
+  expect tally(tab).contains(" 6 in both") and heading(tab) == question("Angus")
+}
+
+test "a match that's put off is left out" {
+  tab = with_donald()
+  ask_about(tab, "Flora")
+  tab.click("Later")
+  tab.click("Join 2 strong matches")
+  expect decided(tab) == "Joined Donald, Joined Mary, Joined John"
+  tab.click("Join 2 strong matches")
+  expect decided(tab) == "Joined Donald, Joined Mary, Joined John, Joined Kate, Joined Malcolm"
+  expect heading(tab) == question("Angus") and offer(tab) == ""
+  expect tab.texts(css(".other")) == ["Flora MacLeod (b. 1818) Strong match"]
+}
+
+test "a rejection stands" {
+  tab = with_donald()
+  ask_about(tab, "Flora")
+  tab.click("Different people")
+  for _ in 0..2 { tab.click("Join 2 strong matches") }
+  expect decided(tab)
+    == "Joined Donald, Apart Flora, Joined Mary, Joined John, Joined Kate, Joined Malcolm"
+}
+
+test "a tick is kept, and other conflicts go to Conflicts" {
+  tab = with_donald(
+    anns: family("1820", mary_died: "1870", john_died: "1890", married: "1814"),
+    neils: family("", mary_died: "1871", john_died: "1891", married: "1815"),
+  )
+  ask_about(tab, "Mary")
+  tab.click("Neil: 1871")
+  tab.click("Join 3 strong matches")
+  expect decided(tab) == first_four and tab.is_visible("Conflicts 2")
+  expect tab.texts(css(".person[data-record='1'] .years")) == ["1793–1871"]
+  open_panel(tab, "Conflicts")
+  expect tab.texts(css(".conflict .version"))
+    == ["Ann: 1814", "Neil: 1815", "Ann: 1890", "Neil: 1891"]
+
+  // Settling one isn't an answer.
+  tab.click("Neil: 1815")
+  expect message(tab) == "Joined 3 matches."
+}
+
+fn twelve_children() -> Text {
+  names = "John Flora Angus Kate Malcolm Neil Euphemia Roderick Hugh Isabella Lachlan Peter".words()
+    .list()
+  var file = couple(names)
+  for at, given in names { file += person(given, "MacLeod", "U", "{1814 + at}") }
+  file
+}
+
+test "one press joins more than the panel has room to list" {
+  tab = with_donald(anns: twelve_children(), neils: twelve_children())
+  expect tab.count(css(".other")) == 8
+  tab.double_click("Join 13 strong matches")
+  expect heading(tab) == "Two trees are now one" and tab.is_visible("Decisions 14")
+  expect message(tab) == "Joined 13 matches." and tab.downloads().is_empty()
+}
+
+test "the page says how many it really joined, where two of the matches were for one record" {
+  john = person("John", "MacLeod", "M", "1816")
+  tab = with_donald(
+    anns: couple(["John", "Other"]) + john + john.replace("@John@", "@Other@"),
+    neils: couple(["John"]) + john,
+  )
+  join_by_hand(tab, "Mary")
+  tab.click(css(".other"))
+  tab.click("Join 2 strong matches")
+  expect message(tab) == "Joined 1 match." and heading(tab) == "Two trees are now one"
+  expect tally(tab) == "1 only Ann's, 3 in both, 0 only Neil's"
+}
+
+test "one Strong match gets no button, and nor do someone's details" {
+  tab = with_donald()
+  tab.click(card(0))
+  expect offer(tab) == ""
+  tab.click("Close")
+  tab.click("Later")
+  expect offer(tab) == "Join 2 strong matches"
+  tab.click("Later")
+  expect offer(tab) == ""
+}
+
+test "a question that was picked is still asked" {
+  tab = with_donald()
+  ask_about(tab, "Angus")
+  tab.click("Join 3 strong matches")
+  expect heading(tab) == question("Angus") and decided(tab) == first_four
+}
+
+test "the next answer or undo ends the message, in whichever tab" {
+  tab = with_donald()
+  other = open_tab("/")
+  tab.click("Join 3 strong matches")
+  expect tally(other).contains(" 4 in both") and offer(other) == "Join 2 strong matches"
+  expect message(tab) == "Joined 3 matches." and message(other) == ""
+  (is_here, key) = each((true, "y"), (true, "n"), (true, "l"), (false, "y"), (false, "u"))
+  (if is_here { tab } else { other }).press(key)
+  expect message(tab) == ""
+}
+
+test "the button and the message fit a phone, well away from Same person" {
+  tab = with_donald()
+  tab.resize(360, 740)
+  tab.click("Join 3 strong matches")
+  expect not tab.overflows_horizontally(css("html"))
+  expect not tab.overflows_horizontally(css("#scroller"))
+  button = tab.bounding_box("Join 2 strong matches")
+  expect button.y + 4.0 * button.height < tab.bounding_box("Same person").y
+}
