@@ -15,7 +15,12 @@ import ./views/workspace { Workspace }
 // Only the members join two records: by the Same person button, by the Y key, by the button for the
 // Strong matches, or by opening work that they saved. The first screen's picture joins two invented
 // trees of its own.
-claim never uses merge.Merge.accept except [project.accept, strong_matches.join_strong, preview.stages]
+claim never uses merge.Merge.accept except [
+  project.accept,
+  strong_matches.join_strong,
+  preview.stages,
+]
+
 claim never uses project.accept except [review.accept]
 claim never uses review.accept except [matches.AcceptButton, keys.press]
 claim never uses strong_matches.join_strong except [project.join_strong]
