@@ -102,6 +102,21 @@ test "two trees of 10,000 married people are joined, saved and downloaded with e
   expect lines.count(it => it.starts_with("3 PAGE Married (set aside): MAY")) == 1
 }
 
+test "hundreds of Strong matches are joined at a press, in trees of 10,000 people" {
+  set_time_limit(300s)
+  tab = open_tab("/")
+  tab.set_reduced_motion(true)
+  load(tab, "first", "Ann.ged", married_clan(5000, "MAY"))
+  load(tab, "second", "Neil.ged", married_clan(5000, "JUN"))
+  tab.click("Compare the trees")
+  tab.press("y")
+  for count in [6, 14, 44, 132, 396] { tab.click("Join {count} strong matches") }
+  expect tab.is_visible("Joined 396 matches.")
+  tab.reload()
+  expect tally(tab) == "9,407 only Ann's, 593 in both, 9,407 only Neil's"
+  expect tab.is_visible("Join 1,188 strong matches")
+}
+
 test "the page fits a phone" {
   tab = open_tab("/")
   tab.resize(360, 740)

@@ -5,6 +5,9 @@ import ./record { Id, Record, Role }
 // Each person in `line` is a child of the next, and the last is a child of the first.
 pub data Loop { line: List<Id> }
 
+// A rank for each record. Only proofs keep one, so the numbers can grow at every match.
+pub spec data Order { ranks: List<Int> }
+
 // Whether `ranks` puts a record after its parents, and level with the record it's matched to.
 pub spec fn is_in_order(records: [Record], matches: [Id?], ranks: [Int], id: Id) -> Bool {
   0 <= id < records.size
@@ -71,6 +74,39 @@ pub proof fn a_loop_has_no_order(records: [Record], matches: [Id?], ranks: [Int]
   require every id in 0..records.size { is_in_order(records, matches, ranks, id) }
   require matches.size == records.size
   claim not is_loop(records, matches, line)
+}
+
+// For each record, whether `a` or `b` descends from that person, by the links of either tree.
+pub fn ancestors_of(records: [Record], matches: [Id?], a: Id, b: Id) -> List<Bool> {
+  var is_ancestor = List.filled(records.size, false), waiting = List<Id>()
+  push_parents(edit waiting, records[a])
+  push_parents(edit waiting, records[b])
+  while waiting.pop() is some(id) {
+    if is_ancestor[id] { continue }
+    is_ancestor[id] = true
+    push_parents(edit waiting, records[id])
+    if matches[id] is some(other) { waiting.push(other) }
+  }
+
+  is_ancestor
+}
+
+fn push_parents(edit ids: List<Id>, child: Record) {
+  if child.father is some(father) { ids.push(father) }
+  if child.mother is some(mother) { ids.push(mother) }
+}
+
+// Brings `a` and `b` level. Their ancestors stay where they are, and everyone else makes room.
+pub spec fn Order.leveling(self, a: Id, b: Id, is_ancestor: [Bool]) -> Order {
+  Order {
+    ranks: range_list(0, is_ancestor.size).map(id => if id == a or id == b {
+      max(@ranks[a], @ranks[b])
+    } else if is_ancestor[id] {
+      @ranks[id]
+    } else {
+      @ranks[id] + (@ranks[a] - @ranks[b]).abs()
+    }),
+  }
 }
 
 // Gives each record a rank. The links of both trees count, even one that's later set aside.

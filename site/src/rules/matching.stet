@@ -1,7 +1,9 @@
 // Which records are the same person. A match is only a link between two records, and never
 // changes either, so there's nothing to put back when it's undone.
 import ./archive { Archive, Pair }
-import ./descent { Loop, a_loop_has_no_order, is_in_order, is_loop, rank_by_descent }
+import ./descent {
+  Loop, Order, a_loop_has_no_order, ancestors_of, is_in_order, is_loop, rank_by_descent,
+}
 import ./record { Id, Role, Sex }
 
 // Why two records can't be joined.
@@ -15,7 +17,7 @@ pub type Refusal =
 pub type Matching {
   pub readonly archive: Archive,
   pub readonly matches: List<Id?>,
-  ranks: ProofOnly<List<Int>>,
+  order: ProofOnly<Order>,
 }
   claim @matches.size == @archive.records.size
   // A person has at most one record from each tree.
@@ -33,7 +35,7 @@ pub type Matching {
     }
   }
   // Everyone can be put after their parents, from which nobody_is_their_own_ancestor follows.
-  claim every id in 0..@matches.size { is_in_order(@archive.records, @matches, @ranks, id) }
+  claim every id in 0..@matches.size { is_in_order(@archive.records, @matches, @order.ranks, id) }
   claim every method { identical(@archive, old @archive) }
 
 pub fn sexes_agree(a: Sex, b: Sex) -> Bool { a == b or a == :unknown or b == :unknown }
@@ -46,7 +48,7 @@ pub fn Matching.new(take archive: Archive) -> Matching fails Loop {
 
   matches: List<Id?> = List.filled(archive.records.size, none)
   ranks = rank_by_descent(archive.records, matches)
-  Matching { archive, matches, ranks: proof_only(ranks) }
+  Matching { archive, matches, order: proof_only(Order { ranks }) }
 }
 
 // Takes up saved matches all at once, or returns none if they break a rule.
@@ -68,13 +70,13 @@ pub fn Matching.resume(take archive: Archive, take matches: List<Id?>) -> Matchi
         not is_loop(archive.records, matches, found.line)
       }
     } by {
-      a_loop_has_no_order(archive.records, matches, saved.ranks, found.line)
+      a_loop_has_no_order(archive.records, matches, saved.order.ranks, found.line)
     }
 
     return none
   }
 
-  Matching { archive, matches, ranks: proof_only(ranks) }
+  Matching { archive, matches, order: proof_only(Order { ranks }) }
 }
 
 fn is_sound_match(both: Archive, matches: [Id?], id: Id) -> Bool {
@@ -89,8 +91,8 @@ pub fn Matching.has(self, pair: Pair) -> Bool {
   @archive.spans(pair) and @matches[pair.first] == pair.second
 }
 
-// Returns the ranks that everyone would have if the pair were joined.
-pub fn Matching.try_out(self, pair: Pair) -> List<Int> fails Refusal {
+// Returns the order that everyone would be in if the pair were joined.
+pub fn Matching.try_out(self, pair: Pair) -> ProofOnly<Order> fails Refusal {
   claim if fails reason { @rules_out(pair, reason) }
 
   if not @archive.spans(pair) { fail Refusal.same_tree }
@@ -100,10 +102,21 @@ pub fn Matching.try_out(self, pair: Pair) -> List<Int> fails Refusal {
     fail Refusal.different_sexes
   }
 
+  // Sorting both trees is too slow for hundreds of matches at once, so that's left for when
+  // there's a loop to spell out.
+  is_ancestor = ancestors_of(@archive.records, @matches, pair.first, pair.second)
+  if not is_ancestor[pair.first] and not is_ancestor[pair.second] {
+    return proof_only(@order.leveling(pair.first, pair.second, is_ancestor))
+  }
+
   var matches = copy @matches
   matches[pair.first] = pair.second
   matches[pair.second] = pair.first
-  rank_by_descent(@archive.records, matches) catch found { fail Refusal.own_ancestor(found.line) }
+  ranks = rank_by_descent(@archive.records, matches) catch found {
+    fail Refusal.own_ancestor(found.line)
+  }
+
+  proof_only(Order { ranks })
 }
 
 // Whether the reason is true of this pair.
@@ -133,10 +146,10 @@ pub fn Matching.join(edit self, pair: Pair) fails Refusal {
     id == pair.first or id == pair.second or @matches[id] == (old @matches)[id]
   }
 
-  ranks = @try_out(pair)
+  order = @try_out(pair)
   @matches[pair.first] = pair.second
   @matches[pair.second] = pair.first
-  @ranks = proof_only(ranks)
+  @order = order
 }
 
 pub fn Matching.separate(edit self, pair: Pair) {
@@ -173,7 +186,7 @@ pub proof fn nobody_is_their_own_ancestor(matching: Matching, line: [Id]) {
 proof fn ancestors_come_first(matching: Matching, line: [Id], end: Int) {
   require 1 <= end < line.size
   require every step in 1..line.size { matching.is_child_of(line[step - 1], line[step]) }
-  claim matching.ranks[line[end]] < matching.ranks[line[0]]
+  claim matching.order.ranks[line[end]] < matching.order.ranks[line[0]]
 
   if end > 1 { ancestors_come_first(matching, line, end - 1) }
 }

@@ -29,7 +29,7 @@ test "a tree that has a loop of its own is refused" {
   }
 }
 
-// A slow and plain search, which shares nothing with the sort that the code uses.
+// A slow and plain search, which shares nothing with the walk and the sort that the code uses.
 fn descends_from(joined: Matching, start: Id, goal: Id) -> Bool {
   var seen = Set.of([start]), waiting: List<Id> = [start]
   while waiting.pop() is some(id) {
