@@ -78,10 +78,22 @@ pub proof fn a_loop_has_no_order(records: [Record], matches: [Id?], ranks: [Int]
 
 // For each record, whether `a` or `b` descends from that person, by the links of either tree.
 pub fn ancestors_of(records: [Record], matches: [Id?], a: Id, b: Id) -> List<Bool> {
+  claim result.size == records.size
+  claim has_parents_in(records[a], result, []) and has_parents_in(records[b], result, [])
+  claim every id in 0..records.size {
+    if result[id] { has_links_in(records, matches, id, result, []) }
+  }
+
   var is_ancestor = List.filled(records.size, false), waiting = List<Id>()
   push_parents(edit waiting, records[a])
   push_parents(edit waiting, records[b])
   while waiting.pop() is some(id) {
+    invariant has_parents_in(records[a], is_ancestor, waiting)
+      and has_parents_in(records[b], is_ancestor, waiting)
+    invariant every found in 0..records.size {
+      if is_ancestor[found] { has_links_in(records, matches, found, is_ancestor, waiting) }
+    }
+
     if is_ancestor[id] { continue }
     is_ancestor[id] = true
     push_parents(edit waiting, records[id])
@@ -89,6 +101,25 @@ pub fn ancestors_of(records: [Record], matches: [Id?], a: Id, b: Id) -> List<Boo
   }
 
   is_ancestor
+}
+
+// Whether the record has been marked, or is waiting to be.
+spec fn is_in(id: Id?, marks: [Bool], waiting: [Id]) -> Bool {
+  if id is some(named) { marks.get(named) == true or waiting.has(named) } else { true }
+}
+
+spec fn has_parents_in(child: Record, marks: [Bool], waiting: [Id]) -> Bool {
+  is_in(child.father, marks, waiting) and is_in(child.mother, marks, waiting)
+}
+
+spec fn has_links_in(
+  records: [Record],
+  matches: [Id?],
+  id: Id,
+  marks: [Bool],
+  waiting: [Id],
+) -> Bool {
+  has_parents_in(records[id], marks, waiting) and is_in(matches[id], marks, waiting)
 }
 
 fn push_parents(edit ids: List<Id>, child: Record) {
