@@ -1,9 +1,7 @@
 import ../rules/archive { Side }
-import ../rules/families { archive_of, man, woman }
-import ../rules/histories { History }
+import ../rules/families { archive_of, man, pair_from, tree_from, woman }
 import ../rules/merge { Topic }
-import ../rules/record { Record, Role }
-import ./lookalikes { find_lookalikes }
+import ../rules/record { Record }
 import ./profiles { profiles_of }
 
 // Each tree begins with Donald, and the two Donalds are joined.
@@ -89,28 +87,40 @@ test "a pair that an earlier one would make their own ancestor is passed over" {
   expect join_strong(edit work, known, alike, [], Map()) == alike[..1]
 }
 
+type Seeds = List<(u8, u8)> where it.size <= 8
+
+// Everyone is a Donald or a Mary who was born on one day, so most proposals are Strong, and many
+// of them rule each other out.
+fn namesakes(seeds: Seeds) -> List<Record> {
+  tree_from([(u8(0), u8(1)), (0, 1)] + seeds).map(it => Record { ..it, born: "3 MAY 1816" })
+}
+
 test "a press is Same person on each Strong proposal that wasn't put off" (
-  history: History,
+  first: Seeds,
+  second: Seeds,
+  rejected: (u8, u8),
   later: u8,
-  side: Side,
+  tick: Side?,
 ) {
-  before = history.play()
-  known = profiles_of(before.archive())
-  alike = find_lookalikes(Merge(before.archive()), known)
-  proposed = propose(before, known, alike)
-  put_off = proposed.get(Int(later) % 4)?.pair
-  ticked = Map.of([Topic.fact(:born), :parent(:mother)], topic => (topic, side))
+  var work = Merge(archive_of(namesakes(first), namesakes(second)))
+  work.accept(pair_from(work.archive(), 0, 0), Map())
+  work.reject(pair_from(work.archive(), rejected.0, rejected.1))
+  known = profiles_of(work.archive())
+  var ticked: Choices = Map()
+  if tick is some(side) { ticked[:parent(:mother)] = side }
 
-  var by_hand = copy before
-  for it in proposed {
-    if it.strength != :strong or it.pair == put_off { continue }
-    by_hand.accept(it.pair, ticked) catch _ { continue }
+  var by_hand = copy work
+  for _ in 0..3 {
+    (proposed, earlier) = (propose(by_hand, known, []), by_hand.decisions.keys())
+    put_off = [proposed.get(Int(later) % 8)?.pair].filter_map(it => it)
+    for it in proposed {
+      if it.strength != :strong or put_off.has(it.pair) { continue }
+      by_hand.accept(it.pair, ticked) catch _ { continue }
+    }
+
+    joined = join_strong(edit work, known, [], put_off, Map.of(proposed, it => (it.pair, ticked)))
+    expect work.decisions == by_hand.decisions
+    expect work.decisions.keys() == by_hand.decisions.keys()
+    expect work.decisions.keys() == earlier + joined
   }
-
-  var work = copy before
-  ticks = Map.of(proposed, it => (it.pair, ticked))
-  joined = join_strong(edit work, known, alike, [put_off].filter_map(it => it), ticks)
-  expect work.decisions == by_hand.decisions and work.marriage_choices == before.marriage_choices
-  expect work.decisions.keys() == by_hand.decisions.keys()
-  expect work.decisions.keys() == before.decisions.keys() + joined
 }
