@@ -19,6 +19,7 @@ pub fn propose(work: Merge, known: [Profile], lookalikes: [Pair]) -> List<Propos
   }
 
   claim every found in result { not are_generations_apart(known, found.pair) }
+  claim every found in result { found.strength == assess(work, known, found.pair).strength }
 
   // Every parent, spouse and child of a match is proposed, unless something rules the pair out.
   claim every from: Pair, pair: Pair {
@@ -56,6 +57,7 @@ fn weigh(work: Merge, known: [Profile], routes: Map<Pair, Route>) -> List<Propos
     work.is_open(found.pair)
       and could_be_one(known, found.pair)
       and routes.get(found.pair) == found.route
+      and found.strength == assess(work, known, found.pair).strength
   }
 
   claim every pair, _ in routes {

@@ -214,6 +214,10 @@ pub fn Merge.accept(edit self, pair: Pair, choices: Choices) fails Refusal {
   claim if fails reason { (old self).rules_out(pair, choices, reason) }
   claim if fails { identical(self, old self) } else { @matching.has(pair) }
   claim if succeeds {
+    not (old self).is_joined(pair.first) and not (old self).is_joined(pair.second)
+  }
+
+  claim if succeeds {
     every topic: Topic {
       @choice(pair, topic) == if @can_settle(pair, topic) { choices.get(topic) } else { none }
     }
