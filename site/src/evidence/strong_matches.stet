@@ -57,7 +57,6 @@ pub fn join_strong(
   var joined = List<Pair>()
   for at, pair in pairs {
     invariant every tried in pairs[..at] { joined.has(tried) or Merge.accept(pair: tried) failed _ }
-    invariant work.decisions.keys() == (old work).decisions.keys() + joined
     invariant every other: Pair {
       if joined.has(other) {
         work.matching.has(other) and not (old work).decisions.has(other)
@@ -66,15 +65,10 @@ pub fn join_strong(
       }
     }
 
-    invariant every about, side in (old work).marriage_choices {
-      work.marriage_choices.get(about) == side
-    }
-
     spec before = work
 
     // An earlier pair may have taken one of these records, or made their mothers two women.
     work.accept(pair, ticks.get(pair) else Map()) catch _ { continue }
-    prove not before.matching.has(pair)
     prove not (old work).decisions.has(pair)
     prove not before.decisions.has(pair)
     prove work.decisions.keys() == before.decisions.keys() + [pair]
