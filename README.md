@@ -47,7 +47,9 @@ These are proved for any trees and any decisions, in every call that returns:
 - **Nobody has two birth mothers** in the joined tree. If earlier decisions have made the two records' mothers different women, the match is refused until one is chosen, and the chosen one is then the mother. The same goes for fathers.
 - **Two people in the same tree are never joined,** even through a third.
 - **Two records are joined only if that very pair was accepted.** Accepting, rejecting or undoing one pair changes no other, except that undoing a match forgets the choices about that person's marriages. Settling one thing forgets no other choice. The answer that was just given is the next to be undone.
-- **Only the members accept a pair.** Nothing can join their records but the Same person button, the keyboard's handler and opening saved work. Which key accepts, and that it's the pair on the screen, are only tested.
+- **Only the members accept a pair.** Nothing can join their records but the Same person button, the keyboard's handler, the button for the Strong matches and opening saved work. Which key accepts, and that it's the pair on the screen, are only tested.
+- **The button for the Strong matches joins only pairs that were Strong proposals when it was pressed,** and none that was put off or is judged a generation apart. It joins all the others, unless they're refused as Same person would be. Each is a decision of its own.
+- **That button changes no earlier answer or choice,** nor the order in which they're undone. That the page gives it the right ticks and the right pairs to leave out, that it keeps the order proposed, and that a double click is one press, are only tested.
 - **Undoing a match restores both records.** No decision changes a record. Undoing forgets that one match, with what was settled under it, and each record again has just its own facts, notes, spouses and parents.
 - **Each tree arrives whole,** with its records, links, marriages and notes on sources on its own side and under its researcher's name. That begins once the file has been read.
 - **Names, sexes, dates, places, occupations, notes, spouses and parents are credited to just those who recorded them,** and none is lost, even if it's set aside. That includes baptisms and burials. A record holds nothing else.
@@ -60,13 +62,13 @@ These are proved for any trees and any decisions, in every call that returns:
 - **A conflict is counted until it's settled,** and one about a marriage under just one of the partners. Whether two versions of a fact contradict each other, or two undecided parents look like different people, is only tested, and so is the list that the Conflicts panel draws.
 - **The page sends nothing over the network.**
 
-**Nobody is their own ancestor.** This is checked at every match and every reload, by putting everyone after their parents. It's proved that no match can skip the check, that passing it rules out a loop of any length, and that undoing or settling can't bring one about.
+**Nobody is their own ancestor.** This is checked at every match, by going through both records' ancestors, and at every reload, by putting everyone after their parents. It's proved that no match can skip its check, that passing either rules out a loop of any length, and that undoing or settling can't bring one about.
 
 **A match is refused only for a reason that's true, and saved decisions are always taken up again,** with the same people joined. These are proved too, but for a loop they rest on a check at every call: the page follows a loop through the records before it reports one. That the two checks never stop the page is only tested, as is turning the work into saved text and back.
 
 **Nothing is saved or cleared while saved work is being opened.** This is checked on every call. A page test can't catch the page in the middle of opening or saving, so the screen that's shown meanwhile, and the question before leaving in the middle of a save, have been tried only by hand.
 
-The claims about the button, the dialog and the network are in app.stet, and assume that Stet's runtime behaves as it says.
+The claims about the buttons, the dialog and the network are in app.stet, and assume that Stet's runtime behaves as it says.
 
 These are only tested: reading GEDCOM, including its encodings, which burial and marriage count, and that every note, source and event arrives; how dates, names, places, burials and marriages are read and weighed; the search for a first ancestor and the order of proposals; the rest of saving, and sharing work between tabs; the chart; and all that the page shows. The download, the proposals and saving are tested on generated trees and decisions. The largest trees tested have 10,000 people each, either with 800 letters of notes apiece or all married and buried. No file has been tried with another family history program, in either direction.
 
@@ -75,7 +77,7 @@ These are only tested: reading GEDCOM, including its encodings, which burial and
 - The question about a couple's first partner doesn't show their marriages, since there's nothing yet to choose between. Their own details do.
 - A pair has one decision. Joining a pair that was rejected replaces the rejection, so undoing that match leaves the pair open.
 - Ticks on a pair that isn't yet joined, and the order that Later gives, last until a reload.
-- If two tabs answer before either has heard of the other, the work that has gone further is kept, or either if they're level. Every tab then warns, even after a reload, until that's dismissed.
+- If two tabs answer before either has heard of the other, the work that has gone further is kept, or either if they're level. Joining the Strong matches counts as one step. Every tab then warns, even after a reload, until that's dismissed.
 - Work that an earlier version of the page saved moves into the database at the next answer, and its old copy is removed once the new one is on the disk.
 - Saved work keeps its trees as they were read when they were loaded. So in work from before marriages and burials were facts, they're still notes. To have the trees read afresh, start over.
 - Duplicates within one tree can't be merged by hand either. Mend those in the program that the tree came from.
@@ -98,7 +100,7 @@ These are only tested: reading GEDCOM, including its encodings, which burial and
 | In site/src | |
 |-|-|
 | rules/ | Records, matches, decisions and the joined tree, with their claims. Start at merge.stet. marriages.stet has the rules for couples. |
-| evidence/ | Weighs and proposes matches, and finds conflicts and namesakes. |
+| evidence/ | Weighs and proposes matches, joins the Strong ones when asked, and finds conflicts and namesakes. |
 | gedcom/ | Reads and writes files. credit.stet says what the download has to credit. |
 | chart/ | Lays out the cards and lines. |
 | state/, views/ | The page's vars, and what it draws. saving.stet keeps the work in the browser. |
@@ -109,4 +111,4 @@ The page uses Stet's look, data table, tabs, dialog, combobox, shortcuts, upload
 - **tree_view,** since a person has two parents and an outline's row has one.
 - **diff_view, and data_table for the two records side by side,** since those rows are choices to make, and not text to compare or data to sort.
 - **panes,** since the chart zooms to fit and the panel has one useful width.
-- **toasts,** since Undo is always in the header.
+- **toasts,** since Undo is always in the header, and the number of matches joined has to stay until the next answer.

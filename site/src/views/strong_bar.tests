@@ -1,5 +1,5 @@
-import test_tabs { BrowserTab, css, open_tab, role }
-import ../steps { card, decisions_shown, heading, load, open_panel, skip_to, tally }
+import test_tabs { BrowserTab, css, open_tab }
+import ../steps { card, decisions_shown, heading, load, open_panel, tally }
 
 with test_tabs
 
@@ -139,6 +139,18 @@ test "a match that's put off is left out" {
   expect decided(tab) == "Joined Donald, Joined Mary, Joined John, Joined Kate, Joined Malcolm"
   expect heading(tab) == question("Angus") and offer(tab) == ""
   expect tab.texts(css(".other")) == ["Flora MacLeod (b. 1818) Strong match"]
+}
+
+test "so is one that was put off as a first ancestor, or has been joined and undone since" {
+  tab = compare()
+  ask_about(tab, "Mary")
+  tab.click("Later")
+  join_by_hand(tab, "Donald")
+  expect offer(tab) == "Join 2 strong matches"
+  join_by_hand(tab, "Mary")
+  tab.press("u")
+  tab.click("Join 2 strong matches")
+  expect decided(tab) == "Joined Donald, Joined John, Joined Flora"
 }
 
 test "a rejection stands" {
