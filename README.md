@@ -42,35 +42,49 @@ A person's burial and place of baptism, and a couple's marriage, are facts that 
 
 A match is only a link between two records. The joined tree is worked out from the records and the decisions, and is never stored.
 
-These are proved for any trees and any decisions, in every call that returns:
+The proofs hold for any trees and any decisions, but they leave three gaps:
 
-- **Nobody has two birth mothers** in the joined tree. If earlier decisions have made the two records' mothers different women, the match is refused until one is chosen, and the chosen one is then the mother. The same goes for fathers.
+- **They begin once a file has been read.** Reading it is only tested, and a few links and details are lost or misread there. REVIEWS.md lists those that are known.
+- **They don't say that a match is right.** Weighing names, dates and relatives is only tested. That's what decides whether a pair is Strong, could be one person or is a generation apart, and whether two versions conflict. A Strong match can be two brothers.
+- **They stop short of what you see.** What the page shows is only tested, and so is the text that it saves or downloads. So is the step from your click or key to the rules: which pair was on the screen, what was ticked, and what was put off.
+
+### Matches
+
+- **Nobody is their own ancestor.** This is checked at every match and every reload. It's proved that no match skips the check, that it catches a loop of any length, and that undoing or settling can't make one.
+- **Nobody has two birth mothers,** or two birth fathers. If earlier decisions have made a pair's mothers different women, the match is refused until you choose one, and she is then the mother.
 - **Two people in the same tree are never joined,** even through a third.
-- **Two records are joined only if that very pair was accepted.** Accepting, rejecting or undoing one pair changes no other, except that undoing a match forgets the choices about that person's marriages. Settling one thing forgets no other choice. The answer that was just given is the next to be undone.
-- **Only the members accept a pair.** Nothing can join their records but the Same person button, the keyboard's handler, the button for the Strong matches and opening saved work. Which key accepts, and that it's the pair on the screen, are only tested.
-- **The button for the Strong matches joins only pairs that were Strong proposals when it was pressed,** and none that was put off or is judged a generation apart. It joins all the others, unless they're refused as Same person would be. Each is a decision of its own.
-- **That button changes no earlier answer or choice,** nor the order in which they're undone. That the page gives it the right ticks and the right pairs to leave out, that it keeps the order proposed, and that a double click is one press, are only tested.
-- **Undoing a match restores both records.** No decision changes a record. Undoing forgets that one match, with what was settled under it, and each record again has just its own facts, notes, spouses and parents.
-- **Each tree arrives whole,** with its records, links, marriages and notes on sources on its own side and under its researcher's name. That begins once the file has been read.
-- **Names, sexes, dates, places, occupations, notes, spouses and parents are credited to just those who recorded them,** and none is lost, even if it's set aside. That includes baptisms and burials. A record holds nothing else.
-- **A marriage belongs to just the couple that its researcher recorded,** whatever is joined or undone. Each version of its date and place is credited to just those who recorded it, and none is lost. Both partners have the same version, and it's the one that was chosen. Two trees' marriages are one only while both partners are joined.
-- **One choice about a marriage holds for both partners,** and changes no other marriage. Undoing either partner's match forgets it, and leaves the other partner every other choice. That the page forgets ticks that weren't yet confirmed is only tested.
-- **The download credits all of those facts, notes and links truly too.** Each marriage is in a family of its own couple, and in nobody else's. That's proved of the file's entries. Turning them into lines of text is only tested, and so are the words that name a relative, which version is shown as kept, that a couple has just one family, and the rest of the family records.
-- **Each note on a source is downloaded once,** under the names of just those who supplied it. That too is proved of the file's entries. Finding those notes in a file, and telling one source from another, are only tested.
-- **Every parent, spouse and child of a match is proposed** if the pair is still open and could be one person. A pair that's judged to be a generation apart is never proposed, and nor is one that was rejected. You can join such namesakes by hand, but only after saying yes to a dialog. The judging is only tested: it takes sexes, given names, and births that must be at least 15 years apart, going by deaths, burials, marriages and relatives where there's no close date of birth.
-- **A pair that's found to share only a later name is never a Strong match,** since they may be brothers. Finding the name is only tested.
-- **A conflict is counted until it's settled,** and one about a marriage under just one of the partners. Whether two versions of a fact contradict each other, or two undecided parents look like different people, is only tested, and so is the list that the Conflicts panel draws.
+- **Two records are joined only if you accepted that very pair.** Nothing can accept one but the Same person button, the keyboard, the button for the Strong matches, and opening saved work.
+- **A match is refused only for a reason that's true.** For a loop, that's checked each time, before the page reports one.
+- **Answering or undoing one pair changes no other answer,** and settling one thing forgets no other choice. The answer that you just gave is the next to be undone.
+- **Undoing a match restores both records.** Each again has just its own facts, notes, spouses and parents. The page forgets only that match, what was settled under it, and the choices about that person's marriages.
+
+### Proposals and conflicts
+
+- **Every parent, spouse and child of a match is proposed,** if the two are judged to be possibly one person, neither is joined, and you haven't rejected them. A rejected pair is never proposed.
+- **Namesakes who are judged a generation apart are never proposed.** You can join them by hand, but only after saying yes to a warning. A generation means births at least 15 years apart. With no date of birth, the page goes by the baptism, and with no close date, by deaths, burials, marriages and relatives.
+- **A pair that's found to share only a later name is never Strong,** as with John Angus and Angus, who may be brothers.
+- **The button for the Strong matches joins just the pairs that were Strong proposals when you pressed it,** apart from any that were put off or that Same person would refuse. Each is a decision of its own. That it keeps the order proposed, and that a double click is one press, are only tested.
+- **That button changes no earlier answer or choice,** nor the order in which they're undone.
+- **A conflict that's found is counted until it's settled.** One about a marriage is counted once, and not for each partner.
+
+### Who supplied what
+
+- **All that was read from a file stays under its researcher's name.** Every fact, note, spouse and parent is credited to just those whose tree has it, and none is lost, even if it's set aside.
+- **A marriage belongs to just the couple that its researcher recorded,** whatever is joined or undone. Two trees' marriages are one only while both partners are joined.
+- **Both partners have the same version of their marriage,** and it's the one that you chose. That choice changes no other marriage, and undoing either partner's match forgets it.
+- **The download credits every fact, note, spouse and parent to just those who recorded it.** Each marriage is in its own couple's family, and each note on a source is there once.
+
+Of the download, it's the credit that's proved. It's only tested that it gives the kept version of each fact, names each relative rightly, puts each child in the right family, and gives a couple just one family.
+
+### Saving and privacy
+
+- **Decisions that are read back as they were saved are always accepted,** with the same people joined. Writing them to the browser, reading them back and sharing them between tabs are only tested.
+- **Nothing is saved or cleared while saved work is being opened.** This is checked on every call. The screen that's shown meanwhile, and the question before leaving in the middle of a save, have been tried only by hand.
 - **The page sends nothing over the network.**
 
-**Nobody is their own ancestor.** This is checked at every match, by going through both records' ancestors, and at every reload, by putting everyone after their parents. It's proved that no match can skip its check, that passing either rules out a loop of any length, and that undoing or settling can't bring one about.
+The rules about the buttons, the warning and the network are claimed in app.stet, and assume that Stet's runtime behaves as it says. If the check on loops or on saving caught the page in a mistake of its own, the page would stop. That this never happens is only tested.
 
-**A match is refused only for a reason that's true, and saved decisions are always taken up again,** with the same people joined. These are proved too, but for a loop they rest on a check at every call: the page follows a loop through the records before it reports one. That the two checks never stop the page is only tested, as is turning the work into saved text and back.
-
-**Nothing is saved or cleared while saved work is being opened.** This is checked on every call. A page test can't catch the page in the middle of opening or saving, so the screen that's shown meanwhile, and the question before leaving in the middle of a save, have been tried only by hand.
-
-The claims about the buttons, the dialog and the network are in app.stet, and assume that Stet's runtime behaves as it says.
-
-These are only tested: reading GEDCOM, including its encodings, which burial and marriage count, and that every note, source and event arrives; how dates, names, places, burials and marriages are read and weighed; the search for a first ancestor and the order of proposals; the rest of saving, and sharing work between tabs; the chart; and all that the page shows. The download, the proposals and saving are tested on generated trees and decisions. The largest trees tested have 10,000 people each, either with 800 letters of notes apiece or all married and buried. No file has been tried with another family history program, in either direction.
+Also only tested are the search for a first ancestor, the order of proposals, ticks that aren't yet confirmed, and the chart. The download, the proposals and saving are tested on generated trees and decisions. The largest trees tested have 10,000 people each, either with 800 letters of notes apiece or all married and buried. No file has been tried with another family history program, in either direction.
 
 ## Decisions where the brief is silent
 
