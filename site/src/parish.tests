@@ -2,7 +2,7 @@
 import test_tabs { BrowserTab, css, open_tab }
 import ./gedcom/entries { Entry }
 import ./gedcom/reader
-import ./steps { card, heading, load, open_panel, skip_to, tally }
+import ./steps { card, clues, conflicts, download, heading, load, open_panel, skip_to, tally }
 
 with test_tabs
 
@@ -28,23 +28,12 @@ fn compare(anns: Str, neils: Str) -> BrowserTab {
   tab
 }
 
-fn clues(tab: BrowserTab, about: Str) -> List<Text> {
-  tab.texts(css(".clues li")).filter(it => it.contains(about))
-}
-
-fn conflicts(tab: BrowserTab) -> Text { tab.texts(css("aside [role=tab]"))[1] }
-
 // What's known of someone, after their names, sex and date of birth.
 fn facts_of(tab: BrowserTab, id: Int) -> List<Text> {
   tab.click(card(id))
   shown = tab.texts(css(".facts li"))
   tab.click("Close")
   shown[4..]
-}
-
-fn download(tab: BrowserTab) -> Text {
-  tab.click("Download")
-  (tab.downloads().last() else panic("it was just downloaded")).text()
 }
 
 // Each event of one kind in the download, on a line with whose it is and all that's under it.

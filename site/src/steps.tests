@@ -17,6 +17,20 @@ pub fn tally(tab: BrowserTab) -> Text { tab.texts(css(".tally li")).join(", ") }
 
 pub fn heading(tab: BrowserTab) -> Text { tab.texts(css("aside h2")).join(" ") }
 
+// What the button for the Strong matches reads, which is nothing if it isn't there.
+pub fn offer(tab: BrowserTab) -> Text { tab.texts(css(".bar button")).join("") }
+
+pub fn clues(tab: BrowserTab, about: Str) -> List<Text> {
+  tab.texts(css(".clues li")).filter(it => it.contains(about))
+}
+
+pub fn conflicts(tab: BrowserTab) -> Text { tab.texts(css("aside [role=tab]"))[1] }
+
+pub fn download(tab: BrowserTab) -> Text {
+  tab.click("Download")
+  (tab.downloads().last() else panic("it was just downloaded")).text()
+}
+
 // Puts off each proposal until this one comes up.
 pub fn skip_to(tab: BrowserTab, wanted: Str) {
   for _ in 0..20 {

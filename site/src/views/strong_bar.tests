@@ -1,5 +1,5 @@
 import test_tabs { BrowserTab, css, open_tab }
-import ../steps { card, decisions_shown, heading, load, open_panel, tally }
+import ../steps { card, decisions_shown, heading, load, offer, open_panel, tally }
 
 with test_tabs
 
@@ -54,8 +54,6 @@ fn with_donald(anns: Str = family("1820"), neils: Str = family("")) -> BrowserTa
   join_by_hand(tab, "Donald")
   tab
 }
-
-fn offer(tab: BrowserTab) -> Text { tab.texts(css(".bar button")).join("") }
 
 fn message(tab: BrowserTab) -> Text { tab.texts(css("aside [role=status]")).join("") }
 

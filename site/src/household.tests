@@ -1,0 +1,113 @@
+// Ann and Neil join Donald's household, in which one son is easily taken for another.
+import test_tabs { BrowserTab, css, open_tab }
+import ./steps { heading, load, offer, skip_to, tally }
+
+with test_tabs
+
+fn born(date: Str) -> Text { "1 BIRT\n2 DATE {date}\n" }
+
+fn died(date: Str) -> Text { "1 DEAT\n2 DATE {date}\n" }
+
+fn son(given: Str, rest: Str = "") -> Text { "1 NAME {given} /MacLeod/\n1 SEX M\n{rest}" }
+
+fn donald(rest: Str = "") -> Text {
+  "0 @D@ INDI\n{son("Donald", rest: born("12 MAR 1790"))}{rest}"
+}
+
+// Donald, Mary and Flora are the first three records, and the sons follow.
+fn household(sons: [Text]) -> Text {
+  var file = donald()
+    + "0 @M@ INDI\n1 NAME Mary /MacKinnon/\n1 SEX F\n{born("9 JUN 1793")}"
+    + "0 @G@ INDI\n1 NAME Flora /MacLeod/\n1 SEX F\n{born("1818")}"
+    + "0 @F@ FAM\n1 HUSB @D@\n1 WIFE @M@\n1 CHIL @G@\n"
+  for at, lines in sons { file += "0 @S{at}@ INDI\n{lines}1 FAMC @F@\n" }
+  file
+}
+
+fn compare(anns: Str, neils: Str) -> BrowserTab {
+  tab = open_tab("/")
+  tab.set_reduced_motion(true)
+  load(tab, "first", "Ann.ged", anns)
+  load(tab, "second", "Neil.ged", neils)
+  tab.click("Compare the trees")
+  tab
+}
+
+fn with_donald(anns: Str, neils: Str) -> BrowserTab {
+  tab = compare(anns, neils)
+  skip_to(tab, "Is Ann's Donald also Neil's Donald?")
+  tab.click("Same person")
+  tab
+}
+
+// Brings up the question about Ann's record that's listed so, unless it's already being asked.
+fn ask_about(tab: BrowserTab, listed: Str) {
+  other = css(".other", showing: listed)
+  if tab.count(other) > 0 { tab.click(other) }
+}
+
+fn strength(tab: BrowserTab) -> Text { tab.texts(css(".strength")).join("") }
+
+fn others(tab: BrowserTab) -> List<Text> { tab.texts(css(".other")) }
+
+fn years_of(tab: BrowserTab, id: Int) -> Text {
+  tab.texts(css(".person[data-record='{id}'] .years")).join("")
+}
+
+fn with_reused_name() -> BrowserTab {
+  crofter = son("John", rest: born("ABT 1819"))
+  with_donald(
+    household([son("John", rest: born("1816") + died("1817")), crofter]),
+    household([crofter + "1 OCCU Crofter\n"]),
+  )
+}
+
+test "the button leaves a dead infant and his namesake brother to the members" {
+  tab = with_reused_name()
+  if each(none, some("(1816–1817)"), some("(b. c.1819)")) is some(put_off) {
+    ask_about(tab, put_off)
+    tab.click("Later")
+  }
+
+  expect offer(tab) == "Join 2 strong matches"
+  tab.click("Join 2 strong matches")
+  expect tally(tab) == "2 only Ann's, 3 in both, 1 only Neil's" and offer(tab) == ""
+  expect heading(tab) == "Is Ann's John also Neil's John?" and strength(tab) == "Strong match"
+  expect others(tab).map(it => it.ends_with(") Strong match")) == [true]
+}
+
+test "once the infant is rejected, the button joins his brother" {
+  tab = with_reused_name()
+  ask_about(tab, "(1816–1817)")
+  tab.click("Different people")
+  tab.click("Join 3 strong matches")
+  expect tally(tab) == "1 only Ann's, 4 in both, 0 only Neil's"
+  expect tab.attribute(css(".person[data-record='4']"), "data-credit") == "both"
+}
+
+fn with_1891_ticked(other_john: Str) -> BrowserTab {
+  john = son("John", rest: born("1816"))
+  tab = with_donald(
+    household([john + died("1890"), son("John", rest: other_john)]),
+    household([john + died("1891")]),
+  )
+  ask_about(tab, "(1816–1890)")
+  tab.click("Neil: 1891")
+  tab
+}
+
+test "a Likely rival holds a Strong pair back, and the pair keeps its ticks" {
+  tab = with_1891_ticked("")
+  expect offer(tab) == "Join 2 strong matches"
+  tab.click("Join 2 strong matches")
+  expect tally(tab) == "2 only Ann's, 3 in both, 1 only Neil's"
+  expect strength(tab) == "Strong match" and others(tab) == ["John MacLeod (no dates) Likely match"]
+  expect tab.attribute("Neil: 1891", "aria-pressed") == "true"
+}
+
+test "a Doubtful rival holds nothing back" {
+  tab = with_1891_ticked(born("1823"))
+  expect others(tab).has("John MacLeod (b. 1823) Doubtful")
+  tab.click("Join 3 strong matches")
+  expect tally(tab) == "1 only Ann's, 4 in both, 0 only Neil's" and years_of(tab, 3) == "1816–1891"
+}
