@@ -39,6 +39,15 @@ pub fn join_strong(
     assess(old work, known, pair).strength == :strong and not are_generations_apart(known, pair)
   }
 
+  // It never chooses between two Strong or Likely matches for one record.
+  claim every pair in result {
+    every it in propose(old work, known, lookalikes) {
+      if it.strength is :strong | :likely {
+        (it.pair.first == pair.first) == (it.pair.second == pair.second)
+      }
+    }
+  }
+
   // None is passed over unless it's refused, as Same person would be.
   claim every it in propose(old work, known, lookalikes) {
     if it.strength == :strong and not put_off.has(it.pair) {

@@ -2,6 +2,7 @@ import ../rules/archive { Side }
 import ../rules/families { archive_of, man, pair_from, tree_from, woman }
 import ../rules/merge { Topic }
 import ../rules/record { Record }
+import ./lookalikes { find_lookalikes }
 import ./profiles { profiles_of }
 
 // Each tree begins with Donald, and the two Donalds are joined.
@@ -122,5 +123,35 @@ test "a press is Same person on each Strong proposal that wasn't put off" (
     expect work.decisions == by_hand.decisions
     expect work.decisions.keys() == by_hand.decisions.keys()
     expect work.decisions.keys() == earlier + joined
+  }
+}
+
+// Someone who's no kin to Donald, so that only the search of both trees finds him.
+data Stranger { name: u8, has_day: Bool }
+type Strangers = List<Stranger> where it.size <= 4
+
+const forenames: List<Text> = ["John", "Neil", "Angus", "Hugh", "Malcolm", "Lachlan", "Peter"]
+
+fn stranger(name: Int, has_day: Bool) -> Record {
+  born = if has_day { "3 MAY 1816" } else { "1816" }
+  Record { ..man(forenames[name % forenames.size], born: born), birthplace: "Uig", died: "1890" }
+}
+
+// The search finds more pairs than the page offers at once.
+test "the button joins nobody whom the search finds twice, however far down its list" (
+  anns: Strangers,
+  neils: Strangers,
+) {
+  trees = [anns, neils].map(
+    extra => List.filled_by(forenames.size, name => stranger(name, true))
+      + extra.map(it => stranger(Int(it.name), it.has_day))
+  )
+  var work = with_donald(trees[0], trees[1])
+  known = profiles_of(work.archive())
+  alike = find_lookalikes(Merge(work.archive()), known)
+  for _ in 0..3 { _ = join_strong(edit work, known, alike, [], Map()) }
+  for pair in work.accepted() {
+    given = work.record(pair.first).given
+    expect (given, work.archive().records.count(it => it.given == given)) == (given, 2)
   }
 }
