@@ -21,8 +21,10 @@ Any decision can be undone under Decisions, and U undoes the last. The work is s
 
 Once an ancestor is confirmed, and two or more Strong matches are proposed, the Matches panel has a button that joins them all. It has no key, and asks nothing first. Each pair is joined as if by Same person, in the order proposed and with its ticks, and is a decision of its own. Whatever they bring up, or make Strong, waits for the next press.
 
+- **A pair that has a rival is left out,** and isn't counted, since families often reused a name. A rival is another Strong or Likely proposal for either record, even one that's put off. The pair keeps its strength and its ticks. A Doubtful or rejected rival holds nothing back.
+- **With no relative left to follow, the page proposes the best five pairs from its search,** and also the rivals that the search found for any of them that's Strong.
 - **A pair that was put off with Later is left out,** and isn't counted. That lasts until a reload, even if it was put off as a first ancestor, or has since been answered and undone.
-- **A pair that Same person would refuse is passed over,** and keeps its ticks, and the rest are still joined. So of two Strong matches for one record, only the first is joined, and the page may join fewer than the button said.
+- **A pair that Same person would refuse is passed over,** and keeps its ticks, and the rest are still joined. So the page may join fewer than the button said.
 - **The page says how many it joined,** in every panel, until the next Same person, Different people, Later or undo, or a decision in another tab. A tick or a settled conflict leaves that showing.
 - A question that you picked stays on the screen, unless the button has joined either of its records.
 
@@ -63,7 +65,8 @@ The proofs hold for any trees and any decisions, but they leave three gaps:
 - **Every parent, spouse and child of a match is proposed,** if the two are judged to be possibly one person, neither is joined, and you haven't rejected them. A rejected pair is never proposed.
 - **Namesakes who are judged a generation apart are never proposed.** You can join them by hand, but only after saying yes to a warning. A generation means births at least 15 years apart. With no date of birth, the page goes by the baptism, and with no close date, by deaths, burials, marriages and relatives.
 - **A pair that's found to share only a later name is never Strong,** as with John Angus and Angus, who may be brothers.
-- **The button for the Strong matches joins just the pairs that were Strong proposals when you pressed it,** apart from any that were put off or that Same person would refuse. Each is a decision of its own. That it keeps the order proposed, and that a double click is one press, are only tested.
+- **The button for the Strong matches joins just the pairs that were Strong proposals when you pressed it,** apart from any that had a rival or were put off, or that Same person would refuse. Each is a decision of its own. That it keeps the order proposed, and that a double click is one press, are only tested.
+- **That button never chooses between two Strong or Likely proposals for one record.** That the rivals from the search of both trees get proposed is only tested.
 - **That button changes no earlier answer or choice,** nor the order in which they're undone.
 - **A conflict that's found is counted until it's settled.** One about a marriage is counted once, and not for each partner.
 

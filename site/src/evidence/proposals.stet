@@ -130,15 +130,19 @@ fn add_new(edit routes: Map<Pair, Route>, pairs: [Pair], route: Route) {
 }
 
 // After the first match, a look-alike needs dates of birth, since with no relative to go by
-// nothing else would tell a man from his grandfather.
+// nothing else would tell a man from his grandfather. There's a button by then too, so the rivals
+// of a Strong pair are offered however far down they are, or it would look as if it had none.
 fn by_resemblance(work: Merge, known: [Profile], lookalikes: [Pair]) -> Map<Pair, Route> {
-  needs_dates = not work.accepted().is_empty()
-  var routes = Map<Pair, Route>()
+  is_begun = not work.accepted().is_empty()
+  var routes = Map<Pair, Route>(), in_strong_pairs = List<Id>()
   for pair in lookalikes {
-    if routes.size == lookalikes_offered { break }
+    is_rival = is_begun and (in_strong_pairs.has(pair.first) or in_strong_pairs.has(pair.second))
+    if routes.size >= lookalikes_offered and not is_rival { continue }
     is_dated = is_close(known[pair.first].birth) and is_close(known[pair.second].birth)
-    if not work.is_open(pair) or (needs_dates and not is_dated) { continue }
-    if assess(work, known, pair).strength is :strong | :likely { routes[pair] = :resemblance }
+    if not work.is_open(pair) or (is_begun and not is_dated) { continue }
+    strength = assess(work, known, pair).strength
+    if strength is :strong | :likely { routes[pair] = :resemblance }
+    if strength == :strong and not is_rival { in_strong_pairs.extend([pair.first, pair.second]) }
   }
 
   routes

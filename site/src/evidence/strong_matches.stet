@@ -1,19 +1,44 @@
 // Joins all the Strong proposals, for members who have asked for that.
-import ../rules/archive { Pair }
+import ../rules/archive { Pair, Side }
 import ../rules/merge { Choices, Merge, Topic }
+import ../rules/record { Id }
 import ./clues { assess }
 import ./profiles { Profile, are_generations_apart }
 import ./proposals { Proposal, propose }
 
-// In the order proposed.
+// In the order proposed. Families often reused a name, so a pair that has a rival is left out.
 pub fn strong_pairs(proposed: [Proposal], put_off: [Pair]) -> List<Pair> {
   claim every pair: Pair {
     result.has(pair)
       == (not put_off.has(pair)
+        and not has_rival(proposed, pair)
         and any it in proposed { it.pair == pair and it.strength == :strong })
   }
 
-  proposed.filter(it => it.strength == :strong and not put_off.has(it.pair)).map(it => it.pair)
+  contenders = proposed.filter(it => it.strength is :strong | :likely).map(it => it.pair)
+  (firsts, seconds) = (contested(contenders, :first), contested(contenders, :second))
+  strong = proposed.filter(it => it.strength == :strong).map(it => it.pair)
+  strong.filter(it => not (put_off.has(it) or firsts.has(it.first) or seconds.has(it.second)))
+}
+
+// Whether either record is in another Strong or Likely proposal.
+spec fn has_rival(proposed: [Proposal], pair: Pair) -> Bool {
+  any it in proposed {
+    it.strength is :strong | :likely
+      and it.pair != pair
+      and (it.pair.first == pair.first or it.pair.second == pair.second)
+  }
+}
+
+// The records of one tree that are in more than one of the pairs.
+fn contested(pairs: [Pair], side: Side) -> Set<Id> {
+  claim every pair in pairs {
+    result.has(pair.on(side))
+      == any other in pairs { other != pair and other.on(side) == pair.on(side) }
+  }
+
+  one_each = Map.of(pairs, pair => (pair.on(side), pair))
+  Set.of(pairs.filter(pair => one_each.get(pair.on(side)) != pair).map(pair => pair.on(side)))
 }
 
 // Returns the pairs that were joined. What they bring up, or make Strong, is left for next time.
@@ -48,9 +73,11 @@ pub fn join_strong(
     }
   }
 
-  // None is passed over unless it's refused, as Same person would be.
+  // None is passed over unless it has a rival, or is refused as Same person would be.
   claim every it in propose(old work, known, lookalikes) {
-    if it.strength == :strong and not put_off.has(it.pair) {
+    if it.strength == :strong
+        and not put_off.has(it.pair)
+        and not has_rival(propose(old work, known, lookalikes), it.pair) {
       result.has(it.pair) or Merge.accept(pair: it.pair) failed _
     }
   }
@@ -76,7 +103,7 @@ pub fn join_strong(
 
     spec before = work
 
-    // An earlier pair may have taken one of these records, or made their mothers two women.
+    // An earlier pair may have made their mothers two women, or this match a loop.
     work.accept(pair, ticks.get(pair) else Map()) catch _ { continue }
     prove not (old work).decisions.has(pair)
     prove not before.decisions.has(pair)

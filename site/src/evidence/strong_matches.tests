@@ -27,11 +27,11 @@ fn ids(pairs: [Pair]) -> List<(Int, Int)> { pairs.map(it => (it.first, it.second
 const john = man("John", born: "3 MAY 1816", father: 0)
 const flora = woman("Flora", born: "9 JUN 1818", father: 0)
 
-test "of two Strong matches for one record, only the first is joined, and the rest go on" {
+test "of two Strong matches for one record, neither is joined, and the rest go on" {
   var work = with_donald([john, john, flora], [john, flora])
-  expect offered(work) == [(1, 5), (2, 5), (3, 6)]
-  expect press(edit work) == [(1, 5), (3, 6)]
-  expect not work.is_joined(2) and work.decisions.size == 3
+  expect offered(work) == [(3, 6)]
+  expect press(edit work) == [(3, 6)]
+  expect not work.is_joined(5) and work.decisions.size == 2
 }
 
 test "a pair that's made Strong by the others waits for the next press" {
@@ -56,7 +56,7 @@ test "a pair that an earlier one gives two mothers is passed over, unless one wa
       [
         Record { ..donald, spouses: [1, 2] },
         mary,
-        Record { ..mary, born: "", died: "" },
+        Record { ..mary, born: "1800", died: "" },
         Record { ..john, mother: 2 },
       ],
       [Record { ..donald, spouses: [1] }, mary, Record { ..john, mother: 1 }],
@@ -91,19 +91,26 @@ test "a pair that an earlier one would make their own ancestor is passed over" {
 type Seeds = List<(u8, u8)> where it.size <= 8
 
 // Everyone is a Donald or a Mary who was born on one day, so most proposals are Strong, and many
-// of them rule each other out.
-fn namesakes(seeds: Seeds) -> List<Record> {
-  tree_from([(u8(0), u8(1)), (0, 1)] + seeds).map(it => Record { ..it, born: "3 MAY 1816" })
+// of them rule each other out. Each bit of `odd_ones` gives someone another date, or none.
+fn namesakes(seeds: Seeds, odd_ones: u8) -> List<Record> {
+  var records = tree_from([(u8(0), u8(1)), (0, 1)] + seeds)
+  for id in 0..records.size {
+    is_odd = id >= 4 and (odd_ones >> (id - 4)) & 1 == 1
+    records[id].born = if is_odd { ["1823", "", "1809"][id % 3] } else { "3 MAY 1816" }
+  }
+
+  records
 }
 
-test "a press is Same person on each Strong proposal that wasn't put off" (
+test "a press is Same person on each Strong proposal that has no rival and wasn't put off" (
   first: Seeds,
   second: Seeds,
+  odd_ones: (u8, u8),
   rejected: (u8, u8),
   later: u8,
   tick: Side?,
 ) {
-  var work = Merge(archive_of(namesakes(first), namesakes(second)))
+  var work = Merge(archive_of(namesakes(first, odd_ones.0), namesakes(second, odd_ones.1)))
   work.accept(pair_from(work.archive(), 0, 0), Map())
   work.reject(pair_from(work.archive(), rejected.0, rejected.1))
   known = profiles_of(work.archive())
@@ -116,6 +123,10 @@ test "a press is Same person on each Strong proposal that wasn't put off" (
     put_off = [proposed.get(Int(later) % 8)?.pair].filter_map(it => it)
     for it in proposed {
       if it.strength != :strong or put_off.has(it.pair) { continue }
+      sharing = proposed.filter(
+        other => other.pair.first == it.pair.first or other.pair.second == it.pair.second
+      )
+      if sharing.count(other => other.strength != :doubtful) > 1 { continue }
       by_hand.accept(it.pair, ticked) catch _ { continue }
     }
 

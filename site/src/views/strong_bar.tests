@@ -195,17 +195,19 @@ test "one press joins more than the panel has room to list" {
   expect message(tab) == "Joined 13 matches." and tab.downloads().is_empty()
 }
 
-test "the page says how many it really joined, where two of the matches were for one record" {
-  john = person("John", "MacLeod", "M", "1816")
+// Ann has John as the son of a second Mary, so joining the first gives him two mothers.
+test "the page says how many it really joined, where one of the matches was refused" {
+  john = person("John", "MacLeod", "M", "3 MAY 1816")
+  second_wife = person("Mary", "MacKinnon", "F", "1800").replace("@Mary@", "@Other@")
+    + "0 @F2@ FAM\n1 HUSB @Donald@\n1 WIFE @Other@\n1 CHIL @John@\n"
   tab = with_donald(
-    anns: couple(["John", "Other"]) + john + john.replace("@John@", "@Other@"),
-    neils: couple(["John"]) + john,
+    anns: couple([], mary_died: "1 MAY 1870") + john + second_wife,
+    neils: couple(["John"], mary_died: "1 MAY 1870") + john,
   )
-  join_by_hand(tab, "Mary")
-  tab.click(css(".other"))
+  tab.click(css(".other", showing: "(b. 1800)"))
   tab.click("Join 2 strong matches")
-  expect message(tab) == "Joined 1 match." and heading(tab) == "Two trees are now one"
-  expect tally(tab) == "1 only Ann's, 3 in both, 0 only Neil's"
+  expect message(tab) == "Joined 1 match." and heading(tab) == question("John")
+  expect tally(tab) == "2 only Ann's, 2 in both, 1 only Neil's"
 }
 
 test "one Strong match gets no button, and nor do someone's details" {
