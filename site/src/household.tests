@@ -1,6 +1,6 @@
 // Ann and Neil join Donald's household, in which one son is easily taken for another.
 import test_tabs { BrowserTab, css, open_tab }
-import ./steps { heading, load, offer, skip_to, tally }
+import ./steps { card, clues, conflicts, download, heading, load, offer, skip_to, tally }
 
 with test_tabs
 
@@ -110,4 +110,52 @@ test "a Doubtful rival holds nothing back" {
   expect others(tab).has("John MacLeod (b. 1823) Doubtful")
   tab.click("Join 3 strong matches")
   expect tally(tab) == "1 only Ann's, 4 in both, 0 only Neil's" and years_of(tab, 3) == "1816–1891"
+}
+
+fn with_mary(anns: Str, neils: Str) -> BrowserTab {
+  tab = with_donald(anns, neils)
+  ask_about(tab, "Mary MacKinnon")
+  tab.click("Same person")
+  tab
+}
+
+// A century later, with one undated son, who has a son of the same name.
+fn with_grandson(given: Str) -> Text {
+  household([son(given)]).replace("1790", "1890").replace("1793", "1893").replace("1818", "1918")
+    + "0 @T@ INDI\n{son(given)}0 @H@ FAM\n1 HUSB @S0@\n1 CHIL @T@\n"
+}
+
+test "a hidden name is no evidence, but is still shown and downloaded" {
+  hidden = each("Living", "PRIVATE")
+  tab = with_mary(with_grandson(hidden), with_grandson(hidden))
+  expect offer(tab) == ""
+  ask_about(tab, hidden)
+  expect heading(tab) == "Is Ann's {hidden} also Neil's {hidden}?"
+  expect strength(tab) == "Likely match"
+  expect clues(tab, "") == [
+    "+3 The same father: Donald MacLeod",
+    "+3 The same mother: Mary MacKinnon",
+    "+1 The same surname",
+  ]
+  tab.click("Same person")
+  expect download(tab).contains("0 @I4@ INDI\n1 NAME {hidden} /MacLeod/\n")
+}
+
+test "a son whose name is hidden is proposed for one who's named, and takes that name" {
+  tab = with_mary(with_grandson("Living"), with_grandson("Angus"))
+  expect others(tab) == ["Living MacLeod (no dates) Likely match"]
+  ask_about(tab, "Living")
+  tab.click("Same person")
+  expect conflicts(tab) == "Conflicts 0"
+  expect download(tab).contains("0 @I4@ INDI\n1 NAME Angus /MacLeod/\n")
+  tab.click(card(3))
+  expect heading(tab) == "Angus MacLeod"
+}
+
+test "a son with no given name is only a Likely match" {
+  tab = with_mary(
+    household([son("", rest: born("ABT 1816"))]),
+    household([son("Angus", rest: born("1818"))]),
+  )
+  expect others(tab) == ["MacLeod (b. c.1816) Likely match"] and offer(tab) == ""
 }
