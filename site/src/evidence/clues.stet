@@ -34,6 +34,9 @@ pub data Assessment { clues: List<Clue>, score: Int, strength: Strength }
 
 pub fn assess(work: Merge, known: [Profile], pair: Pair) -> Assessment {
   claim if may_be_brothers(known, pair) { result.strength != :strong }
+  claim if result.strength == :strong {
+    known[pair.first].given.is_real() and known[pair.second].given.is_real()
+  }
 
   clues = own_clues(work, known, pair) + family_clues(work, known, pair)
   score = clues.sum(clue => clue.weight)

@@ -174,3 +174,57 @@ test "someone who was dead before the other's marriage can't be them, by even a 
   expect on_marriage(weigh(Merge(archive_of_trees(dead, wed)), 0, 1)) == expected
   expect on_marriage(weigh(Merge(archive_of_trees(wed, dead)), 0, 2)) == expected
 }
+
+// Two sons of one Donald, who's been joined. They agree in enough else to be a Strong match.
+fn weigh_sons(anns: Record, neils: Record) -> Assessment {
+  trees = [anns, neils].map(son => [
+    man("Donald"),
+    Record { ..son, died: "1 MAY 1890", birthplace: "Uig", father: 0 },
+  ])
+  var work = Merge(archive_of(trees[0], trees[1]))
+  work.accept(Pair { first: 0, second: 2 }, Map()) catch _ { panic("nothing's against it") }
+  weigh(work, 1, 3)
+}
+
+type StandIn = living | private | unknown | nn
+type Brackets = bare | square | round | angle
+
+// Each bit of `capitals` is for one letter.
+data Hidden { word: StandIn, capitals: u8, brackets: Brackets }
+
+fn Hidden.text(self) -> Text {
+  var word = ""
+  for at in 0..@word.name.size {
+    letter = @word.name[at..at + 1]
+    word += if (@capitals >> at) & 1 == 1 { letter.upper_ascii() } else { letter }
+  }
+
+  match @brackets {
+    :bare => word
+    :square => "[{word}]"
+    :round => "({word})"
+    :angle => "<{word}>"
+  }
+}
+
+test "a stand-in weighs what a blank does, and without a given name no match is Strong" (
+  hidden: Hidden,
+  other: Hidden?,
+) {
+  named = man("Angus", born: "3 MAY 1816")
+  expect weigh_sons(named, named).strength == :strong
+
+  (is_given, is_anns) = (each(true, false), each(true, false))
+  [with_stand_in, with_blank] = [hidden.text(), ""].map(text => {
+    (one, another) = if is_given {
+      (Record { ..named, given: text }, Record { ..named, given: other?.text() else "Angus" })
+    } else {
+      (Record { ..named, surname: text }, Record { ..named, surname: other?.text() else "Ross" })
+    }
+
+    if is_anns { weigh_sons(one, another) } else { weigh_sons(another, one) }
+  }) else panic("there are two")
+
+  expect with_stand_in == with_blank
+  expect with_blank.strength == if is_given { Strength.likely } else { :strong }
+}

@@ -51,6 +51,9 @@ fn make_name(whole: Str, word: Str, known: Map<Text, Int>) -> Name {
   Name { whole, word, sound, family: known.get(sound), is_title: is_a_title(word) }
 }
 
+// Whether it names someone. "Unknown" doesn't, and nor does a bare "Mrs".
+pub fn Name.is_real(self) -> Bool { not (@sound.is_empty() or @is_title) }
+
 pub fn Name.compare(self, other: Name) -> Likeness {
   if @sound.is_empty() or other.sound.is_empty() { return :unknown }
   if @whole == other.whole { return :same }
