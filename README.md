@@ -28,6 +28,11 @@ Once an ancestor is confirmed, and two or more Strong matches are proposed, the 
 - **The page says how many it joined,** in every panel, until the next Same person, Different people, Later or undo, or a decision in another tab. A tick or a settled conflict leaves that showing.
 - A question that you picked stays on the screen, unless the button has joined either of its records.
 
+## Names and births
+
+- **"Living" and "Private" count as no name,** as "Unknown" does: as the given name or the surname, in capitals or not, and in brackets too. Such a word is still shown and downloaded, unless the other record has a real name.
+- **A pair in which either record has no given name is never Strong.** A bare title, such as "Mrs", isn't a given name.
+
 ## Marriages and burials
 
 A person's burial and place of baptism, and a couple's marriage, are facts that are credited, compared, settled and downloaded like a birth. Only the first burial or marriage in the file that has a date or a place counts. The others are notes, as are cremations, banns, divorces, and a marriage with only one partner.
@@ -64,7 +69,7 @@ The proofs hold for any trees and any decisions, but they leave three gaps:
 
 - **Every parent, spouse and child of a match is proposed,** if the two are judged to be possibly one person, neither is joined, and you haven't rejected them. A rejected pair is never proposed.
 - **Namesakes who are judged a generation apart are never proposed.** You can join them by hand, but only after saying yes to a warning. A generation means births at least 15 years apart. With no date of birth, the page goes by the baptism, and with no close date, by deaths, burials, marriages and relatives.
-- **A pair that's found to share only a later name is never Strong,** as with John Angus and Angus, who may be brothers.
+- **A pair that's found to share only a later name is never Strong,** as with John Angus and Angus, who may be brothers. Nor is one in which either record is found to have no given name. Which words are names is only tested.
 - **The button for the Strong matches joins just the pairs that were Strong proposals when you pressed it,** apart from any that had a rival or were put off, or that Same person would refuse. Each is a decision of its own. That it keeps the order proposed, and that a double click is one press, are only tested.
 - **That button never chooses between two Strong or Likely proposals for one record.** That the rivals from the search of both trees get proposed is only tested.
 - **That button changes no earlier answer or choice,** nor the order in which they're undone.

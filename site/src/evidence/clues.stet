@@ -48,7 +48,7 @@ pub fn assess(work: Merge, known: [Profile], pair: Pair) -> Assessment {
     :generations_apart
   } else if score < likely_score or worst <= grave_objection {
     :doubtful
-  } else if score < strong_score or worst <= objection or may_be_brothers(known, pair) {
+  } else if score < strong_score or worst <= objection or leaves_doubt(known, pair) {
     :likely
   } else {
     :strong
@@ -56,6 +56,15 @@ pub fn assess(work: Merge, known: [Profile], pair: Pair) -> Assessment {
 
   Assessment { clues, score, strength }
 }
+
+// Brothers share their parents and much else, so only their names can tell them apart.
+fn leaves_doubt(known: [Profile], pair: Pair) -> Bool {
+  may_be_brothers(known, pair)
+    or lacks_a_name(known[pair.first])
+    or lacks_a_name(known[pair.second])
+}
+
+fn lacks_a_name(person: Profile) -> Bool { not person.given.is_real() }
 
 fn may_be_brothers(known: [Profile], pair: Pair) -> Bool {
   shared_later_name(known[pair.first], known[pair.second]) is not none

@@ -228,3 +228,8 @@ test "a stand-in weighs what a blank does, and without a given name no match is 
   expect with_stand_in == with_blank
   expect with_blank.strength == if is_given { Strength.likely } else { :strong }
 }
+
+test "a bare title isn't a given name, though an initial is" {
+  (given, strength) = each(("Mr", Strength.likely), ("?", Strength.likely), ("A.", Strength.strong))
+  expect weigh_sons(man(given, born: "1816"), man("Angus", born: "1816")).strength == strength
+}

@@ -16,6 +16,16 @@ test "of two versions that fit, the fuller is kept" {
   expect outcome(:given, "John", "Iain") == "John from first, variant"
 }
 
+test "a hidden name gives way to a real one, and to nothing else" {
+  (fact, hidden) = (each(Fact.given, Fact.surname), each("Living", "PRIVATE"))
+  expect outcome(fact, hidden, "Angus") == "Angus from second, variant"
+  expect outcome(fact, "Angus", hidden) == "Angus from first, variant"
+  expect outcome(fact, hidden, "Private") == "{hidden} from first, variant"
+  expect outcome(fact, hidden, "Unknown") == "{hidden} from first, variant"
+  expect outcome(fact, "Unknown", hidden) == "{hidden} from second, variant"
+  expect outcome(fact, "", hidden) == "{hidden} from second, undisputed"
+}
+
 test "versions that contradict are a conflict until one is chosen" {
   expect outcome(:died, "1861", "1863") == "1861 from first, conflict"
   expect outcome(:died, "1861", "1863", choice: :second) == "1863 from second, settled"

@@ -8,8 +8,16 @@ pub type Likeness = same | respelled | translated | partial | different | unknow
 
 pub fn Likeness.is_alike(self) -> Bool { self is not (:different | :unknown) }
 
-// A name that's ready to compare. `family` is its line in name_forms, if it has one.
-pub type Name { whole: Text, pub readonly word: Text, sound: Text, family: Int?, is_title: Bool }
+// A name that's ready to compare. `family` is its line in name_forms, if it has one. A word that
+// only stands in for a name has no sound, and `is_hidden` if an export put it over a real one.
+pub type Name {
+  whole: Text,
+  pub readonly word: Text,
+  sound: Text,
+  family: Int?,
+  is_title: Bool,
+  is_hidden: Bool,
+}
 
 const given_families = families(name_forms.given_names)
 const surname_families = families(name_forms.surnames)
@@ -46,9 +54,17 @@ fn is_a_title(word: Str) -> Bool { name_forms.titles.has(word.trim_suffix(".").l
 pub fn Name.surname(text: Str) -> Name { make_name(text, text, surname_families) }
 
 fn make_name(whole: Str, word: Str, known: Map<Text, Int>) -> Name {
-  is_placeholder = word.lower_ascii() is "unknown" | "nn" | "n.n."
-  sound: Text = if is_placeholder { "" } else { sound_of(word) }
-  Name { whole, word, sound, family: known.get(sound), is_title: is_a_title(word) }
+  plain = without_brackets(word).lower_ascii()
+  is_hidden = plain is "living" | "private"
+  sound: Text = if is_hidden or plain is "unknown" | "nn" | "n.n." { "" } else { sound_of(word) }
+  Name { whole, word, sound, family: known.get(sound), is_title: is_a_title(word), is_hidden }
+}
+
+fn without_brackets(word: Str) -> Str {
+  match (word.bytes.first(), word.bytes.last()) {
+    (some('[' | '(' | '<'), some(']' | ')' | '>')) => word[1..word.size - 1]
+    else => word
+  }
 }
 
 // Whether it names someone. "Unknown" doesn't, and nor does a bare "Mrs".
@@ -73,8 +89,10 @@ fn Name.is_initial_of(self, other: Name) -> Bool {
   @sound.size == 1 and other.word.starts_with(@word.trim_suffix("."))
 }
 
-// Whether the other is a form of this name, or only stands in for one, as "Unknown" does.
+// Whether the other is a form of this name, or only stands in for one, as "Unknown" does. "Living"
+// says more than "Unknown", so that doesn't cover it.
 pub fn Name.covers(self, other: Name) -> Bool {
+  if other.is_hidden { return @is_hidden or not @sound.is_empty() }
   other.sound.is_empty() or @compare(other).is_alike()
 }
 

@@ -26,7 +26,7 @@ test "names that only look alike are different" {
 }
 
 test "a missing name is no evidence, even against another" {
-  name = each("", "?", "Unknown", "NN")
+  name = each("", "?", "Unknown", "NN", "Living", "PRIVATE", "[Living]", "()")
   expect given(name, name) == :unknown and surname(name, "MacLeod") == :unknown
 }
 
