@@ -1,4 +1,5 @@
 import ../examples { Example }
+import ../gedcom/reader { read_tree }
 import ../rules/details
 import ../rules/families { archive_of, pair_from, three_donalds, tree_from }
 import ../rules/histories { History }
@@ -270,4 +271,50 @@ test "a son isn't proposed for a daughter who has his name second" {
   var work = Merge(archive_of(trees[0], trees[1]))
   work.accept(Pair { first: 0, second: 2 }, Map())
   expect ids(work).is_empty()
+}
+
+// The ways in which a file can say when a boy was born.
+type Telling =
+  | plain
+  | second_birth
+  | after_a_disproven_one
+  | baptism
+  | second_baptism
+  | before_baptism
+  | after_last_year
+  | unreadable
+
+fn told(telling: Telling, year: Int) -> Text {
+  day = "2 DATE 4 MAY {year}\n"
+  match telling {
+    :plain => "1 BIRT\n{day}"
+    :second_birth => "1 BIRT\n2 PLAC Kilmuir\n1 BIRT\n{day}"
+    :after_a_disproven_one => "1 BIRT\n2 DATE 1816\n2 _PROOF disproven\n1 BIRT\n{day}"
+    :baptism => "1 CHR\n{day}"
+    :second_baptism => "1 CHR\n2 PLAC Kilmuir\n1 BAPM\n{day}"
+    :before_baptism => "1 BIRT\n2 DATE BEF 4 MAY {year}\n1 CHR\n{day}"
+    :after_last_year => "1 BIRT\n2 DATE AFT {year - 1}\n1 CHR\n{day}"
+    :unreadable => "1 BIRT\n2 DATE 04/05/{year}\n"
+  }
+}
+
+test "however the files date two Johns, those born far apart are never a Strong match" {
+  (anns, neils) = (Telling.all[each(0..Telling.all.size)], Telling.all[each(0..Telling.all.size)])
+  gap = each(0, 19, -19)
+  trees = [told(anns, 1833), told(neils, 1833 + gap)].map(birth => {
+    john = "0 @J@ INDI\n1 NAME John /MacLeod/\n{birth}1 DEAT\n2 DATE 1 MAY 1890\n"
+    read_tree("0 @D@ INDI\n{john}0 @F@ FAM\n1 HUSB @D@\n1 CHIL @J@", "").tree
+  })
+
+  var work = Merge(families.archive_of_trees(trees[0], trees[1]))
+  work.accept(Pair { first: 0, second: 2 }, Map())
+  expected: List<Strength> = if anns == :unreadable or neils == :unreadable {
+    [:likely]
+  } else if gap == 0 {
+    [:strong]
+  } else {
+    []
+  }
+
+  expect proposed(work).map(it => it.strength) == expected
 }

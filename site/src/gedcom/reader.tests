@@ -283,6 +283,50 @@ test "every event arrives with its date and place, however often it happened" {
   }
 }
 
+table Rite | tag: Str | title: Str {
+  birth    | "BIRT"   | "Birth"
+  chr      | "CHR"    | "Baptism"
+  bapm     | "BAPM"   | "Baptism"
+  death    | "DEAT"   | "Death"
+}
+
+table Proof | line: Str              | counts: Bool {
+  unmarked  | ""                     | true
+  proven    | "2 _PROOF proven\n"    | true
+  disputed  | "2 _PROOF disputed\n"  | true
+  disproven | "2 _PROOF Disproven\n" | false
+  by_status | "2 STAT disproven\n"   | false
+}
+
+data Occasion { rite: Rite, has_date: Bool, has_place: Bool, mark: Proof }
+
+test "the first date and the first place that aren't disproven are the facts, and the rest are notes" (
+  occasions: [Occasion],
+) {
+  var rest = "", facts = Map<Text, Text>(), left_over = List<Text>()
+  for at, it in occasions {
+    rest += "1 {it.rite.tag}\n{it.mark.line}"
+    for (tag, is_given) in [("DATE", it.has_date), ("PLAC", it.has_place)] {
+      if not is_given { continue }
+      (key, value) = ("{it.rite.title} {tag}", "<{tag} {at}>")
+      rest += "2 {tag} {value}\n"
+      if it.mark.counts and not facts.has(key) { facts[key] = value } else { left_over.push(value) }
+    }
+  }
+
+  donald = read_tree(person("D", "Donald", rest: rest), "").tree.records[0]
+  for (title, date, place) in [
+    ("Birth", donald.born, donald.birthplace),
+    ("Baptism", donald.baptized, donald.baptism_place),
+    ("Death", donald.died, donald.deathplace),
+  ] {
+    expect date == (facts.get("{title} DATE") else "")
+    expect place == (facts.get("{title} PLAC") else "")
+  }
+
+  for value in left_over { expect donald.notes.count(note => note.contains(value)) == 1 }
+}
+
 test "the first burial that has a date or a place is the fact, and the rest are notes" {
   rest = "1 CREM\n2 DATE 1860\n1 BURI Y\n1 BURI\n2 PLAC Uig\n1 BURI\n2 DATE 1870\n2 PLAC Oban"
   expect read_tree(person("D", "Donald", rest: rest), "").tree.records == [
