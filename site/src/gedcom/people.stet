@@ -27,8 +27,6 @@ pub fn shared_text(shared: Shared, label: Str) -> Text? { join_once(try shared.g
 
 pub fn read_person(entry: Entry, shared: Shared) -> Record {
   (given, surname) = read_name(entry.part("NAME") else Entry { tag: "NAME" })
-  baptism: read Entry? = entry.parts.first_where(part => part.tag is "CHR" | "BAPM")
-  burial: read Entry? = entry.parts.first_where(it => it.tag == "BURI" and has_date_or_place(it))
   Record {
     given,
     surname,
@@ -37,17 +35,41 @@ pub fn read_person(entry: Entry, shared: Shared) -> Record {
       "F" | "FEMALE" => :female
       else => :unknown
     },
-    born: entry.part("BIRT")?.value_of("DATE") else "",
-    baptized: baptism?.value_of("DATE") else "",
-    birthplace: entry.part("BIRT")?.value_of("PLAC") else "",
-    baptism_place: baptism?.value_of("PLAC") else "",
-    died: entry.part("DEAT")?.value_of("DATE") else "",
-    deathplace: entry.part("DEAT")?.value_of("PLAC") else "",
-    buried: burial?.value_of("DATE") else "",
-    burial_place: burial?.value_of("PLAC") else "",
+    born: event_fact(entry, "BIRT", "DATE"),
+    baptized: event_fact(entry, "CHR", "DATE"),
+    birthplace: event_fact(entry, "BIRT", "PLAC"),
+    baptism_place: event_fact(entry, "CHR", "PLAC"),
+    died: event_fact(entry, "DEAT", "DATE"),
+    deathplace: event_fact(entry, "DEAT", "PLAC"),
+    buried: event_fact(entry, "BURI", "DATE"),
+    burial_place: event_fact(entry, "BURI", "PLAC"),
     occupation: entry.value_of("OCCU"),
     notes: read_notes(entry, shared),
   }
+}
+
+fn event_fact(person: Entry, event: Str, detail: Str) -> Text {
+  person.parts[line_giving(person, event, detail) else return ""].value_of(detail)
+}
+
+// Which of a person's lines gives an event's DATE or its PLAC. A burial takes both from one line.
+fn line_giving(person: Entry, event: Str, detail: Str) -> Int? {
+  if event == "BURI" {
+    return person.parts.find_where(it => it.tag == event and has_date_or_place(it))
+  }
+
+  person.parts.find_where(
+    it => event_of(it) == event and not it.value_of(detail).is_empty() and not is_disproven(it)
+  )
+}
+
+// A baptism has two tags.
+fn event_of(line: Entry) -> Str {
+  if line.tag == "BAPM" { "CHR" } else { line.tag }
+}
+
+fn is_disproven(event: Entry) -> Bool {
+  ["_PROOF", "STAT"].any(tag => event.value_of(tag).lower_ascii() == "disproven")
 }
 
 fn has_date_or_place(event: Entry) -> Bool {
@@ -73,18 +95,32 @@ fn whole_name(name: Entry) -> Text {
 // Whatever has no field of its own becomes a note, so that it reaches the joined tree too.
 fn read_notes(entry: Entry, shared: Shared) -> List<Text> {
   var notes = List<Text>(), seen = Set<Text>()
-  for part in entry.parts {
+  for at, part in entry.parts {
     title = event_title(part.tag) else unknown_title(part, shared) else {
       notes += remarks_in(part, shared)
       continue
     }
 
-    is_first = (part.tag != "BURI" or has_date_or_place(part)) and seen.add(title)
-    if not (is_first and fits_a_field(part, shared)) { notes.push(describe(title, part, shared)) }
+    is_first = seen.add(title)
+    is_taken = if has_date_or_place(part) {
+      is_source_of_facts(entry, at)
+    } else {
+      is_first and part.tag != "BURI"
+    }
+
+    if not (is_taken and fits_a_field(part, shared)) { notes.push(describe(title, part, shared)) }
     notes += remarks_about(title.lower_ascii(), part, shared)
   }
 
   notes
+}
+
+// Whether this line's date and place, so far as it has them, are the ones that count.
+fn is_source_of_facts(person: Entry, at: Int) -> Bool {
+  line = person.parts[at]
+  ["DATE", "PLAC"].all(
+    detail => line.value_of(detail).is_empty() or line_giving(person, event_of(line), detail) == at
+  )
 }
 
 // A family's first marriage that has a date or a place, and which of its lines that is.
@@ -134,7 +170,7 @@ fn unknown_title(event: Entry, shared: Shared) -> Str? {
   event.tag.trim_prefix("_")
 }
 
-// Whether the record's fields hold all that this line says, if it's the first of its kind.
+// Whether the record's fields hold all that this line says, if it's the one that they're from.
 fn fits_a_field(event: Entry, shared: Shared) -> Bool {
   (date, place) = (dates.in_words(event.value_of("DATE")), event.value_of("PLAC"))
   details = details_in(event, shared)

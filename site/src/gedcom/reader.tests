@@ -327,6 +327,16 @@ test "the first date and the first place that aren't disproven are the facts, an
   for value in left_over { expect donald.notes.count(note => note.contains(value)) == 1 }
 }
 
+test "two births that give only a place and a date aren't notes, but one that says more is" {
+  (rest, notes) = each(
+    ("1 BIRT\n1 BIRT\n2 PLAC Uig\n1 BIRT\n2 DATE 1814", ""),
+    ("1 BIRT\n2 PLAC Uig\n1 BIRT\n2 DATE 1814\n2 PLAC Oban", "Birth: 1814, Oban"),
+    ("1 BIRT\n2 DATE 1814\n2 PLAC Uig\n1 BIRT\n2 DATE 1815", "Birth: 1815"),
+  )
+  donald = read_tree(person("D", "Donald", rest: rest), "").tree.records[0]
+  expect donald.born == "1814" and donald.birthplace == "Uig" and donald.notes.join("; ") == notes
+}
+
 test "the first burial that has a date or a place is the fact, and the rest are notes" {
   rest = "1 CREM\n2 DATE 1860\n1 BURI Y\n1 BURI\n2 PLAC Uig\n1 BURI\n2 DATE 1870\n2 PLAC Oban"
   expect read_tree(person("D", "Donald", rest: rest), "").tree.records == [
