@@ -33,6 +33,7 @@ Once an ancestor is confirmed, and two or more Strong matches are proposed, the 
 - **"Living" and "Private" count as no name,** as "Unknown" does: as the given name or the surname, in capitals or not, and in brackets too. Such a word is still shown and downloaded, unless the other record has a real name.
 - **A pair in which either record has no given name is never Strong.** A bare title, such as "Mrs", isn't a given name.
 - **The date of birth is from the first birth that has a date,** and the birthplace from the first that has a place. One that's marked as disproven, by `_PROOF` or `STAT`, doesn't count. Baptisms and deaths go the same way, and the rest are notes.
+- **A birth that's only "before" or "after" a date is weighed by the baptism,** if some of the year up to the baptism fits it. If the baptism is vague too, the match goes by the time that both allow.
 
 ## Marriages and burials
 

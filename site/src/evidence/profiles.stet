@@ -79,12 +79,7 @@ fn weddings_of(both: Archive, id: Id) -> List<Wedding> {
 fn own_profile(person: Record, take weddings: List<Wedding>) -> Profile {
   claim result.children.is_empty()
 
-  birth = if Date.read(person.born) is some(born) {
-    some(born.span)
-  } else {
-    Date.read(person.baptized).map(baptism => baptism.span.later_by(-1, 0))
-  }
-
+  birth = birth_of(Date.read(person.born), Date.read(person.baptized))
   Profile {
     given: Name.given(person.given),
     later_names: Name.later_given(person.given),
@@ -95,6 +90,17 @@ fn own_profile(person: Record, take weddings: List<Wedding>) -> Profile {
     era: birth,
     weddings,
   }
+}
+
+// A baptism is taken for an infant's. It stands in for a date of birth that's missing, or that's
+// only a limit which it fits.
+fn birth_of(born: Date?, baptized: Date?) -> Span? {
+  by_baptism = baptized?.span.later_by(-1, 0) else return born?.span
+  given = born else return by_baptism
+  if not (given.is_a_limit and given.span.overlaps(by_baptism)) { return given.span }
+
+  // A baptism that's vague too mustn't undo what the limit says.
+  if is_close(by_baptism) { by_baptism } else { given.span.shared_with(by_baptism) }
 }
 
 fn era_from_relatives(profiles: [Profile], id: Id, person: Record) -> Span? {
@@ -119,9 +125,7 @@ fn era_from_relatives(profiles: [Profile], id: Id, person: Record) -> Span? {
 fn narrow(edit era: Span?, limit: Span?) {
   bound = limit else return
   known = era else bound
-  if known.overlaps(bound) {
-    era = Span { from: max(known.from, bound.from), to: min(known.to, bound.to) }
-  }
+  if known.overlaps(bound) { era = known.shared_with(bound) }
 }
 
 // Whether a date is close enough to count as evidence, which "before 1823" isn't.

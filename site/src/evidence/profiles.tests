@@ -57,3 +57,23 @@ test "someone with no close date of birth was 14 to 80 at each marriage" {
   expect era_of_groom("AFT 1800", ["1835"]) == Date.read("BET 1800 AND 1821")?.span
   expect era_of_groom("ABT 1822", ["1835"]) == Date.read("ABT 1822")?.span
 }
+
+fn birth_from(born: Str, baptized: Str) -> Span? {
+  profiles_of(archive_of([Record { ..man("John", born: born), baptized }], []))[0].birth
+}
+
+test "a birth that's only before or after a date goes by a baptism that fits it" {
+  born = each("BEF 4 MAY 1814", "before 1 May 1814", "BEF 1830", "AFT 1813", "AFT 4 MAY 1814")
+  expect birth_from(born, "4 MAY 1814") == birth_from("", "4 MAY 1814")
+}
+
+test "any other birth goes by itself" {
+  born = each("BEF 1812", "AFT 5 MAY 1814", "ABT 1814", "BET 1800 AND 1830", "1814")
+  expect birth_from(born, "4 MAY 1814") == Date.read(born)?.span
+  expect birth_from(born, "Whitsun") == Date.read(born)?.span
+}
+
+test "a vague baptism narrows such a birth, and never widens it" {
+  expect birth_from("AFT 1830", "BEF 1835") == Date.read("BET 1830 AND 1835")?.span
+  expect birth_from("BEF 1830", "BEF 1814") == Date.read("BET 1730 AND 1814")?.span
+}

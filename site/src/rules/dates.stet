@@ -22,6 +22,11 @@ pub fn Span.contains(self, other: Span) -> Bool { @from <= other.from and other.
 
 pub fn Span.overlaps(self, other: Span) -> Bool { @from <= other.to and other.from <= @to }
 
+// The days that are in both of two spans that overlap.
+pub fn Span.shared_with(self, other: Span) -> Span {
+  Span { from: max(@from, other.from), to: min(@to, other.to) }
+}
+
 pub fn Span.years_wide(self) -> Int { (@to - @from) / days_in_year }
 
 pub fn Span.middle_year(self) -> Int { (@from + @to) / 2 / days_in_year }
@@ -39,8 +44,16 @@ pub fn Span.later_by(self, least: Int, most: Int) -> Span {
 // When something happened, if it was in the month up to this.
 pub fn Span.month_up_to(self) -> Span { Span { from: @from - days_in_month, to: @to } }
 
-// `words` is the date in full, and `brief` is short enough for the chart.
-pub data Date { span: Span, year: Int, words: Text, brief: Text, is_about: Bool = false }
+// `words` is the date in full, and `brief` is short enough for the chart. A date `is_a_limit` if
+// it's only "before" or "after" another.
+pub data Date {
+  span: Span,
+  year: Int,
+  words: Text,
+  brief: Text,
+  is_about: Bool = false,
+  is_a_limit: Bool = false,
+}
 
 pub fn Date.read(text: Str) -> Date? {
   spaced = space_out(text)
@@ -152,12 +165,24 @@ fn about(date: Date) -> Date {
 
 fn before(date: Date) -> Date {
   span = date.span.later_by(-years_in_a_life, 0)
-  Date { span, year: date.year, words: "before {date.words}", brief: "bef. {date.year}" }
+  Date {
+    span,
+    year: date.year,
+    words: "before {date.words}",
+    brief: "bef. {date.year}",
+    is_a_limit: true,
+  }
 }
 
 fn after(date: Date) -> Date {
   span = date.span.later_by(0, years_in_a_life)
-  Date { span, year: date.year, words: "after {date.words}", brief: "aft. {date.year}" }
+  Date {
+    span,
+    year: date.year,
+    words: "after {date.words}",
+    brief: "aft. {date.year}",
+    is_a_limit: true,
+  }
 }
 
 fn between(start: Date, end: Date) -> Date? {
