@@ -34,6 +34,7 @@ Once an ancestor is confirmed, and two or more Strong matches are proposed, the 
 - **A pair in which either record has no given name is never Strong.** A bare title, such as "Mrs", isn't a given name.
 - **The date of birth is from the first birth that has a date,** and the birthplace from the first that has a place. One that's marked as disproven, by `_PROOF` or `STAT`, doesn't count. Baptisms and deaths go the same way, and the rest are notes.
 - **A birth that's only "before" or "after" a date is weighed by the baptism,** if some of the year up to the baptism fits it. If the baptism is vague too, the match goes by the time that both allow.
+- **Where a date of birth can't be read, the evidence says so,** and the pair is never Strong, even if there's a baptism to go by.
 
 ## Marriages and burials
 
@@ -71,7 +72,7 @@ The proofs hold for any trees and any decisions, but they leave three gaps:
 
 - **Every parent, spouse and child of a match is proposed,** if the two are judged to be possibly one person, neither is joined, and you haven't rejected them. A rejected pair is never proposed.
 - **Namesakes who are judged a generation apart are never proposed.** You can join them by hand, but only after saying yes to a warning. A generation means births at least 15 years apart. With no date of birth, the page goes by the baptism, and with no close date, by deaths, burials, marriages and relatives.
-- **A pair that's found to share only a later name is never Strong,** as with John Angus and Angus, who may be brothers. Nor is one in which either record is found to have no given name. Which words are names is only tested.
+- **A pair that's found to share only a later name is never Strong,** as with John Angus and Angus, who may be brothers. Nor is one in which either record is found to have no given name, or a date of birth that can't be read. Which words are names, and which dates can be read, is only tested.
 - **The button for the Strong matches joins just the pairs that were Strong proposals when you pressed it,** apart from any that had a rival or were put off, or that Same person would refuse. Each is a decision of its own. That it keeps the order proposed, and that a double click is one press, are only tested.
 - **That button never chooses between two Strong or Likely proposals for one record.** That the rivals from the search of both trees get proposed is only tested.
 - **That button changes no earlier answer or choice,** nor the order in which they're undone.

@@ -20,7 +20,7 @@ const grave_objection = -4
 // Two dates that are more whole years apart than this can't be of one event.
 const most_years_of_error = 3
 
-// A negative weight counts against the match.
+// A negative weight counts against the match, and a clue that weighs nothing is a caution.
 pub data Clue { text: Text, weight: Int }
 
 pub table Strength  | label: Str {
@@ -35,7 +35,9 @@ pub data Assessment { clues: List<Clue>, score: Int, strength: Strength }
 pub fn assess(work: Merge, known: [Profile], pair: Pair) -> Assessment {
   claim if may_be_brothers(known, pair) { result.strength != :strong }
   claim if result.strength == :strong {
-    known[pair.first].given.is_real() and known[pair.second].given.is_real()
+    every id in [pair.first, pair.second] {
+      known[id].given.is_real() and not known[id].has_unread_birth
+    }
   }
 
   clues = own_clues(work, known, pair) + family_clues(work, known, pair)
@@ -57,14 +59,12 @@ pub fn assess(work: Merge, known: [Profile], pair: Pair) -> Assessment {
   Assessment { clues, score, strength }
 }
 
-// Brothers share their parents and much else, so only their names can tell them apart.
+// Brothers share their parents and much else, so it takes names and births to tell them apart.
 fn leaves_doubt(known: [Profile], pair: Pair) -> Bool {
-  may_be_brothers(known, pair)
-    or lacks_a_name(known[pair.first])
-    or lacks_a_name(known[pair.second])
+  may_be_brothers(known, pair) or is_vague(known[pair.first]) or is_vague(known[pair.second])
 }
 
-fn lacks_a_name(person: Profile) -> Bool { not person.given.is_real() }
+fn is_vague(person: Profile) -> Bool { not person.given.is_real() or person.has_unread_birth }
 
 fn may_be_brothers(known: [Profile], pair: Pair) -> Bool {
   shared_later_name(known[pair.first], known[pair.second]) is not none
@@ -86,6 +86,7 @@ fn own_clues(work: Merge, known: [Profile], pair: Pair) -> List<Clue> {
     } else {
       date_clue("birth", first.birth, second.birth, 3)
     },
+    unread_birth_clue(first, second),
     date_clue("death", first.death, second.death, death_weight),
     early_death_clue(known, first, second, a),
     early_death_clue(known, second, first, b),
@@ -123,6 +124,14 @@ fn date_clue(event: Str, first: Span?, second: Span?, weight: Int) -> Clue? {
   if a == b and a.from == a.to { return clue(weight + 2, "The very same day of {event}") }
   if a.overlaps(b) { return clue(weight, "The dates of {event} fit") }
   clue(1, "The dates of {event} are close")
+}
+
+fn unread_birth_clue(first: Profile, second: Profile) -> Clue? {
+  match (first.has_unread_birth, second.has_unread_birth) {
+    (true, true) => clue(0, "The dates of birth can't be read")
+    (false, false) => none
+    else => clue(0, "One date of birth can't be read")
+  }
 }
 
 // A father can die a few months before his child is born, so that's allowed a year.

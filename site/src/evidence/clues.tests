@@ -233,3 +233,16 @@ test "a bare title isn't a given name, though an initial is" {
   (given, strength) = each(("Mr", Strength.likely), ("?", Strength.likely), ("A.", Strength.strong))
   expect weigh_sons(man(given, born: "1816"), man("Angus", born: "1816")).strength == strength
 }
+
+test "one date of birth that can't be read is enough, even with a baptism to go by" {
+  readable = Record { ..man("John", born: "1816"), baptized: "4 MAY 1816" }
+  unread = Record { ..readable, born: "Whitsun" }
+  found = if each(true, false) {
+    weigh_sons(unread, readable)
+  } else {
+    weigh_sons(readable, unread)
+  }
+
+  expect lines(found)[2..4] == ["3 The dates of birth fit", "0 One date of birth can't be read"]
+  expect found.score >= strong_score and found.strength == :likely
+}

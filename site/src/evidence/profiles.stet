@@ -21,6 +21,7 @@ pub data Profile {
   surname: Name,
   sex: Sex,
   birth: Span?,
+  has_unread_birth: Bool,  // The record has a date of birth, but it can't be read.
   death: Span?,  // With no date of death, it comes from the burial.
   era: Span?,  // When they can have been born. With no date of their own, it comes from relatives.
   children: List<Id> = [],
@@ -79,13 +80,15 @@ fn weddings_of(both: Archive, id: Id) -> List<Wedding> {
 fn own_profile(person: Record, take weddings: List<Wedding>) -> Profile {
   claim result.children.is_empty()
 
-  birth = birth_of(Date.read(person.born), Date.read(person.baptized))
+  born = Date.read(person.born)
+  birth = birth_of(born, Date.read(person.baptized))
   Profile {
     given: Name.given(person.given),
     later_names: Name.later_given(person.given),
     surname: Name.surname(person.surname),
     sex: person.sex,
     birth,
+    has_unread_birth: born is none and not person.born.is_empty(),
     death: Date.read(person.died)?.span else Date.read(person.buried)?.span.month_up_to(),
     era: birth,
     weddings,

@@ -62,6 +62,11 @@ table tone(strength: Strength) -> Literal {
   :generations_apart => "danger"
 }
 
+fn weight_in_words(weight: Int) -> Text {
+  if weight == 0 { return "?" }
+  if weight < 0 { "−{-weight}" } else { "+{weight}" }
+}
+
 // Objections come first, since they're the easiest to miss.
 view Evidence(found: [Clue]) {
   <section>
@@ -71,10 +76,8 @@ view Evidence(found: [Clue]) {
     }
     <ul class="clues">
       for at, clue in found.sorted_by(it => (it.weight > 0, -it.weight.abs())) key at {
-        <li class.against={clue.weight < 0}>
-          <b>
-            if clue.weight < 0 { "−{-clue.weight} " } else { "+{clue.weight} " }
-          </b>
+        <li class.against={clue.weight <= 0}>
+          <b>"{weight_in_words(clue.weight)} "</b>
           <span>{clue.text}</span>
         </li>
       }
