@@ -1,5 +1,6 @@
 // Ann and Neil join Donald's household, in which one son is easily taken for another.
 import test_tabs { BrowserTab, css, open_tab }
+import ./gedcom/reader { read_tree }
 import ./steps { card, clues, conflicts, download, heading, load, offer, skip_to, tally }
 
 with test_tabs
@@ -208,4 +209,37 @@ test "the evidence says that dates of birth can't be read, and the match is only
   expect offer(tab) == "" and others(tab) == ["John MacLeod (no dates) Likely match"]
   ask_about(tab, "John")
   expect clues(tab, "")[0] == "? The dates of birth can't be read"
+}
+
+const hugh_and_ann = "0 @H@ INDI\n1 NAME Hugh /Ross/\n0 @A@ INDI\n1 NAME Ann /Beaton/\n"
+  + "0 @F2@ FAM\n1 HUSB @H@\n1 WIFE @A@\n1 CHIL @D@\n"
+
+fn family_of(tab: BrowserTab, id: Int) -> List<Text> {
+  tab.click(card(id))
+  shown = tab.texts(css(".family li"))
+  tab.click("Close")
+  shown
+}
+
+test "a stepfather who's marked in the child's own record isn't the father" {
+  anns = donald(rest: "1 FAMC @F2@\n2 _FREL stepchild\n2 _MREL birth\n1 FAMC @F1@\n")
+    + hugh_and_ann
+    + "0 @N@ INDI\n1 NAME Norman /MacLeod/\n0 @F1@ FAM\n1 HUSB @N@\n1 WIFE @A@\n1 CHIL @D@\n"
+  expect read_tree(anns, "").warnings == []
+  tab = with_donald(anns, donald())
+  expect family_of(tab, 0)
+    == ["Father Norman MacLeod (no dates) Ann", "Mother Ann Beaton (no dates) Ann"]
+  expect facts_of(tab, 0)[1..] == ["Note Brought up by Hugh Ross Ann"]
+  again = read_tree(download(tab), "").tree.records
+  expect [again[0].father, again[0].mother].map(id => id.map(it => again[it].name()) else "")
+    == ["Norman MacLeod", "Ann Beaton"]
+}
+
+test "a mother is still the mother when her husband adopts her child" {
+  anns = donald(rest: "1 FAMC @F2@\n2 PEDI adopted\n")
+    + hugh_and_ann
+    + "2 _FREL Adopted\n2 _MREL Natural\n"
+  tab = with_donald(anns, donald())
+  expect family_of(tab, 0) == ["Mother Ann Beaton (no dates) Ann"]
+  expect facts_of(tab, 0)[1..] == ["Note Brought up by Hugh Ross Ann"]
 }
