@@ -159,6 +159,74 @@ test "the mother is the first who bore the child, however that's written, and no
   }
 }
 
+table Relation | word: Str {
+  birth        | "birth"
+  natural      | "Natural"
+  unknown      | "Unknown"
+  adopted      | "Adopted"
+  step         | "Step"
+  stepchild    | "stepchild"
+}
+
+// With no `parent`, it's about both. Each is under a FAMC or a CHIL of its own if it `is_apart`.
+data Marked { parent: Role?, relation: Relation, is_in_child: Bool, is_apart: Bool }
+
+// Donald and Mary are the family F, and Sandy is the fourth record.
+fn with_sandy(marks: [Marked]) -> Text {
+  var own = "1 FAMC @F@\n", joint = ""
+  for it in marks {
+    tag = if it.parent is none { "PEDI" } else if it.parent == :father { "_FREL" } else { "_MREL" }
+    link = if not it.is_apart {
+      ""
+    } else if it.is_in_child {
+      "1 FAMC @F@\n"
+    } else {
+      "1 CHIL @A@\n"
+    }
+
+    line = "{link}2 {tag} {it.relation.word}\n"
+    if it.is_in_child { own += line } else { joint += line }
+  }
+
+  household + person("A", "Sandy", rest: own) + family("F", "D", "M", "A") + joint
+}
+
+test "a mark counts at either end of the link, and one about one parent outranks one about both" (
+  marks: [Marked],
+) {
+  reading = read_tree(with_sandy(marks), "")
+  sandy = reading.tree.records[3]
+  expect reading.warnings == []
+  for (role, id, name) in [(Role.father, 0, "Donald"), (Role.mother, 1, "Mary")] {
+    own = marks.filter(it => it.parent == role and it.relation != :unknown)
+    deciding = if own.is_empty() { marks.filter(it => it.parent is none) } else { own }
+    is_by_birth = deciding.all(it => it.relation is :birth | :natural | :unknown)
+    expect sandy.parent(role) == if is_by_birth { some(id) } else { none }
+    expect sandy.notes.has("Brought up by {name}") == not is_by_birth
+  }
+}
+
+test "whatever else a file says, whoever it marks as a step-parent isn't a birth parent" (
+  marks: [Marked],
+  step: Marked,
+  role: Role,
+  other_partner: u8,
+  is_listed_first: Bool,
+) {
+  marked = with_sandy(marks + [Marked { ..step, parent: role, relation: :stepchild }])
+
+  // Another family has the step-parent and the child, with no mark or with the opposite one.
+  partner = ["D", "M", "X"][Int(other_partner) % 3]
+  again = (if role == :father {
+    family("G", "D", partner, "A")
+  } else {
+    family("G", partner, "M", "A")
+  }) + each("", "2 _FREL Natural\n2 _MREL Natural\n")
+
+  file = if is_listed_first { again + marked } else { marked + again }
+  expect read_tree(file, "").tree.records[3].parent(role) is none
+}
+
 test "a man who's listed as a wife isn't made a mother" {
   reading =
     read_tree(person("N", "Neil", rest: "1 SEX M") + household + family("F", "X", "N", "J"), "")
