@@ -36,6 +36,14 @@ Once an ancestor is confirmed, and two or more Strong matches are proposed, the 
 - **A birth that's only "before" or "after" a date is weighed by the baptism,** if some of the year up to the baptism fits it. If the baptism is vague too, the match goes by the time that both allow.
 - **Where a date of birth can't be read, the evidence says so,** and the pair is never Strong, even if there's a baptism to go by.
 
+## Parents, brothers and sisters
+
+A step, foster, adoptive or disproven parent is a note, such as "Brought up by Hugh Ross", and isn't a birth parent.
+
+- **A mark about a parent counts the same in the child's record as in the family's.** Of two that disagree, the one that says it wasn't by birth counts.
+- **A mark about one parent outranks a mark about both,** so a `Natural` mother is the mother though the child is `adopted`. "Unknown" is no mark. A link that's been disproven stays so, whatever kind of link it's said to be.
+- **Nobody whom a file marks as a step-parent is read as that child's birth parent,** even from another family in that file. A mark on a couple doesn't say which is the step-parent, so it doesn't follow either into a family without the other.
+
 ## Marriages and burials
 
 A person's burial and place of baptism, and a couple's marriage, are facts that are credited, compared, settled and downloaded like a birth. Only the first burial or marriage in the file that has a date or a place counts. The others are notes, as are cremations, banns, divorces, and a marriage with only one partner.
@@ -112,7 +120,7 @@ Also only tested are the search for a first ancestor, the order of proposals, ti
 - Two records share a given name if the first of either is among the other's, in any form, so "Angus" is proposed for "John Angus". Titles and initials aren't later names. A later name weighs 1 where a first name weighs 2, and counts for relatives and namesakes too. The search for a first ancestor pairs people by first names alone.
 - "About" means three years each way, and an estimated, calculated or doubted date is an "about" date too. Two that overlap fit. One is fuller only if it lies within the other, and otherwise the first tree's is kept unless you tick the other.
 - Places are compared between their commas, so "Kilmuir, Skye" fits "Skye" and "New Glasgow" conflicts with "Glasgow". The page has no map, so "Inverness, Cape Breton" fits "Inverness".
-- By-names, ages and whatever else has no field become notes, under any tag, and so do foster, adoptive and disproven parents. So does every note and source under a person or a family. A family's go to both partners, or to the children if it names neither.
+- By-names, ages and whatever else has no field become notes, under any tag. So does every note and source under a person or a family. A family's go to both partners, or to the children if it names neither.
 - A citation gives its source's title, author and publisher, and then its own page and transcript, with no part twice. Two that read the same are one citation. A source with none of those three names goes by its label and a checksum of its file, so that it isn't taken for the other researcher's.
 - A source's own transcripts, notes, repositories and call numbers are in the download once, as notes that name the source and who supplied them. The page doesn't show them. A source that nothing cites is left out, and of a repository only the name is kept.
 - Pictures are left out, and so is a program's own bookkeeping, which gedcom/people.stet lists.

@@ -5,6 +5,7 @@ import ../rules/record { Couple, Id, Marriage, Record, Role }
 import ./entries { Entry }
 import ./people
 import ./sources
+import ./ties { Mark, marks_on, tie_to }
 
 pub type Problem = nobody | own_ancestor(name: Text)
 
@@ -16,9 +17,9 @@ pub fn read_tree(text: Str, researcher: Str) -> Reading fails Problem {
   file = entries.parse(text)
   var builder = Builder(file, text)
   if builder.records.is_empty() { fail Problem.nobody }
-  for entry in file.parts {
-    if entry.tag == "FAM" { builder.add_family(entry) }
-  }
+  families = file.parts.filter(it => it.tag == "FAM")
+  for family in families { builder.note_step_parents(family) }
+  for family in families { builder.add_family(family) }
 
   unmatched: List<Id?> = List.filled(builder.records.size, none)
   _ = descent.rank_by_descent(builder.records, unmatched) catch found {
@@ -54,12 +55,23 @@ type Builder {
   // Those whose own records name each family, by its label, as a child or as a partner in it.
   children: Map<Text, List<Id>> = Map(),
   partners: Map<Text, List<Id>> = Map(),
-  // A child, the label of a family, and a parent in it whom they weren't born to.
-  not_by_birth: Map<(Id, Text, Role), Tie> = Map(),
+  // What a child's own record says of the parents in a family, by the child and its label.
+  own_marks: Map<(Id, Text), List<Mark>> = Map(),
+  // A child, and the man, woman or couple whom a mark in any family calls their step-parents.
+  step_parents: Set<(Id, Parents)> = Set(),
   warnings: List<Text> = [],
 }
 
-type Tie = birth | upbringing | disproven
+// A husband and a wife, either of whom may be missing.
+type Parents = (Id?, Id?)
+
+// Those of the two whom a mark is about.
+fn concerned(parents: Parents, about: Role?) -> Parents {
+  match about else return parents {
+    :father => (parents.0, none)
+    :mother => (none, parents.1)
+  }
+}
 
 fn Builder.new(file: Entry, text: Str) -> Builder {
   var builder = Builder { shared: people.shared_texts(file, text) }
@@ -85,37 +97,36 @@ fn Builder.note_family(edit self, id: Id, part: Entry) {
         @records[id].notes.push("Parentage challenged")
       }
 
-      tie = tie_of(part)
-      if tie == :birth { return }
-      for role in Role.all { @not_by_birth[(id, label, role)] = tie }
+      @own_marks.get_or_insert((id, label), []) += marks_on(part)
     }
     "ADOP" => {
-      family = part.part("FAMC") else return
-      adopters: List<Role> = match family.value_of("ADOP") {
-        "HUSB" => [:father]
-        "WIFE" => [:mother]
-        else => [:father, :mother]
-      }
-
-      for role in adopters {
-        @not_by_birth[(id, Text(family.value.trim()), role)] = :upbringing
-      }
+      link = part.part("FAMC") else return
+      @own_marks.get_or_insert((id, Text(link.value.trim())), []).push(ties.mark_of_adoption(link))
     }
     else => {}
   }
 }
 
-// `link` is the line that joins a child to a family, from either end.
-fn tie_of(link: Entry) -> Tie {
-  if link.value_of("STAT").lower_ascii() == "disproven" { return :disproven }
-  tie_named(link.value_of("PEDI"))
+// The marks at both ends of a child's link to a family. `links` are the family's lines about them.
+fn Builder.marks_of(self, child: Id, family: Entry, links: [Entry]) -> List<Mark> {
+  (@own_marks.get((child, family.label)) else []) + links.flat_map(marks_on)
 }
 
-fn tie_named(pedigree: Str) -> Tie {
-  match pedigree.lower_ascii() {
-    "" | "birth" | "natural" | "biological" | "unknown" => :birth
-    else => :upbringing
+// A file may have a step-parent and the child in a second family, which doesn't repeat the mark.
+fn Builder.note_step_parents(edit self, family: Entry) {
+  for child, links in @children_in(family) {
+    for mark in @marks_of(child, family, links) {
+      if mark.tie == :step {
+        @step_parents.add((child, concerned(@couple_in(family), mark.parent)))
+      }
+    }
   }
+}
+
+fn Builder.step_marks(self, child: Id, parents: Parents) -> List<Mark> {
+  [none, some(Role.father), some(Role.mother)]
+    .filter(about => @step_parents.has((child, concerned(parents, about))))
+    .map(parent => Mark { parent, tie: :step })
 }
 
 fn Builder.add_family(edit self, family: Entry) {
@@ -124,26 +135,20 @@ fn Builder.add_family(edit self, family: Entry) {
   if husband is some(id) { @add_partner(id, wife, family, marriage_at) }
   if wife is some(id) and wife != husband { @add_partner(id, husband, family, marriage_at) }
 
-  for (child, link) in @children_in(family) {
-    @records[child].notes += people.remarks_in(link, @shared)
+  for child, links in @children_in(family) {
+    @records[child].notes += links.flat_map(link => people.remarks_in(link, @shared))
     if husband is none and wife is none {
       @records[child].notes += people.family_notes(family, none, @shared)
         .map(note => "Of the parents: {note}")
     }
 
-    // Some programs mark a step-parent here, with tags of their own.
-    for (role, named, tag) in [(Role.father, husband, "_FREL"), (Role.mother, wife, "_MREL")] {
+    marks = @marks_of(child, family, links) + @step_marks(child, (husband, wife))
+    for (role, named) in [(Role.father, husband), (Role.mother, wife)] {
       parent = named else continue
-      ties = [
-        @not_by_birth.get((child, family.label, role)) else Tie.birth,
-        tie_of(link),
-        tie_named(link.value_of(tag)),
-      ]
       name = @records[parent].name()
-      tie = ties.first_where(it => it != :birth) else Tie.birth
-      match tie {
+      match tie_to(role, marks) {
         :birth => @add_parent(child, role, parent)
-        :upbringing => @records[child].notes.push("Brought up by {name}")
+        :upbringing | :step => @records[child].notes.push("Brought up by {name}")
         :disproven => @records[child].notes.push("Not the child of {name}, which was disproven")
       }
     }
@@ -151,7 +156,7 @@ fn Builder.add_family(edit self, family: Entry) {
 }
 
 // A partner whom the family leaves out may still name it in their own record.
-fn Builder.couple_in(self, family: Entry) -> (Id?, Id?) {
+fn Builder.couple_in(self, family: Entry) -> Parents {
   (husband, wife) = (@ids.get(family.value_of("HUSB")), @ids.get(family.value_of("WIFE")))
   claimants = @partners.get(family.label) else return (husband, wife)
   others = claimants.filter(id => id != husband and id != wife)
@@ -161,15 +166,14 @@ fn Builder.couple_in(self, family: Entry) -> (Id?, Id?) {
   )
 }
 
-// Each child, with the family's line about them, which is blank if it leaves them out.
-fn Builder.children_in(self, family: Entry) -> List<(Id, Entry)> {
-  lines = family.parts.filter(part => part.tag == "CHIL")
-  var found = lines.filter_map(line => @ids.get(line.value.trim()).map(id => (id, line)))
-  claimants = @children.get(family.label) else return found
-  for id in claimants {
-    if not found.any(it => it.0 == id) { found.push((id, Entry { tag: "CHIL" })) }
+// Each child, with the family's lines about them, of which there are none if it leaves them out.
+fn Builder.children_in(self, family: Entry) -> Map<Id, List<Entry>> {
+  var found = Map<Id, List<Entry>>()
+  for link in family.parts.filter(part => part.tag == "CHIL") {
+    found.get_or_insert(@ids.get(link.value.trim()) else continue, []).push(link)
   }
 
+  for id in @children.get(family.label) else [] { _ = found.get_or_insert(id, []) }
   found
 }
 

@@ -227,6 +227,28 @@ test "whatever else a file says, whoever it marks as a step-parent isn't a birth
   expect read_tree(file, "").tree.records[3].parent(role) is none
 }
 
+test "a step mark on a couple holds for that couple, and not for one of them with someone else" {
+  (again, father, mother) = each<(Text, Id?, Id?)>(
+    (family("G", "D", "M", "A"), none, none),
+    (person("N", "Norman") + family("G", "N", "M", "A"), some(4), some(1)),
+  )
+  marks = [Marked { parent: none, relation: :step, is_in_child: true, is_apart: false }]
+  sandy = read_tree(with_sandy(marks) + again, "").tree.records[3]
+  expect sandy.father == father and sandy.mother == mother
+}
+
+test "a father who adopts his own child in another family is still the father" {
+  file = household + family("F", "D", "M", "J") + "2 _FREL Adopted\n" + family("G", "D", "X", "J")
+  expect read_tree(file, "").tree.records[2].father == 0
+}
+
+test "a natural mother outranks an adoption by both, but not a link that's been disproven" {
+  (rest, mother) = each(("1 ADOP\n2 FAMC @F@", some(1)), ("1 FAMC @F@\n2 STAT disproven", none))
+  file = household + rest + "\n" + family("F", "D", "M", "J") + "2 _MREL Natural"
+  janet = read_tree(file, "").tree.records[2]
+  expect janet.father is none and janet.mother == mother
+}
+
 test "a man who's listed as a wife isn't made a mother" {
   reading =
     read_tree(person("N", "Neil", rest: "1 SEX M") + household + family("F", "X", "N", "J"), "")
