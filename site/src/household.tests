@@ -243,3 +243,18 @@ test "a mother is still the mother when her husband adopts her child" {
   expect family_of(tab, 0) == ["Mother Ann Beaton (no dates) Ann"]
   expect facts_of(tab, 0)[1..] == ["Note Brought up by Hugh Ross Ann"]
 }
+
+test "the children of a family that names no parents each have a note of the others" {
+  anns = donald()
+    + "0 @A@ INDI\n1 NAME Angus /MacLeod/\n0 @E@ INDI\n1 NAME Effie /MacLeod/\n"
+    + "0 @F@ FAM\n1 CHIL @D@\n1 CHIL @A@\n1 CHIL @E@\n"
+  tab = with_donald(anns, donald() + "0 @F@ FAM\n1 CHIL @D@\n")
+  expect facts_of(tab, 0)[1..] == ["Note Brothers and sisters: Angus MacLeod, Effie MacLeod Ann"]
+  lines = download(tab).lines().map(it => Text(it))
+  expect lines.count(it => it.ends_with(" INDI")) == 3 and not lines.any(it => it.ends_with(" FAM"))
+  expect lines.filter(it => it.starts_with("1 NOTE")) == [
+    "1 NOTE Ann: Brothers and sisters: Angus MacLeod, Effie MacLeod",
+    "1 NOTE Ann: Brothers and sisters: Donald MacLeod, Effie MacLeod",
+    "1 NOTE Ann: Brothers and sisters: Donald MacLeod, Angus MacLeod",
+  ]
+}
