@@ -492,6 +492,39 @@ test "a note on a child's line is the child's, as are those of a family with no 
     == [[], [], ["Of the parents: Orphans (family)"]]
 }
 
+type Listing = absent | in_family | in_own_record | at_both_ends | twice | disproven
+
+// X is a label that the file has no record for.
+test "any two children of a family stay connected, by a parent or else by a note" (
+  children: [Listing],
+) {
+  heads = each("", "1 HUSB @X@\n", "1 HUSB @D@\n", "1 WIFE @M@\n")
+  var own = "", joint = "0 @F@ FAM\n{heads}"
+  for at, listing in children {
+    own += person("C{at}", "Child{at} /Ross/")
+    if listing is :in_own_record | :at_both_ends { own += "1 FAMC @F@\n" }
+    if listing == :disproven { own += "1 FAMC @F@\n2 STAT disproven\n" }
+    if listing is :in_family | :at_both_ends | :twice { joint += "1 CHIL @C{at}@\n" }
+    if listing == :twice { joint += "1 CHIL @C{at}@\n" }
+  }
+
+  records = read_tree(own + household + joint, "").tree.records
+  expect records.size == children.size + 3
+  has_parent = heads.contains("@D@") or heads.contains("@M@")
+  members =
+    List.filled_by(children.size, at => at).filter(at => children[at] is not (:absent | :disproven))
+  for at, child in records[..children.size] {
+    expect (child.father is not none or child.mother is not none)
+      == (has_parent and members.has(at))
+    notes = child.notes.filter_map(
+      note => note.strip_prefix("Brothers and sisters: ").map(it => Text(it))
+    )
+    named = notes.flat_map(note => note.split_text(", ").list().map(it => Text(it)))
+    owed = members.filter(other => other != at and members.has(at) and not has_parent)
+    expect notes.size <= 1 and named.sorted() == owed.map(other => "Child{other} Ross").sorted()
+  }
+}
+
 test "what an event was, and what caused it, are kept" {
   rest = each(
     ("1 EVEN\n2 TYPE Enlisted\n2 DATE 1803", "Event: Enlisted, 1803"),
