@@ -43,6 +43,7 @@ A step, foster, adoptive or disproven parent is a note, such as "Brought up by H
 - **A mark about a parent counts the same in the child's record as in the family's.** Of two that disagree, the one that says it wasn't by birth counts.
 - **A mark about one parent outranks a mark about both,** so a `Natural` mother is the mother though the child is `adopted`. "Unknown" is no mark. A link that's been disproven stays so, whatever kind of link it's said to be.
 - **Nobody whom a file marks as a step-parent is read as that child's birth parent,** even from another family in that file. A mark on a couple doesn't say which is the step-parent, so it doesn't follow either into a family without the other.
+- **Each child of a family that names no parents has a note of the others,** such as "Brothers and sisters: Angus MacLeod, Effie MacLeod", apart from any child whose link is disproven. No parents are invented, so nobody is proposed through such a family.
 
 ## Marriages and burials
 

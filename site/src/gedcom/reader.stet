@@ -134,6 +134,7 @@ fn Builder.add_family(edit self, family: Entry) {
   marriage_at = @add_marriage(husband, wife, family)
   if husband is some(id) { @add_partner(id, wife, family, marriage_at) }
   if wife is some(id) and wife != husband { @add_partner(id, husband, family, marriage_at) }
+  if husband is none and wife is none { @note_siblings(family) }
 
   for child, links in @children_in(family) {
     @records[child].notes += links.flat_map(link => people.remarks_in(link, @shared))
@@ -152,6 +153,23 @@ fn Builder.add_family(edit self, family: Entry) {
         :disproven => @records[child].notes.push("Not the child of {name}, which was disproven")
       }
     }
+  }
+}
+
+// With no parent to link them, nothing else would say that the children belong together.
+fn Builder.note_siblings(edit self, family: Entry) {
+  var names = Map<Id, Text>()
+  for child, links in @children_in(family) {
+    if not ties.is_disproven(@marks_of(child, family, links)) {
+      names[child] = @records[child].name()
+    }
+  }
+
+  if names.size < 2 { return }
+  for at, child in names.keys() {
+    var others = names.values()
+    _ = others.remove(at)
+    @records[child].notes.push("Brothers and sisters: {others.join(", ")}")
   }
 }
 
