@@ -258,3 +258,18 @@ test "the children of a family that names no parents each have a note of the oth
     "1 NOTE Ann: Brothers and sisters: Donald MacLeod, Angus MacLeod",
   ]
 }
+
+test "an at sign is shown once and downloaded twice, however often the tree is loaded" {
+  tab = with_donald(donald(rest: "1 NOTE Write to ann@@example.org\n"), donald())
+  expect facts_of(tab, 0)[1..] == ["Note Write to ann@example.org Ann"]
+  file = download(tab)
+  expect file.contains("\n1 NOTE Ann: Write to ann@@example.org\n")
+
+  tab.click("Start over")
+  tab.click("Clear them")
+  load(tab, "first", "Joined.ged", file)
+  load(tab, "second", "Neil.ged", donald())
+  tab.click("Compare the trees")
+  tab.click("Same person")
+  expect facts_of(tab, 0).has("Note Ann: Write to ann@example.org Ann and Neil")
+}
