@@ -551,6 +551,17 @@ test "a by-name, an age, an address and a regiment are kept" {
   expect notes_in(person("D", "Donald", rest: rest) + person("M", "Mary"))[0] == [note]
 }
 
+test "a doubled at sign is read as one, wherever it's written" {
+  (rest, note) = each(
+    ("1 RESI\n2 EMAIL ann@@example.org", "Residence: ann@example.org"),
+    ("1 SOUR Letter\n2 PAGE ann@@example.org", "Source: Letter, ann@example.org"),
+    ("1 NOTE ann@\n2 CONC @example.org", "ann@example.org"),
+    ("1 NOTE @@N@@\n0 @N@ NOTE Another note", "@N@"),
+    ("1 NOTE @N@\n0 @N@ NOTE @@@@ ann@example.org", "@@ ann@example.org"),
+  )
+  expect notes_in(person("D", "Donald", rest: rest)) == [[note]]
+}
+
 test "a sex is read however it's spelled" {
   (written, sex) =
     each(("f", record.Sex.female), ("Male", record.Sex.male), ("U", record.Sex.unknown))

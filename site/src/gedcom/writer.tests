@@ -332,3 +332,53 @@ test "any words come through a program that trims each line" (lengths: [u8]) {
   expect lines.all(it => it.size <= 255)
   expect lines.map(it => it.trim_prefix("0 NOTE").trim_prefix("1 CONC").trim()).join("") == text
 }
+
+table Piece | text: Str {
+  at        | "@"
+  word      | "ann"
+  spaced    | "@ @"
+  label     | "@S1@"
+  new_line  | "@\n@"
+  long_run  | "@@@@@@@@@@@@@@@@@@@@@@@@@@@@@@@@@@@@@@@@@@@@@@@@@@@@@@@@@@@@@@@@@@@@@@@@@@@@@@@@@"
+}
+
+// The lines that have a single at sign, other than in a label or a pointer.
+fn lines_with_single_at(file: Str) -> List<Text> {
+  file.lines().map(it => Text(it)).filter(it => {
+    words = it.split(' ').list()
+    is_pointer = words is [_, tag, value]
+      and tag is "SUBM" | "SOUR" | "NOTE" | "FAMC" | "FAMS" | "HUSB" | "WIFE" | "CHIL"
+      and file.contains("\n0 {value} ")
+    not is_pointer and words[2..].join(" ").replace("@@", "").has('@')
+  })
+}
+
+test "every at sign in any text is doubled on its own line, and reads back as it was" (
+  first: Piece,
+  rest: [Piece],
+) {
+  text = first.text + rest.map(it => it.text).join("")
+  john = Record { ..man("John", born: text), birthplace: text, occupation: text, notes: [text] }
+  tree = archive.Tree { researcher: text, records: [john], source_notes: [text] }
+  file = write_tree(Merge(families.archive_of_trees(tree, archive.Tree {
+    researcher: "Calum",
+    records: [],
+  })))
+
+  expect lines_with_single_at(file) == [] and file.lines().all(it => it.size <= 255)
+
+  again = read_tree(file, "").tree
+  expect Record { ..again.records[0], notes: john.notes } == john
+  expect again.records[0].notes.has("{text}: {text}") and again.researcher == "{text} and Calum"
+}
+
+test "a date's calendar isn't text, and keeps its single at signs" {
+  (born, written) = each(
+    ("@#DJULIAN@ 12 MAR 1730", "@#DJULIAN@ 12 MAR 1730"),
+    ("ABT @#DFRENCH R@ 12", "ABT @#DFRENCH R@ 12"),
+    ("BET @#DJULIAN@ 1730 AND @#DJULIAN@ 1731", "BET @#DJULIAN@ 1730 AND @#DJULIAN@ 1731"),
+    ("INT @#DJULIAN@ 1730 (ann@example.org)", "INT @#DJULIAN@ 1730 (ann@@example.org)"),
+  )
+  file = write_tree(Merge(archive_of([man("John", born: born)], [])))
+  expect file.contains("\n2 DATE {written}\n") and read_tree(file, "").tree.records[0].born == born
+}
