@@ -127,6 +127,7 @@ Also only tested are the search for a first ancestor, the order of proposals, ti
 - Pictures are left out, and so is a program's own bookkeeping, which gedcom/people.stet lists.
 - A file may be in UTF-8 or UTF-16, or in ANSEL, MACINTOSH or IBMPC if its header says so. Anything else is read as Windows-1252.
 - GEDCOM names a child's two parents as a couple, so the download does too. Where neither tree has them as one, a note on the family says so.
+- An @ in text is shown once and downloaded twice, as GEDCOM 5.5.1 asks. A date's calendar, as in `@#DJULIAN@`, isn't text.
 - A large tree's chart shows the nearest relatives of whoever you're looking at. People lists everyone.
 
 ## The code

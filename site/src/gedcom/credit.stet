@@ -19,6 +19,7 @@ pub spec fn cites(entry: Entry, side: Side, label: Str, text: Str) -> Bool {
   opaque
   [page] = entry.parts else return false
   entry.tag == "SOUR"
+    and entry.is_pointer
     and entry.value == label_of(side)
     and page.tag == "PAGE"
     and (page.value == "{label}: {text}"
@@ -189,8 +190,10 @@ pub spec fn is_family_of(entry: Entry, work: Merge, husband: Id, wife: Id) -> Bo
   [him, her, ..] = entry.parts else return false
   entry.tag == "FAM"
     and him.tag == "HUSB"
+    and him.is_pointer
     and him.value == "@I{husband + 1}@"
     and her.tag == "WIFE"
+    and her.is_pointer
     and her.value == "@I{wife + 1}@"
     and are_marriage_lines(entry.parts.filter(part => part.tag == "MARR"), work, husband, wife)
 }
@@ -222,7 +225,7 @@ pub spec fn is_source_of(entry: Entry, work: Merge, side: Side) -> Bool {
 
 pub spec fn points_to_note(part: Entry, notes: [Version], side: Side) -> Bool {
   opaque
-  part.tag == "NOTE" and part.parts.is_empty() and any at in 0..notes.size {
+  part.tag == "NOTE" and part.is_pointer and part.parts.is_empty() and any at in 0..notes.size {
     part.value == "@N{at + 1}@" and notes[at].credit.includes(side)
   }
 }

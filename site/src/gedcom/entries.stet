@@ -5,7 +5,9 @@
 const max_level = 99
 const max_value_bytes = 200
 
-pub data Entry { label: Text = "", tag: Text, value: Text = "", parts: List<Entry> = [] }
+// A value is text, unless it points to a label. A file doubles each at sign in text, and an Entry
+// doesn't.
+pub data Entry { label: Text = "", tag: Text, value: Text = "", is_pointer: Bool = false, parts: List<Entry> = [] }
 
 pub fn Entry.part(self, tag: Str) -> read Entry? { @parts.first_where(part => part.tag == tag) }
 
@@ -18,12 +20,7 @@ pub fn Entry.values_of(self, tag: Str) -> List<Text> {
 
 // The label that this line points to, if its value is one.
 pub fn Entry.pointer(self) -> Text? {
-  value = @value.trim()
-  if value.starts_with("@") and value.ends_with("@") and not value.starts_with("@@") {
-    value
-  } else {
-    none
-  }
+  if @is_pointer { @value.trim() } else { none }
 }
 
 // Returns an entry whose parts are the file's records. Lines that make no sense are skipped.
@@ -47,8 +44,17 @@ pub fn parse(text: Str) -> Entry {
 fn close_down_to(edit open: List<Entry>, level: Int) {
   while open.size > level + 1 {
     finished = open.remove(open.size - 1)
-    open[open.size - 1].parts.push(finished)
+    open[open.size - 1].parts.push(unescaped(finished))
   }
+}
+
+// This waits for the whole value, since a line may have been folded between two at signs.
+fn unescaped(take entry: Entry) -> Entry {
+  if not entry.value.has('@') { return entry }
+  value = entry.value.trim()
+  entry.is_pointer = value.starts_with("@") and value.ends_with("@") and not value.starts_with("@@")
+  if not entry.is_pointer { entry.value = entry.value.replace("@@", "@") }
+  entry
 }
 
 fn parse_line(line: Str) -> (Int, Entry)? {
@@ -76,7 +82,7 @@ fn add_entry(edit file: Text, entry: Entry, level: Int) {
   }
 
   // A reader takes a carriage return for the end of a line too.
-  value = entry.value.replace("\r\n", "\n").replace("\r", "\n")
+  value = escaped(entry).replace("\r\n", "\n").replace("\r", "\n")
   for line in value.split('\n') {
     var rest: Str = line
     loop {
@@ -93,13 +99,34 @@ fn add_entry(edit file: Text, entry: Entry, level: Int) {
   for part in entry.parts { add_entry(edit file, part, level + 1) }
 }
 
+fn escaped(entry: Entry) -> Text {
+  if entry.is_pointer { return entry.value }
+  var text = "", rest: Str = entry.value
+
+  // A date's calendar, as in "@#DJULIAN@ 1730", isn't text.
+  while entry.tag == "DATE"
+      and rest.cut_text("@#") is (before, some(opened))
+      and opened.cut('@') is (calendar, some(after)) {
+    text += "{before.replace("@", "@@")}@#{calendar}@"
+    rest = after
+  }
+
+  text + rest.replace("@", "@@")
+}
+
 // Many programs trim each line, so a long one is folded inside a word if it can be.
 fn first_piece(text: Str) -> Str {
   if text.size <= max_value_bytes { return text }
   for limit in reverse max_value_bytes / 2..=max_value_bytes {
-    piece = text.first_bytes(limit)
+    piece = piece_within(text, limit)
     if not piece.ends_with(" ") and not text[piece.size..].starts_with(" ") { return piece }
   }
 
-  text.first_bytes(max_value_bytes)
+  piece_within(text, max_value_bytes)
+}
+
+// A doubled at sign stays on one line.
+fn piece_within(text: Str, limit: Size) -> Str {
+  piece = text.first_bytes(limit)
+  if piece.replace("@@", "").ends_with("@") { piece.trim_suffix("@") } else { piece }
 }

@@ -39,7 +39,7 @@ pub fn source_notes(file: Entry, shared: Shared) -> List<Text> {
   for source in file.parts {
     if source.tag != "SOUR" { continue }
     name = shared_text(shared, source.label) else continue
-    notes += details_in(source, name, shared).map(note => note.replace("@@", "@"))
+    notes += details_in(source, name, shared)
   }
 
   notes
@@ -51,7 +51,7 @@ fn details_in(entry: Entry, name: Str, shared: Shared) -> List<Text> {
     // What's under these is about a picture, the file's bookkeeping or another source.
     if part.tag is "OBJE" | "CHAN" | "SOUR" { continue }
     own = part.value.trim()
-    said = shared_text(shared, own) else own
+    said = shared_text(shared, part.pointer() else "") else own
     (heading, text) = match part.tag {
       "TEXT" => ("Transcript of", Text(own))
       "NOTE" | "SNOTE" => ("Note on", said)

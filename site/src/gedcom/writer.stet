@@ -129,7 +129,7 @@ fn family_entry(work: Merge, label: Str, husband: Id?, wife: Id?, children: [Id]
 
   members = partner_line("HUSB", husband)
     + partner_line("WIFE", wife)
-    + children.map(id => line("CHIL", person_label(id)))
+    + children.map(id => pointer("CHIL", person_label(id)))
   (some(him), some(her)) = (husband, wife) else return Entry { label, tag: "FAM", parts: members }
 
   // GEDCOM names a child's two parents as husband and wife, whether or not they were.
@@ -147,7 +147,7 @@ fn family_entry(work: Merge, label: Str, husband: Id?, wife: Id?, children: [Id]
 }
 
 fn partner_line(tag: Str, partner: Id?) -> List<Entry> {
-  [line(tag, person_label(partner else return []))]
+  [pointer(tag, person_label(partner else return []))]
 }
 
 fn marriage_lines(work: Merge, husband: Id, wife: Id) -> List<Entry> {
@@ -160,6 +160,10 @@ fn marriage_lines(work: Merge, husband: Id, wife: Id) -> List<Entry> {
 }
 
 fn line(tag: Str, value: Str, parts: [Entry] = []) -> Entry { Entry { tag, value, parts } }
+
+fn pointer(tag: Str, label: Str, parts: [Entry] = []) -> Entry {
+  Entry { tag, value: label, is_pointer: true, parts }
+}
 
 fn person_label(id: Id) -> Text { "@I{id + 1}@" }
 
@@ -179,7 +183,7 @@ fn front_matter(work: Merge) -> List<Entry> {
 
   head = line("HEAD", "", parts: [
     line("SOUR", "TWO_FAMILY_TREES"),
-    line("SUBM", "@U1@"),
+    pointer("SUBM", "@U1@"),
     line("GEDC", "", parts: [line("VERS", "5.5.1"), line("FORM", "LINEAGE-LINKED")]),
     line("CHAR", "UTF-8"),
   ])
@@ -204,7 +208,7 @@ fn note_pointers(notes: [Version], side: Side) -> List<Entry> {
 
   var pointers = List<Entry>()
   for at, note in notes {
-    if note.credit.includes(side) { pointers.push(line("NOTE", note_label(at))) }
+    if note.credit.includes(side) { pointers.push(pointer("NOTE", note_label(at))) }
   }
 
   pointers
@@ -287,7 +291,7 @@ fn person_entry(work: Merge, id: Id, memberships: [Membership]) -> Entry {
   proved require work.archive().has(id)
   claim is_entry_of(result, work, id)
 
-  families = memberships.map(it => line(if it.is_child { "FAMC" } else { "FAMS" }, it.family))
+  families = memberships.map(it => pointer(if it.is_child { "FAMC" } else { "FAMS" }, it.family))
   prove every part in families { is_true_of(part, work, id) }
   (facts, notes, spouses) = (fact_lines(work, id), signed_notes(work, id), cite_spouses(work, id))
   (fathers, mothers) = (cite_parents(work, id, :father), cite_parents(work, id, :mother))
@@ -392,7 +396,7 @@ fn cite(credit: Credit, label: Str, text: Str, aside: Str? = none) -> List<Entry
   }
 
   page = if aside is some(why) { "{label} ({why}): {text}" } else { "{label}: {text}" }
-  sides_of(credit).map(side => line("SOUR", source_label(side), parts: [line("PAGE", page)]))
+  sides_of(credit).map(side => pointer("SOUR", source_label(side), parts: [line("PAGE", page)]))
 }
 
 fn cite_fact(work: Merge, id: Id, fact: Fact) -> List<Entry> {
