@@ -130,6 +130,41 @@ test "work from when marriages and burials were notes opens with its choices and
   ]
 }
 
+// The button once joined these, though it would leave them now: two men called Living, two Johns
+// who were born before baptisms 19 years apart, and an infant and his brother's other record.
+const trees_joined_rashly = """
+  \{"trees":\{"first_researcher":"Ann","second_researcher":"Neil","records":[
+  \{"given":"Living","sex":"male"},
+  \{"given":"John","born":"BEF 1814","baptized":"1814","notes":["Birth: 1813"]},
+  \{"given":"Neil","born":"1816","died":"1817","father":0},
+  \{"given":"Neil","born":"ABT 1819","father":0},
+  \{"given":"Living","sex":"male"},
+  \{"given":"John","born":"BEF 1833","baptized":"1833"},
+  \{"given":"Neil","born":"ABT 1819","father":4}
+  ],"first_size":4}}
+  """
+
+const rash_decisions = """
+  \{"save":\{"trees":"t","number":2,"decisions":[
+  [\{"first":0,"second":4},\{"same":[]}],
+  [\{"first":1,"second":5},\{"same":[]}],
+  [\{"first":2,"second":6},\{"same":[]}]]}}
+  """
+
+test "saved work opens with the same people joined, however they'd be weighed now" {
+  tab = open_tab("/")
+  put(tab, "t", trees_joined_rashly)
+  put(tab, "s", rash_decisions)
+  tab.reload()
+  expect decisions_shown(tab) == [
+    "Joined Living (no dates) Living (no dates)",
+    "Joined John (b. bef. 1814) John (b. bef. 1833)",
+    "Joined Neil (1816–1817) Neil (b. c.1819)",
+  ]
+  tab.click(steps.card(1))
+  expect tab.texts(css(".facts li")).has("Note Birth: 1813 Ann")
+}
+
 test "saved work that breaks a rule isn't opened, and new work can take its place" {
   set_time_limit(120s)
   wrong = each(`"second":0`, `"second":22`, `"second":99`, "")
