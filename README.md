@@ -63,8 +63,8 @@ A match is only a link between two records. The joined tree is worked out from t
 
 The proofs hold for any trees and any decisions, but they leave three gaps:
 
-- **They begin once a file has been read.** Reading it is only tested, and a few links and details are lost or misread there. REVIEWS.md lists those that are known.
-- **They don't say that a match is right.** Weighing names, dates and relatives is only tested. That's what decides whether a pair is Strong, could be one person or is a generation apart, and whether two versions conflict. A Strong match can be two brothers.
+- **They begin once a file has been read.** Reading it is only tested, and a few links and details are lost or misread there. Those that are known are under Known limits.
+- **They don't say that a match is right.** Weighing names, dates and relatives is only tested. That's what decides whether a pair is Strong, could be one person or is a generation apart, and whether two versions conflict. A Strong match can still be two brothers.
 - **They stop short of what you see.** What the page shows is only tested, and so is the text that it saves or downloads. So is the step from your click or key to the rules: which pair was on the screen, what was ticked, and what was put off.
 
 ### Matches
@@ -113,22 +113,55 @@ Also only tested are the search for a first ancestor, the order of proposals, ti
 - Ticks on a pair that isn't yet joined, and the order that Later gives, last until a reload.
 - If two tabs answer before either has heard of the other, the work that has gone further is kept, or either if they're level. Joining the Strong matches counts as one step. Every tab then warns, even after a reload, until that's dismissed.
 - Work that an earlier version of the page saved moves into the database at the next answer, and its old copy is removed once the new one is on the disk.
-- Saved work keeps its trees as they were read when they were loaded. So in work from before marriages and burials were facts, they're still notes. To have the trees read afresh, start over.
+- Saved work keeps its trees as they were read when they were loaded. So in work from before marriages and burials were facts, they're still notes, and a stepfather who was read as the father still is. To have the trees read afresh, start over.
 - Duplicates within one tree can't be merged by hand either. Mend those in the program that the tree came from.
 - While a joined person's two records name mothers who haven't been matched or chosen between, that person has neither, and both are drawn dotted. Fathers are treated the same way.
 - A parent who was set aside still counts when looking for a loop, so that the choice can always be changed.
 - Until a conflicting fact is settled, the first tree's version is shown and downloaded, with the other marked as in conflict. Of two spellings, the first tree's is kept unless you tick the other.
 - Two records share a given name if the first of either is among the other's, in any form, so "Angus" is proposed for "John Angus". Titles and initials aren't later names. A later name weighs 1 where a first name weighs 2, and counts for relatives and namesakes too. The search for a first ancestor pairs people by first names alone.
 - "About" means three years each way, and an estimated, calculated or doubted date is an "about" date too. Two that overlap fit. One is fuller only if it lies within the other, and otherwise the first tree's is kept unless you tick the other.
-- Places are compared between their commas, so "Kilmuir, Skye" fits "Skye" and "New Glasgow" conflicts with "Glasgow". The page has no map, so "Inverness, Cape Breton" fits "Inverness".
-- By-names, ages and whatever else has no field become notes, under any tag. So does every note and source under a person or a family. A family's go to both partners, or to the children if it names neither.
+- Places are compared between their commas, so "Kilmuir, Skye" fits "Skye" and "New Glasgow" conflicts with "Glasgow". Words such as "Isle", "Parish" and "County" are ignored. The page has no map, so "Inverness, Cape Breton" fits "Inverness".
+- By-names, ages and other details that have no field become notes, as do the notes and sources under a person or a family, but for those under Known limits. A family's go to both partners, or to the children if it names neither.
 - A citation gives its source's title, author and publisher, and then its own page and transcript, with no part twice. Two that read the same are one citation. A source with none of those three names goes by its label and a checksum of its file, so that it isn't taken for the other researcher's.
 - A source's own transcripts, notes, repositories and call numbers are in the download once, as notes that name the source and who supplied them. The page doesn't show them. A source that nothing cites is left out, and of a repository only the name is kept.
 - Pictures are left out, and so is a program's own bookkeeping, which gedcom/people.stet lists.
-- A file may be in UTF-8 or UTF-16, or in ANSEL, MACINTOSH or IBMPC if its header says so. Anything else is read as Windows-1252.
+- A file may be in UTF-8, in UTF-16 with a byte order mark, or in ANSEL, MACINTOSH or IBMPC if its header says so. Anything else is read as Windows-1252.
 - GEDCOM names a child's two parents as a couple, so the download does too. Where neither tree has them as one, a note on the family says so.
 - An @ in text is shown once and downloaded twice, as GEDCOM 5.5.1 asks. A date's calendar, as in `@#DJULIAN@`, isn't text.
 - A large tree's chart shows the nearest relatives of whoever you're looking at. People lists everyone.
+
+## Known limits
+
+These are left as they are. REVIEWS.md has an input for most of them.
+
+**Matching**
+
+- Brothers or sisters can be Strong if each tree has just one of them: Robina and Rosina, Major John and Major Angus, John Angus and John Murdo, Norman II and Norman III, or a child who died and the next to get his name.
+- A man with no dates can be proposed as, and joined to, his own wife's son, with no objection.
+- A baptism is always taken for an infant's, so a man who was baptized as an adult may never be proposed.
+- Dates such as `04/05/1814`, `Bet. 1813-1815` and `Q2 1814` can't be read. Only for a birth does the evidence say so, or the match stop being Strong.
+
+**Conflicts**
+
+- Donald II and Donald III raise no conflict, and nor do Prince Edward Island and Prince Edward County. "After 1841" and "after 1851" do, though both can be true.
+- With thousands of conflicts, their panel takes seconds to open and to answer.
+
+**Reading a file**
+
+- A damaged file loads with no warning: one that's cut off, two that are pasted together, or a note that runs on with no `CONT`.
+- UTF-16 with no byte order mark isn't read.
+- These are lost: a shared note's own source, a citation's date, web address and rating, an unknown tag that only says `Y`, and a part of a name that its text happens to contain, as Colin does "Col".
+- A name with no slashes is all given name, and a suffix goes before the surname, as in "John Jr. MacLeod".
+- A `FAMC` under a birth isn't read, so of two unmarked families the first in the file gives the parents, with a warning.
+- A child who's marked as adopted by both has neither as a birth parent, even if the adoption names only one, unless the other is marked as natural.
+- A step mark holds only for its own file. If the other researcher has that man as the father, he's the father in the joined tree, credited to them.
+- A couple who are both `HUSB` aren't linked, and lose their marriage with no warning.
+
+**The download**
+
+- The order of children and of marriages isn't kept.
+- Two partners with no sex and no children may change places as husband and wife.
+- Someone whose parents are still in question is linked to neither, with no warning.
 
 ## The code
 
@@ -136,7 +169,7 @@ Also only tested are the search for a first ancestor, the order of proposals, ti
 |-|-|
 | rules/ | Records, matches, decisions and the joined tree, with their claims. Start at merge.stet. marriages.stet has the rules for couples. |
 | evidence/ | Weighs and proposes matches, joins the Strong ones when asked, and finds conflicts and namesakes. |
-| gedcom/ | Reads and writes files. credit.stet says what the download has to credit. |
+| gedcom/ | Reads and writes files. ties.stet says who's a birth parent, and credit.stet says what the download has to credit. |
 | chart/ | Lays out the cards and lines. |
 | state/, views/ | The page's vars, and what it draws. saving.stet keeps the work in the browser. |
 
