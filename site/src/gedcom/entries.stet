@@ -7,7 +7,13 @@ const max_value_bytes = 200
 
 // A value is text, unless it points to a label. A file doubles each at sign in text, and an Entry
 // doesn't.
-pub data Entry { label: Text = "", tag: Text, value: Text = "", is_pointer: Bool = false, parts: List<Entry> = [] }
+pub data Entry {
+  label: Text = "",
+  tag: Text,
+  value: Text = "",
+  is_pointer: Bool = false,
+  parts: List<Entry> = [],
+}
 
 pub fn Entry.part(self, tag: Str) -> read Entry? { @parts.first_where(part => part.tag == tag) }
 

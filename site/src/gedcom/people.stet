@@ -195,7 +195,8 @@ fn remarks_about(subject: Str, entry: Entry, shared: Shared) -> List<Text> {
 
 fn read_remark(entry: Entry, shared: Shared) -> Text? {
   if entry.tag is not ("NOTE" | "SNOTE" | "SOUR") { return none }
-  name = shared.get(entry.pointer() else "") else ([Text(entry.value.trim())] + sources.name_parts(entry))
+  name = shared.get(entry.pointer() else "")
+    else ([Text(entry.value.trim())] + sources.name_parts(entry))
   transcripts = (entry.part("DATA")?.values_of("TEXT") else []) + entry.values_of("TEXT")
   text = join_once(name + [entry.value_of("PAGE")] + transcripts)
   if text.is_empty() { return none }
