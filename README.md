@@ -118,7 +118,7 @@ Also only tested are the search for a first ancestor, the order of proposals, ti
 - While a joined person's two records name mothers who haven't been matched or chosen between, that person has neither, and both are drawn dotted. Fathers are treated the same way.
 - A parent who was set aside still counts when looking for a loop, so that the choice can always be changed.
 - Until a conflicting fact is settled, the first tree's version is shown and downloaded, with the other marked as in conflict. Of two spellings, the first tree's is kept unless you tick the other.
-- Two records share a given name if the first of either is among the other's, in any form, so "Angus" is proposed for "John Angus". Titles and initials aren't later names. A later name weighs 1 where a first name weighs 2, and counts for relatives and namesakes too. The search for a first ancestor pairs people by first names alone.
+- Two records share a given name if the first of either is among the other's, in any form, so "Angus" is proposed for "John Angus". Initials, and the titles that name_forms.stet lists, aren't later names. A later name weighs 1 where a first name weighs 2, and counts for relatives and namesakes too. The search for a first ancestor pairs people by first names alone.
 - "About" means three years each way, and an estimated, calculated or doubted date is an "about" date too. Two that overlap fit. One is fuller only if it lies within the other, and otherwise the first tree's is kept unless you tick the other.
 - Places are compared between their commas, so "Kilmuir, Skye" fits "Skye" and "New Glasgow" conflicts with "Glasgow". Words such as "Isle", "Parish" and "County" are ignored. The page has no map, so "Inverness, Cape Breton" fits "Inverness".
 - By-names, ages and other details that have no field become notes, as do the notes and sources under a person or a family, but for those under Known limits. A family's go to both partners, or to the children if it names neither.
@@ -137,6 +137,7 @@ These are left as they are. REVIEWS.md has an input for most of them.
 **Matching**
 
 - Brothers or sisters can be Strong if each tree has just one of them: Robina and Rosina, Major John and Major Angus, John Angus and John Murdo, Norman II and Norman III, or a child who died and the next to get his name.
+- Only a proposal is a rival. A namesake in another family holds nothing back while there are relatives to follow, and the search weighs each person against only the three nearest in age.
 - A man with no dates can be proposed as, and joined to, his own wife's son, with no objection.
 - A baptism is always taken for an infant's, so a man who was baptized as an adult may never be proposed.
 - Dates such as `04/05/1814`, `Bet. 1813-1815` and `Q2 1814` can't be read. Only for a birth does the evidence say so, or the match stop being Strong.
