@@ -34,14 +34,14 @@ Once an ancestor is confirmed, and two or more Strong matches are proposed, the 
 - **A pair in which either record has no given name is never Strong.** A bare title, such as "Mrs", isn't a given name.
 - **The date of birth is from the first birth that has a date,** and the birthplace from the first that has a place. One that's marked as disproven, by `_PROOF` or `STAT`, doesn't count. Baptisms and deaths go the same way, and the rest are notes.
 - **A birth that's only "before" or "after" a date is weighed by the baptism,** if some of the year up to the baptism fits it. If the baptism is vague too, the match goes by the time that both allow.
-- **Where a date of birth can't be read, the evidence says so,** and the pair is never Strong, even if there's a baptism to go by.
+- **Where a date of birth can't be read, the evidence says so,** and the pair is never Strong, even if there's a baptism to go by. A baptism that can't be read doesn't stop a pair being Strong.
 
 ## Parents, brothers and sisters
 
 A step, foster, adoptive or disproven parent is a note, such as "Brought up by Hugh Ross", and isn't a birth parent.
 
 - **A mark about a parent counts the same in the child's record as in the family's.** Of two that disagree, the one that says it wasn't by birth counts.
-- **A mark about one parent outranks a mark about both,** so a `Natural` mother is the mother though the child is `adopted`. "Unknown" is no mark. A link that's been disproven stays so, whatever kind of link it's said to be.
+- **A mark about one parent outranks a mark about both,** so a `Natural` mother is the mother though the child is `adopted`. "Unknown" is no mark. A link that's been disproven stays a note, even beside "Natural".
 - **Nobody whom a file marks as a step-parent is read as that child's birth parent,** even from another family in that file. A mark on a couple doesn't say which is the step-parent, so it doesn't follow either into a family without the other.
 - **Each child of a family that names no parents has a note of the others,** such as "Brothers and sisters: Angus MacLeod, Effie MacLeod", apart from any child whose link is disproven. No parents are invented, so nobody is proposed through such a family.
 
@@ -132,13 +132,11 @@ Also only tested are the search for a first ancestor, the order of proposals, ti
 
 ## Known limits
 
-These are left as they are. REVIEWS.md has an input for most of them.
-
 **Matching**
 
-- Brothers or sisters can be Strong if each tree has just one of them: Robina and Rosina, Major John and Major Angus, John Angus and John Murdo, Norman II and Norman III, or a child who died and the next to get his name.
-- Only a proposal is a rival. A namesake in another family holds nothing back while there are relatives to follow, and the search weighs each person against only the three nearest in age.
-- A man with no dates can be proposed as, and joined to, his own wife's son, with no objection.
+- Two brothers or sisters can be a Strong match if each tree has just one of them. That happens with Robina and Rosina, Major John and Major Angus, John Angus and John Murdo, Norman II and Norman III, or a child who died and the next to get his name.
+- Only a proposal is a rival. So a namesake in another family holds nothing back while there are relatives to follow, and the search weighs each person against only the three nearest in age.
+- A man with no dates can be proposed as his own wife's son, and joined to him with no objection.
 - A baptism is always taken for an infant's, so a man who was baptized as an adult may never be proposed.
 - Dates such as `04/05/1814`, `Bet. 1813-1815` and `Q2 1814` can't be read. Only for a birth does the evidence say so, or the match stop being Strong.
 
@@ -149,14 +147,15 @@ These are left as they are. REVIEWS.md has an input for most of them.
 
 **Reading a file**
 
-- A damaged file loads with no warning: one that's cut off, two that are pasted together, or a note that runs on with no `CONT`.
-- UTF-16 with no byte order mark isn't read.
-- These are lost: a shared note's own source, a citation's date, web address and rating, an unknown tag that only says `Y`, and a part of a name that its text happens to contain, as Colin does "Col".
-- A name with no slashes is all given name, and a suffix goes before the surname, as in "John Jr. MacLeod".
-- A `FAMC` under a birth isn't read, so of two unmarked families the first in the file gives the parents, with a warning.
-- A child who's marked as adopted by both has neither as a birth parent, even if the adoption names only one, unless the other is marked as natural.
-- A step mark holds only for its own file. If the other researcher has that man as the father, he's the father in the joined tree, credited to them.
-- A couple who are both `HUSB` aren't linked, and lose their marriage with no warning.
+- A burial or a marriage that's marked as disproven still counts, if it's the first to have a date or a place.
+- A damaged file loads with no warning. One that's cut off loses its links, two that are pasted together can swap parents, and a note that runs on with no `CONT` loses its end.
+- UTF-16 with no byte order mark isn't read, and the page says that nobody was found.
+- Some details are lost: a source that's cited by a shared note, a citation's date, web address and rating, and an unknown tag that only says `Y`, such as `_STILLBORN Y`. So is a detail under a name whose text happens to contain it, such as the title "Col" under Colin.
+- A name with no slashes is all given name. A suffix goes before the surname, so `John /MacLeod/ Jr.` becomes "John Jr. MacLeod".
+- A `FAMC` under a birth isn't read. If a child is in two unmarked families, the first in the file gives the parents, with a warning.
+- A child who's marked as adopted by both parents has neither as a birth parent, even if the adoption names only one, unless the other is marked as natural.
+- A step mark holds only within its own file. If the other researcher has that man as the father, he's the father in the joined tree, credited to them.
+- Two partners who are both `HUSB` aren't linked, and lose their marriage with no warning.
 
 **The download**
 
