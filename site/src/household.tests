@@ -1,29 +1,10 @@
 // Ann and Neil join Donald's household, in which one son is easily taken for another.
 import test_tabs { BrowserTab, css, open_tab }
 import ./gedcom/reader { read_tree }
+import ./helpers/files { born, died, donald, event, family, household, man, person, son }
 import ./steps { card, clues, conflicts, download, heading, load, offer, skip_to, tally }
 
 with test_tabs
-
-fn born(date: Str) -> Text { "1 BIRT\n2 DATE {date}\n" }
-
-fn died(date: Str) -> Text { "1 DEAT\n2 DATE {date}\n" }
-
-fn son(given: Str, rest: Str = "") -> Text { "1 NAME {given} /MacLeod/\n1 SEX M\n{rest}" }
-
-fn donald(rest: Str = "") -> Text {
-  "0 @D@ INDI\n{son("Donald", rest: born("12 MAR 1790"))}{rest}"
-}
-
-// Donald, Mary and Flora are the first three records, and the sons follow.
-fn household(sons: [Text]) -> Text {
-  var file = donald()
-    + "0 @M@ INDI\n1 NAME Mary /MacKinnon/\n1 SEX F\n{born("9 JUN 1793")}"
-    + "0 @G@ INDI\n1 NAME Flora /MacLeod/\n1 SEX F\n{born("1818")}"
-    + "0 @F@ FAM\n1 HUSB @D@\n1 WIFE @M@\n1 CHIL @G@\n"
-  for at, lines in sons { file += "0 @S{at}@ INDI\n{lines}1 FAMC @F@\n" }
-  file
-}
 
 fn compare(anns: Str, neils: Str) -> BrowserTab {
   tab = open_tab("/")
@@ -56,10 +37,12 @@ fn years_of(tab: BrowserTab, id: Int) -> Text {
 }
 
 fn with_reused_name() -> BrowserTab {
-  crofter = son("John", rest: born("ABT 1819"))
   with_donald(
-    household([son("John", rest: born("1816") + died("1817")), crofter]),
-    household([crofter + "1 OCCU Crofter\n"]),
+    household([
+      son("John", rest: born("1816") + died("1817")),
+      son("John", rest: born("ABT 1819")),
+    ]),
+    household([son("John", rest: born("ABT 1819") + "1 OCCU Crofter\n")]),
   )
 }
 
@@ -87,10 +70,9 @@ test "once the infant is rejected, the button joins his brother" {
 }
 
 fn with_1891_ticked(other_john: Str) -> BrowserTab {
-  john = son("John", rest: born("1816"))
   tab = with_donald(
-    household([john + died("1890"), son("John", rest: other_john)]),
-    household([john + died("1891")]),
+    household([son("John", rest: born("1816") + died("1890")), son("John", rest: other_john)]),
+    household([son("John", rest: born("1816") + died("1891"))]),
   )
   ask_about(tab, "(1816–1890)")
   tab.click("Neil: 1891")
@@ -123,7 +105,8 @@ fn with_mary(anns: Str, neils: Str) -> BrowserTab {
 // A century later, with one undated son, who has a son of the same name.
 fn with_grandson(given: Str) -> Text {
   household([son(given)]).replace("1790", "1890").replace("1793", "1893").replace("1818", "1918")
-    + "0 @T@ INDI\n{son(given)}0 @H@ FAM\n1 HUSB @S0@\n1 CHIL @T@\n"
+    + man("T", "{given} /MacLeod/")
+    + family("H", "S0", "", ["T"])
 }
 
 test "a hidden name is no evidence, but is still shown and downloaded" {
@@ -195,9 +178,7 @@ test "a birth that's been disproven is only a note" {
   expect is_only_flora_proposed(tab)
 }
 
-fn born_before_baptism(date: Str) -> Text {
-  born("BEF {date}") + in_kilmuir + "1 CHR\n2 DATE {date}\n"
-}
+fn born_before_baptism(date: Str) -> Text { born("BEF {date}") + in_kilmuir + event("CHR", date) }
 
 test "nor are Johns proposed who were each born before a baptism, 19 years apart" {
   tab = with_johns(born_before_baptism("4 MAY 1814"), born_before_baptism("7 JUN 1833"))
@@ -211,8 +192,8 @@ test "the evidence says that dates of birth can't be read, and the match is only
   expect clues(tab, "")[0] == "? The dates of birth can't be read"
 }
 
-const hugh_and_ann = "0 @H@ INDI\n1 NAME Hugh /Ross/\n0 @A@ INDI\n1 NAME Ann /Beaton/\n"
-  + "0 @F2@ FAM\n1 HUSB @H@\n1 WIFE @A@\n1 CHIL @D@\n"
+const hugh_and_ann =
+  person("H", "Hugh /Ross/") + person("A", "Ann /Beaton/") + family("F2", "H", "A", ["D"])
 
 fn family_of(tab: BrowserTab, id: Int) -> List<Text> {
   tab.click(card(id))
@@ -224,7 +205,8 @@ fn family_of(tab: BrowserTab, id: Int) -> List<Text> {
 test "a stepfather who's marked in the child's own record isn't the father" {
   anns = donald(rest: "1 FAMC @F2@\n2 _FREL stepchild\n2 _MREL birth\n1 FAMC @F1@\n")
     + hugh_and_ann
-    + "0 @N@ INDI\n1 NAME Norman /MacLeod/\n0 @F1@ FAM\n1 HUSB @N@\n1 WIFE @A@\n1 CHIL @D@\n"
+    + person("N", "Norman /MacLeod/")
+    + family("F1", "N", "A", ["D"])
   expect read_tree(anns, "").warnings == []
   tab = with_donald(anns, donald())
   expect family_of(tab, 0)
@@ -246,9 +228,10 @@ test "a mother is still the mother when her husband adopts her child" {
 
 test "the children of a family that names no parents each have a note of the others" {
   anns = donald()
-    + "0 @A@ INDI\n1 NAME Angus /MacLeod/\n0 @E@ INDI\n1 NAME Effie /MacLeod/\n"
-    + "0 @F@ FAM\n1 CHIL @D@\n1 CHIL @A@\n1 CHIL @E@\n"
-  tab = with_donald(anns, donald() + "0 @F@ FAM\n1 CHIL @D@\n")
+    + person("A", "Angus /MacLeod/")
+    + person("E", "Effie /MacLeod/")
+    + family("F", "", "", ["D", "A", "E"])
+  tab = with_donald(anns, donald() + family("F", "", "", ["D"]))
   expect facts_of(tab, 0)[1..] == ["Note Brothers and sisters: Angus MacLeod, Effie MacLeod Ann"]
   lines = download(tab).lines().map(it => Text(it))
   expect lines.count(it => it.ends_with(" INDI")) == 3 and not lines.any(it => it.ends_with(" FAM"))

@@ -2,20 +2,10 @@
 import test_tabs { BrowserTab, css, open_tab }
 import ./gedcom/entries { Entry }
 import ./gedcom/reader
+import ./helpers/files { born, couple, died, event, family, man, married, person, woman }
 import ./steps { card, clues, conflicts, download, heading, load, open_panel, skip_to, tally }
 
 with test_tabs
-
-fn event(tag: Str, date: Str, place: Str = "") -> Text {
-  "1 {tag}\n2 DATE {date}\n2 PLAC {place}\n"
-}
-
-// Donald is the tree's first record, and his wife Mary is its second.
-fn macleods(donald: Str = "", mary: Str = "", family: Str = "") -> Text {
-  "0 @D@ INDI\n1 NAME Donald /MacLeod/\n1 SEX M\n{event("BIRT", "12 MAR 1790")}{donald}"
-    + "0 @M@ INDI\n1 NAME Mary /MacKinnon/\n1 SEX F\n{event("BIRT", "9 JUN 1793")}{mary}"
-    + "0 @F@ FAM\n1 HUSB @D@\n1 WIFE @M@\n{family}"
-}
 
 // The members begin with Donald.
 fn compare(anns: Str, neils: Str) -> BrowserTab {
@@ -50,14 +40,14 @@ fn values_under(entry: Entry) -> List<Text> {
 
 test "a burial and a baptism are weighed, settled and downloaded as a birth is" {
   tab = compare(
-    macleods(
-      donald: event("CHR", "20 MAR 1790", place: "Kilmuir")
+    couple(
+      his: event("CHR", "20 MAR 1790", place: "Kilmuir")
         + event("BURI", "5 MAY 1861", place: "Kilmuir")
         + "2 SOUR Kirk Session minutes\n"
     ),
-    macleods(
-      donald: event("CHR", "1790", place: "Snizort")
-        + event("DEAT", "3 MAY 1861")
+    couple(
+      his: event("CHR", "1790", place: "Snizort")
+        + died("3 MAY 1861")
         + event("BURI", "1861", place: "Kilmuir, Skye")
     ),
   )
@@ -92,7 +82,7 @@ test "of two about dates that overlap, the first is kept unless the other is tic
     ("ABT 1850", true, ["Died about 1850 Neil", "Set aside about 1846 Ann"], 0),
     ("ABT 1853", false, ["Died about 1846 Ann", "In conflict about 1853 Neil"], 1),
   )
-  tab = compare(macleods(donald: event("DEAT", "ABT 1846")), macleods(donald: event("DEAT", neils)))
+  tab = compare(couple(his: died("ABT 1846")), couple(his: died(neils)))
   if is_ticked { tab.click("Neil: about 1850") }
   tab.click("Same person")
   expect conflicts(tab) == "Conflicts {count}" and facts_of(tab, 0) == shown.map(it => Text(it))
@@ -106,8 +96,8 @@ fn marriages_of(tab: BrowserTab, id: Int) -> List<Text> {
   shown
 }
 
-const at_kilmuir = event("MARR", "3 FEB 1814", place: "Kilmuir, Skye")
-const at_portree = event("MARR", "1822", place: "Portree")
+const at_kilmuir = married("3 FEB 1814", place: "Kilmuir, Skye")
+const at_portree = married("1822", place: "Portree")
 
 const to_mary = "Marriage to Mary MacKinnon (b. 1793)"
 const to_donald = "Marriage to Donald MacLeod (b. 1790)"
@@ -115,7 +105,7 @@ const anns_version = "Married 3 February 1814 Ann Place of marriage Kilmuir, Sky
 const neils_version = "Married 1822 Neil Place of marriage Portree Neil"
 
 test "until both partners are joined, each marriage stays with its own couple" {
-  tab = compare(macleods(family: at_kilmuir), macleods(family: at_portree))
+  tab = compare(couple(theirs: at_kilmuir), couple(theirs: at_portree))
   expect clues(tab, "marriage") == []
   tab.click("Same person")
   expect conflicts(tab) == "Conflicts 0"
@@ -125,7 +115,7 @@ test "until both partners are joined, each marriage stays with its own couple" {
 }
 
 test "a marriage that both recorded is counted once among the facts that were kept" {
-  tab = compare(macleods(family: at_kilmuir), macleods(family: event("MARR", "3 FEB 1814")))
+  tab = compare(couple(theirs: at_kilmuir), couple(theirs: married("3 FEB 1814")))
   tab.click("Same person")
   tab.click("Same person")
 
@@ -147,7 +137,7 @@ const settled_version = "Married 1822 Neil Set aside 3 February 1814 Ann"
   + " Place of marriage Kilmuir, Skye Ann Set aside Portree Neil"
 
 test "a marriage is listed and settled once for both partners, and downloaded once" {
-  tab = compare(macleods(family: at_kilmuir), macleods(family: at_portree))
+  tab = compare(couple(theirs: at_kilmuir), couple(theirs: at_portree))
   join_and_settle(tab, 2)
   expect heading(tab) == "All settled"
   expect tab.texts(css(".dispute h3")) == ["Donald MacLeod (b. 1790) and Mary MacKinnon (b. 1793)"]
@@ -167,7 +157,7 @@ test "a marriage is listed and settled once for both partners, and downloaded on
 }
 
 test "the question about the second partner has both versions to tick" {
-  tab = compare(macleods(family: at_kilmuir), macleods(family: at_portree))
+  tab = compare(couple(theirs: at_kilmuir), couple(theirs: at_portree))
   expect tab.count(css("[aria-label=Married]")) == 0
   tab.click("Same person")
   expect tab.texts(css(".whom, .conflict .version"))
@@ -187,8 +177,8 @@ test "the question about the second partner has both versions to tick" {
 
 test "undoing either partner's match parts the marriages, and forgets only the choices between them" {
   tab = compare(
-    macleods(mary: event("DEAT", "1870"), family: at_kilmuir),
-    macleods(mary: event("DEAT", "1872"), family: at_portree),
+    couple(hers: died("1870"), theirs: at_kilmuir),
+    couple(hers: died("1872"), theirs: at_portree),
   )
   join_and_settle(tab, 3)
   tab.click("Neil: 1872")
@@ -213,7 +203,7 @@ test "undoing either partner's match parts the marriages, and forgets only the c
 }
 
 test "a tick about a marriage doesn't outlast the other partner's match" {
-  tab = compare(macleods(family: at_kilmuir), macleods(family: at_portree))
+  tab = compare(couple(theirs: at_kilmuir), couple(theirs: at_portree))
   tab.click("Same person")
   tab.click("Neil: 1822")
   tab.click("Undo last match")
@@ -223,14 +213,15 @@ test "a tick about a marriage doesn't outlast the other partner's match" {
 }
 
 // Flora is the third record.
-fn with_flora(to_mary_in: Str, to_flora_in: Str) -> Text {
-  macleods(family: event("MARR", to_mary_in))
-    + "0 @N@ INDI\n1 NAME Flora /Nicolson/\n1 SEX F\n{event("BIRT", "1800")}"
-    + "0 @G@ FAM\n1 HUSB @D@\n1 WIFE @N@\n{event("MARR", to_flora_in)}"
+fn two_wives(to_mary_in: Str, to_flora_in: Str) -> Text {
+  couple(theirs: married(to_mary_in))
+    + woman("N", "Flora /Nicolson/", rest: born("1800"))
+    + family("G", "D", "N", [])
+    + married(to_flora_in)
 }
 
 test "each of a man's marriages is settled separately" {
-  tab = compare(with_flora("1814", "1830"), with_flora("1815", "1832"))
+  tab = compare(two_wives("1814", "1830"), two_wives("1815", "1832"))
   for _ in 0..3 { tab.click("Same person") }
   expect conflicts(tab) == "Conflicts 2"
   open_panel(tab, "Conflicts")
@@ -243,7 +234,7 @@ test "each of a man's marriages is settled separately" {
 }
 
 test "two wives who are kept apart keep their own marriages" {
-  tab = compare(with_flora("1814", "1830"), with_flora("1815", "1832"))
+  tab = compare(two_wives("1814", "1830"), two_wives("1815", "1832"))
   tab.click("Same person")
   skip_to(tab, "Is Ann's Mary also Neil's Mary?")
   tab.click("Different people")
@@ -261,10 +252,7 @@ test "marriages that agree count for both partners, and aren't a conflict" {
     ("3 FEB 1814", "+4 The very same day of marriage", "Married 3 February 1814 Both"),
     ("1814", "+2 The dates of marriage fit", "Married 3 February 1814 Ann Also 1814 Neil"),
   )
-  tab = compare(
-    macleods(family: event("MARR", "3 FEB 1814")),
-    macleods(family: event("MARR", neils)),
-  )
+  tab = compare(couple(theirs: married("3 FEB 1814")), couple(theirs: married(neils)))
   for _ in 0..2 {
     expect clues(tab, "marriage") == [clue]
     tab.click("Same person")
@@ -274,16 +262,16 @@ test "marriages that agree count for both partners, and aren't a conflict" {
 }
 
 // John is the third record.
-fn with_john(john: Str, married: Str? = none) -> Text {
-  file = macleods(family: "1 CHIL @J@\n") + "0 @J@ INDI\n1 NAME John /MacLeod/\n1 SEX M\n{john}"
-  date = married else return file
-  file + "0 @K@ INDI\n1 NAME Kate /Ross/\n0 @G@ FAM\n1 HUSB @J@\n1 WIFE @K@\n{event("MARR", date)}"
+fn with_john(john: Str, wed_in: Str? = none) -> Text {
+  file = couple(children: ["J"]) + man("J", "John /MacLeod/", rest: john)
+  date = wed_in else return file
+  file + person("K", "Kate /Ross/") + family("G", "J", "K", []) + married(date)
 }
 
 test "a boy who was buried isn't the man who married" {
   tab = compare(
-    with_john(event("BIRT", "1816") + event("BURI", "3 JAN 1817")),
-    with_john(event("BIRT", "ABT 1818"), married: "1843"),
+    with_john(born("1816") + event("BURI", "3 JAN 1817")),
+    with_john(born("ABT 1818"), wed_in: "1843"),
   )
   tab.click("Same person")
   skip_to(tab, "Is Ann's John also Neil's John?")
@@ -299,8 +287,8 @@ test "a boy who was buried isn't the man who married" {
 }
 
 test "a man with no dates of his own isn't proposed for one who was born after his marriage" {
-  (married, others) = each(("1835", ""), ("1860", "John MacLeod (no dates) Likely match"))
-  tab = compare(with_john("", married: married), with_john(event("BIRT", "1838")))
+  (wed_in, others) = each(("1835", ""), ("1860", "John MacLeod (no dates) Likely match"))
+  tab = compare(with_john("", wed_in: wed_in), with_john(born("1838")))
   tab.click("Same person")
   expect heading(tab) == "Is Ann's Mary also Neil's Mary?"
   expect tab.texts(css(".other")).join(", ") == others

@@ -1,14 +1,7 @@
+import ../helpers/files { family, person }
 import ./encodings
 
-fn person(label: Str, name: Str, rest: Str = "") -> Text {
-  "0 @{label}@ INDI\n1 NAME {name}\n{rest}\n"
-}
-
-fn family(label: Str, husband: Str, wife: Str, child: Str) -> Text {
-  "0 @{label}@ FAM\n1 HUSB @{husband}@\n1 WIFE @{wife}@\n1 CHIL @{child}@\n"
-}
-
-const household = person("D", "Donald") + person("M", "Mary") + person("J", "Janet")
+const three_people = person("D", "Donald") + person("M", "Mary") + person("J", "Janet")
 
 test "a person's facts are read, and the rest becomes notes" {
   file = """
@@ -53,7 +46,7 @@ test "a person's facts are read, and the rest becomes notes" {
 }
 
 test "a family links its members, and implies the parents' sexes" {
-  reading = read_tree(household + family("F", "D", "M", "J") + "1 MARR\n2 DATE 1814", "Calum")
+  reading = read_tree(three_people + family("F", "D", "M", ["J"]) + "1 MARR\n2 DATE 1814", "Calum")
   [donald, mary, janet] = reading.tree.records else panic("three people were listed")
   expect janet.father == 0 and janet.mother == 1 and donald.spouses == [1] and mary.spouses == [0]
   expect mary.sex == :female and mary.notes == []
@@ -62,7 +55,10 @@ test "a family links its members, and implies the parents' sexes" {
 }
 
 test "a file can't give someone two birth mothers" {
-  file = household + person("A", "Sandy") + family("F", "D", "M", "A") + family("G", "D", "J", "A")
+  file = three_people
+    + person("A", "Sandy")
+    + family("F", "D", "M", ["A"])
+    + family("G", "D", "J", ["A"])
   reading = read_tree(file, "")
   expect reading.tree.records[3].mother == 1
   expect reading.warnings == [
@@ -72,8 +68,10 @@ test "a file can't give someone two birth mothers" {
 
 test "a foster mother isn't a birth mother" {
   sandy = person("A", "Sandy", rest: "1 FAMC @F@\n2 PEDI foster")
-  reading =
-    read_tree(household + sandy + family("F", "X", "M", "A") + family("G", "D", "J", "A"), "")
+  reading = read_tree(
+    three_people + sandy + family("F", "X", "M", ["A"]) + family("G", "D", "J", ["A"]),
+    "",
+  )
   expect reading.tree.records[3].mother == 2 and reading.warnings.is_empty()
   expect reading.tree.records[3].notes == ["Brought up by Mary"]
 }
@@ -82,13 +80,13 @@ test "nor is an adoptive one, though her husband may be the birth father" {
   (who, father, mother) =
     each(("", none, none), ("3 ADOP WIFE", some(0), none), ("3 ADOP HUSB", none, some(1)))
   sandy = person("A", "Sandy", rest: "1 FAMC @F@\n1 ADOP\n2 FAMC @F@\n{who}")
-  child = read_tree(household + sandy + family("F", "D", "M", "A"), "").tree.records[3]
+  child = read_tree(three_people + sandy + family("F", "D", "M", ["A"]), "").tree.records[3]
   expect child.father == father and child.mother == mother
 }
 
 test "nor is a step-mother" {
   child = read_tree(
-    household + family("F", "D", "M", "J") + "2 _FREL Natural\n2 _MREL Step",
+    three_people + family("F", "D", "M", ["J"]) + "2 _FREL Natural\n2 _MREL Step",
     "",
   ).tree.records[2]
   expect child.father == 0 and child.mother is none and child.notes == ["Brought up by Mary"]
@@ -96,14 +94,16 @@ test "nor is a step-mother" {
 
 test "nor is one who's been disproven" {
   sandy = person("A", "Sandy", rest: "1 FAMC @F@\n2 STAT disproven")
-  reading =
-    read_tree(household + sandy + family("F", "X", "M", "A") + family("G", "D", "J", "A"), "")
+  reading = read_tree(
+    three_people + sandy + family("F", "X", "M", ["A"]) + family("G", "D", "J", ["A"]),
+    "",
+  )
   expect reading.tree.records[3].mother == 2 and reading.warnings.is_empty()
   expect reading.tree.records[3].notes == ["Not the child of Mary, which was disproven"]
 }
 
 test "a biological mother is a birth mother" {
-  file = household + family("F", "D", "M", "J") + "2 _MREL Biological"
+  file = three_people + family("F", "D", "M", ["J"]) + "2 _MREL Biological"
   expect read_tree(file, "").tree.records[2] == Record { given: "Janet", father: 0, mother: 1 }
 }
 
@@ -188,7 +188,7 @@ fn with_sandy(marks: [Marked]) -> Text {
     if it.is_in_child { own += line } else { joint += line }
   }
 
-  household + person("A", "Sandy", rest: own) + family("F", "D", "M", "A") + joint
+  three_people + person("A", "Sandy", rest: own) + family("F", "D", "M", ["A"]) + joint
 }
 
 test "a mark counts at either end of the link, and one about one parent outranks one about both" (
@@ -218,9 +218,9 @@ test "whatever else a file says, whoever it marks as a step-parent isn't a birth
   // Another family has the step-parent and the child, with no mark or with the opposite one.
   partner = ["D", "M", "X"][Int(other_partner) % 3]
   again = (if role == :father {
-    family("G", "D", partner, "A")
+    family("G", "D", partner, ["A"])
   } else {
-    family("G", partner, "M", "A")
+    family("G", partner, "M", ["A"])
   }) + each("", "2 _FREL Natural\n2 _MREL Natural\n")
 
   file = if is_listed_first { again + marked } else { marked + again }
@@ -229,8 +229,8 @@ test "whatever else a file says, whoever it marks as a step-parent isn't a birth
 
 test "a step mark on a couple holds for that couple, and not for one of them with someone else" {
   (again, father, mother) = each<(Text, Id?, Id?)>(
-    (family("G", "D", "M", "A"), none, none),
-    (person("N", "Norman") + family("G", "N", "M", "A"), some(4), some(1)),
+    (family("G", "D", "M", ["A"]), none, none),
+    (person("N", "Norman") + family("G", "N", "M", ["A"]), some(4), some(1)),
   )
   marks = [Marked { parent: none, relation: :step, is_in_child: true, is_apart: false }]
   sandy = read_tree(with_sandy(marks) + again, "").tree.records[3]
@@ -238,26 +238,29 @@ test "a step mark on a couple holds for that couple, and not for one of them wit
 }
 
 test "a father who adopts his own child in another family is still the father" {
-  file = household + family("F", "D", "M", "J") + "2 _FREL Adopted\n" + family("G", "D", "X", "J")
+  file =
+    three_people + family("F", "D", "M", ["J"]) + "2 _FREL Adopted\n" + family("G", "D", "X", ["J"])
   expect read_tree(file, "").tree.records[2].father == 0
 }
 
 test "a natural mother outranks an adoption by both, but not a link that's been disproven" {
   (rest, mother) = each(("1 ADOP\n2 FAMC @F@", some(1)), ("1 FAMC @F@\n2 STAT disproven", none))
-  file = household + rest + "\n" + family("F", "D", "M", "J") + "2 _MREL Natural"
+  file = three_people + rest + "\n" + family("F", "D", "M", ["J"]) + "2 _MREL Natural"
   janet = read_tree(file, "").tree.records[2]
   expect janet.father is none and janet.mother == mother
 }
 
 test "a man who's listed as a wife isn't made a mother" {
-  reading =
-    read_tree(person("N", "Neil", rest: "1 SEX M") + household + family("F", "X", "N", "J"), "")
+  reading = read_tree(
+    person("N", "Neil", rest: "1 SEX M") + three_people + family("F", "X", "N", ["J"]),
+    "",
+  )
   expect reading.tree.records[3].mother is none and reading.warnings.size == 1
 }
 
 test "a record with no label isn't taken for a parent or a note that's missing" {
   strays = "0 INDI\n1 NAME Stray\n0 NOTE Stray\n"
-  file = strays + household + "1 NOTE\n0 @F@ FAM\n1 WIFE @M@\n1 CHIL @J@"
+  file = strays + three_people + "1 NOTE\n0 @F@ FAM\n1 WIFE @M@\n1 CHIL @J@"
   expect read_tree(file, "").tree.records[3] == Record { given: "Janet", mother: 2 }
 }
 
@@ -274,7 +277,9 @@ test "a name can have a slash of its own" {
 }
 
 test "a file with a loop, or with nobody in it, is refused" {
-  expect read_tree(household + family("F", "D", "M", "D"), "") fails Problem.own_ancestor("Donald")
+  expect read_tree(three_people + family("F", "D", "M", ["D"]), "") fails Problem.own_ancestor(
+    "Donald"
+  )
   expect read_tree("name,born\nDonald,1790", "") fails Problem.nobody
 }
 
@@ -292,7 +297,7 @@ const lines: List<Text> = [
 
 test "whatever is read can be put in an archive" (picks: [u8]) {
   jumble = picks.map(pick => lines[Int(pick) % lines.size]).join("\n")
-  reading = read_tree(household + jumble, "") catch _ { return }
+  reading = read_tree(three_people + jumble, "") catch _ { return }
   expect archive.Archive.of(reading.tree, reading.tree) is not none
 }
 
@@ -341,7 +346,7 @@ test "every note and source reaches just the people it's about" (
     shared += pointed_to
   }
 
-  couple = family("F", "D", if has_wife { "M" } else { "X" }, "J") + joint
+  couple = family("F", "D", if has_wife { "M" } else { "X" }, ["J"]) + joint
   file =
     person("D", "Donald", rest: own) + person("M", "Mary") + person("J", "Janet") + couple + shared
   people_read = read_tree(file, "").tree.records
@@ -359,7 +364,7 @@ test "every event arrives with its date and place, however often it happened" {
   for tag in tags.filter(it => it is not ("NAME" | "SEX" | "FAMS" | "NOTE" | "SOUR" | "_OWN")) {
     twice = "1 {tag}\n2 DATE 1801\n2 PLAC Uig\n1 {tag}\n2 DATE 1802\n2 PLAC Oban\n"
     (own, joint) = if is_own { (twice, "") } else { ("", twice) }
-    file = person("D", "Donald", rest: own) + person("M", "Mary") + family("F", "D", wife, "X")
+    file = person("D", "Donald", rest: own) + person("M", "Mary") + family("F", "D", wife, ["X"])
     tree = read_tree(file + joint, "").tree
     donald = tree.records[0]
     known = donald.notes + tree.marriages.map((_, it) => "{it.date}, {it.place}") + [
@@ -438,6 +443,15 @@ test "the first burial that has a date or a place is the fact, and the rest are 
   ]
 }
 
+test "a blank date or place is as good as none" {
+  rest = "1 BIRT\n2 DATE 1790\n2 PLAC \n1 BURI\n2 DATE \n2 PLAC Uig"
+  file = person("D", "Donald", rest: rest) + person("M", "Mary") + family("F", "D", "M", [])
+  tree = read_tree(file + "1 MARR\n2 DATE 1814\n2 PLAC \n", "").tree
+  expect tree.records[0]
+    == Record { given: "Donald", born: "1790", burial_place: "Uig", spouses: [1] }
+  expect tree.marriages.values() == [Marriage { date: "1814" }]
+}
+
 test "a burial or a baptism is a note as well only if it says more than its date and place" {
   (tag, title) = each(("BURI", "Burial"), ("CHR", "Baptism"), ("BAPM", "Baptism"))
   bare = "1 {tag}\n2 DATE 1861\n2 PLAC Uig\n"
@@ -449,7 +463,7 @@ test "a burial or a baptism is a note as well only if it says more than its date
 }
 
 test "a couple's first marriage that has a date or a place is the fact, in whichever family" {
-  file = household
+  file = three_people
     + "0 @E@ FAM\n1 HUSB @D@\n1 WIFE @M@\n1 MARR Y\n1 DIV\n2 DATE 1820\n"
     + "0 @F@ FAM\n1 HUSB @D@\n1 WIFE @M@\n1 MARR\n1 MARR\n2 PLAC Uig\n1 MARR\n2 DATE 1815\n"
     + "0 @G@ FAM\n1 HUSB @M@\n1 WIFE @D@\n1 MARR\n2 DATE 1816\n"
@@ -464,20 +478,22 @@ test "a couple's first marriage that has a date or a place is the fact, in which
 }
 
 test "a marriage with only one partner is a note" {
-  tree =
-    read_tree(household + family("F", "D", each("X", "D"), "X") + "1 MARR\n2 DATE 1814", "").tree
+  tree = read_tree(
+    three_people + family("F", "D", each("X", "D"), ["X"]) + "1 MARR\n2 DATE 1814",
+    "",
+  ).tree
   expect tree.marriages.is_empty() and tree.records[0].notes == ["Married: 1814"]
 }
 
 test "a family's notes say which marriage they're about" {
   rest =
     "1 MARB\n2 DATE 1813\n1 MARR\n2 DATE 1814\n2 SOUR Parish register\n1 NOTE They were cousins."
-  expect notes_in(household + family("F", "D", "M", "J") + rest)[0] == [
+  expect notes_in(three_people + family("F", "D", "M", ["J"]) + rest)[0] == [
     "Banns with Mary: 1813",
     "Source: Parish register (married Mary)",
     "They were cousins. (family with Mary)",
   ]
-  expect notes_in(household + family("F", "X", "M", "J") + rest)[1] == [
+  expect notes_in(three_people + family("F", "X", "M", ["J"]) + rest)[1] == [
     "Banns: 1813",
     "Married: 1814",
     "Source: Parish register (married)",
@@ -486,9 +502,9 @@ test "a family's notes say which marriage they're about" {
 }
 
 test "a note on a child's line is the child's, as are those of a family with no parents" {
-  expect notes_in(household + family("F", "D", "M", "J") + "2 NOTE The eldest")
+  expect notes_in(three_people + family("F", "D", "M", ["J"]) + "2 NOTE The eldest")
     == [[], [], ["The eldest"]]
-  expect notes_in(household + family("F", "X", "X", "J") + "1 NOTE Orphans")
+  expect notes_in(three_people + family("F", "X", "X", ["J"]) + "1 NOTE Orphans")
     == [[], [], ["Of the parents: Orphans (family)"]]
 }
 
@@ -508,7 +524,7 @@ test "any two children of a family stay connected, by a parent or else by a note
     if listing == :twice { joint += "1 CHIL @C{at}@\n" }
   }
 
-  records = read_tree(own + household + joint, "").tree.records
+  records = read_tree(own + three_people + joint, "").tree.records
   expect records.size == children.size + 3
   has_parent = heads.contains("@D@") or heads.contains("@M@")
   members =
@@ -593,7 +609,7 @@ test "whatever is written of a person or a family arrives, under any tag" (
     if is_own { own += event } else { joint += event }
   }
 
-  file = "0 @D@ INDI\n{own}" + person("M", "Mary") + family("F", "D", "M", "X") + joint
+  file = "0 @D@ INDI\n{own}" + person("M", "Mary") + family("F", "D", "M", ["X"]) + joint
   tree = read_tree(file, "").tree
   donald = tree.records[0]
   marriages = tree.marriages.map((_, it) => "{it.date} {it.place}")
@@ -623,7 +639,8 @@ test "a program's own bookkeeping isn't taken for research" {
 
 test "the researcher is the submitter whom the header names" {
   submitters = "0 @A@ SUBM\n1 NAME A cousin\n0 @B@ SUBM\n1 NAME Morag\n"
-  expect read_tree("0 HEAD\n1 SUBM @B@\n" + submitters + household, "").tree.researcher == "Morag"
+  expect read_tree("0 HEAD\n1 SUBM @B@\n" + submitters + three_people, "").tree.researcher
+    == "Morag"
 }
 
 fn name_in(charset: Str, name: [u8], rest: [u8] = []) -> Text {

@@ -1,4 +1,5 @@
 import test_tabs { BrowserTab, css, open_tab }
+import ../helpers/files { donald, family, person }
 import ../rules/archive { Archive, Pair }
 import ../rules/merge { Merge }
 import ../steps { card, load }
@@ -6,12 +7,10 @@ import ./reader { read_tree }
 import ./writer
 import ./entries { Entry }
 
-// Donald's record ends with `cited`, as does each of his two sons' if he has them.
-fn macleods(cited: Str, has_sons: Bool = false) -> Text {
-  donald = "0 @D@ INDI\n1 NAME Donald /MacLeod/\n1 SEX M\n1 BIRT\n2 DATE 12 MAR 1790\n{cited}"
-  if not has_sons { return donald }
-  sons = ["John", "Neil"].map(name => "0 @{name}@ INDI\n1 NAME {name} /MacLeod/\n{cited}").join("")
-  "{donald}{sons}0 @F@ FAM\n1 HUSB @D@\n1 CHIL @John@\n1 CHIL @Neil@\n"
+// The records of Donald and his two sons each end with `cited`.
+fn cited_thrice(cited: Str) -> Text {
+  sons = ["John", "Neil"].map(name => person(name, "{name} /MacLeod/", rest: cited))
+  donald(rest: cited) + sons.join("") + family("F", "D", "", ["John", "Neil"])
 }
 
 fn join_donalds(anns: Str, neils: Str) -> BrowserTab {
@@ -37,7 +36,7 @@ fn notes_downloaded(tab: BrowserTab) -> List<Text> {
 }
 
 test "two parishes' registers are two sources" with test_tabs {
-  register = macleods("1 SOUR @S1@\n") + "0 @S1@ SOUR\n1 TITL Parish Register\n1 AUTH "
+  register = donald(rest: "1 SOUR @S1@\n") + "0 @S1@ SOUR\n1 TITL Parish Register\n1 AUTH "
   tab = join_donalds(register + "Kilmuir Kirk Session", register + "Portree Kirk Session")
   expect notes_shown(tab, 0) == [
     "Note Source: Parish Register, Kilmuir Kirk Session Ann",
@@ -65,10 +64,7 @@ test "a book that's cited three times is described once, even after a reload" wi
     0 @R1@ REPO
     1 NAME Portree Library
     """
-  tab = join_donalds(
-    macleods("1 SOUR @S1@\n2 PAGE p. 41\n", has_sons: true) + records,
-    macleods(""),
-  )
+  tab = join_donalds(cited_thrice("1 SOUR @S1@\n2 PAGE p. 41\n") + records, donald())
   book = "History of the MacLeods, Alexander Mackenzie, Inverness, 1889"
   for id in 0..3 {
     expect notes_shown(tab, id) == ["Note Source: {book}, p. 41 Ann"]
@@ -141,7 +137,7 @@ fn file_citing(books: [Book]) -> Text {
       + "0 @N{at}@ NOTE {book.note.text}\n0 @R{at}@ REPO\n1 NAME {book.repository.text}\n"
   }
 
-  macleods(cited) + records
+  donald(rest: cited) + records
 }
 
 fn listing(parts: [Str]) -> Text {
@@ -185,15 +181,15 @@ test "each citation, and each detail of a source, is downloaded once for just th
 
 test "sources with no name aren't one source because their programs gave them one label" {
   record = each("", "0 @S1@ SOUR\n", "0 @S1@ SOUR\n1 NOTE A loose leaf\n")
-  anns = macleods("1 SOUR @S1@\n2 PAGE p. 2\n") + record
+  anns = donald(rest: "1 SOUR @S1@\n2 PAGE p. 2\n") + record
   notes = notes_from(anns, anns.replace("12 MAR 1790", "1790"))
   expect notes.filter(it => it.contains(": Source: ")).map(it => it.cut(':').0) == ["Ann", "Neil"]
 }
 
 test "a source that has only a transcript doesn't repeat it in every citation" {
-  anns = macleods("1 SOUR @S1@\n", has_sons: true) + "0 @S1@ SOUR\n1 TEXT Here lies Donald"
+  anns = cited_thrice("1 SOUR @S1@\n") + "0 @S1@ SOUR\n1 TEXT Here lies Donald"
   [citation, same, same_again, transcript] =
-    notes_from(anns, macleods("")) else panic("there are three citations and a transcript")
+    notes_from(anns, donald()) else panic("there are three citations and a transcript")
   name = citation.trim_prefix("Ann: Source: ")
   expect name.starts_with("Untitled source S1") and same == citation and same_again == citation
   expect transcript == "Ann: Transcript of {name}: Here lies Donald"
@@ -226,12 +222,12 @@ test "a source's details are found wherever a program puts them" {
     ("1 NOTE A copy\n2 SOUR Letter\n3 TEXT Dear Ann", "Note on Register: A copy"),
     ("1 CALN 7", "Call number of Register: 7"),
   )
-  file = macleods("1 DEAT\n2 SOUR @S@\n") + "0 @S@ SOUR\n1 TITL Register\n{written}"
+  file = donald(rest: "1 DEAT\n2 SOUR @S@\n") + "0 @S@ SOUR\n1 TITL Register\n{written}"
   expect read_tree(file, "").tree.source_notes == [note]
 }
 
 test "a source that's written out where it's cited keeps its author and every transcript" {
   cited = "1 SOUR Register\n2 AUTH Uig\n2 PAGE 4\n2 DATA\n3 TEXT Born\n3 TEXT Baptized\n"
-  expect read_tree(macleods(cited), "").tree.records[0].notes
+  expect read_tree(donald(rest: cited), "").tree.records[0].notes
     == ["Source: Register, Uig, 4, Born, Baptized"]
 }

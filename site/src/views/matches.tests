@@ -1,4 +1,5 @@
 import test_tabs { css, role }
+import ../helpers/files { born, donald, family, person }
 import ../steps { heading, open_macleods, skip_to, tally }
 
 with test_tabs
@@ -80,11 +81,14 @@ test "namesakes are joined only after a warning" {
 }
 
 test "a man who's known by his second name is asked about, and joined only on a yes" {
-  file = "0 @D@ INDI\n1 NAME Donald /MacLeod/\n1 BIRT\n2 DATE 12 MAR 1790\n"
-    + "0 @F@ FAM\n1 HUSB @D@\n1 CHIL @S@\n0 @S@ INDI\n1 BIRT\n2 DATE 3 MAY 1820\n"
+  [anns, neils] = ["John Angus", "Angus"].map(
+    given => donald()
+      + person("S", "{given} /MacLeod/", rest: born("3 MAY 1820"))
+      + family("F", "D", "", ["S"])
+  ) else panic("there are two")
   tab = test_tabs.open_tab("/")
-  steps.load(tab, "first", "Ann.ged", "{file}1 NAME John Angus /MacLeod/")
-  steps.load(tab, "second", "Neil.ged", "{file}1 NAME Angus /MacLeod/")
+  steps.load(tab, "first", "Ann.ged", anns)
+  steps.load(tab, "second", "Neil.ged", neils)
   tab.click("Compare the trees")
   tab.click("Same person")
   expect heading(tab) == "Is Ann's John Angus also Neil's Angus?"

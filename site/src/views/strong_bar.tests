@@ -1,34 +1,28 @@
 import test_tabs { BrowserTab, css, open_tab }
+import ../helpers/files { born, couple, died, family, man, married, person, woman }
 import ../steps { card, decisions_shown, heading, load, offer, open_panel, tally }
 
 with test_tabs
 
-fn event(tag: Str, date: Str) -> Text {
-  if date.is_empty() { "" } else { "1 {tag}\n2 DATE {date}\n" }
+fn three_generations(
+  angus_born: Str,
+  mary_died: Str = "",
+  john_died: Str = "",
+  wed_in: Str = "",
+) -> Text {
+  couple(hers: died(mary_died), theirs: married(wed_in), children: ["J", "G", "A"])
+    + man("J", "John /MacLeod/", rest: born("1816") + died(john_died))
+    + woman("G", "Flora /MacLeod/", rest: born("1818"))
+    + man("A", "Angus /MacLeod/", rest: born(angus_born))
+    + woman("K", "Kate /Ross/", rest: born("1819"))
+    + man("C", "Malcolm /MacLeod/", rest: born("1845"))
+    + family("F2", "J", "K", ["C"])
 }
 
-fn person(given: Str, surname: Str, sex: Str, born: Str, died: Str = "") -> Text {
-  "0 @{given}@ INDI\n1 NAME {given} /{surname}/\n1 SEX {sex}\n{event("BIRT", born)}{event("DEAT", died)}"
-}
-
-fn couple(children: [Str], mary_died: Str = "", married: Str = "") -> Text {
-  person("Donald", "MacLeod", "M", "12 MAR 1790")
-    + person("Mary", "MacKinnon", "F", "9 JUN 1793", died: mary_died)
-    + "0 @F1@ FAM\n1 HUSB @Donald@\n1 WIFE @Mary@\n{event("MARR", married)}"
-    + children.map(child => "1 CHIL @{child}@\n").join("")
-}
-
-fn family(angus_born: Str, mary_died: Str = "", john_died: Str = "", married: Str = "") -> Text {
-  couple(["John", "Flora", "Angus"], mary_died: mary_died, married: married)
-    + person("John", "MacLeod", "M", "1816", died: john_died)
-    + person("Flora", "MacLeod", "F", "1818")
-    + person("Angus", "MacLeod", "M", angus_born)
-    + person("Kate", "Ross", "F", "1819")
-    + person("Malcolm", "MacLeod", "M", "1845")
-    + "0 @F2@ FAM\n1 HUSB @John@\n1 WIFE @Kate@\n1 CHIL @Malcolm@\n"
-}
-
-fn compare(anns: Str = family("1820"), neils: Str = family("")) -> BrowserTab {
+fn compare(
+  anns: Str = three_generations("1820"),
+  neils: Str = three_generations(""),
+) -> BrowserTab {
   tab = open_tab("/")
   tab.set_reduced_motion(true)
   load(tab, "first", "Ann.ged", anns)
@@ -49,7 +43,10 @@ fn join_by_hand(tab: BrowserTab, given: Str) {
   tab.click("Same person")
 }
 
-fn with_donald(anns: Str = family("1820"), neils: Str = family("")) -> BrowserTab {
+fn with_donald(
+  anns: Str = three_generations("1820"),
+  neils: Str = three_generations(""),
+) -> BrowserTab {
   tab = compare(anns: anns, neils: neils)
   join_by_hand(tab, "Donald")
   tab
@@ -162,8 +159,8 @@ test "a rejection stands" {
 
 test "a tick is kept, and other conflicts go to Conflicts" {
   tab = with_donald(
-    anns: family("1820", mary_died: "1870", john_died: "1890", married: "1814"),
-    neils: family("", mary_died: "1871", john_died: "1891", married: "1815"),
+    anns: three_generations("1820", mary_died: "1870", john_died: "1890", wed_in: "1814"),
+    neils: three_generations("", mary_died: "1871", john_died: "1891", wed_in: "1815"),
   )
   ask_about(tab, "Mary")
   tab.click("Neil: 1871")
@@ -182,8 +179,11 @@ test "a tick is kept, and other conflicts go to Conflicts" {
 fn twelve_children() -> Text {
   names = "John Flora Angus Kate Malcolm Neil Euphemia Roderick Hugh Isabella Lachlan Peter".words()
     .list()
-  var file = couple(names)
-  for at, given in names { file += person(given, "MacLeod", "U", "{1814 + at}") }
+  var file = couple(children: names)
+  for at, given in names {
+    file += person(given, "{given} /MacLeod/", rest: "1 SEX U\n" + born("{1814 + at}"))
+  }
+
   file
 }
 
@@ -197,12 +197,11 @@ test "one press joins more than the panel has room to list" {
 
 // Ann has John as the son of a second Mary, so joining the first gives him two mothers.
 test "the page says how many it really joined, where one of the matches was refused" {
-  john = person("John", "MacLeod", "M", "3 MAY 1816")
-  second_wife = person("Mary", "MacKinnon", "F", "1800").replace("@Mary@", "@Other@")
-    + "0 @F2@ FAM\n1 HUSB @Donald@\n1 WIFE @Other@\n1 CHIL @John@\n"
+  john = man("J", "John /MacLeod/", rest: born("3 MAY 1816"))
+  second_wife = woman("O", "Mary /MacKinnon/", rest: born("1800")) + family("F2", "D", "O", ["J"])
   tab = with_donald(
-    anns: couple([], mary_died: "1 MAY 1870") + john + second_wife,
-    neils: couple(["John"], mary_died: "1 MAY 1870") + john,
+    anns: couple(hers: died("1 MAY 1870")) + john + second_wife,
+    neils: couple(hers: died("1 MAY 1870"), children: ["J"]) + john,
   )
   tab.click(css(".other", showing: "(b. 1800)"))
   tab.click("Join 2 strong matches")
