@@ -1,5 +1,5 @@
 import test_tabs { css, open_tab }
-import ./steps { load, open_macleods, tally }
+import ./helpers/steps { compare, download, load_trees, open_panel, tally }
 
 with test_tabs
 
@@ -26,35 +26,28 @@ fn clan(size: Int, surname: Str, has_notes: Bool = false) -> Text {
 test "two large trees full of namesakes can be joined" {
   set_time_limit(120s)
   tab = open_tab("/")
-  load(tab, "first", "Ann.ged", clan(3000, "MacLeod"))
-  load(tab, "second", "Neil.ged", clan(3000, "McLeod"))
-  tab.click("Compare the trees")
+  load_trees(tab, clan(3000, "MacLeod"), clan(3000, "McLeod"))
   for _ in 0..5 { tab.press("y") }
   expect tally(tab) == "2,995 only Ann's, 5 in both, 2,995 only Neil's"
   expect tab.has_text(css(".caption"), "Showing the nearest 24 of 5,995 people.")
   expect tab.count(css(".person.lit")) == 2
-  steps.open_panel(tab, "Decisions")
+  open_panel(tab, "Decisions")
   expect tab.has_text(css(".caption"), "Showing the nearest 120 of 5,995 people.")
 }
 
 test "work on two trees of 10,000 people with long notes survives a reload" {
   set_time_limit(300s)
-  tab = open_tab("/")
-  tab.set_reduced_motion(true)
-  load(tab, "first", "Ann.ged", clan(10000, "MacLeod", has_notes: true))
-  load(tab, "second", "Neil.ged", clan(10000, "McLeod", has_notes: true))
-  tab.click("Compare the trees")
+  tab = compare(clan(10000, "MacLeod", has_notes: true), clan(10000, "McLeod", has_notes: true))
   for answer in ["y", "y", "y", "n"] { tab.press(answer) }
   expect tab.count(css(".unsaved")) == 0
-  tab.click("Download")
+  before = download(tab)
   tab.reload()
   expect tab.count(css(".unsaved")) == 0 and tab.browser_messages() == []
   expect tally(tab) == "9,997 only Ann's, 3 in both, 9,997 only Neil's"
   expect tab.is_visible("Decisions 4")
-  tab.click("Download")
-  [before, after] = tab.downloads() else panic("there were two downloads")
-  is_same = before.body == after.body
-  expect is_same and after.body.size > 20000 * 800
+  after = download(tab)
+  is_same = before == after
+  expect is_same and after.size > 20000 * 800
 
   expect tab.is_visible("Undo last rejection")
   tab.press("u")
@@ -83,11 +76,7 @@ fn married_clan(couples: Int, wedding_month: Str) -> Text {
 
 test "two trees of 10,000 married people are joined, saved and downloaded with every marriage" {
   set_time_limit(300s)
-  tab = open_tab("/")
-  tab.set_reduced_motion(true)
-  load(tab, "first", "Ann.ged", married_clan(5000, "MAY"))
-  load(tab, "second", "Neil.ged", married_clan(5000, "JUN"))
-  tab.click("Compare the trees")
+  tab = compare(married_clan(5000, "MAY"), married_clan(5000, "JUN"))
   tab.press("y")
   while tab.count(css(".conflict[aria-label=Married]")) == 0 { tab.press("l") }
   tab.click(css(".conflict [data-credit=second]"))
@@ -95,20 +84,14 @@ test "two trees of 10,000 married people are joined, saved and downloaded with e
   tab.reload()
   expect tally(tab) == "9,998 only Ann's, 2 in both, 9,998 only Neil's"
   expect tab.is_visible("Conflicts 0")
-  tab.click("Download")
-  [file] = tab.downloads() else panic("there was one download")
-  lines = file.text().lines()
+  lines = download(tab).lines()
   expect lines.count(it => it == "1 MARR") == 9999 and lines.count(it => it == "1 BURI") == 19998
   expect lines.count(it => it.starts_with("3 PAGE Married (set aside): MAY")) == 1
 }
 
 test "hundreds of Strong matches are joined at a press, in trees of 10,000 people" {
   set_time_limit(300s)
-  tab = open_tab("/")
-  tab.set_reduced_motion(true)
-  load(tab, "first", "Ann.ged", married_clan(5000, "MAY"))
-  load(tab, "second", "Neil.ged", married_clan(5000, "JUN"))
-  tab.click("Compare the trees")
+  tab = compare(married_clan(5000, "MAY"), married_clan(5000, "JUN"))
   tab.press("y")
   for count in [6, 14, 44, 132, 396] { tab.click("Join {count} strong matches") }
   expect tab.is_visible("Joined 396 matches.")

@@ -1,40 +1,13 @@
 // Ann and Neil join Donald's household, in which one son is easily taken for another.
-import test_tabs { BrowserTab, css, open_tab }
+import test_tabs { BrowserTab, css }
 import ./gedcom/reader { read_tree }
 import ./helpers/files { born, died, donald, event, family, household, man, person, son }
-import ./steps { card, clues, conflicts, download, heading, load, offer, skip_to, tally }
+import ./helpers/steps {
+  ask_about, card, clues, conflicts, download, facts_of, family_of, heading, join_by_hand,
+  load_trees, offer, others, question, strength, tally, with_donald, with_donald_and_mary, years_of,
+}
 
 with test_tabs
-
-fn compare(anns: Str, neils: Str) -> BrowserTab {
-  tab = open_tab("/")
-  tab.set_reduced_motion(true)
-  load(tab, "first", "Ann.ged", anns)
-  load(tab, "second", "Neil.ged", neils)
-  tab.click("Compare the trees")
-  tab
-}
-
-fn with_donald(anns: Str, neils: Str) -> BrowserTab {
-  tab = compare(anns, neils)
-  skip_to(tab, "Is Ann's Donald also Neil's Donald?")
-  tab.click("Same person")
-  tab
-}
-
-// Brings up the question about Ann's record that's listed so, unless it's already being asked.
-fn ask_about(tab: BrowserTab, listed: Str) {
-  other = css(".other", showing: listed)
-  if tab.count(other) > 0 { tab.click(other) }
-}
-
-fn strength(tab: BrowserTab) -> Text { tab.texts(css(".strength")).join("") }
-
-fn others(tab: BrowserTab) -> List<Text> { tab.texts(css(".other")) }
-
-fn years_of(tab: BrowserTab, id: Int) -> Text {
-  tab.texts(css(".person[data-record='{id}'] .years")).join("")
-}
 
 fn with_reused_name() -> BrowserTab {
   with_donald(
@@ -56,7 +29,7 @@ test "the button leaves a dead infant and his namesake brother to the members" {
   expect offer(tab) == "Join 2 strong matches"
   tab.click("Join 2 strong matches")
   expect tally(tab) == "2 only Ann's, 3 in both, 1 only Neil's" and offer(tab) == ""
-  expect heading(tab) == "Is Ann's John also Neil's John?" and strength(tab) == "Strong match"
+  expect heading(tab) == question("John") and strength(tab) == "Strong match"
   expect others(tab).map(it => it.ends_with(") Strong match")) == [true]
 }
 
@@ -95,13 +68,6 @@ test "a Doubtful rival holds nothing back" {
   expect tally(tab) == "1 only Ann's, 4 in both, 0 only Neil's" and years_of(tab, 3) == "1816–1891"
 }
 
-fn with_mary(anns: Str, neils: Str) -> BrowserTab {
-  tab = with_donald(anns, neils)
-  ask_about(tab, "Mary MacKinnon")
-  tab.click("Same person")
-  tab
-}
-
 // A century later, with one undated son, who has a son of the same name.
 fn with_grandson(given: Str) -> Text {
   household([son(given)]).replace("1790", "1890").replace("1793", "1893").replace("1818", "1918")
@@ -111,10 +77,10 @@ fn with_grandson(given: Str) -> Text {
 
 test "a hidden name is no evidence, but is still shown and downloaded" {
   hidden = each("Living", "PRIVATE")
-  tab = with_mary(with_grandson(hidden), with_grandson(hidden))
+  tab = with_donald_and_mary(with_grandson(hidden), with_grandson(hidden))
   expect offer(tab) == ""
   ask_about(tab, hidden)
-  expect heading(tab) == "Is Ann's {hidden} also Neil's {hidden}?"
+  expect heading(tab) == question(hidden)
   expect strength(tab) == "Likely match"
   expect clues(tab, "") == [
     "+3 The same father: Donald MacLeod",
@@ -126,10 +92,9 @@ test "a hidden name is no evidence, but is still shown and downloaded" {
 }
 
 test "a son whose name is hidden is proposed for one who's named, and takes that name" {
-  tab = with_mary(with_grandson("Living"), with_grandson("Angus"))
+  tab = with_donald_and_mary(with_grandson("Living"), with_grandson("Angus"))
   expect others(tab) == ["Living MacLeod (no dates) Likely match"]
-  ask_about(tab, "Living")
-  tab.click("Same person")
+  join_by_hand(tab, "Living")
   expect conflicts(tab) == "Conflicts 0"
   expect download(tab).contains("0 @I4@ INDI\n1 NAME Angus /MacLeod/\n")
   tab.click(card(3))
@@ -137,7 +102,7 @@ test "a son whose name is hidden is proposed for one who's named, and takes that
 }
 
 test "a son with no given name is only a Likely match" {
-  tab = with_mary(
+  tab = with_donald_and_mary(
     household([son("", rest: born("ABT 1816"))]),
     household([son("Angus", rest: born("1818"))]),
   )
@@ -147,19 +112,11 @@ test "a son with no given name is only a Likely match" {
 const in_kilmuir = "2 PLAC Kilmuir\n"
 
 fn with_johns(anns: Str, neils: Str) -> BrowserTab {
-  with_mary(household([son("John", rest: anns)]), household([son("John", rest: neils)]))
+  with_donald_and_mary(household([son("John", rest: anns)]), household([son("John", rest: neils)]))
 }
 
 fn is_only_flora_proposed(tab: BrowserTab) -> Bool {
-  heading(tab) == "Is Ann's Flora also Neil's Flora?" and others(tab).is_empty()
-}
-
-// All that's known of someone, after their names and sex.
-fn facts_of(tab: BrowserTab, id: Int) -> List<Text> {
-  tab.click(card(id))
-  shown = tab.texts(css(".facts li"))
-  tab.click("Close")
-  shown[3..]
+  heading(tab) == question("Flora") and others(tab).is_empty()
 }
 
 test "Johns born 19 years apart aren't proposed, though each date is under a second birth" {
@@ -195,13 +152,6 @@ test "the evidence says that dates of birth can't be read, and the match is only
 const hugh_and_ann =
   person("H", "Hugh /Ross/") + person("A", "Ann /Beaton/") + family("F2", "H", "A", ["D"])
 
-fn family_of(tab: BrowserTab, id: Int) -> List<Text> {
-  tab.click(card(id))
-  shown = tab.texts(css(".family li"))
-  tab.click("Close")
-  shown
-}
-
 test "a stepfather who's marked in the child's own record isn't the father" {
   anns = donald(rest: "1 FAMC @F2@\n2 _FREL stepchild\n2 _MREL birth\n1 FAMC @F1@\n")
     + hugh_and_ann
@@ -211,7 +161,7 @@ test "a stepfather who's marked in the child's own record isn't the father" {
   tab = with_donald(anns, donald())
   expect family_of(tab, 0)
     == ["Father Norman MacLeod (no dates) Ann", "Mother Ann Beaton (no dates) Ann"]
-  expect facts_of(tab, 0)[1..] == ["Note Brought up by Hugh Ross Ann"]
+  expect facts_of(tab, 0) == ["Born 12 March 1790 Both", "Note Brought up by Hugh Ross Ann"]
   again = read_tree(download(tab), "").tree.records
   expect [again[0].father, again[0].mother].map(id => id.map(it => again[it].name()) else "")
     == ["Norman MacLeod", "Ann Beaton"]
@@ -223,7 +173,7 @@ test "a mother is still the mother when her husband adopts her child" {
     + "2 _FREL Adopted\n2 _MREL Natural\n"
   tab = with_donald(anns, donald())
   expect family_of(tab, 0) == ["Mother Ann Beaton (no dates) Ann"]
-  expect facts_of(tab, 0)[1..] == ["Note Brought up by Hugh Ross Ann"]
+  expect facts_of(tab, 0) == ["Born 12 March 1790 Both", "Note Brought up by Hugh Ross Ann"]
 }
 
 test "the children of a family that names no parents each have a note of the others" {
@@ -232,7 +182,8 @@ test "the children of a family that names no parents each have a note of the oth
     + person("E", "Effie /MacLeod/")
     + family("F", "", "", ["D", "A", "E"])
   tab = with_donald(anns, donald() + family("F", "", "", ["D"]))
-  expect facts_of(tab, 0)[1..] == ["Note Brothers and sisters: Angus MacLeod, Effie MacLeod Ann"]
+  expect facts_of(tab, 0)
+    == ["Born 12 March 1790 Both", "Note Brothers and sisters: Angus MacLeod, Effie MacLeod Ann"]
   lines = download(tab).lines().map(it => Text(it))
   expect lines.count(it => it.ends_with(" INDI")) == 3 and not lines.any(it => it.ends_with(" FAM"))
   expect lines.filter(it => it.starts_with("1 NOTE")) == [
@@ -244,15 +195,13 @@ test "the children of a family that names no parents each have a note of the oth
 
 test "an at sign is shown once and downloaded twice, however often the tree is loaded" {
   tab = with_donald(donald(rest: "1 NOTE Write to ann@@example.org\n"), donald())
-  expect facts_of(tab, 0)[1..] == ["Note Write to ann@example.org Ann"]
+  expect facts_of(tab, 0) == ["Born 12 March 1790 Both", "Note Write to ann@example.org Ann"]
   file = download(tab)
   expect file.contains("\n1 NOTE Ann: Write to ann@@example.org\n")
 
   tab.click("Start over")
   tab.click("Clear them")
-  load(tab, "first", "Joined.ged", file)
-  load(tab, "second", "Neil.ged", donald())
-  tab.click("Compare the trees")
+  load_trees(tab, file, donald(), names: ["Joined", "Neil"])
   tab.click("Same person")
   expect facts_of(tab, 0).has("Note Ann: Write to ann@example.org Ann and Neil")
 }

@@ -1,45 +1,16 @@
 // Ann and Neil join trees that they made from parish registers.
-import test_tabs { BrowserTab, css, open_tab }
-import ./gedcom/entries { Entry }
+import test_tabs { BrowserTab, css }
 import ./gedcom/reader
 import ./helpers/files { born, couple, died, event, family, man, married, person, woman }
-import ./steps { card, clues, conflicts, download, heading, load, open_panel, skip_to, tally }
+import ./helpers/steps {
+  asking_about_donald, card, clues, conflicts, download, events_in, facts_of, heading, marriages_of,
+  open_panel, others, question, skip_to, strength, tally, with_donald, years_of,
+}
 
 with test_tabs
 
-// The members begin with Donald.
-fn compare(anns: Str, neils: Str) -> BrowserTab {
-  tab = open_tab("/")
-  tab.set_reduced_motion(true)
-  load(tab, "first", "Ann.ged", anns)
-  load(tab, "second", "Neil.ged", neils)
-  tab.click("Compare the trees")
-  skip_to(tab, "Is Ann's Donald also Neil's Donald?")
-  tab
-}
-
-// What's known of someone, after their names, sex and date of birth.
-fn facts_of(tab: BrowserTab, id: Int) -> List<Text> {
-  tab.click(card(id))
-  shown = tab.texts(css(".facts li"))
-  tab.click("Close")
-  shown[4..]
-}
-
-// Each event of one kind in the download, on a line with whose it is and all that's under it.
-fn events_in(file: Str, tag: Str) -> List<Text> {
-  entries.parse(file).parts.flat_map(holder => {
-    whose = [holder.label] + holder.values_of("HUSB") + holder.values_of("WIFE")
-    holder.parts.filter(it => it.tag == tag).map(it => (whose + values_under(it)).join(" | "))
-  })
-}
-
-fn values_under(entry: Entry) -> List<Text> {
-  entry.parts.map(part => ([part.value] + values_under(part)).join(" "))
-}
-
 test "a burial and a baptism are weighed, settled and downloaded as a birth is" {
-  tab = compare(
+  tab = asking_about_donald(
     couple(
       his: event("CHR", "20 MAR 1790", place: "Kilmuir")
         + event("BURI", "5 MAY 1861", place: "Kilmuir")
@@ -55,6 +26,7 @@ test "a burial and a baptism are weighed, settled and downloaded as a birth is" 
   tab.click("Same person")
   expect conflicts(tab) == "Conflicts 1"
   expect facts_of(tab, 0) == [
+    "Born 12 March 1790 Both",
     "Baptized 20 March 1790 Ann",
     "Also 1790 Neil",
     "Place of baptism Kilmuir Ann",
@@ -82,18 +54,11 @@ test "of two about dates that overlap, the first is kept unless the other is tic
     ("ABT 1850", true, ["Died about 1850 Neil", "Set aside about 1846 Ann"], 0),
     ("ABT 1853", false, ["Died about 1846 Ann", "In conflict about 1853 Neil"], 1),
   )
-  tab = compare(couple(his: died("ABT 1846")), couple(his: died(neils)))
+  tab = asking_about_donald(couple(his: died("ABT 1846")), couple(his: died(neils)))
   if is_ticked { tab.click("Neil: about 1850") }
   tab.click("Same person")
-  expect conflicts(tab) == "Conflicts {count}" and facts_of(tab, 0) == shown.map(it => Text(it))
-}
-
-// Each of someone's marriages, on a line.
-fn marriages_of(tab: BrowserTab, id: Int) -> List<Text> {
-  tab.click(card(id))
-  shown = tab.texts(css(".marriage"))
-  tab.click("Close")
-  shown
+  expect conflicts(tab) == "Conflicts {count}"
+    and facts_of(tab, 0) == ["Born 12 March 1790 Both"] + shown.map(it => Text(it))
 }
 
 const at_kilmuir = married("3 FEB 1814", place: "Kilmuir, Skye")
@@ -105,7 +70,7 @@ const anns_version = "Married 3 February 1814 Ann Place of marriage Kilmuir, Sky
 const neils_version = "Married 1822 Neil Place of marriage Portree Neil"
 
 test "until both partners are joined, each marriage stays with its own couple" {
-  tab = compare(couple(theirs: at_kilmuir), couple(theirs: at_portree))
+  tab = asking_about_donald(couple(theirs: at_kilmuir), couple(theirs: at_portree))
   expect clues(tab, "marriage") == []
   tab.click("Same person")
   expect conflicts(tab) == "Conflicts 0"
@@ -115,8 +80,7 @@ test "until both partners are joined, each marriage stays with its own couple" {
 }
 
 test "a marriage that both recorded is counted once among the facts that were kept" {
-  tab = compare(couple(theirs: at_kilmuir), couple(theirs: married("3 FEB 1814")))
-  tab.click("Same person")
+  tab = with_donald(couple(theirs: at_kilmuir), couple(theirs: married("3 FEB 1814")))
   tab.click("Same person")
 
   // Each partner has two names, a sex and a date of birth.
@@ -137,7 +101,7 @@ const settled_version = "Married 1822 Neil Set aside 3 February 1814 Ann"
   + " Place of marriage Kilmuir, Skye Ann Set aside Portree Neil"
 
 test "a marriage is listed and settled once for both partners, and downloaded once" {
-  tab = compare(couple(theirs: at_kilmuir), couple(theirs: at_portree))
+  tab = asking_about_donald(couple(theirs: at_kilmuir), couple(theirs: at_portree))
   join_and_settle(tab, 2)
   expect heading(tab) == "All settled"
   expect tab.texts(css(".dispute h3")) == ["Donald MacLeod (b. 1790) and Mary MacKinnon (b. 1793)"]
@@ -157,13 +121,13 @@ test "a marriage is listed and settled once for both partners, and downloaded on
 }
 
 test "the question about the second partner has both versions to tick" {
-  tab = compare(couple(theirs: at_kilmuir), couple(theirs: at_portree))
+  tab = asking_about_donald(couple(theirs: at_kilmuir), couple(theirs: at_portree))
   expect tab.count(css("[aria-label=Married]")) == 0
   tab.click("Same person")
   expect tab.texts(css(".whom, .conflict .version"))
     == [to_donald, "Ann: 3 February 1814", "Neil: 1822", "Ann: Kilmuir, Skye", "Neil: Portree"]
   expect clues(tab, "marriage") == ["−2 The marriages are at least 7 years apart"]
-  expect tab.texts(css(".strength")) == ["Likely match"]
+  expect strength(tab) == "Likely match"
   tab.click("Neil: 1822")
   tab.click("Same person")
   expect conflicts(tab) == "Conflicts 1"
@@ -176,7 +140,7 @@ test "the question about the second partner has both versions to tick" {
 }
 
 test "undoing either partner's match parts the marriages, and forgets only the choices between them" {
-  tab = compare(
+  tab = asking_about_donald(
     couple(hers: died("1870"), theirs: at_kilmuir),
     couple(hers: died("1872"), theirs: at_portree),
   )
@@ -186,7 +150,8 @@ test "undoing either partner's match parts the marriages, and forgets only the c
   if each(true, false) {
     tab.click("Undo Donald MacLeod (b. 1790)")
     expect tally(tab) == "1 only Ann's, 1 in both, 1 only Neil's"
-    expect facts_of(tab, 1)[..2] == ["Died 1872 Neil", "Set aside 1870 Ann"]
+    expect facts_of(tab, 1)[..3]
+      == ["Born 9 June 1793 Both", "Died 1872 Neil", "Set aside 1870 Ann"]
     expect marriages_of(tab, 1) == ["{to_donald} {anns_version}", "{to_donald} {neils_version}"]
     expect events_in(download(tab), "MARR") == [
       "@F1@ | @I1@ | @I2@ | 3 FEB 1814 | Kilmuir, Skye"
@@ -203,8 +168,7 @@ test "undoing either partner's match parts the marriages, and forgets only the c
 }
 
 test "a tick about a marriage doesn't outlast the other partner's match" {
-  tab = compare(couple(theirs: at_kilmuir), couple(theirs: at_portree))
-  tab.click("Same person")
+  tab = with_donald(couple(theirs: at_kilmuir), couple(theirs: at_portree))
   tab.click("Neil: 1822")
   tab.click("Undo last match")
   tab.click("Same person")
@@ -221,7 +185,7 @@ fn two_wives(to_mary_in: Str, to_flora_in: Str) -> Text {
 }
 
 test "each of a man's marriages is settled separately" {
-  tab = compare(two_wives("1814", "1830"), two_wives("1815", "1832"))
+  tab = asking_about_donald(two_wives("1814", "1830"), two_wives("1815", "1832"))
   for _ in 0..3 { tab.click("Same person") }
   expect conflicts(tab) == "Conflicts 2"
   open_panel(tab, "Conflicts")
@@ -234,9 +198,8 @@ test "each of a man's marriages is settled separately" {
 }
 
 test "two wives who are kept apart keep their own marriages" {
-  tab = compare(two_wives("1814", "1830"), two_wives("1815", "1832"))
-  tab.click("Same person")
-  skip_to(tab, "Is Ann's Mary also Neil's Mary?")
+  tab = with_donald(two_wives("1814", "1830"), two_wives("1815", "1832"))
+  skip_to(tab, question("Mary"))
   tab.click("Different people")
   tab.click("Same person")
   expect conflicts(tab) == "Conflicts 1"
@@ -252,7 +215,7 @@ test "marriages that agree count for both partners, and aren't a conflict" {
     ("3 FEB 1814", "+4 The very same day of marriage", "Married 3 February 1814 Both"),
     ("1814", "+2 The dates of marriage fit", "Married 3 February 1814 Ann Also 1814 Neil"),
   )
-  tab = compare(couple(theirs: married("3 FEB 1814")), couple(theirs: married(neils)))
+  tab = asking_about_donald(couple(theirs: married("3 FEB 1814")), couple(theirs: married(neils)))
   for _ in 0..2 {
     expect clues(tab, "marriage") == [clue]
     tab.click("Same person")
@@ -269,27 +232,25 @@ fn with_john(john: Str, wed_in: Str? = none) -> Text {
 }
 
 test "a boy who was buried isn't the man who married" {
-  tab = compare(
+  tab = with_donald(
     with_john(born("1816") + event("BURI", "3 JAN 1817")),
     with_john(born("ABT 1818"), wed_in: "1843"),
   )
-  tab.click("Same person")
-  skip_to(tab, "Is Ann's John also Neil's John?")
-  expect tab.texts(css(".strength")) == ["Doubtful"]
+  skip_to(tab, question("John"))
+  expect strength(tab) == "Doubtful"
   expect clues(tab, "dead")
     == ["−6 One was dead (buried 3 January 1817) before the other's marriage"]
   tab.click("Different people")
-  expect tab.texts(css(".person[data-record='2'] .years")) == ["1816–1817"]
-  expect facts_of(tab, 2) == ["Buried 3 January 1817 Ann"]
+  expect years_of(tab, 2) == "1816–1817"
+  expect facts_of(tab, 2) == ["Born 1816 Ann", "Buried 3 January 1817 Ann"]
   file = download(tab)
   expect events_in(file, "BURI") == ["@I3@ | 3 JAN 1817 | @S1@ Buried: 3 JAN 1817"]
   expect events_in(file, "DEAT") == []
 }
 
 test "a man with no dates of his own isn't proposed for one who was born after his marriage" {
-  (wed_in, others) = each(("1835", ""), ("1860", "John MacLeod (no dates) Likely match"))
-  tab = compare(with_john("", wed_in: wed_in), with_john(born("1838")))
-  tab.click("Same person")
-  expect heading(tab) == "Is Ann's Mary also Neil's Mary?"
-  expect tab.texts(css(".other")).join(", ") == others
+  (wed_in, listed) = each(("1835", ""), ("1860", "John MacLeod (no dates) Likely match"))
+  tab = with_donald(with_john("", wed_in: wed_in), with_john(born("1838")))
+  expect heading(tab) == question("Mary")
+  expect others(tab).join(", ") == listed
 }

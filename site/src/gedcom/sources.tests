@@ -1,8 +1,8 @@
-import test_tabs { BrowserTab, css, open_tab }
+import test_tabs { BrowserTab }
 import ../helpers/files { donald, family, person }
 import ../rules/archive { Archive, Pair }
 import ../rules/merge { Merge }
-import ../steps { card, load }
+import ../helpers/steps { download, facts_of, with_donald }
 import ./reader { read_tree }
 import ./writer
 import ./entries { Entry }
@@ -13,31 +13,19 @@ fn cited_thrice(cited: Str) -> Text {
   donald(rest: cited) + sons.join("") + family("F", "D", "", ["John", "Neil"])
 }
 
-fn join_donalds(anns: Str, neils: Str) -> BrowserTab {
-  tab = open_tab("/")
-  tab.set_reduced_motion(true)
-  load(tab, "first", "Ann.ged", anns)
-  load(tab, "second", "Neil.ged", neils)
-  tab.click("Compare the trees")
-  tab.click("Same person")
-  tab
-}
-
 fn notes_shown(tab: BrowserTab, id: Int) -> List<Text> {
-  tab.click(card(id))
-  tab.texts(css(".facts li", showing: "Source:"))
+  facts_of(tab, id).filter(row => row.contains("Source:"))
 }
 
 fn notes_downloaded(tab: BrowserTab) -> List<Text> {
-  tab.click("Download")
-  file = tab.downloads().last() else panic("it was just downloaded")
-  notes = file.text().lines().filter_map(line => line.cut_text(" NOTE ").1.map(note => Text(note)))
+  notes =
+    download(tab).lines().filter_map(line => line.cut_text(" NOTE ").1.map(note => Text(note)))
   notes.filter(note => not note.starts_with("@"))
 }
 
 test "two parishes' registers are two sources" with test_tabs {
   register = donald(rest: "1 SOUR @S1@\n") + "0 @S1@ SOUR\n1 TITL Parish Register\n1 AUTH "
-  tab = join_donalds(register + "Kilmuir Kirk Session", register + "Portree Kirk Session")
+  tab = with_donald(register + "Kilmuir Kirk Session", register + "Portree Kirk Session")
   expect notes_shown(tab, 0) == [
     "Note Source: Parish Register, Kilmuir Kirk Session Ann",
     "Note Source: Parish Register, Portree Kirk Session Neil",
@@ -64,7 +52,7 @@ test "a book that's cited three times is described once, even after a reload" wi
     0 @R1@ REPO
     1 NAME Portree Library
     """
-  tab = join_donalds(cited_thrice("1 SOUR @S1@\n2 PAGE p. 41\n") + records, donald())
+  tab = with_donald(cited_thrice("1 SOUR @S1@\n2 PAGE p. 41\n") + records, donald())
   book = "History of the MacLeods, Alexander Mackenzie, Inverness, 1889"
   for id in 0..3 {
     expect notes_shown(tab, id) == ["Note Source: {book}, p. 41 Ann"]

@@ -1,5 +1,5 @@
-import test_tabs { css }
-import ../steps { card, heading, open_macleods, open_panel, tally }
+import test_tabs { css, role }
+import ../helpers/steps { card, heading, open_macleods, open_panel, tally }
 
 with test_tabs
 

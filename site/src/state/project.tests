@@ -3,7 +3,10 @@ import test_tabs { BrowserTab, css, open_tab, role }
 import ../examples { Example }
 import ../rules/histories { History }
 import ../wording
-import ../steps { decisions_shown, join_macleods, load, open_macleods, open_panel, tally }
+import ../helpers/steps {
+  card, decisions_shown, join_macleods, load_trees, open_macleods, open_panel, skip_to, tally,
+  years_of,
+}
 
 with test_tabs
 
@@ -43,10 +46,10 @@ test "a tick isn't lost when another tab answers a different question" {
 
   // Rejecting his father would weaken Donald's case, and the first tab would ask about someone
   // else.
-  steps.skip_to(other, "Is Morag's Donald also Calum's Daniel?")
+  skip_to(other, "Is Morag's Donald also Calum's Daniel?")
   other.click("Different people")
   one.click("Same person")
-  expect one.texts(css(".person[data-record='4'] .years")) == ["1790–1863"]
+  expect years_of(one, 4) == "1790–1863"
 }
 
 test "whatever is under way in one tab is still there when another has been and gone" {
@@ -56,7 +59,7 @@ test "whatever is under way in one tab is still there when another has been and 
     "tick" => one.click("Calum: 1863")
     "later" => one.click("Later")
     "pick" => one.click("grandfather, c.1730–1801")
-    "person" => one.click(steps.card(4))
+    "person" => one.click(card(4))
     else => open_panel(one, "Decisions")
   }
 
@@ -99,10 +102,8 @@ test "a yes to the warning doesn't join people in trees that another tab has sin
   old_and_young =
     ["1700", "1800"].map(year => "0 @I1@ INDI\n1 NAME John /Munro/\n1 BIRT\n2 DATE {year}")
   one = open_tab("/")
-  load(one, "first", "a.ged", old_and_young[0])
-  load(one, "second", "b.ged", old_and_young[1])
-  one.click("Compare the trees")
-  one.click(steps.card(0))
+  load_trees(one, old_and_young[0], old_and_young[1], names: ["a", "b"])
+  one.click(card(0))
   one.type("Search b's tree", "john")
   one.click(role(:option))
   one.click("Same person")
@@ -110,9 +111,7 @@ test "a yes to the warning doesn't join people in trees that another tab has sin
   // In the new trees, the first question is about the records that are in the same two places.
   other = open_tab("/")
   other.click("Start over")
-  load(other, "first", "c.ged", old_and_young[0])
-  load(other, "second", "d.ged", old_and_young[0])
-  other.click("Compare the trees")
+  load_trees(other, old_and_young[0], old_and_young[0], names: ["c", "d"])
   one.click("Join them anyway")
   expect tally(other) == "1 only c's, 0 in both, 1 only d's"
 }
@@ -184,9 +183,7 @@ test "work of any size outlasts its tab, whichever answer was the last" {
   set_time_limit(180s)
   notes = "1 NOTE {"ò".repeat(1000)}\n".repeat(each(0, 6000))
   var tab = open_tab("/")
-  load(tab, "first", "Morag.ged", "{morag}\n0 @X@ INDI\n{notes}")
-  load(tab, "second", "Calum.ged", calum)
-  tab.click("Compare the trees")
+  load_trees(tab, "{morag}\n0 @X@ INDI\n{notes}", calum, names: ["Morag", "Calum"])
   for answer in ["none", "y", "n", "y", "settle", "u"] {
     earlier = work_shown(tab)
     if answer == "settle" {

@@ -1,6 +1,6 @@
-import test_tabs { BrowserTab, css, open_blank_tab, open_tab }
+import test_tabs { BrowserTab, css, open_blank_tab, open_tab, role }
 import ../examples { Example }
-import ../steps { decisions_shown, open_macleods, open_panel, tally }
+import ../helpers/steps { card, decisions_shown, open_macleods, tally, years_of }
 
 with test_tabs
 
@@ -51,7 +51,7 @@ test "work that an earlier page saved is opened, carried on, and cleared by Star
     tab.reload()
     expect decisions_shown(tab)
       == old_decisions + ["Joined Angus MacLeod (b. 1822) Angus MacLeod (b. 1822)"]
-    expect tab.texts(css(".person[data-record='0'] .years")) == ["1790–1863"]
+    expect years_of(tab, 0) == "1790–1863"
     expect tab.stored_keys(:local) == []
   }
 
@@ -120,7 +120,7 @@ test "work from when marriages and burials were notes opens with its choices and
   put(tab, "s", decisions_with_notes)
   tab.reload()
   expect tab.texts(css("aside [role=tab]")) == ["Matches 0", "Conflicts 0", "Decisions 2"]
-  tab.click(steps.card(0))
+  tab.click(card(0))
   expect tab.texts(css(".facts li"))[3..] == [
     "Died about 1850 Neil",
     "Set aside about 1846 Ann",
@@ -161,7 +161,7 @@ test "saved work opens with the same people joined, however they'd be weighed no
     "Joined John (b. bef. 1814) John (b. bef. 1833)",
     "Joined Neil (1816–1817) Neil (b. c.1819)",
   ]
-  tab.click(steps.card(1))
+  tab.click(card(1))
   expect tab.texts(css(".facts li")).has("Note Birth: 1813 Ann")
 }
 

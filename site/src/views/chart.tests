@@ -1,5 +1,5 @@
 import test_tabs { css }
-import ../steps { card, open_macleods }
+import ../helpers/steps { card, open_macleods }
 
 with test_tabs
 

@@ -1,6 +1,6 @@
 import test_tabs { css, open_tab }
 import ../gedcom/reader
-import ../steps { heading, join_macleods, load }
+import ../helpers/steps { heading, join_macleods, load_trees }
 
 with test_tabs
 
@@ -26,8 +26,6 @@ test "the finished tree is summed up, and can be downloaded" {
 
 test "trees with nobody in common say what to try" {
   tab = open_tab("/")
-  load(tab, "first", "a.ged", "0 @I1@ INDI\n1 NAME John /Munro/")
-  load(tab, "second", "b.ged", "0 @I1@ INDI")
-  tab.click("Compare the trees")
+  load_trees(tab, "0 @I1@ INDI\n1 NAME John /Munro/", "0 @I1@ INDI", names: ["a", "b"])
   expect heading(tab) == "Who do these trees share?"
 }

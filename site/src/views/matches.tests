@@ -1,6 +1,6 @@
 import test_tabs { css, role }
 import ../helpers/files { born, donald, family, person }
-import ../steps { heading, open_macleods, skip_to, tally }
+import ../helpers/steps { heading, open_macleods, skip_to, strength, tally, with_donald }
 
 with test_tabs
 
@@ -11,7 +11,7 @@ test "the first question sets both records side by side, with the evidence" {
     == ["Morag: 12 March 1790", "Calum: about 1791"]
   expect tab.texts(css(".conflict .version")) == ["Morag: 2 February 1861", "Calum: 1863"]
   expect tab.texts(css("[aria-label=Born] [aria-pressed=true]")) == ["Morag: 12 March 1790"]
-  expect tab.texts(css(".strength")) == ["Strong match"]
+  expect strength(tab) == "Strong match"
   expect tab.texts(css(".clues li"))[0] == "+3 The dates of birth fit"
   expect tab.texts(css(".namesakes button"))[0] == "grandfather, c.1730–1801"
 }
@@ -71,7 +71,7 @@ test "a match that would make a loop is refused, and the loop is spelled out" {
 test "namesakes are joined only after a warning" {
   tab = open_macleods()
   tab.click("grandfather, c.1730–1801")
-  expect tab.texts(css(".strength")) == ["Different generations"]
+  expect strength(tab) == "Different generations"
   tab.click("Same person")
   tab.click("Cancel")
   expect tally(tab).contains(" 0 in both")
@@ -86,14 +86,10 @@ test "a man who's known by his second name is asked about, and joined only on a 
       + person("S", "{given} /MacLeod/", rest: born("3 MAY 1820"))
       + family("F", "D", "", ["S"])
   ) else panic("there are two")
-  tab = test_tabs.open_tab("/")
-  steps.load(tab, "first", "Ann.ged", anns)
-  steps.load(tab, "second", "Neil.ged", neils)
-  tab.click("Compare the trees")
-  tab.click("Same person")
+  tab = with_donald(anns, neils)
   expect heading(tab) == "Is Ann's John Angus also Neil's Angus?"
   expect tally(tab) == "1 only Ann's, 1 in both, 1 only Neil's"
-  expect tab.texts(css(".strength")) == ["Likely match"]
+  expect strength(tab) == "Likely match"
   expect tab.texts(css(".clues li")) == [
     "+5 The very same day of birth",
     "+3 The same father: Donald MacLeod",

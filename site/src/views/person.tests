@@ -1,5 +1,5 @@
 import test_tabs { css, role }
-import ../steps { card, heading, join_macleods, open_macleods }
+import ../helpers/steps { card, heading, join_macleods, open_macleods }
 
 with test_tabs
 

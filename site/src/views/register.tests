@@ -1,5 +1,5 @@
 import test_tabs { css }
-import ../steps { heading, join_macleods }
+import ../helpers/steps { heading, join_macleods }
 
 with test_tabs
 

@@ -1,5 +1,5 @@
-import test_tabs { css }
-import ../steps { heading, join_macleods, open_macleods, open_panel, tally }
+import test_tabs { css, role }
+import ../helpers/steps { card, heading, join_macleods, open_macleods, open_panel, tally, years_of }
 
 with test_tabs
 
@@ -25,7 +25,7 @@ test "conflicts are counted, settled and opened again" {
     "Calum: Greenock",
   ]
   tab.click("Calum: 1863")
-  expect tab.texts(css(".person[data-record='4'] .years")) == ["1790–1863"]
+  expect years_of(tab, 4) == "1790–1863"
   tab.click("Morag: Glasgow")
   tab.click("Morag: 25 November 1823")
   expect heading(tab) == "All settled"
@@ -70,9 +70,9 @@ test "a match that's undone by mistake is offered again with its choices" {
   tab.click("Calum: 1863")
   tab.click("Same person")
   tab.click("Undo last match")
-  expect tab.texts(css(".person[data-record='4'] .years")) == ["1790–1861"]
+  expect years_of(tab, 4) == "1790–1861"
   tab.click("Same person")
-  expect tab.texts(css(".person[data-record='4'] .years")) == ["1790–1863"]
+  expect years_of(tab, 4) == "1790–1863"
 }
 
 test "Undo takes back the last answer, even if that changed an earlier one" {
@@ -82,7 +82,7 @@ test "Undo takes back the last answer, even if that changed an earlier one" {
   before = tally(tab)
 
   // The millers were rejected first, and are now joined by hand.
-  tab.click(steps.card(4))
+  tab.click(card(4))
   tab.type("Search Calum's tree", "1791")
   tab.click(test_tabs.role(:option))
   tab.click("Same person")

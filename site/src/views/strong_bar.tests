@@ -1,6 +1,9 @@
-import test_tabs { BrowserTab, css, open_tab }
+import test_tabs { BrowserTab, css, open_tab, role }
 import ../helpers/files { born, couple, died, family, man, married, person, woman }
-import ../steps { card, decisions_shown, heading, load, offer, open_panel, tally }
+import ../helpers/steps {
+  ask_about, card, compare, decisions_shown, download, heading, join_by_hand, offer, open_panel,
+  others, question, strength, tally, with_donald, years_of,
+}
 
 with test_tabs
 
@@ -19,38 +22,9 @@ fn three_generations(
     + family("F2", "J", "K", ["C"])
 }
 
-fn compare(
-  anns: Str = three_generations("1820"),
-  neils: Str = three_generations(""),
-) -> BrowserTab {
-  tab = open_tab("/")
-  tab.set_reduced_motion(true)
-  load(tab, "first", "Ann.ged", anns)
-  load(tab, "second", "Neil.ged", neils)
-  tab.click("Compare the trees")
-  tab
-}
-
-fn question(given: Str) -> Text { "Is Ann's {given} also Neil's {given}?" }
-
-// This brings up a question without putting any other off.
-fn ask_about(tab: BrowserTab, given: Str) {
-  if heading(tab) != question(given) { tab.click(css(".other", showing: given)) }
-}
-
-fn join_by_hand(tab: BrowserTab, given: Str) {
-  ask_about(tab, given)
-  tab.click("Same person")
-}
-
-fn with_donald(
-  anns: Str = three_generations("1820"),
-  neils: Str = three_generations(""),
-) -> BrowserTab {
-  tab = compare(anns: anns, neils: neils)
-  join_by_hand(tab, "Donald")
-  tab
-}
+// Only Ann has a date for Angus, so he's no more than Likely.
+const anns = three_generations("1820")
+const neils = three_generations("")
 
 fn message(tab: BrowserTab) -> Text { tab.texts(css("aside [role=status]")).join("") }
 
@@ -62,9 +36,9 @@ fn decided(tab: BrowserTab) -> Text {
 const first_four = "Joined Donald, Joined Mary, Joined John, Joined Flora"
 
 test "there's no button until an ancestor is confirmed" {
-  tab = compare()
-  expect heading(tab) == question("Donald") and tab.texts(css(".strength")) == ["Strong match"]
-  expect tab.texts(css(".other"))[..2]
+  tab = compare(anns, neils)
+  expect heading(tab) == question("Donald") and strength(tab) == "Strong match"
+  expect others(tab)[..2]
     == ["Mary MacKinnon (b. 1793) Strong match", "John MacLeod (b. 1816) Strong match"]
   expect offer(tab) == ""
   tab.click("Same person")
@@ -72,7 +46,7 @@ test "there's no button until an ancestor is confirmed" {
 }
 
 test "a press joins what's proposed, and what that brings up waits, even after a reload" {
-  tab = with_donald()
+  tab = with_donald(anns, neils)
   tab.click("Join 3 strong matches")
   expect message(tab) == "Joined 3 matches." and tab.is_visible("Decisions 4")
   expect decided(tab) == first_four and offer(tab) == "Join 2 strong matches"
@@ -82,28 +56,26 @@ test "a press joins what's proposed, and what that brings up waits, even after a
 }
 
 test "two presses give the same download as joining those six by hand" {
-  tab = with_donald()
+  tab = with_donald(anns, neils)
   tab.click("Join 3 strong matches")
   tab.click("Join 2 strong matches")
   expect tab.is_visible("Decisions 6") and offer(tab) == "" and message(tab) == "Joined 2 matches."
-  expect heading(tab) == question("Angus") and tab.texts(css(".strength")) == ["Likely match"]
-  tab.click("Download")
+  expect heading(tab) == question("Angus") and strength(tab) == "Likely match"
+  at_once = download(tab)
 
   for _ in 0..6 { tab.press("u") }
   for given in ["Donald", "Mary", "John", "Flora", "Kate", "Malcolm"] { join_by_hand(tab, given) }
-  tab.click("Download")
-  [at_once, by_hand] = tab.downloads() else panic("there were two downloads")
-  expect at_once.text() == by_hand.text() and tab.is_visible("Decisions 6")
+  expect download(tab) == at_once and tab.is_visible("Decisions 6")
 }
 
 test "a double click is one press" {
-  tab = with_donald()
+  tab = with_donald(anns, neils)
   tab.double_click("Join 3 strong matches")
   expect decided(tab) == first_four and message(tab) == "Joined 3 matches."
 }
 
 test "so is holding Enter down" {
-  tab = with_donald()
+  tab = with_donald(anns, neils)
   tab.focus("Join 3 strong matches")
   tab.key_down("enter")
   tab.key_repeat("enter")
@@ -112,7 +84,7 @@ test "so is holding Enter down" {
 }
 
 test "Undo takes back one match at a time" {
-  tab = with_donald()
+  tab = with_donald(anns, neils)
   tab.click("Join 3 strong matches")
   open_panel(tab, "Decisions")
   expect tab.texts(css(".decision [data-credit=first]")).map(it => Text(it.cut(' ').0))
@@ -125,7 +97,7 @@ test "Undo takes back one match at a time" {
 }
 
 test "a match that's put off is left out" {
-  tab = with_donald()
+  tab = with_donald(anns, neils)
   ask_about(tab, "Flora")
   tab.click("Later")
   tab.click("Join 2 strong matches")
@@ -133,11 +105,11 @@ test "a match that's put off is left out" {
   tab.click("Join 2 strong matches")
   expect decided(tab) == "Joined Donald, Joined Mary, Joined John, Joined Kate, Joined Malcolm"
   expect heading(tab) == question("Angus") and offer(tab) == ""
-  expect tab.texts(css(".other")) == ["Flora MacLeod (b. 1818) Strong match"]
+  expect others(tab) == ["Flora MacLeod (b. 1818) Strong match"]
 }
 
 test "so is one that was put off as a first ancestor, or has been joined and undone since" {
-  tab = compare()
+  tab = compare(anns, neils)
   ask_about(tab, "Mary")
   tab.click("Later")
   join_by_hand(tab, "Donald")
@@ -149,7 +121,7 @@ test "so is one that was put off as a first ancestor, or has been joined and und
 }
 
 test "a rejection stands" {
-  tab = with_donald()
+  tab = with_donald(anns, neils)
   ask_about(tab, "Flora")
   tab.click("Different people")
   for _ in 0..2 { tab.click("Join 2 strong matches") }
@@ -159,14 +131,14 @@ test "a rejection stands" {
 
 test "a tick is kept, and other conflicts go to Conflicts" {
   tab = with_donald(
-    anns: three_generations("1820", mary_died: "1870", john_died: "1890", wed_in: "1814"),
-    neils: three_generations("", mary_died: "1871", john_died: "1891", wed_in: "1815"),
+    three_generations("1820", mary_died: "1870", john_died: "1890", wed_in: "1814"),
+    three_generations("", mary_died: "1871", john_died: "1891", wed_in: "1815"),
   )
   ask_about(tab, "Mary")
   tab.click("Neil: 1871")
   tab.click("Join 3 strong matches")
   expect decided(tab) == first_four and tab.is_visible("Conflicts 2")
-  expect tab.texts(css(".person[data-record='1'] .years")) == ["1793–1871"]
+  expect years_of(tab, 1) == "1793–1871"
   open_panel(tab, "Conflicts")
   expect tab.texts(css(".conflict .version"))
     == ["Ann: 1814", "Neil: 1815", "Ann: 1890", "Neil: 1891"]
@@ -188,7 +160,7 @@ fn twelve_children() -> Text {
 }
 
 test "one press joins more than the panel has room to list" {
-  tab = with_donald(anns: twelve_children(), neils: twelve_children())
+  tab = with_donald(twelve_children(), twelve_children())
   expect tab.count(css(".other")) == 8
   tab.double_click("Join 13 strong matches")
   expect heading(tab) == "Two trees are now one" and tab.is_visible("Decisions 14")
@@ -200,17 +172,17 @@ test "the page says how many it really joined, where one of the matches was refu
   john = man("J", "John /MacLeod/", rest: born("3 MAY 1816"))
   second_wife = woman("O", "Mary /MacKinnon/", rest: born("1800")) + family("F2", "D", "O", ["J"])
   tab = with_donald(
-    anns: couple(hers: died("1 MAY 1870")) + john + second_wife,
-    neils: couple(hers: died("1 MAY 1870"), children: ["J"]) + john,
+    couple(hers: died("1 MAY 1870")) + john + second_wife,
+    couple(hers: died("1 MAY 1870"), children: ["J"]) + john,
   )
-  tab.click(css(".other", showing: "(b. 1800)"))
+  ask_about(tab, "(b. 1800)")
   tab.click("Join 2 strong matches")
   expect message(tab) == "Joined 1 match." and heading(tab) == question("John")
   expect tally(tab) == "2 only Ann's, 2 in both, 1 only Neil's"
 }
 
 test "one Strong match gets no button, and nor do someone's details" {
-  tab = with_donald()
+  tab = with_donald(anns, neils)
   tab.click(card(0))
   expect offer(tab) == ""
   tab.click("Close")
@@ -221,14 +193,14 @@ test "one Strong match gets no button, and nor do someone's details" {
 }
 
 test "a question that was picked is still asked" {
-  tab = with_donald()
+  tab = with_donald(anns, neils)
   ask_about(tab, "Angus")
   tab.click("Join 3 strong matches")
   expect heading(tab) == question("Angus") and decided(tab) == first_four
 }
 
 test "the next answer or undo ends the message, in whichever tab" {
-  tab = with_donald()
+  tab = with_donald(anns, neils)
   other = open_tab("/")
   tab.click("Join 3 strong matches")
   expect tally(other).contains(" 4 in both") and offer(other) == "Join 2 strong matches"
@@ -239,7 +211,7 @@ test "the next answer or undo ends the message, in whichever tab" {
 }
 
 test "the button and the message fit a phone, well away from Same person" {
-  tab = with_donald()
+  tab = with_donald(anns, neils)
   tab.resize(360, 740)
   tab.click("Join 3 strong matches")
   expect not tab.overflows_horizontally(css("html"))

@@ -1,5 +1,5 @@
 import test_tabs { css, open_tab, role }
-import ../steps { load, open_macleods, tally }
+import ../helpers/steps { load, open_macleods, tally }
 
 with test_tabs
 
