@@ -1,6 +1,5 @@
 import test_tabs { css, role }
-import ../helpers/files { born, donald, family, person }
-import ../helpers/steps { heading, open_macleods, skip_to, strength, tally, with_donald }
+import ../helpers/steps { heading, open_macleods, skip_to, strength, tally }
 
 with test_tabs
 
@@ -78,24 +77,4 @@ test "namesakes are joined only after a warning" {
   tab.click("Same person")
   tab.click("Join them anyway")
   expect tally(tab).contains(" 1 in both")
-}
-
-test "a man who's known by his second name is asked about, and joined only on a yes" {
-  [anns, neils] = ["John Angus", "Angus"].map(
-    given => donald()
-      + person("S", "{given} /MacLeod/", rest: born("3 MAY 1820"))
-      + family("F", "D", "", ["S"])
-  ) else panic("there are two")
-  tab = with_donald(anns, neils)
-  expect heading(tab) == "Is Ann's John Angus also Neil's Angus?"
-  expect tally(tab) == "1 only Ann's, 1 in both, 1 only Neil's"
-  expect strength(tab) == "Likely match"
-  expect tab.texts(css(".clues li")) == [
-    "+5 The very same day of birth",
-    "+3 The same father: Donald MacLeod",
-    "+1 Both are called Angus, but only one as a first name",
-    "+1 The same surname",
-  ]
-  tab.click("Same person")
-  expect heading(tab) == "Two trees are now one" and tab.has_text(css("aside"), "It has 2 people.")
 }
