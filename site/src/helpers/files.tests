@@ -17,6 +17,9 @@ pub fn died(date: Str) -> Text { event("DEAT", date) }
 
 pub fn married(date: Str, place: Str = "") -> Text { event("MARR", date, place: place) }
 
+// This marks the event before it.
+pub const disproven = "2 _PROOF disproven\n"
+
 pub fn person(label: Str, name: Str, rest: Str = "") -> Text {
   "0 @{label}@ INDI\n1 NAME {name}\n{rest}\n"
 }

@@ -137,7 +137,7 @@ fn read_details(tab: BrowserTab, id: Int, part: Str) -> List<Text> {
   shown
 }
 
-// All that's known of someone, but for their names and sex.
+// Someone's facts, but for their names and sex, and then their notes and their marriages' facts.
 pub fn facts_of(tab: BrowserTab, id: Int) -> List<Text> {
   read_details(tab, id, ".facts li")
     .filter(row => not ["Given name ", "Surname ", "Sex "].any(label => row.starts_with(label)))

@@ -1,6 +1,6 @@
 // Which date of birth counts, and how it keeps namesakes apart.
 import test_tabs { BrowserTab }
-import ../helpers/files { born, event, household, son }
+import ../helpers/files { born, disproven, event, household, son }
 import ../helpers/steps {
   ask_about, clues, download, facts_of, heading, offer, others, question, with_donald_and_mary,
 }
@@ -28,7 +28,7 @@ test "Johns born 19 years apart aren't proposed, though each date is under a sec
 }
 
 test "a birth that's been disproven is only a note" {
-  tab = with_johns(born("1816") + "2 _PROOF disproven\n" + born("1833"), born("1816"))
+  tab = with_johns(born("1816") + disproven + born("1833"), born("1816"))
   expect facts_of(tab, 3) == ["Born 1833 Ann", "Note Birth: 1816, disproven Ann"]
   expect is_only_flora_proposed(tab)
 }

@@ -1,8 +1,10 @@
 // Deaths and burials, and how two versions of one are compared.
 import test_tabs
 import ../gedcom/reader { read_tree }
-import ../helpers/files { couple, died, event }
-import ../helpers/steps { asking_about_donald, clues, conflicts, download, events_in, facts_of }
+import ../helpers/files { couple, died, disproven, donald, event }
+import ../helpers/steps {
+  asking_about_donald, clues, conflicts, download, events_in, facts_of, with_donald,
+}
 
 with test_tabs
 
@@ -56,4 +58,17 @@ test "of two about dates that overlap, the first is kept unless the other is tic
   tab.click("Same person")
   expect conflicts(tab) == "Conflicts {count}"
     and facts_of(tab, 0) == ["Born 12 March 1790 Both"] + shown.map(it => Text(it))
+}
+
+test "a burial that's marked as disproven still counts, though such a death doesn't" {
+  burials = event("BURI", "1860") + disproven + event("BURI", "1861", place: "Uig")
+  tab = with_donald(donald(rest: burials + died("1859") + disproven + died("1861")), donald())
+  expect facts_of(tab, 0) == [
+    "Born 12 March 1790 Both",
+    "Died 1861 Ann",
+    "Buried 1860 Ann",
+    "Note Burial: 1860, disproven Ann",
+    "Note Burial: 1861, Uig Ann",
+    "Note Death: 1859, disproven Ann",
+  ]
 }

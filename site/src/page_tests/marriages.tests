@@ -1,9 +1,12 @@
 // Marriages, as evidence and as facts that both partners share.
 import test_tabs { BrowserTab, css }
-import ../helpers/files { born, couple, died, event, family, man, married, person, woman }
+import ../helpers/files {
+  born, couple, died, disproven, donald, event, family, household, man, married, person, woman,
+}
 import ../helpers/steps {
-  asking_about_donald, card, clues, conflicts, download, events_in, facts_of, heading, marriages_of,
-  open_panel, others, question, skip_to, strength, tally, with_donald, years_of,
+  ask_about, asking_about_donald, card, clues, conflicts, download, events_in, facts_of, heading,
+  join_by_hand, marriages_of, open_panel, others, question, skip_to, strength, tally, with_donald,
+  years_of,
 }
 
 with test_tabs
@@ -121,6 +124,30 @@ test "a tick about a marriage doesn't outlast the other partner's match" {
   tab.click("Same person")
   tab.click("Same person")
   expect conflicts(tab) == "Conflicts 2"
+}
+
+test "but it does outlast anyone else's" {
+  tab = with_donald(household([], theirs: married("1814")), household([], theirs: married("1815")))
+  join_by_hand(tab, "Flora")
+  ask_about(tab, "Mary")
+  tab.click("Neil: 1815")
+  open_panel(tab, "Decisions")
+  tab.click("Undo Flora MacLeod (b. 1818)")
+  open_panel(tab, "Matches")
+  ask_about(tab, "Mary")
+  expect tab.attribute("Neil: 1815", "aria-pressed") == "true"
+  tab.click("Same person")
+  expect marriages_of(tab, 0) == ["{to_mary} Married 1815 Neil Set aside 1814 Ann"]
+}
+
+test "a marriage that's marked as disproven still counts" {
+  tab = with_donald(couple(theirs: married("1813") + disproven + married("1814")), donald())
+  expect facts_of(tab, 0) == [
+    "Born 12 March 1790 Both",
+    "Note Married Mary MacKinnon: 1813, disproven Ann",
+    "Note Married Mary MacKinnon: 1814 Ann",
+    "Married 1813 Ann",
+  ]
 }
 
 // Flora is the third record.

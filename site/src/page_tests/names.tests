@@ -1,6 +1,6 @@
 // Names that are hidden, missing or second.
 import test_tabs { css }
-import ../helpers/files { born, donald, family, household, man, person, son }
+import ../helpers/files { born, donald, event, family, household, man, person, son }
 import ../helpers/steps {
   ask_about, card, clues, conflicts, download, heading, join_by_hand, offer, others, question,
   strength, tally, with_donald, with_donald_and_mary,
@@ -47,6 +47,19 @@ test "a son with no given name is only a Likely match" {
     household([son("Angus", rest: born("1818"))]),
   )
   expect others(tab) == ["MacLeod (b. c.1816) Likely match"] and offer(tab) == ""
+}
+
+test "someone who has nothing but a baptism still has a card, a row and a record" {
+  anns = donald()
+    + person("J", "John /MacLeod/", rest: born("1810"))
+    + person("A", "Angus /MacLeod/", rest: born("1820"))
+    + "0 @X@ INDI\n{event("BAPM", "4 MAY 1816")}"
+  tab = with_donald(anns, donald())
+  expect tab.texts(css(".person[data-record='3'] text")) == ["?", "?", "bap. 1816"]
+  expect download(tab).contains("0 @I4@ INDI\n1 NAME //\n1 CHR\n2 DATE 4 MAY 1816\n")
+  tab.click("People")
+  expect tab.texts(css("tbody .link"))
+    == ["Donald MacLeod", "John MacLeod", "Name unknown", "Angus MacLeod"]
 }
 
 test "a man who's known by his second name is asked about, and joined only on a yes" {

@@ -1,10 +1,20 @@
 // Parents, step-parents, and brothers and sisters.
 import test_tabs
 import ../gedcom/reader { read_tree }
-import ../helpers/files { donald, family, person }
-import ../helpers/steps { download, facts_of, family_of, with_donald }
+import ../helpers/files { donald, family, mary, person, woman }
+import ../helpers/steps { conflicts, download, facts_of, family_of, with_donald }
 
 with test_tabs
+
+test "two mothers who can't be one woman are a conflict, and both are in question until it's settled" {
+  tab = with_donald(
+    donald() + mary() + family("F", "", "M", ["D"]),
+    donald() + woman("A", "Ann /Beaton/") + family("F", "", "A", ["D"]),
+  )
+  expect conflicts(tab) == "Conflicts 1"
+  expect family_of(tab, 0)
+    == ["Mother? Mary MacKinnon (b. 1793) Ann", "Mother? Ann Beaton (no dates) Neil"]
+}
 
 const hugh_and_ann =
   person("H", "Hugh /Ross/") + person("A", "Ann /Beaton/") + family("F2", "H", "A", ["D"])

@@ -1,5 +1,8 @@
 import test_tabs { css, role }
-import ../helpers/steps { heading, open_macleods, skip_to, strength, tally }
+import ../helpers/files { born, donald, family, man, woman }
+import ../helpers/steps {
+  asking_about_donald, heading, open_macleods, question, skip_to, strength, tally, with_donald,
+}
 
 with test_tabs
 
@@ -21,6 +24,13 @@ test "confirming an ancestor joins only him, and proposes his relatives" {
   expect tally(tab) == "16 only Morag's, 1 in both, 13 only Calum's"
   skip_to(tab, "Is Morag's John also Calum's Iain?")
   expect tab.is_visible("Father of Donald MacLeod (1790–1861)")
+}
+
+test "with no relative left to follow, someone is proposed from a search of both trees" {
+  tree = donald() + woman("K", "Kate /Ross/", rest: born("1800"))
+  tab = with_donald(tree, tree)
+  expect heading(tab) == question("Kate") and strength(tab) == "Likely match"
+  expect tab.is_visible("Found in a search of both trees")
 }
 
 test "a double click answers one question" {
@@ -65,6 +75,22 @@ test "a match that would make a loop is refused, and the loop is spelled out" {
   expect tab.texts(css(".refusal")) == [
     "This would make someone their own ancestor: {john}, child of Donald MacLeod (1790–1861), child of {john}.",
   ]
+}
+
+test "each namesake is listed by how he's related, with the eldest first" {
+  men = [
+    ("N", "Norman", "1730"), ("A", "Angus", "1760"), ("H", "Hugh", "1750"), ("J", "John", "1788"),
+    ("Stranger", "Donald", "1850"), ("Nephew", "Donald", "1815"), ("Cousin", "Donald", "1770"),
+  ]
+  anns = donald()
+    + men.map(((label, given, year)) => man(label, "{given} /MacLeod/", rest: born(year))).join("")
+    + family("F1", "N", "", ["A", "H"])
+    + family("F2", "A", "", ["D", "J"])
+    + family("F3", "H", "", ["Cousin"])
+    + family("F4", "J", "", ["Nephew"])
+  tab = asking_about_donald(anns, donald())
+  expect tab.texts(css(".namesakes button"))
+    == ["cousin, b. 1770", "nephew, b. 1815", "namesake, b. 1850"]
 }
 
 test "namesakes are joined only after a warning" {

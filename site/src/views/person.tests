@@ -1,5 +1,8 @@
 import test_tabs { css, role }
-import ../helpers/steps { card, heading, join_macleods, open_macleods }
+import ../helpers/files { born, donald, man }
+import ../helpers/steps {
+  card, decisions_shown, heading, join_macleods, open_macleods, with_donald,
+}
 
 with test_tabs
 
@@ -62,4 +65,19 @@ test "a match can be looked for by hand, but only in the other tree" {
   tab.click(role(:option))
   expect tab.is_visible("Chosen by you") and tab.is_disabled("Same person")
   expect tab.texts(css(".refusal")) == ["One is recorded as a man, and the other as a woman."]
+}
+
+test "the search offers the nearest in age first, though he can't be joined a second time" {
+  tab = with_donald(
+    donald() + man("E", "Donald /MacLeod/", rest: born("1791")),
+    man("E", "Donald /MacLeod/", rest: born("1830")) + donald(),
+  )
+  tab.click(card(1))
+  tab.type("Search Neil's tree", "donald")
+  expect tab.texts(role(:option)) == ["Donald MacLeod (b. 1790)", "Donald MacLeod (b. 1830)"]
+  tab.click(css("[role=option]", showing: "1790"))
+  expect tab.texts(css(".refusal"))
+    == ["Donald MacLeod (b. 1790) is joined to someone else. Undo that match first."]
+  tab.press("y")
+  expect decisions_shown(tab) == ["Joined Donald MacLeod (b. 1790) Donald MacLeod (b. 1790)"]
 }
