@@ -1,7 +1,8 @@
 // Reads what a GEDCOM file says of one person, apart from their relatives.
 import ../rules/dates
-import ../rules/record { Marriage, Record }
+import ../rules/record { Record }
 import ./entries { Entry }
+import ./events { Events, kind_of }
 import ./sources
 
 // The text of each shared note, and the name of each person, repository and source that's cited, by
@@ -27,6 +28,7 @@ pub fn shared_text(shared: Shared, label: Str) -> Text? { join_once(try shared.g
 
 pub fn read_person(entry: Entry, shared: Shared) -> Record {
   (given, surname) = read_name(entry.part("NAME") else Entry { tag: "NAME" })
+  found = Events.of(entry)
   Record {
     given,
     surname,
@@ -35,45 +37,17 @@ pub fn read_person(entry: Entry, shared: Shared) -> Record {
       "F" | "FEMALE" => :female
       else => :unknown
     },
-    born: event_fact(entry, "BIRT", "DATE"),
-    baptized: event_fact(entry, "CHR", "DATE"),
-    birthplace: event_fact(entry, "BIRT", "PLAC"),
-    baptism_place: event_fact(entry, "CHR", "PLAC"),
-    died: event_fact(entry, "DEAT", "DATE"),
-    deathplace: event_fact(entry, "DEAT", "PLAC"),
-    buried: event_fact(entry, "BURI", "DATE"),
-    burial_place: event_fact(entry, "BURI", "PLAC"),
+    born: found.date(:birth),
+    baptized: found.date(:baptism),
+    birthplace: found.place(:birth),
+    baptism_place: found.place(:baptism),
+    died: found.date(:death),
+    deathplace: found.place(:death),
+    buried: found.date(:burial),
+    burial_place: found.place(:burial),
     occupation: entry.value_of("OCCU"),
-    notes: read_notes(entry, shared),
+    notes: read_notes(entry, found, shared),
   }
-}
-
-fn event_fact(person: Entry, event: Str, detail: Str) -> Text {
-  person.parts[line_giving(person, event, detail) else return ""].value_of(detail)
-}
-
-// Which of a person's lines gives an event's DATE or its PLAC. A burial takes both from one line.
-fn line_giving(person: Entry, event: Str, detail: Str) -> Int? {
-  if event == "BURI" {
-    return person.parts.find_where(it => it.tag == event and has_date_or_place(it))
-  }
-
-  person.parts.find_where(
-    it => event_of(it) == event and not it.value_of(detail).is_empty() and not is_disproven(it)
-  )
-}
-
-// A baptism has two tags.
-fn event_of(line: Entry) -> Str {
-  if line.tag == "BAPM" { "CHR" } else { line.tag }
-}
-
-fn is_disproven(event: Entry) -> Bool {
-  ["_PROOF", "STAT"].any(tag => event.value_of(tag).lower_ascii() == "disproven")
-}
-
-fn has_date_or_place(event: Entry) -> Bool {
-  not event.value_of("DATE").is_empty() or not event.value_of("PLAC").is_empty()
 }
 
 // The surname is between slashes, as in "Donald /MacLeod/ Og" or "John/Iain /MacLeod/".
@@ -93,53 +67,27 @@ fn whole_name(name: Entry) -> Text {
 }
 
 // Whatever has no field of its own becomes a note, so that it reaches the joined tree too.
-fn read_notes(entry: Entry, shared: Shared) -> List<Text> {
+fn read_notes(person: Entry, found: Events, shared: Shared) -> List<Text> {
   var notes = List<Text>(), seen = Set<Text>()
-  for at, part in entry.parts {
+  for at, part in person.parts {
     title = event_title(part.tag) else unknown_title(part, shared) else {
       notes += remarks_in(part, shared)
       continue
     }
 
     is_first = seen.add(title)
-    is_taken = if has_date_or_place(part) {
-      is_source_of_facts(entry, at)
-    } else {
-      is_first and part.tag != "BURI"
+    if not is_all_in_fields(person, at, found, shared, is_first: is_first) {
+      notes.push(describe(title, part, shared))
     }
 
-    if not (is_taken and fits_a_field(part, shared)) { notes.push(describe(title, part, shared)) }
     notes += remarks_about(title.lower_ascii(), part, shared)
   }
 
   notes
 }
 
-// Whether this line's date and place, so far as it has them, are the ones that count.
-fn is_source_of_facts(person: Entry, at: Int) -> Bool {
-  line = person.parts[at]
-  ["DATE", "PLAC"].all(
-    detail => line.value_of(detail).is_empty() or line_giving(person, event_of(line), detail) == at
-  )
-}
-
-// A family's first marriage that has a date or a place, and which of its lines that is.
-pub fn read_marriage(family: Entry) -> (Int, Marriage)? {
-  at = try family.parts.find_where(it => it.tag == "MARR" and has_date_or_place(it))
-  (
-    at,
-    Marriage { date: family.parts[at].value_of("DATE"), place: family.parts[at].value_of("PLAC") },
-  )
-}
-
-// A family's events, notes and sources, as one of the couple's notes. `marriage_at` is the line
-// that was taken as their marriage, if one was.
-pub fn family_notes(
-  family: Entry,
-  spouse: Text?,
-  shared: Shared,
-  marriage_at: Int? = none,
-) -> List<Text> {
+// A family's events, notes and sources, as one of the couple's notes.
+pub fn family_notes(family: Entry, spouse: Text?, found: Events, shared: Shared) -> List<Text> {
   var notes = List<Text>()
   for at, part in family.parts {
     if part.tag == "CHIL" { continue }
@@ -152,7 +100,7 @@ pub fn family_notes(
 
     link = if part.tag is "MARR" | "DIV" { " " } else { " with " }
     whom = spouse.map(name => link + name) else ""
-    is_a_fact = at == marriage_at and fits_a_field(part, shared)
+    is_a_fact = is_all_in_fields(family, at, found, shared)
     if title is some(event) and not is_a_fact { notes.push(describe(event + whom, part, shared)) }
     notes += remarks_about((title else "family").lower_ascii() + whom, part, shared)
   }
@@ -170,17 +118,22 @@ fn unknown_title(event: Entry, shared: Shared) -> Str? {
   event.tag.trim_prefix("_")
 }
 
-// Whether the record's fields hold all that this line says, if it's the one that they're from.
-fn fits_a_field(event: Entry, shared: Shared) -> Bool {
-  (date, place) = (dates.in_words(event.value_of("DATE")), event.value_of("PLAC"))
-  details = details_in(event, shared)
-  is_bare = event.value.is_blank() or (event.value == "Y" and not details.is_empty())
-  match event.tag {
-    "NAME" | "OCCU" => details.is_empty()
-    "BIRT" | "CHR" | "BAPM" | "DEAT" | "BURI" | "MARR" =>
-      is_bare and details.all(it => it == date or it == place)
-    else => false
-  }
+// Whether facts were taken from the record's line `at`, and say all that it does.
+fn is_all_in_fields(
+  record: Entry,
+  at: Int,
+  found: Events,
+  shared: Shared,
+  is_first: Bool = false,
+) -> Bool {
+  line = record.parts[at]
+  kind = kind_of(record.tag, line.tag) else return false
+  if not found.are_from(line, kind, at, is_first) { return false }
+  details = details_in(line, shared)
+  if not kind.is_event { return details.is_empty() }
+  (date, place) = (dates.in_words(line.value_of("DATE")), line.value_of("PLAC"))
+  is_bare = line.value.is_blank() or (line.value == "Y" and not details.is_empty())
+  is_bare and details.all(it => it == date or it == place)
 }
 
 // The notes and sources in an entry, at any depth.

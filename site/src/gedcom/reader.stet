@@ -3,6 +3,7 @@ import ../rules/archive { Tree }
 import ../rules/descent
 import ../rules/record { Couple, Id, Marriage, Record, Role }
 import ./entries { Entry }
+import ./events { Events, no_events }
 import ./people
 import ./sources
 import ./ties { Mark, marks_on, tie_to }
@@ -131,15 +132,13 @@ fn Builder.step_marks(self, child: Id, parents: Parents) -> List<Mark> {
 
 fn Builder.add_family(edit self, family: Entry) {
   (husband, wife) = @couple_in(family)
-  marriage_at = @add_marriage(husband, wife, family)
-  if husband is some(id) { @add_partner(id, wife, family, marriage_at) }
-  if wife is some(id) and wife != husband { @add_partner(id, husband, family, marriage_at) }
+  @add_partners(husband, wife, family)
   if husband is none and wife is none { @note_siblings(family) }
 
   for child, links in @children_in(family) {
     @records[child].notes += links.flat_map(link => people.remarks_in(link, @shared))
     if husband is none and wife is none {
-      @records[child].notes += people.family_notes(family, none, @shared)
+      @records[child].notes += people.family_notes(family, none, no_events, @shared)
         .map(note => "Of the parents: {note}")
     }
 
@@ -195,23 +194,24 @@ fn Builder.children_in(self, family: Entry) -> Map<Id, List<Entry>> {
   found
 }
 
-// Returns which of the family's lines it took. A file may give one couple several families.
-fn Builder.add_marriage(edit self, husband: Id?, wife: Id?, family: Entry) -> Int? {
-  couple = Couple.of(try husband, try wife)
-  if husband == wife or @marriages.has(couple) { return none }
-  (at, marriage) = try people.read_marriage(family)
-  @marriages[couple] = marriage
-  at
+fn Builder.add_partners(edit self, husband: Id?, wife: Id?, family: Entry) {
+  if (husband, wife) is (some(him), some(her)) and him != her {
+    @add_couple(him, her, family)
+  } else if (husband else wife) is some(alone) {
+    @records[alone].notes += people.family_notes(family, none, no_events, @shared)
+  }
 }
 
-fn Builder.add_partner(edit self, id: Id, partner: Id?, family: Entry, marriage_at: Int?) {
-  spouse: Id? = if partner == id { none } else { partner }
-  if spouse is some(other) and not @records[id].spouses.has(other) {
-    @records[id].spouses.push(other)
+// A file may give one couple several families, and only one of them supplies their marriage.
+fn Builder.add_couple(edit self, husband: Id, wife: Id, family: Entry) {
+  couple = Couple.of(husband, wife)
+  found = if @marriages.has(couple) { no_events } else { Events.of(family) }
+  marriage = Marriage { date: found.date(:marriage), place: found.place(:marriage) }
+  if marriage != Marriage {} { @marriages[couple] = marriage }
+  for (id, spouse) in [(husband, wife), (wife, husband)] {
+    if not @records[id].spouses.has(spouse) { @records[id].spouses.push(spouse) }
+    @records[id].notes += people.family_notes(family, @records[spouse].name(), found, @shared)
   }
-
-  name = spouse.map(other => @records[other].name())
-  @records[id].notes += people.family_notes(family, name, @shared, marriage_at: marriage_at)
 }
 
 fn Builder.add_parent(edit self, child: Id, role: Role, parent: Id) {

@@ -39,6 +39,9 @@ pub fn family(label: Str, husband: Str, wife: Str, children: [Str]) -> Text {
   "0 @{label}@ FAM\n{lines.join("")}"
 }
 
+// These have no facts but their names, for tests of reading a file.
+pub const three_people = person("D", "Donald") + person("M", "Mary") + person("J", "Janet")
+
 // The ancestor whom Ann and Neil have in common.
 pub fn donald(rest: Str = "") -> Text {
   man("D", "Donald /MacLeod/", rest: born("12 MAR 1790") + rest)
