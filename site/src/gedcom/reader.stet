@@ -4,6 +4,8 @@ import ../rules/descent
 import ../rules/record { Couple, Id, Marriage, Record, Role }
 import ./entries { Entry }
 import ./events { Events, no_events }
+import ./labels
+import ./notes { family_notes, remarks_in }
 import ./people
 import ./sources
 import ./ties { Mark, marks_on, tie_to }
@@ -49,7 +51,7 @@ fn submitter_of(file: Entry) -> Text {
 }
 
 type Builder {
-  shared: people.Shared,
+  shared: labels.Shared,
   records: List<Record> = [],
   marriages: Map<Couple, Marriage> = Map(),
   ids: Map<Text, Id> = Map(),
@@ -75,7 +77,7 @@ fn concerned(parents: Parents, about: Role?) -> Parents {
 }
 
 fn Builder.new(file: Entry, text: Str) -> Builder {
-  var builder = Builder { shared: people.shared_texts(file, text) }
+  var builder = Builder { shared: labels.shared_texts(file, text) }
   for entry in file.parts {
     if entry.tag != "INDI" { continue }
     id = builder.records.size
@@ -136,9 +138,9 @@ fn Builder.add_family(edit self, family: Entry) {
   if husband is none and wife is none { @note_siblings(family) }
 
   for child, links in @children_in(family) {
-    @records[child].notes += links.flat_map(link => people.remarks_in(link, @shared))
+    @records[child].notes += links.flat_map(link => remarks_in(link, @shared))
     if husband is none and wife is none {
-      @records[child].notes += people.family_notes(family, none, no_events, @shared)
+      @records[child].notes += family_notes(family, none, no_events, @shared)
         .map(note => "Of the parents: {note}")
     }
 
@@ -198,7 +200,7 @@ fn Builder.add_partners(edit self, husband: Id?, wife: Id?, family: Entry) {
   if (husband, wife) is (some(him), some(her)) and him != her {
     @add_couple(him, her, family)
   } else if (husband else wife) is some(alone) {
-    @records[alone].notes += people.family_notes(family, none, no_events, @shared)
+    @records[alone].notes += family_notes(family, none, no_events, @shared)
   }
 }
 
@@ -210,7 +212,7 @@ fn Builder.add_couple(edit self, husband: Id, wife: Id, family: Entry) {
   if marriage != Marriage {} { @marriages[couple] = marriage }
   for (id, spouse) in [(husband, wife), (wife, husband)] {
     if not @records[id].spouses.has(spouse) { @records[id].spouses.push(spouse) }
-    @records[id].notes += people.family_notes(family, @records[spouse].name(), found, @shared)
+    @records[id].notes += family_notes(family, @records[spouse].name(), found, @shared)
   }
 }
 
