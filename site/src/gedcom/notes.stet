@@ -21,7 +21,13 @@ pub fn person_notes(person: Entry, found: Events, shared: Shared) -> List<Text> 
     notes += remarks_about(title.lower_ascii(), part, shared)
   }
 
-  notes
+  notes + person.parts.filter(is_challenged_link).map(_ => Text("Parentage challenged"))
+}
+
+fn is_challenged_link(line: Entry) -> Bool {
+  line.tag == "FAMC"
+    and not line.value.is_blank()
+    and line.value_of("STAT").lower_ascii() == "challenged"
 }
 
 // A family's events, notes and sources, as one of the couple's notes.

@@ -4,11 +4,12 @@ import ../rules/descent
 import ../rules/record { Couple, Id, Marriage, Record, Role }
 import ./entries { Entry }
 import ./events { Events, no_events }
+import ./families { Family, Partners, families_in }
 import ./labels
 import ./notes { family_notes, remarks_in }
-import ./people
+import ./people { read_person }
 import ./sources
-import ./ties { Mark, marks_on, tie_to }
+import ./ties { Ties }
 
 pub type Problem = nobody | own_ancestor(name: Text)
 
@@ -18,11 +19,17 @@ pub data Reading { tree: Tree, warnings: List<Text> }
 // `researcher` is used if the file doesn't say who made it.
 pub fn read_tree(text: Str, researcher: Str) -> Reading fails Problem {
   file = entries.parse(text)
-  var builder = Builder(file, text)
-  if builder.records.is_empty() { fail Problem.nobody }
-  families = file.parts.filter(it => it.tag == "FAM")
-  for family in families { builder.note_step_parents(family) }
-  for family in families { builder.add_family(family) }
+  var persons = List<read Entry>()
+  for entry in file.parts {
+    if entry.tag == "INDI" { persons.push(entry) }
+  }
+
+  if persons.is_empty() { fail Problem.nobody }
+  shared = labels.shared_texts(file, text)
+  var builder = Builder { shared, records: persons.map(entry => read_person(entry, shared)) }
+  all_families = families_in(file, persons)
+  marked = Ties.of(all_families, persons, builder.records)
+  for family in all_families { builder.add_family(family, marked) }
 
   unmatched: List<Id?> = List.filled(builder.records.size, none)
   _ = descent.rank_by_descent(builder.records, unmatched) catch found {
@@ -34,7 +41,7 @@ pub fn read_tree(text: Str, researcher: Str) -> Reading fails Problem {
     researcher: if submitter.is_empty() { researcher } else { submitter },
     records: builder.records,
     marriages: builder.marriages,
-    source_notes: sources.source_notes(file, builder.shared),
+    source_notes: sources.source_notes(file, shared),
   }
 
   Reading { tree, warnings: builder.warnings }
@@ -50,156 +57,53 @@ fn submitter_of(file: Entry) -> Text {
   file.part("SUBM")?.value_of("NAME") else ""
 }
 
+// Adds each family's links and notes to the records of those who are in it.
 type Builder {
-  shared: labels.Shared,
-  records: List<Record> = [],
+  shared: read labels.Shared,
+  records: List<Record>,
   marriages: Map<Couple, Marriage> = Map(),
-  ids: Map<Text, Id> = Map(),
-  // Those whose own records name each family, by its label, as a child or as a partner in it.
-  children: Map<Text, List<Id>> = Map(),
-  partners: Map<Text, List<Id>> = Map(),
-  // What a child's own record says of the parents in a family, by the child and its label.
-  own_marks: Map<(Id, Text), List<Mark>> = Map(),
-  // A child, and the man, woman or couple whom a mark in any family calls their step-parents.
-  step_parents: Set<(Id, Parents)> = Set(),
   warnings: List<Text> = [],
 }
 
-// A husband and a wife, either of whom may be missing.
-type Parents = (Id?, Id?)
-
-// Those of the two whom a mark is about.
-fn concerned(parents: Parents, about: Role?) -> Parents {
-  match about else return parents {
-    :father => (parents.0, none)
-    :mother => (none, parents.1)
-  }
-}
-
-fn Builder.new(file: Entry, text: Str) -> Builder {
-  var builder = Builder { shared: labels.shared_texts(file, text) }
-  for entry in file.parts {
-    if entry.tag != "INDI" { continue }
-    id = builder.records.size
-    if not entry.label.is_empty() { builder.ids[entry.label] = id }
-    builder.records.push(people.read_person(entry, builder.shared))
-    for part in entry.parts { builder.note_family(id, part) }
-  }
-
-  builder
-}
-
-// Remembers what one line of a person's record says about a family.
-fn Builder.note_family(edit self, id: Id, part: Entry) {
-  label = Text(part.value.trim())
-  match part.tag {
-    "FAMS" if not label.is_empty() => @partners.get_or_insert(label, []).push(id)
-    "FAMC" if not label.is_empty() => {
-      @children.get_or_insert(label, []).push(id)
-      if part.value_of("STAT").lower_ascii() == "challenged" {
-        @records[id].notes.push("Parentage challenged")
-      }
-
-      @own_marks.get_or_insert((id, label), []) += marks_on(part)
-    }
-    "ADOP" => {
-      link = part.part("FAMC") else return
-      @own_marks.get_or_insert((id, Text(link.value.trim())), []).push(ties.mark_of_adoption(link))
-    }
-    else => {}
-  }
-}
-
-// The marks at both ends of a child's link to a family. `links` are the family's lines about them.
-fn Builder.marks_of(self, child: Id, family: Entry, links: [Entry]) -> List<Mark> {
-  (@own_marks.get((child, family.label)) else []) + links.flat_map(marks_on)
-}
-
-// A file may have a step-parent and the child in a second family, which doesn't repeat the mark.
-fn Builder.note_step_parents(edit self, family: Entry) {
-  for child, links in @children_in(family) {
-    for mark in @marks_of(child, family, links) {
-      if mark.tie == :step {
-        @step_parents.add((child, concerned(@couple_in(family), mark.parent)))
-      }
-    }
-  }
-}
-
-fn Builder.step_marks(self, child: Id, parents: Parents) -> List<Mark> {
-  [none, some(Role.father), some(Role.mother)]
-    .filter(about => @step_parents.has((child, concerned(parents, about))))
-    .map(parent => Mark { parent, tie: :step })
-}
-
-fn Builder.add_family(edit self, family: Entry) {
-  (husband, wife) = @couple_in(family)
-  @add_partners(husband, wife, family)
-  if husband is none and wife is none { @note_siblings(family) }
-
-  for child, links in @children_in(family) {
-    @records[child].notes += links.flat_map(link => remarks_in(link, @shared))
-    if husband is none and wife is none {
-      @records[child].notes += family_notes(family, none, no_events, @shared)
-        .map(note => "Of the parents: {note}")
-    }
-
-    marks = @marks_of(child, family, links) + @step_marks(child, (husband, wife))
-    for (role, named) in [(Role.father, husband), (Role.mother, wife)] {
-      parent = named else continue
-      name = @records[parent].name()
-      match tie_to(role, marks) {
-        :birth => @add_parent(child, role, parent)
-        :upbringing | :step => @records[child].notes.push("Brought up by {name}")
-        :disproven => @records[child].notes.push("Not the child of {name}, which was disproven")
-      }
-    }
+fn Builder.add_family(edit self, family: Family, marked: Ties) {
+  partners = family.partners(@records)
+  if partners is (none, none) {
+    @add_sibling_notes(family, marked)
+    @add_link_notes(family)
+    @add_notes_of_unknown_parents(family)
+  } else {
+    @add_partners(partners, family.entry)
+    @add_link_notes(family)
+    for child, _ in family.children { @add_parents(child, family, partners, marked) }
   }
 }
 
 // With no parent to link them, nothing else would say that the children belong together.
-fn Builder.note_siblings(edit self, family: Entry) {
-  var names = Map<Id, Text>()
-  for child, links in @children_in(family) {
-    if not ties.is_disproven(@marks_of(child, family, links)) {
-      names[child] = @records[child].name()
-    }
-  }
-
-  if names.size < 2 { return }
-  for at, child in names.keys() {
-    var others = names.values()
-    _ = others.remove(at)
+fn Builder.add_sibling_notes(edit self, family: Family, marked: Ties) {
+  siblings = family.children.keys().filter(child => not marked.is_disproven(child, family))
+  if siblings.size < 2 { return }
+  names = siblings.map(child => @records[child].name())
+  for at, child in siblings {
+    others = names[..at] + names[at + 1..]
     @records[child].notes.push("Brothers and sisters: {others.join(", ")}")
   }
 }
 
-// A partner whom the family leaves out may still name it in their own record.
-fn Builder.couple_in(self, family: Entry) -> Parents {
-  (husband, wife) = (@ids.get(family.value_of("HUSB")), @ids.get(family.value_of("WIFE")))
-  claimants = @partners.get(family.label) else return (husband, wife)
-  others = claimants.filter(id => id != husband and id != wife)
-  (
-    husband else others.first_where(id => @records[id].sex == :male),
-    wife else others.first_where(id => @records[id].sex == :female),
-  )
-}
-
-// Each child, with the family's lines about them, of which there are none if it leaves them out.
-fn Builder.children_in(self, family: Entry) -> Map<Id, List<Entry>> {
-  var found = Map<Id, List<Entry>>()
-  for link in family.parts.filter(part => part.tag == "CHIL") {
-    found.get_or_insert(@ids.get(link.value.trim()) else continue, []).push(link)
+fn Builder.add_link_notes(edit self, family: Family) {
+  for child, links in family.children {
+    @records[child].notes += links.flat_map(link => remarks_in(link, @shared))
   }
-
-  for id in @children.get(family.label) else [] { _ = found.get_or_insert(id, []) }
-  found
 }
 
-fn Builder.add_partners(edit self, husband: Id?, wife: Id?, family: Entry) {
-  if (husband, wife) is (some(him), some(her)) and him != her {
-    @add_couple(him, her, family)
-  } else if (husband else wife) is some(alone) {
+fn Builder.add_notes_of_unknown_parents(edit self, family: Family) {
+  said = family_notes(family.entry, none, no_events, @shared).map(note => "Of the parents: {note}")
+  for child, _ in family.children { @records[child].notes += said }
+}
+
+fn Builder.add_partners(edit self, partners: Partners, family: Entry) {
+  if partners is (some(husband), some(wife)) and husband != wife {
+    @add_couple(husband, wife, family)
+  } else if (partners.0 else partners.1) is some(alone) {
     @records[alone].notes += family_notes(family, none, no_events, @shared)
   }
 }
@@ -216,7 +120,20 @@ fn Builder.add_couple(edit self, husband: Id, wife: Id, family: Entry) {
   }
 }
 
-fn Builder.add_parent(edit self, child: Id, role: Role, parent: Id) {
+fn Builder.add_parents(edit self, child: Id, family: Family, partners: Partners, marked: Ties) {
+  for (role, named) in [(Role.father, partners.0), (Role.mother, partners.1)] {
+    parent = named else continue
+    name = @records[parent].name()
+    match marked.tie_to(role, child, family, partners) {
+      :birth => @add_birth_parent(child, role, parent)
+      :upbringing | :step => @records[child].notes.push("Brought up by {name}")
+      :disproven => @records[child].notes.push("Not the child of {name}, which was disproven")
+    }
+  }
+}
+
+// A record has room for one father, who's male, and one mother, who's female.
+fn Builder.add_birth_parent(edit self, child: Id, role: Role, parent: Id) {
   if @records[parent].sex == :unknown { @records[parent].sex = role.sex }
   if @records[parent].sex != role.sex {
     @leave_out(child, role, parent, "is recorded as {@records[parent].sex.name}")

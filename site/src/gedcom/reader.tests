@@ -114,6 +114,13 @@ test "a link is kept even if only the person's own record has it" {
   expect janet.father == 0 and janet.mother == 1 and donald.spouses == [1]
 }
 
+test "even if that's a man whose sex is known only from an earlier family" {
+  file = three_people + person("N", "Neil", rest: "1 FAMS @G@")
+  (earlier, later) = (family("F", "N", "", ["D"]), family("G", "", "M", ["J"]))
+  expect read_tree(file + earlier + later, "").tree.records[2].father == 3
+  expect read_tree(file + later + earlier, "").tree.records[2].father is none
+}
+
 // What a file can say of a child's link to a family, in the child's record or in the family's.
 table Marking      | in_child: Str       | in_family: Str       | is_birth: Bool {
   plain            | ""                  | ""                   | true

@@ -1,15 +1,89 @@
-// What a GEDCOM file says of how a child came to have each parent.
-import ../rules/record { Role }
+// Decides whether each of a family's partners is a child's birth parent, by the file's marks.
+import ../rules/record { Id, Record, Role }
 import ./entries { Entry }
+import ./families { Family, Partners }
 
 // Of two marks of the same rank, the one with the later of these counts.
 pub type Tie = birth | upbringing | step | disproven
 
 // With no `parent`, it's about both.
-pub data Mark { parent: Role?, tie: Tie }
+data Mark { parent: Role?, tie: Tie }
+
+// All of one file's marks.
+pub type Ties {
+  // Those at both ends of each link, by the child and the family's number.
+  marks: Map<(Id, Int), List<Mark>> = Map(),
+  // A child, and the man, woman or couple whom a mark in any family calls their step-parents.
+  step_parents: Set<(Id, Partners)> = Set(),
+}
+
+// `people` are the entries that `records` were read from.
+pub fn Ties.of(families: [Family], people: [read Entry], records: [Record]) -> Ties {
+  own = marks_in_own_records(people)
+  var found = Ties {}
+  for family in families {
+    for child, links in family.children {
+      marks = (own.get((child, family.entry.label)) else []) + links.flat_map(marks_on)
+      for mark in marks.filter(it => it.tie == :step) {
+        found.step_parents.add((child, concerned(family.partners(records), mark.parent)))
+      }
+
+      found.marks[(child, family.number)] = marks
+    }
+  }
+
+  found
+}
+
+// A mark about one parent outranks a mark about both. But such marks only say what kind of link it
+// would be, so none of them restores one that's been disproven.
+pub fn Ties.tie_to(self, parent: Role, child: Id, family: Family, partners: Partners) -> Tie {
+  if @is_disproven(child, family) { return :disproven }
+  marks = @marks[(child, family.number)] + @step_marks(child, partners)
+  strongest(marks, parent) else strongest(marks, none) else :birth
+}
+
+pub fn Ties.is_disproven(self, child: Id, family: Family) -> Bool {
+  @marks[(child, family.number)].any(it => it.tie == :disproven)
+}
+
+fn strongest(marks: [Mark], parent: Role?) -> Tie? {
+  marks.filter(it => it.parent == parent).max_by(it => Int(it.tie))?.tie
+}
+
+// A file may have a step-parent and the child in a second family, which doesn't repeat the mark.
+fn Ties.step_marks(self, child: Id, partners: Partners) -> List<Mark> {
+  [none, some(Role.father), some(Role.mother)]
+    .filter(about => @step_parents.has((child, concerned(partners, about))))
+    .map(parent => Mark { parent, tie: :step })
+}
+
+// Those of the two whom a mark is about.
+fn concerned(partners: Partners, about: Role?) -> Partners {
+  match about else return partners {
+    :father => (partners.0, none)
+    :mother => (none, partners.1)
+  }
+}
+
+// What each child's own record says of the parents in a family, by the child and its label.
+fn marks_in_own_records(people: [read Entry]) -> Map<(Id, Text), List<Mark>> {
+  var found = Map<(Id, Text), List<Mark>>()
+  for id, person in people {
+    for line in person.parts {
+      if line.tag == "FAMC" and not line.value.is_blank() {
+        found.get_or_insert((id, Text(line.value.trim())), []) += marks_on(line)
+      } else if line.tag == "ADOP" and line.part("FAMC") is some(link) {
+        found.get_or_insert((id, Text(link.value.trim())), []).push(mark_of_adoption(link))
+      }
+    }
+  }
+
+  found
+}
 
 // `link` is a line that joins a child to a family, from either end.
-pub fn marks_on(link: Entry) -> List<Mark> {
+fn marks_on(link: Entry) -> List<Mark> {
   var marks = List<Mark>()
   for part in link.parts {
     word = part.value.trim().lower_ascii()
@@ -32,7 +106,7 @@ fn tie_named(word: Str) -> Tie {
 }
 
 // `link` is the FAMC line under an adoption.
-pub fn mark_of_adoption(link: Entry) -> Mark {
+fn mark_of_adoption(link: Entry) -> Mark {
   parent: Role? = match link.value_of("ADOP") {
     "HUSB" => :father
     "WIFE" => :mother
@@ -40,17 +114,4 @@ pub fn mark_of_adoption(link: Entry) -> Mark {
   }
 
   Mark { parent, tie: :upbringing }
-}
-
-// A mark about one parent outranks a mark about both. But such marks only say what kind of link it
-// would be, so none of them restores one that's been disproven.
-pub fn tie_to(parent: Role, marks: [Mark]) -> Tie {
-  if is_disproven(marks) { return :disproven }
-  strongest(marks, parent) else strongest(marks, none) else :birth
-}
-
-pub fn is_disproven(marks: [Mark]) -> Bool { marks.any(it => it.tie == :disproven) }
-
-fn strongest(marks: [Mark], parent: Role?) -> Tie? {
-  marks.filter(it => it.parent == parent).max_by(it => Int(it.tie))?.tie
 }
