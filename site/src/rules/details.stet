@@ -4,6 +4,7 @@ import ./dates { Date }
 import ./joined { Credit, credit_each, pair_of, record_on }
 import ./merge { Merge }
 import ./names { Name }
+import ./phrases { has_every_part, has_every_word }
 import ./record { Fact, Id, Kind, full_name }
 
 pub data Version { text: Text, credit: Credit }
@@ -90,8 +91,8 @@ fn says_as_much(kind: Kind, text: Str, other: Str) -> Bool {
     }
     :surname => Name.surname(text).covers(Name.surname(other))
     :date => Date.read(text) is some(a) and Date.read(other) is some(b) and b.span.contains(a.span)
-    :place => names.covers_place(text, other)
-    :phrase => names.covers(names.words_of(text), names.words_of(other))
+    :place => has_every_part(text, other)
+    :phrase => has_every_word(text, other)
   }
 }
 

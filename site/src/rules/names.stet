@@ -8,16 +8,16 @@ pub type Likeness = same | respelled | translated | partial | different | unknow
 
 pub fn Likeness.is_alike(self) -> Bool { self is not (:different | :unknown) }
 
-// A name that's ready to compare. `family` is its line in name_forms, if it has one. A word that
-// only stands in for a name has no sound, and `is_hidden` if an export put it over a real one.
-pub type Name {
-  whole: Text,
-  pub readonly word: Text,
-  sound: Text,
-  family: Int?,
-  is_title: Bool,
-  is_hidden: Bool,
-}
+// What's written where a name should be.
+type Kind =
+  | real
+  // A bare "Mrs" names nobody. It can match the same title, but it's never a different name.
+  | title
+  | hidden   // "Living" is no evidence, but it says that an export has covered a real name.
+  | missing  // "Unknown", "?" or a blank says nothing at all.
+
+// A name that's ready to compare. `family` is its line in name_forms, if it has one.
+pub type Name { kind: Kind, whole: Text, pub readonly word: Text, sound: Text, family: Int? }
 
 const given_families = families(name_forms.given_names)
 const surname_families = families(name_forms.surnames)
@@ -54,10 +54,18 @@ fn is_a_title(word: Str) -> Bool { name_forms.titles.has(word.trim_suffix(".").l
 pub fn Name.surname(text: Str) -> Name { make_name(text, text, surname_families) }
 
 fn make_name(whole: Str, word: Str, known: Map<Text, Int>) -> Name {
-  plain = without_brackets(word).lower_ascii()
-  is_hidden = plain is "living" | "private"
-  sound: Text = if is_hidden or plain is "unknown" | "nn" | "n.n." { "" } else { sound_of(word) }
-  Name { whole, word, sound, family: known.get(sound), is_title: is_a_title(word), is_hidden }
+  sound = sound_of(word)
+  Name { kind: kind_of(word, sound), whole, word, sound, family: known.get(sound) }
+}
+
+fn kind_of(word: Str, sound: Str) -> Kind {
+  match without_brackets(word).lower_ascii() {
+    "living" | "private" => :hidden
+    "unknown" | "nn" | "n.n." => :missing
+    _ if sound.is_empty() => :missing
+    _ if is_a_title(word) => :title
+    else => :real
+  }
 }
 
 fn without_brackets(word: Str) -> Str {
@@ -67,15 +75,24 @@ fn without_brackets(word: Str) -> Str {
   }
 }
 
-// Whether it names someone. "Unknown" doesn't, and nor does a bare "Mrs".
-pub fn Name.is_real(self) -> Bool { not (@sound.is_empty() or @is_title) }
+pub fn Name.is_real(self) -> Bool { @kind == :real }
 
 pub fn Name.compare(self, other: Name) -> Likeness {
-  if @sound.is_empty() or other.sound.is_empty() { return :unknown }
+  match (@kind, other.kind) {
+    (:real, :real) => @compare_spellings(other) else @compare_forms(other)
+    (:real | :title, :real | :title) => @compare_spellings(other) else :unknown
+    (:hidden | :missing, _) | (_, :hidden | :missing) => :unknown
+  }
+}
+
+// It's none unless the two sound the same.
+fn Name.compare_spellings(self, other: Name) -> Likeness? {
   if @whole == other.whole { return :same }
   if @word == other.word { return :partial }
-  if @sound == other.sound { return :respelled }
-  if @is_title or other.is_title { return :unknown }
+  if @sound == other.sound { :respelled } else { none }
+}
+
+fn Name.compare_forms(self, other: Name) -> Likeness {
   if @is_initial_of(other) or other.is_initial_of(self) { return :unknown }
   if @family is not none and other.family is not none {
     if @family != other.family { return :different }
@@ -89,11 +106,13 @@ fn Name.is_initial_of(self, other: Name) -> Bool {
   @sound.size == 1 and other.word.starts_with(@word.trim_suffix("."))
 }
 
-// Whether the other is a form of this name, or only stands in for one, as "Unknown" does. "Living"
-// says more than "Unknown", so that doesn't cover it.
+// Whether this says all that the other does.
 pub fn Name.covers(self, other: Name) -> Bool {
-  if other.is_hidden { return @is_hidden or not @sound.is_empty() }
-  other.sound.is_empty() or @compare(other).is_alike()
+  match other.kind {
+    :real | :title => @compare(other).is_alike()
+    :hidden => @kind != :missing
+    :missing => true
+  }
 }
 
 // Evens out what clerks spelled as they pleased: accents, Mac and Mc, c and k, and double letters.
@@ -134,33 +153,4 @@ fn edit_distance(a: [u8], b: [u8]) -> Int {
   }
 
   row[b.size]
-}
-
-// The words of a place or an occupation, without their case, accents or punctuation.
-pub fn words_of(phrase: Str) -> List<Text> {
-  text_search.fold(phrase)
-    .replace(",", " ")
-    .replace(".", " ")
-    .words()
-    .list()
-    .map(word => Text(word))
-}
-
-// Whether the first says all that the second does, as "Tenant farmer" does of "Farmer".
-pub fn covers(fuller: [Text], shorter: [Text]) -> Bool { shorter.all(word => fuller.has(word)) }
-
-// Places are compared a whole part at a time, since "Kilmuir, Skye" is in Skye but "New Glasgow"
-// isn't in Glasgow.
-pub fn covers_place(fuller: Str, shorter: Str) -> Bool {
-  own = parts_of(fuller)
-  parts_of(shorter).all(part => own.has(part)) or words_of(fuller) == words_of(shorter)
-}
-
-fn parts_of(place: Str) -> List<List<Text>> {
-  parts = place.split(',').list().map(part => words_of(part).filter(word => not is_filler(word)))
-  parts.filter(words => not words.is_empty())
-}
-
-fn is_filler(word: Str) -> Bool {
-  word is "the" | "of" | "isle" | "island" | "parish" | "county"
 }

@@ -30,6 +30,18 @@ test "a missing name is no evidence, even against another" {
   expect given(name, name) == :unknown and surname(name, "MacLeod") == :unknown
 }
 
+test "a bare title matches only itself, and is never a different name" {
+  expect given("Mrs", "Mrs") == :same and given("Mrs", "MRS.") == :respelled
+  expect given("Mrs", "Mr") == :unknown and given("Mary", "Mrs") == :unknown
+}
+
+test "a name or a title says more than a hidden name, which says more than a missing one" {
+  words = ["Mary", "Mrs", "Living", "Unknown"]
+  covered =
+    words.map(one => words.filter(other => Name.given(one).covers(Name.given(other))).join(" "))
+  expect covered == ["Mary Living Unknown", "Mrs Living Unknown", "Living Unknown", "Unknown"]
+}
+
 test "no form belongs to two names" {
   for number, line in name_forms.given_names.lines() {
     for form in line.words() {
@@ -37,9 +49,6 @@ test "no form belongs to two names" {
     }
   }
 }
-
-expect covers(words_of("Kilmuir, Skye"), words_of("KILMUIR"))
-expect not covers(words_of("Kilmuir, Skye"), words_of("Snizort, Skye"))
 
 const clans = """
   Beaton Buchan Buchanan Cameron Campbell Chisholm Davidson Farquharson Ferguson Forbes Fraser
