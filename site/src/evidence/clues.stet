@@ -30,6 +30,9 @@ pub table Strength  | label: Str {
   generations_apart | "Different generations"
 }
 
+// Only a plausible match is offered from the search of both trees, or counts as a rival.
+pub fn Strength.is_plausible(self) -> Bool { self is :strong | :likely }
+
 pub data Assessment { clues: List<Clue>, score: Int, strength: Strength }
 
 pub fn assess(work: Merge, known: [Profile], pair: Pair) -> Assessment {

@@ -8,7 +8,7 @@ import ./profiles { Profile, could_be_one, share_a_name }
 // A large tree has hundreds of Donalds, so each is weighed against only the nearest in age.
 const rivals_weighed = 3
 
-// The pairs that are at least likely, with the best first.
+// The pairs that are plausible, with the best first.
 pub fn find_lookalikes(work: Merge, known: [Profile]) -> List<Pair> {
   first_size = work.archive().first_size
   second_groups = by_first_name(known, first_size, known.size)
@@ -19,7 +19,7 @@ pub fn find_lookalikes(work: Merge, known: [Profile]) -> List<Pair> {
       second_groups.filter(ids => name.compare(known[ids[0]].given).is_alike()).flat_map(ids => ids)
     for pair in group.flat_map(first => nearest_in_age(known, first, rivals)) {
       found = assess(work, known, pair)
-      if found.strength is :strong | :likely { scored.push((found.score, pair)) }
+      if found.strength.is_plausible() { scored.push((found.score, pair)) }
     }
   }
 

@@ -129,21 +129,55 @@ fn add_new(edit routes: Map<Pair, Route>, pairs: [Pair], route: Route) {
   }
 }
 
-// After the first match, a look-alike needs dates of birth, since with no relative to go by
-// nothing else would tell a man from his grandfather. There's a button by then too, so the rivals
-// of a Strong pair are offered however far down they are, or it would look as if it had none.
+// After the first match there's a button for the Strong ones, so their rivals are offered however
+// far down they are, or they would look as if they had none.
 fn by_resemblance(work: Merge, known: [Profile], lookalikes: [Pair]) -> Map<Pair, Route> {
   is_begun = not work.accepted().is_empty()
-  var routes = Map<Pair, Route>(), in_strong_pairs = List<Id>()
+  best = best_of(work, known, lookalikes, is_begun)
+  rivals: List<Pair> = if is_begun { rivals_of(best, work, known, lookalikes) } else { [] }
+  Map.of(best.keys() + rivals, pair => (pair, Route.resemblance))
+}
+
+fn best_of(
+  work: Merge,
+  known: [Profile],
+  lookalikes: [Pair],
+  is_begun: Bool,
+) -> Map<Pair, Strength> {
+  var best = Map<Pair, Strength>()
   for pair in lookalikes {
-    is_rival = is_begun and (in_strong_pairs.has(pair.first) or in_strong_pairs.has(pair.second))
-    if routes.size >= lookalikes_offered and not is_rival { continue }
-    is_dated = is_close(known[pair.first].birth) and is_close(known[pair.second].birth)
-    if not work.is_open(pair) or (is_begun and not is_dated) { continue }
-    strength = assess(work, known, pair).strength
-    if strength is :strong | :likely { routes[pair] = :resemblance }
-    if strength == :strong and not is_rival { in_strong_pairs.extend([pair.first, pair.second]) }
+    best[pair] = strength_if_offered(work, known, pair, needs_dates: is_begun) else continue
+    if best.size == lookalikes_offered { break }
   }
 
-  routes
+  best
+}
+
+// The rest of the look-alikes that share a record with a Strong one of the best. A Strong one
+// that's itself such a rival is held back already, so its own rivals aren't needed.
+fn rivals_of(
+  best: Map<Pair, Strength>,
+  work: Merge,
+  known: [Profile],
+  lookalikes: [Pair],
+) -> List<Pair> {
+  var strong = List<Pair>()
+  for pair, strength in best {
+    if strength == :strong and not strong.any(it => it.shares_a_record(pair)) { strong.push(pair) }
+  }
+
+  lookalikes.filter(
+    pair => strong.any(it => it.shares_a_record(pair))
+      and not best.has(pair)
+      and strength_if_offered(work, known, pair, needs_dates: true) is not none
+  )
+}
+
+// After the first match, a look-alike needs dates of birth, since with no relative to go by
+// nothing else would tell a man from his grandfather.
+fn strength_if_offered(work: Merge, known: [Profile], pair: Pair, needs_dates: Bool) -> Strength? {
+  is_dated = is_close(known[pair.first].birth) and is_close(known[pair.second].birth)
+  if not work.is_open(pair) or (needs_dates and not is_dated) { return none }
+  strength = assess(work, known, pair).strength
+  if strength.is_plausible() { strength } else { none }
 }

@@ -155,6 +155,25 @@ test "the search for a first ancestor finds each of two ministers" {
   expect ids(Merge(archive_of(ministers, [families.man("Neil", born: "1762")]))) == [(1, 2)]
 }
 
+test "after the first match, the best five look-alikes bring the rivals that a Strong one needs" {
+  men = ["John", "John", "Neil", "Hugh", "Angus", "Peter", "Donald"].map(given => Record {
+    ..families.man(given, born: "3 MAY 1816"),
+    birthplace: "Uig",
+    died: "1890",
+  })
+
+  var work = Merge(archive_of(men, men))
+  is_begun = each(false, true)
+  if is_begun { work.accept(Pair { first: 6, second: 13 }, Map()) }
+
+  // Of the last three, only (0, 8) is a rival of the first. (1, 8) is just a rival of its rival.
+  found: List<(Id, Id)> = [(0, 7), (1, 7), (2, 9), (3, 10), (4, 11), (5, 12), (1, 8), (0, 8)]
+  alike = found.map(((first, second)) => Pair { first, second })
+  offered = propose(work, profiles.profiles_of(work.archive()), alike)
+  expect offered.all(it => it.strength == :strong)
+  expect offered.map(it => it.pair) == alike[..5] + if is_begun { alike[7..] } else { [] }
+}
+
 const may_1820 = "3 MAY 1820"
 
 // Each Donald has these sons, and the members have joined him.

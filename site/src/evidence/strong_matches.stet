@@ -15,7 +15,7 @@ pub fn strong_pairs(proposed: [Proposal], put_off: [Pair]) -> List<Pair> {
         and any it in proposed { it.pair == pair and it.strength == :strong })
   }
 
-  contenders = proposed.filter(it => it.strength is :strong | :likely).map(it => it.pair)
+  contenders = proposed.filter(it => it.strength.is_plausible()).map(it => it.pair)
   (firsts, seconds) = (contested(contenders, :first), contested(contenders, :second))
   strong = proposed.filter(it => it.strength == :strong).map(it => it.pair)
   strong.filter(it => not (put_off.has(it) or firsts.has(it.first) or seconds.has(it.second)))

@@ -27,6 +27,10 @@ pub fn Pair.on(self, side: Side) -> Id {
   if side == :first { @first } else { @second }
 }
 
+pub fn Pair.shares_a_record(self, other: Pair) -> Bool {
+  @first == other.first or @second == other.second
+}
+
 // The first tree's records come before the second's, so an Id names one record in either.
 pub type Archive {
   first_researcher: Text,

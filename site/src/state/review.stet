@@ -119,7 +119,7 @@ pub fn join_strong() {
   joined = project.join_strong(@put_off, @drafts)
   for pair in joined { _ = @drafts.swap_remove(pair) }
   if @picked is some(pair)
-      and joined.any(it => it.first == pair.first or it.second == pair.second) {
+      and joined.any(it => it.shares_a_record(pair)) {
     @picked = none
   }
 
