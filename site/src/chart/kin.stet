@@ -34,7 +34,7 @@ fn drawn_parents(work: Merge, id: Id, role: Role) -> List<Link> {
   if joined.parent(work, id, role) is some(link) {
     [link]
   } else {
-    joined.rival_parents(work, id, role)
+    joined.unchosen_parents(work, id, role)
   }
 }
 

@@ -45,7 +45,7 @@ fn descents(work: Merge, drawn: Picture, id: Id) -> List<Line> {
 
 fn questions(work: Merge, drawn: Picture, id: Id) -> List<Line> {
   open = Role.all.filter(role => joined.parent(work, id, role) is none)
-  named = open.flat_map(role => joined.rival_parents(work, id, role))
+  named = open.flat_map(role => joined.unchosen_parents(work, id, role))
   on_chart(drawn, named).map(link => line_from(drawn, link, id, :question))
 }
 

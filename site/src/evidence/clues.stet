@@ -13,7 +13,8 @@ import ./profiles {
 
 const strong_score = 10
 const likely_score = 6
-const death_weight = 2  // A marriage weighs the same.
+const death_weight = 2
+const marriage_weight = death_weight
 const objection = -2
 const grave_objection = -4
 
@@ -64,10 +65,14 @@ pub fn assess(work: Merge, known: [Profile], pair: Pair) -> Assessment {
 
 // Brothers share their parents and much else, so it takes names and births to tell them apart.
 fn leaves_doubt(known: [Profile], pair: Pair) -> Bool {
-  may_be_brothers(known, pair) or is_vague(known[pair.first]) or is_vague(known[pair.second])
+  may_be_brothers(known, pair)
+    or has_unclear_name_or_birth(known[pair.first])
+    or has_unclear_name_or_birth(known[pair.second])
 }
 
-fn is_vague(person: Profile) -> Bool { not person.given.is_real() or person.has_unread_birth }
+fn has_unclear_name_or_birth(person: Profile) -> Bool {
+  not person.given.is_real() or person.has_unread_birth
+}
 
 fn may_be_brothers(known: [Profile], pair: Pair) -> Bool {
   shared_later_name(known[pair.first], known[pair.second]) is not none
@@ -187,7 +192,9 @@ fn marriage_clues(work: Merge, known: [Profile], pair: Pair) -> List<Clue> {
         continue
       }
 
-      if date_clue("marriage", a.span, b.span, death_weight) is some(found) { in_favor.push(found) }
+      if date_clue("marriage", a.span, b.span, marriage_weight) is some(found) {
+        in_favor.push(found)
+      }
     }
   }
 

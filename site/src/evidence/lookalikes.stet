@@ -6,7 +6,7 @@ import ./clues { assess }
 import ./profiles { Profile, could_be_one, share_a_name }
 
 // A large tree has hundreds of Donalds, so each is weighed against only the nearest in age.
-const rivals_weighed = 3
+const candidates_weighed = 3
 
 // The pairs that are plausible, with the best first.
 pub fn find_lookalikes(work: Merge, known: [Profile]) -> List<Pair> {
@@ -15,9 +15,9 @@ pub fn find_lookalikes(work: Merge, known: [Profile]) -> List<Pair> {
   var scored = List<(Int, Pair)>()
   for group in by_first_name(known, 0, first_size) {
     name = known[group[0]].given
-    rivals =
+    candidates =
       second_groups.filter(ids => name.compare(known[ids[0]].given).is_alike()).flat_map(ids => ids)
-    for pair in group.flat_map(first => nearest_in_age(known, first, rivals)) {
+    for pair in group.flat_map(first => nearest_in_age(known, first, candidates)) {
       found = assess(work, known, pair)
       if found.strength.is_plausible() { scored.push((found.score, pair)) }
     }
@@ -33,15 +33,15 @@ fn by_first_name(known: [Profile], from: Id, to: Id) -> List<List<Id>> {
   groups.values()
 }
 
-fn nearest_in_age(known: [Profile], first: Id, rivals: [Id]) -> List<Pair> {
+fn nearest_in_age(known: [Profile], first: Id, candidates: [Id]) -> List<Pair> {
   var pairs = List<Pair>()
-  for second in rivals {
+  for second in candidates {
     pair = Pair { first, second }
     if could_be_one(known, pair) and share_a_name(known, pair) { pairs.push(pair) }
   }
 
   pairs.sort_by(pair => age_gap(known, pair) else Int.max_value())
-  pairs.truncate(rivals_weighed)
+  pairs.truncate(candidates_weighed)
   pairs
 }
 

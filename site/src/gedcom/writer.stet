@@ -461,10 +461,10 @@ fn cite_parents(work: Merge, id: Id, role: Role) -> List<Entry> {
   claim every part in result { is_true_of(part, work, id) }
   claim every side: Side, person: Id { covers(result, work, side, id, :parent(role, person)) }
 
-  rivals = joined.rival_parents(work, id, role)
+  unchosen = joined.unchosen_parents(work, id, role)
   kept = joined.parent(work, id, role)
-    else return cite_links(work, id, role, rivals, aside: "in question")
-  cite_link(work, id, role, kept) + cite_links(work, id, role, rivals, aside: "set aside")
+    else return cite_links(work, id, role, unchosen, aside: "in question")
+  cite_link(work, id, role, kept) + cite_links(work, id, role, unchosen, aside: "set aside")
 }
 
 fn cite_links(work: Merge, id: Id, role: Role?, links: [Link], aside: Str? = none) -> List<Entry> {

@@ -131,7 +131,7 @@ pub fn parent(work: Merge, id: Id, role: Role) -> Link? {
 }
 
 // Those whom a record names as this parent, but who aren't the parent in the joined tree.
-pub fn rival_parents(work: Merge, id: Id, role: Role) -> List<Link> {
+pub fn unchosen_parents(work: Merge, id: Id, role: Role) -> List<Link> {
   claim every link in result {
     every side: Side {
       link.credit.includes(side) == says_parent(work, side, id, role, link.person)

@@ -22,9 +22,9 @@ fn joined_sons() -> Merge {
 test "a child has neither of two mothers until one is chosen" {
   var work = joined_sons()
   (mary, jessie) = (Link { person: 1, credit: :first }, Link { person: 4, credit: :second })
-  expect parent(work, 2, :mother) is none and rival_parents(work, 2, :mother) == [mary, jessie]
+  expect parent(work, 2, :mother) is none and unchosen_parents(work, 2, :mother) == [mary, jessie]
   work.settle(sons, :parent(:mother), :second)
-  expect parent(work, 2, :mother) == jessie and rival_parents(work, 2, :mother) == [mary]
+  expect parent(work, 2, :mother) == jessie and unchosen_parents(work, 2, :mother) == [mary]
   work.settle(sons, :parent(:mother), :first)
   expect parent(work, 5, :mother) == mary and parent(work, 5, :father) is none
 }
@@ -33,7 +33,7 @@ test "undoing the mothers' match doesn't leave their son with both" {
   var work = joined_sons()
   work.accept(mothers, Map())
   expect parent(work, 2, :mother) == Link { person: 1, credit: :both }
-  expect rival_parents(work, 2, :mother).is_empty()
+  expect unchosen_parents(work, 2, :mother).is_empty()
   work.undo(mothers)
   expect parent(work, 2, :mother) is none
 }

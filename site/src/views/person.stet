@@ -83,10 +83,10 @@ view Family(id: Id) {
       for role in Role.all {
         kept = joined.parent(project.work, id, role)
         if kept is some(link) { <Relative label={role.label} link={link}/> }
-        for rival in joined.rival_parents(project.work, id, role) key rival.person {
+        for link in joined.unchosen_parents(project.work, id, role) key link.person {
           <Relative
             label={if kept is none { "{role.label}?" } else { "Set aside" }}
-            link={rival}
+            link={link}
             is_aside={kept is not none}
           />
         }
