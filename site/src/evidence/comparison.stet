@@ -1,26 +1,21 @@
 // Sets two records side by side, a topic to a row.
 import ../rules/archive { Pair, Side }
 import ../rules/details { fuller_side }
-import ../rules/marriages { marriage_text, marriage_topics }
+import ../rules/marriages { marriage_text }
 import ../rules/merge { Merge, Topic }
-import ../rules/record { Fact, Role }
 import ../wording
-import ./conflicts { disputed, do_marriages_clash }
+import ./conflicts { do_records_clash, topics_of }
 import ./profiles { Profile }
 
 // `fuller` is the version that's kept if nobody chooses, where the two differ but fit.
 pub data Row { first: Text, second: Text, key topic: Topic, is_conflict: Bool, fuller: Side? }
 
 pub fn rows_for(work: Merge, known: [Profile], pair: Pair) -> List<Row> {
-  disputes = disputed(work, known, pair)
-  topics = Fact.all.map(fact => Topic.fact(fact))
-    + Role.all.map(role => Topic.parent(role))
-    + marriage_topics(work, pair)
-  rows = topics.map(topic => Row {
+  rows = topics_of(work, pair).map(topic => Row {
     first: version(work, :first, pair, topic),
     second: version(work, :second, pair, topic),
     topic,
-    is_conflict: disputes.has(topic) or do_marriages_clash(work, pair, topic),
+    is_conflict: do_records_clash(work, known, pair, topic),
     fuller: fuller_of(work, pair, topic),
   })
 

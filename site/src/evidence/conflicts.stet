@@ -78,7 +78,7 @@ spec fn is_in_conflict(work: Merge, pair: Pair, topic: Topic) -> Bool {
   }
 }
 
-pub fn do_marriages_clash(work: Merge, pair: Pair, topic: Topic) -> Bool {
+fn do_marriages_clash(work: Merge, pair: Pair, topic: Topic) -> Bool {
   :marriage(spouses, fact) = topic else return false
   first = marriage_text(work, :first, pair, spouses, fact)
   second = marriage_text(work, :second, pair, spouses, fact)
@@ -117,36 +117,30 @@ fn listed_under(work: Merge, known: [Profile], pair: Pair) -> List<Topic> {
     if is_in_conflict(work, pair, topic) and is_listed_under(pair, topic) { result.has(topic) }
   }
 
-  disputed(work, known, pair) + marriage_topics(work, pair)
-    .filter(topic => is_listed_under(pair, topic) and do_marriages_clash(work, pair, topic))
+  topics_of(work, pair)
+    .filter(topic => is_listed_under(pair, topic) and do_records_clash(work, known, pair, topic))
 }
 
-// What the pair's own records disagree about. Two parents who may be one person aren't in dispute,
-// since they're proposed as a match.
-pub fn disputed(work: Merge, known: [Profile], pair: Pair) -> List<Topic> {
-  claim every topic in result { topic is not :marriage(_, _) }
+// All that the pair's records could disagree about, in the order in which it's shown.
+pub fn topics_of(work: Merge, pair: Pair) -> List<Topic> {
   claim every topic: Topic {
-    if topic is not :marriage(_, _) and is_in_conflict(work, pair, topic) { result.has(topic) }
+    if work.matching.has(pair) and is_in_conflict(work, pair, topic) { result.has(topic) }
   }
 
-  roles = Role.all.filter(role => parents_clash(work, known, pair, role))
-  facts = Fact.all.filter(fact => detail_of_pair(work, pair, fact, none)?.standing == :conflict)
-  topics = roles.map(role => Topic.parent(role)) + facts.map(fact => Topic.fact(fact))
-  prove every role: Role {
-    if is_in_conflict(work, pair, :parent(role)) { topics.has(:parent(role)) }
-  }
+  Fact.all.map(fact => Topic.fact(fact))
+    + Role.all.map(role => Topic.parent(role))
+    + marriage_topics(work, pair)
+}
 
-  prove every fact: Fact {
-    if is_in_conflict(work, pair, :fact(fact)) { topics.has(:fact(fact)) }
-  }
+// Two parents who may be one person don't clash, since they're proposed as a match.
+pub fn do_records_clash(work: Merge, known: [Profile], pair: Pair, topic: Topic) -> Bool {
+  claim if is_in_conflict(work, pair, topic) { result }
 
-  prove every topic: Topic {
-    if topic is not :marriage(_, _) and is_in_conflict(work, pair, topic) { topics.has(topic) }
-  } by {
-    cases topic
+  match topic {
+    :fact(fact) => detail_of_pair(work, pair, fact, none)?.standing == :conflict
+    :parent(role) => parents_clash(work, known, pair, role)
+    :marriage(_, _) => do_marriages_clash(work, pair, topic)
   }
-
-  topics
 }
 
 // Someone whose own records are in conflict, or with `spouses`, one of their marriages that is.
