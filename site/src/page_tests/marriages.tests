@@ -55,6 +55,7 @@ test "a marriage is listed and settled once for both partners, and downloaded on
   join_and_settle(tab, 2)
   expect heading(tab) == "All settled"
   expect tab.texts(css(".dispute h3")) == ["Donald MacLeod (b. 1790) and Mary MacKinnon (b. 1793)"]
+  expect tab.count(css(".whom")) == 0
   for _ in 0..2 {
     expect marriages_of(tab, 0) == ["{to_mary} {settled_version}"]
     expect marriages_of(tab, 1) == ["{to_donald} {settled_version}"]
@@ -85,6 +86,7 @@ test "the question about the second partner has both versions to tick" {
   // The tick was made on her question, and the other choice is made on his page.
   tab.click(card(0))
   tab.click("Choose between the two records")
+  expect tab.texts(css(".whom")) == [to_mary]
   tab.click("Ann: Kilmuir, Skye")
   expect tab.texts(css(".marriage")) == ["{to_mary} {settled_version}"]
 }

@@ -118,10 +118,7 @@ pub action accept() {
 pub fn join_strong() {
   joined = project.join_strong(@put_off, @drafts)
   for pair in joined { _ = @drafts.swap_remove(pair) }
-  if @picked is some(pair)
-      and joined.any(it => it.shares_a_record(pair)) {
-    @picked = none
-  }
+  if @picked is some(pair) and joined.any(it => it.shares_a_record(pair)) { @picked = none }
 
   @just_joined = joined.size
 }

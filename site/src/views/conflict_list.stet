@@ -6,7 +6,7 @@ import ../rules/record { Id }
 import ../state/project
 import ../state/review
 import ../wording
-import ./versions { Heads, Notes, Versions }
+import ./versions { Notes, SideBySide }
 
 // A conflict stays in its place once it's settled, so that the choice can be changed.
 pub view ConflictList() {
@@ -49,14 +49,7 @@ view DisputeCard(pair: Pair, spouses: Pair?) {
       if spouses is some(other) { " and " <PersonLink id={other.first}/> }
     </h3>
     <div>
-      <Heads/>
-      for row in @rows {
-        <Versions
-          row={row}
-          choice={project.work.choice(pair, row.topic)}
-          on.choose={project.settle(pair, row.topic, value)}
-        />
-      }
+      <SideBySide rows={@rows} ticks={:on_match(pair)} names_spouses={false}/>
       <Notes pair={pair}/>
     </div>
   </section>

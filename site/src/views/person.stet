@@ -11,7 +11,7 @@ import ../state/review
 import ../wording
 import ./credit { Source }
 import ./match_finder { MatchFinder }
-import ./versions { Heads, MarriageHeading, Versions }
+import ./versions { SideBySide }
 
 pub view Person(id: Id) {
   <article class="leaf">
@@ -115,15 +115,7 @@ view BothRecords(pair: Pair) {
   <details>
     <summary>"Choose between the two records"</summary>
     <div>
-      <Heads/>
-      for row in @rows {
-        <MarriageHeading rows={@rows} row={row}/>
-        <Versions
-          row={row}
-          choice={project.work.choice(pair, row.topic)}
-          on.choose={project.settle(pair, row.topic, value)}
-        />
-      }
+      <SideBySide rows={@rows} ticks={:on_match(pair)}/>
     </div>
   </details>
   <div>

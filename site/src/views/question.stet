@@ -8,7 +8,7 @@ import ../state/project
 import ../state/review
 import ../wording
 import ./credit { Swatch }
-import ./versions { Heads, MarriageHeading, Notes, Versions }
+import ./versions { Notes, SideBySide }
 
 pub view Question(pair: Pair) {
   live weighed = assess(project.work, project.known, pair)
@@ -32,15 +32,7 @@ pub view Question(pair: Pair) {
     </h2>
   </header>
   <div>
-    <Heads/>
-    for row in @rows {
-      <MarriageHeading rows={@rows} row={row}/>
-      <Versions
-        row={row}
-        choice={review.choices.get(row.topic)}
-        on.choose={review.choose(row.topic, value)}
-      />
-    }
+    <SideBySide rows={@rows} ticks={:on_question}/>
     <Notes pair={pair}/>
     if @rows.any(row => row.is_conflict) {
       <p class="hint muted">"Where they disagree, tick the version to keep."</p>

@@ -2,16 +2,43 @@
 import icons { Icon }
 import ../evidence/comparison { Row }
 import ../rules/archive { Pair, Side }
+import ../rules/merge { Topic }
 import ../state/project
+import ../state/review
 import ../wording
 import ./credit { Source }
 
-pub view Heads() {
+// Ticks on the question that's being asked wait for its answer, and those on a match settle it.
+pub type Ticks = on_question | on_match(Pair)
+
+fn Ticks.choice(self, topic: Topic) -> Side? {
+  match self {
+    :on_question => review.choices.get(topic)
+    :on_match(pair) => project.work.choice(pair, topic)
+  }
+}
+
+fn Ticks.choose(self, topic: Topic, side: Side?) {
+  match self {
+    :on_question => review.choose(topic, side)
+    :on_match(pair) => project.settle(pair, topic, side)
+  }
+}
+
+pub view SideBySide(rows: [Row], ticks: Ticks, names_spouses: Bool = true) {
   <div class="versions heads"><span></span><Source credit={:first}/><Source credit={:second}/></div>
+  for row in rows {
+    if names_spouses { <MarriageHeading rows={rows} row={row}/> }
+    <Versions
+      row={row}
+      choice={ticks.choice(row.topic)}
+      on.choose={ticks.choose(row.topic, value)}
+    />
+  }
 }
 
 // Names the spouse above the first row about each marriage.
-pub view MarriageHeading(rows: [Row], row: Row) {
+view MarriageHeading(rows: [Row], row: Row) {
   if row.topic.spouses() is some(spouses)
       and rows.first_where(it => it.topic.spouses() == spouses) == row {
     <p class="whom">{wording.marriage_to(project.work, spouses.first)}</p>
@@ -19,7 +46,7 @@ pub view MarriageHeading(rows: [Row], row: Row) {
 }
 
 // Pressing the version that was chosen takes the choice back.
-pub view Versions(row: Row, choice: Side?, on.choose: Side?) {
+view Versions(row: Row, choice: Side?, on.choose: Side?) {
   <div
     class="versions"
     class.conflict={row.is_conflict and choice is none}
