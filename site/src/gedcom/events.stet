@@ -38,10 +38,10 @@ table Part | tag: Str {
 }
 
 // A date or a place, and which of the record's lines it's from.
-data Supplied { text: Text, at: Int }
+data Supplied { kind: Kind, part: Part, text: Text, at: Int }
 
 // The dates and places that count, of those in one record.
-pub type Events { supplied: Map<(Kind, Part), Supplied> = Map() }
+pub type Events { supplied: List<Supplied> = [] }
 
 // For a record that's all kept as notes.
 pub const no_events = Events {}
@@ -51,8 +51,8 @@ pub fn Events.of(record: Entry) -> Events {
   for at, line in record.parts {
     kind = kind_of(record.tag, line.tag) else continue
     for part in Part.all {
-      if can_supply(line, kind.rule, part) and not found.supplied.has((kind, part)) {
-        found.supplied[(kind, part)] = Supplied { text: line.value_of(part.tag), at }
+      if found.find(kind, part) is none and can_supply(line, kind.rule, part) {
+        found.supplied.push(Supplied { kind, part, text: line.value_of(part.tag), at })
       }
     }
   }
@@ -75,13 +75,17 @@ fn is_disproven(line: Entry) -> Bool {
   ["_PROOF", "STAT"].any(tag => line.value_of(tag).lower_ascii() == "disproven")
 }
 
-pub fn Events.date(self, kind: Kind) -> Text { @supplied.get((kind, :date))?.text else "" }
+fn Events.find(self, kind: Kind, part: Part) -> read Supplied? {
+  @supplied.first_where(it => it.kind == kind and it.part == part)
+}
 
-pub fn Events.place(self, kind: Kind) -> Text { @supplied.get((kind, :place))?.text else "" }
+pub fn Events.date(self, kind: Kind) -> Text { @find(kind, :date)?.text else "" }
+
+pub fn Events.place(self, kind: Kind) -> Text { @find(kind, :place)?.text else "" }
 
 // Whether the facts are from this line, which is the record's line `at`. One with neither a date
 // nor a place is taken only if it `is_first` under its title, and its rule doesn't need either.
 pub fn Events.are_from(self, line: Entry, kind: Kind, at: Int, is_first: Bool) -> Bool {
   if not has_date_or_place(line) { return is_first and kind.rule == :first_of_each }
-  Part.all.all(part => not gives(line, part) or @supplied.get((kind, part))?.at == at)
+  Part.all.all(part => not gives(line, part) or @find(kind, part)?.at == at)
 }

@@ -121,10 +121,9 @@ fn Builder.add_couple(edit self, husband: Id, wife: Id, family: Entry) {
 }
 
 fn Builder.add_parents(edit self, child: Id, family: Family, partners: Partners, marked: Ties) {
-  for (role, named) in [(Role.father, partners.0), (Role.mother, partners.1)] {
-    parent = named else continue
+  for (role, parent, tie) in marked.to_parents(child, family, partners) {
     name = @records[parent].name()
-    match marked.tie_to(role, child, family, partners) {
+    match tie {
       :birth => @add_birth_parent(child, role, parent)
       :upbringing | :step => @records[child].notes.push("Brought up by {name}")
       :disproven => @records[child].notes.push("Not the child of {name}, which was disproven")

@@ -35,17 +35,31 @@ pub fn Ties.of(families: [Family], people: [read Entry], records: [Record]) -> T
   found
 }
 
-// A mark about one parent outranks a mark about both. But such marks only say what kind of link it
-// would be, so none of them restores one that's been disproven.
-pub fn Ties.tie_to(self, parent: Role, child: Id, family: Family, partners: Partners) -> Tie {
-  if @is_disproven(child, family) { return :disproven }
+// Each of the partners, with the role that the family gives them and what they were to the child.
+pub fn Ties.to_parents(
+  self,
+  child: Id,
+  family: Family,
+  partners: Partners,
+) -> List<(Role, Id, Tie)> {
   marks = @marks[(child, family.number)] + @step_marks(child, partners)
-  strongest(marks, parent) else strongest(marks, none) else :birth
+  [(Role.father, partners.0), (Role.mother, partners.1)].filter_map(
+    ((role, parent)) => (role, try parent, tie_to(role, marks))
+  )
 }
 
 pub fn Ties.is_disproven(self, child: Id, family: Family) -> Bool {
-  @marks[(child, family.number)].any(it => it.tie == :disproven)
+  has_disproof(@marks[(child, family.number)])
 }
+
+// A mark about one parent outranks a mark about both. But such marks only say what kind of link it
+// would be, so none of them restores one that's been disproven.
+fn tie_to(parent: Role, marks: [Mark]) -> Tie {
+  if has_disproof(marks) { return :disproven }
+  strongest(marks, parent) else strongest(marks, none) else :birth
+}
+
+fn has_disproof(marks: [Mark]) -> Bool { marks.any(it => it.tie == :disproven) }
 
 fn strongest(marks: [Mark], parent: Role?) -> Tie? {
   marks.filter(it => it.parent == parent).max_by(it => Int(it.tie))?.tie
@@ -53,6 +67,7 @@ fn strongest(marks: [Mark], parent: Role?) -> Tie? {
 
 // A file may have a step-parent and the child in a second family, which doesn't repeat the mark.
 fn Ties.step_marks(self, child: Id, partners: Partners) -> List<Mark> {
+  if @step_parents.is_empty() { return [] }
   [none, some(Role.father), some(Role.mother)]
     .filter(about => @step_parents.has((child, concerned(partners, about))))
     .map(parent => Mark { parent, tie: :step })

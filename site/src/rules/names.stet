@@ -78,21 +78,11 @@ fn without_brackets(word: Str) -> Str {
 pub fn Name.is_real(self) -> Bool { @kind == :real }
 
 pub fn Name.compare(self, other: Name) -> Likeness {
-  match (@kind, other.kind) {
-    (:real, :real) => @compare_spellings(other) else @compare_forms(other)
-    (:real | :title, :real | :title) => @compare_spellings(other) else :unknown
-    (:hidden | :missing, _) | (_, :hidden | :missing) => :unknown
-  }
-}
-
-// It's none unless the two sound the same.
-fn Name.compare_spellings(self, other: Name) -> Likeness? {
+  if @kind is :hidden | :missing or other.kind is :hidden | :missing { return :unknown }
   if @whole == other.whole { return :same }
   if @word == other.word { return :partial }
-  if @sound == other.sound { :respelled } else { none }
-}
-
-fn Name.compare_forms(self, other: Name) -> Likeness {
+  if @sound == other.sound { return :respelled }
+  if @kind == :title or other.kind == :title { return :unknown }
   if @is_initial_of(other) or other.is_initial_of(self) { return :unknown }
   if @family is not none and other.family is not none {
     if @family != other.family { return :different }
