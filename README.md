@@ -91,7 +91,7 @@ The download, the proposals and saving are tested on generated trees and decisio
 Once an ancestor is confirmed, and there are two or more Strong matches to join, the Matches panel has a button that joins them all. It has no key, and asks nothing first. Each pair is joined as if by Same person, in the order proposed and with its ticks, and is a decision of its own. Whatever they bring up, or make Strong, waits for the next press. Three kinds of pair are left as they were, with their ticks:
 
 - **A pair that has a rival** isn't joined or counted, since families often reused a name. A rival is another Strong or Likely proposal for either record, even one that's put off, but not a Doubtful or rejected one. So when the search offers a Strong pair, it also offers the rivals that it found, unless that pair is already held back as a better Strong pair's rival.
-- **A pair that was put off with Later** isn't joined or counted, even if it was put off as a first ancestor, or has since been answered and undone.
+- **A pair that was put off with Later** isn't joined or counted until a reload, even if it was put off as a first ancestor, or has since been answered and undone.
 - **A pair that Same person would refuse** is passed over, so the page may join fewer than the button said.
 
 Every panel then says how many were joined, until the next Same person, Different people, Later or undo, or a decision in another tab. A tick or a settled conflict leaves that showing. A question that you picked stays on the screen, unless the button has joined either of its records.
@@ -107,7 +107,7 @@ Every panel then says how many were joined, until the next Same person, Differen
 - With no date of birth, the page goes by the baptism. It does so too for a birth that's only "before" or "after" a date, if some of the year up to the baptism fits it. If the baptism is vague as well, the page goes by the time that both allow.
 - With no close date, the page goes by deaths, burials, marriages and relatives, and takes a person to have been 14 to 80 at each marriage.
 - Two people are a generation apart if their births are at least 15 years apart.
-- If a date of birth can't be read, the evidence says so, and a baptism doesn't make up for it. A baptism that can't be read doesn't stop a pair being Strong.
+- If a date of birth can't be read, the evidence says so, and not even a baptism can make the pair Strong. A baptism that can't be read doesn't stop a pair being Strong.
 
 ### Marriages and burials
 
@@ -123,7 +123,7 @@ Every panel then says how many were joined, until the next Same person, Differen
 
 - A step, foster, adoptive or disproven parent isn't a birth parent, and becomes a note such as "Brought up by Hugh Ross".
 - A mark about a parent counts the same in the child's record as in the family's, and "Unknown" is no mark. A mark about one parent outranks a mark about both, so a `Natural` mother is the mother though the child is `adopted`. Otherwise, the mark that says it wasn't by birth counts. A disproven link stays a note, even beside "Natural".
-- A step mark holds for that child in every family of its own file, but only there. If the other researcher has that man as the father, he's the father in the joined tree, credited to them. A step mark on a couple doesn't say which is the step-parent, so it doesn't follow either into a family without the other.
+- A step mark holds for that child in every family of its own file. One on a couple doesn't say which is the step-parent, so it doesn't follow either into a family without the other.
 - Each child of a family that names no parents has a note of the others, such as "Brothers and sisters: Angus MacLeod, Effie MacLeod", apart from any child whose link is disproven. No parents are invented, so nobody is proposed through such a family.
 - While a joined person's records name two mothers, or two fathers, who haven't been matched or chosen between, that person has neither, and both are drawn dotted. A parent who was set aside still counts when looking for a loop, so that the choice can always be changed.
 
@@ -175,6 +175,7 @@ Every panel then says how many were joined, until the next Same person, Differen
 - A name with no slashes is all given name. A suffix goes before the surname, so `John /MacLeod/ Jr.` becomes "John Jr. MacLeod".
 - A `FAMC` under a birth isn't read. If a child is in two unmarked families, the first in the file gives the parents, with a warning.
 - A child who's marked as adopted by both parents has neither as a birth parent, even if the adoption names only one, unless the other is marked as natural.
+- A step mark doesn't reach the other researcher's file. If that has a stepfather as the father, he's the father in the joined tree, credited to them.
 - Two partners who are both `HUSB` aren't linked, and lose their marriage with no warning.
 
 **The download**
