@@ -105,7 +105,7 @@ test "a proposal has one record from each tree, and was reached as it says" (his
 }
 
 // Everyone who can be reached from `start` through parents, spouses and children.
-fn family_of(records: [Record], start: Id) -> List<Id> {
+fn reachable_from(records: [Record], start: Id) -> List<Id> {
   var found = Set.of([start])
   for _ in records {
     for id, person in records {
@@ -138,7 +138,7 @@ test "from any one ancestor, the proposals join two copies of a whole family" (
     }
   }
 
-  expect work.accepted().map(pair => pair.first).sorted() == family_of(records, start)
+  expect work.accepted().map(pair => pair.first).sorted() == reachable_from(records, start)
 }
 
 test "a father is proposed though one tree gives him a title, or only an initial" {

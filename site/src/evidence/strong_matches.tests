@@ -6,7 +6,7 @@ import ./lookalikes { find_lookalikes }
 import ./profiles { profiles_of }
 
 // Each tree begins with Donald, and the two Donalds are joined.
-fn with_donald(first: [Record], second: [Record]) -> Merge {
+fn donalds_joined(first: [Record], second: [Record]) -> Merge {
   donald = [man("Donald", born: "1790")]
   var work = Merge(archive_of(donald + first, donald + second))
   work.accept(Pair { first: 0, second: first.size + 1 }, Map())
@@ -28,7 +28,7 @@ const john = man("John", born: "3 MAY 1816", father: 0)
 const flora = woman("Flora", born: "9 JUN 1818", father: 0)
 
 test "of two Strong matches for one record, neither is joined, and the rest go on" {
-  var work = with_donald([john, john, flora], [john, flora])
+  var work = donalds_joined([john, john, flora], [john, flora])
   expect offered(work) == [(3, 6)]
   expect press(edit work) == [(3, 6)]
   expect not work.is_joined(5) and work.decisions.size == 2
@@ -157,7 +157,7 @@ test "the button joins nobody whom the search finds twice, however far down its 
     extra => List.filled_by(forenames.size, name => stranger(name, true))
       + extra.map(it => stranger(Int(it.name), it.has_day))
   )
-  var work = with_donald(trees[0], trees[1])
+  var work = donalds_joined(trees[0], trees[1])
   known = profiles_of(work.archive())
   alike = find_lookalikes(Merge(work.archive()), known)
   for _ in 0..3 { _ = join_strong(edit work, known, alike, [], Map()) }

@@ -153,7 +153,7 @@ test "a marriage that's marked as disproven still counts" {
 }
 
 // Flora is the third record.
-fn two_wives(to_mary_in: Str, to_flora_in: Str) -> Text {
+fn twice_married(to_mary_in: Str, to_flora_in: Str) -> Text {
   couple(theirs: married(to_mary_in))
     + woman("N", "Flora /Nicolson/", rest: born("1800"))
     + family("G", "D", "N", [])
@@ -161,7 +161,7 @@ fn two_wives(to_mary_in: Str, to_flora_in: Str) -> Text {
 }
 
 test "each of a man's marriages is settled separately" {
-  tab = asking_about_donald(two_wives("1814", "1830"), two_wives("1815", "1832"))
+  tab = asking_about_donald(twice_married("1814", "1830"), twice_married("1815", "1832"))
   for _ in 0..3 { tab.click("Same person") }
   expect conflicts(tab) == "Conflicts 2"
   open_panel(tab, "Conflicts")
@@ -174,7 +174,7 @@ test "each of a man's marriages is settled separately" {
 }
 
 test "two wives who are kept apart keep their own marriages" {
-  tab = with_donald(two_wives("1814", "1830"), two_wives("1815", "1832"))
+  tab = with_donald(twice_married("1814", "1830"), twice_married("1815", "1832"))
   skip_to(tab, question("Mary"))
   tab.click("Different people")
   tab.click("Same person")

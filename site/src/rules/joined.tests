@@ -5,7 +5,7 @@ const fathers = Pair { first: 0, second: 3 }
 const mothers = Pair { first: 1, second: 4 }
 const sons = Pair { first: 2, second: 5 }
 
-fn household(wife: Str) -> List<Record> {
+fn parents_and_son(wife: Str) -> List<Record> {
   [
     Record { ..man("Donald"), spouses: [1] },
     Record { ..woman(wife), spouses: [0] },
@@ -14,7 +14,7 @@ fn household(wife: Str) -> List<Record> {
 }
 
 fn joined_sons() -> Merge {
-  var work = Merge(archive_of(household("Mary"), household("Jessie")))
+  var work = Merge(archive_of(parents_and_son("Mary"), parents_and_son("Jessie")))
   work.accept(sons, Map())
   work
 }
@@ -49,7 +49,7 @@ test "a joined man has the wives from both trees, each once" {
 }
 
 test "a parent whom only one tree knows is kept" {
-  var work = Merge(archive_of([man("Sandy")], household("Jessie")))
+  var work = Merge(archive_of([man("Sandy")], parents_and_son("Jessie")))
   work.accept(Pair { first: 0, second: 3 }, Map())
   expect parent(work, 0, :mother) == Link { person: 2, credit: :second }
 }
